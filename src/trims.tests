@@ -1,0 +1,34 @@
+import test_tabs { css }
+import server/scenarios
+import ./main { play }
+import ./people { invited }
+
+test "the designer lists the prototype's trims, and a leader reads them" with scenarios, test_tabs {
+  play(() => {
+    tab = invited("Dora", :designer).0.open_tab("/")
+    tab.click("Add a trim")
+    tab.type("Name", "Gold braid")
+    tab.type("Kind", "Braid")
+    tab.type("Counted in", "Meters")
+    tab.type("On one costume", "2.5")
+    tab.click("Add trim")
+
+    leader = invited("Ana").0.open_tab("/")
+    expect leader.texts(css("tbody td")) == ["Gold braid", "Braid", "2.5 m"]
+    expect not leader.is_visible("Add a trim")
+  })
+}
+
+test "a trim is refused for part of a piece, a name that's taken, or a leader" with scenarios {
+  play(() => {
+    ((dora, _), (ana, _)) = (invited("Dora", :designer), invited("Ana"))
+    plumes = TrimDetails { name: "Plumes", kind: :feathers, color: :pink, per_costume: 10 }
+    expect ana.send(Server.trims.add(plumes, :pieces)) fails e and e.kind is :forbidden
+    expect dora.send(Server.trims.add(TrimDetails { ..plumes, per_costume: 1.5 }, :pieces)) fails e
+      and e.message == "Enter a whole number of pieces."
+
+    _ = dora.send(Server.trims.add(plumes, :pieces))
+    expect dora.send(Server.trims.add(TrimDetails { ..plumes, name: "plumes " }, :grams)) fails e
+      and e.message == "There's already a trim with that name."
+  })
+}
