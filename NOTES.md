@@ -38,3 +38,5 @@ The forecast:
 - Pieces and grams are whole numbers, and meters go to the centimeter. A trim's unit can't change.
 - The real pace is all that was drawn and not handed back, divided by the costumes finished. Until a
   costume is finished and some of the trim is used, the prototype's amount stands in for it.
+- No two trims have the same name. A trim is never deleted: the designer drops it from the costume,
+  which takes it out of the forecast and frees its name. It can then be handed back, but not drawn.

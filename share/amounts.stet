@@ -7,6 +7,10 @@ pub const max_amount = 1_000_000_000_000
 pub type Amount = Int where 0 <= it <= max_amount
 pub type Portion = Amount where it >= 1
 
+// Numbers of costumes.
+pub type Count = Int where 0 <= it <= 100_000
+pub type Copies = Int where 1 <= it <= 100_000, "Enter a number from 1 to 100,000."
+
 // What a person types, in pieces, meters or grams.
 pub type Hundredths = Decimal(2)
 

@@ -10,14 +10,21 @@ pub State is saved_state.Stored {
 
   fn rules(before: State, after: State, edit tx: saved_state.Tx) {
     // A new table won't compile until it's listed here.
-    State { names, trims } = after
+    State { names, costume, trims } = after
     is_designer = tx.role >= Role.designer.rank()
 
     only_own_name = names.all_changes(before.names, (member_id, _, _) => member_id == tx.user_id)
     tx.guard_rule("only a designer can set someone else's name", only_own_name or is_designer)
 
-    same_plan = trims.all_changes(before.trims, (_, _, _) => false)
+    same_plan = costume == before.costume and trims.all_changes(before.trims, (_, _, _) => false)
     kept_plan = tx.keeps_rule("only a designer changes the plan", is_designer or same_plan)
     proved require kept_plan
+
+    // Amounts are saved in steps of the unit, so another unit would change what they all mean.
+    same_units = trims.all_changes(before.trims, (_, old_trim, new_trim) => {
+      old_trim is none or new_trim?.unit == old_trim?.unit
+    })
+
+    tx.guard_rule("a trim is never removed, and keeps its unit", same_units)
   }
 }

@@ -35,6 +35,17 @@ test "only a designer can set someone else's name" {
 }
 
 test "only a designer changes the plan" {
+  expect is_only_for_designers(db => db.costume = Costume {
+    name: "Macaw",
+    copies: 50,
+    parade: none,
+  })
+
   expect is_only_for_designers(db => db.trims.put("plumes", Trim { ..plumes, per_costume: 9 }))
   expect is_only_for_designers(db => db.trims.put("more", plumes))
+}
+
+test "a trim is never removed, and keeps its unit" {
+  expect not is_allowed("dora", db => db.trims.remove("plumes"))
+  expect not is_allowed("dora", db => db.trims.put("plumes", Trim { ..plumes, unit: :meters }))
 }

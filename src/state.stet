@@ -2,10 +2,11 @@
 // the reply is sent. rules.stet has the rules that every change follows.
 part rules
 
+import time
 import server/members
 import server/saved_state
 import server/store
-import ../share/amounts { Portion, Unit }
+import ../share/amounts { Copies, Portion, Unit }
 import ../share/looks { Color, TrimKind }
 import ./roles { Role }
 
@@ -16,13 +17,24 @@ pub type UserName = Text
 pub type Name = Text
   where not it.is_blank() and it.char_count() <= 60, "Enter a name of up to 60 characters."
 
-// One of the things that are sewn or glued onto the costume.
-pub data Trim { name: Name, kind: TrimKind, color: Color, unit: Unit, per_costume: Portion }
+pub data Costume { name: Name, copies: Copies, parade: time.Date? }
+
+// One of the things that are sewn or glued onto the costume. One that's dropped from the design
+// keeps its history.
+pub data Trim {
+  name: Name,
+  kind: TrimKind,
+  color: Color,
+  unit: Unit,
+  per_costume: Portion,
+  is_dropped: Bool = false,
+}
 
 // Everyone in the workroom may see all of these rows.
 pub type State {
   // By user id. Show these to others, and not email addresses.
   pub names: store.Table<Text, UserName> = store.Table(),
+  pub costume: Costume? = none,
   pub trims: store.Table<Text, Trim> = store.Table(),  // by id
 }
 

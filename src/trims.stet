@@ -1,5 +1,5 @@
 // The trims that the prototype uses.
-import calls
+import calls { Edit }
 import fields
 import unicode
 import server/backend { Staff, Tx, User }
@@ -15,6 +15,7 @@ pub data Trim {
   color: Color,
   unit: Unit,
   per_costume: Portion,
+  is_dropped: Bool,
 }
 
 pub Trim is fields.Fields
@@ -22,14 +23,28 @@ pub Trim is fields.Fields
 // What the designer types about a trim.
 pub data TrimDetails { name: Name, kind: TrimKind, color: Color, per_costume: Quantity }
 
+// `details` is what the form for editing it starts from.
+pub data ListedTrim { trim: Trim, details: TrimDetails }
+
+pub ListedTrim is fields.Fields
+
 fn shown(id: Str, saved: state.Trim) -> Trim {
-  state.Trim { name, kind, color, unit, per_costume } = saved
-  Trim { id, name, kind, color, unit, per_costume }
+  state.Trim { name, kind, color, unit, per_costume, is_dropped } = saved
+  Trim { id, name, kind, color, unit, per_costume, is_dropped }
+}
+
+fn details_of(saved: state.Trim) -> TrimDetails {
+  per_costume =
+    Quantity.of(saved.unit.quantity(saved.per_costume)) else panic("it was typed as one")
+  TrimDetails { name: saved.name, kind: saved.kind, color: saved.color, per_costume }
 }
 
 // Gives the trims in the order that they were added.
-export query list(_: User, db: State) -> List<Trim> {
-  db.trims.all().map(row => shown(row.key(), row.value()))
+export query list(_: User, db: State) -> List<ListedTrim> {
+  db.trims.all().map(row => ListedTrim {
+    trim: shown(row.key(), row.value()),
+    details: details_of(row.value()),
+  })
 }
 
 export mutation add(
@@ -53,14 +68,42 @@ export mutation add(
   id
 }
 
+export mutation update(
+  _: Staff,
+  edit db: State,
+  id: Text,
+  change: Edit<TrimDetails>,
+) -> TrimDetails {
+  saved = find(db, id)
+  details = change.over(details_of(saved))
+  if not saved.is_dropped { check_name_is_free(db, id, details.name) }
+  TrimDetails { name, kind, color, per_costume } = details
+  portion = steps(saved.unit, per_costume, "per_costume")
+  db.trims.put(id, state.Trim { ..saved, name, kind, color, per_costume: portion })
+  details
+}
+
+export mutation set_dropped(_: Staff, edit db: State, id: Text, is_dropped: Bool) {
+  saved = find(db, id)
+  if not is_dropped { check_name_is_free(db, id, saved.name) }
+  db.trims.put(id, state.Trim { ..saved, is_dropped })
+}
+
+pub fn find(db: State, id: Str) -> state.Trim {
+  db.trims.get(id) else fail calls.not_found("There's no such trim.")
+}
+
 // Reads a quantity that was typed in `field`.
 pub fn steps(unit: Unit, quantity: Quantity, field: Str) -> Portion {
   unit.steps(quantity) else fail calls.invalid("Enter a whole number of {unit.name}.", field: field)
 }
 
+// A dropped trim gives up its name, so one that was added with the wrong unit can be replaced.
 fn check_name_is_free(db: State, id: Str, name: Str) {
   for row in db.trims.all() {
-    if row.key() != id and unicode.name_key(row.value().name) == unicode.name_key(name) {
+    other = row.value()
+    if row.key() == id or other.is_dropped { continue }
+    if unicode.name_key(other.name) == unicode.name_key(name) {
       fail calls.invalid("There's already a trim with that name.", field: "name")
     }
   }

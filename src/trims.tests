@@ -32,3 +32,23 @@ test "a trim is refused for part of a piece, a name that's taken, or a leader" w
       and e.message == "There's already a trim with that name."
   })
 }
+
+test "the designer changes a trim, drops it, and can't restore it under a taken name"
+    with scenarios, test_tabs {
+  play(() => {
+    (dora, _) = invited("Dora", :designer)
+    braid = TrimDetails { name: "Braid", kind: :braid, color: :gold, per_costume: 2.5 }
+    _ = dora.send(Server.trims.add(braid, :meters))
+    tab = dora.open_tab("/")
+    tab.click("Edit Braid")
+    tab.type("Meters on one costume", "1.75")
+    tab.click("Save")
+    expect tab.is_visible("1.75 m")
+
+    tab.click("Drop Braid")
+    expect tab.is_visible("Dropped") and not tab.is_visible("1.75 m")
+    _ = dora.send(Server.trims.add(braid, :meters))
+    tab.click("Restore Braid")
+    expect tab.has_text(css("body"), "There's already a trim with that name.")
+  })
+}

@@ -3,7 +3,7 @@ import editing { Draft }
 import widgets/dialog
 import ../../share/amounts { Unit }
 import ../../share/looks { Color, TrimKind }
-import ../../src/trims { TrimDetails }
+import ../../src/trims { ListedTrim, TrimDetails }
 import ./layout { Field }
 import ./swatch { Swatch }
 
@@ -36,6 +36,35 @@ pub view NewTrimDialog(on.close) {
       <footer>
         <button type="button" on.click={on.close()}>"Cancel"</button>
         <button class="primary">"Add trim"</button>
+      </footer>
+    </form>
+  </dialog.Dialog>
+}
+
+pub view EditTrimDialog(listed: ListedTrim, on.close) {
+  live trim = listed.trim
+  var draft = Draft.of(listed.details)
+
+  <dialog.Dialog aria-label="Edit a trim" on.close={on.close()}>
+    <h2>"Edit a trim"</h2>
+    <form
+      edits={edit @draft}
+      key={@trim.id}
+      on.submit={
+        await Server.trims.update(@trim.id, form)
+        on.close()
+      }
+    >
+      <LookFields trim={edit @draft}/>
+      <Field
+        label="{@trim.unit.label} on one costume"
+        inputmode="decimal"
+        value={edit @draft.per_costume}
+        required
+      />
+      <footer>
+        <button type="button" on.click={on.close()}>"Cancel"</button>
+        <button class="primary">"Save"</button>
       </footer>
     </form>
   </dialog.Dialog>
