@@ -40,3 +40,4 @@ The forecast:
   costume is finished and some of the trim is used, the prototype's amount stands in for it.
 - No two trims have the same name. A trim is never deleted: the designer drops it from the costume,
   which takes it out of the forecast and frees its name. It can then be handed back, but not drawn.
+- No two tables have the same name. A table may have several leaders, and a person may lead several.

@@ -14,6 +14,7 @@ test "each route keeps users apart" with scenarios {
     :shared("/_calls/reset/*"),
     :shared("/_calls/costume/details"),
     :shared("/_calls/trims/list"),
+    :shared("/_calls/worktables/list"),
   ])
 }
 
@@ -39,6 +40,9 @@ const only_for_designers: List<Text> = [
   "/_calls/trims/add",
   "/_calls/trims/update",
   "/_calls/trims/set_dropped",
+  "/_calls/worktables/add",
+  "/_calls/worktables/update",
+  "/_calls/worktables/remove",
 ]
 
 // List what a lower role may use after `except`, so that a route that's added later is refused too.

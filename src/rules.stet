@@ -10,13 +10,15 @@ pub State is saved_state.Stored {
 
   fn rules(before: State, after: State, edit tx: saved_state.Tx) {
     // A new table won't compile until it's listed here.
-    State { names, costume, trims } = after
+    State { names, costume, trims, worktables } = after
     is_designer = tx.role >= Role.designer.rank()
 
     only_own_name = names.all_changes(before.names, (member_id, _, _) => member_id == tx.user_id)
     tx.guard_rule("only a designer can set someone else's name", only_own_name or is_designer)
 
-    same_plan = costume == before.costume and trims.all_changes(before.trims, (_, _, _) => false)
+    same_plan = costume == before.costume
+      and trims.all_changes(before.trims, (_, _, _) => false)
+      and worktables.all_changes(before.worktables, (_, _, _) => false)
     kept_plan = tx.keeps_rule("only a designer changes the plan", is_designer or same_plan)
     proved require kept_plan
 

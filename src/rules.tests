@@ -12,6 +12,8 @@ const plumes = Trim {
 fn sample_state() -> State {
   var sample = State {}
   sample.trims.insert("plumes", plumes)
+  sample.worktables.insert("window", Worktable { name: "Window", leader_ids: ["ana"] })
+  sample.worktables.insert("door", Worktable { name: "Door", leader_ids: ["beto"] })
   sample
 }
 
@@ -43,6 +45,10 @@ test "only a designer changes the plan" {
 
   expect is_only_for_designers(db => db.trims.put("plumes", Trim { ..plumes, per_costume: 9 }))
   expect is_only_for_designers(db => db.trims.put("more", plumes))
+  expect is_only_for_designers(db => db.worktables.put("door", Worktable {
+    name: "Door",
+    leader_ids: ["ana"],
+  }))
 }
 
 test "a trim is never removed, and keeps its unit" {

@@ -30,12 +30,16 @@ pub data Trim {
   is_dropped: Bool = false,
 }
 
+// A table may have several leaders, as for a day and a night shift, and a person may lead several.
+pub data Worktable { name: Name, leader_ids: List<Text> }
+
 // Everyone in the workroom may see all of these rows.
 pub type State {
   // By user id. Show these to others, and not email addresses.
   pub names: store.Table<Text, UserName> = store.Table(),
   pub costume: Costume? = none,
-  pub trims: store.Table<Text, Trim> = store.Table(),  // by id
+  pub trims: store.Table<Text, Trim> = store.Table(),            // by id
+  pub worktables: store.Table<Text, Worktable> = store.Table(),  // by id
 }
 
 pub State is store.Tables

@@ -2,12 +2,13 @@
 // import that file here.
 import calls { CallError }
 import site
-import ./layout { Layout }
 import ./account_screen
+import ./layout { Layout }
 import ./people_screen
 import ./prototype_screen
 import ./reset_screens
 import ./sign_in { Welcome }
+import ./tables_screen
 
 // The page's settings, which an ordinary app leaves as they are.
 const config = site.Config {}
