@@ -41,3 +41,5 @@ The forecast:
 - No two trims have the same name. A trim is never deleted: the designer drops it from the costume,
   which takes it out of the forecast and frees its name. It can then be handed back, but not drawn.
 - No two tables have the same name. A table may have several leaders, and a person may lead several.
+- A table that's in the ledger can't be removed, and the number of copies can't go below the number
+  that are finished.

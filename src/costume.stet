@@ -17,6 +17,10 @@ export query details(_: User, db: State) -> Costume? { shown(db) }
 export mutation describe(_: Staff, edit db: State, change: Edit<Costume?>) -> Costume? {
   Costume { name, copies, parade } =
     change.over(shown(db)) else fail calls.invalid("Enter the costume's name and its copies.")
+  if copies < db.finished {
+    fail calls.invalid("The tables have already finished {db.finished}.", field: "copies")
+  }
+
   db.costume = state.Costume { name, copies, parade }
   shown(db)
 }

@@ -9,8 +9,19 @@ pub State is saved_state.Stored {
   staff_role = Role.designer.rank()  // The lowest rank for an export that takes `Staff`.
 
   fn rules(before: State, after: State, edit tx: saved_state.Tx) {
-    // A new table won't compile until it's listed here.
-    State { names, costume, trims, worktables } = after
+    // A new table won't compile until it's listed here. `invariants` looks after the totals.
+    State {
+      names,
+      costume,
+      trims,
+      worktables,
+      ledger,
+      stock: _,
+      table_use: _,
+      table_output: _,
+      finished: _,
+    } = after
+
     is_designer = tx.role >= Role.designer.rank()
 
     only_own_name = names.all_changes(before.names, (member_id, _, _) => member_id == tx.user_id)
@@ -28,5 +39,108 @@ pub State is saved_state.Stored {
     })
 
     tx.guard_rule("a trim is never removed, and keeps its unit", same_units)
+
+    // This covers striking an entry out, as well as adding one.
+    own_tables = ledger.all_changes(before.ledger, (_, _, entry) => {
+      table_id = entry?.table_id else return true
+      before.worktables.get(table_id) is some(worktable) and worktable.leader_ids.has(tx.user_id)
+    })
+
+    kept_own_tables = tx.keeps_rule("leaders record only for their own tables", own_tables)
+    proved require kept_own_tables
+
+    same_supply = ledger.all_changes(before.ledger, (_, _, entry) => entry?.table_id is not none)
+    kept_supply = tx.keeps_rule("only a designer changes the supply", is_designer or same_supply)
+    proved require kept_supply
+
+    is_honest = ledger.all_changes(before.ledger, (_, old_entry, new_entry) => {
+      is_added_or_struck_out_by(tx.user_id, old_entry, new_entry)
+    })
+
+    kept_history =
+      tx.keeps_rule("an entry is signed by its author, and can only be struck out", is_honest)
+    proved require kept_history
   }
+
+  fn invariants(before: State, after: State, edit checks: saved_state.Checks) {
+    State { costume, trims, worktables, ledger, stock, table_use, table_output, finished, .. } =
+      after
+
+    // A Stock can't have more used than supplied, so with these two nobody overdraws the store.
+    supply_adds_up = ledger.totals_match(
+      before.ledger,
+      key: entry => entry.trim_key(),
+      amount: entry => entry.effect().supply,
+      totals: stock,
+      totals_before: before.stock,
+      total: total => total.supply,
+    )
+    kept_supply = checks.keeps_rule("a trim's supply is the sum of its entries", supply_adds_up)
+    proved require kept_supply
+
+    use_adds_up = ledger.totals_match(
+      before.ledger,
+      key: entry => entry.trim_key(),
+      amount: entry => entry.effect().used,
+      totals: stock,
+      totals_before: before.stock,
+      total: total => total.used,
+    )
+    kept_use = checks.keeps_rule("a trim's use is the sum of its entries", use_adds_up)
+    proved require kept_use
+
+    // An Amount can't be negative, so with this no table hands back more than it drew.
+    table_use_adds_up = ledger.totals_match(
+      before.ledger,
+      key: entry => (entry.table_key(), entry.trim_key()),
+      amount: entry => entry.effect().used,
+      totals: table_use,
+      totals_before: before.table_use,
+      total: total => total,
+    )
+    kept_table_use = checks.keeps_rule("a table's use is the sum of its entries", table_use_adds_up)
+    proved require kept_table_use
+
+    output_adds_up = ledger.totals_match(
+      before.ledger,
+      key: entry => entry.table_key(),
+      amount: entry => entry.effect().finished,
+      totals: table_output,
+      totals_before: before.table_output,
+      total: total => total,
+    )
+      and ledger.total_change(before.ledger, entry => entry.effect().finished)
+        == i128(finished) - i128(before.finished)
+    kept_output =
+      checks.keeps_rule("the finished costumes are the sum of their entries", output_adds_up)
+    proved require kept_output
+
+    is_within_copies = finished <= (costume?.copies else 0)
+      or (finished == before.finished and costume == before.costume)
+    kept_copies =
+      checks.keeps_rule("no more costumes are finished than are to be made", is_within_copies)
+    proved require kept_copies
+
+    names_exist = ledger.all_new_values(
+      before.ledger,
+      entry => entry.trim_id,
+      id => id is none or trims.has(id else ""),
+    )
+      and ledger.all_new_values(
+        before.ledger,
+        entry => entry.table_id,
+        id => id is none or worktables.has(id else ""),
+      )
+      and worktables.all_changes(before.worktables, (id, _, _) => {
+        worktables.has(id) or ledger.count_by(it => it.by_table, id) == 0
+      })
+
+    checks.guard_rule("an entry's trim and table exist", names_exist)
+  }
+}
+
+fn is_added_or_struck_out_by(user_id: Str, old_entry: Entry?, new_entry: Entry?) -> Bool {
+  entry = new_entry else return false
+  earlier = old_entry else return entry.recorded.user_id == user_id and entry.struck_out is none
+  entry.struck_out?.user_id == user_id and earlier == Entry { ..entry, struck_out: none }
 }

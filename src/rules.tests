@@ -1,5 +1,6 @@
 // These tests break each rule on purpose. The mutations never do, so nothing else would notice if a
 // rule were weakened or removed.
+import ../share/entry_kinds { EntryKind }
 
 const plumes = Trim {
   name: "Plumes",
@@ -9,11 +10,29 @@ const plumes = Trim {
   per_costume: 10,
 }
 
+fn signed(user_id: Str) -> Signature { Signature { user_id, at: Moment.epoch() } }
+
+// An entry about the plumes, or about the Window table, or both.
+fn entry_by(user_id: Str, kind: EntryKind, amount: Portion) -> Entry {
+  Entry {
+    kind,
+    table_id: if kind is :delivery | :write_off { none } else { some("window") },
+    trim_id: if kind is :finish { none } else { some("plumes") },
+    amount,
+    recorded: signed(user_id),
+  }
+}
+
+// Ana leads the Window table, which has drawn 30 of the 100 plumes and finished 2 of 10 costumes.
 fn sample_state() -> State {
   var sample = State {}
   sample.trims.insert("plumes", plumes)
   sample.worktables.insert("window", Worktable { name: "Window", leader_ids: ["ana"] })
   sample.worktables.insert("door", Worktable { name: "Door", leader_ids: ["beto"] })
+  sample.costume = Costume { name: "Firebird", copies: 10, parade: none }
+  sample.record("delivered", entry_by("dora", :delivery, 100))
+  sample.record("drawn", entry_by("ana", :draw, 30))
+  sample.record("finished", entry_by("ana", :finish, 2))
   sample
 }
 
@@ -54,4 +73,69 @@ test "only a designer changes the plan" {
 test "a trim is never removed, and keeps its unit" {
   expect not is_allowed("dora", db => db.trims.remove("plumes"))
   expect not is_allowed("dora", db => db.trims.put("plumes", Trim { ..plumes, unit: :meters }))
+}
+
+test "leaders record only for their own tables" {
+  kind = each(EntryKind.draw, EntryKind.hand_back, EntryKind.finish)
+  user_id = each("ana", "beto", "dora")
+  expect is_allowed(user_id, db => db.record("new", entry_by(user_id, kind, 1)))
+    == (user_id == "ana")
+  expect is_allowed(user_id, db => db.strike_out("drawn", signed(user_id))) == (user_id == "ana")
+}
+
+test "only a designer changes the supply" {
+  kind = each(EntryKind.delivery, EntryKind.write_off)
+  expect is_allowed("dora", db => db.record("new", entry_by("dora", kind, 1)))
+  expect not is_allowed("ana", db => db.record("new", entry_by("ana", kind, 1)))
+}
+
+test "an entry is signed by its author, and can only be struck out" {
+  expect not is_allowed("ana", db => db.record("new", entry_by("beto", :draw, 1)))
+  expect not is_allowed("ana", db => db.strike_out("drawn", signed("beto")))
+  expect not is_allowed("ana", db => db.ledger.put("drawn", Entry {
+    ..entry_by("ana", :draw, 30),
+    note: "Hm",
+  }))
+
+  expect not is_allowed("ana", db => {
+    db.strike_out("drawn", signed("ana"))
+    db.ledger.remove("drawn")
+  })
+}
+
+test "each total is the sum of its entries" {
+  expect not is_allowed("dora", db => db.stock.put("plumes", Stock { supply: 101, used: 30 }))
+  expect not is_allowed("dora", db => db.stock.put("plumes", Stock { supply: 100, used: 29 }))
+  expect not is_allowed("dora", db => db.table_use.put(("door", "plumes"), 1))
+  expect not is_allowed("dora", db => db.table_output.put("door", 1))
+  expect not is_allowed("dora", db => db.finished = 3)
+}
+
+test "no more costumes are finished than are to be made" {
+  copies = each(1, 2)
+  expect is_allowed("dora", db => db.costume = Costume { name: "Firebird", copies, parade: none })
+    == (copies == 2)
+}
+
+test "an entry's trim and table exist" {
+  expect not is_allowed("dora", db => db.record("new", Entry {
+    ..entry_by("dora", :delivery, 1),
+    trim_id: "beads",
+  }))
+
+  expect not is_allowed("dora", db => db.worktables.remove("window"))
+  expect is_allowed("dora", db => db.worktables.remove("door"))
+}
+
+test "the totals take an entry that just fits, and refuse one more" {
+  (kind, most, refusal) = each(
+    (EntryKind.draw, 70, Refusal.store_too_low),
+    (EntryKind.write_off, 70, Refusal.store_too_low),
+    (EntryKind.hand_back, 30, Refusal.table_too_low),
+    (EntryKind.finish, 8, Refusal.too_many_costumes),
+    (EntryKind.delivery, max_amount - 100, Refusal.supply_too_large),
+  )
+  var fitting = sample_state(), overfull = sample_state()
+  fitting.record("new", entry_by("ana", kind, most))
+  expect overfull.record("new", entry_by("ana", kind, most + 1)) fails e and e == refusal
 }

@@ -1,13 +1,15 @@
 // What the server saves. Rows are held in memory, and each change is synced to a log on disk before
 // the reply is sent. rules.stet has the rules that every change follows.
 part rules
+part totals
 
 import time
 import server/members
 import server/saved_state
 import server/store
-import ../share/amounts { Copies, Portion, Unit }
+import ../share/amounts { Amount, Copies, Count, Portion, Unit, max_amount }
 import ../share/looks { Color, TrimKind }
+import ./entry { Effect, Entry, EntryIndexes, Signature }
 import ./roles { Role }
 
 // A form shows the message that follows each `where`.
@@ -33,6 +35,12 @@ pub data Trim {
 // A table may have several leaders, as for a day and a night shift, and a person may lead several.
 pub data Worktable { name: Name, leader_ids: List<Text> }
 
+// `supply` is what was delivered and not written off, and `used` is what the tables have drawn and
+// not handed back. No value of this type can have more used than supplied.
+pub data Stock { supply: Amount = 0, used: Amount = 0 } where used <= supply
+
+pub fn Stock.in_store(self) -> Amount { @supply - @used }
+
 // Everyone in the workroom may see all of these rows.
 pub type State {
   // By user id. Show these to others, and not email addresses.
@@ -40,6 +48,15 @@ pub type State {
   pub costume: Costume? = none,
   pub trims: store.Table<Text, Trim> = store.Table(),            // by id
   pub worktables: store.Table<Text, Worktable> = store.Table(),  // by id
+
+  // By id, and so in the order that they were recorded.
+  pub readonly ledger: store.Table<Text, Entry, store.InMemory, EntryIndexes> = store.Table(),
+
+  // The ledger's totals.
+  stock: store.Table<Text, Stock> = store.Table(),               // by trim
+  table_use: store.Table<(Text, Text), Amount> = store.Table(),  // by table and trim
+  table_output: store.Table<Text, Count> = store.Table(),        // finished costumes, by table
+  pub readonly finished: Count = 0,
 }
 
 pub State is store.Tables

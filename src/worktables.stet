@@ -49,6 +49,12 @@ export mutation update(
 
 export mutation remove(_: Staff, edit db: State, id: Text, seen: Seen<TableDetails>) {
   seen.check_unchanged(details_of(access.worktable(db, id)))
+  if db.ledger.count_by(it => it.by_table, id) > 0 {
+    fail calls.invalid(
+      "This table is in the ledger, so it has to stay. You can take off its leaders."
+    )
+  }
+
   db.worktables.remove(id)
 }
 
