@@ -43,3 +43,4 @@ The forecast:
 - No two tables have the same name. A table may have several leaders, and a person may lead several.
 - A table that's in the ledger can't be removed, and the number of copies can't go below the number
   that are finished.
+- A leader's slip may have several trims. If one line is refused, none of it is saved.

@@ -12,3 +12,11 @@ pub fn worktable(db: State, id: Str) -> Worktable {
 pub fn leads(db: State, user: User, table_id: Str) -> Bool {
   db.worktables.get(table_id) is some(found) and found.leader_ids.has(user.id)
 }
+
+pub fn check_leads(db: State, user: User, table_id: Str) {
+  claim succeeds == (db.worktables.get(table_id) is some(found) and found.leader_ids.has(user.id))
+
+  if not leads(db, user, table_id) {
+    fail calls.forbidden("Only this table's leaders can record for it.")
+  }
+}

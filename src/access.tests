@@ -1,9 +1,14 @@
+import calls { Edit }
 import server/access_test { Customer }
-import server/scenarios { anonymous }
+import server/scenarios { TestClient, anonymous }
 import server/two_worlds
 import ./account { joined, signed_in }
 import ./main { play }
 import ./people { invited }
+import ./trims { TrimDetails }
+import ./workroom { describe_costume, drawing, handing_back }
+import ./worktables { TableDetails }
+import ./recording
 
 // This fails if a user can see or change what's another's, or use what's only for staff. It finds
 // each export by itself, and the list names those that the whole workroom shares.
@@ -15,6 +20,9 @@ test "each route keeps users apart" with scenarios {
     :shared("/_calls/costume/details"),
     :shared("/_calls/trims/list"),
     :shared("/_calls/worktables/list"),
+    // Every table draws from the one store.
+    :shared_input("POST /_calls/recording/draw", "trim_id"),
+    :shared_input("POST /_calls/recording/hand_back", "trim_id"),
   ])
 }
 
@@ -31,12 +39,19 @@ test "only staff can tell what a member's email address is" with scenarios {
       () => admin.post_call(Server.people.invite("Ann", "ann@example.com", :leader)),
       () => admin.post_call(Server.people.invite("Ann", "amy@example.com", :leader)),
     )
+
+    // The test can't make up this call's arguments by itself.
+    door = TableDetails { name: "Door", leader_ids: [] }
+    editing = Server.worktables.update(admin.send(Server.worktables.add(door)), Edit.of(door, door))
+    for outsider in [bo, anonymous()] { expect outsider.send(editing) fails _ }
   })
 }
 
 const only_for_designers: List<Text> = [
   "/_calls/people/*",
   "/_calls/costume/describe",
+  "/_calls/recording/deliver",
+  "/_calls/recording/write_off",
   "/_calls/trims/add",
   "/_calls/trims/update",
   "/_calls/trims/set_dropped",
@@ -54,7 +69,8 @@ const only_for_admins = """
 // This is called for each of two users, on one server. If the test can't make an export work, it
 // prints a line to add here, and a release waits for that.
 fn set_up_users(name: Str) -> Customer {
-  (user, signed_out, admin) = (joined(name), joined("old-{name}"), signed_in("admin"))
+  ((user, user_id), signed_out, admin) = (invited(name), joined("old-{name}"), signed_in("admin"))
+  work_at_own_table(admin, user, user_id, name)
   expect signed_out.post("/_calls/sign_out", "").status() == 204
   ((clerk, _), (leaver, leaver_id)) =
     (invited("clerk-{name}", :designer), invited("left-{name}", :designer))
@@ -65,4 +81,18 @@ fn set_up_users(name: Str) -> Customer {
     refused: [(signed_out, "/_calls/account/my_name"), (clerk, only_for_admins)],
     leavers: [(leaver, admin.new_call(Server.people.set_disabled(leaver_id, true)))],
   }
+}
+
+fn work_at_own_table(admin: TestClient, leader: TestClient, leader_id: Str, name: Str) {
+  describe_costume(admin, 10_000)
+  plumes = TrimDetails { name: "Plumes of {name}", kind: :feathers, color: :pink, per_costume: 1 }
+  trim_id = admin.send(Server.trims.add(plumes, :pieces, 100_000))
+  table_id = admin.send(Server.worktables.add(TableDetails {
+    name: "Table of {name}",
+    leader_ids: [leader_id],
+  }))
+
+  leader.send(drawing(table_id, trim_id, 1000))
+  leader.send(handing_back(table_id, trim_id, 1))
+  leader.send(Server.recording.finish(table_id, 1))
 }

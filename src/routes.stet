@@ -5,6 +5,7 @@ import ./account
 import ./account_mail
 import ./costume
 import ./people
+import ./recording
 import ./reset
 import ./state { database }
 import ./trims
@@ -22,6 +23,7 @@ pub fn add(edit router: backend.Router) {
   account.add_routes(edit router)
   costume.add_routes(edit router)
   people.add_routes(edit router)
+  recording.add_routes(edit router)
   reset.add_routes(edit router)
   trims.add_routes(edit router)
   worktables.add_routes(edit router)

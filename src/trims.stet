@@ -3,8 +3,9 @@ import calls { Edit }
 import fields
 import unicode
 import server/backend { Staff, Tx, User }
-import ../share/amounts { Portion, Quantity, Unit }
+import ../share/amounts { Amount, Portion, Quantity, Unit }
 import ../share/looks { Color, TrimKind }
+import ./recording
 import ./state { Name, State }
 
 // A trim as the page shows it.
@@ -24,7 +25,7 @@ pub Trim is fields.Fields
 pub data TrimDetails { name: Name, kind: TrimKind, color: Color, per_costume: Quantity }
 
 // `details` is what the form for editing it starts from.
-pub data ListedTrim { trim: Trim, details: TrimDetails }
+pub data ListedTrim { trim: Trim, details: TrimDetails, supply: Amount, in_store: Amount }
 
 pub ListedTrim is fields.Fields
 
@@ -41,29 +42,35 @@ fn details_of(saved: state.Trim) -> TrimDetails {
 
 // Gives the trims in the order that they were added.
 export query list(_: User, db: State) -> List<ListedTrim> {
-  db.trims.all().map(row => ListedTrim {
-    trim: shown(row.key(), row.value()),
-    details: details_of(row.value()),
+  db.trims.all().map(row => {
+    (id, saved) = (row.key(), row.value())
+    stock = db.stock_of(id)
+    ListedTrim {
+      trim: shown(id, saved),
+      details: details_of(saved),
+      supply: stock.supply,
+      in_store: stock.in_store(),
+    }
   })
 }
 
+// `quantity` is the first supply, which is none if nothing has come yet.
 export mutation add(
   _: Staff,
   edit db: State,
   edit tx: Tx,
   details: TrimDetails,
   unit: Unit,
+  quantity: Quantity?,
 ) -> Text {
   id = tx.new_id()
   check_name_is_free(db, id, details.name)
   TrimDetails { name, kind, color, per_costume } = details
-  db.trims.insert(id, state.Trim {
-    name,
-    kind,
-    color,
-    unit,
-    per_costume: steps(unit, per_costume, "per_costume"),
-  })
+  portion = steps(unit, per_costume, "per_costume")
+  db.trims.insert(id, state.Trim { name, kind, color, unit, per_costume: portion })
+  if quantity is some(supply) {
+    recording.record_supply(edit db, edit tx, :delivery, id, supply, "First supply")
+  }
 
   id
 }

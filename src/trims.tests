@@ -11,10 +11,11 @@ test "the designer lists the prototype's trims, and a leader reads them" with sc
     tab.type("Kind", "Braid")
     tab.type("Counted in", "Meters")
     tab.type("On one costume", "2.5")
+    tab.type("Supply", "812.5")
     tab.click("Add trim")
 
     leader = invited("Ana").0.open_tab("/")
-    expect leader.texts(css("tbody td")) == ["Gold braid", "Braid", "2.5 m"]
+    expect leader.texts(css("tbody td")) == ["Gold braid", "Braid", "2.5 m", "812.5 m", "812.5 m"]
     expect not leader.is_visible("Add a trim")
   })
 }
@@ -23,13 +24,15 @@ test "a trim is refused for part of a piece, a name that's taken, or a leader" w
   play(() => {
     ((dora, _), (ana, _)) = (invited("Dora", :designer), invited("Ana"))
     plumes = TrimDetails { name: "Plumes", kind: :feathers, color: :pink, per_costume: 10 }
-    expect ana.send(Server.trims.add(plumes, :pieces)) fails e and e.kind is :forbidden
-    expect dora.send(Server.trims.add(TrimDetails { ..plumes, per_costume: 1.5 }, :pieces)) fails e
-      and e.message == "Enter a whole number of pieces."
+    expect ana.send(Server.trims.add(plumes, :pieces, none)) fails e and e.kind is :forbidden
+    expect dora.send(
+      Server.trims.add(TrimDetails { ..plumes, per_costume: 1.5 }, :pieces, none)
+    ) fails e and e.message == "Enter a whole number of pieces."
 
-    _ = dora.send(Server.trims.add(plumes, :pieces))
-    expect dora.send(Server.trims.add(TrimDetails { ..plumes, name: "plumes " }, :grams)) fails e
-      and e.message == "There's already a trim with that name."
+    _ = dora.send(Server.trims.add(plumes, :pieces, none))
+    expect dora.send(
+      Server.trims.add(TrimDetails { ..plumes, name: "plumes " }, :grams, none)
+    ) fails e and e.message == "There's already a trim with that name."
   })
 }
 
@@ -38,7 +41,7 @@ test "the designer changes a trim, drops it, and can't restore it under a taken 
   play(() => {
     (dora, _) = invited("Dora", :designer)
     braid = TrimDetails { name: "Braid", kind: :braid, color: :gold, per_costume: 2.5 }
-    _ = dora.send(Server.trims.add(braid, :meters))
+    _ = dora.send(Server.trims.add(braid, :meters, none))
     tab = dora.open_tab("/")
     tab.click("Edit Braid")
     tab.type("Meters on one costume", "1.75")
@@ -47,7 +50,7 @@ test "the designer changes a trim, drops it, and can't restore it under a taken 
 
     tab.click("Drop Braid")
     expect tab.is_visible("Dropped") and not tab.is_visible("1.75 m")
-    _ = dora.send(Server.trims.add(braid, :meters))
+    _ = dora.send(Server.trims.add(braid, :meters, none))
     tab.click("Restore Braid")
     expect tab.has_text(css("body"), "There's already a trim with that name.")
   })

@@ -57,6 +57,8 @@ view TrimTable(rows: List<ListedTrim>, is_designer: Bool) {
     data_table.column("trim.name", "Trim"),
     data_table.column("trim.kind", "Kind"),
     data_table.column("trim.per_costume", "On one costume", sortable: false),
+    data_table.column("supply", "Supply", sortable: false),
+    data_table.column("in_store", "In the store", sortable: false),
     data_table.actions_column("Actions", width: 170),
   ].filter(column => is_designer or not column.is_actions)
   live table = data_table.table(rows, row => row.trim.id, @columns)
@@ -72,6 +74,8 @@ view TrimTable(rows: List<ListedTrim>, is_designer: Bool) {
         } else {
           "{trim.unit.show(trim.per_costume)}"
         }
+        "supply" => "{trim.unit.show(row.supply)}"
+        "in_store" => "{trim.unit.show(row.in_store)}"
         else => <TrimButtons row={row} on.open={@editing_id = trim.id}/>
       }
     }

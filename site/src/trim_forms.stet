@@ -32,6 +32,7 @@ pub view NewTrimDialog(on.close) {
           </select>
         </label>
         <Field label="On one costume" inputmode="decimal" value={edit @draft.per_costume} required/>
+        <Field label="Supply" name="quantity" inputmode="decimal"/>
       </div>
       <footer>
         <button type="button" on.click={on.close()}>"Cancel"</button>

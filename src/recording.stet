@@ -1,0 +1,150 @@
+// Everything that people write in the ledger.
+import calls
+import server/backend { Staff, Tx, User }
+import ../share/amounts { Copies, Quantity }
+import ../share/entry_kinds { EntryKind }
+import ./access
+import ./entry { Entry, Note, Signature }
+import ./state { Refusal, State }
+import ./trims
+
+// One line of a table's slip. The page sends a line for every trim, and most are left blank.
+pub data Line { trim_id: Text, quantity: Quantity? }
+
+// A slip is one transaction, so if one of its lines is refused, none is saved.
+export mutation draw(user: User, edit db: State, edit tx: Tx, table_id: Text, lines: List<Line>) {
+  access.check_leads(db, user, table_id)
+  record_slip(edit db, edit tx, :draw, table_id, lines)
+}
+
+export mutation hand_back(
+  user: User,
+  edit db: State,
+  edit tx: Tx,
+  table_id: Text,
+  lines: List<Line>,
+) {
+  access.check_leads(db, user, table_id)
+  record_slip(edit db, edit tx, :hand_back, table_id, lines)
+}
+
+export mutation finish(user: User, edit db: State, edit tx: Tx, table_id: Text, costumes: Copies) {
+  access.check_leads(db, user, table_id)
+  entry = Entry {
+    kind: :finish,
+    table_id,
+    trim_id: none,
+    amount: costumes,
+    recorded: signature(tx),
+  }
+
+  record(edit db, edit tx, entry, "costumes")
+}
+
+export mutation deliver(
+  _: Staff,
+  edit db: State,
+  edit tx: Tx,
+  trim_id: Text,
+  quantity: Quantity,
+  note: Note,
+) {
+  record_supply(edit db, edit tx, :delivery, trim_id, quantity, note)
+}
+
+// For trim in the store that's spoiled or missing.
+export mutation write_off(
+  _: Staff,
+  edit db: State,
+  edit tx: Tx,
+  trim_id: Text,
+  quantity: Quantity,
+  note: Note,
+) {
+  record_supply(edit db, edit tx, :write_off, trim_id, quantity, note)
+}
+
+pub fn record_supply(
+  edit db: State,
+  edit tx: Tx,
+  kind: EntryKind,
+  trim_id: Str,
+  quantity: Quantity,
+  note: Note,
+) {
+  require kind is :delivery | :write_off
+
+  amount = trims.steps(trims.find(db, trim_id).unit, quantity, "quantity")
+  entry = Entry {
+    kind,
+    table_id: none,
+    trim_id: Text(trim_id),
+    amount,
+    note,
+    recorded: signature(tx),
+  }
+
+  record(edit db, edit tx, entry, "quantity")
+}
+
+fn record_slip(edit db: State, edit tx: Tx, kind: EntryKind, table_id: Str, lines: [Line]) {
+  require kind is :draw | :hand_back
+
+  if lines.all(line => line.quantity is none) {
+    fail calls.invalid("Enter an amount for at least one trim.")
+  }
+
+  for i, line in lines {
+    quantity = line.quantity else continue
+    field: Text = "lines[{i}].quantity"
+    trim = trims.find(db, line.trim_id)
+    if trim.is_dropped and kind is :draw {
+      fail calls.invalid("The designer has dropped {trim.name} from the costume.", field: field)
+    }
+
+    amount = trims.steps(trim.unit, quantity, field)
+    entry = Entry {
+      kind,
+      table_id: Text(table_id),
+      trim_id: line.trim_id,
+      amount,
+      recorded: signature(tx),
+    }
+
+    record(edit db, edit tx, entry, field)
+  }
+}
+
+pub fn signature(tx: Tx) -> Signature { Signature { user_id: tx.user_id, at: tx.now } }
+
+// A refusal is shown at `field`.
+fn record(edit db: State, edit tx: Tx, entry: Entry, field: Str) {
+  db.record(tx.new_id(), entry) catch refusal {
+    fail calls.invalid(explain(db, entry, refusal), field: field)
+  }
+}
+
+fn explain(db: State, entry: Entry, refusal: Refusal) -> Text {
+  trim = db.trims.get(entry.trim_key()) else return costumes_left(db)
+  in_store = db.stock_of(entry.trim_key()).in_store()
+  at_table = db.used_at(entry.table_key(), entry.trim_key())
+  match refusal {
+    :store_too_low if in_store == 0 => "The store has run out of {trim.name}."
+    :store_too_low => "The store has only {trim.unit.show(in_store)} of {trim.name}."
+    :table_too_low if at_table == 0 => "This table has no {trim.name} to hand back."
+    :table_too_low => "This table can hand back at most {trim.unit.show(at_table)} of {trim.name}."
+    else => "That's more than the store can count."
+  }
+}
+
+fn costumes_left(db: State) -> Text {
+  if db.costume is none {
+    return "The designer hasn't yet said how many copies to make."
+  }
+
+  match db.copies() - db.finished {
+    0 => "Every costume is already finished."
+    1 => "There's only 1 costume left to make."
+    left => "There are only {left} costumes left to make."
+  }
+}

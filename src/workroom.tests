@@ -1,0 +1,65 @@
+// The workroom that most scenes start from.
+import calls { Edit, ExportCall }
+import time
+import server/scenarios { TestClient }
+import ../share/amounts { Copies, Quantity }
+import ./costume { Costume }
+import ./people { invited }
+import ./recording { Line }
+import ./trims { TrimDetails }
+import ./worktables { TableDetails }
+
+// Dora is the designer. Ana leads the Window table, and Beto the Door table. The rest are ids.
+pub data Workroom {
+  dora: TestClient,
+  ana: TestClient,
+  beto: TestClient,
+  window: Text,
+  door: Text,
+  plumes: Text,
+  braid: Text,
+}
+
+// There are 100 Firebirds to make. Each takes 10 of the 1,050 plumes, and 2.5 of the 300 meters of
+// braid.
+pub fn open_workroom() -> Workroom {
+  ((dora, _), (ana, ana_id), (beto, beto_id)) =
+    (invited("Dora", :designer), invited("Ana"), invited("Beto"))
+  describe_costume(dora, 100)
+  plumes = TrimDetails { name: "Plumes", kind: :feathers, color: :pink, per_costume: 10 }
+  braid = TrimDetails { name: "Braid", kind: :braid, color: :gold, per_costume: 2.5 }
+  Workroom {
+    window: dora.send(Server.worktables.add(TableDetails { name: "Window", leader_ids: [ana_id] })),
+    door: dora.send(Server.worktables.add(TableDetails { name: "Door", leader_ids: [beto_id] })),
+    plumes: dora.send(Server.trims.add(plumes, :pieces, 1050)),
+    braid: dora.send(Server.trims.add(braid, :meters, 300)),
+    dora,
+    ana,
+    beto,
+  }
+}
+
+pub fn describe_costume(designer: TestClient, copies: Copies, parade: time.Date? = none) {
+  saved = designer.send(Server.costume.details())
+  firebird = Costume { name: "Firebird", copies, parade }
+  _ = designer.send(Server.costume.describe(Edit.of(saved, some(firebird))))
+}
+
+pub fn drawing(table_id: Str, trim_id: Str, quantity: Quantity) -> ExportCall<()> {
+  Server.recording.draw(table_id, [Line { trim_id, quantity }])
+}
+
+pub fn handing_back(table_id: Str, trim_id: Str, quantity: Quantity) -> ExportCall<()> {
+  Server.recording.hand_back(table_id, [Line { trim_id, quantity }])
+}
+
+// Gives the plumes and the centimeters of braid that are in the store.
+pub fn in_store(room: Workroom) -> List<Int> {
+  room.dora.send(Server.trims.list()).map(listed => listed.in_store)
+}
+
+// Gives the message that a call is refused with, or "" if it's accepted.
+pub fn refusal(client: TestClient, call: ExportCall<()>) -> Text {
+  client.send(call) catch e { return copy e.message }
+  ""
+}
