@@ -1,0 +1,126 @@
+// Will a trim last? Everything here is exact arithmetic on whole steps.
+import ./amounts { Amount, Copies, Count, Portion }
+
+// A rate of use, which is `amount` for every `costumes`. It's a fraction so that nothing is rounded
+// before the last step.
+pub data Pace { amount: Portion, costumes: Copies = 1 }
+
+// All that a trim's forecast depends on. `prototype` is the amount on the prototype costume.
+pub data Standing {
+  copies: Count,
+  finished: Count,
+  prototype: Portion,
+  used: Amount,
+  in_store: Amount,
+} where finished <= copies
+
+// `tight` lasts, with less than a twentieth to spare.
+pub type Outlook = short | tight | enough
+
+// The costumes that are still to be made.
+pub fn Standing.left(self) -> Count {
+  claim @finished + result == @copies
+
+  @copies - @finished
+}
+
+// A trim that nobody has drawn yet has no pace, or it would seem to last forever.
+pub fn real_pace(used: Amount, finished: Count) -> Pace? {
+  if finished == 0 or used == 0 { return none }
+  Pace { amount: used, costumes: finished }
+}
+
+pub fn Standing.real_pace(self) -> Pace? { real_pace(@used, @finished) }
+
+pub fn Standing.prototype_pace(self) -> Pace { Pace { amount: @prototype } }
+
+// The pace that the forecast goes by.
+pub fn Standing.pace(self) -> Pace {
+  claim if @finished > 0 and @used > 0 {
+    result.amount == @used and result.costumes == @finished
+  } else {
+    result.amount == @prototype and result.costumes == 1
+  }
+
+  @real_pace() else @prototype_pace()
+}
+
+// Whether `amount` is enough for that many costumes.
+pub spec fn is_enough(amount: Int, costumes: Int, pace: Pace) -> Bool {
+  costumes * pace.amount <= amount * pace.costumes
+}
+
+// Returns the number of the first costume that can't have all of its share, or none if the last
+// one can.
+pub fn Standing.runs_out_at(self, pace: Pace) -> Int? {
+  claim (result is none) == is_enough(@in_store, @copies - @finished, pace)
+  claim if result is some(costume) {
+    @finished < costume <= @copies
+      and is_enough(@in_store, costume - 1 - @finished, pace)
+      and not is_enough(@in_store, costume - @finished, pace)
+  }
+
+  covered = @in_store * pace.costumes / pace.amount
+  if covered >= @left() { none } else { @finished + covered + 1 }
+}
+
+// Returns the most that every remaining costume can have, or none if they're all finished.
+pub fn Standing.suggested(self) -> Amount? {
+  claim (result is none) == (@finished == @copies)
+
+  // It never needs more than remains, and one step more would.
+  claim if result is some(each) {
+    each * (@copies - @finished) <= @in_store < (each + 1) * (@copies - @finished)
+  }
+
+  if @left() == 0 { none } else { @in_store / @left() }
+}
+
+// What a table should put on its next costume. Having trim to spare is no reason to outdo the
+// prototype.
+pub fn Standing.ration(self) -> Amount {
+  claim result <= @prototype and result * (@copies - @finished) <= @in_store
+  claim result == @prototype or @suggested() == result
+
+  min(@prototype, @suggested() else @prototype)
+}
+
+// Returns the least that has to be bought to reach the last costume.
+pub fn Standing.to_buy(self, pace: Pace) -> Int {
+  claim result >= 0 and is_enough(@in_store + result, @copies - @finished, pace)
+  claim result == 0 or not is_enough(@in_store + result - 1, @copies - @finished, pace)
+
+  max(0, @needed(pace) - @in_store)
+}
+
+// What the remaining costumes would take, rounded up.
+pub fn Standing.needed(self, pace: Pace) -> Int {
+  (@left() * pace.amount + pace.costumes - 1) / pace.costumes
+}
+
+pub fn Standing.outlook(self) -> Outlook {
+  claim (result is :short) == (not is_enough(@in_store, @copies - @finished, @pace()))
+
+  needed = @needed(@pace())
+  if @in_store < needed { return :short }
+  if (@in_store - needed) * 20 < needed { :tight } else { :enough }
+}
+
+// How far a pace is above the prototype's amount, or below it, to the nearest percent.
+pub fn Pace.percent_over(self, prototype: Portion) -> Int {
+  planned = prototype * @costumes
+  (@amount * 200 + planned) / (planned * 2) - 100
+}
+
+// A table that follows the suggestion does the others no harm. Whatever number of costumes it makes
+// with that amount, the store has it, and the costumes after those can have at least as much.
+pub proof fn following_the_suggestion_is_safe(now: Standing, later: Standing, each: Amount) {
+  require now.suggested() == each
+  require later.copies == now.copies and later.finished >= now.finished
+
+  spec taken = each * (later.finished - now.finished)
+  claim taken <= now.in_store
+  claim if later.in_store == now.in_store - taken and later.suggested() is some(next) {
+    next >= each
+  }
+}
