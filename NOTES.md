@@ -44,3 +44,4 @@ The forecast:
 - A table that's in the ledger can't be removed, and the number of copies can't go below the number
   that are finished.
 - A leader's slip may have several trims. If one line is refused, none of it is saved.
+- A trim "only just lasts" if it has less than a twentieth to spare.

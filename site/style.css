@@ -6,11 +6,15 @@
   --radius: .7rem;
   --font-heading: "Iowan Old Style", "Palatino Linotype", Palatino, Georgia, serif;
   --gold: #f6c945;
+  --good: light-dark(#12917a, #35c2a5);
+  --bad: light-dark(#d62f3c, #ff6b74);
 }
 
 .brand { font-family: var(--font-heading); white-space: nowrap }
 .account { flex-wrap: nowrap; --gap: .25rem }
 .account a { text-decoration: none }
+
+.drift { font-weight: 600; white-space: nowrap }
 
 /* Overlapping rows of sequins, on the workroom's colors. */
 .sequined {

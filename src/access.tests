@@ -18,6 +18,7 @@ test "each route keeps users apart" with scenarios {
     :shared("/_calls/account/join"),
     :shared("/_calls/reset/*"),
     :shared("/_calls/costume/details"),
+    :shared("/_calls/overview/*"),
     :shared("/_calls/trims/list"),
     :shared("/_calls/worktables/list"),
     // Every table draws from the one store.

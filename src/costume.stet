@@ -7,7 +7,7 @@ import ./state { Name, State }
 
 pub data Costume { name: Name, copies: Copies, parade: time.Date? }
 
-fn shown(db: State) -> Costume? {
+pub fn shown(db: State) -> Costume? {
   db.costume.map(saved => Costume { name: saved.name, copies: saved.copies, parade: saved.parade })
 }
 

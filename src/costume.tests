@@ -5,7 +5,7 @@ import ./people { invited }
 
 test "the designer describes the costume, and is told of a mistake" with scenarios, test_tabs {
   play(() => {
-    tab = invited("Dora", :designer).0.open_tab("/")
+    tab = invited("Dora", :designer).0.open_tab("/prototype")
     tab.click("Describe the costume")
     tab.type("Name", "Firebird")
     tab.type("Copies to make", "0")

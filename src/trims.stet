@@ -29,7 +29,7 @@ pub data ListedTrim { trim: Trim, details: TrimDetails, supply: Amount, in_store
 
 pub ListedTrim is fields.Fields
 
-fn shown(id: Str, saved: state.Trim) -> Trim {
+pub fn shown(id: Str, saved: state.Trim) -> Trim {
   state.Trim { name, kind, color, unit, per_costume, is_dropped } = saved
   Trim { id, name, kind, color, unit, per_costume, is_dropped }
 }

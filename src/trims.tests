@@ -5,7 +5,7 @@ import ./people { invited }
 
 test "the designer lists the prototype's trims, and a leader reads them" with scenarios, test_tabs {
   play(() => {
-    tab = invited("Dora", :designer).0.open_tab("/")
+    tab = invited("Dora", :designer).0.open_tab("/prototype")
     tab.click("Add a trim")
     tab.type("Name", "Gold braid")
     tab.type("Kind", "Braid")
@@ -14,7 +14,7 @@ test "the designer lists the prototype's trims, and a leader reads them" with sc
     tab.type("Supply", "812.5")
     tab.click("Add trim")
 
-    leader = invited("Ana").0.open_tab("/")
+    leader = invited("Ana").0.open_tab("/prototype")
     expect leader.texts(css("tbody td")) == ["Gold braid", "Braid", "2.5 m", "812.5 m", "812.5 m"]
     expect not leader.is_visible("Add a trim")
   })
@@ -42,7 +42,7 @@ test "the designer changes a trim, drops it, and can't restore it under a taken 
     (dora, _) = invited("Dora", :designer)
     braid = TrimDetails { name: "Braid", kind: :braid, color: :gold, per_costume: 2.5 }
     _ = dora.send(Server.trims.add(braid, :meters, none))
-    tab = dora.open_tab("/")
+    tab = dora.open_tab("/prototype")
     tab.click("Edit Braid")
     tab.type("Meters on one costume", "1.75")
     tab.click("Save")

@@ -39,6 +39,18 @@ pub fn open_workroom() -> Workroom {
   }
 }
 
+// Window makes 12 costumes with 168 plumes and 27 m of braid, and Door makes 8 with 82 and 18 m.
+// That leaves 800 plumes and 255 m in the store.
+pub fn make_twenty(room: Workroom) {
+  room.ana.send(drawing(room.window, room.plumes, 180))
+  room.ana.send(drawing(room.window, room.braid, 27))
+  room.ana.send(Server.recording.finish(room.window, 12))
+  room.ana.send(handing_back(room.window, room.plumes, 12))
+  room.beto.send(drawing(room.door, room.plumes, 82))
+  room.beto.send(drawing(room.door, room.braid, 18))
+  room.beto.send(Server.recording.finish(room.door, 8))
+}
+
 pub fn describe_costume(designer: TestClient, copies: Copies, parade: time.Date? = none) {
   saved = designer.send(Server.costume.details())
   firebird = Costume { name: "Firebird", copies, parade }

@@ -36,8 +36,9 @@ pub view Shell(children: view()) in Layout {
     <header>
       <a class="brand" href="/"><Icon name={icons.sparkles}/>"Will the Sequins Last"</a>
       <nav>
+        <NavLink section="" icon={icons.gauge} label="Forecast"/>
         <NavLink section="tables" icon={icons.scissors} label="Tables"/>
-        <NavLink section="" icon={icons.drama} label="Prototype"/>
+        <NavLink section="prototype" icon={icons.drama} label="Prototype"/>
         if @is_designer {
           <NavLink section="people" icon={icons.users} label="People"/>
         }

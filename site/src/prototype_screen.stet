@@ -11,7 +11,7 @@ import ./short_table { ShortTable }
 import ./swatch { TrimName }
 import ./trim_forms { EditTrimDialog, NewTrimDialog }
 
-view PrototypeScreen() at "/" in Shell {
+view PrototypeScreen() at "/prototype" in Shell {
   live prototype = await Server.costume.details()
   live all_trims = await Server.trims.list()
   live is_designer = await Server.account.is_designer()

@@ -1,0 +1,47 @@
+// The ways in which several screens show a forecast's figures.
+import locale
+import ../../share/amounts { Portion, Unit }
+import ../../share/forecast { Pace, Standing }
+
+// Gives the amount for one costume, to the nearest tenth of a piece or gram, or centimeter.
+pub fn per_costume(unit: Unit, pace: Pace) -> Text {
+  steps = F64(pace.amount) / F64(pace.costumes)
+  number = if unit is :meters {
+    locale.number(steps / 100.0, max_decimals: 2)
+  } else {
+    locale.number(steps, max_decimals: 1)
+  }
+
+  "{number} {unit.symbol}"
+}
+
+// A real pace, and how far it is from the prototype's amount.
+pub view RealPace(unit: Unit, pace: Pace?, prototype: Portion) {
+  if pace is some(real) {
+    percent = real.percent_over(prototype)
+    {per_costume(unit, real)}
+    if percent > 0 {
+      " " <small class="drift" class.danger={percent >= 5}>"+{percent.with_commas()}%"</small>
+    } else if percent < 0 {
+      " " <small class="drift success">"−{-percent}%"</small>
+    }
+  } else {
+    <span class="muted">"None yet"</span>
+  }
+}
+
+pub view Verdict(standing: Standing) {
+  if standing.runs_out_at(standing.pace()) is some(costume) {
+    <span class="badge danger verdict">"Runs out at costume {costume.with_commas()}"</span>
+  } else if standing.left() == 0 {
+    <span class="badge success verdict">"Lasted"</span>
+  } else if standing.outlook() is :tight {
+    <span class="badge warning verdict">"Only just lasts"</span>
+  } else {
+    <span class="badge success verdict">"Lasts"</span>
+  }
+}
+
+pub fn suggestion(unit: Unit, standing: Standing) -> Text {
+  standing.suggested().map(each => unit.show(each)) else "—"
+}

@@ -1,0 +1,67 @@
+// Where the workroom stands. The page makes the forecast from this, with share/forecast.stet.
+import server/backend { User }
+import ../share/amounts { Count }
+import ../share/forecast { Standing }
+import ./costume
+import ./state { State }
+import ./trims
+import ./worktables
+
+pub data TrimStanding { trim: trims.Trim, standing: Standing }
+
+// `trims` leaves out those that were dropped. `mid_batch` names the tables that have drawn trim
+// since they last finished a costume.
+pub data Overview {
+  costume: costume.Costume?,
+  finished: Count,
+  trims: List<TrimStanding>,
+  tables: List<worktables.Worktable>,
+  mid_batch: List<Text>,
+}
+
+export query everything(user: User, db: State) -> Overview {
+  tables = db.worktables.all().keys().map(id => worktables.shown(db, user, id))
+  Overview {
+    costume: costume.shown(db),
+    finished: db.finished,
+    trims: db.trims.all()
+      .keys()
+      .map(id => trim_standing(db, id))
+      .filter(it => not it.trim.is_dropped),
+    mid_batch: tables.filter(it => is_mid_batch(db, it.id)).map(it => Text(it.details.name)),
+    tables,
+  }
+}
+
+pub fn trim_standing(db: State, id: Str) -> TrimStanding {
+  // The forecast is made from this trim's own totals.
+  claim if succeeds {
+    result.standing.in_store == db.stock_of(id).supply - db.stock_of(id).used
+      and result.standing.used == db.stock_of(id).used
+      and result.standing.finished == db.finished
+      and result.standing.copies == (db.costume?.copies else 0)
+  }
+
+  (saved, stock) = (trims.find(db, id), db.stock_of(id))
+  if db.finished > db.copies() { panic("an invariant rules this out") }
+  standing = Standing {
+    copies: db.copies(),
+    finished: db.finished,
+    prototype: saved.per_costume,
+    used: stock.used,
+    in_store: stock.in_store(),
+  }
+
+  TrimStanding { trim: trims.shown(id, saved), standing }
+}
+
+fn is_mid_batch(db: State, table_id: Str) -> Bool {
+  var unreturned = Map<Text, Int>()
+  for row in db.ledger.all_with_key(it => it.by_table, table_id).reversed() {
+    entry = row.value()
+    if entry.effect().finished > 0 { break }
+    unreturned.get_or_insert(entry.trim_key(), 0) += entry.effect().used
+  }
+
+  unreturned.any((_, amount) => amount > 0)
+}

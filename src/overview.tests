@@ -1,0 +1,80 @@
+import test_tabs { css }
+import time
+import server/scenarios { becomes_true, wait }
+import ./account { signed_in }
+import ./main { play }
+import ./workroom { describe_costume, drawing, handing_back, make_twenty, open_workroom }
+import ./recording
+
+with scenarios, test_tabs
+
+test "the forecast compares each trim's real use with the prototype" {
+  play(() => {
+    room = open_workroom()
+    make_twenty(room)
+    tab = room.beto.open_tab("/")
+    expect tab.texts(css("hgroup > *")) == [
+      "Firebird",
+      "Plumes will run out at costume 85",
+      "1 of 2 trims won't reach costume 100 at this pace.",
+    ]
+    expect tab.is_visible("20 of 100 finished")
+    expect tab.texts(css(".verdict")) == ["Runs out at costume 85", "Lasts"]
+    expect tab.texts(css("dd"))
+      == ["800 pcs", "10 pcs", "12.5 pcs +25%", "10 pcs", "255 m", "2.5 m", "2.25 m −10%", "3.18 m"]
+    expect tab.attribute(css("[data-outlook=short] .runway"), "aria-label")
+      == "20 finished, 64 covered, 16 without"
+    expect tab.count(css(".mid-batch")) == 0
+  })
+}
+
+test "an open forecast follows the tables, and puts what runs out first at the top" {
+  play(() => {
+    room = open_workroom()
+    make_twenty(room)
+    tab = room.dora.open_tab("/")
+
+    // That makes 100 m on 20 costumes, so the last 200 m cover 40 more.
+    room.beto.send(drawing(room.door, room.braid, 55))
+    expect becomes_true(15s, () => tab.is_visible("Braid will run out at costume 61"))
+    expect tab.texts(css(".trim-name")) == ["Braid", "Plumes"]
+    expect tab.has_text(css(".mid-batch"), "In the middle of a batch: Door.")
+
+    room.beto.send(handing_back(room.door, room.braid, 55))
+    room.dora.send(Server.trims.set_dropped(room.plumes, true))
+    expect becomes_true(15s, () => tab.is_visible("Yes, everything will last"))
+    expect tab.texts(css(".trim-name")) == ["Braid"] and tab.count(css(".mid-batch")) == 0
+  })
+}
+
+test "the forecast has something to say from the first day to the last" {
+  play(() => {
+    expect signed_in("admin").open_tab("/").is_visible("Say how many copies to make")
+
+    room = open_workroom()
+    describe_costume(room.dora, 105)
+    tab = room.ana.open_tab("/")
+    expect tab.texts(css(".verdict")) == ["Only just lasts", "Lasts"]
+    expect tab.texts(css("dd"))[..4] == ["1,050 pcs", "10 pcs", "None yet", "10 pcs"]
+
+    room.ana.send(Server.recording.finish(room.window, 105))
+    tab.reload()
+    expect tab.is_visible("The sequins lasted!") and tab.texts(css(".suggested dd")) == ["—", "—"]
+  })
+}
+
+test "the days to the parade count down, and then it has passed" {
+  set_time_limit(2m)
+  play(() => {
+    room = open_workroom()
+    make_twenty(room)
+    describe_costume(room.dora, 100, parade: time.Date.of(2027, 3, 4))
+    tab = room.ana.open_tab("/")
+    expect tab.is_visible("3 days to the parade: finish 27 a day.")
+    wait(16h)
+    expect tab.is_visible("2 days to the parade: finish 40 a day.")
+    describe_costume(room.dora, 100, parade: time.Date.of(2027, 3, 1))
+    tab.reload()
+    expect tab.is_visible("The parade day has passed.")
+  })
+}
