@@ -45,3 +45,4 @@ The forecast:
   that are finished.
 - A leader's slip may have several trims. If one line is refused, none of it is saved.
 - A trim "only just lasts" if it has less than a twentieth to spare.
+- A table is told to use the prototype's amount, or the suggested amount if that's less.

@@ -1,6 +1,7 @@
 // Where the workroom stands. The page makes the forecast from this, with share/forecast.stet.
+import fields
 import server/backend { User }
-import ../share/amounts { Count }
+import ../share/amounts { Amount, Count }
 import ../share/forecast { Standing }
 import ./costume
 import ./state { State }
@@ -19,6 +20,14 @@ pub data Overview {
   mid_batch: List<Text>,
 }
 
+// `used` is the table's own, and `standing` is the whole workroom's.
+pub data TableTrim { trim: trims.Trim, standing: Standing, used: Amount }
+
+pub TableTrim is fields.Fields
+
+// `left` is the costumes that the workroom has still to make.
+pub data TableReport { worktable: worktables.Worktable, trims: List<TableTrim>, left: Int }
+
 export query everything(user: User, db: State) -> Overview {
   tables = db.worktables.all().keys().map(id => worktables.shown(db, user, id))
   Overview {
@@ -33,7 +42,21 @@ export query everything(user: User, db: State) -> Overview {
   }
 }
 
-pub fn trim_standing(db: State, id: Str) -> TrimStanding {
+// A dropped trim is listed as long as the table has some that it could hand back.
+export query of_table(user: User, db: State, id: Text) -> TableReport {
+  rows = db.trims.all().keys().map(trim_id => {
+    whole = trim_standing(db, trim_id)
+    TableTrim { trim: whole.trim, standing: whole.standing, used: db.used_at(id, trim_id) }
+  })
+
+  TableReport {
+    worktable: worktables.shown(db, user, id),
+    trims: rows.filter(row => row.used > 0 or not row.trim.is_dropped),
+    left: db.copies() - db.finished,
+  }
+}
+
+fn trim_standing(db: State, id: Str) -> TrimStanding {
   // The forecast is made from this trim's own totals.
   claim if succeeds {
     result.standing.in_store == db.stock_of(id).supply - db.stock_of(id).used

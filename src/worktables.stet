@@ -2,6 +2,7 @@
 import calls { Edit, Seen }
 import unicode
 import server/backend { Staff, Tx, User }
+import ../share/amounts { Count }
 import ./access
 import ./account
 import ./state { Name, State }
@@ -9,7 +10,13 @@ import ./state { Name, State }
 pub data TableDetails { name: Name, leader_ids: List<Text> }
 
 // `leaders` has their names, and `is_mine` says whether the user is one of them.
-pub data Worktable { key id: Text, details: TableDetails, leaders: List<Text>, is_mine: Bool }
+pub data Worktable {
+  key id: Text,
+  details: TableDetails,
+  leaders: List<Text>,
+  is_mine: Bool,
+  finished: Count,
+}
 
 fn details_of(saved: state.Worktable) -> TableDetails {
   TableDetails { name: saved.name, leader_ids: saved.leader_ids }
@@ -22,6 +29,7 @@ pub fn shown(db: State, user: User, id: Str) -> Worktable {
     details: details_of(saved),
     leaders: saved.leader_ids.map(leader_id => account.name_of(db, leader_id)),
     is_mine: access.leads(db, user, id),
+    finished: db.finished_at(id),
   }
 }
 

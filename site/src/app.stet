@@ -9,6 +9,7 @@ import ./people_screen
 import ./prototype_screen
 import ./reset_screens
 import ./sign_in { Welcome }
+import ./table_screen
 import ./tables_screen
 
 // The page's settings, which an ordinary app leaves as they are.

@@ -19,6 +19,7 @@ view ForecastScreen() at "/" in Shell {
       <Answer prototype={prototype} finished={@workroom.finished} rows={@rows}/>
       <Progress prototype={prototype} finished={@workroom.finished}/>
     </div>
+    <OwnTables workroom={@workroom}/>
     if @is_designer and @workroom.tables.is_empty() {
       <p class="alert">
         <span>"Next, " <a href="/tables">"add the tables and their leaders"</a> "."</span>
@@ -35,6 +36,20 @@ view ForecastScreen() at "/" in Shell {
     }
   } else {
     <GettingStarted workroom={@workroom} is_designer={@is_designer}/>
+  }
+}
+
+view OwnTables(workroom: Overview) {
+  live own = workroom.tables.filter(it => it.is_mine)
+
+  if not @own.is_empty() {
+    <div class="row">
+      for worktable in @own {
+        <a class="button primary" href="/tables/{worktable.id}">
+          <Icon name={icons.scissors}/>"Record for {worktable.details.name}"
+        </a>
+      }
+    </div>
   }
 }
 

@@ -38,7 +38,7 @@ view TableCard(worktable: Worktable, is_designer: Bool) {
 
   <li class="card stack" class.mine={worktable.is_mine}>
     <div class="row">
-      <h2>{@name}</h2>
+      <h2><a href="/tables/{worktable.id}">{@name}</a></h2>
       if worktable.is_mine { <span class="badge primary">"Yours"</span> }
       if is_designer {
         <button class="ghost small end" aria-label="Edit {@name}" on.click={@is_editing = true}>
@@ -47,6 +47,10 @@ view TableCard(worktable: Worktable, is_designer: Bool) {
       }
     </div>
     <p class="muted leaders">{led_by(worktable)}</p>
+    <p class="output">
+      <strong>{worktable.finished.with_commas()}</strong>
+      if worktable.finished == 1 { " costume finished" } else { " costumes finished" }
+    </p>
     if @is_editing {
       <EditTableDialog worktable={worktable} on.close={@is_editing = false}/>
     }

@@ -1,0 +1,162 @@
+// The forms with which a leader records for their table.
+import form_state
+import widgets/tabs
+import widgets/toasts
+import ../../share/amounts { Copies }
+import ../../src/overview { TableReport, TableTrim }
+import ../../src/recording { Line }
+import ./layout { Field }
+import ./swatch { TrimName }
+
+table Job   | label: Str {
+  draw      | "Draw"
+  hand_back | "Hand back"
+  finish    | "Finish"
+}
+
+pub view Recorder(report: TableReport) {
+  var job = Job.draw
+  live table_id = report.worktable.id
+
+  <div class="card stack">
+    <tabs.Tabs
+      id="job"
+      aria-label="What to record"
+      items={Job.all}
+      selected={@job}
+      on.select={@job = value}
+    >
+      view label(choice) { {choice.label} }
+    </tabs.Tabs>
+    <tabs.Panel id="job">
+      // Each form stays in the page, so a look at another tab doesn't lose what was typed.
+      <div class="stack" hidden={@job is not :draw}>
+        <DrawForm table_id={@table_id} rows={report.trims.filter(row => not row.trim.is_dropped)}/>
+      </div>
+      <div hidden={@job is not :hand_back}>
+        <HandBackForm table_id={@table_id} rows={report.trims.filter(row => row.used > 0)}/>
+      </div>
+      <div hidden={@job is not :finish}><FinishForm table_id={@table_id} left={report.left}/></div>
+    </tabs.Panel>
+  </div>
+}
+
+view DrawForm(table_id: Text, rows: List<TableTrim>) {
+  action fill_in(batch: Copies) {
+    skip if running
+
+    for i, row in rows {
+      await form_state.enter("draw", "lines[{i}].quantity", batch_quantity(row, batch))
+    }
+  }
+
+  if rows.is_empty() {
+    <p class="empty">"The designer hasn't listed any trims yet."</p>
+    return
+  }
+
+  <form class="batch" on.submit={fill_in(form)}>
+    <Field label="Costumes in this batch" name="batch" inputmode="numeric" required/>
+    <button>"Fill in the amounts"</button>
+  </form>
+  <form
+    id="draw"
+    key={table_id}
+    on.submit={
+      await Server.recording.draw(table_id, form)
+      form.reset()
+      toasts.show("The draw is recorded.", kind: :success)
+    }
+  >
+    <div>
+      for i, row in rows key row.trim.id {
+        unit = row.trim.unit
+        ration = row.standing.ration()
+        <SlipLine position={i} row={row} verb="Draw">
+          if ration < row.standing.prototype {
+            <strong class="warning">"Only {unit.show(ration)} each"</strong>
+          } else {
+            "{unit.show(ration)} each"
+          }
+          " · {unit.show(row.standing.in_store)} in the store"
+        </SlipLine>
+      }
+    </div>
+    <button class="primary">"Record the draw"</button>
+  </form>
+}
+
+// What to draw for a batch, as it would be typed. A batch is cut to the costumes that are left.
+fn batch_quantity(row: TableTrim, batch: Copies) -> Text {
+  amount = row.standing.ration() * min(batch, row.standing.left())
+  if amount == 0 {
+    ""
+  } else {
+    row.trim.unit.quantity(amount).text().without_trailing_zeros()
+  }
+}
+
+view HandBackForm(table_id: Text, rows: List<TableTrim>) {
+  if rows.is_empty() {
+    <p class="empty">"This table has nothing to hand back."</p>
+    return
+  }
+
+  <form
+    key={table_id}
+    on.submit={
+      await Server.recording.hand_back(table_id, form)
+      form.reset()
+      toasts.show("It's back in the store.", kind: :success)
+    }
+  >
+    <p class="muted">
+      "Whatever stays on the table counts as used, so hand back what's left after each batch."
+    </p>
+    <div>
+      for i, row in rows key row.trim.id {
+        <SlipLine position={i} row={row} verb="Hand back">
+          "{row.trim.unit.show(row.used)} drawn and kept"
+        </SlipLine>
+      }
+    </div>
+    <button class="primary">"Record the hand-back"</button>
+  </form>
+}
+
+view SlipLine(position: Int, row: TableTrim, verb: Str, children: view()) {
+  <div class="slip-line">
+    <div><TrimName trim={row.trim}/><small class="muted hint">children()</small></div>
+    <input type="hidden" name="lines[{position}].trim_id" value={row.trim.id}/>
+    <label class="input">
+      <input
+        name="lines[{position}].quantity"
+        aria-label="{verb} {row.trim.name}"
+        inputmode="decimal"
+        autocomplete="off"
+      />
+      <span>{row.trim.unit.symbol}</span>
+    </label>
+  </div>
+}
+
+view FinishForm(table_id: Text, left: Int) {
+  <form
+    key={table_id}
+    on.submit={
+      await Server.recording.finish(table_id, form)
+      form.reset()
+      toasts.show("Recorded. If any trim is left over, hand it back.", kind: :success)
+    }
+  >
+    <Field
+      label="Costumes just finished"
+      name="costumes"
+      inputmode="numeric"
+      autocomplete="off"
+      required
+    />
+    <p class="muted">"The workroom has {left.with_noun("costume", "costumes")} left to make."</p>
+    <button class="primary">"Record the costumes"</button>
+  </form>
+}
