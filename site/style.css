@@ -14,7 +14,7 @@
 .account { flex-wrap: nowrap; --gap: .25rem }
 .account a { text-decoration: none }
 
-.drift { font-weight: 600; white-space: nowrap }
+.drift { display: inline; font-weight: 600; white-space: nowrap }
 
 /* Overlapping rows of sequins, on the workroom's colors. */
 .sequined {
@@ -27,7 +27,7 @@
 }
 
 /* Forms */
-.field-row { display: grid; grid-template-columns: repeat(auto-fit, minmax(8rem, 1fr)); gap: 1rem; align-items: start }
+.field-row { display: grid; grid-template-columns: repeat(auto-fit, minmax(7rem, 1fr)); gap: 1rem; align-items: start }
 .short-form { max-width: 30rem }
 
 /* Signing in */

@@ -7,8 +7,8 @@
 .progress { display: grid; flex: 1 1 15rem; gap: .5rem }
 .progress strong { font: 700 2.6rem/1 var(--font-heading) }
 .progress progress { width: 100%; height: .6rem; background: #ffffff38 }
-.progress progress::-webkit-progress-bar { background: none }
-.progress progress::-webkit-progress-value { background: var(--gold) }
+.progress progress::-webkit-progress-bar { height: 100%; background: none }
+.progress progress::-webkit-progress-value { height: 100%; background: var(--gold) }
 .progress progress::-moz-progress-bar { background: var(--gold) }
 
 .runways { display: grid; gap: .6rem; padding: 0; list-style: none }

@@ -6,7 +6,7 @@ import ../../share/amounts { Copies }
 import ../../src/overview { TableReport, TableTrim }
 import ../../src/recording { Line }
 import ./layout { Field }
-import ./swatch { TrimName }
+import ./swatch { Swatch }
 
 table Job   | label: Str {
   draw      | "Draw"
@@ -76,9 +76,10 @@ view DrawForm(table_id: Text, rows: List<TableTrim>) {
           if ration < row.standing.prototype {
             <strong class="warning">"Only {unit.show(ration)} each"</strong>
           } else {
-            "{unit.show(ration)} each"
+            <span>"{unit.show(ration)} each"</span>
           }
-          " · {unit.show(row.standing.in_store)} in the store"
+          " "
+          <span>"{unit.show(row.standing.in_store)} in the store"</span>
         </SlipLine>
       }
     </div>
@@ -126,7 +127,8 @@ view HandBackForm(table_id: Text, rows: List<TableTrim>) {
 
 view SlipLine(position: Int, row: TableTrim, verb: Str, children: view()) {
   <div class="slip-line">
-    <div><TrimName trim={row.trim}/><small class="muted hint">children()</small></div>
+    <Swatch kind={row.trim.kind} color={row.trim.color}/>
+    <div><strong>{row.trim.name}</strong><small class="muted hint">children()</small></div>
     <input type="hidden" name="lines[{position}].trim_id" value={row.trim.id}/>
     <label class="input">
       <input
