@@ -37,9 +37,15 @@ pub fn Unit.quantity(self, steps: Amount) -> Hundredths {
   Hundredths.units(if self is :meters { steps } else { steps * 100 })
 }
 
-// Gives a text such as "1,200 pcs" or "3.5 m".
-pub fn Unit.show(self, steps: Amount) -> Text {
-  "{@quantity(steps).text().without_trailing_zeros().with_commas()} {@symbol}"
+// Gives a text such as "1,200 pcs" or "3.5 m". A shortfall can be more than any Amount.
+pub fn Unit.show(self, steps: Int) -> Text {
+  number = if self is :meters {
+    Hundredths.units(steps).text().without_trailing_zeros()
+  } else {
+    "{steps}"
+  }
+
+  "{number.with_commas()} {@symbol}"
 }
 
 expect Unit.pieces.steps(12) == 12 and Unit.pieces.steps(12.5) is none

@@ -19,6 +19,7 @@ test "each route keeps users apart" with scenarios {
     :shared("/_calls/reset/*"),
     :shared("/_calls/costume/details"),
     :shared("/_calls/overview/*"),
+    :shared("/_calls/trim_report/one"),
     :shared("/_calls/trims/list"),
     :shared("/_calls/worktables/list"),
     // Every table draws from the one store.

@@ -56,7 +56,7 @@ export query of_table(user: User, db: State, id: Text) -> TableReport {
   }
 }
 
-fn trim_standing(db: State, id: Str) -> TrimStanding {
+pub fn trim_standing(db: State, id: Str) -> TrimStanding {
   // The forecast is made from this trim's own totals.
   claim if succeeds {
     result.standing.in_store == db.stock_of(id).supply - db.stock_of(id).used

@@ -9,6 +9,7 @@ import ./people
 import ./recording
 import ./reset
 import ./state { database }
+import ./trim_report
 import ./trims
 import ./worktables
 
@@ -27,6 +28,7 @@ pub fn add(edit router: backend.Router) {
   people.add_routes(edit router)
   recording.add_routes(edit router)
   reset.add_routes(edit router)
+  trim_report.add_routes(edit router)
   trims.add_routes(edit router)
   worktables.add_routes(edit router)
   backend.add_sign_out(edit router, database)

@@ -11,6 +11,7 @@ import ./reset_screens
 import ./sign_in { Welcome }
 import ./table_screen
 import ./tables_screen
+import ./trim_screen
 
 // The page's settings, which an ordinary app leaves as they are.
 const config = site.Config {}

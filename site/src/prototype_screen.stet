@@ -8,7 +8,7 @@ import ../../src/trims { ListedTrim }
 import ./costume_form { CostumeDialog }
 import ./layout { Shell }
 import ./short_table { ShortTable }
-import ./swatch { TrimName }
+import ./swatch { TrimLink }
 import ./trim_forms { EditTrimDialog, NewTrimDialog }
 
 view PrototypeScreen() at "/prototype" in Shell {
@@ -67,7 +67,7 @@ view TrimTable(rows: List<ListedTrim>, is_designer: Bool) {
     view cell(row, field) {
       trim = row.trim
       match field {
-        "trim.name" => <TrimName trim={trim}/>
+        "trim.name" => <TrimLink trim={trim}/>
         "trim.kind" => "{trim.kind.label}"
         "trim.per_costume" => if trim.is_dropped {
           <span class="badge">"Dropped"</span>

@@ -11,6 +11,10 @@
   background: var(--card);
 }
 
+/* The trim's link covers its row. */
+.runway-row:hover { border-color: var(--primary) }
+.runway-row :global(a)::after { content: ""; position: absolute; inset: 0 }
+
 .reach { display: grid; gap: .6rem }
 .runway { display: flex; gap: 2px; height: .65rem; overflow: hidden; border-radius: 1rem }
 .runway > span { min-width: 3px }

@@ -2,7 +2,7 @@
 import ../../share/forecast { Standing }
 import ../../src/overview { TrimStanding }
 import ./figures { RealPace, Verdict, suggestion }
-import ./swatch { TrimName }
+import ./swatch { TrimLink }
 
 pub view RunwayRow(row: TrimStanding) {
   live unit = row.trim.unit
@@ -11,7 +11,7 @@ pub view RunwayRow(row: TrimStanding) {
   <li class="runway-row" data-outlook={@standing.outlook().name}>
     <div class="reach">
       <div class="row">
-        <TrimName trim={row.trim}/>
+        <TrimLink trim={row.trim}/>
         <span class="end"><Verdict standing={@standing}/></span>
       </div>
       <Runway standing={@standing}/>

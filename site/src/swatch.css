@@ -1,4 +1,6 @@
 .trim-name { display: inline-flex; align-items: center; gap: .6rem; font-weight: 600; min-width: 0; overflow-wrap: anywhere }
+.trim-link { display: inline-flex; color: inherit; text-decoration: none; vertical-align: middle }
+.trim-link:hover { color: var(--primary-text) }
 
 .swatch {
   display: inline-grid;

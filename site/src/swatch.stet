@@ -18,3 +18,7 @@ pub view Swatch(kind: TrimKind, color: Color) {
 pub view TrimName(trim: Trim) {
   <span class="trim-name"><Swatch kind={trim.kind} color={trim.color}/>{trim.name}</span>
 }
+
+pub view TrimLink(trim: Trim) {
+  <a class="trim-link" href="/trims/{trim.id}"><TrimName trim={trim}/></a>
+}

@@ -6,7 +6,7 @@ import ./figures { RealPace, suggestion }
 import ./layout { Shell }
 import ./short_table { ShortTable }
 import ./slip_forms { Recorder }
-import ./swatch { TrimName }
+import ./swatch { TrimLink }
 import ./tables_screen { led_by }
 
 view TableScreen(id: Text) at "/tables/{id}" in Shell {
@@ -44,7 +44,7 @@ view UseTable(report: TableReport) {
     view cell(row, field) {
       unit = row.trim.unit
       match field {
-        "trim.name" => <TrimName trim={row.trim}/>
+        "trim.name" => <TrimLink trim={row.trim}/>
         "used" => "{unit.show(row.used)}"
         "pace" => <RealPace
           unit={unit}

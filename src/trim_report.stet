@@ -1,0 +1,54 @@
+// One trim in depth: how each table uses it, and how its use has grown.
+import fields
+import server/backend { User }
+import ../share/amounts { Amount, Count }
+import ../share/forecast { Standing }
+import ./overview
+import ./state { State }
+import ./trims
+
+pub data TableUse { id: Text, name: Text, used: Amount, finished: Count }
+
+pub TableUse is fields.Fields
+
+// How much had been used when so many costumes were finished.
+pub data Milestone { finished: Int = 0, used: Int = 0 }
+
+pub data TrimReport {
+  trim: trims.Trim,
+  standing: Standing,
+  tables: List<TableUse>,
+  history: List<Milestone>,
+}
+
+export query one(_: User, db: State, id: Text) -> TrimReport {
+  whole = overview.trim_standing(db, id)
+  tables = db.worktables.all().map(row => TableUse {
+    id: row.key(),
+    name: row.value().name,
+    used: db.used_at(row.key(), id),
+    finished: db.finished_at(row.key()),
+  })
+
+  TrimReport { trim: whole.trim, standing: whole.standing, tables, history: history(db, id) }
+}
+
+// Gives the start, each batch that was finished, and the present. What's handed back after a batch
+// is taken off that batch.
+fn history(db: State, trim_id: Str) -> List<Milestone> {
+  var milestones: List<Milestone> = [Milestone {}], now = Milestone {}
+  for row in db.ledger.all() {
+    entry = row.value()
+    effect = entry.effect()
+    now.finished += effect.finished
+    if effect.finished > 0 { milestones.push(now) }
+    if entry.trim_id == trim_id {
+      now.used += effect.used
+      edit latest = milestones[milestones.size - 1]
+      latest.used = max(0, min(latest.used, now.used))
+    }
+  }
+
+  if milestones.last() != now { milestones.push(now) }
+  milestones
+}

@@ -1,0 +1,61 @@
+import test_tabs { BrowserTab, css }
+import server/scenarios
+import ./main { play }
+import ./workroom { drawing, make_twenty, open_workroom }
+import ./recording
+
+with scenarios, test_tabs
+
+fn points(tab: BrowserTab, line: Str) -> Text? { tab.attribute(css("polyline.{line}"), "points") }
+
+test "a trim's screen gives its figures, its advice and each table's pace" {
+  play(() => {
+    room = open_workroom()
+    make_twenty(room)
+    room.dora.send(Server.recording.write_off(room.plumes, 10, ""))
+    tab = room.ana.open_tab("/")
+    tab.click("Plumes")
+    expect tab.texts(css(".stats dd")) == ["790 pcs", "10 pcs", "12.5 pcs +25%", "9 pcs"]
+    expect tab.is_visible("With 80 costumes to go, each can have 9 pcs, which leaves 70 pcs over.")
+    expect tab.is_visible("To go on at 12.5 pcs each, buy 210 pcs more.")
+    expect tab.texts(css("[aria-label='Table by table'] tbody td"))
+      == ["Window", "12", "168 pcs", "14 pcs +40%", "Door", "8", "82 pcs", "10.3 pcs +3%"]
+
+    tab.type("Try an amount per costume (pcs)", "11")
+    expect tab.is_visible("That runs out at costume 92.")
+    tab.type("Try an amount per costume (pcs)", "8")
+    expect tab.is_visible("That lasts, with 150 pcs to spare.")
+  })
+}
+
+test "the chart draws real use up to where the supply ends" {
+  play(() => {
+    room = open_workroom()
+    make_twenty(room)
+
+    // The supply is then 950, and the top of the chart is the prototype's 1,000.
+    room.dora.send(Server.recording.write_off(room.plumes, 100, ""))
+    tab = room.ana.open_tab("/trims/{room.plumes}")
+    expect points(tab, "real") == "0.0,100.0 12.0,83.2 20.0,75.0"
+    expect points(tab, "supply") == "0.0,5.0 100.0,5.0"
+    expect points(tab, "planned") == "0.0,100.0 100.0,0.0"
+    expect points(tab, "heading") == "20.0,75.0 76.0,5.0"
+    expect points(tab, "rationed") == "20.0,75.0 100.0,11.0"
+    expect tab.is_visible("Costume 77") and tab.is_visible("Supply: 950 pcs")
+  })
+}
+
+test "the chart of a trim that lasts goes on to the last costume" {
+  play(() => {
+    room = open_workroom()
+    make_twenty(room)
+    room.ana.send(drawing(room.window, room.braid, 3))
+    tab = room.ana.open_tab("/trims/{room.braid}")
+    expect points(tab, "real") == "0.0,100.0 12.0,91.0 20.0,85.0 20.0,84.0"
+    expect points(tab, "heading") == "20.0,84.0 100.0,20.0"
+    expect tab.count(css(".rationed")) == 0
+
+    tab.visit("/trims/beads")
+    expect tab.is_visible("There's no such trim.")
+  })
+}
