@@ -16,6 +16,8 @@
 
 .drift { display: inline; font-weight: 600; white-space: nowrap }
 
+@media print { .screen-only, .account { display: none } }
+
 /* Overlapping rows of sequins, on the workroom's colors. */
 .sequined {
   color: white;

@@ -10,6 +10,8 @@ import ./worktables
 
 pub data TrimStanding { trim: trims.Trim, standing: Standing }
 
+pub TrimStanding is fields.Fields
+
 // `trims` leaves out those that were dropped. `mid_batch` names the tables that have drawn trim
 // since they last finished a costume.
 pub data Overview {

@@ -8,6 +8,7 @@ import ./layout { Layout }
 import ./people_screen
 import ./prototype_screen
 import ./reset_screens
+import ./shopping_screen
 import ./sign_in { Welcome }
 import ./table_screen
 import ./tables_screen

@@ -38,6 +38,7 @@ pub view Shell(children: view()) in Layout {
       <nav>
         <NavLink section="" icon={icons.gauge} label="Forecast"/>
         <NavLink section="tables" icon={icons.scissors} label="Tables"/>
+        <NavLink section="shopping" icon={icons.shopping_basket} label="To buy"/>
         <NavLink section="prototype" icon={icons.drama} label="Prototype"/>
         if @is_designer {
           <NavLink section="people" icon={icons.users} label="People"/>

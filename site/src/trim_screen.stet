@@ -3,15 +3,18 @@ import extra/data_table
 import ../../share/amounts { Quantity }
 import ../../share/forecast
 import ../../share/forecast { Pace }
+import ../../src/account
 import ../../src/trim_report { TrimReport }
 import ./figures { RealPace, Verdict, per_costume, suggestion }
 import ./layout { Field, Shell }
 import ./short_table { ShortTable }
+import ./supply_forms { DeliveryButton, WriteOffButton }
 import ./swatch { TrimName }
 import ./use_chart { UseChart }
 
 view TrimScreen(id: Text) at "/trims/{id}" in Shell {
   live report = await Server.trim_report.one(id)
+  live is_designer = await Server.account.is_designer()
   live trim = @report.trim
   live standing = @report.standing
   live has_forecast = @standing.copies > 0 and not @trim.is_dropped
@@ -23,6 +26,10 @@ view TrimScreen(id: Text) at "/trims/{id}" in Shell {
       if @has_forecast { <Verdict standing={@standing}/> }
       if @trim.is_dropped { <span class="badge">"Dropped from the costume"</span> }
     </div>
+    if @is_designer {
+      <WriteOffButton trim={@trim}/>
+      <DeliveryButton trim={@trim}/>
+    }
   </header>
   <dl class="stats">
     <div><dt>"In the store"</dt><dd>{@trim.unit.show(@standing.in_store)}</dd></div>

@@ -1,0 +1,47 @@
+// The shopping list, and the designer's changes to the supply, through the page.
+import test_tabs { css }
+import server/scenarios
+import ./main { play }
+import ./workroom { in_store, make_twenty, open_workroom }
+
+with scenarios, test_tabs
+
+test "buying what the list says makes the trim last" {
+  play(() => {
+    room = open_workroom()
+    make_twenty(room)
+    tab = room.dora.open_tab("/shopping")
+    expect tab.is_visible("What the store lacks for the 80 costumes still to be made.")
+    expect tab.texts(css("tbody td"))
+      == ["Plumes", "800 pcs", "Buy 200 pcs at 12.5 pcs each", "Nothing at 10 pcs each"]
+
+    tab.click("Plumes")
+    tab.click("Add a delivery")
+    tab.type("Pieces", "200")
+    tab.click("Add to the store")
+    expect tab.texts(css(".verdict")) == ["Only just lasts"]
+    tab.click("To buy")
+    expect tab.is_visible("There's nothing to buy.")
+  })
+}
+
+test "a write-off can leave too little to match the prototype" {
+  play(() => {
+    room = open_workroom()
+    make_twenty(room)
+    expect not room.ana.open_tab("/trims/{room.braid}").is_visible("Write some off")
+
+    tab = room.dora.open_tab("/trims/{room.braid}")
+    tab.click("Write some off")
+    tab.type("Meters", "256")
+    tab.click("Write off")
+    expect tab.is_visible("The store has only 255 m of Braid.")
+    tab.type("Meters", "65.5")
+    tab.click("Write off")
+    expect in_store(room) == [800, 189_50]
+
+    tab.click("To buy")
+    expect tab.texts(css("tbody td"))[4..]
+      == ["Braid", "189.5 m", "Nothing at 2.25 m each", "Buy 10.5 m at 2.5 m each"]
+  })
+}
