@@ -46,3 +46,4 @@ The forecast:
 - A leader's slip may have several trims. If one line is refused, none of it is saved.
 - A trim "only just lasts" if it has less than a twentieth to spare.
 - A table is told to use the prototype's amount, or the suggested amount if that's less.
+- An entry can't be struck out if the store, or its table, would then have less than nothing.

@@ -2,6 +2,8 @@
 // takes `Staff` is only for designers. The rest is decided here.
 import calls
 import server/backend { User }
+import ./entry { Entry }
+import ./roles { Role }
 import ./state { State, Worktable }
 
 pub fn worktable(db: State, id: Str) -> Worktable {
@@ -19,4 +21,18 @@ pub fn check_leads(db: State, user: User, table_id: Str) {
   if not leads(db, user, table_id) {
     fail calls.forbidden("Only this table's leaders can record for it.")
   }
+}
+
+// Whoever could have recorded an entry may strike it out.
+pub fn could_record(db: State, user: User, entry: Entry) -> Bool {
+  match entry.table_id {
+    some(table_id) => leads(db, user, table_id)
+    none => user.role >= Role.designer.rank()
+  }
+}
+
+pub fn check_could_record(db: State, user: User, entry: Entry) {
+  if could_record(db, user, entry) { return }
+  who = if entry.table_id is none { "a designer" } else { "that table's leaders" }
+  fail calls.forbidden("Only {who} can strike out that entry.")
 }

@@ -18,6 +18,8 @@ test "each route keeps users apart" with scenarios {
     :shared("/_calls/account/join"),
     :shared("/_calls/reset/*"),
     :shared("/_calls/costume/details"),
+    :shared("/_calls/ledger/list"),
+    :shared("/_calls/ledger/latest_at"),
     :shared("/_calls/overview/*"),
     :shared("/_calls/trim_report/one"),
     :shared("/_calls/trims/list"),

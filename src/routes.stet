@@ -4,6 +4,7 @@ import server/http
 import ./account
 import ./account_mail
 import ./costume
+import ./ledger
 import ./overview
 import ./people
 import ./recording
@@ -24,6 +25,7 @@ pub fn config() -> http.Config {
 pub fn add(edit router: backend.Router) {
   account.add_routes(edit router)
   costume.add_routes(edit router)
+  ledger.add_routes(edit router)
   overview.add_routes(edit router)
   people.add_routes(edit router)
   recording.add_routes(edit router)

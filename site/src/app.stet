@@ -5,6 +5,7 @@ import site
 import ./account_screen
 import ./forecast_screen
 import ./layout { Layout }
+import ./ledger_screen
 import ./people_screen
 import ./prototype_screen
 import ./reset_screens

@@ -36,12 +36,13 @@ pub view Shell(children: view()) in Layout {
     <header>
       <a class="brand" href="/"><Icon name={icons.sparkles}/>"Will the Sequins Last"</a>
       <nav>
-        <NavLink section="" icon={icons.gauge} label="Forecast"/>
-        <NavLink section="tables" icon={icons.scissors} label="Tables"/>
-        <NavLink section="shopping" icon={icons.shopping_basket} label="To buy"/>
-        <NavLink section="prototype" icon={icons.drama} label="Prototype"/>
+        <NavLink href="/" icon={icons.gauge} label="Forecast"/>
+        <NavLink href="/tables" icon={icons.scissors} label="Tables"/>
+        <NavLink href="/shopping" icon={icons.shopping_basket} label="To buy"/>
+        <NavLink href="/ledger" icon={icons.notebook_text} label="Ledger"/>
+        <NavLink href="/prototype" icon={icons.drama} label="Prototype"/>
         if @is_designer {
-          <NavLink section="people" icon={icons.users} label="People"/>
+          <NavLink href="/people" icon={icons.users} label="People"/>
         }
       </nav>
       <div class="row account">
@@ -53,10 +54,10 @@ pub view Shell(children: view()) in Layout {
   </div>
 }
 
-view NavLink(section: Str, icon: icons.Drawing, label: Str) {
-  live is_current = (router.segments().first() else "") == section
+view NavLink(href: Href, icon: icons.Drawing, label: Str) {
+  live is_current = Text("/{router.segments().first() else ""}") == Text("{href}")
 
-  <a href="/{section}" aria-current={if @is_current { "page" }}>
+  <a href={href} aria-current={if @is_current { "page" }}>
     <Icon name={icon}/>{label}
   </a>
 }

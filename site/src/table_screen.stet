@@ -1,7 +1,9 @@
 // One table. Its leaders record here, and everyone sees how its use compares.
 import extra/data_table
 import ../../share/forecast
+import ../../src/ledger
 import ../../src/overview { TableReport }
+import ./entries { LatestEntries }
 import ./figures { RealPace, suggestion }
 import ./layout { Shell }
 import ./short_table { ShortTable }
@@ -11,6 +13,7 @@ import ./tables_screen { led_by }
 
 view TableScreen(id: Text) at "/tables/{id}" in Shell {
   live report = await Server.overview.of_table(id)
+  live latest = await Server.ledger.latest_at(id)
   live worktable = @report.worktable
 
   <title>{@worktable.details.name}</title>
@@ -27,6 +30,11 @@ view TableScreen(id: Text) at "/tables/{id}" in Shell {
     <div class="stack">
       <h2>"This table's use"</h2>
       <UseTable report={@report}/>
+      <div class="row latest-heading">
+        <h2>"Latest entries"</h2>
+        <a class="end" href="/ledger?filter=table:{id}">"See them all"</a>
+      </div>
+      <LatestEntries rows={@latest}/>
     </div>
   </div>
 }

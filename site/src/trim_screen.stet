@@ -52,7 +52,10 @@ view TrimScreen(id: Text) at "/trims/{id}" in Shell {
       if @standing.left() > 0 { <Advice report={@report}/> }
     </div>
   }
-  <h2>"Table by table"</h2>
+  <div class="row">
+    <h2>"Table by table"</h2>
+    <a class="end" href="/ledger?filter=trim:{id}">"See it in the ledger"</a>
+  </div>
   <ByTable report={@report}/>
 }
 

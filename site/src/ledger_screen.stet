@@ -1,0 +1,66 @@
+// Everything that has been recorded, to search and filter.
+import locale
+import extra/data_table { DataTable, FilterOption, Query }
+import ../../share/entry_kinds { EntryKind }
+import ../../src/ledger
+import ../../src/trims
+import ../../src/worktables
+import ./entries { KindBadge, StrikeOutButton, Subject }
+import ./layout { Shell }
+
+view LedgerScreen(
+  edit search: Text = "",
+  edit filter: Text = "",
+  edit page: Int = 1,
+  edit page_size: Int = 25,
+) at "/ledger" in Shell {
+  live found = await Server.ledger.list(Query {
+    search: @search,
+    filter: @filter,
+    page: @page,
+    page_size: @page_size,
+  })
+
+  live all_tables = await Server.worktables.list()
+  live all_trims = await Server.trims.list()
+
+  live query = Query { search: @search, filter: @filter, page: @page, page_size: @page_size }
+  live kind_options = EntryKind.all.map(it => FilterOption { value: it.name, label: it.label })
+  live trim_options = @all_trims.map(it => FilterOption { value: it.trim.id, label: it.trim.name })
+  live table_options = @all_tables.map(it => FilterOption { value: it.id, label: it.details.name })
+  live columns = [
+    data_table.column("trim", "Trim", sortable: false, options: @trim_options, cell_class: "wrap"),
+    data_table.column("kind", "What", sortable: false, options: @kind_options),
+    data_table.column("table", "Table", sortable: false, options: @table_options),
+    data_table.column("author", "Who", sortable: false),
+    data_table.column("at", "When", sortable: false),
+    data_table.actions_column("Actions", width: 110),
+  ]
+  live table = data_table.table(
+    @found.rows,
+    row => row.id,
+    @columns,
+    @query,
+    server_total: @found.total,
+    is_loading: @found.query != @query,
+    on.query: (@search, @filter, @page, @page_size) =
+      (value.search, value.filter, value.page, value.page_size),
+  )
+
+  <title>"Ledger"</title>
+  <header>
+    <hgroup><h1>"Ledger"</h1><p>"Everything that has been recorded, newest first."</p></hgroup>
+  </header>
+  <DataTable table={@table} label="Ledger" empty="Nothing has been recorded yet.">
+    view cell(row, field) {
+      match field {
+        "trim" => <Subject row={row}/>
+        "kind" => <KindBadge row={row}/>
+        "table" => "{row.table_name}"
+        "author" => "{row.author}"
+        "at" => "{locale.date_time(row.at)}"
+        else => <StrikeOutButton row={row}/>
+      }
+    }
+  </DataTable>
+}

@@ -1,0 +1,98 @@
+// Reading the ledger, and striking out a mistake.
+import calls
+import fields
+import text_search
+import extra/data_table { Query, ServerPage }
+import server/backend { Tx, User }
+import ../share/entry_kinds { EntryKind }
+import ./access
+import ./account
+import ./entry { Entry }
+import ./recording
+import ./state { Refusal, State }
+import ./trims
+
+// `trim` is none for finished costumes, and `table_name` is "" for a change to the supply.
+pub data LedgerRow {
+  key id: Text,
+  at: Moment,
+  kind: EntryKind,
+  amount: Int,
+  trim: trims.Trim?,
+  table_name: Text,
+  author: Text,
+  note: Text,
+  struck_out_by: Text?,
+  may_strike_out: Bool,
+}
+
+pub LedgerRow is fields.Fields
+
+fn shown(db: State, user: User, id: Str, entry: Entry) -> LedgerRow {
+  LedgerRow {
+    id,
+    at: entry.recorded.at,
+    kind: entry.kind,
+    amount: entry.amount,
+    trim: db.trims.get(entry.trim_key()).map(saved => trims.shown(entry.trim_key(), saved)),
+    table_name: db.worktables.get(entry.table_key())?.name else "",
+    author: account.name_of(db, entry.recorded.user_id),
+    note: entry.note,
+    struck_out_by: entry.struck_out.map(signature => account.name_of(db, signature.user_id)),
+    may_strike_out: entry.struck_out is none and access.could_record(db, user, entry),
+  }
+}
+
+// Gives the newest entries first.
+export query list(user: User, db: State, query: Query) -> ServerPage<LedgerRow> {
+  (kinds, table_ids, trim_ids) =
+    (query.filter_values("kind"), query.filter_values("table"), query.filter_values("trim"))
+  words = query.search_words()
+  var ids = List<Text>()
+  for row in db.ledger.all().reversed() {
+    entry = row.value()
+    is_chosen = allows(kinds, entry.kind.name)
+      and allows(table_ids, entry.table_key())
+      and allows(trim_ids, entry.trim_key())
+    if is_chosen and words.all(word => mentions(shown(db, user, row.key(), entry), word)) {
+      ids.push(row.key())
+    }
+  }
+
+  page = query.page_of(ids)
+  ServerPage {
+    rows: page.rows.map(id => shown(db, user, id, find(db, id))),
+    total: page.total,
+    query: page.query,
+  }
+}
+
+// A filter with nothing ticked lets everything through.
+fn allows(ticked: [Text], value: Str) -> Bool { ticked.is_empty() or ticked.any(it => it == value) }
+
+fn mentions(row: LedgerRow, word: Str) -> Bool {
+  text_search.contains("{row.trim?.name else ""} {row.table_name} {row.author} {row.note}", word)
+}
+
+export query latest_at(user: User, db: State, table_id: Text) -> List<LedgerRow> {
+  newest_first = db.ledger.all_with_key(it => it.by_table, table_id).reversed()
+  newest_first.limit(10).map(row => shown(db, user, row.key(), row.value()))
+}
+
+// An entry never changes, so its id is all that's needed of what the person saw.
+export mutation strike_out(user: User, edit db: State, edit tx: Tx, id: Text) {
+  entry = find(db, id)
+  access.check_could_record(db, user, entry)
+  if entry.struck_out is not none { fail calls.invalid("That entry is already struck out.") }
+  db.strike_out(id, recording.signature(tx)) catch refusal { fail calls.invalid(explain(refusal)) }
+}
+
+table explain(refusal: Refusal) -> Str {
+  :store_too_low => "That can't be struck out, since the store no longer has that much."
+  :table_too_low => "The table has handed some of that back. Strike out the hand-back first."
+  else           => "That can't be struck out, since the totals would be too large."
+}
+
+fn find(db: State, id: Str) -> Entry {
+  db.ledger.get(id) else fail calls.not_found("There's no such entry.")
+}

@@ -1,0 +1,106 @@
+import test_tabs { css }
+import server/scenarios { wait }
+import ./main { play }
+import ./workroom { Workroom, drawing, handing_back, in_store, make_twenty, open_workroom, refusal }
+
+with scenarios
+
+fn newest_id(room: Workroom) -> Text {
+  copy room.dora.send(Server.ledger.list(Query {})).rows[0].id
+}
+
+test "the ledger lists the newest entries first, and can be searched and filtered" with test_tabs {
+  play(() => {
+    room = open_workroom()
+    make_twenty(room)
+    room.dora.send(Server.recording.write_off(room.braid, 1.5, "Frayed"))
+    tab = room.ana.open_tab("/ledger")
+    expect tab.count(css("tbody tr")) == 10
+    expect tab.texts(css("tbody tr:nth-child(1) td"))[..4]
+      == ["1.5 m of Braid Frayed", "Written off", "", "Dora"]
+    expect tab.texts(css("tbody tr:nth-child(2) td"))[..4]
+      == ["8 costumes", "Finished", "Door", "Beto"]
+
+    tab.type(css("input[type=search]"), "beto braid")
+    wait(2s)
+    expect tab.texts(css("tbody td:first-child")) == ["18 m of Braid"]
+    tab.visit("/ledger?filter=table:{room.window},trim:{room.plumes}")
+    expect tab.texts(css("tbody td:first-child")) == ["12 pcs of Plumes", "180 pcs of Plumes"]
+    tab.visit("/ledger?filter=kind:finish")
+    expect tab.texts(css("tbody td:first-child")) == ["8 costumes", "12 costumes"]
+  })
+}
+
+test "the second page starts where the first one ends" {
+  play(() => {
+    room = open_workroom()
+    make_twenty(room)
+    second = room.ana.send(Server.ledger.list(Query { page: 2, page_size: 4 }))
+    expect second.total == 9 and second.rows.map(row => row.amount) == [12, 27_00, 180, 300_00]
+  })
+}
+
+test "a leader strikes out a slip of the finger, and it no longer counts" with test_tabs {
+  play(() => {
+    room = open_workroom()
+    make_twenty(room)
+    room.ana.send(Server.recording.finish(room.window, 55))
+    tab = room.ana.open_tab("/tables/{room.window}")
+    expect tab.count(css(".latest li")) == 5
+    tab.click("Strike out Finished: 55 costumes")
+    tab.click("Strike it out")
+    expect tab.texts(css("del")) == ["55 costumes"] and tab.is_visible("Struck out by Ana")
+    expect tab.is_visible("Led by Ana · 12 costumes finished")
+    tab.click("Forecast")
+    expect tab.is_visible("Plumes will run out at costume 85")
+  })
+}
+
+test "an entry is struck out once, by someone who could have recorded it" {
+  play(() => {
+    room = open_workroom()
+    is_draw = each(true, false)
+    if is_draw {
+      room.ana.send(drawing(room.window, room.plumes, 5))
+    } else {
+      room.dora.send(Server.recording.deliver(room.plumes, 5, ""))
+    }
+
+    (author, other) = if is_draw {
+      (copy room.ana, copy room.dora)
+    } else {
+      (copy room.dora, copy room.ana)
+    }
+
+    striking = Server.ledger.strike_out(newest_id(room))
+    for outsider in [other, copy room.beto] {
+      expect not outsider.send(Server.ledger.list(Query {})).rows[0].may_strike_out
+      expect outsider.send(striking) fails e and e.kind is :forbidden
+    }
+
+    expect author.send(Server.ledger.list(Query {})).rows[0].may_strike_out
+    author.send(striking)
+    expect refusal(author, striking) == "That entry is already struck out."
+    expect in_store(room) == [1050, 300_00]
+  })
+}
+
+test "an entry that later ones rest on can't be struck out" {
+  play(() => {
+    room = open_workroom()
+    delivery = newest_id(room)
+    room.ana.send(drawing(room.window, room.braid, 100))
+    draw = newest_id(room)
+    room.ana.send(handing_back(room.window, room.braid, 40))
+    hand_back = newest_id(room)
+    room.beto.send(drawing(room.door, room.braid, 240))
+
+    expect refusal(room.ana, Server.ledger.strike_out(draw))
+      .ends_with("Strike out the hand-back first.")
+    expect refusal(room.ana, Server.ledger.strike_out(hand_back))
+      .ends_with("the store no longer has that much.")
+    expect refusal(room.dora, Server.ledger.strike_out(delivery))
+      .ends_with("the store no longer has that much.")
+    expect in_store(room) == [1050, 0]
+  })
+}
