@@ -47,3 +47,4 @@ The forecast:
 - A trim "only just lasts" if it has less than a twentieth to spare.
 - A table is told to use the prototype's amount, or the suggested amount if that's less.
 - An entry can't be struck out if the store, or its table, would then have less than nothing.
+- People can change their own name, and the ledger then shows the new one on all their entries.

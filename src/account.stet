@@ -12,6 +12,12 @@ pub fn name_of(db: State, user_id: Str) -> Text { db.names.get(user_id) else "" 
 
 export query my_name(user: User, db: State) -> Text { name_of(db, user.id) }
 
+export mutation rename(user: User, edit db: State, change: calls.Edit<UserName>) -> UserName {
+  name = change.over(db.names.get(user.id) else fail calls.not_found())
+  db.names.put(user.id, name)
+  name
+}
+
 export query is_designer(user: User) -> Bool { user.role >= Role.designer.rank() }
 export query is_admin(user: User) -> Bool { user.role >= Role.admin.rank() }
 

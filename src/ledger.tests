@@ -104,3 +104,13 @@ test "an entry that later ones rest on can't be struck out" {
     expect in_store(room) == [1050, 0]
   })
 }
+
+test "the ledger shows the name that someone has chosen" with test_tabs {
+  play(() => {
+    tab = open_workroom().dora.open_tab("/account")
+    tab.type("Your name, as the ledger shows it", "Dona Dora")
+    tab.click("Change name")
+    tab.click("Ledger")
+    expect tab.texts(css("tbody td:nth-child(4)")) == ["Dona Dora", "Dona Dora"]
+  })
+}
