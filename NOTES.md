@@ -4,7 +4,8 @@
 - **Does trim that's lying on a table count as used?** The brief records only draws, hand-backs and
   finished costumes, so here it does, until it's handed back. In the middle of a batch the pace
   therefore looks higher, and the suggested amount lower, than they'll turn out to be. That errs on
-  the safe side, and the forecast says when it's happening.
+  the safe side. The screens also show what tables have drawn since they last finished a costume,
+  and the best case, in which all of that counts as remaining.
 - **May the designer record for a table?** Only by being named as one of its leaders, which shows on
   the table's page.
 - **What about a second costume, or next year's?** A server holds one prototype. Another one needs

@@ -1,18 +1,20 @@
 // Will a trim last? Everything here is exact arithmetic on whole steps.
-import ./amounts { Amount, Copies, Count, Portion }
+import ./amounts { Amount, Copies, Count, Portion, max_amount }
 
 // A rate of use, which is `amount` for every `costumes`. It's a fraction so that nothing is rounded
 // before the last step.
 pub data Pace { amount: Portion, costumes: Copies = 1 }
 
 // All that a trim's forecast depends on. `prototype` is the amount on the prototype costume.
+// `on_tables` is the part of `used` that was drawn for batches that aren't finished yet.
 pub data Standing {
   copies: Count,
   finished: Count,
   prototype: Portion,
   used: Amount,
   in_store: Amount,
-} where finished <= copies
+  on_tables: Amount = 0,
+} where finished <= copies and on_tables <= used and used + in_store <= max_amount
 
 // `tight` lasts, with less than a twentieth to spare.
 pub type Outlook = short | tight | enough
@@ -22,6 +24,12 @@ pub fn Standing.left(self) -> Count {
   claim @finished + result == @copies
 
   @copies - @finished
+}
+
+// The forecast only relies on what's in the store. This is the hopeful view, in which all that's on
+// the tables goes to the remaining costumes too.
+pub fn Standing.at_best(self) -> Standing {
+  Standing { ..self, used: @used - @on_tables, in_store: @in_store + @on_tables, on_tables: 0 }
 }
 
 // A trim that nobody has drawn yet has no pace, or it would seem to last forever.

@@ -16,6 +16,8 @@
 
 .drift { display: inline; font-weight: 600; white-space: nowrap }
 
+.on-tables { display: block; font-size: .78rem }
+
 @media print { .screen-only, .account { display: none } }
 
 /* Overlapping rows of sequins, on the workroom's colors. */

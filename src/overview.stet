@@ -12,14 +12,12 @@ pub data TrimStanding { trim: trims.Trim, standing: Standing }
 
 pub TrimStanding is fields.Fields
 
-// `trims` leaves out those that were dropped. `mid_batch` names the tables that have drawn trim
-// since they last finished a costume.
+// `trims` leaves out those that were dropped.
 pub data Overview {
   costume: costume.Costume?,
   finished: Count,
   trims: List<TrimStanding>,
   tables: List<worktables.Worktable>,
-  mid_batch: List<Text>,
 }
 
 // `used` is the table's own, and `standing` is the whole workroom's.
@@ -31,16 +29,12 @@ pub TableTrim is fields.Fields
 pub data TableReport { worktable: worktables.Worktable, trims: List<TableTrim>, left: Int }
 
 export query everything(user: User, db: State) -> Overview {
-  tables = db.worktables.all().keys().map(id => worktables.shown(db, user, id))
+  standings = db.trims.all().keys().map(id => trim_standing(db, id))
   Overview {
     costume: costume.shown(db),
     finished: db.finished,
-    trims: db.trims.all()
-      .keys()
-      .map(id => trim_standing(db, id))
-      .filter(it => not it.trim.is_dropped),
-    mid_batch: tables.filter(it => is_mid_batch(db, it.id)).map(it => Text(it.details.name)),
-    tables,
+    trims: standings.filter(it => not it.trim.is_dropped),
+    tables: db.worktables.all().keys().map(id => worktables.shown(db, user, id)),
   }
 }
 
@@ -63,6 +57,7 @@ pub fn trim_standing(db: State, id: Str) -> TrimStanding {
   claim if succeeds {
     result.standing.in_store == db.stock_of(id).supply - db.stock_of(id).used
       and result.standing.used == db.stock_of(id).used
+      and result.standing.prototype == db.trims.get(id)?.per_costume
       and result.standing.finished == db.finished
       and result.standing.copies == (db.costume?.copies else 0)
   }
@@ -75,18 +70,25 @@ pub fn trim_standing(db: State, id: Str) -> TrimStanding {
     prototype: saved.per_costume,
     used: stock.used,
     in_store: stock.in_store(),
+    on_tables: min(
+      stock.used,
+      db.worktables.all().keys().sum(table_id => on_table(db, table_id, id)),
+    ),
   }
 
   TrimStanding { trim: trims.shown(id, saved), standing }
 }
 
-fn is_mid_batch(db: State, table_id: Str) -> Bool {
-  var unreturned = Map<Text, Int>()
+// What a table has drawn of a trim, and kept, since it last finished a costume.
+pub fn on_table(db: State, table_id: Str, trim_id: Str) -> Int {
+  claim result >= 0
+
+  var kept = 0
   for row in db.ledger.all_with_key(it => it.by_table, table_id).reversed() {
     entry = row.value()
     if entry.effect().finished > 0 { break }
-    unreturned.get_or_insert(entry.trim_key(), 0) += entry.effect().used
+    if entry.trim_id == trim_id { kept += entry.effect().used }
   }
 
-  unreturned.any((_, amount) => amount > 0)
+  kept.clamp(0, db.used_at(table_id, trim_id))
 }

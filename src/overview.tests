@@ -38,7 +38,7 @@ test "an open forecast follows the tables, and puts what runs out first at the t
     room.beto.send(drawing(room.door, room.braid, 55))
     expect becomes_true(15s, () => tab.is_visible("Braid will run out at costume 61"))
     expect tab.texts(css(".trim-name")) == ["Braid", "Plumes"]
-    expect tab.has_text(css(".mid-batch"), "In the middle of a batch: Door.")
+    expect tab.texts(css(".on-tables")) == ["+55 m on tables"] and tab.count(css(".mid-batch")) == 1
 
     room.beto.send(handing_back(room.door, room.braid, 55))
     room.dora.send(Server.trims.set_dropped(room.plumes, true))

@@ -7,7 +7,7 @@ import ./overview
 import ./state { State }
 import ./trims
 
-pub data TableUse { id: Text, name: Text, used: Amount, finished: Count }
+pub data TableUse { id: Text, name: Text, used: Amount, finished: Count, is_mid_batch: Bool }
 
 pub TableUse is fields.Fields
 
@@ -28,6 +28,7 @@ export query one(_: User, db: State, id: Text) -> TrimReport {
     name: row.value().name,
     used: db.used_at(row.key(), id),
     finished: db.finished_at(row.key()),
+    is_mid_batch: overview.on_table(db, row.key(), id) > 0,
   })
 
   TrimReport { trim: whole.trim, standing: whole.standing, tables, history: history(db, id) }

@@ -59,3 +59,21 @@ test "the chart of a trim that lasts goes on to the last costume" {
     expect tab.is_visible("There's no such trim.")
   })
 }
+
+test "trim that's out for an unfinished batch is shown beside the cautious forecast" {
+  play(() => {
+    room = open_workroom()
+    make_twenty(room)
+    room.beto.send(drawing(room.door, room.braid, 100))
+    tab = room.ana.open_tab("/trims/{room.braid}")
+    expect tab.texts(css(".stats dd")) == ["155 m", "2.5 m", "7.25 m +190%", "1.93 m"]
+    expect tab.texts(css(".best-case")) == [
+      "Another 100 m went to batches that aren't finished. If that counts as remaining, each can have 3.18 m, and at the pace so far it lasts.",
+    ]
+    expect tab.texts(css("tbody td:first-child")) == ["Window", "Door Mid-batch"]
+
+    room.beto.send(Server.recording.finish(room.door, 40))
+    tab.reload()
+    expect tab.count(css(".best-case")) == 0
+  })
+}

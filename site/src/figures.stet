@@ -2,6 +2,7 @@
 import locale
 import ../../share/amounts { Portion, Unit }
 import ../../share/forecast { Pace, Standing }
+import ../../src/overview { TrimStanding }
 
 // Gives the amount for one costume, to the nearest tenth of a piece or gram, or centimeter.
 pub fn per_costume(unit: Unit, pace: Pace) -> Text {
@@ -44,4 +45,19 @@ pub view Verdict(standing: Standing) {
 
 pub fn suggestion(unit: Unit, standing: Standing) -> Text {
   standing.suggested().map(each => unit.show(each)) else "—"
+}
+
+pub view OnTables(unit: Unit, standing: Standing) {
+  if standing.on_tables > 0 and standing.left() > 0 {
+    " "
+    <small class="muted on-tables">"+{unit.show(standing.on_tables)} on tables"</small>
+  }
+}
+
+pub view MidBatchNote(rows: [TrimStanding]) {
+  if rows.any(row => row.standing.on_tables > 0 and row.standing.left() > 0) {
+    <p class="muted mid-batch">
+      "Trim that's on the tables counts as used, so these figures are on the cautious side until those batches are finished. Open a trim to see the best case."
+    </p>
+  }
 }

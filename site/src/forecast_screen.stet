@@ -5,6 +5,7 @@ import time
 import ../../src/account
 import ../../src/costume { Costume }
 import ../../src/overview { Overview, TrimStanding }
+import ./figures { MidBatchNote }
 import ./layout { Shell }
 import ./runway { RunwayLegend, RunwayRow }
 
@@ -29,11 +30,7 @@ view ForecastScreen() at "/" in Shell {
     <ul class="runways">
       for row in @rows key row.trim.id { <RunwayRow row={row}/> }
     </ul>
-    if not @workroom.mid_batch.is_empty() and @workroom.finished < prototype.copies {
-      <p class="muted mid-batch">
-        "In the middle of a batch: {@workroom.mid_batch.join(", ")}. Trim that's out on a table counts as used, so the forecast will ease once those costumes are finished or the rest is handed back."
-      </p>
-    }
+    <MidBatchNote rows={@rows}/>
   } else {
     <GettingStarted workroom={@workroom} is_designer={@is_designer}/>
   }

@@ -1,7 +1,7 @@
 // One trim's row in the forecast.
 import ../../share/forecast { Standing }
 import ../../src/overview { TrimStanding }
-import ./figures { RealPace, Verdict, suggestion }
+import ./figures { OnTables, RealPace, Verdict, suggestion }
 import ./swatch { TrimLink }
 
 pub view RunwayRow(row: TrimStanding) {
@@ -17,7 +17,10 @@ pub view RunwayRow(row: TrimStanding) {
       <Runway standing={@standing}/>
     </div>
     <dl class="figures">
-      <div><dt>"In the store"</dt><dd>{@unit.show(@standing.in_store)}</dd></div>
+      <div>
+        <dt>"In the store"</dt>
+        <dd>{@unit.show(@standing.in_store)}<OnTables unit={@unit} standing={@standing}/></dd>
+      </div>
       <div><dt>"Prototype"</dt><dd>{@unit.show(@standing.prototype)}</dd></div>
       <div>
         <dt>"Real pace"</dt>

@@ -3,7 +3,7 @@ import icons { Icon }
 import extra/data_table
 import ../../share/forecast { Pace }
 import ../../src/overview { TrimStanding }
-import ./figures { per_costume }
+import ./figures { MidBatchNote, OnTables, per_costume }
 import ./layout { Shell }
 import ./short_table { ShortTable }
 import ./swatch { TrimLink }
@@ -28,6 +28,7 @@ view ShoppingScreen() at "/shopping" in Shell {
     }
   </header>
   <ShoppingTable rows={@rows}/>
+  <MidBatchNote rows={@rows}/>
 }
 
 // A trim that lasts only because the tables are skimping is listed too.
@@ -51,7 +52,10 @@ view ShoppingTable(rows: List<TrimStanding>) {
         "trim.name" => <TrimLink trim={row.trim}/>
         "real" => <ToBuy row={row} pace={row.standing.pace()}/>
         "prototype" => <ToBuy row={row} pace={row.standing.prototype_pace()}/>
-        else => "{row.trim.unit.show(row.standing.in_store)}"
+        else => {
+          "{row.trim.unit.show(row.standing.in_store)}"
+          <OnTables unit={row.trim.unit} standing={row.standing}/>
+        }
       }
     }
   </ShortTable>

@@ -75,6 +75,10 @@ view DrawForm(table_id: Text, rows: List<TableTrim>) {
         <SlipLine position={i} row={row} verb="Draw">
           if ration < row.standing.prototype {
             <strong class="warning">"Only {unit.show(ration)} each"</strong>
+            hope = row.standing.at_best().ration()
+            if hope > ration {
+              " " <span>"({unit.show(hope)} with what's on the tables)"</span>
+            }
           } else {
             <span>"{unit.show(ration)} each"</span>
           }

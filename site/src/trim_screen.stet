@@ -84,8 +84,22 @@ view Advice(report: TrimReport) {
         " more."
       </p>
     }
+    if @standing.on_tables > 0 { <BestCase report={report}/> }
     <WhatIf report={report}/>
   </div>
+}
+
+view BestCase(report: TrimReport) {
+  live unit = report.trim.unit
+  live best = report.standing.at_best()
+  live fate: Text = match @best.runs_out_at(@best.pace()) {
+    some(costume) => "runs out at costume {costume.with_commas()}"
+    none => "lasts"
+  }
+
+  <p class="muted best-case">
+    "Another {@unit.show(report.standing.on_tables)} went to batches that aren't finished. If that counts as remaining, each can have {suggestion(@unit, @best)}, and at the pace so far it {@fate}."
+  </p>
 }
 
 view WhatIf(report: TrimReport) {
@@ -131,7 +145,10 @@ view ByTable(report: TrimReport) {
   <ShortTable table={@table} label="Table by table" empty="There are no tables yet.">
     view cell(row, field) {
       match field {
-        "name" => <a href="/tables/{row.id}">{row.name}</a>
+        "name" => {
+          <a href="/tables/{row.id}">{row.name}</a>
+          if row.is_mid_batch { " " <span class="badge">"Mid-batch"</span> }
+        }
         "finished" => "{row.finished.with_commas()}"
         "used" => "{@trim.unit.show(row.used)}"
         else => <RealPace
