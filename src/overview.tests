@@ -78,3 +78,14 @@ test "the days to the parade count down, and then it has passed" {
     expect tab.is_visible("The parade day has passed.")
   })
 }
+
+test "drawing for the last batch isn't taken for a certain shortage" {
+  play(() => {
+    room = open_workroom()
+    room.ana.send(drawing(room.window, room.plumes, 950))
+    room.ana.send(Server.recording.finish(room.window, 95))
+    room.beto.send(drawing(room.door, room.plumes, 100))
+    expect room.beto.open_tab("/")
+      .has_text(css("hgroup"), "Counting what's on the tables, everything would last.")
+  })
+}

@@ -67,6 +67,9 @@ view Answer(prototype: Costume, finished: Int, rows: List<TrimStanding>) {
       <h1>"{worst.trim.name} will run out at costume {number.with_commas()}"</h1>
       <p>
         "{@short_count} of {rows.size.with_noun("trim", "trims")} won't reach costume {@last} at this pace."
+        if rows.all(row => row.standing.at_best().outlook() is not :short) {
+          " Counting what's on the tables, everything would last."
+        }
       </p>
     } else if finished == prototype.copies {
       <h1>"The sequins lasted!"</h1>
