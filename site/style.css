@@ -14,7 +14,10 @@
 .account { flex-wrap: nowrap; --gap: .25rem }
 .account a { text-decoration: none }
 
-.drift { display: inline; font-weight: 600; white-space: nowrap }
+/* On a tablet, the bar has room for the links or for the name. */
+@media (40rem < width < 62rem) { .brand span { display: none } }
+
+.drift { display: inline; font-family: var(--font-sans); font-weight: 600; white-space: nowrap }
 
 .on-tables { display: block; font-size: .78rem }
 

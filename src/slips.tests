@@ -38,10 +38,8 @@ test "a batch is filled in with the suggested amount of a trim that's short" {
     make_twenty(room)
     room.beto.send(drawing(room.door, room.plumes, 1))
     tab = room.ana.open_tab("/tables/{room.window}")
-    expect tab.texts(css("#draw .hint")) == [
-      "Only 9 pcs each (10 pcs with what's on the tables) 799 pcs in the store",
-      "2.5 m each 255 m in the store",
-    ]
+    expect tab.texts(css("#draw .hint"))
+      == ["Only 9 pcs each (10 pcs at best) 799 pcs in the store", "2.5 m each 255 m in the store"]
     (batch, plumes) = each(("10", "90"), ("500", "720"))
     tab.type("Costumes in this batch", batch)
     tab.click("Fill in the amounts")

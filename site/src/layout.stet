@@ -34,7 +34,9 @@ pub view Shell(children: view()) in Layout {
 
   <div class="shell">
     <header>
-      <a class="brand" href="/"><Icon name={icons.sparkles}/>"Will the Sequins Last"</a>
+      <a class="brand" href="/" aria-label="Will the Sequins Last">
+        <Icon name={icons.sparkles}/><span>"Will the Sequins Last"</span>
+      </a>
       <nav>
         <NavLink href="/" icon={icons.gauge} label="Forecast"/>
         <NavLink href="/tables" icon={icons.scissors} label="Tables"/>

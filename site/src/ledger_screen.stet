@@ -30,7 +30,13 @@ view LedgerScreen(
   live table_options = @all_tables.map(it => FilterOption { value: it.id, label: it.details.name })
   live columns = [
     data_table.column("trim", "Trim", sortable: false, options: @trim_options, cell_class: "wrap"),
-    data_table.column("kind", "What", sortable: false, options: @kind_options),
+    data_table.column(
+      "kind",
+      "What",
+      sortable: false,
+      options: @kind_options,
+      cell_class: "card-top",
+    ),
     data_table.column("table", "Table", sortable: false, options: @table_options),
     data_table.column("author", "Who", sortable: false),
     data_table.column("at", "When", sortable: false),

@@ -22,7 +22,7 @@
 .covered { background: var(--good) }
 .bare { background: repeating-linear-gradient(120deg, var(--bad) 0 3px, color-mix(in srgb, var(--bad) 20%, transparent) 3px 7px) }
 
-.figures { display: grid; grid-template-columns: 1.3fr .8fr 1.2fr 1.05fr; gap: .5rem; align-items: center; margin: 0 }
+.figures { display: grid; grid-template-columns: 1.3fr .8fr 1.2fr 1.05fr; gap: .5rem; align-items: baseline; margin: 0 }
 .figures dt { color: var(--muted-foreground); font-size: .78rem; font-weight: 400 }
 .figures dd { margin: 0; font-variant-numeric: tabular-nums }
 .suggested { padding: .4rem .7rem; border-radius: var(--radius); background: var(--muted) }

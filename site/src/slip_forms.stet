@@ -77,7 +77,7 @@ view DrawForm(table_id: Text, rows: List<TableTrim>) {
             <strong class="warning">"Only {unit.show(ration)} each"</strong>
             hope = row.standing.at_best().ration()
             if hope > ration {
-              " " <span>"({unit.show(hope)} with what's on the tables)"</span>
+              " " <span>"({unit.show(hope)} at best)"</span>
             }
           } else {
             <span>"{unit.show(ration)} each"</span>

@@ -81,7 +81,7 @@ view TableFields(edit details: Draft<TableDetails>) {
     .map(person => Option { value: person.id, label: person.name })
 
   <Field label="Name" value={edit @details.name} placeholder="Table 1" required autofocus/>
-  <div>
+  <div class="stack" style.gap=".35rem">
     <label for="leaders">"Leaders"</label>
     <combobox.MultiSelect
       id="leaders"

@@ -21,7 +21,7 @@ view TrimScreen(id: Text) at "/trims/{id}" in Shell {
 
   <title>{@trim.name}</title>
   <header>
-    <div class="row">
+    <div class="row title">
       <h1><TrimName trim={@trim}/></h1>
       if @has_forecast { <Verdict standing={@standing}/> }
       if @trim.is_dropped { <span class="badge">"Dropped from the costume"</span> }
@@ -45,7 +45,7 @@ view TrimScreen(id: Text) at "/trims/{id}" in Shell {
     }
   </dl>
   if @has_forecast {
-    <div class="columns">
+    <div class="columns forecast">
       <div class="card wide">
         <UseChart unit={@trim.unit} standing={@standing} history={@report.history}/>
       </div>
