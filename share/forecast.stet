@@ -1,4 +1,6 @@
 // Will a trim last? Everything here is exact arithmetic on whole steps.
+must not panic
+
 import ./amounts { Amount, Copies, Count, Portion, max_amount }
 
 // A rate of use, which is `amount` for every `costumes`. It's a fraction so that nothing is rounded

@@ -15,7 +15,7 @@
 .account a { text-decoration: none }
 
 /* On a tablet, the bar has room for the links or for the name. */
-@media (40rem < width < 62rem) { .brand span { display: none } }
+@media (48rem < width < 62rem) { .brand span { display: none } }
 
 .drift { display: inline; font-family: var(--font-sans); font-weight: 600; white-space: nowrap }
 

@@ -63,6 +63,7 @@ view DrawForm(table_id: Text, rows: List<TableTrim>) {
     id="draw"
     key={table_id}
     on.submit={
+      // allow(unchecked-edit): This adds to the ledger, and replaces nothing.
       await Server.recording.draw(table_id, form)
       form.reset()
       toasts.show("The draw is recorded.", kind: :success)
@@ -110,6 +111,7 @@ view HandBackForm(table_id: Text, rows: List<TableTrim>) {
   <form
     key={table_id}
     on.submit={
+      // allow(unchecked-edit): This adds to the ledger, and replaces nothing.
       await Server.recording.hand_back(table_id, form)
       form.reset()
       toasts.show("It's back in the store.", kind: :success)

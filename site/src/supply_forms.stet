@@ -14,6 +14,7 @@ pub view DeliveryButton(trim: Trim) {
       <form
         key={trim.id}
         on.submit={
+          // allow(unchecked-edit): This adds to the ledger, and replaces nothing.
           await Server.recording.deliver(trim.id, form)
           @is_open = false
         }
@@ -34,6 +35,7 @@ pub view WriteOffButton(trim: Trim) {
       <form
         key={trim.id}
         on.submit={
+          // allow(unchecked-edit): This adds to the ledger, and replaces nothing.
           await Server.recording.write_off(trim.id, form)
           @is_open = false
         }

@@ -1,3 +1,3 @@
 .title { flex: 1 1 auto }
-.forecast { margin-block: 1.5rem 2rem }
+.forecast { --column-width: 20rem; margin-block: 1.5rem 2rem }
 .advice strong { white-space: nowrap }
