@@ -1,0 +1,100 @@
+#!/usr/bin/env python3
+"""Runs a large season through the built server, with twelve tables drawing at once.
+
+1,000 costumes with 20 trims each make a ledger of over 20,000 entries. The first trim is 100 costumes
+short, so the tables race for the last of it. The totals have to be exact, and to survive a kill.
+"""
+import json
+import os
+import subprocess
+import tempfile
+import time
+import urllib.error
+import urllib.request
+from concurrent.futures import ThreadPoolExecutor
+
+COPIES, TRIMS, TABLES, EACH = 1000, 20, 12, 3
+URL = os.environ["URL"]
+ADMIN = {"email": "admin@example.com", "password": "a-long-test-password"}
+browser = urllib.request.build_opener(
+    urllib.request.ProxyHandler({}), urllib.request.HTTPCookieProcessor()
+)
+
+
+def call(name, **arguments):
+    headers = {"content-type": "application/json", "origin": URL}
+    request = urllib.request.Request(f"{URL}/_calls/{name}", json.dumps(arguments).encode(), headers)
+    with browser.open(request, timeout=60) as reply:
+        return json.load(reply)
+
+
+def start(data):
+    settings = {"DATA": data, "ADMIN_EMAIL": ADMIN["email"], "ADMIN_PASSWORD": ADMIN["password"]}
+    server = subprocess.Popen(
+        [os.environ["PROGRAM"]], env={**os.environ, **settings}, stderr=subprocess.DEVNULL
+    )
+    for _ in range(600):
+        try:
+            browser.open(f"{URL}/healthz").close()
+            return server
+        except OSError:
+            time.sleep(0.1)
+    server.kill()
+    raise SystemExit("the server didn't start")
+
+
+def add_trim(number):
+    details = {"name": f"Trim {number}", "kind": "stones", "color": "gold", "per_costume": EACH}
+    supply = EACH * (COPIES - 100 if number == 0 else COPIES)
+    return call("trims/add", details=details, unit="pieces", quantity=supply)
+
+
+def make_costume(table_id, trim_ids):
+    lines = [{"trim_id": trim_id, "quantity": EACH} for trim_id in trim_ids]
+    try:
+        call("recording/draw", table_id=table_id, lines=lines)
+    except urllib.error.HTTPError as refusal:
+        assert json.load(refusal)["message"] == "The store has run out of Trim 0."
+        call("recording/draw", table_id=table_id, lines=lines[1:])
+    call("recording/finish", table_id=table_id, costumes=1)
+
+
+def play_season():
+    call("account/sign_in", **ADMIN)
+    call("costume/describe", change={"was": None, "now": {"name": "Firebird", "copies": COPIES}})
+    leader_ids = [call("people/list")[0]["id"]]
+    trim_ids = [add_trim(number) for number in range(TRIMS)]
+    table_ids = [
+        call("worktables/add", details={"name": f"Table {number}", "leader_ids": leader_ids})
+        for number in range(TABLES)
+    ]
+    with ThreadPoolExecutor(TABLES) as pool:
+        list(pool.map(lambda n: make_costume(table_ids[n % TABLES], trim_ids), range(COPIES)))
+
+
+def timed(name, **arguments):
+    started = time.monotonic()
+    result = call(name, **arguments)
+    print(f"{name} took {1000 * (time.monotonic() - started):.0f} ms")
+    return result
+
+
+def check_totals():
+    overview = timed("overview/everything")
+    assert overview["finished"] == COPIES
+    assert [row["standing"]["in_store"] for row in overview["trims"]] == [0] * TRIMS
+    report = timed("trim_report/one", id=overview["trims"][0]["trim"]["id"])
+    assert sum(table["used"] for table in report["tables"]) == EACH * (COPIES - 100)
+    assert timed("ledger/list", query={})["total"] == TRIMS + COPIES * (TRIMS + 1) - 100
+    assert timed("ledger/list", query={"search": "first supply"})["total"] == TRIMS
+
+
+with tempfile.TemporaryDirectory() as folder:
+    for steps in [[play_season, check_totals], [check_totals]]:
+        server = start(f"{folder}/data")
+        try:
+            for step in steps:
+                step()
+        finally:
+            server.kill()
+            server.wait()
