@@ -2,6 +2,7 @@ import test_tabs { css }
 import server/scenarios { wait }
 import ./main { play }
 import ./workroom { Workroom, drawing, handing_back, in_store, make_twenty, open_workroom, refusal }
+import ./overview
 
 with scenarios
 
@@ -46,7 +47,8 @@ test "a leader strikes out a slip of the finger, and it no longer counts" with t
     make_twenty(room)
     room.ana.send(Server.recording.finish(room.window, 55))
     tab = room.ana.open_tab("/tables/{room.window}")
-    expect tab.count(css(".latest li")) == 5
+    expect tab.texts(css(".latest li span"))
+      == ["55 costumes", "12 pcs of Plumes", "12 costumes", "27 m of Braid", "180 pcs of Plumes"]
     tab.click("Strike out Finished: 55 costumes")
     tab.click("Strike it out")
     expect tab.texts(css("del")) == ["55 costumes"] and tab.is_visible("Struck out by Ana")
@@ -112,5 +114,15 @@ test "the ledger shows the name that someone has chosen" with test_tabs {
     tab.click("Change name")
     tab.click("Ledger")
     expect tab.texts(css("tbody td:nth-child(4)")) == ["Dona Dora", "Dona Dora"]
+  })
+}
+
+test "a batch whose finishing is struck out is on the table again" {
+  play(() => {
+    room = open_workroom()
+    room.ana.send(drawing(room.window, room.plumes, 50))
+    room.ana.send(Server.recording.finish(room.window, 5))
+    room.ana.send(Server.ledger.strike_out(newest_id(room)))
+    expect room.ana.send(Server.overview.everything()).trims[0].standing.on_tables == 50
   })
 }

@@ -24,6 +24,11 @@ test "the forecast compares each trim's real use with the prototype" {
       == ["800 pcs", "10 pcs", "12.5 pcs +25%", "10 pcs", "255 m", "2.5 m", "2.25 m −10%", "3.18 m"]
     expect tab.attribute(css("[data-outlook=short] .runway"), "aria-label")
       == "20 finished, 64 covered, 16 without"
+    for (part, costumes) in [("finished", 20), ("covered", 64), ("bare", 16)] {
+      style = tab.attribute(css("[data-outlook=short] .{part}"), "style") else ""
+      expect style.contains("flex-grow: {costumes};")
+    }
+
     expect tab.count(css(".mid-batch")) == 0
   })
 }

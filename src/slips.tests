@@ -3,6 +3,7 @@ import test_tabs { css }
 import server/scenarios { becomes_true, wait }
 import ./main { play }
 import ./workroom { drawing, in_store, make_twenty, open_workroom }
+import ./trims
 
 with scenarios, test_tabs
 
@@ -84,5 +85,42 @@ test "a draw is recorded once, whatever the network does" {
     tab.click("Record the draw")
     wait(45s)
     expect in_store(room) == [1000, 300_00] and tab.value("Draw Plumes") == ""
+  })
+}
+
+test "a dropped trim can be handed back, but not drawn" {
+  play(() => {
+    room = open_workroom()
+    make_twenty(room)
+    room.dora.send(Server.trims.set_dropped(room.plumes, true))
+    tab = room.ana.open_tab("/tables/{room.window}")
+    expect tab.is_visible("Draw Braid") and not tab.is_visible("Draw Plumes")
+    tab.click("Hand back")
+    tab.type("Hand back Plumes", "168")
+    tab.click("Record the hand-back")
+    expect in_store(room) == [968, 255_00] and not tab.is_visible("Hand back Plumes")
+  })
+}
+
+test "an amount that could be read two ways is refused" {
+  play(() => {
+    room = open_workroom()
+    tab = room.ana.open_tab("/tables/{room.window}")
+    tab.type("Draw Plumes", "1.000")
+    tab.click("Record the draw")
+    expect tab.count(css(".field-error")) == 1 and in_store(room) == [1050, 300_00]
+  })
+}
+
+test "what's typed stays with its trim when the designer drops the line above" {
+  play(() => {
+    room = open_workroom()
+    tab = room.ana.open_tab("/tables/{room.window}")
+    tab.type("Draw Plumes", "7")
+    tab.type("Draw Braid", "3")
+    room.dora.send(Server.trims.set_dropped(room.plumes, true))
+    expect becomes_true(15s, () => not tab.is_visible("Draw Plumes"))
+    tab.click("Record the draw")
+    expect in_store(room) == [1050, 297_00]
   })
 }

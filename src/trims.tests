@@ -2,6 +2,7 @@ import test_tabs { css }
 import server/scenarios
 import ./main { play }
 import ./people { invited }
+import ./workroom { make_twenty, open_workroom }
 
 test "the designer lists the prototype's trims, and a leader reads them" with scenarios, test_tabs {
   play(() => {
@@ -53,5 +54,14 @@ test "the designer changes a trim, drops it, and can't restore it under a taken 
     _ = dora.send(Server.trims.add(braid, :meters, none))
     tab.click("Restore Braid")
     expect tab.has_text(css("body"), "There's already a trim with that name.")
+  })
+}
+
+test "the prototype lists each trim's supply, and what's left of it" with scenarios, test_tabs {
+  play(() => {
+    room = open_workroom()
+    make_twenty(room)
+    expect room.ana.open_tab("/prototype").texts(css("tbody td"))[..5]
+      == ["Plumes", "Feathers", "10 pcs", "1,050 pcs", "800 pcs"]
   })
 }
