@@ -6,8 +6,8 @@
   therefore looks higher, and the suggested amount lower, than they'll turn out to be. That errs on
   the safe side. The screens also show what tables have drawn since they last finished a costume,
   and the best case, in which all of that counts as remaining.
-- **May the designer record for a table?** Only by being named as one of its leaders, which shows on
-  the table's page.
+- **May the designer record for a table, or correct its entries?** Only by being named as one of its
+  leaders, which shows on the table's page.
 - **What about a second costume, or next year's?** A server holds one prototype. Another one needs
   its own data folder.
 
