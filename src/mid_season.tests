@@ -1,0 +1,159 @@
+// Trims that are added, dropped and restored while the costumes are being made.
+import test_tabs { BrowserTab, css }
+import server/scenarios { kill, start }
+import ./main { play }
+import ./trims { TrimDetails }
+import ./workroom { Workroom, drawing, open_workroom }
+import ./ledger
+import ./recording
+
+with scenarios, test_tabs
+
+// Window finishes 50 of the 100 costumes. Dora then adds 300 Stones, at 10 each, and Window draws
+// 100 of them. Gives the Stones' id.
+fn add_stones_halfway(room: Workroom) -> Text {
+  room.ana.send(Server.recording.finish(room.window, 50))
+  details = TrimDetails { name: "Stones", kind: :stones, color: :red, per_costume: 10 }
+  stones = room.dora.send(Server.trims.add(details, :pieces, 300))
+  room.ana.send(drawing(room.window, stones, 100))
+  stones
+}
+
+// Window then makes 10 costumes with those, exactly as planned.
+fn make_ten_with_stones(room: Workroom) -> Text {
+  stones = add_stones_halfway(room)
+  room.ana.send(Server.recording.finish(room.window, 10))
+  stones
+}
+
+fn make_twenty_without(room: Workroom, trim_id: Str) {
+  room.dora.send(Server.trims.set_dropped(trim_id, true))
+  room.beto.send(Server.recording.finish(room.door, 20))
+  room.dora.send(Server.trims.set_dropped(trim_id, false))
+}
+
+fn strike_out_batch(room: Workroom, costumes: Int) {
+  rows = room.ana.send(Server.ledger.latest_at(room.window))
+  batch = rows.filter(row => row.kind is :finish and row.amount == costumes)
+  room.ana.send(Server.ledger.strike_out(batch[0].id))
+}
+
+// Gives the verdict, the real pace and what each costume can have, from a trim's screen.
+fn figures(tab: BrowserTab) -> List<Text> {
+  stats = tab.texts(css(".stats dd"))
+  tab.texts(css(".verdict")) + [stats[2], stats[3]]
+}
+
+fn table_paces(tab: BrowserTab) -> List<Text> { tab.texts(css("tbody td:last-child")) }
+
+test "the prototype stands in for a new trim until a costume has it" {
+  play(() => {
+    room = open_workroom()
+    tab = room.ana.open_tab("/trims/{add_stones_halfway(room)}")
+    expect figures(tab) == ["Runs out at costume 71", "None yet", "4 pcs"]
+    expect tab.has_text(css(".best-case"), "at the pace so far it runs out at costume 81.")
+    expect tab.is_visible("Measured on 0 of the 50 finished costumes.")
+  })
+}
+
+test "a trim that's added halfway is measured on the costumes since then, on every screen" {
+  play(() => {
+    room = open_workroom()
+    tab = room.ana.open_tab("/trims/{make_ten_with_stones(room)}")
+    expect figures(tab) == ["Runs out at costume 81", "10 pcs", "5 pcs"]
+    expect tab.texts(css("tbody td"))
+      == ["Window", "60", "100 pcs", "10 pcs", "Door", "0", "0 pcs", "None yet"]
+    expect tab.is_visible("To go on at 10 pcs each, buy 200 pcs more.")
+    expect tab.is_visible("Measured on 10 of the 60 finished costumes.")
+    expect tab.attribute(css("polyline.heading"), "points") == "60.0,90.0 80.0,70.0"
+
+    tab.visit("/")
+    expect tab.is_visible("Stones will run out at costume 81")
+    expect tab.texts(css("dd"))[..4] == ["200 pcs", "10 pcs", "10 pcs", "5 pcs"]
+
+    tab.visit("/shopping")
+    expect tab.texts(css("tbody td"))
+      == ["Stones", "200 pcs", "Buy 200 pcs at 10 pcs each", "Buy 200 pcs at 10 pcs each"]
+
+    tab.visit("/tables/{room.window}")
+    expect tab.texts(css("[aria-label=\"This table's use\"] tbody tr:last-child td"))
+      == ["Stones", "100 pcs", "10 pcs", "5 pcs"]
+  })
+}
+
+test "each table's pace is measured on its own costumes that have the trim" {
+  play(() => {
+    room = open_workroom()
+    stones = make_ten_with_stones(room)
+    room.beto.send(drawing(room.door, stones, 70))
+    room.beto.send(Server.recording.finish(room.door, 5))
+    tab = room.ana.open_tab("/trims/{stones}")
+    expect figures(tab) == ["Runs out at costume 77", "11.3 pcs +13%", "3 pcs"]
+    expect table_paces(tab) == ["10 pcs", "14 pcs +40%"]
+    expect tab.is_visible("To go on at 11.3 pcs each, buy 267 pcs more.")
+  })
+}
+
+test "striking out costumes from before a trim was added leaves its pace alone" {
+  play(() => {
+    room = open_workroom()
+    stones = make_ten_with_stones(room)
+    strike_out_batch(room, 50)
+    tab = room.ana.open_tab("/trims/{stones}")
+    expect figures(tab) == ["Runs out at costume 31", "10 pcs", "2 pcs"]
+    expect tab.is_visible("To go on at 10 pcs each, buy 700 pcs more.")
+    expect not tab.screen().contains("Measured on")
+  })
+}
+
+test "striking out the only costumes that had a trim leaves it with no pace" {
+  play(() => {
+    room = open_workroom()
+    stones = make_ten_with_stones(room)
+    strike_out_batch(room, 10)
+    expect figures(room.ana.open_tab("/trims/{stones}"))
+      == ["Runs out at costume 71", "None yet", "4 pcs"]
+  })
+}
+
+test "costumes that are finished while a trim is dropped don't count for it" {
+  play(() => {
+    room = open_workroom()
+    stones = make_ten_with_stones(room)
+    make_twenty_without(room, stones)
+    tab = room.ana.open_tab("/trims/{stones}")
+    expect figures(tab) == ["Only just lasts", "10 pcs", "10 pcs"]
+    expect table_paces(tab) == ["10 pcs", "None yet"]
+    expect tab.is_visible("Measured on 10 of the 80 finished costumes.")
+  })
+}
+
+test "which costumes count for a trim outlasts a restart" {
+  play(() => {
+    room = open_workroom()
+    stones = make_ten_with_stones(room)
+    make_twenty_without(room, stones)
+    kill()
+    start([])
+    room.ana.send(drawing(room.window, stones, 60))
+    room.ana.send(Server.recording.finish(room.window, 5))
+    tab = room.ana.open_tab("/trims/{stones}")
+    expect figures(tab) == ["Runs out at costume 99", "10.7 pcs +7%", "9 pcs"]
+    expect tab.is_visible("To go on at 10.7 pcs each, buy 20 pcs more.")
+  })
+}
+
+test "trim stays on a table that finishes costumes without it" {
+  play(() => {
+    room = open_workroom()
+    stones = make_ten_with_stones(room)
+    room.beto.send(drawing(room.door, stones, 70))
+    make_twenty_without(room, stones)
+    tab = room.ana.open_tab("/trims/{stones}")
+    expect figures(tab) == ["Runs out at costume 88", "17 pcs +70%", "6 pcs"]
+    expect tab.texts(css(".best-case")) == [
+      "Another 70 pcs went to batches that aren't finished. If that counts as remaining, each can have 10 pcs, and at the pace so far it lasts.",
+    ]
+    expect tab.texts(css("tbody td:first-child")) == ["Window", "Door Mid-batch"]
+  })
+}
