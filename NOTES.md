@@ -1,22 +1,15 @@
 # Notes
 
 ## Open questions
-- **Does trim that's lying on a table count as used?** The brief records only draws, hand-backs and
-  finished costumes, so here it does, until it's handed back. In the middle of a batch the pace
-  therefore looks higher, and the suggested amount lower, than they'll turn out to be. That errs on
-  the safe side. The screens also show what tables have drawn since they last finished a costume,
-  and the best case, in which all of that counts as remaining.
-- **May the designer record for a table, or correct its entries?** Only by being named as one of its
-  leaders, which shows on the table's page.
-- **What about a second costume, or next year's?** A server holds one prototype. Another one needs
-  its own data folder.
+None.
 
 ## Rules that must always hold
 Who may see and do what:
 - Only people who were invited can sign in, and a visitor sees nothing of the workroom.
 - Everyone who is signed in sees the prototype, the forecast, the tables and the ledger. Only
   designers and admins see email addresses.
-- A **leader** records draws, hand-backs and finished costumes only for their own tables.
+- A **leader** records draws, hand-backs and finished costumes only for their own tables. A
+  designer records for a table, or corrects its entries, only as one of its leaders.
 - Only a **designer** changes the costume, its trims, their supply, the tables and who leads them.
   Designers also invite leaders.
 - An **admin** can do what a designer can, and gives out roles.
@@ -34,11 +27,24 @@ The forecast:
   than the store has.
 - The costume at which a trim runs out is the first that can't have all of it, at the real pace.
 - Buying what the shopping list says is enough to reach the last costume at that pace.
+- Costumes that were finished while a trim wasn't in the costume never change its real pace.
+- A trim that was in the costume all along is measured on every finished costume.
 
 ## Other rules
+- A server holds one costume. Another one needs its own data folder.
 - Pieces and grams are whole numbers, and meters go to the centimeter. A trim's unit can't change.
-- The real pace is all that was drawn and not handed back, divided by the costumes finished. Until a
-  costume is finished and some of the trim is used, the prototype's amount stands in for it.
+- A trim's real pace is all that was drawn and not handed back, divided by the costumes that count
+  for it. Those were recorded as finished after it was added and while it wasn't dropped, and aren't
+  struck out. Until one counts and some of the trim is used, the prototype's amount stands in.
+- A table's pace follows the same rule. Costume numbers and the suggested amount go by all the
+  finished costumes.
+- If some finished costumes don't count for a trim, even all of them, its screen says how many do.
+- Costumes that were saved before the app kept track of this count for every trim that was saved by
+  then, even a dropped one, and for none that's added later.
+- Trim that's lying on a table counts as used until it's handed back. The screens also show what
+  tables have drawn since they last finished a costume that counts for the trim, and the best case,
+  in which all of that counts as remaining.
+- The chart's "Like the prototype" line starts at the first costume, whenever the trim was added.
 - No two trims have the same name. A trim is never deleted: the designer drops it from the costume,
   which takes it out of the forecast and frees its name. It can then be handed back, but not drawn.
 - No two tables have the same name. A table may have several leaders, and a person may lead several.

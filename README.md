@@ -6,7 +6,9 @@ The trim store of a carnival workroom that's making hundreds of copies of one pr
 
 Open http://127.0.0.1:8081 and sign in, and the first screen lists what to set up. People join by invitation, and `stet run` prints the mail that it would send them. Admins give roles, and can demote or disable each other. It needs Node 22.15 or later, and test/season.py needs Python 3.
 
-[NOTES.md](NOTES.md) has the rules and the open questions. In the code, start with share/forecast.stet for the arithmetic, and src/state.stet and src/rules.stet for the data. The page is in site/src/.
+A trim's pace is measured only on the costumes that were recorded as finished while it was in the costume. The app can't know whether earlier costumes get a new trim afterwards, and assumes that they don't. If they do, the forecast sets nothing aside for them, and what's drawn for them makes the pace look higher. A batch that's recorded late, or struck out and recorded again, counts for the trims that are in the costume by then.
+
+[NOTES.md](NOTES.md) has the rules. In the code, start with share/forecast.stet for the arithmetic, and src/state.stet and src/rules.stet for the data. The page is in site/src/.
 
 ## What's proved
 `stet prove` shows these for every mutation, taking Stet's store and sign-in on trust:
@@ -14,22 +16,25 @@ Open http://127.0.0.1:8081 and sign in, and the first screen lists what to set u
 - Only a designer or an admin changes the costume, its trims, their supply or the tables.
 - The store never has less than nothing, so two tables can't both draw the last of a trim.
 - No table hands back more than it drew, and no more costumes are finished than are to be made.
-- Every total is the sum of its entries. Which way each kind of entry counts is only tested.
+- Every saved total is the sum of its entries. Which way each kind of entry counts is only tested.
 - An entry bears its author's account, and all that can happen to it is to be struck out, once.
+- Finished costumes are recorded under the design, or set of trims, that's being made at the time.
 
 It shows these for any figures. That the right figures reach the screen is only tested.
 - The suggested amount never needs more than the store has, and one more piece, gram or centimeter each would. Following it never lowers it for the costumes that come after.
-- The costume at which a trim runs out is the first that can't have its share, at the real pace or, until there is one, the prototype's.
+- The real pace is what was used, divided by the costumes that count for the trim. Until there's some of both, the prototype's amount stands in. Finding which costumes count is only tested.
+- The costume at which a trim runs out is the first that can't have its share, at that pace.
 - The amount to buy is the least that reaches the last costume.
 
 ## What's only tested
 `stet test --scripts` covers the rest:
 - That an entry which fits is accepted, and saved with the amount that was typed. Generated days in the workroom are compared with a plain model.
+- Which costumes count for a trim and for each table, as trims are added, dropped and restored. Generated seasons are compared with another plain model.
 - The screens' figures, the chart, the best case for trim that's on the tables, and the words of refusals.
 - Races, screens that are out of date, lost replies, crashes, and a season of 20,000 entries on the built server.
 - That a visitor sees nothing, and a leader sees no email addresses. No table is private, since everyone who was invited may see the whole workroom. So leave `anyone_may_join` off in share/joining.stet.
 
-That a trim keeps its unit, and that an entry's trim and table exist, is checked on every change.
+That a finished costume never gains or loses a trim, that a trim keeps its unit, and that an entry's trim and table exist, is checked on every change.
 
 ## Stet's parts
 The page uses Stet's look, data tables, dialogs, tabs, toasts, icons and MultiSelect. The forecast's rows and a leader's slip aren't data tables: the first is a bar chart in a fixed order, and the second a form that's saved whole, where the table's `grid` saves cell by cell. There's no part for charts, so site/src/use_chart.stet draws its own.

@@ -8,15 +8,17 @@ import ./amounts { Amount, Copies, Count, Portion, max_amount }
 pub data Pace { amount: Portion, costumes: Copies = 1 }
 
 // All that a trim's forecast depends on. `prototype` is the amount on the prototype costume.
+// `measured` is how many of the finished costumes were made while the trim was in the costume.
 // `on_tables` is the part of `used` that was drawn for batches that aren't finished yet.
 pub data Standing {
   copies: Count,
   finished: Count,
+  measured: Count,
   prototype: Portion,
   used: Amount,
   in_store: Amount,
   on_tables: Amount = 0,
-} where finished <= copies and on_tables <= used and used + in_store <= max_amount
+} where measured <= finished <= copies and on_tables <= used and used + in_store <= max_amount
 
 // `tight` lasts, with less than a twentieth to spare.
 pub type Outlook = short | tight | enough
@@ -35,19 +37,19 @@ pub fn Standing.at_best(self) -> Standing {
 }
 
 // A trim that nobody has drawn yet has no pace, or it would seem to last forever.
-pub fn real_pace(used: Amount, finished: Count) -> Pace? {
-  if finished == 0 or used == 0 { return none }
-  Pace { amount: used, costumes: finished }
+pub fn real_pace(used: Amount, measured: Count) -> Pace? {
+  if measured == 0 or used == 0 { return none }
+  Pace { amount: used, costumes: measured }
 }
 
-pub fn Standing.real_pace(self) -> Pace? { real_pace(@used, @finished) }
+pub fn Standing.real_pace(self) -> Pace? { real_pace(@used, @measured) }
 
 pub fn Standing.prototype_pace(self) -> Pace { Pace { amount: @prototype } }
 
 // The pace that the forecast goes by.
 pub fn Standing.pace(self) -> Pace {
-  claim if @finished > 0 and @used > 0 {
-    result.amount == @used and result.costumes == @finished
+  claim if @measured > 0 and @used > 0 {
+    result.amount == @used and result.costumes == @measured
   } else {
     result.amount == @prototype and result.costumes == 1
   }

@@ -1,5 +1,12 @@
 // 20 of 100 costumes took 250 plumes, where the prototype would have taken 200.
-const plumes = Standing { copies: 100, finished: 20, prototype: 10, used: 250, in_store: 799 }
+const plumes = Standing {
+  copies: 100,
+  finished: 20,
+  measured: 20,
+  prototype: 10,
+  used: 250,
+  in_store: 799,
+}
 
 test "a trim that's used too fast runs out early" {
   // At 12.5 each, 799 plumes cover 63 more costumes. The last 80 would take 1,000.
@@ -23,7 +30,8 @@ test "a supply that ends with the last costume lasts" {
 }
 
 test "the prototype stands in until there's a real pace" {
-  expect Standing { ..plumes, finished: 0 }.pace() == Pace { amount: 10 }
+  expect Standing { ..plumes, finished: 0, measured: 0 }.pace() == Pace { amount: 10 }
+  expect Standing { ..plumes, measured: 0 }.pace() == Pace { amount: 10 }
   expect Standing { ..plumes, used: 0 }.pace() == Pace { amount: 10 }
 }
 
@@ -41,10 +49,19 @@ test "a pace is compared with the prototype to the nearest percent" {
 test "the forecast agrees with making the costumes one at a time" (
   left: u8,
   made: u8,
+  made_without: u8,
   used: u16,
   in_store: u16,
 ) {
-  standing = Standing { copies: Int(made) + left, finished: made, prototype: 7, used, in_store }
+  finished = Int(made) + made_without
+  standing = Standing {
+    copies: finished + left,
+    finished,
+    measured: made,
+    prototype: 7,
+    used,
+    in_store,
+  }
 
   // Counting in parts of a piece keeps this exact.
   (share, parts) = if made > 0 and used > 0 { (Int(used), Int(made)) } else { (7, 1) }

@@ -17,6 +17,7 @@ pub data Entry {
   note: Note = "",
   recorded: Signature,
   struck_out: Signature? = none,
+  design: Int = 0,  // For finished costumes, this says which trims they have (designs.stet).
 }
   where (table_id is none) == (kind is :delivery | :write_off)
     and (trim_id is none) == (kind is :finish)
@@ -38,11 +39,23 @@ pub fn Entry.effect(self) -> Effect {
 pub fn Entry.trim_key(self) -> Text { @trim_id else "" }
 pub fn Entry.table_key(self) -> Text { @table_id else "" }
 
-pub data EntryIndexes { by_table: store.Index<Text>, by_trim: store.Index<Text> }
+pub data EntryIndexes {
+  by_table: store.Index<Text>,
+
+  // Draws and hand-backs, by table and trim.
+  slips: store.Index<(Text, Text)>,
+
+  // Finished costumes that aren't struck out, by table and design. It also adds them up.
+  batches: store.Index<(Text, Int)>,
+}
 
 pub EntryIndexes is store.Indexes<Text, Entry> {
   fn add_keys(edit self, _id: Text, entry: Entry) {
-    if entry.table_id is some(id) { @by_table.add(id) }
-    if entry.trim_id is some(id) { @by_trim.add(id) }
+    table_id = entry.table_id else return
+    @by_table.add(table_id)
+    if entry.trim_id is some(trim_id) { @slips.add((table_id, trim_id)) }
+    if entry.kind is :finish and entry.struck_out is none {
+      @batches.add_amount((table_id, entry.design), entry.amount)
+    }
   }
 }

@@ -20,8 +20,8 @@ pub data Overview {
   tables: List<worktables.Worktable>,
 }
 
-// `used` is the table's own, and `standing` is the whole workroom's.
-pub data TableTrim { trim: trims.Trim, standing: Standing, used: Amount }
+// `used` and `measured` are the table's own, and `standing` is the whole workroom's.
+pub data TableTrim { trim: trims.Trim, standing: Standing, used: Amount, measured: Count }
 
 pub TableTrim is fields.Fields
 
@@ -42,7 +42,12 @@ export query everything(user: User, db: State) -> Overview {
 export query of_table(user: User, db: State, id: Text) -> TableReport {
   rows = db.trims.all().keys().map(trim_id => {
     whole = trim_standing(db, trim_id)
-    TableTrim { trim: whole.trim, standing: whole.standing, used: db.used_at(id, trim_id) }
+    TableTrim {
+      trim: whole.trim,
+      standing: whole.standing,
+      used: db.used_at(id, trim_id),
+      measured: db.measured_at(id, trim_id),
+    }
   })
 
   TableReport {
@@ -64,30 +69,30 @@ pub fn trim_standing(db: State, id: Str) -> TrimStanding {
 
   (saved, stock) = (trims.find(db, id), db.stock_of(id))
   if db.finished > db.copies() { panic("an invariant rules this out") }
+  table_ids = db.worktables.all().keys()
+  measured = table_ids.sum(table_id => db.measured_at(table_id, id))
+  if measured > db.finished { panic("they're among the finished costumes") }
   standing = Standing {
     copies: db.copies(),
     finished: db.finished,
+    measured,
     prototype: saved.per_costume,
     used: stock.used,
     in_store: stock.in_store(),
-    on_tables: min(
-      stock.used,
-      db.worktables.all().keys().sum(table_id => on_table(db, table_id, id)),
-    ),
+    on_tables: min(stock.used, table_ids.sum(table_id => on_table(db, table_id, id))),
   }
 
   TrimStanding { trim: trims.shown(id, saved), standing }
 }
 
-// What a table has drawn of a trim, and kept, since it last finished a costume.
+// What a table has drawn of a trim, and kept, since it last finished a costume that has it.
 pub fn on_table(db: State, table_id: Str, trim_id: Str) -> Int {
   claim result >= 0
 
+  last_batch = db.last_measured_at(table_id, trim_id)
   var kept = 0
-  for row in db.ledger.all_with_key(it => it.by_table, table_id).reversed() {
-    entry = row.value()
-    if entry.effect().finished > 0 { break }
-    if entry.trim_id == trim_id { kept += entry.effect().used }
+  for row in db.ledger.all_with_key(it => it.slips, (table_id, trim_id)).after(last_batch) {
+    kept += row.value().effect().used
   }
 
   kept.clamp(0, db.used_at(table_id, trim_id))

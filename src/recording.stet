@@ -36,6 +36,7 @@ export mutation finish(user: User, edit db: State, edit tx: Tx, table_id: Text, 
     trim_id: none,
     amount: costumes,
     recorded: signature(tx),
+    design: db.design,
   }
 
   record(edit db, edit tx, entry, "costumes")

@@ -15,6 +15,7 @@ pub State is saved_state.Stored {
       costume,
       trims,
       worktables,
+      design,
       ledger,
       stock: _,
       table_use: _,
@@ -28,6 +29,7 @@ pub State is saved_state.Stored {
     tx.guard_rule("only a designer can set someone else's name", only_own_name or is_designer)
 
     same_plan = costume == before.costume
+      and design == before.design
       and trims.all_changes(before.trims, (_, _, _) => false)
       and worktables.all_changes(before.worktables, (_, _, _) => false)
     kept_plan = tx.keeps_rule("only a designer changes the plan", is_designer or same_plan)
@@ -60,6 +62,20 @@ pub State is saved_state.Stored {
     kept_history =
       tx.keeps_rule("an entry is signed by its author, and can only be struck out", is_honest)
     proved require kept_history
+
+    is_present_design = ledger.all_changes(before.ledger, (_, old_entry, entry) => {
+      old_entry is not none or entry?.kind != :finish or entry?.design == design
+    })
+
+    kept_design = tx.keeps_rule("costumes are made to the present design", is_present_design)
+    proved require kept_design
+
+    same_past = same_plan or trims.all().keys().all(id => {
+      after.designs_with(id).filter(it => before.has_costumes(it))
+        == before.designs_with(id).filter(it => before.has_costumes(it))
+    })
+
+    tx.guard_rule("a finished costume never gains or loses a trim", same_past)
   }
 
   fn invariants(before: State, after: State, edit checks: saved_state.Checks) {

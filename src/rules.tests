@@ -8,6 +8,7 @@ const plumes = Trim {
   color: :pink,
   unit: :pieces,
   per_costume: 10,
+  past_designs: [],
 }
 
 fn signed(user_id: Str) -> Signature { Signature { user_id, at: Moment.epoch() } }
@@ -20,6 +21,7 @@ fn entry_by(user_id: Str, kind: EntryKind, amount: Portion) -> Entry {
     trim_id: if kind is :finish { none } else { some("plumes") },
     amount,
     recorded: signed(user_id),
+    design: if kind is :finish { 1 } else { 0 },
   }
 }
 
@@ -63,7 +65,12 @@ test "only a designer changes the plan" {
   })
 
   expect is_only_for_designers(db => db.trims.put("plumes", Trim { ..plumes, per_costume: 9 }))
-  expect is_only_for_designers(db => db.trims.put("more", plumes))
+  expect is_only_for_designers(db => db.start_new_design())
+  expect is_only_for_designers(db => {
+    db.start_new_design()
+    db.trims.put("more", plumes)
+  })
+
   expect is_only_for_designers(db => db.worktables.put("door", Worktable {
     name: "Door",
     leader_ids: ["ana"],
@@ -100,6 +107,22 @@ test "an entry is signed by its author, and can only be struck out" {
   expect not is_allowed("ana", db => {
     db.strike_out("drawn", signed("ana"))
     db.ledger.remove("drawn")
+  })
+}
+
+test "costumes are made to the present design" {
+  design = each(0, 1, 2)
+  expect is_allowed("ana", db => db.record("new", Entry { ..entry_by("ana", :finish, 1), design }))
+    == (design == 1)
+}
+
+test "a finished costume never gains or loses a trim" {
+  expect not is_allowed("dora", db => db.trims.put("more", plumes))
+  expect not is_allowed("dora", db => db.trims.put("plumes", Trim { ..plumes, is_dropped: true }))
+  expect not is_allowed("dora", db => db.design += 1)
+  expect is_allowed("dora", db => {
+    db.start_new_design()
+    _ = db.trims.update("plumes", trim => trim.is_dropped = true)
   })
 }
 

@@ -1,5 +1,6 @@
 // What the server saves. Rows are held in memory, and each change is synced to a log on disk before
 // the reply is sent. rules.stet has the rules that every change follows.
+part designs
 part rules
 part totals
 
@@ -30,6 +31,10 @@ pub data Trim {
   unit: Unit,
   per_costume: Portion,
   is_dropped: Bool = false,
+
+  // The designs that had it, before the present one. The default is for a trim that was saved
+  // before designs had numbers, so a new trim has to give its own.
+  past_designs: List<Int> = [0],
 }
 
 // A table may have several leaders, as for a day and a night shift, and a person may lead several.
@@ -48,6 +53,9 @@ pub type State {
   pub costume: Costume? = none,
   pub trims: store.Table<Text, Trim> = store.Table(),            // by id
   pub worktables: store.Table<Text, Worktable> = store.Table(),  // by id
+
+  // The number of the design that's being made now.
+  pub readonly design: Int = 1,
 
   // By id, and so in the order that they were recorded.
   pub readonly ledger: store.Table<Text, Entry, store.InMemory, EntryIndexes> = store.Table(),

@@ -7,7 +7,15 @@ import ./overview
 import ./state { State }
 import ./trims
 
-pub data TableUse { id: Text, name: Text, used: Amount, finished: Count, is_mid_batch: Bool }
+// `measured` is how many of its finished costumes were made while the trim was in the costume.
+pub data TableUse {
+  id: Text,
+  name: Text,
+  used: Amount,
+  finished: Count,
+  measured: Count,
+  is_mid_batch: Bool,
+}
 
 pub TableUse is fields.Fields
 
@@ -28,6 +36,7 @@ export query one(_: User, db: State, id: Text) -> TrimReport {
     name: row.value().name,
     used: db.used_at(row.key(), id),
     finished: db.finished_at(row.key()),
+    measured: db.measured_at(row.key(), id),
     is_mid_batch: overview.on_table(db, row.key(), id) > 0,
   })
 

@@ -30,7 +30,7 @@ pub data ListedTrim { trim: Trim, details: TrimDetails, supply: Amount, in_store
 pub ListedTrim is fields.Fields
 
 pub fn shown(id: Str, saved: state.Trim) -> Trim {
-  state.Trim { name, kind, color, unit, per_costume, is_dropped } = saved
+  state.Trim { name, kind, color, unit, per_costume, is_dropped, .. } = saved
   Trim { id, name, kind, color, unit, per_costume, is_dropped }
 }
 
@@ -67,7 +67,16 @@ export mutation add(
   check_name_is_free(db, id, details.name)
   TrimDetails { name, kind, color, per_costume } = details
   portion = steps(unit, per_costume, "per_costume")
-  db.trims.insert(id, state.Trim { name, kind, color, unit, per_costume: portion })
+  db.start_new_design()
+  db.trims.insert(id, state.Trim {
+    name,
+    kind,
+    color,
+    unit,
+    per_costume: portion,
+    past_designs: [],
+  })
+
   if quantity is some(supply) {
     recording.record_supply(edit db, edit tx, :delivery, id, supply, "First supply")
   }
@@ -91,6 +100,7 @@ export mutation update(
 }
 
 export mutation set_dropped(_: Staff, edit db: State, id: Text, is_dropped: Bool) {
+  db.start_new_design()
   saved = find(db, id)
   if not is_dropped { check_name_is_free(db, id, saved.name) }
   db.trims.put(id, state.Trim { ..saved, is_dropped })

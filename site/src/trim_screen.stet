@@ -44,6 +44,11 @@ view TrimScreen(id: Text) at "/trims/{id}" in Shell {
       <div><dt>"Each can have"</dt><dd>{suggestion(@trim.unit, @standing)}</dd></div>
     }
   </dl>
+  if @standing.measured < @standing.finished {
+    <p class="muted">
+      "Measured on {@standing.measured.with_commas()} of the {@standing.finished.with_noun("finished costume", "finished costumes")}."
+    </p>
+  }
   if @has_forecast {
     <div class="columns forecast">
       <div class="card wide">
@@ -153,7 +158,7 @@ view ByTable(report: TrimReport) {
         "used" => "{@trim.unit.show(row.used)}"
         else => <RealPace
           unit={@trim.unit}
-          pace={forecast.real_pace(row.used, row.finished)}
+          pace={forecast.real_pace(row.used, row.measured)}
           prototype={@trim.per_costume}
         />
       }

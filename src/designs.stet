@@ -1,0 +1,43 @@
+// Which finished costumes count toward a trim's pace. A *design* is the set of trims that were in
+// the costume for a time. Designs are numbered, and each batch of costumes bears the number of its
+// own. Design 0 is that of the batches that were saved before there were numbers, and it has every
+// trim that was saved by then.
+part of state
+
+// Call this before adding, dropping or restoring a trim, so that the costumes which are already
+// finished keep the trims that they had. A design that has no costumes is just changed in place.
+pub fn State.start_new_design(edit self) {
+  if not @has_costumes(@design) { return }
+  for id in @trims.all().keys() {
+    past_designs = @designs_with(id)
+    _ = @trims.update(id, trim => trim.past_designs = past_designs)
+  }
+
+  @design += 1
+}
+
+// The costumes that a table finished while a trim was in the costume.
+pub fn State.measured_at(self, table_id: Str, trim_id: Str) -> Count {
+  costumes = @designs_with(trim_id).sum(design => @made_at(table_id, design))
+  Count.of(costumes) else panic("they're among the finished costumes")
+}
+
+// The id of the entry that has the latest of those costumes.
+pub fn State.last_measured_at(self, table_id: Str, trim_id: Str) -> Text? {
+  design = try @designs_with(trim_id).last_where(it => @made_at(table_id, it) > 0)
+  @ledger.all_with_key(it => it.batches, (table_id, design)).reversed().first()?.key()
+}
+
+// Gives the oldest first.
+fn State.designs_with(self, trim_id: Str) -> List<Int> {
+  trim = @trims.get(trim_id) else return []
+  if trim.is_dropped { trim.past_designs } else { trim.past_designs + [@design] }
+}
+
+fn State.made_at(self, table_id: Str, design: Int) -> Int {
+  @ledger.sum_by(it => it.batches, (table_id, design))
+}
+
+fn State.has_costumes(self, design: Int) -> Bool {
+  @worktables.all().keys().any(table_id => @made_at(table_id, design) > 0)
+}
