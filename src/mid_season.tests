@@ -1,11 +1,14 @@
 // Trims that are added, dropped and restored while the costumes are being made.
+import tasks
 import test_tabs { BrowserTab, css }
+import extra/data_table { Query }
 import server/scenarios { kill, start }
 import ./main { play }
 import ./trims { TrimDetails }
 import ./workroom { Workroom, drawing, open_workroom }
 import ./ledger
 import ./recording
+import ./trim_report
 
 with scenarios, test_tabs
 
@@ -155,5 +158,26 @@ test "trim stays on a table that finishes costumes without it" {
       "Another 70 pcs went to batches that aren't finished. If that counts as remaining, each can have 10 pcs, and at the pace so far it lasts.",
     ]
     expect tab.texts(css("tbody td:first-child")) == ["Window", "Door Mid-batch"]
+  })
+}
+
+test "when batches race with a drop, those that were recorded before it count" {
+  play(() => {
+    simulate(only: [], () => {
+      room = open_workroom()
+      racers = [
+        (copy room.dora, Server.trims.set_dropped(room.plumes, true)),
+        (copy room.ana, Server.recording.finish(room.window, 1)),
+        (copy room.beto, Server.recording.finish(room.door, 2)),
+      ]
+      _ = tasks.map_index(3, i => racers[i].0.send(racers[i].1))
+      first_batch = room.dora.send(Server.ledger.list(Query {})).rows[1].amount
+      plumes = room.dora.send(Server.trim_report.one(room.plumes)).standing
+      expect [0, first_batch, 3].has(plumes.measured)
+      expect room.dora.send(Server.trim_report.one(room.braid)).standing.measured == 3
+
+      room.dora.send(Server.trims.set_dropped(room.plumes, false))
+      expect room.dora.send(Server.trim_report.one(room.plumes)).standing == plumes
+    })
   })
 }

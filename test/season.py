@@ -85,6 +85,7 @@ def check_totals():
     assert [row["standing"]["in_store"] for row in overview["trims"]] == [0] * TRIMS
     report = timed("trim_report/one", id=overview["trims"][0]["trim"]["id"])
     assert sum(table["used"] for table in report["tables"]) == EACH * (COPIES - 100)
+    assert report["standing"]["measured"] == COPIES
     assert timed("ledger/list", query={})["total"] == TRIMS + COPIES * (TRIMS + 1) - 100
     assert timed("ledger/list", query={"search": "first supply"})["total"] == TRIMS
 
