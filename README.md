@@ -18,7 +18,7 @@ A trim's pace is measured only on the costumes that were recorded as finished wh
 - No table hands back more than it drew, and no more costumes are finished than are to be made.
 - Every saved total is the sum of its entries. Which way each kind of entry counts is only tested.
 - An entry bears its author's account, and all that can happen to it is to be struck out, once.
-- Finished costumes are recorded under the design, or set of trims, that's being made at the time.
+- Finished costumes are recorded under the design, or set of trims, that's being made at the time. Adding, dropping or restoring a trim never changes which trims they had.
 
 It shows these for any figures. That the right figures reach the screen is only tested.
 - The suggested amount never needs more than the store has, and one more piece, gram or centimeter each would. Following it never lowers it for the costumes that come after.
@@ -34,7 +34,7 @@ It shows these for any figures. That the right figures reach the screen is only 
 - Races, screens that are out of date, lost replies, crashes, and a season of 20,000 entries on the built server.
 - That a visitor sees nothing, and a leader sees no email addresses. No table is private, since everyone who was invited may see the whole workroom. So leave `anyone_may_join` off in share/joining.stet.
 
-That a finished costume never gains or loses a trim, that a trim keeps its unit, and that an entry's trim and table exist, is checked on every change.
+That a trim keeps its unit, and that an entry's trim and table exist, is checked on every change.
 
 ## Stet's parts
 The page uses Stet's look, data tables, dialogs, tabs, toasts, icons and MultiSelect. The forecast's rows and a leader's slip aren't data tables: the first is a bar chart in a fixed order, and the second a form that's saved whole, where the table's `grid` saves cell by cell. There's no part for charts, so site/src/use_chart.stet draws its own.

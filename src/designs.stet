@@ -8,7 +8,15 @@ part of state
 // finished keep the trims that they had. A design that has no costumes is just changed in place.
 pub fn State.start_new_design(edit self) {
   if not @has_costumes(@design) { return }
-  for id in @trims.all().keys() {
+  spec start = self
+  ids = @trims.all().keys()
+  for done, id in ids {
+    invariant every other: Text {
+      spec was = start.trims.row(other)
+      spec closed = was.map(trim => Trim { ..trim, past_designs: start.designs_with(other) })
+      identical(@trims.row(other), if ids[..done].has(other) { closed } else { was })
+    }
+
     past_designs = @designs_with(id)
     _ = @trims.update(id, trim => trim.past_designs = past_designs)
   }
@@ -36,6 +44,11 @@ fn State.designs_with(self, trim_id: Str) -> List<Int> {
 
 fn State.made_at(self, table_id: Str, design: Int) -> Int {
   @ledger.sum_by(it => it.batches, (table_id, design))
+}
+
+// Keeps the designs that any costumes have been finished to.
+fn State.made_so_far(self, designs: [Int]) -> List<Int> {
+  designs.filter(design => design <= @design and @has_costumes(design))
 }
 
 fn State.has_costumes(self, design: Int) -> Bool {

@@ -71,11 +71,11 @@ pub State is saved_state.Stored {
     proved require kept_design
 
     same_past = same_plan or trims.all().keys().all(id => {
-      after.designs_with(id).filter(it => before.has_costumes(it))
-        == before.designs_with(id).filter(it => before.has_costumes(it))
+      before.made_so_far(after.designs_with(id)) == before.made_so_far(before.designs_with(id))
     })
 
-    tx.guard_rule("a finished costume never gains or loses a trim", same_past)
+    kept_past = tx.keeps_rule("a finished costume never gains or loses a trim", same_past)
+    proved require kept_past
   }
 
   fn invariants(before: State, after: State, edit checks: saved_state.Checks) {
