@@ -13,6 +13,8 @@ import ./ledger
 import ./recording
 import ./trim_report
 
+with scenarios, test_tabs
+
 type Place = window | door
 type Few = Int where 1 <= it <= 6
 
@@ -33,9 +35,10 @@ fn Diary.at(self, place: Place) -> List<Happening> { @happenings.filter(it => it
 fn used(happenings: [Happening]) -> Int { happenings.sum(it => it.used) }
 fn costumes(happenings: [Happening]) -> Int { happenings.sum(it => it.costumes) }
 
+// A table can't have more lying on it than it has drawn in all, and not handed back.
 fn on_table(happenings: [Happening]) -> Int {
   last_batch = happenings.find_last_where(it => it.costumes > 0) else 0
-  max(0, used(happenings[last_batch..]))
+  used(happenings[last_batch..]).clamp(0, used(happenings))
 }
 
 // Every trim here has 10 on the prototype.
@@ -144,9 +147,7 @@ fn Season.check_screens(self) {
   }
 }
 
-test "every pace is measured on just the costumes that had the trim" (moves: [Move; 24])
-    with scenarios, test_tabs {
-  set_time_limit(5m)
+fn compare_with_model(moves: [Move]) {
   play(() => {
     room = open_workroom()
     room.dora.send(Server.trims.set_dropped(room.braid, true))
@@ -158,4 +159,19 @@ test "every pace is measured on just the costumes that had the trim" (moves: [Mo
 
     season.check_screens()
   })
+}
+
+test "every pace is measured on just the costumes that had the trim" (moves: [Move; 24]) {
+  set_time_limit(5m)
+  compare_with_model(moves)
+}
+
+test "a hand-back whose draw is struck out comes off what's on the table" {
+  compare_with_model([
+    :draw(:door, 0, 1),
+    :hand_back(:door, 0, 1),
+    :finish(:door, 1),
+    :draw(:door, 0, 1),
+    :strike_out(0),
+  ])
 }
