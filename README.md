@@ -18,7 +18,7 @@ A trim's pace is measured only on the costumes that were recorded as finished wh
 - No table hands back more than it drew, and no more costumes are finished than are to be made.
 - Every saved total is the sum of its entries. Which way each kind of entry counts is only tested.
 - An entry bears its author's account, and all that can happen to it is to be struck out, once.
-- Finished costumes are recorded under the design, or set of trims, that's being made at the time. Adding, dropping or restoring a trim never changes which trims they had.
+- Finished costumes are recorded under the design, or set of trims, that's being made at the time. Adding, dropping or restoring a trim never changes which trims they had. That rests on the lookups in src/designs.stet, of a trim's designs and a design's costumes, which are only tested.
 
 It shows these for any figures. That the right figures reach the screen is only tested.
 - The suggested amount never needs more than the store has, and one more piece, gram or centimeter each would. Following it never lowers it for the costumes that come after.
