@@ -1,7 +1,12 @@
 # Notes
 
 ## Open questions
-None.
+- **Should a first draw set the pace, if costumes were finished before any of the trim was drawn?**
+  Today it does. Say that 20 of 100 costumes are finished with none of the 400 plumes drawn, at 10
+  on the prototype. The forecast is "Runs out at costume 61". A table then draws 20, so the pace is
+  1 each and the verdict turns to "Lasts", while the *best* case still runs out at costume 61. It's
+  the one case in which the best case is worse than the forecast. The rule is unchanged, and the
+  best case keeps its warning. The prototype could stand in until that batch is finished instead.
 
 ## Rules that must always hold
 Who may see and do what:

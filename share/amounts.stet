@@ -34,7 +34,16 @@ pub fn Unit.steps(self, quantity: Quantity) -> Portion? {
 }
 
 pub fn Unit.quantity(self, steps: Amount) -> Hundredths {
+  claim if self is :meters { result.units == steps } else { result.units == 100 * steps }
+
   Hundredths.units(if self is :meters { steps } else { steps * 100 })
+}
+
+// What a person would type on a slip for that amount. They leave the line blank for none.
+pub fn Unit.as_typed(self, steps: Amount) -> Text {
+  tested claim if steps == 0 { result == "" } else { Hundredths.read(result) == @quantity(steps) }
+
+  if steps == 0 { "" } else { @quantity(steps).text().without_trailing_zeros() }
 }
 
 // Gives a text such as "1,200 pcs" or "3.5 m". A shortfall can be more than any Amount.
@@ -52,3 +61,5 @@ expect Unit.pieces.steps(12) == 12 and Unit.pieces.steps(12.5) is none
 expect Unit.meters.steps(1.25) == 125
 expect Unit.pieces.show(1200) == "1,200 pcs" and Unit.grams.show(0) == "0 g"
 expect Unit.meters.show(350) == "3.5 m" and Unit.meters.show(100_005) == "1,000.05 m"
+expect Unit.pieces.as_typed(1200) == "1200" and Unit.meters.as_typed(1250) == "12.5"
+expect Unit.grams.as_typed(0) == ""

@@ -33,11 +33,19 @@ pub fn Standing.left(self) -> Count {
 // The forecast only relies on what's in the store. This is the hopeful view, in which all that's on
 // the tables goes to the remaining costumes too.
 pub fn Standing.at_best(self) -> Standing {
+  // What's on the tables moves to the store, and no trim or costume appears or goes missing.
+  claim result.in_store == @in_store + @on_tables and result.on_tables == 0
+  claim result.used + result.in_store == @used + @in_store
+  claim result == Standing { ..self, used: result.used, in_store: result.in_store, on_tables: 0 }
+
   Standing { ..self, used: @used - @on_tables, in_store: @in_store + @on_tables, on_tables: 0 }
 }
 
 // A trim that nobody has drawn yet has no pace, or it would seem to last forever.
 pub fn real_pace(used: Amount, measured: Count) -> Pace? {
+  claim (result is none) == (used == 0 or measured == 0)
+  claim if result is some(pace) { pace.amount == used and pace.costumes == measured }
+
   if measured == 0 or used == 0 { return none }
   Pace { amount: used, costumes: measured }
 }
@@ -97,6 +105,18 @@ pub fn Standing.ration(self) -> Amount {
   min(@prototype, @suggested() else @prototype)
 }
 
+// What to draw for a batch. A batch is cut to the costumes that are left.
+pub fn Standing.for_batch(self, batch: Copies) -> Amount {
+  spec costumes = min(batch, @copies - @finished)
+  claim result == costumes * @ration()
+
+  // The store has that much, and is left with as much each for all the other costumes.
+  claim result <= @in_store and result <= batch * @prototype
+  claim (@in_store - result) * costumes >= result * (@copies - @finished - costumes)
+
+  @ration() * min(batch, @left())
+}
+
 // Returns the least that has to be bought to reach the last costume.
 pub fn Standing.to_buy(self, pace: Pace) -> Int {
   claim result >= 0 and is_enough(@in_store + result, @copies - @finished, pace)
@@ -107,11 +127,22 @@ pub fn Standing.to_buy(self, pace: Pace) -> Int {
 
 // What the remaining costumes would take, rounded up.
 pub fn Standing.needed(self, pace: Pace) -> Int {
+  claim is_enough(result, @copies - @finished, pace)
+  claim not is_enough(result - 1, @copies - @finished, pace)
+
   (@left() * pace.amount + pace.costumes - 1) / pace.costumes
 }
 
 pub fn Standing.outlook(self) -> Outlook {
   claim (result is :short) == (not is_enough(@in_store, @copies - @finished, @pace()))
+
+  spec to_spare = @in_store - @needed(@pace())
+  claim (result is :tight) == (0 <= to_spare and 20 * to_spare < @needed(@pace()))
+
+  // A trim that's shown with no warning would still last if every costume took a twentieth more.
+  claim if result is :enough {
+    is_enough(20 * @in_store, 21 * (@copies - @finished), @pace())
+  }
 
   needed = @needed(@pace())
   if @in_store < needed { return :short }
@@ -120,6 +151,9 @@ pub fn Standing.outlook(self) -> Outlook {
 
 // How far a pace is above the prototype's amount, or below it, to the nearest percent.
 pub fn Pace.percent_over(self, prototype: Portion) -> Int {
+  spec error = (100 + result) * prototype * @costumes - 100 * @amount
+  claim -prototype * @costumes < 2 * error <= prototype * @costumes
+
   planned = prototype * @costumes
   (@amount * 200 + planned) / (planned * 2) - 100
 }
@@ -134,5 +168,19 @@ pub proof fn following_the_suggestion_is_safe(now: Standing, later: Standing, ea
   claim taken <= now.in_store
   claim if later.in_store == now.in_store - taken and later.suggested() is some(next) {
     next >= each
+  }
+}
+
+// The best case is no worse than the forecast beside it.
+pub proof fn the_best_case_is_no_worse(now: Standing) {
+  spec best = now.at_best()
+  claim best.ration() >= now.ration()
+  claim if now.suggested() is some(each) { best.suggested() is some(hope) and hope >= each }
+
+  // If all that was used is still on the tables, the best case has no real pace and goes by the
+  // prototype, which may be the higher of the two. That's an open question in NOTES.md.
+  spec loses_its_pace = now.measured > 0 and 0 < now.used == now.on_tables
+  claim if not loses_its_pace and best.runs_out_at(best.pace()) is some(hope) {
+    now.runs_out_at(now.pace()) is some(costume) and costume <= hope
   }
 }

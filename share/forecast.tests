@@ -41,6 +41,19 @@ test "nothing runs out once every costume is finished" {
   expect done.outlook() is :enough
 }
 
+test "a batch gets the prototype's amount or the suggestion, for the costumes that are left" {
+  expect plumes.for_batch(5) == 45 and Standing { ..plumes, in_store: 5000 }.for_batch(5) == 50
+  expect plumes.for_batch(81) == 720
+  expect Standing { ..plumes, finished: 100 }.for_batch(5) == 0
+}
+
+test "the best case goes by the prototype if all that was used is still on the tables" {
+  first_draw = Standing { ..plumes, used: 20, on_tables: 20, in_store: 380 }
+  expect first_draw.runs_out_at(first_draw.pace()) is none
+  best = first_draw.at_best()
+  expect best.runs_out_at(best.pace()) == 61
+}
+
 test "a pace is compared with the prototype to the nearest percent" {
   expect Pace { amount: 20, costumes: 3 }.percent_over(10) == -33
   expect Pace { amount: 32, costumes: 3 }.percent_over(10) == 7

@@ -46,7 +46,8 @@ view DrawForm(table_id: Text, rows: List<TableTrim>) {
     skip if running
 
     for i, row in rows {
-      await form_state.enter("draw", "lines[{i}].quantity", batch_quantity(row, batch))
+      quantity = row.trim.unit.as_typed(row.standing.for_batch(batch))
+      await form_state.enter("draw", "lines[{i}].quantity", quantity)
     }
   }
 
@@ -90,16 +91,6 @@ view DrawForm(table_id: Text, rows: List<TableTrim>) {
     </div>
     <button class="primary">"Record the draw"</button>
   </form>
-}
-
-// What to draw for a batch, as it would be typed. A batch is cut to the costumes that are left.
-fn batch_quantity(row: TableTrim, batch: Copies) -> Text {
-  amount = row.standing.ration() * min(batch, row.standing.left())
-  if amount == 0 {
-    ""
-  } else {
-    row.trim.unit.quantity(amount).text().without_trailing_zeros()
-  }
 }
 
 view HandBackForm(table_id: Text, rows: List<TableTrim>) {
