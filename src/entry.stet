@@ -22,9 +22,32 @@ pub data Entry {
   where (table_id is none) == (kind is :delivery | :write_off)
     and (trim_id is none) == (kind is :finish)
 
+// Which way each kind of entry moves trim, as someone at the store's door or at the table sees it.
+pub spec fn into_store(kind: EntryKind) -> Int {
+  match kind {
+    :delivery | :hand_back => 1
+    :write_off | :draw => -1
+    :finish => 0
+  }
+}
+
+pub spec fn onto_table(kind: EntryKind) -> Int {
+  match kind {
+    :draw => 1
+    :hand_back => -1
+    :delivery | :write_off | :finish => 0
+  }
+}
+
 pub data Effect { supply: Int = 0, used: Int = 0, finished: Int = 0 }
 
 pub fn Entry.effect(self) -> Effect {
+  // The totals and the rules that check them both call this, so they'd share a mistake in it.
+  spec counted = if @struck_out is none { @amount } else { 0 }
+  claim result.supply - result.used == counted * into_store(@kind)
+  claim result.used == counted * onto_table(@kind)
+  claim result.finished == if @kind is :finish { counted } else { 0 }
+
   if @struck_out is not none { return Effect {} }
   match @kind {
     :delivery => Effect { supply: @amount }

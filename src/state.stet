@@ -10,7 +10,7 @@ import server/saved_state
 import server/store
 import ../share/amounts { Amount, Copies, Count, Portion, Unit, max_amount }
 import ../share/looks { Color, TrimKind }
-import ./entry { Effect, Entry, EntryIndexes, Signature }
+import ./entry { Effect, Entry, EntryIndexes, Signature, into_store, onto_table }
 import ./roles { Role }
 
 // A form shows the message that follows each `where`.
@@ -44,7 +44,11 @@ pub data Worktable { name: Name, leader_ids: List<Text> }
 // not handed back. No value of this type can have more used than supplied.
 pub data Stock { supply: Amount = 0, used: Amount = 0 } where used <= supply
 
-pub fn Stock.in_store(self) -> Amount { @supply - @used }
+pub fn Stock.in_store(self) -> Amount {
+  claim @used + result == @supply
+
+  @supply - @used
+}
 
 // Everyone in the workroom may see all of these rows.
 pub type State {

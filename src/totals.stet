@@ -4,23 +4,92 @@ part of state
 // Why the totals can't take an entry, or can't do without one.
 pub type Refusal = store_too_low | table_too_low | too_many_costumes | supply_too_large
 
-pub fn State.stock_of(self, trim_id: Str) -> Stock { @stock.get(trim_id) else Stock {} }
+pub fn State.stock_of(self, trim_id: Str) -> Stock {
+  claim result == (@stock.row(trim_id) else Stock { supply: 0, used: 0 })
+
+  @stock.get(trim_id) else Stock {}
+}
 
 // What a table has drawn of a trim and not handed back.
 pub fn State.used_at(self, table_id: Str, trim_id: Str) -> Amount {
+  claim result == (@table_use.row((table_id, trim_id)) else 0)
+
   @table_use.get((table_id, trim_id)) else 0
 }
 
-pub fn State.finished_at(self, table_id: Str) -> Count { @table_output.get(table_id) else 0 }
+pub fn State.finished_at(self, table_id: Str) -> Count {
+  claim result == (@table_output.row(table_id) else 0)
+
+  @table_output.get(table_id) else 0
+}
 
 pub fn State.copies(self) -> Count { @costume?.copies else 0 }
 
+// Whether the totals would still be possible with an entry's amount added, or with `sign` -1,
+// taken off.
+pub spec fn State.has_room_for(self, entry: Entry, sign: Int) -> Bool {
+  amount = sign * entry.amount
+  trim_id = entry.trim_id else return @finished + amount <= (@costume?.copies else 0)
+  in_store = @stock_of(trim_id).in_store() + amount * into_store(entry.kind)
+  used = @stock_of(trim_id).used + amount * onto_table(entry.kind)
+  table_id = entry.table_id else return in_store >= 0 and in_store + used <= max_amount
+  in_store >= 0
+    and used >= 0
+    and 0 <= @used_at(table_id, trim_id) + amount * onto_table(entry.kind) <= max_amount
+}
+
+// Whether the totals differ from `was` by just that.
+pub spec fn State.has_moved_by(self, was: State, entry: Entry, sign: Int) -> Bool {
+  amount = sign * entry.amount
+  costumes = if entry.kind is :finish { amount } else { 0 }
+  stocks_moved = every trim_id: Text {
+    moved = if entry.trim_id == trim_id { amount } else { 0 }
+    @stock_of(trim_id).in_store()
+        == was.stock_of(trim_id).in_store() + moved * into_store(entry.kind)
+      and @stock_of(trim_id).used == was.stock_of(trim_id).used + moved * onto_table(entry.kind)
+  }
+
+  uses_moved = every table_id: Text {
+    every trim_id: Text {
+      moved = if entry.table_id == table_id and entry.trim_id == trim_id { amount } else { 0 }
+      @used_at(table_id, trim_id) == was.used_at(table_id, trim_id) + moved * onto_table(entry.kind)
+    }
+  }
+
+  outputs_moved = every table_id: Text {
+    @finished_at(table_id)
+      == was.finished_at(table_id) + if entry.table_id == table_id { costumes } else { 0 }
+  }
+
+  stocks_moved and uses_moved and outputs_moved and @finished == was.finished + costumes
+}
+
 pub fn State.record(edit self, id: Str, take entry: Entry) {
+  require entry.struck_out is none
+
+  // The rules would all hold if every entry were refused, so this says exactly when one fits.
+  claim succeeds == (old self).has_room_for(old entry, 1)
+  claim if succeeds { @has_moved_by(old self, old entry, 1) }
+  claim if succeeds {
+    old @ledger.row(id) is none
+      and @ledger.row(id) == old entry
+      and @ledger.differs_only_at(old @ledger, id)
+  }
+
   @add_to_totals(entry, entry.effect())
   @ledger.insert(id, entry)
 }
 
 pub fn State.strike_out(edit self, id: Str, take signature: Signature) {
+  claim if old @ledger.row(id) is some(mistake) and mistake.struck_out is none {
+    succeeds == (old self).has_room_for(mistake, -1)
+      and if succeeds {
+        @has_moved_by(old self, mistake, -1)
+          and @ledger.row(id) == Entry { ..mistake, struck_out: old signature }
+          and @ledger.differs_only_at(old @ledger, id)
+      }
+  }
+
   entry = @ledger.get(id) else panic("the caller has just found it")
   Effect { supply, used, finished } = entry.effect()
   @add_to_totals(entry, Effect { supply: -supply, used: -used, finished: -finished })
