@@ -25,6 +25,13 @@ pub fn check_leads(db: State, user: User, table_id: Str) {
 
 // Whoever could have recorded an entry may strike it out.
 pub fn could_record(db: State, user: User, entry: Entry) -> Bool {
+  claim result
+    == if entry.kind is :delivery | :write_off {
+      user.role >= Role.designer.rank()
+    } else {
+      db.worktables.get(entry.table_key()) is some(found) and found.leader_ids.has(user.id)
+    }
+
   match entry.table_id {
     some(table_id) => leads(db, user, table_id)
     none => user.role >= Role.designer.rank()

@@ -81,6 +81,17 @@ export query latest_at(user: User, db: State, table_id: Text) -> List<LedgerRow>
 
 // An entry never changes, so its id is all that's needed of what the person saw.
 export mutation strike_out(user: User, edit db: State, edit tx: Tx, id: Text) {
+  claim succeeds
+    == (old db.ledger.row(id) is some(mistake)
+      and mistake.struck_out is none
+      and access.could_record(old db, user, mistake)
+      and (old db).has_room_for(mistake, -1))
+  claim if succeeds {
+    old db.ledger.row(id) is some(mistake)
+      and db.has_moved_by(old db, mistake, -1)
+      and db.ledger.row(id)?.struck_out is not none
+  }
+
   entry = find(db, id)
   access.check_could_record(db, user, entry)
   if entry.struck_out is not none { fail calls.invalid("That entry is already struck out.") }

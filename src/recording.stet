@@ -1,10 +1,12 @@
 // Everything that people write in the ledger.
+part recording_claims
+
 import calls
 import server/backend { Staff, Tx, User }
-import ../share/amounts { Copies, Quantity }
+import ../share/amounts { Copies, Quantity, max_amount }
 import ../share/entry_kinds { EntryKind }
 import ./access
-import ./entry { Entry, Note, Signature }
+import ./entry { Entry, Note, Signature, into_store, onto_table }
 import ./state { Refusal, State }
 import ./trims
 
@@ -13,6 +15,13 @@ pub data Line { trim_id: Text, quantity: Quantity? }
 
 // A slip is one transaction, so if one of its lines is refused, none is saved.
 export mutation draw(user: User, edit db: State, edit tx: Tx, table_id: Text, lines: List<Line>) {
+  claim succeeds
+    == (is_leader(old db, user, table_id)
+      and is_filled_in(lines)
+      and slip_fits(old db, :draw, table_id, lines))
+  claim if succeeds { slip_has_moved(old db, db, :draw, table_id, lines) }
+  claim if succeeds { slip_is_in_ledger(old db, db, :draw, table_id, lines) }
+
   access.check_leads(db, user, table_id)
   record_slip(edit db, edit tx, :draw, table_id, lines)
 }
@@ -24,11 +33,27 @@ export mutation hand_back(
   table_id: Text,
   lines: List<Line>,
 ) {
+  claim succeeds
+    == (is_leader(old db, user, table_id)
+      and is_filled_in(lines)
+      and slip_fits(old db, :hand_back, table_id, lines))
+  claim if succeeds { slip_has_moved(old db, db, :hand_back, table_id, lines) }
+  claim if succeeds { slip_is_in_ledger(old db, db, :hand_back, table_id, lines) }
+
   access.check_leads(db, user, table_id)
   record_slip(edit db, edit tx, :hand_back, table_id, lines)
 }
 
 export mutation finish(user: User, edit db: State, edit tx: Tx, table_id: Text, costumes: Copies) {
+  claim succeeds
+    == (is_leader(old db, user, table_id)
+      and old db.finished + costumes <= old (db.costume?.copies else 0))
+  claim if succeeds {
+    db.finished == old db.finished + costumes
+      and db.finished_at(table_id) == old db.finished_at(table_id) + costumes
+      and gains_one_entry(old db, db, :finish, table_id, none, costumes)
+  }
+
   access.check_leads(db, user, table_id)
   entry = Entry {
     kind: :finish,
@@ -50,6 +75,11 @@ export mutation deliver(
   quantity: Quantity,
   note: Note,
 ) {
+  claim succeeds == supply_fits(old db, :delivery, Line { trim_id, quantity })
+  claim if succeeds {
+    supply_is_saved(old db, db, :delivery, Line { trim_id, quantity })
+  }
+
   record_supply(edit db, edit tx, :delivery, trim_id, quantity, note)
 }
 
@@ -62,6 +92,11 @@ export mutation write_off(
   quantity: Quantity,
   note: Note,
 ) {
+  claim succeeds == supply_fits(old db, :write_off, Line { trim_id, quantity })
+  claim if succeeds {
+    supply_is_saved(old db, db, :write_off, Line { trim_id, quantity })
+  }
+
   record_supply(edit db, edit tx, :write_off, trim_id, quantity, note)
 }
 
@@ -91,11 +126,19 @@ pub fn record_supply(
 fn record_slip(edit db: State, edit tx: Tx, kind: EntryKind, table_id: Str, lines: [Line]) {
   require kind is :draw | :hand_back
 
+  claim succeeds == (is_filled_in(lines) and slip_fits(old db, kind, table_id, lines))
+  claim if succeeds { slip_has_moved(old db, db, kind, table_id, lines) }
+  claim if succeeds { slip_is_in_ledger(old db, db, kind, table_id, lines) }
+
   if lines.all(line => line.quantity is none) {
     fail calls.invalid("Enter an amount for at least one trim.")
   }
 
   for i, line in lines {
+    invariant slip_fits(old db, kind, table_id, lines[..i])
+    invariant slip_has_moved(old db, db, kind, table_id, lines[..i])
+    invariant slip_is_in_ledger(old db, db, kind, table_id, lines[..i])
+
     quantity = line.quantity else continue
     field: Text = "lines[{i}].quantity"
     trim = trims.find(db, line.trim_id)

@@ -74,6 +74,7 @@ pub fn State.record(edit self, id: Str, take entry: Entry) {
     old @ledger.row(id) is none
       and @ledger.row(id) == old entry
       and @ledger.differs_only_at(old @ledger, id)
+      and @ledger.size() == old @ledger.size() + 1
   }
 
   @add_to_totals(entry, entry.effect())

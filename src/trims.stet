@@ -63,6 +63,17 @@ export mutation add(
   unit: Unit,
   quantity: Quantity?,
 ) -> Text {
+  claim if succeeds {
+    db.trims.row(result) is some(saved)
+      and saved.unit == unit
+      and unit.quantity(saved.per_costume) == details.per_costume
+      and not saved.is_dropped
+  }
+
+  claim if succeeds and quantity is some(supply) {
+    unit.steps(supply) == db.stock_of(result).in_store() - (old db).stock_of(result).in_store()
+  }
+
   id = tx.new_id()
   check_name_is_free(db, id, details.name)
   TrimDetails { name, kind, color, per_costume } = details
@@ -90,6 +101,11 @@ export mutation update(
   id: Text,
   change: Edit<TrimDetails>,
 ) -> TrimDetails {
+  claim if succeeds {
+    db.trims.row(id) is some(changed)
+      and changed.unit.quantity(changed.per_costume) == result.per_costume
+  }
+
   saved = find(db, id)
   details = change.over(details_of(saved))
   if not saved.is_dropped { check_name_is_free(db, id, details.name) }
