@@ -26,7 +26,9 @@ pub State is saved_state.Stored {
     is_designer = tx.role >= Role.designer.rank()
 
     only_own_name = names.all_changes(before.names, (member_id, _, _) => member_id == tx.user_id)
-    tx.guard_rule("only a designer can set someone else's name", only_own_name or is_designer)
+    kept_names =
+      tx.keeps_rule("only a designer can set someone else's name", only_own_name or is_designer)
+    proved require kept_names
 
     same_plan = costume == before.costume
       and design == before.design
@@ -40,7 +42,8 @@ pub State is saved_state.Stored {
       old_trim is none or new_trim?.unit == old_trim?.unit
     })
 
-    tx.guard_rule("a trim is never removed, and keeps its unit", same_units)
+    kept_units = tx.keeps_rule("a trim is never removed, and keeps its unit", same_units)
+    proved require kept_units
 
     // This covers striking an entry out, as well as adding one.
     own_tables = ledger.all_changes(before.ledger, (_, _, entry) => {
@@ -62,6 +65,16 @@ pub State is saved_state.Stored {
     kept_history =
       tx.keeps_rule("an entry is signed by its author, and can only be struck out", is_honest)
     proved require kept_history
+
+    is_in_costume = ledger.all_changes(before.ledger, (_, old_entry, new_entry) => {
+      entry = new_entry else return true
+      old_entry is not none
+        or entry.kind is not :draw
+        or trims.get(entry.trim_key())?.is_dropped != true
+    })
+
+    kept_dropped = tx.keeps_rule("a dropped trim can't be drawn", is_in_costume)
+    proved require kept_dropped
 
     is_present_design = ledger.all_changes(before.ledger, (_, old_entry, entry) => {
       old_entry is not none or entry?.kind != :finish or entry?.design == design
@@ -151,7 +164,29 @@ pub State is saved_state.Stored {
         worktables.has(id) or ledger.count_by(it => it.by_table, id) == 0
       })
 
-    checks.guard_rule("an entry's trim and table exist", names_exist)
+    kept_references = checks.keeps_rule("an entry's trim and table exist", names_exist)
+    proved require kept_references
+
+    trims_differ = trims.all_changes(before.trims, (id, old_trim, new_trim) => {
+      name = name_in_costume(new_trim) else return true
+      name_in_costume(old_trim) == name
+        or trims.all().keys().all(other => other == id or name_in_costume(trims.get(other)) != name)
+    })
+
+    kept_trim_names =
+      checks.keeps_rule("no two trims in the costume have the same name", trims_differ)
+    proved require kept_trim_names
+
+    tables_differ = worktables.all_changes(before.worktables, (id, old_table, new_table) => {
+      name = name_of_table(new_table) else return true
+      name_of_table(old_table) == name
+        or worktables.all()
+          .keys()
+          .all(other => other == id or name_of_table(worktables.get(other)) != name)
+    })
+
+    kept_table_names = checks.keeps_rule("no two tables have the same name", tables_differ)
+    proved require kept_table_names
   }
 }
 
@@ -160,3 +195,11 @@ fn is_added_or_struck_out_by(user_id: Str, old_entry: Entry?, new_entry: Entry?)
   earlier = old_entry else return entry.recorded.user_id == user_id and entry.struck_out is none
   entry.struck_out?.user_id == user_id and earlier == Entry { ..entry, struck_out: none }
 }
+
+// These give a name in the form that's compared. A dropped trim has given up its own.
+fn name_in_costume(row: Trim?) -> Text? {
+  trim = try row
+  if trim.is_dropped { none } else { unicode.name_key(trim.name) }
+}
+
+fn name_of_table(row: Worktable?) -> Text? { unicode.name_key((try row).name) }

@@ -11,6 +11,8 @@ const plumes = Trim {
   past_designs: [],
 }
 
+const stones = Trim { ..plumes, name: "Stones" }
+
 fn signed(user_id: Str) -> Signature { Signature { user_id, at: Moment.epoch() } }
 
 // An entry about the plumes, or about the Window table, or both.
@@ -38,14 +40,28 @@ fn sample_state() -> State {
   sample
 }
 
-// Returns whether the rules let someone make this edit. Dora is the designer.
-fn is_allowed(user_id: Str, make_edit: fn(edit State)) -> Bool {
+fn add_trim(edit db: State, trim: Trim) {
+  db.start_new_design()
+  db.trims.insert("added", trim)
+}
+
+fn drop_plumes(edit db: State) {
+  db.start_new_design()
+  _ = db.trims.update("plumes", trim => trim.is_dropped = true)
+}
+
+// Returns the name of the rule that stops someone from making this edit, or "" if none does. Dora
+// is the designer.
+fn broken_rule(user_id: Str, make_edit: fn(edit State), before: State = sample_state()) -> Text {
   role: Role = if user_id == "dora" { :designer } else { :leader }
-  before = sample_state()
   var after = copy before, tx = saved_state.fake_tx(user_id, Moment.epoch(), role.rank())
   make_edit(edit after)
   saved_state.run_rules(before, after, edit tx)
-  tx.broken_rule is none
+  tx.broken_rule.map(rule => "{rule.text()}") else ""
+}
+
+fn is_allowed(user_id: Str, make_edit: fn(edit State)) -> Bool {
+  broken_rule(user_id, make_edit) == ""
 }
 
 fn is_only_for_designers(make_edit: fn(edit State)) -> Bool {
@@ -66,11 +82,7 @@ test "only a designer changes the plan" {
 
   expect is_only_for_designers(db => db.trims.put("plumes", Trim { ..plumes, per_costume: 9 }))
   expect is_only_for_designers(db => db.start_new_design())
-  expect is_only_for_designers(db => {
-    db.start_new_design()
-    db.trims.put("more", plumes)
-  })
-
+  expect is_only_for_designers(db => add_trim(edit db, stones))
   expect is_only_for_designers(db => db.worktables.put("door", Worktable {
     name: "Door",
     leader_ids: ["ana"],
@@ -110,6 +122,47 @@ test "an entry is signed by its author, and can only be struck out" {
   })
 }
 
+test "a dropped trim can't be drawn" {
+  var dropped = sample_state()
+  drop_plumes(edit dropped)
+  expect broken_rule("ana", db => db.record("new", entry_by("ana", :draw, 1)), before: dropped)
+    == "a dropped trim can't be drawn"
+  expect broken_rule("ana", db => db.record("new", entry_by("ana", :hand_back, 1)), before: dropped)
+    == ""
+  expect broken_rule("ana", db => db.strike_out("drawn", signed("ana")), before: dropped) == ""
+}
+
+test "no two trims in the costume have the same name" {
+  rule = "no two trims in the costume have the same name"
+  twin = Trim { ..plumes, name: each("Plumes", " PLUMES ") }
+  expect broken_rule("dora", db => add_trim(edit db, twin)) == rule
+
+  var with_stones = sample_state()
+  add_trim(edit with_stones, stones)
+  expect broken_rule("dora", db => {
+    _ = db.trims.update("added", trim => trim.name = twin.name)
+  }, before: with_stones) == rule
+
+  // A dropped trim frees its name, and can't then be restored.
+  var replaced = sample_state()
+  drop_plumes(edit replaced)
+  expect broken_rule("dora", db => add_trim(edit db, twin), before: replaced) == ""
+  add_trim(edit replaced, twin)
+  expect broken_rule("dora", db => {
+    _ = db.trims.update("plumes", trim => trim.is_dropped = false)
+  }, before: replaced) == rule
+}
+
+test "no two tables have the same name" {
+  id = each("door", "new")
+  expect broken_rule("dora", db => db.worktables.put(id, Worktable {
+    name: " WINDOW ",
+    leader_ids: [],
+  })) == "no two tables have the same name"
+
+  expect is_allowed("dora", db => db.worktables.put(id, Worktable { name: "Hall", leader_ids: [] }))
+}
+
 test "costumes are made to the present design" {
   design = each(0, 1, 2)
   expect is_allowed("ana", db => db.record("new", Entry { ..entry_by("ana", :finish, 1), design }))
@@ -117,13 +170,10 @@ test "costumes are made to the present design" {
 }
 
 test "a finished costume never gains or loses a trim" {
-  expect not is_allowed("dora", db => db.trims.put("more", plumes))
+  expect not is_allowed("dora", db => db.trims.put("stones", stones))
   expect not is_allowed("dora", db => db.trims.put("plumes", Trim { ..plumes, is_dropped: true }))
   expect not is_allowed("dora", db => db.design += 1)
-  expect is_allowed("dora", db => {
-    db.start_new_design()
-    _ = db.trims.update("plumes", trim => trim.is_dropped = true)
-  })
+  expect is_allowed("dora", db => drop_plumes(edit db))
 }
 
 test "each total is the sum of its entries" {

@@ -5,6 +5,7 @@ part rules
 part totals
 
 import time
+import unicode
 import server/members
 import server/saved_state
 import server/store

@@ -133,10 +133,17 @@ pub fn steps(unit: Unit, quantity: Quantity, field: Str) -> Portion {
 
 // A dropped trim gives up its name, so one that was added with the wrong unit can be replaced.
 fn check_name_is_free(db: State, id: Str, name: Str) {
+  claim succeeds == every other_id: Text {
+    if other_id != id and db.trims.row(other_id) is some(other) and not other.is_dropped {
+      unicode.name_key(other.name) != unicode.name_key(name)
+    }
+  }
+
   for row in db.trims.all() {
     other = row.value()
     if row.key() == id or other.is_dropped { continue }
     if unicode.name_key(other.name) == unicode.name_key(name) {
+      prove identical(db.trims.row(row.key()), some(other))
       fail calls.invalid("There's already a trim with that name.", field: "name")
     }
   }

@@ -67,12 +67,7 @@ export mutation remove(_: Staff, edit db: State, id: Text, seen: Seen<TableDetai
 }
 
 fn checked(db: State, id: Str, details: TableDetails) -> state.Worktable {
-  for row in db.worktables.all() {
-    if row.key() != id and unicode.name_key(row.value().name) == unicode.name_key(details.name) {
-      fail calls.invalid("There's already a table with that name.", field: "name")
-    }
-  }
-
+  check_name_is_free(db, id, details.name)
   var leader_ids = List<Text>()
   for leader_id in details.leader_ids {
     if not db.names.has(leader_id) {
@@ -83,6 +78,22 @@ fn checked(db: State, id: Str, details: TableDetails) -> state.Worktable {
   }
 
   state.Worktable { name: details.name, leader_ids }
+}
+
+fn check_name_is_free(db: State, id: Str, name: Str) {
+  claim succeeds == every other_id: Text {
+    if other_id != id and db.worktables.row(other_id) is some(other) {
+      unicode.name_key(other.name) != unicode.name_key(name)
+    }
+  }
+
+  for row in db.worktables.all() {
+    (other_id, other) = (row.key(), row.value())
+    if other_id != id and unicode.name_key(other.name) == unicode.name_key(name) {
+      prove identical(db.worktables.row(other_id), some(other))
+      fail calls.invalid("There's already a table with that name.", field: "name")
+    }
+  }
 }
 
 // For someone whose account is being removed.
