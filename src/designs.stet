@@ -7,14 +7,32 @@ part of state
 // Call this before adding, dropping or restoring a trim, so that the costumes which are already
 // finished keep the trims that they had. A design that has no costumes is just changed in place.
 pub fn State.start_new_design(edit self) {
+  claim every design: Int {
+    every trim_id: Text {
+      design > old @design or @design_has(design, trim_id) == (old self).design_has(design, trim_id)
+    }
+  }
+
+  claim if (old self).is_valid() {
+    @is_valid() and every id: Text {
+      if @ledger.row(id) is some(entry) and is_batch(entry) { entry.design < @design }
+    }
+  }
+
   if not @has_costumes(@design) { return }
   spec start = self
   ids = @trims.all().keys()
   for done, id in ids {
     invariant every other: Text {
-      spec was = start.trims.row(other)
-      spec closed = was.map(trim => Trim { ..trim, past_designs: start.designs_with(other) })
-      identical(@trims.row(other), if ids[..done].has(other) { closed } else { was })
+      if ids[..done].has(other) {
+        start.trims.row(other) is some(was)
+          and @trims.row(other) is some(closed)
+          and identical(closed, Trim { ..was, past_designs: closed.past_designs })
+          and closed.past_designs
+            == if was.is_dropped { was.past_designs } else { was.past_designs + [@design] }
+      } else {
+        identical(@trims.row(other), start.trims.row(other))
+      }
     }
 
     past_designs = @designs_with(id)
@@ -38,6 +56,9 @@ pub fn State.last_measured_at(self, table_id: Str, trim_id: Str) -> Text? {
 
 // Gives the oldest first.
 fn State.designs_with(self, trim_id: Str) -> List<Int> {
+  claim every design: Int { result.has(design) == @design_has(design, trim_id) }
+  claim if @designs_are_in_order() { is_increasing(result) }
+
   trim = @trims.get(trim_id) else return []
   if trim.is_dropped { trim.past_designs } else { trim.past_designs + [@design] }
 }
@@ -52,5 +73,25 @@ fn State.made_so_far(self, designs: [Int]) -> List<Int> {
 }
 
 fn State.has_costumes(self, design: Int) -> Bool {
-  @worktables.all().keys().any(table_id => @made_at(table_id, design) > 0)
+  claim every id: Text {
+    if @ledger.row(id) is some(entry)
+        and is_batch(entry)
+        and entry.design == design
+        and @worktables.row(entry.table_key()) is not none {
+      result
+    }
+  }
+
+  @worktables.all().keys().any(table_id => @has_batches(table_id, design))
+}
+
+fn State.has_batches(self, table_id: Str, design: Int) -> Bool {
+  claim result == any id: Text {
+    @ledger.row(id) is some(entry)
+      and is_batch(entry)
+      and entry.table_id == table_id
+      and entry.design == design
+  }
+
+  @ledger.count_by(it => it.batches, (table_id, design)) > 0
 }

@@ -89,6 +89,11 @@ pub State is saved_state.Stored {
 
     kept_past = tx.keeps_rule("a finished costume never gains or loses a trim", same_past)
     proved require kept_past
+
+    // This says the same of each batch in the ledger, without the lookups that the code uses.
+    if not tx.skips_proof {
+      proved require if before.is_valid() { batches_keep_their_trims(before, after) }
+    }
   }
 
   fn invariants(before: State, after: State, edit checks: saved_state.Checks) {
@@ -187,6 +192,24 @@ pub State is saved_state.Stored {
 
     kept_table_names = checks.keeps_rule("no two tables have the same name", tables_differ)
     proved require kept_table_names
+
+    // Otherwise a batch could count twice for a trim, or for one that's added later.
+    designs_in_order = after.design >= before.design
+      and trims.all_changes(before.trims, (_, old_trim, new_trim) => {
+        trim = new_trim else return true
+        are_in_order(trim.past_designs, after.design)
+          or (old_trim is some(was) and not are_in_order(was.past_designs, before.design))
+      })
+      and ledger.all_changes(before.ledger, (_, _, new_entry) => {
+        entry = new_entry else return true
+        entry.kind is not :finish or entry.struck_out is not none or entry.design <= after.design
+      })
+
+    kept_order = checks.keeps_rule("designs are numbered in order", designs_in_order)
+    proved require kept_order
+
+    // The rules above look only at what changed. This shows that they're enough for all the rows.
+    proved require if before.is_valid() and checks.have_passed() { after.is_valid() }
   }
 }
 
@@ -203,3 +226,13 @@ fn name_in_costume(row: Trim?) -> Text? {
 }
 
 fn name_of_table(row: Worktable?) -> Text? { unicode.name_key((try row).name) }
+
+fn are_in_order(past: [Int], present: Int) -> Bool {
+  claim result == (is_increasing(past) and every design in past { design < present })
+
+  for i, design in past {
+    if design >= present or (i > 0 and past[i - 1] >= design) { return false }
+  }
+
+  true
+}

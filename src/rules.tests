@@ -176,6 +176,27 @@ test "a finished costume never gains or loses a trim" {
   expect is_allowed("dora", db => drop_plumes(edit db))
 }
 
+test "designs are numbered in order" {
+  rule = "designs are numbered in order"
+  var later = sample_state()
+  later.design = 5
+  later.trims.put("plumes", Trim { ..plumes, past_designs: [1] })
+  for (past_designs, is_in_order) in [
+    ([1, 2, 4], true),
+    ([1, 2, 2], false),
+    ([1, 3, 2], false),
+    ([1, 2, 5], false),
+  ] {
+    expect broken_rule(
+      "dora",
+      db => db.trims.put("plumes", Trim { ..plumes, past_designs }),
+      before: later,
+    ) == if is_in_order { "" } else { rule }
+  }
+
+  expect broken_rule("dora", db => db.design = 4, before: later) == rule
+}
+
 test "each total is the sum of its entries" {
   expect not is_allowed("dora", db => db.stock.put("plumes", Stock { supply: 101, used: 30 }))
   expect not is_allowed("dora", db => db.stock.put("plumes", Stock { supply: 100, used: 29 }))
