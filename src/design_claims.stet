@@ -8,8 +8,60 @@ pub spec fn State.is_in_costume(self, trim_id: Str) -> Bool {
 }
 
 pub spec fn State.design_has(self, design: Int, trim_id: Str) -> Bool {
-  @trims.row(trim_id) is some(trim)
-    and (trim.past_designs.has(design) or (design == @design and not trim.is_dropped))
+  has_trim(design, @trims.row(trim_id), @design)
+}
+
+spec fn has_trim(design: Int, row: Trim?, present_design: Int) -> Bool {
+  row is some(trim)
+    and (trim.past_designs.has(design) or (design == present_design and not trim.is_dropped))
+}
+
+pub spec fn State.counts_for(self, entry: Entry, trim_id: Str) -> Bool {
+  is_batch(entry) and @design_has(entry.design, trim_id)
+}
+
+// How many of an entry's costumes have a trim.
+pub spec fn State.counted(self, entry: Entry, trim_id: Str) -> Int {
+  if @counts_for(entry, trim_id) { entry.amount } else { 0 }
+}
+
+spec fn State.rows(self) -> [MapEntry<Text, Entry>] { @ledger.contents().entry_list() }
+
+// The finished costumes that have a trim, added up from the whole ledger.
+pub spec fn State.costumes_with(self, trim_id: Str) -> Int {
+  (trim, present) = (@trims.row(trim_id), @design)
+  @ledger.sum(entry => if is_batch(entry) and has_trim(entry.design, trim, present) {
+    entry.amount
+  } else {
+    0
+  })
+}
+
+pub spec fn State.costumes_with_at(self, table_id: Str, trim_id: Str) -> Int {
+  @rows()
+    .sum(row => if row.value.table_key() == table_id { @counted(row.value, trim_id) } else { 0 })
+}
+
+spec fn State.costumes_made_to(self, table_id: Str, design: Int) -> Int {
+  @rows()
+    .sum(
+      row => if row.value.table_id == table_id
+          and is_batch(row.value)
+          and row.value.design == design {
+        row.value.amount
+      } else {
+        0
+      }
+    )
+}
+
+// That the store's index adds up the batches' amounts. This is only tested, at `made_at`.
+pub spec fn State.index_adds_up(self) -> Bool {
+  every table_id: Text {
+    every design: Int {
+      @made_at(table_id, design) == @costumes_made_to(table_id, design)
+    }
+  }
 }
 
 // A new batch has just the trims that are in the costume, and an older one has those that it had.
@@ -43,11 +95,27 @@ spec fn State.designs_are_in_order(self) -> Bool {
 // What the claims about designs take as given. `invariants` shows that it's true of any saved
 // State.
 pub spec fn State.is_valid(self) -> Bool {
-  @designs_are_in_order() and every id: Text {
-    if @ledger.row(id) is some(entry) and is_batch(entry) {
-      entry.design <= @design and @worktables.row(entry.table_key()) is not none
+  @designs_are_in_order()
+    and @finished == @ledger.sum(entry => entry.effect().finished)
+    and every id: Text {
+      if @ledger.row(id) is some(entry) and is_batch(entry) {
+        entry.design <= @design and @worktables.row(entry.table_key()) is not none
+      }
     }
-  }
 }
 
 pub proof fn new_state_is_valid() { claim State {}.is_valid() }
+
+// A trim that was in the costume all along is measured on every finished costume.
+pub proof fn all_costumes_count_if_all_had_it(db: State, trim_id: Str) {
+  require db.is_valid()
+  require every id: Text {
+    if db.ledger.row(id) is some(entry) and is_batch(entry) { db.design_has(entry.design, trim_id) }
+  }
+
+  claim db.costumes_with(trim_id) == db.finished
+
+  prove db.costumes_with(trim_id) == db.rows().sum(row => db.counted(row.value, trim_id))
+  prove every row in db.rows() { identical(db.ledger.row(row.key), some(row.value)) }
+  prove db.finished == db.rows().sum(row => row.value.effect().finished)
+}

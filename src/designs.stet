@@ -44,13 +44,34 @@ pub fn State.start_new_design(edit self) {
 
 // The costumes that a table finished while a trim was in the costume.
 pub fn State.measured_at(self, table_id: Str, trim_id: Str) -> Count {
-  costumes = @designs_with(trim_id).sum(design => @made_at(table_id, design))
+  claim if @is_valid() and @index_adds_up() { result == @costumes_with_at(table_id, trim_id) }
+
+  designs = @designs_with(trim_id)
+  proof adds_up_by_design(self, table_id, trim_id, designs)
+  costumes = designs.sum(design => @made_at(table_id, design))
   Count.of(costumes) else panic("they're among the finished costumes")
 }
 
 // The id of the entry that has the latest of those costumes.
 pub fn State.last_measured_at(self, table_id: Str, trim_id: Str) -> Text? {
-  design = try @designs_with(trim_id).last_where(it => @made_at(table_id, it) > 0)
+  claim if result is some(id) {
+    @ledger.row(id) is some(batch) and batch.table_id == table_id and @counts_for(batch, trim_id)
+  }
+
+  // No batch that counts has a later design, or the same design and a later id.
+  claim if @is_valid() {
+    every id: Text {
+      if @ledger.row(id) is some(batch)
+          and batch.table_id == table_id
+          and @counts_for(batch, trim_id) {
+        result is some(last_id)
+          and @ledger.row(last_id) is some(last)
+          and (batch.design < last.design or (batch.design == last.design and id <= last_id))
+      }
+    }
+  }
+
+  design = try @designs_with(trim_id).last_where(it => @has_batches(table_id, it))
   @ledger.all_with_key(it => it.batches, (table_id, design)).reversed().first()?.key()
 }
 
@@ -64,6 +85,9 @@ fn State.designs_with(self, trim_id: Str) -> List<Int> {
 }
 
 fn State.made_at(self, table_id: Str, design: Int) -> Int {
+  // A proof can't see how the store keeps this sum, so the others suppose `index_adds_up`.
+  tested claim result == @costumes_made_to(table_id, design)
+
   @ledger.sum_by(it => it.batches, (table_id, design))
 }
 

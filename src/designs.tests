@@ -37,3 +37,39 @@ test "the costumes in older data count for every trim in it, and for none that's
   db.strike_out("a", Signature { user_id: "ana", at: Moment.epoch() })
   expect measured(db) == [10, 0, 10]
 }
+
+type Design = Int where 0 <= it <= 2
+type Few = Int where 1 <= it <= 9
+data Batch { is_at_window: Bool, design: Design, costumes: Few, is_struck_out: Bool }
+type Batches = List<Batch> where it.size <= 30
+
+fn Batch.table_id(self) -> Text {
+  if @is_at_window { "window" } else { "door" }
+}
+
+// This is `index_adds_up`, which the proofs about measured costumes take as given.
+test "the index adds up each table's costumes to each design" (batches: Batches) {
+  var db = State { costume: Costume { name: "Firebird", copies: 100_000, parade: none } }
+  for i, batch in batches {
+    db.record("{i}", Entry {
+      ..saved_batch(batch.costumes),
+      table_id: batch.table_id(),
+      design: batch.design,
+    })
+  }
+
+  for i, batch in batches {
+    if batch.is_struck_out {
+      db.strike_out("{i}", Signature { user_id: "ana", at: Moment.epoch() })
+    }
+  }
+
+  for table_id in ["window", "door"] {
+    for design in 0..=3 {
+      made = batches.filter(
+        it => it.table_id() == table_id and it.design == design and not it.is_struck_out
+      )
+      expect db.made_at(table_id, design) == made.sum(it => it.costumes)
+    }
+  }
+}

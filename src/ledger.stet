@@ -92,6 +92,14 @@ export mutation strike_out(user: User, edit db: State, edit tx: Tx, id: Text) {
       and db.ledger.row(id)?.struck_out is not none
   }
 
+  // Costumes come off the count of just the trims that they had.
+  claim if succeeds and old db.ledger.row(id) is some(mistake) {
+    every trim_id: Text {
+      db.costumes_with(trim_id)
+        == (old db).costumes_with(trim_id) - (old db).counted(mistake, trim_id)
+    }
+  }
+
   entry = find(db, id)
   access.check_could_record(db, user, entry)
   if entry.struck_out is not none { fail calls.invalid("That entry is already struck out.") }

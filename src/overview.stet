@@ -4,6 +4,7 @@ import server/backend { User }
 import ../share/amounts { Amount, Count }
 import ../share/forecast { Standing }
 import ./costume
+import ./state
 import ./state { State }
 import ./trims
 import ./worktables
@@ -67,9 +68,14 @@ pub fn trim_standing(db: State, id: Str) -> TrimStanding {
       and result.standing.copies == (db.costume?.copies else 0)
   }
 
+  claim if succeeds and db.is_valid() and db.index_adds_up() {
+    result.standing.measured == db.costumes_with(id)
+  }
+
   (saved, stock) = (trims.find(db, id), db.stock_of(id))
   if db.finished > db.copies() { panic("an invariant rules this out") }
   table_ids = db.worktables.all().keys()
+  proof state.adds_up_by_table(db, id, table_ids)
   measured = table_ids.sum(table_id => db.measured_at(table_id, id))
   if measured > db.finished { panic("they're among the finished costumes") }
   standing = Standing {

@@ -54,6 +54,15 @@ export mutation finish(user: User, edit db: State, edit tx: Tx, table_id: Text, 
       and gains_one_entry(old db, db, :finish, table_id, none, costumes)
   }
 
+  // They count for the trims that are in the costume, and leave every other trim's pace alone.
+  claim if succeeds and (old db).is_valid() {
+    every trim_id: Text {
+      db.stock_of(trim_id) == (old db).stock_of(trim_id)
+        and db.costumes_with(trim_id)
+          == (old db).costumes_with(trim_id) + if db.is_in_costume(trim_id) { costumes } else { 0 }
+    }
+  }
+
   access.check_leads(db, user, table_id)
   entry = Entry {
     kind: :finish,
