@@ -4,6 +4,7 @@ import server/backend { User }
 import ../share/amounts { Amount, Count }
 import ../share/forecast { Standing }
 import ./costume
+import ./mid_batch { on_table }
 import ./state
 import ./state { State }
 import ./trims
@@ -30,6 +31,17 @@ pub TableTrim is fields.Fields
 pub data TableReport { worktable: worktables.Worktable, trims: List<TableTrim>, left: Int }
 
 export query everything(user: User, db: State) -> Overview {
+  // "Everything will last" is only true if no trim is left out.
+  claim if succeeds {
+    every id: Text {
+      db.is_in_costume(id) == any row in result.trims { row.trim.id == id }
+    }
+  }
+
+  claim if succeeds {
+    every row in result.trims { is_standing_of(db, row.trim, row.standing) }
+  }
+
   standings = db.trims.all().keys().map(id => trim_standing(db, id))
   Overview {
     costume: costume.shown(db),
@@ -41,16 +53,14 @@ export query everything(user: User, db: State) -> Overview {
 
 // A dropped trim is listed as long as the table has some that it could hand back.
 export query of_table(user: User, db: State, id: Text) -> TableReport {
-  rows = db.trims.all().keys().map(trim_id => {
-    whole = trim_standing(db, trim_id)
-    TableTrim {
-      trim: whole.trim,
-      standing: whole.standing,
-      used: db.used_at(id, trim_id),
-      measured: db.measured_at(id, trim_id),
+  claim if succeeds {
+    every row in result.trims {
+      is_standing_of(db, row.trim, row.standing)
+        and is_use_at(db, id, row.trim.id, row.used, row.measured)
     }
-  })
+  }
 
+  rows = db.trims.all().keys().map(trim_id => table_trim(db, id, trim_id))
   TableReport {
     worktable: worktables.shown(db, user, id),
     trims: rows.filter(row => row.used > 0 or not row.trim.is_dropped),
@@ -58,18 +68,25 @@ export query of_table(user: User, db: State, id: Text) -> TableReport {
   }
 }
 
-pub fn trim_standing(db: State, id: Str) -> TrimStanding {
-  // The forecast is made from this trim's own totals.
+fn table_trim(db: State, table_id: Str, trim_id: Str) -> TableTrim {
   claim if succeeds {
-    result.standing.in_store == db.stock_of(id).supply - db.stock_of(id).used
-      and result.standing.used == db.stock_of(id).used
-      and result.standing.prototype == db.trims.get(id)?.per_costume
-      and result.standing.finished == db.finished
-      and result.standing.copies == (db.costume?.copies else 0)
+    is_standing_of(db, result.trim, result.standing)
+      and is_use_at(db, table_id, result.trim.id, result.used, result.measured)
   }
 
-  claim if succeeds and db.is_valid() and db.index_adds_up() {
-    result.standing.measured == db.costumes_with(id)
+  whole = trim_standing(db, trim_id)
+  TableTrim {
+    trim: whole.trim,
+    standing: whole.standing,
+    used: db.used_at(table_id, trim_id),
+    measured: db.measured_at(table_id, trim_id),
+  }
+}
+
+pub fn trim_standing(db: State, id: Str) -> TrimStanding {
+  claim succeeds == (db.trims.row(id) is not none)
+  claim if succeeds {
+    result.trim.id == id and is_standing_of(db, result.trim, result.standing)
   }
 
   (saved, stock) = (trims.find(db, id), db.stock_of(id))
@@ -91,15 +108,26 @@ pub fn trim_standing(db: State, id: Str) -> TrimStanding {
   TrimStanding { trim: trims.shown(id, saved), standing }
 }
 
-// What a table has drawn of a trim, and kept, since it last finished a costume that has it.
-pub fn on_table(db: State, table_id: Str, trim_id: Str) -> Int {
-  claim result >= 0
+// The forecast is made from this trim's own figures.
+pub spec fn is_standing_of(db: State, trim: trims.Trim, standing: Standing) -> Bool {
+  saved = db.trims.row(trim.id) else return false
+  stock = db.stock_of(trim.id)
+  on_tables = db.worktables.all().keys().sum(table_id => on_table(db, table_id, trim.id))
+  trim.unit == saved.unit
+    and trim.is_dropped == saved.is_dropped
+    and standing.prototype == saved.per_costume
+    and standing.in_store == stock.supply - stock.used
+    and standing.used == stock.used
+    and standing.on_tables == min(stock.used, on_tables)
+    and standing.finished == db.finished
+    and standing.copies == (db.costume?.copies else 0)
+    and if db.is_valid() and db.index_adds_up() { standing.measured == db.costumes_with(trim.id) }
+}
 
-  last_batch = db.last_measured_at(table_id, trim_id)
-  var kept = 0
-  for row in db.ledger.all_with_key(it => it.slips, (table_id, trim_id)).after(last_batch) {
-    kept += row.value().effect().used
-  }
-
-  kept.clamp(0, db.used_at(table_id, trim_id))
+// A table's pace is made from its own figures.
+pub spec fn is_use_at(db: State, table_id: Str, trim_id: Str, used: Int, measured: Int) -> Bool {
+  used == db.used_at(table_id, trim_id)
+    and if db.is_valid() and db.index_adds_up() {
+      measured == db.costumes_with_at(table_id, trim_id)
+    }
 }

@@ -3,6 +3,7 @@ import fields
 import server/backend { User }
 import ../share/amounts { Amount, Count }
 import ../share/forecast { Standing }
+import ./mid_batch { on_table }
 import ./overview
 import ./state { State }
 import ./trims
@@ -30,6 +31,14 @@ pub data TrimReport {
 }
 
 export query one(_: User, db: State, id: Text) -> TrimReport {
+  claim if succeeds {
+    result.trim.id == id and overview.is_standing_of(db, result.trim, result.standing)
+  }
+
+  claim if succeeds {
+    every row in result.tables { overview.is_use_at(db, row.id, id, row.used, row.measured) }
+  }
+
   whole = overview.trim_standing(db, id)
   tables = db.worktables.all().map(row => TableUse {
     id: row.key(),
@@ -37,7 +46,7 @@ export query one(_: User, db: State, id: Text) -> TrimReport {
     used: db.used_at(row.key(), id),
     finished: db.finished_at(row.key()),
     measured: db.measured_at(row.key(), id),
-    is_mid_batch: overview.on_table(db, row.key(), id) > 0,
+    is_mid_batch: on_table(db, row.key(), id) > 0,
   })
 
   TrimReport { trim: whole.trim, standing: whole.standing, tables, history: history(db, id) }
