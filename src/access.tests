@@ -6,7 +6,7 @@ import ./account { joined, signed_in }
 import ./main { play }
 import ./people { invited }
 import ./trims { TrimDetails }
-import ./workroom { describe_costume, drawing, handing_back }
+import ./workroom { describe_costume, drawing, handing_back, open_workroom }
 import ./worktables { TableDetails }
 import ./recording
 
@@ -48,6 +48,17 @@ test "only staff can tell what a member's email address is" with scenarios {
     door = TableDetails { name: "Door", leader_ids: [] }
     editing = Server.worktables.update(admin.send(Server.worktables.add(door)), Edit.of(door, door))
     for outsider in [bo, anonymous()] { expect outsider.send(editing) fails _ }
+  })
+}
+
+test "a visitor can't tell what's going on in the workroom" with scenarios {
+  set_time_limit(5m)
+  two_worlds.run(play, worlds => {
+    room = open_workroom()
+    _ = worlds.secretly(owner: room.ana, outsiders: [anonymous()], () => {
+      room.ana.send(Server.recording.finish(room.window, 3))
+      room.ana.post_call(drawing(room.window, room.plumes, 30))
+    })
   })
 }
 

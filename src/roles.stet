@@ -11,6 +11,9 @@ pub table Role.rank(self) -> Int {
   :admin    => 5
 }
 
+// The rules compare ranks, and the accounts that are already saved have these.
+claim Role.leader.rank() == 0 and Role.designer.rank() == 1 and Role.admin.rank() == 5
+
 pub fn with_rank(rank: Int) -> Role {
   Role.all.filter(role => role.rank() <= rank).max_by(role => role.rank()) else :leader
 }
