@@ -56,6 +56,7 @@ test "a visitor can't tell what's going on in the workroom" with scenarios {
   two_worlds.run(play, worlds => {
     room = open_workroom()
     _ = worlds.secretly(owner: room.ana, outsiders: [anonymous()], () => {
+      describe_costume(room.dora, 120)
       room.ana.send(Server.recording.finish(room.window, 3))
       room.ana.post_call(drawing(room.window, room.plumes, 30))
     })

@@ -1,7 +1,10 @@
+import calls { Edit }
 import test_tabs { css }
 import server/scenarios { wait }
 import ./main { play }
+import ./people { invited }
 import ./workroom { Workroom, drawing, handing_back, in_store, make_twenty, open_workroom, refusal }
+import ./worktables { TableDetails }
 import ./overview
 
 with scenarios
@@ -124,5 +127,20 @@ test "a batch whose finishing is struck out is on the table again" {
     room.ana.send(Server.recording.finish(room.window, 5))
     room.ana.send(Server.ledger.strike_out(newest_id(room)))
     expect room.ana.send(Server.overview.everything()).trims[0].standing.on_tables == 50
+  })
+}
+
+test "an entry that a fellow leader strikes out stays in the ledger, with both their names" {
+  play(() => {
+    (room, (caio, caio_id)) = (open_workroom(), invited("Caio"))
+    was = copy room.ana.send(Server.worktables.list())[0].details
+    shared_table = TableDetails { ..was, leader_ids: was.leader_ids + [caio_id] }
+    _ = room.dora.send(Server.worktables.update(room.window, Edit.of(was, shared_table)))
+    room.ana.send(drawing(room.window, room.plumes, 5))
+    caio.send(Server.ledger.strike_out(newest_id(room)))
+
+    row = copy room.ana.send(Server.ledger.list(Query {})).rows[0]
+    expect row.amount == 5 and row.author == "Ana" and row.struck_out_by == "Caio"
+    expect not row.may_strike_out
   })
 }

@@ -59,3 +59,14 @@ test "an admin can disable another, even the first, but not themselves" with sce
     expect ann.send(Server.people.set_disabled(ann_id, true)) fails e and e.kind is :forbidden
   })
 }
+
+test "someone who is disabled can't sign in until they're enabled again" with scenarios {
+  play(() => {
+    ((_, ann_id), admin) = (invited("ann"), signed_in("admin"))
+    signing_in = Server.account.sign_in("ann@example.com", "a-password")
+    admin.send(Server.people.set_disabled(ann_id, true))
+    expect anonymous().send(signing_in) fails e and e.message == "That account has been disabled."
+    admin.send(Server.people.set_disabled(ann_id, false))
+    expect signed_in("ann").send(Server.account.my_name()) == "ann"
+  })
+}

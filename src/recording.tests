@@ -118,6 +118,8 @@ test "the tables can't finish more costumes than are to be made" {
       == "Every costume is already finished."
     expect describe_costume(room.dora, 99) fails e
       and e.message == "The tables have already finished 100."
+    describe_costume(room.dora, 101)
+    describe_costume(room.dora, 100)
   })
 }
 

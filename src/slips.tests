@@ -52,6 +52,7 @@ test "anyone else sees a table's own figures, and no forms" {
   play(() => {
     room = open_workroom()
     make_twenty(room)
+    expect room.dora.open_tab("/tables/{room.window}").count(css("form")) == 0
     tab = room.beto.open_tab("/tables")
     expect tab.texts(css(".output")) == ["8 costumes finished", "12 costumes finished"]
     tab.click("Window")
@@ -99,6 +100,19 @@ test "a dropped trim can be handed back, but not drawn" {
     tab.type("Hand back Plumes", "168")
     tab.click("Record the hand-back")
     expect in_store(room) == [968, 255_00] and not tab.is_visible("Hand back Plumes")
+  })
+}
+
+test "a table isn't offered what only another table could hand back" {
+  play(() => {
+    room = open_workroom()
+    room.beto.send(drawing(room.door, room.plumes, 10))
+    room.beto.send(drawing(room.door, room.braid, 10))
+    room.dora.send(Server.trims.set_dropped(room.plumes, true))
+    tab = room.ana.open_tab("/tables/{room.window}")
+    expect tab.texts(css("tbody td:first-child")) == ["Braid"]
+    tab.click("Hand back")
+    expect tab.is_visible("This table has nothing to hand back.")
   })
 }
 

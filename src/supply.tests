@@ -2,7 +2,7 @@
 import test_tabs { css }
 import server/scenarios
 import ./main { play }
-import ./workroom { in_store, make_twenty, open_workroom }
+import ./workroom { drawing, in_store, make_twenty, open_workroom }
 
 with scenarios, test_tabs
 
@@ -43,5 +43,22 @@ test "a write-off can leave too little to match the prototype" {
     tab.click("To buy")
     expect tab.texts(css("tbody td"))[4..]
       == ["Braid", "189.5 m", "Nothing at 2.25 m each", "Buy 10.5 m at 2.5 m each"]
+  })
+}
+
+test "what to buy and what each can have don't count on the trim that's on the tables" {
+  play(() => {
+    room = open_workroom()
+    make_twenty(room)
+
+    // That makes 300 used on 20 costumes, so the last 80 would take 1,200.
+    room.beto.send(drawing(room.door, room.plumes, 50))
+    tab = room.dora.open_tab("/shopping")
+    expect tab.texts(css("tbody td"))[2..]
+      == ["Buy 450 pcs at 15 pcs each", "Buy 50 pcs at 10 pcs each"]
+
+    tab.click("Plumes")
+    expect tab.is_visible("With 80 costumes to go, each can have 9 pcs, which leaves 30 pcs over.")
+    expect tab.is_visible("To go on at 15 pcs each, buy 450 pcs more.")
   })
 }

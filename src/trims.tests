@@ -65,3 +65,20 @@ test "the prototype lists each trim's supply, and what's left of it" with scenar
       == ["Plumes", "Feathers", "10 pcs", "1,050 pcs", "800 pcs"]
   })
 }
+
+test "a trim can be renamed, and a dropped one's name clashes with nothing" with scenarios {
+  play(() => {
+    room = open_workroom()
+    plumes = copy room.dora.send(Server.trims.list())[0].details
+    as_braid = TrimDetails { name: "Braid", kind: :other, color: :black, per_costume: 4 }
+    renaming = Server.trims.update(room.plumes, Edit.of(plumes, as_braid))
+    expect room.dora.send(renaming) fails e
+      and e.message == "There's already a trim with that name."
+
+    room.dora.send(Server.trims.set_dropped(room.plumes, true))
+    _ = room.dora.send(renaming)
+    room.dora.send(Server.trims.set_dropped(room.plumes, true))  // from a second screen
+    listed = copy room.dora.send(Server.trims.list())[0]
+    expect listed.details == as_braid and listed.trim.is_dropped
+  })
+}

@@ -60,3 +60,16 @@ test "withdrawing an invitation takes that person off their tables" with scenari
     expect dora.send(Server.worktables.list())[0].leaders.is_empty()
   })
 }
+
+test "a table isn't removed from a screen that's out of date" with scenarios {
+  play(() => {
+    (dora, _) = invited("Dora", :designer)
+    (door, hall) =
+      (TableDetails { name: "Door", leader_ids: [] }, TableDetails { name: "Hall", leader_ids: [] })
+    id = dora.send(Server.worktables.add(door))
+    _ = dora.send(Server.worktables.update(id, Edit.of(door, hall)))
+    expect dora.send(Server.worktables.remove(id, Seen.of(door))) fails e
+      and e.code == "changed_elsewhere"
+    expect dora.send(Server.worktables.list()).map(it => it.details) == [hall]
+  })
+}
