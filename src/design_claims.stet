@@ -3,6 +3,13 @@ part of state
 
 pub spec fn is_batch(entry: Entry) -> Bool { entry.kind is :finish and entry.struck_out is none }
 
+spec fn State.is_batch_of(self, id: Str, table_id: Str, design: Int) -> Bool {
+  @ledger.row(id) is some(entry)
+    and is_batch(entry)
+    and entry.table_id == table_id
+    and entry.design == design
+}
+
 pub spec fn State.is_in_costume(self, trim_id: Str) -> Bool {
   @trims.row(trim_id) is some(trim) and not trim.is_dropped
 }

@@ -72,7 +72,13 @@ pub fn State.last_measured_at(self, table_id: Str, trim_id: Str) -> Text? {
   }
 
   design = try @designs_with(trim_id).last_where(it => @has_batches(table_id, it))
-  @ledger.all_with_key(it => it.batches, (table_id, design)).reversed().first()?.key()
+  prove if @is_valid() {
+    every other: Int {
+      if other > design and @design_has(other, trim_id) { not @has_batches(table_id, other) }
+    }
+  }
+
+  @last_batch(table_id, design)
 }
 
 // Gives the oldest first.
@@ -110,12 +116,16 @@ fn State.has_costumes(self, design: Int) -> Bool {
 }
 
 fn State.has_batches(self, table_id: Str, design: Int) -> Bool {
-  claim result == any id: Text {
-    @ledger.row(id) is some(entry)
-      and is_batch(entry)
-      and entry.table_id == table_id
-      and entry.design == design
-  }
+  claim result == any id: Text { @is_batch_of(id, table_id, design) }
 
   @ledger.count_by(it => it.batches, (table_id, design)) > 0
+}
+
+fn State.last_batch(self, table_id: Str, design: Int) -> Text? {
+  claim if result is some(id) { @is_batch_of(id, table_id, design) }
+  claim every id: Text {
+    if @is_batch_of(id, table_id, design) { result is some(last) and id <= last }
+  }
+
+  @ledger.all_with_key(it => it.batches, (table_id, design)).reversed().first()?.key()
 }

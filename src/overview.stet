@@ -94,6 +94,7 @@ pub fn trim_standing(db: State, id: Str) -> TrimStanding {
   table_ids = db.worktables.all().keys()
   proof state.adds_up_by_table(db, id, table_ids)
   measured = table_ids.sum(table_id => db.measured_at(table_id, id))
+  prove if db.is_valid() and db.index_adds_up() { measured == db.costumes_with(id) }
   if measured > db.finished { panic("they're among the finished costumes") }
   standing = Standing {
     copies: db.copies(),

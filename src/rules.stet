@@ -84,7 +84,11 @@ pub State is saved_state.Stored {
     proved require kept_design
 
     same_past = same_plan or trims.all().keys().all(id => {
-      before.made_so_far(after.designs_with(id)) == before.made_so_far(before.designs_with(id))
+      (was, now) = (before.designs_with(id), after.designs_with(id))
+
+      // The first test saves looking up every design's costumes, and implies the second.
+      now.filter(it => it <= before.design) == was
+        or before.made_so_far(now) == before.made_so_far(was)
     })
 
     kept_past = tx.keeps_rule("a finished costume never gains or loses a trim", same_past)
