@@ -26,6 +26,9 @@ The store:
 - Every total is the sum of the ledger's entries that haven't been struck out.
 - An entry is never changed or removed, and it bears the name of whoever made it. A mistake is
   struck out, by someone who could have recorded it, and stays on show.
+- An entry that's accepted has the amount that was typed.
+- A dropped trim can't be drawn.
+- No two tables have the same name, and nor do two trims that are in the costume.
 
 The forecast:
 - The suggested amount is rounded down, so giving it to every remaining costume never needs more
@@ -50,13 +53,16 @@ The forecast:
   tables have drawn since they last finished a costume that counts for the trim, and the best case,
   in which all of that counts as remaining.
 - The chart's "Like the prototype" line starts at the first costume, whenever the trim was added.
-- No two trims have the same name. A trim is never deleted: the designer drops it from the costume,
-  which takes it out of the forecast and frees its name. It can then be handed back, but not drawn.
-- No two tables have the same name. A table may have several leaders, and a person may lead several.
+- A trim is never deleted: the designer drops it from the costume, which takes it out of the
+  forecast and frees its name. It can still be handed back, and its entries can be struck out.
+- Names are compared without regard to capitals, or to spaces at their ends.
+- A table may have several leaders, and a person may lead several.
 - A table that's in the ledger can't be removed, and the number of copies can't go below the number
   that are finished.
 - A leader's slip may have several trims. If one line is refused, none of it is saved.
-- A trim "only just lasts" if it has less than a twentieth to spare.
-- A table is told to use the prototype's amount, or the suggested amount if that's less.
+- A trim "only just lasts" if it has less to spare than a twentieth of what the remaining costumes
+  need, in whole pieces, grams or centimeters.
+- A table is told to use the prototype's amount, or the suggested amount if that's less. A batch
+  fills in the slip with that amount for each costume, and is cut to the costumes that are left.
 - An entry can't be struck out if the store, or its table, would then have less than nothing.
 - People can change their own name, and the ledger then shows the new one on all their entries.

@@ -11,30 +11,45 @@ A trim's pace is measured only on the costumes that were recorded as finished wh
 [NOTES.md](NOTES.md) has the rules. In the code, start with share/forecast.stet for the arithmetic, and src/state.stet and src/rules.stet for the data. The page is in site/src/.
 
 ## What's proved
-`stet prove` shows these for every mutation, taking Stet's store and sign-in on trust:
-- Leaders record, and strike out entries, only for their own tables.
-- Only a designer or an admin changes the costume, its trims, their supply or the tables.
-- The store never has less than nothing, so two tables can't both draw the last of a trim.
-- No table hands back more than it drew, and no more costumes are finished than are to be made.
-- Every saved total is the sum of its entries. Which way each kind of entry counts is only tested.
-- An entry bears its author's account, and all that can happen to it is to be struck out, once.
-- Finished costumes are recorded under the design, or set of trims, that's being made at the time. Adding, dropping or restoring a trim never changes which trims they had. That rests on the lookups in src/designs.stet, of a trim's designs and a design's costumes, which are only tested.
+`stet prove` shows what follows, taking Stet's store and sign-in on trust. A proof says nothing of a call that panics, and such a call saves nothing.
 
-It shows these for any figures. That the right figures reach the screen is only tested.
+**Of every mutation,** including any that's added later (src/rules.stet). None can skip these proofs, and the rules are also checked as each change is saved.
+- Leaders record, and strike out entries, only for their own tables.
+- Only a designer or an admin changes the costume, its trims, their supply, the tables or someone else's name.
+- The store never has less than nothing, no table hands back more than it drew, and no more costumes are finished than are to be made.
+- Every saved total is the sum of the entries that aren't struck out. Deliveries and hand-backs add to the store, and draws and write-offs take from it.
+- An entry bears its author's account, and all that can happen to it is to be struck out, once. Its trim and its table exist, and a trim keeps its unit.
+- A dropped trim can't be drawn. No table takes another's name, and no trim takes that of another that's in the costume, whatever the capitals.
+- A batch of costumes has just the trims that were in the costume when it was recorded, and never gains or loses one.
+
+**Of today's mutations** (src/recording.stet, src/ledger.stet and src/trims.stet):
+- A draw, a hand-back, finished costumes, a delivery or a write-off is accepted exactly when it's valid and fits, and so is striking one out. The ledger gains an entry for each line that was filled in, and the totals move by just the amounts that the server was sent. A new trim's first supply and amount per costume are saved as they were sent too.
+- Two draws that are both accepted never add up to more than the store had, so two tables can't both draw the last of a trim.
+- Nobody can join by themselves, and only an admin can set a role or invite anyone but a leader.
+
+**Of the figures that the server sends** (src/overview.stet, src/trim_report.stet and src/mid_batch.stet):
+- The forecast lists every trim that's in the costume, and no other. On each screen, a trim's figures come from its own totals, and a table's use from its own.
+- What's on a table is what it drew and didn't hand back since its last batch with that trim, kept between nothing and all that it has used. "Last" and "since" go by the designs' numbers and the entries' ids. That ids are in order of time is taken from the store.
+- A pace is measured on just the finished costumes that have the trim, in the workroom and at each table. So finishing or striking out other costumes never changes it, and a trim that every batch had is measured on them all. **This rests on one step that's only tested:** that the store's index adds up a table's costumes to one design (`made_at` in src/designs.stet). The prover can't see inside that sum.
+
+**Of the forecast,** for any figures (share/forecast.stet):
 - The suggested amount never needs more than the store has, and one more piece, gram or centimeter each would. Following it never lowers it for the costumes that come after.
-- The real pace is what was used, divided by the costumes that count for the trim. Until there's some of both, the prototype's amount stands in. Finding which costumes count is only tested.
+- The real pace is what was used, divided by the costumes that count for the trim. Until there's some of both, the prototype's amount stands in. Its difference from the prototype is right to the nearest percent.
 - The costume at which a trim runs out is the first that can't have its share, at that pace.
 - The amount to buy is the least that reaches the last costume.
+- A trim "only just lasts" exactly when it lasts with less than a twentieth to spare. One that lasts with no warning would still do so if every costume took a twentieth more.
+- A batch's amount is the prototype's or the suggested one, whichever is less, for each of its costumes, up to those that are left. The store has that much, and is left with as much each for the rest.
+- The best case moves what's on the tables to the store, and changes nothing else. It never suggests less. Nor does it run out sooner, unless costumes count for the trim and all that was used is still on the tables, which is an open question in NOTES.md.
 
 ## What's only tested
 `stet test --scripts` covers the rest:
-- That an entry which fits is accepted, and saved with the amount that was typed. Generated days in the workroom are compared with a plain model.
-- Which costumes count for a trim and for each table, as trims are added, dropped and restored. Generated seasons are compared with another plain model.
-- The screens' figures, the chart, the best case for trim that's on the tables, and the words of refusals.
-- Races, screens that are out of date, lost replies, crashes, and a season of 20,000 entries on the built server.
-- That a visitor sees nothing, and a leader sees no email addresses. No table is private, since everyone who was invited may see the whole workroom. So leave `anyone_may_join` off in share/joining.stet.
+- The page: that a form sends what was typed, that a batch's amount is written on the slip as it would be typed, and that each screen shows the right figure, with the chart and the words of refusals.
+- The ledger's screen, and that a valid change to the costume, a trim, a table or an account is accepted and takes effect.
+- The index's sum that's named above. It's compared with the ledger on generated batches, and in the scenes. Generated days and seasons are also compared with two plain models, from end to end.
+- Races, a slip that's refused whole, screens that are out of date, lost replies, crashes, and a season of 20,000 entries on the built server.
+- That a visitor sees nothing, and a leader sees no email addresses. The compiler also keeps all but the account modules from reading the accounts directly (package.stet). No table is private, since everyone who was invited may see the whole workroom.
 
-That a trim keeps its unit, and that an entry's trim and table exist, is checked on every change.
+Data that another release saved isn't covered by the proofs until it has been checked. So the first start on it checks its totals, references, names and designs, and refuses to run if they're wrong.
 
 ## Stet's parts
 The page uses Stet's look, data tables, dialogs, tabs, toasts, icons and MultiSelect. The forecast's rows and a leader's slip aren't data tables: the first is a bar chart in a fixed order, and the second a form that's saved whole, where the table's `grid` saves cell by cell. There's no part for charts, so site/src/use_chart.stet draws its own.
