@@ -72,6 +72,8 @@ pub fn State.last_measured_at(self, table_id: Str, trim_id: Str) -> Text? {
   }
 
   design = try @designs_with(trim_id).last_where(it => @has_batches(table_id, it))
+
+  // The designs are in order, so the last that has a batch is also the newest.
   prove if @is_valid() {
     every other: Int {
       if other > design and @design_has(other, trim_id) { not @has_batches(table_id, other) }
