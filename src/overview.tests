@@ -94,3 +94,29 @@ test "drawing for the last batch isn't taken for a certain shortage" {
       .has_text(css("hgroup"), "Counting what's on the tables, everything would last.")
   })
 }
+
+test "a first draw that comes after finished costumes doesn't silence the warning" {
+  play(() => {
+    room = open_workroom()
+    room.dora.send(Server.recording.write_off(room.plumes, 650, ""))
+    room.ana.send(Server.recording.finish(room.window, 20))
+    tab = room.dora.open_tab("/")
+    expect tab.is_visible("Plumes will run out at costume 61")
+
+    // That's a pace of 1 each, at which the other 380 would last. The braid's pace is 3 m.
+    room.beto.send(drawing(room.door, room.plumes, 20))
+    room.beto.send(drawing(room.door, room.braid, 60))
+    for address in ["/", "/shopping", "/trims/{room.plumes}"] {
+      tab.visit(address)
+      expect not tab.screen().contains("on the cautious side")
+      expect tab.texts(css(".alert")) == [
+        "The real pace of Plumes may be too low: costumes are finished, but all that was drawn is still on the tables. At the prototype's amount, it runs out by costume 61.",
+      ]
+    }
+
+    // With the plumes back in the store, only the braid is on a table.
+    room.beto.send(handing_back(room.door, room.plumes, 20))
+    tab.visit("/")
+    expect tab.screen().contains("on the cautious side") and tab.count(css(".alert")) == 0
+  })
+}
