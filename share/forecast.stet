@@ -23,6 +23,9 @@ pub data Standing {
 // `tight` lasts, with less than a twentieth to spare.
 pub type Outlook = short | tight | enough
 
+// Which way the forecast errs by counting the trim that's on the tables as used.
+pub type Leaning = neither | cautious | hopeful
+
 // The costumes that are still to be made.
 pub fn Standing.left(self) -> Count {
   claim @finished + result == @copies
@@ -149,6 +152,23 @@ pub fn Standing.outlook(self) -> Outlook {
   if (@in_store - needed) * 20 < needed { :tight } else { :enough }
 }
 
+pub fn Standing.leaning(self) -> Leaning {
+  claim (result is :neither) == (@on_tables == 0 or @finished == @copies)
+
+  // Unless it's called hopeful, the forecast hides no shortage that the best case would show.
+  spec best = @at_best()
+  claim if result is not :hopeful and best.runs_out_at(best.pace()) is some(hope) {
+    @runs_out_at(@pace()) is some(costume) and costume <= hope
+  }
+
+  claim if result is not :hopeful { @to_buy(@pace()) >= best.to_buy(best.pace()) }
+
+  // It's hopeful only if a first draw has put a lower pace in place of the prototype's amount.
+  claim if result is :hopeful { 0 < @used == @on_tables and @used < @measured * @prototype }
+
+  if @on_tables == 0 or @left() == 0 { :neither } else { :cautious }
+}
+
 // How far a pace is above the prototype's amount, or below it, to the nearest percent.
 pub fn Pace.percent_over(self, prototype: Portion) -> Int {
   spec error = (100 + result) * prototype * @costumes - 100 * @amount
@@ -171,16 +191,9 @@ pub proof fn following_the_suggestion_is_safe(now: Standing, later: Standing, ea
   }
 }
 
-// The best case is no worse than the forecast beside it.
-pub proof fn the_best_case_is_no_worse(now: Standing) {
+// `leaning` says when the best case runs out no sooner.
+pub proof fn the_best_case_suggests_no_less(now: Standing) {
   spec best = now.at_best()
   claim best.ration() >= now.ration()
   claim if now.suggested() is some(each) { best.suggested() is some(hope) and hope >= each }
-
-  // If all that was used is still on the tables, the best case has no real pace and goes by the
-  // prototype, which may be the higher of the two. That's an open question in NOTES.md.
-  spec loses_its_pace = now.measured > 0 and 0 < now.used == now.on_tables
-  claim if not loses_its_pace and best.runs_out_at(best.pace()) is some(hope) {
-    now.runs_out_at(now.pace()) is some(costume) and costume <= hope
-  }
 }

@@ -48,14 +48,14 @@ pub fn suggestion(unit: Unit, standing: Standing) -> Text {
 }
 
 pub view OnTables(unit: Unit, standing: Standing) {
-  if standing.on_tables > 0 and standing.left() > 0 {
+  if standing.leaning() is not :neither {
     " "
     <small class="muted on-tables">"+{unit.show(standing.on_tables)} on tables"</small>
   }
 }
 
 pub view MidBatchNote(rows: [TrimStanding]) {
-  if rows.any(row => row.standing.on_tables > 0 and row.standing.left() > 0) {
+  if rows.any(row => row.standing.leaning() is :cautious) {
     <p class="muted mid-batch">
       "Trim that's on the tables counts as used, so these figures are on the cautious side until those batches are finished. Open a trim to see the best case."
     </p>
