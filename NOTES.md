@@ -4,9 +4,10 @@
 - **Should a first draw set the pace, if costumes were finished before any of the trim was drawn?**
   Today it does. Say that 20 of 100 costumes are finished with none of the 400 plumes drawn, at 10
   on the prototype. The forecast is "Runs out at costume 61". A table then draws 20, so the pace is
-  1 each and the verdict turns to "Lasts", while the *best* case still runs out at costume 61. It's
-  the one case in which the best case is worse than the forecast. The rule is unchanged, and the
-  best case keeps its warning. The prototype could stand in until that batch is finished instead.
+  1 each and the verdict turns to "Lasts", with a warning that the pace may be too low. Once that
+  table finishes 2 costumes, the warning goes too. The prototype's amount could instead be the least
+  pace until that batch is finished, or the first 20 could be left out of the pace for good. Both
+  would change the rule that a trim which was there all along is measured on every costume.
 
 ## Rules that must always hold
 Who may see and do what:
@@ -52,6 +53,8 @@ The forecast:
 - Trim that's lying on a table counts as used until it's handed back. The screens also show what
   tables have drawn since they last finished a costume that counts for the trim, and the best case,
   in which all of that counts as remaining.
+- If all that was used of a trim is on the tables, and its real pace is below the prototype's
+  amount, the screens warn that the pace may be too low, and don't call their figures cautious.
 - The chart's "Like the prototype" line starts at the first costume, whenever the trim was added.
 - A trim is never deleted: the designer drops it from the costume, which takes it out of the
   forecast and frees its name. It can still be handed back, and its entries can be struck out.

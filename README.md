@@ -39,7 +39,7 @@ A trim's pace is measured only on the costumes that were recorded as finished wh
 - The amount to buy is the least that reaches the last costume.
 - A trim "only just lasts" exactly when it lasts with less than a twentieth to spare. One that lasts with no warning would still do so if every costume took a twentieth more.
 - A batch's amount is the prototype's or the suggested one, whichever is less, for each of its costumes, up to those that are left. The store has that much, and is left with as much each for the rest.
-- The best case moves what's on the tables to the store, and changes nothing else. It never suggests less. Nor does it run out sooner, unless costumes count for the trim and all that was used is still on the tables, which is an open question in NOTES.md.
+- The best case moves what's on the tables to the store, and changes nothing else. It never suggests less. Nor does it run out sooner or need more bought, unless the forecast is marked as hopeful. That's only when all that was used is still on the tables, and is less than the prototype's amount for the costumes that count. It's an open question in NOTES.md.
 
 ## What's only tested
 `stet test --scripts` covers the rest:

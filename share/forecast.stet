@@ -166,7 +166,9 @@ pub fn Standing.leaning(self) -> Leaning {
   // It's hopeful only if a first draw has put a lower pace in place of the prototype's amount.
   claim if result is :hopeful { 0 < @used == @on_tables and @used < @measured * @prototype }
 
-  if @on_tables == 0 or @left() == 0 { :neither } else { :cautious }
+  proof a_slower_pace_is_no_worse(self, best, @pace(), best.pace())
+  if @on_tables == 0 or @left() == 0 { return :neither }
+  if @used == @on_tables and @used < @measured * @prototype { :hopeful } else { :cautious }
 }
 
 // How far a pace is above the prototype's amount, or below it, to the nearest percent.
@@ -196,4 +198,31 @@ pub proof fn the_best_case_suggests_no_less(now: Standing) {
   spec best = now.at_best()
   claim best.ration() >= now.ration()
   claim if now.suggested() is some(each) { best.suggested() is some(hope) and hope >= each }
+}
+
+spec fn is_no_faster(pace: Pace, other: Pace) -> Bool {
+  pace.amount * other.costumes <= other.amount * pace.costumes
+}
+
+proof fn a_slower_pace_is_no_worse(now: Standing, best: Standing, pace: Pace, slower: Pace) {
+  require best.copies == now.copies and best.finished == now.finished
+  require best.in_store >= now.in_store
+
+  claim if is_no_faster(slower, pace) { now.to_buy(pace) >= best.to_buy(slower) }
+  claim if is_no_faster(slower, pace) and best.runs_out_at(slower) is some(hope) {
+    now.runs_out_at(pace) is some(costume) and costume <= hope
+  }
+
+  still_enough(now.in_store + now.to_buy(pace), now.left(), pace, slower)
+  if best.runs_out_at(slower) is some(hope) {
+    still_enough(now.in_store, hope - now.finished, pace, slower)
+  }
+}
+
+proof fn still_enough(amount: Int, costumes: Int, pace: Pace, slower: Pace) {
+  require costumes >= 0
+
+  claim if is_no_faster(slower, pace) and is_enough(amount, costumes, pace) {
+    is_enough(amount, costumes, slower)
+  }
 }

@@ -55,9 +55,30 @@ pub view OnTables(unit: Unit, standing: Standing) {
 }
 
 pub view MidBatchNote(rows: [TrimStanding]) {
-  if rows.any(row => row.standing.leaning() is :cautious) {
+  live leanings = rows.map(row => row.standing.leaning())
+
+  if @leanings.has(:cautious) and not @leanings.has(:hopeful) {
     <p class="muted mid-batch">
       "Trim that's on the tables counts as used, so these figures are on the cautious side until those batches are finished. Open a trim to see the best case."
     </p>
+  }
+}
+
+pub view LowPaceWarning(name: Str, standing: Standing) {
+  live best = standing.at_best()
+
+  if standing.leaning() is :hopeful {
+    <p class="alert warning">
+      "The real pace of {name} may be too low: costumes are finished, but all that was drawn is still on the tables."
+      if @best.runs_out_at(@best.pace()) is some(costume) {
+        " At the prototype's amount, it runs out by costume {costume.with_commas()}."
+      }
+    </p>
+  }
+}
+
+pub view LowPaceWarnings(rows: [TrimStanding]) {
+  for row in rows key row.trim.id {
+    <LowPaceWarning name={row.trim.name} standing={row.standing}/>
   }
 }

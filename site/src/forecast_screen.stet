@@ -5,7 +5,7 @@ import time
 import ../../src/account
 import ../../src/costume { Costume }
 import ../../src/overview { Overview, TrimStanding }
-import ./figures { MidBatchNote }
+import ./figures { LowPaceWarnings, MidBatchNote }
 import ./layout { Shell }
 import ./runway { RunwayLegend, RunwayRow }
 
@@ -20,6 +20,7 @@ view ForecastScreen() at "/" in Shell {
       <Answer prototype={prototype} finished={@workroom.finished} rows={@rows}/>
       <Progress prototype={prototype} finished={@workroom.finished}/>
     </div>
+    <LowPaceWarnings rows={@rows}/>
     <OwnTables workroom={@workroom}/>
     if @is_designer and @workroom.tables.is_empty() {
       <p class="alert">

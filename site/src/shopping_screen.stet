@@ -3,7 +3,7 @@ import icons { Icon }
 import extra/data_table
 import ../../share/forecast { Pace }
 import ../../src/overview { TrimStanding }
-import ./figures { MidBatchNote, OnTables, per_costume }
+import ./figures { LowPaceWarnings, MidBatchNote, OnTables, per_costume }
 import ./layout { Shell }
 import ./short_table { ShortTable }
 import ./swatch { TrimLink }
@@ -27,6 +27,7 @@ view ShoppingScreen() at "/shopping" in Shell {
       </button>
     }
   </header>
+  <LowPaceWarnings rows={@rows}/>
   <ShoppingTable rows={@rows}/>
   <MidBatchNote rows={@rows}/>
 }

@@ -5,7 +5,7 @@ import ../../share/forecast
 import ../../share/forecast { Pace }
 import ../../src/account
 import ../../src/trim_report { TrimReport }
-import ./figures { RealPace, Verdict, per_costume, suggestion }
+import ./figures { LowPaceWarning, RealPace, Verdict, per_costume, suggestion }
 import ./layout { Field, Shell }
 import ./short_table { ShortTable }
 import ./supply_forms { DeliveryButton, WriteOffButton }
@@ -50,6 +50,7 @@ view TrimScreen(id: Text) at "/trims/{id}" in Shell {
     </p>
   }
   if @has_forecast {
+    <LowPaceWarning name={@trim.name} standing={@standing}/>
     <div class="columns forecast">
       <div class="card wide">
         <UseChart unit={@trim.unit} standing={@standing} history={@report.history}/>
