@@ -2,6 +2,7 @@
 import test_tabs { css }
 import server/scenarios
 import ./main { play }
+import ./trims { TrimDetails }
 import ./workroom { drawing, in_store, make_twenty, open_workroom }
 
 with scenarios, test_tabs
@@ -60,5 +61,20 @@ test "what to buy and what each can have don't count on the trim that's on the t
     tab.click("Plumes")
     expect tab.is_visible("With 80 costumes to go, each can have 9 pcs, which leaves 30 pcs over.")
     expect tab.is_visible("To go on at 15 pcs each, buy 450 pcs more.")
+  })
+}
+
+test "a long shopping list is printed whole" {
+  play(() => {
+    room = open_workroom()
+    names = List.filled_by(120, i => "Stones {i}")
+    for name in names {
+      details = TrimDetails { name, kind: :stones, color: :red, per_costume: 10 }
+      _ = room.dora.send(Server.trims.add(details, :pieces, none))
+    }
+
+    tab = room.dora.open_tab("/shopping")
+    tab.set_printing(true)
+    expect tab.texts(css(".trim-name")) == names
   })
 }
