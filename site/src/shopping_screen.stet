@@ -1,6 +1,6 @@
 // What to buy, for a workroom that would rather not ration.
 import icons { Icon }
-import extra/data_table
+import extra/data_table { Query }
 import ../../share/forecast { Pace }
 import ../../src/overview { TrimStanding }
 import ./figures { LowPaceWarnings, MidBatchNote, OnTables, per_costume }
@@ -45,7 +45,10 @@ view ShoppingTable(rows: List<TrimStanding>) {
     data_table.column("real", "To go on at this pace", numeric: true, has_data: false),
     data_table.column("prototype", "To match the prototype", numeric: true, has_data: false),
   ]
-  live table = data_table.table(rows, row => row.trim.id, @columns)
+
+  // Only the page that's on show is printed, so every row goes on the first.
+  var query = Query { page_size: 0xffff_ffff }
+  live table = data_table.table(rows, row => row.trim.id, @columns, @query, on.query: @query = value)
 
   <ShortTable table={@table} label="To buy" empty="There's nothing to buy.">
     view cell(row, field) {
