@@ -1,6 +1,6 @@
 // Two people may have one name, and so may a dropped trim and the one that replaces it.
 import calls { Edit }
-import test_tabs { css }
+import test_tabs { BrowserTab, css, role }
 import server/scenarios
 import ./main { play }
 import ./trims { TrimDetails }
@@ -46,5 +46,48 @@ test "the designer can tell two people with one name apart when choosing a leade
     tab.click("Add table")
     expect room.beto.send(Server.worktables.list()).filter(it => it.is_mine).size == 2
     expect room.ana.send(Server.worktables.list()).filter(it => it.is_mine).size == 1
+  })
+}
+
+fn repeated(names: [Text]) -> List<Text> {
+  Set.of(names).keys().filter(name => names.count(it => it == name) > 1)
+}
+
+// `screen` writes a control as [Name], or if it has a value, as <Name: "value">. Links are left
+// out, since following the wrong one changes nothing.
+fn ambiguous_controls(tab: BrowserTab) -> List<Text> {
+  screen = tab.screen().replace("<", "[").replace(": \"", "]")
+  names = screen.split('[').list()[1..].map(rest => Text(rest.cut(']').0))
+  repeated(names).filter(name => tab.count(role(:link, name)) == 0)
+    + repeated(tab.texts(css("[role=option]")))
+}
+
+test "no screen offers two choices under one name" {
+  set_time_limit(2m)
+  play(() => {
+    room = open_with_namesakes()
+    bench: Text = "/tables/{room.window}"
+    (ana, dora) = (room.ana.open_tab("/"), room.dora.open_tab("/"))
+    var found = List<Text>()
+    for tab in [ana, dora] {
+      for address in ["/", "/tables", bench, "/shopping", "/ledger", "/prototype", "/people"] {
+        tab.visit(address)
+        found += ambiguous_controls(tab)
+      }
+    }
+
+    choosers: List<(BrowserTab, Text, List<Text>)> = [
+      (ana, bench, ["Hand back"]),
+      (ana, "/ledger", ["Filter by Trim"]),
+      (ana, "/ledger", ["Filter by Table"]),
+      (dora, "/tables", ["Add a table", "Leaders"]),
+    ]
+    for (tab, address, clicks) in choosers {
+      tab.visit(address)
+      for target in clicks { tab.click(target) }
+      found += ambiguous_controls(tab)
+    }
+
+    expect found == []
   })
 }
