@@ -57,9 +57,11 @@ The forecast:
   amount, the screens warn that the pace may be too low, and don't call their figures cautious.
 - The chart's "Like the prototype" line starts at the first costume, whenever the trim was added.
 - A trim is never deleted: the designer drops it from the costume, which takes it out of the
-  forecast and frees its name. It can still be handed back, and its entries can be struck out.
+  forecast and frees its name. It can still be handed back, and its entries can be struck out. Slips
+  and the ledger then call it "Plumes (dropped)".
 - Names are compared without regard to capitals, or to spaces at their ends.
-- A table may have several leaders, and a person may lead several.
+- A table may have several leaders, and a person may lead several. The designer chooses them by name
+  and email address, since two people may have one name.
 - A table that's in the ledger can't be removed, and the number of copies can't go below the number
   that are finished.
 - A leader's slip may have several trims. If one line is refused, none of it is saved.

@@ -97,9 +97,9 @@ test "a dropped trim can be handed back, but not drawn" {
     tab = room.ana.open_tab("/tables/{room.window}")
     expect tab.is_visible("Draw Braid") and not tab.is_visible("Draw Plumes")
     tab.click("Hand back")
-    tab.type("Hand back Plumes", "168")
+    tab.type("Hand back Plumes (dropped)", "168")
     tab.click("Record the hand-back")
-    expect in_store(room) == [968, 255_00] and not tab.is_visible("Hand back Plumes")
+    expect in_store(room) == [968, 255_00] and not tab.is_visible("Hand back Plumes (dropped)")
   })
 }
 

@@ -15,7 +15,7 @@ test "the designer gives a table two leaders, and later removes it" with scenari
     tab.type("Name", "Window")
     for name in ["Ana", "Beto"] {
       tab.type("Leaders", name)
-      tab.click(css("[role=option]", text: name))
+      tab.click(css("[role=option]", text: "{name} ({name.lower_ascii()}@example.com)"))
     }
 
     tab.click("Add table")

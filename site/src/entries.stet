@@ -2,11 +2,12 @@
 import widgets/dialog
 import widgets/relative_time { RelativeTime }
 import ../../src/ledger { LedgerRow }
+import ./swatch { trim_label }
 
 // Gives a text such as "50 pcs of Plumes" or "3 costumes".
 pub fn subject(row: LedgerRow) -> Text {
   trim = row.trim else return row.amount.with_noun("costume", "costumes")
-  "{trim.unit.show(row.amount)} of {trim.name}"
+  "{trim.unit.show(row.amount)} of {trim_label(trim)}"
 }
 
 pub view KindBadge(row: LedgerRow) {

@@ -7,6 +7,7 @@ import ../../src/trims
 import ../../src/worktables
 import ./entries { KindBadge, StrikeOutButton, Subject }
 import ./layout { Shell }
+import ./swatch { trim_label }
 
 view LedgerScreen(
   edit search: Text = "",
@@ -26,7 +27,8 @@ view LedgerScreen(
 
   live query = Query { search: @search, filter: @filter, page: @page, page_size: @page_size }
   live kind_options = EntryKind.all.map(it => FilterOption { value: it.name, label: it.label })
-  live trim_options = @all_trims.map(it => FilterOption { value: it.trim.id, label: it.trim.name })
+  live trim_options =
+    @all_trims.map(it => FilterOption { value: it.trim.id, label: trim_label(it.trim) })
   live table_options = @all_tables.map(it => FilterOption { value: it.id, label: it.details.name })
   live columns = [
     data_table.column("trim", "Trim", sortable: false, options: @trim_options, cell_class: "wrap"),

@@ -8,7 +8,7 @@ import ../../src/trims { ListedTrim }
 import ./costume_form { CostumeDialog }
 import ./layout { Shell }
 import ./short_table { ShortTable }
-import ./swatch { TrimLink }
+import ./swatch { TrimLink, trim_label }
 import ./trim_forms { EditTrimDialog, NewTrimDialog }
 
 view PrototypeScreen() at "/prototype" in Shell {
@@ -89,7 +89,9 @@ view TrimButtons(row: ListedTrim, on.open) {
   live trim = row.trim
   live verb = if @trim.is_dropped { "Restore" } else { "Drop" }
 
-  <button class="ghost small" aria-label="Edit {@trim.name}" on.click={on.open()}>"Edit"</button>
+  <button class="ghost small" aria-label="Edit {trim_label(@trim)}" on.click={on.open()}>
+    "Edit"
+  </button>
   <button
     class="ghost small"
     aria-label="{@verb} {@trim.name}"

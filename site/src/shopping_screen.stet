@@ -48,7 +48,8 @@ view ShoppingTable(rows: List<TrimStanding>) {
 
   // Only the page that's on show is printed, so every row goes on the first.
   var query = Query { page_size: 0xffff_ffff }
-  live table = data_table.table(rows, row => row.trim.id, @columns, @query, on.query: @query = value)
+  live table =
+    data_table.table(rows, row => row.trim.id, @columns, @query, on.query: @query = value)
 
   <ShortTable table={@table} label="To buy" empty="There's nothing to buy.">
     view cell(row, field) {

@@ -6,7 +6,7 @@ import ../../share/amounts { Copies }
 import ../../src/overview { TableReport, TableTrim }
 import ../../src/recording { Line }
 import ./layout { Field }
-import ./swatch { Swatch }
+import ./swatch { Swatch, trim_label }
 
 table Job   | label: Str {
   draw      | "Draw"
@@ -125,12 +125,12 @@ view HandBackForm(table_id: Text, rows: List<TableTrim>) {
 view SlipLine(position: Int, row: TableTrim, verb: Str, children: view()) {
   <div class="slip-line">
     <Swatch kind={row.trim.kind} color={row.trim.color}/>
-    <div><strong>{row.trim.name}</strong><small class="muted hint">children()</small></div>
+    <div><strong>{trim_label(row.trim)}</strong><small class="muted hint">children()</small></div>
     <input type="hidden" name="lines[{position}].trim_id" value={row.trim.id}/>
     <label class="input">
       <input
         name="lines[{position}].quantity"
-        aria-label="{verb} {row.trim.name}"
+        aria-label="{verb} {trim_label(row.trim)}"
         inputmode="decimal"
         autocomplete="off"
       />

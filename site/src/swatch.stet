@@ -15,6 +15,12 @@ pub view Swatch(kind: TrimKind, color: Color) {
   <span class="swatch" data-color={color.name}><Icon name={icon_for(kind)}/></span>
 }
 
+// A dropped trim may have the same name as the one that replaced it, so use this wherever someone
+// chooses between them.
+pub fn trim_label(trim: Trim) -> Text {
+  if trim.is_dropped { "{trim.name} (dropped)" } else { trim.name }
+}
+
 pub view TrimName(trim: Trim) {
   <span class="trim-name"><Swatch kind={trim.kind} color={trim.color}/>{trim.name}</span>
 }

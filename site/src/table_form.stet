@@ -4,7 +4,7 @@ import editing { Draft }
 import text_search
 import widgets/combobox { Option }
 import widgets/dialog
-import ../../src/people
+import ../../src/people { Person }
 import ../../src/worktables { TableDetails, Worktable }
 import ./layout { Field }
 
@@ -68,17 +68,20 @@ pub view EditTableDialog(worktable: Worktable, on.close) {
   </dialog.Dialog>
 }
 
+// Anyone can change their name, even to someone else's, but not their address.
+fn label_of(person: Person) -> Text { "{person.name} ({person.email})" }
+
 view TableFields(edit details: Draft<TableDetails>) {
   var search = ""
   live everyone = Server.people.list()
   live chosen = (@details.leader_ids.value() else []).map(id => Option {
     value: id,
-    label: (@everyone else []).first_where(person => person.id == id)?.name else "…",
+    label: (@everyone else []).first_where(person => person.id == id).map(label_of) else "…",
   })
 
   live offered = (@everyone else [])
     .filter(person => not person.is_disabled and text_search.contains(person.name, @search))
-    .map(person => Option { value: person.id, label: person.name })
+    .map(person => Option { value: person.id, label: label_of(person) })
 
   <Field label="Name" value={edit @details.name} placeholder="Table 1" required autofocus/>
   <div class="stack" style.gap=".35rem">
