@@ -3,6 +3,7 @@ import test_tabs { css }
 import server/scenarios { wait }
 import ./main { play }
 import ./people { invited }
+import ./trims { TrimDetails }
 import ./workroom { Workroom, drawing, handing_back, in_store, make_twenty, open_workroom, refusal }
 import ./worktables { TableDetails }
 import ./overview
@@ -142,5 +143,38 @@ test "an entry that a fellow leader strikes out stays in the ledger, with both t
     row = copy room.ana.send(Server.ledger.list(Query {})).rows[0]
     expect row.amount == 5 and row.author == "Ana" and row.struck_out_by == "Caio"
     expect not row.may_strike_out
+  })
+}
+
+test "a search or a filter that's far longer than a person's is refused" {
+  play(() => {
+    room = open_workroom()
+    query = each(
+      Query { search: "a".repeat(201) },
+      Query { filter: List.filled_by(1000, i => "kind:{i}").join(",") },
+    )
+    expect room.ana.send(Server.ledger.list(query)) fails e and e.kind is :invalid
+  })
+}
+
+test "a large workroom can search for a whole note, with every filter ticked" {
+  play(() => {
+    room = open_workroom()
+    note = "é".repeat(200)
+    room.dora.send(Server.recording.deliver(room.plumes, 1, note))
+    var filters = EntryKind.all.map(kind => "kind:{kind.name}") + ["trim:{room.plumes}"]
+    var table_filters: List<Text> = ["table:{room.window}"]
+    for i in 0..100 {
+      details = TrimDetails { name: "Stones {i}", kind: :stones, color: :red, per_costume: 1 }
+      filters.push("trim:{room.dora.send(Server.trims.add(details, :pieces, none))}")
+      hall = TableDetails { name: "Hall {i}", leader_ids: [] }
+      table_filters.push("table:{room.dora.send(Server.worktables.add(hall))}")
+    }
+
+    room.ana.send(drawing(room.window, room.plumes, 5))
+    by_note = Query { search: note, filter: filters.join(",") }
+    expect room.ana.send(Server.ledger.list(by_note)).rows.map(row => row.amount) == [1]
+    by_table = Query { filter: (filters + table_filters).join(",") }
+    expect room.ana.send(Server.ledger.list(by_table)).rows.map(row => row.amount) == [5]
   })
 }

@@ -80,6 +80,23 @@ test "a slip is saved whole or not at all" {
   })
 }
 
+test "a slip may have as many lines as there are trims, and no more" {
+  play(() => {
+    room = open_workroom()
+    line = Line { trim_id: room.plumes, quantity: 1 }
+    room.ana.send(Server.recording.draw(room.window, List.filled(2, line)))
+    room.ana.send(drawing(room.window, room.plumes, 8))
+    for call in [
+      Server.recording.draw(room.window, List.filled(3, line)),
+      Server.recording.hand_back(room.window, List.filled(3, line)),
+    ] {
+      expect refusal(room.ana, call) == "That slip has more lines than there are trims."
+    }
+
+    expect in_store(room) == [1040, 300_00]
+  })
+}
+
 test "each mistake is explained" {
   play(() => {
     room = open_workroom()
