@@ -3,6 +3,7 @@
 
 1,000 costumes with 20 trims each make a ledger of over 20,000 entries. The first trim is 100 costumes
 short, so the tables race for the last of it. The totals have to be exact, and to survive a kill.
+Last, no request that a leader could send may tie the server up or flood that ledger.
 """
 import json
 import os
@@ -90,8 +91,43 @@ def check_totals():
     assert timed("ledger/list", query={"search": "first supply"})["total"] == TRIMS
 
 
+def outsize_requests(count):
+    """Gives each call in which a leader chooses how much to send, with about `count` items."""
+    name = call("account/my_name")
+    words = sorted({name[i:j] for j in range(len(name) + 1) for i in range(j)}, key=len)
+    yield "ledger/list", {"query": {"search": " ".join(words[:count])}}
+    yield "ledger/list", {"query": {"search": "a" * count}}
+    yield "ledger/list", {"query": {"filter": ",".join(f"kind:{n}" for n in range(count))}}
+    yield "ledger/list", {"query": {"page_size": count}}
+
+    table_id, trim_id = call("worktables/list")[0]["id"], call("trims/list")[1]["trim"]["id"]
+    call("recording/deliver", trim_id=trim_id, quantity=count, note="")
+    slip = {"table_id": table_id, "lines": [{"trim_id": trim_id, "quantity": 1}] * count}
+    yield "recording/draw", slip
+    yield "recording/hand_back", slip
+
+
+def check_outsize_requests():
+    # Every part of this name is then a search word that matches every entry.
+    name = "".join(f"{n:02}" for n in range(50))
+    call("account/rename", change={"was": "Admin", "now": name})
+    faults = []
+    for count in [20, 60, 600, 6000, 25_000, 100_000]:
+        for route, arguments in outsize_requests(count):
+            entries, started = call("ledger/list", query={})["total"], time.monotonic()
+            try:
+                call(route, **arguments)
+            except (urllib.error.URLError, ConnectionError):
+                pass  # It may be refused, so long as that's quick.
+            seconds = time.monotonic() - started
+            added = call("ledger/list", query={})["total"] - entries
+            if seconds > 5 or added > TRIMS:
+                faults.append(f"{route} with {count}: {seconds:.0f} s, {added} entries")
+    assert not faults, "\n".join(faults)
+
+
 with tempfile.TemporaryDirectory() as folder:
-    for steps in [[play_season, check_totals], [check_totals]]:
+    for steps in [[play_season, check_totals], [check_totals, check_outsize_requests]]:
         server = start(f"{folder}/data")
         try:
             for step in steps:
