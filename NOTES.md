@@ -64,7 +64,9 @@ The forecast:
   and email address, since two people may have one name.
 - A table that's in the ledger can't be removed, and the number of copies can't go below the number
   that are finished.
-- A leader's slip may have several trims. If one line is refused, none of it is saved.
+- A leader's slip may have several trims. If one line is refused, none of it is saved. It can't
+  have more lines than there are trims.
+- A search of the ledger is at most 200 characters.
 - A trim "only just lasts" if it has less to spare than a twentieth of what the remaining costumes
   need, in whole pieces, grams or centimeters.
 - A table is told to use the prototype's amount, or the suggested amount if that's less. A batch

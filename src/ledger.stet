@@ -45,6 +45,7 @@ fn shown(db: State, user: User, id: Str, entry: Entry) -> LedgerRow {
 
 // Gives the newest entries first.
 export query list(user: User, db: State, query: Query) -> ServerPage<LedgerRow> {
+  check_size(db, query)
   (kinds, table_ids, trim_ids) =
     (query.filter_values("kind"), query.filter_values("table"), query.filter_values("trim"))
   words = query.search_words()
@@ -54,7 +55,7 @@ export query list(user: User, db: State, query: Query) -> ServerPage<LedgerRow> 
     is_chosen = allows(kinds, entry.kind.name)
       and allows(table_ids, entry.table_key())
       and allows(trim_ids, entry.trim_key())
-    if is_chosen and words.all(word => mentions(shown(db, user, row.key(), entry), word)) {
+    if is_chosen and (words.is_empty() or mentions_all(shown(db, user, row.key(), entry), words)) {
       ids.push(row.key())
     }
   }
@@ -67,11 +68,22 @@ export query list(user: User, db: State, query: Query) -> ServerPage<LedgerRow> 
   }
 }
 
+// Each word and each ticked value is tried on every entry. There's room for a whole note, and for
+// every choice that the filters offer.
+fn check_size(db: State, query: Query) {
+  if query.search.char_count() > 200 { fail calls.invalid("Keep the search to 200 characters.") }
+  if query.filter.size > 1000 + 50 * (db.trims.size() + db.worktables.size()) {
+    fail calls.invalid("That filter is too long.")
+  }
+}
+
 // A filter with nothing ticked lets everything through.
 fn allows(ticked: [Text], value: Str) -> Bool { ticked.is_empty() or ticked.any(it => it == value) }
 
-fn mentions(row: LedgerRow, word: Str) -> Bool {
-  text_search.contains("{row.trim?.name else ""} {row.table_name} {row.author} {row.note}", word)
+// `words` are already folded.
+fn mentions_all(row: LedgerRow, words: [Text]) -> Bool {
+  text = text_search.fold("{row.trim?.name else ""} {row.table_name} {row.author} {row.note}")
+  words.all(word => text.contains(word))
 }
 
 export query latest_at(user: User, db: State, table_id: Text) -> List<LedgerRow> {

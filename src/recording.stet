@@ -17,7 +17,7 @@ pub data Line { trim_id: Text, quantity: Quantity? }
 export mutation draw(user: User, edit db: State, edit tx: Tx, table_id: Text, lines: List<Line>) {
   claim succeeds
     == (is_leader(old db, user, table_id)
-      and is_filled_in(lines)
+      and is_well_formed(old db, lines)
       and slip_fits(old db, :draw, table_id, lines))
   claim if succeeds { slip_has_moved(old db, db, :draw, table_id, lines) }
   claim if succeeds { slip_is_in_ledger(old db, db, :draw, table_id, lines) }
@@ -35,7 +35,7 @@ export mutation hand_back(
 ) {
   claim succeeds
     == (is_leader(old db, user, table_id)
-      and is_filled_in(lines)
+      and is_well_formed(old db, lines)
       and slip_fits(old db, :hand_back, table_id, lines))
   claim if succeeds { slip_has_moved(old db, db, :hand_back, table_id, lines) }
   claim if succeeds { slip_is_in_ledger(old db, db, :hand_back, table_id, lines) }
@@ -135,9 +135,14 @@ pub fn record_supply(
 fn record_slip(edit db: State, edit tx: Tx, kind: EntryKind, table_id: Str, lines: [Line]) {
   require kind is :draw | :hand_back
 
-  claim succeeds == (is_filled_in(lines) and slip_fits(old db, kind, table_id, lines))
+  claim succeeds == (is_well_formed(old db, lines) and slip_fits(old db, kind, table_id, lines))
   claim if succeeds { slip_has_moved(old db, db, kind, table_id, lines) }
   claim if succeeds { slip_is_in_ledger(old db, db, kind, table_id, lines) }
+
+  // Entries are never removed, so one slip mustn't be able to add thousands.
+  if lines.size > db.trims.size() {
+    fail calls.invalid("That slip has more lines than there are trims.")
+  }
 
   if lines.all(line => line.quantity is none) {
     fail calls.invalid("Enter an amount for at least one trim.")

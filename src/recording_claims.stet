@@ -41,8 +41,8 @@ spec fn slip_fits(db: State, kind: EntryKind, table_id: Str, lines: [Line]) -> B
   }
 }
 
-spec fn is_filled_in(lines: [Line]) -> Bool {
-  any line in lines { line.quantity is not none }
+spec fn is_well_formed(db: State, lines: [Line]) -> Bool {
+  lines.size <= db.trims.size() and any line in lines { line.quantity is not none }
 }
 
 // Just what was typed has moved between the store and this table.
