@@ -42,6 +42,10 @@ export query everything(user: User, db: State) -> Overview {
     every row in result.trims { is_standing_of(db, row.trim, row.standing) }
   }
 
+  claim if succeeds {
+    result.finished == db.finished and result.costume?.copies == db.costume?.copies
+  }
+
   standings = db.trims.all().keys().map(id => trim_standing(db, id))
   Overview {
     costume: costume.shown(db),
@@ -60,6 +64,18 @@ export query of_table(user: User, db: State, id: Text) -> TableReport {
     }
   }
 
+  // A leader has a line for all that they may draw or hand back.
+  claim if succeeds {
+    every trim_id: Text {
+      if db.is_in_costume(trim_id)
+          or (db.trims.row(trim_id) is not none and db.used_at(id, trim_id) > 0) {
+        any row in result.trims { row.trim.id == trim_id }
+      }
+    }
+  }
+
+  claim if succeeds { db.finished + result.left == (db.costume?.copies else 0) }
+
   rows = db.trims.all().keys().map(trim_id => table_trim(db, id, trim_id))
   TableReport {
     worktable: worktables.shown(db, user, id),
@@ -70,7 +86,8 @@ export query of_table(user: User, db: State, id: Text) -> TableReport {
 
 fn table_trim(db: State, table_id: Str, trim_id: Str) -> TableTrim {
   claim if succeeds {
-    is_standing_of(db, result.trim, result.standing)
+    result.trim.id == trim_id
+      and is_standing_of(db, result.trim, result.standing)
       and is_use_at(db, table_id, result.trim.id, result.used, result.measured)
   }
 
@@ -103,7 +120,7 @@ pub fn trim_standing(db: State, id: Str) -> TrimStanding {
     prototype: saved.per_costume,
     used: stock.used,
     in_store: stock.in_store(),
-    on_tables: min(stock.used, table_ids.sum(table_id => on_table(db, table_id, id))),
+    on_tables: table_ids.sum(table_id => on_table(db, table_id, id)),
   }
 
   TrimStanding { trim: trims.shown(id, saved), standing }
@@ -114,12 +131,14 @@ pub spec fn is_standing_of(db: State, trim: trims.Trim, standing: Standing) -> B
   saved = db.trims.row(trim.id) else return false
   stock = db.stock_of(trim.id)
   on_tables = db.worktables.all().keys().sum(table_id => on_table(db, table_id, trim.id))
-  trim.unit == saved.unit
+  trim.name == saved.name
+    and trim.unit == saved.unit
+    and trim.per_costume == saved.per_costume
     and trim.is_dropped == saved.is_dropped
     and standing.prototype == saved.per_costume
     and standing.in_store == stock.supply - stock.used
     and standing.used == stock.used
-    and standing.on_tables == min(stock.used, on_tables)
+    and standing.on_tables == on_tables
     and standing.finished == db.finished
     and standing.copies == (db.costume?.copies else 0)
     and if db.is_valid() and db.index_adds_up() { standing.measured == db.costumes_with(trim.id) }

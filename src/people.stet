@@ -64,6 +64,9 @@ Invitation is backend.Change {
   fn save(self, staff: Staff, edit db: State, edit tx: Tx) {
     claim if succeeds { @role is :leader or staff.role >= Role.admin.rank() }
 
+    // The store would let a designer give their own role too.
+    claim before members.set_role(_, _, rank, _, _) { rank == @role.rank() }
+
     if @role is not :leader { roles.check_at_least(staff.role, :admin) }
     member = password_reset.invite(edit tx, @email, members.as_staff(staff), database)
     members.set_role(edit tx, member.id, @role.rank(), members.as_staff(staff), database)
@@ -80,6 +83,9 @@ export mutation withdraw(staff: Staff, edit db: State, edit tx: Tx, id: Text) {
 
 export mutation set_role(staff: Staff, edit _db: State, edit tx: Tx, id: Text, role: Role) {
   claim if succeeds { staff.role >= Role.admin.rank() }
+  claim before members.set_role(_, member_id, rank, _, _) {
+    member_id == id and rank == role.rank()
+  }
 
   roles.check_at_least(staff.role, :admin)
   members.set_role(edit tx, id, role.rank(), members.as_staff(staff), database)

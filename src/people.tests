@@ -51,6 +51,14 @@ test "designers can't give a role, or change their equals or an admin" with scen
   })
 }
 
+test "someone whom a designer invites is only a leader" with scenarios {
+  play(() => {
+    (ann, _) = invited("ann", :designer)
+    ann.send(Server.people.invite("cy", "cy@example.com", :leader))
+    expect ann.send(Server.people.list()).map(it => it.role) == [:admin, :designer, :leader]
+  })
+}
+
 test "an admin can disable another, even the first, but not themselves" with scenarios {
   play(() => {
     ((ann, ann_id), first) = (invited("ann", :admin), signed_in("admin"))

@@ -36,7 +36,10 @@ export query one(_: User, db: State, id: Text) -> TrimReport {
   }
 
   claim if succeeds {
-    every row in result.tables { overview.is_use_at(db, row.id, id, row.used, row.measured) }
+    every row in result.tables {
+      overview.is_use_at(db, row.id, id, row.used, row.measured)
+        and row.finished == db.finished_at(row.id)
+    }
   }
 
   whole = overview.trim_standing(db, id)
