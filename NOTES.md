@@ -1,13 +1,32 @@
 # Notes
 
 ## Open questions
-- **Should a first draw set the pace, if costumes were finished before any of the trim was drawn?**
-  Today it does. Say that 20 of 100 costumes are finished with none of the 400 plumes drawn, at 10
-  on the prototype. The forecast is "Runs out at costume 61". A table then draws 20, so the pace is
-  1 each and the verdict turns to "Lasts", with a warning that the pace may be too low. Once that
-  table finishes 2 costumes, the warning goes too. The prototype's amount could instead be the least
-  pace until that batch is finished, or the first 20 could be left out of the pace for good. Both
-  would change the rule that a trim which was there all along is measured on every costume.
+In each of the first three, the forecast says "Yes, everything will last" of a trim that won't. They
+follow the rule for the pace as the owner gave it, so they need the owner's answer before a release.
+
+1. **Should a corrected batch keep the trims that it had?** Today a wrong count can only be struck
+   out and recorded again, and it then counts for the trims that are in the costume by then. Window
+   finishes 50, Stones are added (10 each, 300 in the store), and it makes 10 with 100 of them. They
+   run out at costume 81. Correcting that 50 to 49 turns the verdict to "Lasts", with no warning. A
+   "Correct" button could record the new count with the old batch's trims.
+2. **Should changing a trim's amount on the prototype start its pace afresh?** Today it doesn't.
+   After 20 costumes at 10 plumes, the designer asks for 20 each. The other 80 need 1,600 and the
+   store has 850, but the verdict is "Lasts", at the old pace. The slip and the shopping list do show
+   the lack. The new amount could stand in until costumes are finished with it.
+3. **Should a first draw set the pace, if costumes were finished before any of the trim was drawn?**
+   Today it does. Say that 20 of 100 costumes are finished with none of the 400 plumes drawn, at 10
+   on the prototype. The forecast is "Runs out at costume 61". A table then draws 20, so the pace is
+   1 each and the verdict turns to "Lasts", with a warning that the pace may be too low. Once that
+   table finishes 2 costumes, the warning goes too. Leaving those 20 out of the pace would cure it,
+   but a trim that was there all along would no longer be measured on every costume.
+4. **Should a draw say how many costumes it's for?** Today it doesn't. With 1,050 plumes for 100
+   costumes, Window draws 500 for 50. Door is then told "Only 5 each", though there's enough for 10.
+   If Window records just its first costume, its batch is taken to be over: the pace is 500, and the
+   list says to buy 48,950, with no note. Knowing each batch's size would put both right.
+5. **May a leader take someone else's name?** Today they may, and their entries then show it, so the
+   ledger can seem to blame another person. Names could be unique, or be set only by designers.
+6. **Should there be a limit on how much one person records?** Today there's none, so a leader with
+   a script could swell the ledger for good, until a designer disables them.
 
 ## Rules that must always hold
 Who may see and do what:

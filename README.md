@@ -25,15 +25,15 @@ A trim's pace is measured only on the costumes that were recorded as finished wh
 **Of today's mutations** (src/recording.stet, src/ledger.stet and src/trims.stet):
 - A draw, a hand-back, finished costumes, a delivery or a write-off is accepted exactly when it's valid and fits, and so is striking one out. The ledger gains an entry for each line that was filled in, and the totals move by just the amounts that the server was sent. A new trim's first supply and amount per costume are saved as they were sent too.
 - Two draws that are both accepted never add up to more than the store had, so two tables can't both draw the last of a trim.
-- Nobody can join by themselves, and only an admin can set a role or invite anyone but a leader.
+- Nobody can join by themselves, and only an admin can set a role or invite anyone but a leader. The role that's given is the one that was asked for.
 
 **Of the figures that the server sends** (src/overview.stet, src/trim_report.stet and src/mid_batch.stet):
-- The forecast lists every trim that's in the costume, and no other. On each screen, a trim's figures come from its own totals, and a table's use from its own.
+- The forecast lists every trim that's in the costume, and no other. A table's screen has every trim that it may draw or hand back. On each screen, a trim's name and figures come from its own row and totals, and a table's use from its own.
 - What's on a table is what it drew and didn't hand back since its last batch with that trim, kept between nothing and all that it has used. "Last" and "since" go by the designs' numbers and the entries' ids. That ids are in order of time is taken from the store.
 - A pace is measured on just the finished costumes that have the trim, in the workroom and at each table. So finishing or striking out other costumes never changes it, and a trim that every batch had is measured on them all. **This rests on one step that's only tested:** that the store's index adds up a table's costumes to one design (`made_at` in src/designs.stet). The prover can't see inside that sum.
 
 **Of the forecast,** for any figures (share/forecast.stet):
-- The suggested amount never needs more than the store has, and one more piece, gram or centimeter each would. Following it never lowers it for the costumes that come after.
+- The suggested amount never needs more than the store has, and one more piece, gram or centimeter each would. Following it never lowers it for the costumes that come after, once that batch is recorded as finished. Until then the draw counts as used, and other tables are told less.
 - The real pace is what was used, divided by the costumes that count for the trim. Until there's some of both, the prototype's amount stands in. Its difference from the prototype is right to the nearest percent.
 - The costume at which a trim runs out is the first that can't have its share, at that pace.
 - The amount to buy is the least that reaches the last costume.
@@ -43,10 +43,10 @@ A trim's pace is measured only on the costumes that were recorded as finished wh
 
 ## What's only tested
 `stet test --scripts` covers the rest:
-- The page: that a form sends what was typed, that a batch's amount is written on the slip as it would be typed, and that each screen shows the right figure, with the chart and the words of refusals.
+- The page: that a form sends what was typed, that a batch's amount is written on the slip as it would be typed, and that each screen shows the right figure, with the chart, the warning of a hopeful forecast and the words of refusals. Also that the shopping list prints whole, and that people or trims with one name can be told apart.
 - The ledger's screen, and that a valid change to the costume, a trim, a table or an account is accepted and takes effect.
 - The index's sum that's named above. It's compared with the ledger on generated batches, and in the scenes. Generated days and seasons are also compared with two plain models, from end to end.
-- Races, a slip that's refused whole, screens that are out of date, lost replies, crashes, and a season of 20,000 entries on the built server.
+- Races, a slip that's refused whole, screens that are out of date, lost replies, crashes, and a season of 20,000 entries on the built server, where outsize searches and slips have to be answered or refused quickly.
 - That a visitor sees nothing, and a leader sees no email addresses. The compiler also keeps all but the account modules from reading the accounts directly (package.stet). No table is private, since everyone who was invited may see the whole workroom.
 
 Data that another release saved isn't covered by the proofs until it has been checked. So the first start on it checks its totals, references, names and designs, and refuses to run if they're wrong.
