@@ -23,7 +23,7 @@ fn add_stones_halfway(room: Workroom) -> Text {
 }
 
 // Window then makes 10 costumes with those, exactly as planned.
-fn make_ten_with_stones(room: Workroom) -> Text {
+pub fn make_ten_with_stones(room: Workroom) -> Text {
   stones = add_stones_halfway(room)
   room.ana.send(Server.recording.finish(room.window, 10))
   stones
@@ -35,19 +35,23 @@ fn make_twenty_without(room: Workroom, trim_id: Str) {
   room.dora.send(Server.trims.set_dropped(trim_id, false))
 }
 
-fn strike_out_batch(room: Workroom, costumes: Int) {
+// The id of Window's latest entry for that many costumes.
+pub fn batch_of(room: Workroom, costumes: Int) -> Text {
   rows = room.ana.send(Server.ledger.latest_at(room.window))
-  batch = rows.filter(row => row.kind is :finish and row.amount == costumes)
-  room.ana.send(Server.ledger.strike_out(batch[0].id))
+  copy rows.filter(row => row.kind is :finish and row.amount == costumes)[0].id
+}
+
+pub fn strike_out_batch(room: Workroom, costumes: Int) {
+  room.ana.send(Server.ledger.strike_out(batch_of(room, costumes)))
 }
 
 // Gives the verdict, the real pace and what each costume can have, from a trim's screen.
-fn figures(tab: BrowserTab) -> List<Text> {
+pub fn figures(tab: BrowserTab) -> List<Text> {
   stats = tab.texts(css(".stats dd"))
   tab.texts(css(".verdict")) + [stats[2], stats[3]]
 }
 
-fn table_paces(tab: BrowserTab) -> List<Text> { tab.texts(css("tbody td:last-child")) }
+pub fn table_paces(tab: BrowserTab) -> List<Text> { tab.texts(css("tbody td:last-child")) }
 
 test "the prototype stands in for a new trim until a costume has it" {
   play(() => {
