@@ -18,7 +18,7 @@ with scenarios, test_tabs
 type Place = window | door
 type Few = Int where 1 <= it <= 6
 
-// A u8 picks one of the trims, or one of the entries, that there are by then.
+// A u8 picks one of the trims, entries or batches that there are by then.
 type Move =
   | add_trim
   | drop_or_restore(u8)
@@ -26,6 +26,7 @@ type Move =
   | hand_back(Place, u8, Few)
   | finish(Place, Few)
   | strike_out(u8)
+  | correct(u8, Few)
 
 data Happening { entry_id: Text, place: Place, used: Int = 0, costumes: Int = 0 }
 data Diary { trim_id: Text, is_in_costume: Bool = true, happenings: List<Happening> = [] }
@@ -64,7 +65,12 @@ fn table_id(room: Workroom, place: Place) -> Text {
 
 fn pieces(count: Int) -> Quantity { Hundredths.units(count * 100) }
 
-type Season { room: Workroom, diaries: List<Diary>, entries: List<(Text, Place)> = [] }
+type Season {
+  room: Workroom,
+  diaries: List<Diary>,
+  entries: List<(Text, Place)> = [],
+  batches: List<Happening> = [],
+}
 
 // Notes the entry that was just recorded, and gives its id.
 fn Season.note_entry(edit self, place: Place) -> Text {
@@ -93,6 +99,7 @@ fn Season.make(edit self, move: Move) {
       call = Server.recording.finish(table_id(@room, place), count)
       if refusal(leader(@room, place), call) != "" { return }
       batch = Happening { entry_id: @note_entry(place), place, costumes: count }
+      @batches.push(batch)
       for edit diary in @diaries {
         if diary.is_in_costume { diary.happenings.push(batch) }
       }
@@ -102,6 +109,28 @@ fn Season.make(edit self, move: Move) {
       (id, place) = copy @entries[choice % @entries.size]
       if refusal(leader(@room, place), Server.ledger.strike_out(id)) != "" { return }
       for edit diary in @diaries { diary.happenings.retain(it => it.entry_id != id) }
+      @batches.retain(it => it.entry_id != id)
+    }
+    :correct(choice, count) => if not @batches.is_empty() {
+      @correct(choice % @batches.size, count)
+    }
+  }
+}
+
+// The model just rubs out the number, as if the right one had been typed in the first place.
+fn Season.correct(edit self, which: Int, count: Few) {
+  wrong = copy @batches[which]
+  author = leader(@room, wrong.place)
+  if costumes(@batches) - wrong.costumes + count > 100 { return }
+  author.send(Server.ledger.strike_out(wrong.entry_id))
+  author.send(Server.recording.finish(table_id(@room, wrong.place), count))
+  right = Happening { ..wrong, entry_id: @note_entry(wrong.place), costumes: count }
+  @batches[which] = right
+  for edit diary in @diaries {
+    for edit happening in diary.happenings {
+      if happening.entry_id == wrong.entry_id {
+        (happening.entry_id, happening.costumes) = (right.entry_id, count)
+      }
     }
   }
 }
@@ -121,12 +150,15 @@ fn Season.move_trim(edit self, place: Place, which: Int, amount: Int) {
 
 fn Season.check_forecasts(self) {
   for diary in @diaries {
-    standing = @room.dora.send(Server.trim_report.one(diary.trim_id)).standing
+    report = @room.dora.send(Server.trim_report.one(diary.trim_id))
+    standing = report.standing
     (amount, made) = (used(diary.happenings), costumes(diary.happenings))
     on_tables = Place.all.sum(place => on_table(diary.at(place)))
     expect standing.pace() == pace(amount, made)
     expect standing.on_tables == on_tables
     expect standing.at_best().pace() == pace(amount - on_tables, made)
+    expect standing.finished == costumes(@batches)
+    for i in 0..=@batches.size { expect report.history[i].finished == costumes(@batches[..i]) }
   }
 }
 
