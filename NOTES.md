@@ -1,14 +1,6 @@
 # Notes
 
 ## Open questions
-In each of the first three, the forecast says "Yes, everything will last" of a trim that won't. They
-follow the rule for the pace as the owner gave it, so they need the owner's answer before a release.
-
-1. **Should a corrected batch keep the trims that it had?** Today a wrong count can only be struck
-   out and recorded again, and it then counts for the trims that are in the costume by then. Window
-   finishes 50, Stones are added (10 each, 300 in the store), and it makes 10 with 100 of them. They
-   run out at costume 81. Correcting that 50 to 49 turns the verdict to "Lasts", with no warning. A
-   "Correct" button could record the new count with the old batch's trims.
 2. **Should changing a trim's amount on the prototype start its pace afresh?** Today it doesn't.
    After 20 costumes at 10 plumes, the designer asks for 20 each. The other 80 need 1,600 and the
    store has 850, but the verdict is "Lasts", at the old pace. The slip and the shopping list do show
@@ -56,6 +48,7 @@ The forecast:
 - The costume at which a trim runs out is the first that can't have all of it, at the real pace.
 - Buying what the shopping list says is enough to reach the last costume at that pace.
 - Costumes that were finished while a trim wasn't in the costume never change its real pace.
+- Correcting a count changes the forecast only as typing the right count in the first place would have.
 - A trim that was in the costume all along is measured on every finished costume.
 
 ## Other rules
@@ -90,5 +83,9 @@ The forecast:
   need, in whole pieces, grams or centimeters.
 - A table is told to use the prototype's amount, or the suggested amount if that's less. A batch
   fills in the slip with that amount for each costume, and is cut to the costumes that are left.
+- Whoever may strike out finished costumes may instead correct their count, to 1 or more. That
+  strikes out the old entry and adds one in the corrector's name, both or neither. The ledger lists
+  it as the newest entry, with "Correction of 50 costumes". For every pace, what's on the table and
+  the chart, it stands in the old one's place. A correction can be corrected in turn.
 - An entry can't be struck out if the store, or its table, would then have less than nothing.
 - People can change their own name, and the ledger then shows the new one on all their entries.

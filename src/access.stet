@@ -23,7 +23,7 @@ pub fn check_leads(db: State, user: User, table_id: Str) {
   }
 }
 
-// Whoever could have recorded an entry may strike it out.
+// Whoever could have recorded an entry may strike it out, or correct it.
 pub fn could_record(db: State, user: User, entry: Entry) -> Bool {
   claim result
     == if entry.kind is :delivery | :write_off {
@@ -38,8 +38,8 @@ pub fn could_record(db: State, user: User, entry: Entry) -> Bool {
   }
 }
 
-pub fn check_could_record(db: State, user: User, entry: Entry) {
+pub fn check_could_record(db: State, user: User, entry: Entry, verb: Str) {
   if could_record(db, user, entry) { return }
   who = if entry.table_id is none { "a designer" } else { "that table's leaders" }
-  fail calls.forbidden("Only {who} can strike out that entry.")
+  fail calls.forbidden("Only {who} can {verb} that entry.")
 }

@@ -1,9 +1,17 @@
 // Correcting a count of finished costumes.
+import calls { Edit }
+import tasks
 import test_tabs { BrowserTab, css }
+import extra/data_table { Query }
 import server/scenarios
+import ../share/amounts { Copies }
 import ./main { play }
-import ./mid_season { figures, make_ten_with_stones }
-import ./workroom { open_workroom }
+import ./mid_season { batch_of, figures, make_ten_with_stones }
+import ./workroom { drawing, open_workroom, refusal }
+import ./worktables { TableDetails }
+import ./ledger
+import ./overview
+import ./recording
 
 with scenarios, test_tabs
 
@@ -26,5 +34,83 @@ test "a corrected count from before a trim was added still doesn't count for it"
     expect figures(tab) == ["Runs out at costume 80", "10 pcs", "4 pcs"]
     expect tab.is_visible("To go on at 10 pcs each, buy 210 pcs more.")
     expect tab.is_visible("Measured on 10 of the 59 finished costumes.")
+  })
+}
+
+test "a correction that's refused changes nothing" {
+  play(() => {
+    room = open_workroom()
+    _ = make_ten_with_stones(room)
+    (fifty, ten) = (batch_of(room, 50), batch_of(room, 10))
+    room.ana.send(Server.ledger.correct(fifty, 49))
+    (listing, forecast) = (Server.ledger.list(Query {}), Server.overview.everything())
+    (entries, standings) = (room.ana.send(listing).rows, room.ana.send(forecast).trims)
+
+    tab = room.ana.open_tab("/tables/{room.window}")
+    correct_on_screen(tab, 10, 52)
+    expect tab.is_visible("That would make 101 costumes, out of 100.")
+    tab.click("Cancel")
+    correct_on_screen(tab, 10, 0)
+    expect tab.is_visible("Enter a number from 1 to 100,000.")
+    tab.click("Cancel")
+    for outsider in [room.beto, room.dora] {
+      expect refusal(outsider, Server.ledger.correct(ten, 9))
+        == "Only that table's leaders can correct that entry."
+      expect not outsider.open_tab("/ledger").is_visible("Correct Finished: 10 costumes")
+    }
+
+    expect refusal(room.ana, Server.ledger.correct(fifty, 48))
+      == "That entry is already struck out."
+    expect refusal(room.ana, Server.ledger.correct(entries[2].id, 9))
+      == "Only finished costumes can be corrected."
+    expect tab.count(css("button", text: "Correct")) == 2
+    expect room.ana.send(listing).rows == entries and room.ana.send(forecast).trims == standings
+
+    correct_on_screen(tab, 10, 51)
+    expect room.ana.send(forecast).finished == 100
+  })
+}
+
+test "what was drawn after a batch stays on the table, however often its count is corrected" {
+  play(() => {
+    room = open_workroom()
+    stones = make_ten_with_stones(room)
+    room.ana.send(Server.ledger.correct(batch_of(room, 50), 49))
+    room.ana.send(drawing(room.window, stones, 50))
+    counts: List<Copies> = each([10, 8], [10, 7, 8])
+    for i in 1..counts.size {
+      room.ana.send(Server.ledger.correct(batch_of(room, counts[i - 1]), counts[i]))
+    }
+
+    tab = room.ana.open_tab("/trims/{stones}")
+    expect figures(tab) == ["Runs out at costume 66", "18.8 pcs +88%", "3 pcs"]
+    expect tab.has_text(css(".best-case"), "Another 50 pcs went to batches that aren't finished.")
+    expect tab.is_visible("To go on at 18.8 pcs each, buy 657 pcs more.")
+  })
+}
+
+test "when two leaders correct one count at once, one of them does, in their own name" {
+  play(() => {
+    simulate(only: [], () => {
+      room = open_workroom()
+      tables = room.ana.send(Server.worktables.list()).map(it => it.details)
+      both = TableDetails { ..tables[0], leader_ids: tables[0].leader_ids + tables[1].leader_ids }
+      _ = room.dora.send(Server.worktables.update(room.window, Edit.of(tables[0], both)))
+      room.ana.send(Server.recording.finish(room.window, 50))
+      wrong = batch_of(room, 50)
+      racers = [
+        (copy room.ana, Server.ledger.correct(wrong, 49)),
+        (copy room.beto, Server.ledger.correct(wrong, 48)),
+      ]
+      refusals = tasks.map_index(2, i => refusal(racers[i].0, racers[i].1))
+      expect refusals.sorted() == ["", "That entry is already struck out."]
+
+      (winner, count) = if refusals[0] == "" { ("Ana", 49) } else { ("Beto", 48) }
+      rows = room.ana.send(Server.ledger.latest_at(room.window))
+      expect rows.map(row => row.amount) == [count, 50]
+      expect rows[0].author == winner
+        and rows[1].author == "Ana"
+        and rows[1].struck_out_by == winner
+    })
   })
 }

@@ -10,6 +10,14 @@ spec fn State.is_batch_of(self, id: Str, table_id: Str, design: Int) -> Bool {
     and entry.design == design
 }
 
+spec fn State.has_batch_at(self, place: Str, table_id: Str, design: Int) -> Bool {
+  any id: Text {
+    @is_batch_of(id, table_id, design)
+      and @ledger.row(id) is some(batch)
+      and batch.place(id) == place
+  }
+}
+
 pub spec fn State.is_in_costume(self, trim_id: Str) -> Bool {
   @trims.row(trim_id) is some(trim) and not trim.is_dropped
 }
@@ -72,13 +80,19 @@ pub spec fn State.index_adds_up(self) -> Bool {
 }
 
 // A new batch has just the trims that are in the costume, and an older one has those that it had.
+// A correction has those of the batch that it replaces.
 spec fn batches_keep_their_trims(before: State, after: State) -> Bool {
   every id: Text {
     every trim_id: Text {
       if after.ledger.row(id) is some(batch) and is_batch(batch) {
         after.design_has(batch.design, trim_id) == match before.ledger.row(id) {
           some(earlier) => before.design_has(earlier.design, trim_id)
-          none => after.is_in_costume(trim_id)
+          none => if batch.correction is some(correction) {
+            before.ledger.row(correction.replaces) is some(wrong)
+              and before.design_has(wrong.design, trim_id)
+          } else {
+            after.is_in_costume(trim_id)
+          }
         }
       }
     }

@@ -52,21 +52,27 @@ pub fn State.measured_at(self, table_id: Str, trim_id: Str) -> Count {
   Count.of(costumes) else panic("they're among the finished costumes")
 }
 
-// The id of the entry that has the latest of those costumes.
+// The place in the ledger of the latest of those costumes.
 pub fn State.last_measured_at(self, table_id: Str, trim_id: Str) -> Text? {
-  claim if result is some(id) {
-    @ledger.row(id) is some(batch) and batch.table_id == table_id and @counts_for(batch, trim_id)
+  claim if result is some(place) {
+    any id: Text {
+      @ledger.row(id) is some(batch)
+        and batch.place(id) == place
+        and batch.table_id == table_id
+        and @counts_for(batch, trim_id)
+    }
   }
 
-  // No batch that counts has a later design, or the same design and a later id.
+  // No batch that counts has a later design, or the same design and a later place.
   claim if @is_valid() {
     every id: Text {
       if @ledger.row(id) is some(batch)
           and batch.table_id == table_id
           and @counts_for(batch, trim_id) {
-        result is some(last_id)
-          and @ledger.row(last_id) is some(last)
-          and (batch.design < last.design or (batch.design == last.design and id <= last_id))
+        result is some(place) and any design: Int {
+          @has_batch_at(place, table_id, design)
+            and (batch.design < design or (batch.design == design and batch.place(id) <= place))
+        }
       }
     }
   }
@@ -124,10 +130,19 @@ fn State.has_batches(self, table_id: Str, design: Int) -> Bool {
 }
 
 fn State.last_batch(self, table_id: Str, design: Int) -> Text? {
-  claim if result is some(id) { @is_batch_of(id, table_id, design) }
+  claim if result is some(place) { @has_batch_at(place, table_id, design) }
   claim every id: Text {
-    if @is_batch_of(id, table_id, design) { result is some(last) and id <= last }
+    if @is_batch_of(id, table_id, design) and @ledger.row(id) is some(batch) {
+      result is some(last) and batch.place(id) <= last
+    }
   }
 
-  @ledger.all_with_key(it => it.batches, (table_id, design)).reversed().first()?.key()
+  var last = @ledger.all_with_key(it => it.originals, (table_id, design)).reversed().first()?.key()
+  for row in @ledger.all_with_key(it => it.corrections, (table_id, design)) {
+    place = row.value().place(row.key())
+    if last is some(later) and place <= later { continue }
+    last = place
+  }
+
+  last
 }

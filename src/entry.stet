@@ -8,6 +8,9 @@ pub type Note = Text where it.char_count() <= 200, "Keep the note to 200 charact
 // Who did something, and when.
 pub data Signature { user_id: Text, at: Moment }
 
+// Both are entries' ids. They differ if the one that's replaced was a correction itself.
+pub data Correction { replaces: Text, place: Text }
+
 // `amount` is in steps of the trim's unit, or else it's a number of finished costumes.
 pub data Entry {
   kind: EntryKind,
@@ -18,9 +21,19 @@ pub data Entry {
   recorded: Signature,
   struck_out: Signature? = none,
   design: Int = 0,  // For finished costumes, this says which trims they have (designs.stet).
+  correction: Correction? = none,
 }
   where (table_id is none) == (kind is :delivery | :write_off)
     and (trim_id is none) == (kind is :finish)
+
+// Where the entry with this id stands among the others. A correction takes the old entry's place.
+pub fn Entry.place(self, id: Str) -> Text { @correction?.place else id }
+
+// The entry that takes over from this one, whose id is `id`.
+pub fn Entry.corrected(self, id: Str, amount: Portion, recorded: Signature) -> Entry {
+  correction = Correction { replaces: id, place: @place(id) }
+  Entry { ..self, amount, recorded, correction }
+}
 
 // Which way each kind of entry moves trim, as someone at the store's door or at the table sees it.
 pub spec fn into_store(kind: EntryKind) -> Int {
@@ -70,6 +83,10 @@ pub data EntryIndexes {
 
   // Finished costumes that aren't struck out, by table and design. It also adds them up.
   batches: store.Index<(Text, Int)>,
+
+  // The same batches, in two parts. Only the originals' ids are in the order of their places.
+  originals: store.Index<(Text, Int)>,
+  corrections: store.Index<(Text, Int)>,
 }
 
 pub EntryIndexes is store.Indexes<Text, Entry> {
@@ -79,6 +96,11 @@ pub EntryIndexes is store.Indexes<Text, Entry> {
     if entry.trim_id is some(trim_id) { @slips.add((table_id, trim_id)) }
     if entry.kind is :finish and entry.struck_out is none {
       @batches.add_amount((table_id, entry.design), entry.amount)
+      if entry.correction is none {
+        @originals.add((table_id, entry.design))
+      } else {
+        @corrections.add((table_id, entry.design))
+      }
     }
   }
 }

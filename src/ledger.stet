@@ -1,18 +1,21 @@
-// Reading the ledger, and striking out a mistake.
+// Reading the ledger, and striking out or correcting a mistake.
 import calls
 import fields
 import text_search
 import extra/data_table { Query, ServerPage }
 import server/backend { Tx, User }
+import ../share/amounts { Copies }
 import ../share/entry_kinds { EntryKind }
 import ./access
 import ./account
 import ./entry { Entry }
 import ./recording
+import ./state
 import ./state { Refusal, State }
 import ./trims
 
 // `trim` is none for finished costumes, and `table_name` is "" for a change to the supply.
+// `corrects` is the count that a correction replaced.
 pub data LedgerRow {
   key id: Text,
   at: Moment,
@@ -22,6 +25,7 @@ pub data LedgerRow {
   table_name: Text,
   author: Text,
   note: Text,
+  corrects: Int?,
   struck_out_by: Text?,
   may_strike_out: Bool,
 }
@@ -38,6 +42,9 @@ fn shown(db: State, user: User, id: Str, entry: Entry) -> LedgerRow {
     table_name: db.worktables.get(entry.table_key())?.name else "",
     author: account.name_of(db, entry.recorded.user_id),
     note: entry.note,
+    corrects: entry.correction.map(
+      it => (db.ledger.get(it.replaces) else panic("it's never removed")).amount
+    ),
     struck_out_by: entry.struck_out.map(signature => account.name_of(db, signature.user_id)),
     may_strike_out: entry.struck_out is none and access.could_record(db, user, entry),
   }
@@ -113,9 +120,44 @@ export mutation strike_out(user: User, edit db: State, edit tx: Tx, id: Text) {
   }
 
   entry = find(db, id)
-  access.check_could_record(db, user, entry)
+  access.check_could_record(db, user, entry, "strike out")
   if entry.struck_out is not none { fail calls.invalid("That entry is already struck out.") }
   db.strike_out(id, recording.signature(tx)) catch refusal { fail calls.invalid(explain(refusal)) }
+}
+
+export mutation correct(user: User, edit db: State, edit tx: Tx, id: Text, costumes: Copies) {
+  claim succeeds
+    == (old db.ledger.row(id) is some(wrong)
+      and state.is_batch(wrong)
+      and access.could_record(old db, user, wrong)
+      and old db.finished - wrong.amount + costumes <= old (db.costume?.copies else 0))
+  claim if succeeds and old db.ledger.row(id) is some(wrong) {
+    db.ledger.row(id)?.struck_out is not none
+      and db.finished == old db.finished - wrong.amount + costumes
+      and db.ledger.size() == old db.ledger.size() + 1
+      and every new_id: Text {
+        if old db.ledger.row(new_id) is none and db.ledger.row(new_id) is some(right) {
+          right.amount == costumes
+            and right.correction?.replaces == id
+            and right.place(new_id) == wrong.place(id)
+        }
+      }
+  }
+
+  entry = find(db, id)
+  access.check_could_record(db, user, entry, "correct")
+  if entry.kind is not :finish {
+    fail calls.invalid("Only finished costumes can be corrected.")
+  }
+
+  strike_out(user, edit db, edit tx, id)
+  db.record(tx.new_id(), entry.corrected(id, costumes, recording.signature(tx))) catch _ {
+    (total, copies) = (db.finished + costumes, db.copies())
+    fail calls.invalid(
+      "That would make {total.with_commas()} costumes, out of {copies.with_commas()}.",
+      field: "costumes",
+    )
+  }
 }
 
 table explain(refusal: Refusal) -> Str {

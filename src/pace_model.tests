@@ -120,10 +120,9 @@ fn Season.make(edit self, move: Move) {
 // The model just rubs out the number, as if the right one had been typed in the first place.
 fn Season.correct(edit self, which: Int, count: Few) {
   wrong = copy @batches[which]
-  author = leader(@room, wrong.place)
-  if costumes(@batches) - wrong.costumes + count > 100 { return }
-  author.send(Server.ledger.strike_out(wrong.entry_id))
-  author.send(Server.recording.finish(table_id(@room, wrong.place), count))
+  refused = refusal(leader(@room, wrong.place), Server.ledger.correct(wrong.entry_id, count))
+  expect (refused == "") == (costumes(@batches) - wrong.costumes + count <= 100)
+  if refused != "" { return }
   right = Happening { ..wrong, entry_id: @note_entry(wrong.place), costumes: count }
   @batches[which] = right
   for edit diary in @diaries {

@@ -77,11 +77,28 @@ pub State is saved_state.Stored {
     proved require kept_dropped
 
     is_present_design = ledger.all_changes(before.ledger, (_, old_entry, entry) => {
-      old_entry is not none or entry?.kind != :finish or entry?.design == design
+      old_entry is not none
+        or entry?.kind != :finish
+        or entry?.correction is not none
+        or entry?.design == design
     })
 
     kept_design = tx.keeps_rule("costumes are made to the present design", is_present_design)
     proved require kept_design
+
+    stands_in_place = ledger.all_changes(before.ledger, (_, old_entry, new_entry) => {
+      entry = new_entry else return true
+      id = entry.correction?.replaces else return true
+      old_entry is not none
+        or (before.ledger.get(id) is some(wrong)
+          and wrong.effect().finished > 0
+          and ledger.get(id)?.struck_out is not none
+          and entry == wrong.corrected(id, entry.amount, entry.recorded))
+    })
+
+    kept_place =
+      tx.keeps_rule("a correction takes the place of a batch that it strikes out", stands_in_place)
+    proved require kept_place
 
     same_past = same_plan or trims.all().keys().all(id => {
       (was, now) = (before.designs_with(id), after.designs_with(id))

@@ -169,6 +169,22 @@ test "costumes are made to the present design" {
     == (design == 1)
 }
 
+test "a correction takes the place of a batch that it strikes out" {
+  rule = "a correction takes the place of a batch that it strikes out"
+  right = entry_by("ana", :finish, 2).corrected("finished", 3, signed("ana"))
+  expect broken_rule("ana", db => db.record("new", right)) == rule
+
+  var moved = copy right
+  if edit moved.correction is some(correction) { correction.place = "new" }
+  redrawn = entry_by("ana", :draw, 30).corrected("drawn", 3, signed("ana"))
+  for entry in [right, moved, redrawn, Entry { ..right, design: 0 }] {
+    expect broken_rule("ana", db => {
+      db.strike_out(entry.correction?.replaces else "", signed("ana"))
+      db.record("new", entry)
+    }) == if entry == right { "" } else { rule }
+  }
+}
+
 test "a finished costume never gains or loses a trim" {
   expect not is_allowed("dora", db => db.trims.put("stones", stones))
   expect not is_allowed("dora", db => db.trims.put("plumes", Trim { ..plumes, is_dropped: true }))

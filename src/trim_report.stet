@@ -56,14 +56,20 @@ export query one(_: User, db: State, id: Text) -> TrimReport {
 }
 
 // Gives the start, each batch that was finished, and the present. What's handed back after a batch
-// is taken off that batch.
+// is taken off that batch, and a corrected count is drawn in the old one's place.
 fn history(db: State, trim_id: Str) -> List<Milestone> {
+  corrections = db.ledger.all_by(it => it.corrections).to_list()
+  corrected = Map.of(corrections, ((id, entry)) => (entry.place(id), entry.amount))
   var milestones: List<Milestone> = [Milestone {}], now = Milestone {}
   for row in db.ledger.all() {
     entry = row.value()
     effect = entry.effect()
-    now.finished += effect.finished
-    if effect.finished > 0 { milestones.push(now) }
+    if entry.kind is :finish and entry.correction is none {
+      costumes: Int = corrected.get(row.key()) else effect.finished
+      now.finished += costumes
+      if costumes > 0 { milestones.push(now) }
+    }
+
     if entry.trim_id == trim_id {
       now.used += effect.used
       edit latest = milestones[milestones.size - 1]

@@ -2,6 +2,7 @@
 import widgets/dialog
 import widgets/relative_time { RelativeTime }
 import ../../src/ledger { LedgerRow }
+import ./layout { Field }
 import ./swatch { trim_label }
 
 // Gives a text such as "50 pcs of Plumes" or "3 costumes".
@@ -30,7 +31,52 @@ pub view Subject(row: LedgerRow) {
   } else {
     <span>{subject(row)}</span>
   }
+  if row.corrects is some(wrong) {
+    " " <small class="muted">"Correction of {wrong.with_noun("costume", "costumes")}"</small>
+  }
   if not row.note.is_blank() { " " <small class="muted">{row.note}</small> }
+}
+
+pub view CorrectButton(row: LedgerRow, on.open) {
+  if row.may_strike_out and row.kind is :finish {
+    <button
+      class="ghost small"
+      aria-label="Correct {row.kind.label}: {subject(row)}"
+      on.click={on.open()}
+    >
+      "Correct"
+    </button>
+  }
+}
+
+// Draw this outside the list, since other people's entries may push its row off the page.
+pub view CorrectionDialog(row: LedgerRow, on.close) {
+  <dialog.Dialog aria-label="Correct a count" on.close={on.close()}>
+    <h2>"Correct {subject(row)} at {row.table_name}"</h2>
+    <form
+      key={row.id}
+      on.submit={
+        await Server.ledger.correct(row.id, form)
+        on.close()
+      }
+    >
+      <p class="muted">
+        "The old entry will be struck out, and the new one will count in its place."
+      </p>
+      <Field
+        label="Costumes finished"
+        name="costumes"
+        inputmode="numeric"
+        autocomplete="off"
+        required
+        autofocus
+      />
+      <footer>
+        <button type="button" on.click={on.close()}>"Cancel"</button>
+        <button class="primary">"Correct the count"</button>
+      </footer>
+    </form>
+  </dialog.Dialog>
 }
 
 pub view StrikeOutButton(row: LedgerRow) {
@@ -58,6 +104,8 @@ pub view StrikeOutButton(row: LedgerRow) {
 }
 
 pub view LatestEntries(rows: List<LedgerRow>) {
+  var correcting: LedgerRow? = none
+
   if rows.is_empty() { <p class="empty">"Nothing has been recorded yet."</p> }
   <ul class="list latest">
     for row in rows {
@@ -68,8 +116,12 @@ pub view LatestEntries(rows: List<LedgerRow>) {
             "{row.kind.label} by {row.author}, " <RelativeTime at={row.at} is_past={true}/>
           </small>
         </div>
+        <CorrectButton row={row} on.open={@correcting = row}/>
         <StrikeOutButton row={row}/>
       </li>
     }
   </ul>
+  if @correcting is some(row) {
+    <CorrectionDialog row={row} on.close={@correcting = none}/>
+  }
 }

@@ -5,7 +5,7 @@ import ../../share/entry_kinds { EntryKind }
 import ../../src/ledger
 import ../../src/trims
 import ../../src/worktables
-import ./entries { KindBadge, StrikeOutButton, Subject }
+import ./entries { CorrectButton, CorrectionDialog, KindBadge, StrikeOutButton, Subject }
 import ./layout { Shell }
 import ./swatch { trim_label }
 
@@ -24,6 +24,7 @@ view LedgerScreen(
 
   live all_tables = await Server.worktables.list()
   live all_trims = await Server.trims.list()
+  var correcting: ledger.LedgerRow? = none
 
   live query = Query { search: @search, filter: @filter, page: @page, page_size: @page_size }
   live kind_options = EntryKind.all.map(it => FilterOption { value: it.name, label: it.label })
@@ -42,7 +43,7 @@ view LedgerScreen(
     data_table.column("table", "Table", sortable: false, options: @table_options),
     data_table.column("author", "Who", sortable: false),
     data_table.column("at", "When", sortable: false),
-    data_table.actions_column("Actions", width: 110),
+    data_table.actions_column("Actions", width: 190),
   ]
   live table = data_table.table(
     @found.rows,
@@ -67,8 +68,14 @@ view LedgerScreen(
         "table" => "{row.table_name}"
         "author" => "{row.author}"
         "at" => "{locale.date_time(row.at)}"
-        else => <StrikeOutButton row={row}/>
+        else => {
+          <CorrectButton row={row} on.open={@correcting = row}/>
+          <StrikeOutButton row={row}/>
+        }
       }
     }
   </DataTable>
+  if @correcting is some(row) {
+    <CorrectionDialog row={row} on.close={@correcting = none}/>
+  }
 }
