@@ -57,6 +57,17 @@ pub fn describe_costume(designer: TestClient, copies: Copies, parade: time.Date?
   _ = designer.send(Server.costume.describe(Edit.of(saved, some(firebird))))
 }
 
+pub fn edit_trim(room: Workroom, trim_id: Str, change: fn(edit TrimDetails)) {
+  was = copy room.dora.send(Server.trims.list()).filter(it => it.trim.id == trim_id)[0].details
+  var details = copy was
+  change(edit details)
+  _ = room.dora.send(Server.trims.update(trim_id, Edit.of(was, details)))
+}
+
+pub fn set_amount(room: Workroom, trim_id: Str, amount: Quantity) {
+  edit_trim(room, trim_id, details => details.per_costume = amount)
+}
+
 pub fn drawing(table_id: Str, trim_id: Str, quantity: Quantity) -> ExportCall<()> {
   Server.recording.draw(table_id, [Line { trim_id, quantity }])
 }

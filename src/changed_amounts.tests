@@ -1,0 +1,84 @@
+// Trims whose amount on the prototype is changed while the costumes are being made.
+import test_tabs { css }
+import server/scenarios { kill, start }
+import ./main { play }
+import ./mid_season { batch_of, figures, strike_out_batch, table_paces }
+import ./workroom { Workroom, drawing, edit_trim, handing_back, open_workroom, set_amount }
+import ./ledger
+import ./recording
+
+with scenarios, test_tabs
+
+// Window makes 20 costumes with 10 plumes each, and Dora then asks for 20 each.
+fn double_after_twenty() -> Workroom {
+  room = open_workroom()
+  room.ana.send(drawing(room.window, room.plumes, 200))
+  room.ana.send(Server.recording.finish(room.window, 20))
+  set_amount(room, room.plumes, 20)
+  room
+}
+
+// When the amount is doubled, Window has 20 plumes left over, and Door has 100 for its next batch.
+pub fn double_in_mid_batch() -> Workroom {
+  room = open_workroom()
+  room.ana.send(drawing(room.window, room.plumes, 220))
+  room.ana.send(Server.recording.finish(room.window, 20))
+  room.beto.send(drawing(room.door, room.plumes, 100))
+  set_amount(room, room.plumes, 20)
+  room.ana.send(handing_back(room.window, room.plumes, 20))
+  room.beto.send(drawing(room.door, room.plumes, 110))
+  room.beto.send(Server.recording.finish(room.door, 10))
+  room
+}
+
+test "a new amount starts the pace afresh, and putting it back restores the old one" {
+  play(() => {
+    room = double_after_twenty()
+    tab = room.ana.open_tab("/trims/{room.plumes}")
+    expect figures(tab) == ["Runs out at costume 63", "None yet", "10 pcs"]
+    expect tab.is_visible("To go on at 20 pcs each, buy 750 pcs more.")
+    expect tab.is_visible("Measured on 0 of the 20 finished costumes.")
+    expect tab.count(css(".best-case")) == 0
+
+    set_amount(room, room.plumes, 10)
+    edit_trim(room, room.plumes, details => details.color = :red)
+    tab.reload()
+    expect figures(tab) == ["Lasts", "10 pcs", "10 pcs"]
+    expect not tab.screen().contains("Measured on")
+  })
+}
+
+test "the new pace goes by what was on the tables, and what has moved since" {
+  play(() => {
+    room = double_in_mid_batch()
+    tab = room.ana.open_tab("/trims/{room.plumes}")
+    expect figures(tab) == ["Runs out at costume 61", "21 pcs +5%", "9 pcs"]
+    expect table_paces(tab) == ["None yet", "21 pcs +5%"]
+
+    tab.visit("/shopping")
+    expect tab.texts(css("tbody td"))
+      == ["Plumes", "640 pcs", "Buy 830 pcs at 21 pcs each", "Buy 760 pcs at 20 pcs each"]
+  })
+}
+
+test "correcting or striking out costumes from before the new amount leaves its pace alone" {
+  play(() => {
+    room = double_in_mid_batch()
+    kill()
+    start([])
+    room.ana.send(Server.ledger.correct(batch_of(room, 20), 19))
+    tab = room.ana.open_tab("/trims/{room.plumes}")
+    expect figures(tab) == ["Runs out at costume 60", "21 pcs +5%", "9 pcs"]
+    expect tab.is_visible("To go on at 21 pcs each, buy 851 pcs more.")
+
+    strike_out_batch(room, 19)
+    tab.reload()
+    expect figures(tab) == ["Runs out at costume 41", "21 pcs +5%", "7 pcs"]
+    expect tab.is_visible("To go on at 21 pcs each, buy 1,250 pcs more.")
+
+    // Window's 200 are on its table again. The pace never had them, so it's 21 in the best case
+    // too.
+    expect tab.has_text(css(".best-case"), "Another 200 pcs")
+    expect tab.has_text(css(".best-case"), "it runs out at costume 51.")
+  })
+}
