@@ -1,6 +1,7 @@
 // Plays generated seasons, in which the design changes while the tables work, and compares every
 // pace with a plain model. The model keeps a diary for each trim, and writes a batch of costumes
 // only in the diaries of the trims that they have. So no other costume can affect a trim's figures.
+import random
 import test_tabs { css }
 import extra/data_table { Query }
 import server/scenarios { TestClient }
@@ -8,7 +9,7 @@ import ../share/amounts { Hundredths, Quantity }
 import ../share/forecast { Pace }
 import ./main { play }
 import ./trims { TrimDetails }
-import ./workroom { Workroom, drawing, handing_back, open_workroom, refusal }
+import ./workroom { Workroom, drawing, handing_back, open_workroom, refusal, set_amount }
 import ./ledger
 import ./recording
 import ./trim_report
@@ -17,39 +18,80 @@ with scenarios, test_tabs
 
 type Place = window | door
 type Few = Int where 1 <= it <= 6
+type Tens = Int where 1 <= it <= 3
 
 // A u8 picks one of the trims, entries or batches that there are by then.
 type Move =
   | add_trim
   | drop_or_restore(u8)
+  | set_amount(u8, Tens)
   | draw(Place, u8, Few)
   | hand_back(Place, u8, Few)
   | finish(Place, Few)
   | strike_out(u8)
   | correct(u8, Few)
 
-data Happening { entry_id: Text, place: Place, used: Int = 0, costumes: Int = 0 }
-data Diary { trim_id: Text, is_in_costume: Bool = true, happenings: List<Happening> = [] }
+// `time` is the number of the move.
+data Happening { entry_id: Text, time: Int, place: Place, used: Int = 0, costumes: Int = 0 }
+
+// When a trim was given an amount, and when each table had last finished a batch by then.
+data Start { amount: Int = 10, time: Int = 0, last_batches: List<Int> = [0, 0] }
+
+// `given_up` has each start that was left for another amount, and when that was.
+data Diary {
+  trim_id: Text,
+  is_in_costume: Bool = true,
+  happenings: List<Happening> = [],
+  start: Start = Start {},
+  given_up: List<(Start, Int)> = [],
+}
 
 fn Diary.at(self, place: Place) -> List<Happening> { @happenings.filter(it => it.place == place) }
 
 fn used(happenings: [Happening]) -> Int { happenings.sum(it => it.used) }
 fn costumes(happenings: [Happening]) -> Int { happenings.sum(it => it.costumes) }
 
-// A table can't have more lying on it than it has drawn in all, and not handed back.
-fn on_table(happenings: [Happening]) -> Int {
-  last_batch = happenings.find_last_where(it => it.costumes > 0) else 0
-  used(happenings[last_batch..]).clamp(0, used(happenings))
+fn last_batch(happenings: [Happening]) -> Int {
+  happenings.last_where(it => it.costumes > 0)?.time else 0
 }
 
-// Every trim here has 10 on the prototype.
-fn pace(amount: Int, made: Int) -> Pace {
-  if amount == 0 or made == 0 { Pace { amount: 10 } } else { Pace { amount, costumes: made } }
+// A table can't have more lying on it than it has drawn in all, and not handed back.
+fn lying_since(happenings: [Happening], time: Int) -> Int {
+  max(0, min(used(happenings.filter(it => it.time > time)), used(happenings)))
+}
+
+fn Diary.on_table(self, place: Place) -> Int { lying_since(@at(place), last_batch(@at(place))) }
+
+fn Diary.use_that_counts(self, place: Place) -> Int {
+  earlier = @at(place).filter(it => it.time < @start.time)
+  later = @at(place).filter(it => it.time > @start.time)
+  max(0, lying_since(earlier, @start.last_batches[Int(place)]) + used(later))
+}
+
+fn Diary.costumes_that_count(self, place: Place) -> Int {
+  costumes(@at(place).filter(it => it.time > @start.time))
+}
+
+fn Diary.set_amount(edit self, amount: Int, time: Int) {
+  if amount == @start.amount { return }
+  @given_up.push((@start, time))
+  @start = Start { amount, time, last_batches: Place.all.map(place => last_batch(@at(place))) }
+  for (start, ended) in @given_up {
+    if start.amount == amount and last_batch(@happenings) < ended { @start = start }
+  }
+}
+
+fn Diary.pace(self, amount: Int, made: Int) -> Pace {
+  if amount == 0 or made == 0 {
+    Pace { amount: @start.amount }
+  } else {
+    Pace { amount, costumes: made }
+  }
 }
 
 // Whether a cell such as "11.3 pcs +13%" gives a table's pace, to the nearest tenth.
-fn shows_pace(cell: Str, happenings: [Happening]) -> Bool {
-  (amount, made) = (used(happenings), costumes(happenings))
+fn shows_pace(cell: Str, diary: Diary, place: Place) -> Bool {
+  (amount, made) = (diary.use_that_counts(place), diary.costumes_that_count(place))
   if amount == 0 or made == 0 { return cell == "None yet" }
   shown = cell.cut(' ').0.to_float() else return false
   (shown - F64(amount) / F64(made)).abs() < 0.0501
@@ -70,6 +112,7 @@ type Season {
   diaries: List<Diary>,
   entries: List<(Text, Place)> = [],
   batches: List<Happening> = [],
+  time: Int = 0,
 }
 
 // Notes the entry that was just recorded, and gives its id.
@@ -81,6 +124,7 @@ fn Season.note_entry(edit self, place: Place) -> Text {
 
 // model.tests checks which entries are refused. Here, one that's refused is just left out.
 fn Season.make(edit self, move: Move) {
+  @time += 1
   match move {
     :add_trim => {
       if @diaries.size == 3 { return }  // With so few, the moves often meet on one trim.
@@ -93,12 +137,17 @@ fn Season.make(edit self, move: Move) {
       @room.dora.send(Server.trims.set_dropped(diary.trim_id, diary.is_in_costume))
       diary.is_in_costume = not diary.is_in_costume
     }
+    :set_amount(choice, tens) => {
+      edit diary = @diaries[choice % @diaries.size]
+      set_amount(@room, diary.trim_id, pieces(10 * tens))
+      diary.set_amount(10 * tens, @time)
+    }
     :draw(place, choice, tens) => @move_trim(place, choice % @diaries.size, 10 * tens)
     :hand_back(place, choice, count) => @move_trim(place, choice % @diaries.size, -count)
     :finish(place, count) => {
       call = Server.recording.finish(table_id(@room, place), count)
       if refusal(leader(@room, place), call) != "" { return }
-      batch = Happening { entry_id: @note_entry(place), place, costumes: count }
+      batch = Happening { entry_id: @note_entry(place), time: @time, place, costumes: count }
       @batches.push(batch)
       for edit diary in @diaries {
         if diary.is_in_costume { diary.happenings.push(batch) }
@@ -143,7 +192,7 @@ fn Season.move_trim(edit self, place: Place, which: Int, amount: Int) {
   }
 
   if refusal(leader(@room, place), call) != "" { return }
-  happening = Happening { entry_id: @note_entry(place), place, used: amount }
+  happening = Happening { entry_id: @note_entry(place), time: @time, place, used: amount }
   @diaries[which].happenings.push(happening)
 }
 
@@ -151,11 +200,14 @@ fn Season.check_forecasts(self) {
   for diary in @diaries {
     report = @room.dora.send(Server.trim_report.one(diary.trim_id))
     standing = report.standing
-    (amount, made) = (used(diary.happenings), costumes(diary.happenings))
-    on_tables = Place.all.sum(place => on_table(diary.at(place)))
-    expect standing.pace() == pace(amount, made)
-    expect standing.on_tables == on_tables
-    expect standing.at_best().pace() == pace(amount - on_tables, made)
+    amount = Place.all.sum(place => diary.use_that_counts(place))
+    made = Place.all.sum(place => diary.costumes_that_count(place))
+    expect standing.pace() == diary.pace(amount, made) and standing.measured == made
+    expect standing.on_tables == Place.all.sum(place => diary.on_table(place))
+
+    // In the best case, each table hands back what's lying on it.
+    sewn_on = Place.all.sum(place => max(0, diary.use_that_counts(place) - diary.on_table(place)))
+    expect standing.at_best().pace() == diary.pace(sewn_on, made)
     expect standing.finished == costumes(@batches)
     for i in 0..=@batches.size { expect report.history[i].finished == costumes(@batches[..i]) }
   }
@@ -167,14 +219,14 @@ fn Season.check_screens(self) {
   for diary in @diaries {
     tab.visit("/trims/{diary.trim_id}")
     cells = tab.texts(css("tbody td:last-child"))
-    for place in Place.all { expect shows_pace(cells[Int(place)], diary.at(place)) }
+    for place in Place.all { expect shows_pace(cells[Int(place)], diary, place) }
   }
 
   for place in Place.all {
     tab.visit("/tables/{table_id(@room, place)}")
     cells = tab.texts(css("[aria-label=\"This table's use\"] tbody td:nth-child(3)"))
     listed = @diaries.filter(diary => diary.is_in_costume or used(diary.at(place)) > 0)
-    for i, diary in listed { expect shows_pace(cells[i], diary.at(place)) }
+    for i, diary in listed { expect shows_pace(cells[i], diary, place) }
   }
 }
 
@@ -192,9 +244,27 @@ fn compare_with_model(moves: [Move]) {
   })
 }
 
-test "every pace is measured on just the costumes that had the trim" (moves: [Move; 24]) {
+test "every pace is measured on just the costumes and the use that count" (moves: [Move; 24]) {
   set_time_limit(5m)
   compare_with_model(moves)
+}
+
+// Generated lists repeat their moves a lot, so these are shuffled well, and keep to one trim.
+test "so is the pace of one trim, in seasons in which everything happens to it" {
+  set_time_limit(5m)
+  var dice = random.new(each(1..=20))
+  compare_with_model(List.filled_by(40, _ => {
+    (place, choice, few) = (Place.all[dice.below(2)], u8(dice.below(256)), 1 + dice.below(6))
+    match dice.below(16) {
+      0 => Move.drop_or_restore(0)
+      1..=3 => Move.set_amount(0, 1 + dice.below(3))
+      4..=6 => Move.draw(place, 0, few)
+      7..=8 => Move.hand_back(place, 0, few)
+      9..=11 => Move.finish(place, few)
+      12..=14 => Move.strike_out(choice)
+      else => Move.correct(choice, few)
+    }
+  }))
 }
 
 test "a hand-back whose draw is struck out comes off what's on the table" {
