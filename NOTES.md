@@ -1,10 +1,6 @@
 # Notes
 
 ## Open questions
-2. **Should changing a trim's amount on the prototype start its pace afresh?** Today it doesn't.
-   After 20 costumes at 10 plumes, the designer asks for 20 each. The other 80 need 1,600 and the
-   store has 850, but the verdict is "Lasts", at the old pace. The slip and the shopping list do show
-   the lack. The new amount could stand in until costumes are finished with it.
 3. **Should a first draw set the pace, if costumes were finished before any of the trim was drawn?**
    Today it does. Say that 20 of 100 costumes are finished with none of the 400 plumes drawn, at 10
    on the prototype. The forecast is "Runs out at costume 61". A table then draws 20, so the pace is
@@ -49,23 +45,32 @@ The forecast:
 - Buying what the shopping list says is enough to reach the last costume at that pace.
 - Costumes that were finished while a trim wasn't in the costume never change its real pace.
 - Correcting a count changes the forecast only as typing the right count in the first place would have.
-- A trim that was in the costume all along is measured on every finished costume.
+- Recording, striking out or correcting costumes that don't count for a trim leaves its real pace as
+  it was.
 
 ## Other rules
 - A server holds one costume. Another one needs its own data folder.
 - Pieces and grams are whole numbers, and meters go to the centimeter. A trim's unit can't change.
-- A trim's real pace is all that was drawn and not handed back, divided by the costumes that count
-  for it. Those were recorded as finished after it was added and while it wasn't dropped, and aren't
-  struck out. Until one counts and some of the trim is used, the prototype's amount stands in.
+- A trim's real pace is the use that counts, divided by the costumes that count. Until there's some
+  of both, the prototype's amount stands in.
+- Costumes count if they were recorded as finished after the trim was added and its amount last
+  changed, while it wasn't dropped, and aren't struck out.
+- The use that counts is all that was drawn and not handed back, until the trim's amount is changed.
+  At each table it's then what was on it at that moment, plus later draws, less later hand-backs,
+  and never below nothing. The workroom's is their sum. Struck-out draws and hand-backs count for
+  nothing, but striking out an older batch doesn't change what was on the table at that moment.
+- Putting an amount back before any more costumes are finished restores the pace that it had, even
+  by way of a third amount. Costumes that are struck out by then don't prevent that. No other edit
+  restarts a pace.
 - A table's pace follows the same rule. Costume numbers and the suggested amount go by all the
   finished costumes.
 - If some finished costumes don't count for a trim, even all of them, its screen says how many do.
 - Costumes that were saved before the app kept track of this count for every trim that was saved by
   then, even a dropped one, and for none that's added later.
 - Trim that's lying on a table counts as used until it's handed back. The screens also show what
-  tables have drawn since they last finished a costume that counts for the trim, and the best case,
-  in which all of that counts as remaining.
-- If all that was used of a trim is on the tables, and its real pace is below the prototype's
+  tables have drawn since they last finished a costume that has the trim, and the best case,
+  which is as if each table handed all of that back.
+- If all of a trim's use that counts is on the tables, and its real pace is below the prototype's
   amount, the screens warn that the pace may be too low, and don't call their figures cautious.
 - The chart's "Like the prototype" line starts at the first costume, whenever the trim was added.
 - A trim is never deleted: the designer drops it from the costume, which takes it out of the

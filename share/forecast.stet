@@ -8,17 +8,24 @@ import ./amounts { Amount, Copies, Count, Portion, max_amount }
 pub data Pace { amount: Portion, costumes: Copies = 1 }
 
 // All that a trim's forecast depends on. `prototype` is the amount on the prototype costume.
-// `measured` is how many of the finished costumes were made while the trim was in the costume.
-// `on_tables` is the part of `used` that was drawn for batches that aren't finished yet.
+// `measured` and `measured_use` are the finished costumes and the use that count toward the pace.
+// `on_tables` is the part of `used` that was drawn for batches that aren't finished yet, and
+// `measured_on_tables` is how much of that is in `measured_use`.
 pub data Standing {
   copies: Count,
   finished: Count,
   measured: Count,
   prototype: Portion,
   used: Amount,
+  measured_use: Amount,
   in_store: Amount,
   on_tables: Amount = 0,
-} where measured <= finished <= copies and on_tables <= used and used + in_store <= max_amount
+  measured_on_tables: Amount = 0,
+}
+  where measured <= finished <= copies
+    and on_tables <= used
+    and used + in_store <= max_amount
+    and measured_on_tables <= min(on_tables, measured_use)
 
 // `tight` lasts, with less than a twentieth to spare.
 pub type Outlook = short | tight | enough
@@ -39,9 +46,23 @@ pub fn Standing.at_best(self) -> Standing {
   // What's on the tables moves to the store, and no trim or costume appears or goes missing.
   claim result.in_store == @in_store + @on_tables and result.on_tables == 0
   claim result.used + result.in_store == @used + @in_store
-  claim result == Standing { ..self, used: result.used, in_store: result.in_store, on_tables: 0 }
+  claim result == Standing {
+    ..self,
+    used: result.used,
+    measured_use: @measured_use - @measured_on_tables,
+    in_store: result.in_store,
+    on_tables: 0,
+    measured_on_tables: 0,
+  }
 
-  Standing { ..self, used: @used - @on_tables, in_store: @in_store + @on_tables, on_tables: 0 }
+  Standing {
+    ..self,
+    used: @used - @on_tables,
+    measured_use: @measured_use - @measured_on_tables,
+    in_store: @in_store + @on_tables,
+    on_tables: 0,
+    measured_on_tables: 0,
+  }
 }
 
 // A trim that nobody has drawn yet has no pace, or it would seem to last forever.
@@ -53,14 +74,14 @@ pub fn real_pace(used: Amount, measured: Count) -> Pace? {
   Pace { amount: used, costumes: measured }
 }
 
-pub fn Standing.real_pace(self) -> Pace? { real_pace(@used, @measured) }
+pub fn Standing.real_pace(self) -> Pace? { real_pace(@measured_use, @measured) }
 
 pub fn Standing.prototype_pace(self) -> Pace { Pace { amount: @prototype } }
 
 // The pace that the forecast goes by.
 pub fn Standing.pace(self) -> Pace {
-  claim if @measured > 0 and @used > 0 {
-    result.amount == @used and result.costumes == @measured
+  claim if @measured > 0 and @measured_use > 0 {
+    result.amount == @measured_use and result.costumes == @measured
   } else {
     result.amount == @prototype and result.costumes == 1
   }
@@ -163,12 +184,19 @@ pub fn Standing.leaning(self) -> Leaning {
 
   claim if result is not :hopeful { @to_buy(@pace()) >= best.to_buy(best.pace()) }
 
-  // It's hopeful only if a first draw has put a lower pace in place of the prototype's amount.
-  claim if result is :hopeful { 0 < @used == @on_tables and @used < @measured * @prototype }
+  // It's hopeful only if trim that's all still on the tables has put a lower pace in place of the
+  // prototype's amount.
+  claim if result is :hopeful {
+    0 < @measured_use == @measured_on_tables and @measured_use < @measured * @prototype
+  }
 
   proof a_slower_pace_is_no_worse(self, best, @pace(), best.pace())
   if @on_tables == 0 or @left() == 0 { return :neither }
-  if @used == @on_tables and @used < @measured * @prototype { :hopeful } else { :cautious }
+  if 0 < @measured_use == @measured_on_tables and @measured_use < @measured * @prototype {
+    :hopeful
+  } else {
+    :cautious
+  }
 }
 
 // How far a pace is above the prototype's amount, or below it, to the nearest percent.

@@ -5,6 +5,7 @@ const plumes = Standing {
   measured: 20,
   prototype: 10,
   used: 250,
+  measured_use: 250,
   in_store: 799,
 }
 
@@ -32,7 +33,7 @@ test "a supply that ends with the last costume lasts" {
 test "the prototype stands in until there's a real pace" {
   expect Standing { ..plumes, finished: 0, measured: 0 }.pace() == Pace { amount: 10 }
   expect Standing { ..plumes, measured: 0 }.pace() == Pace { amount: 10 }
-  expect Standing { ..plumes, used: 0 }.pace() == Pace { amount: 10 }
+  expect Standing { ..plumes, measured_use: 0 }.pace() == Pace { amount: 10 }
 }
 
 test "nothing runs out once every costume is finished" {
@@ -48,7 +49,15 @@ test "a batch gets the prototype's amount or the suggestion, for the costumes th
 }
 
 test "the best case goes by the prototype if all that was used is still on the tables" {
-  first_draw = Standing { ..plumes, used: 20, on_tables: 20, in_store: 380 }
+  first_draw = Standing {
+    ..plumes,
+    used: 20,
+    measured_use: 20,
+    on_tables: 20,
+    measured_on_tables: 20,
+    in_store: 380,
+  }
+
   expect first_draw.runs_out_at(first_draw.pace()) is none
   best = first_draw.at_best()
   expect best.runs_out_at(best.pace()) == 61
@@ -64,6 +73,7 @@ test "the forecast agrees with making the costumes one at a time" (
   made: u8,
   made_without: u8,
   used: u16,
+  used_earlier: u16,
   in_store: u16,
 ) {
   finished = Int(made) + made_without
@@ -72,7 +82,8 @@ test "the forecast agrees with making the costumes one at a time" (
     finished,
     measured: made,
     prototype: 7,
-    used,
+    used: Int(used) + used_earlier,
+    measured_use: used,
     in_store,
   }
 

@@ -1,11 +1,14 @@
 // Trims whose amount on the prototype is changed while the costumes are being made.
 import test_tabs { css }
 import server/scenarios { kill, start }
+import ../share/forecast { Pace }
 import ./main { play }
 import ./mid_season { batch_of, figures, strike_out_batch, table_paces }
 import ./workroom { Workroom, drawing, edit_trim, handing_back, open_workroom, set_amount }
 import ./ledger
 import ./recording
+import ./trim_report
+import ./trims
 
 with scenarios, test_tabs
 
@@ -80,5 +83,63 @@ test "correcting or striking out costumes from before the new amount leaves its 
     // too.
     expect tab.has_text(css(".best-case"), "Another 200 pcs")
     expect tab.has_text(css(".best-case"), "it runs out at costume 51.")
+  })
+}
+
+fn real_pace(room: Workroom) -> Pace? {
+  room.ana.send(Server.trim_report.one(room.plumes)).standing.real_pace()
+}
+
+fn latest_at_window(room: Workroom) -> Text {
+  copy room.ana.send(Server.ledger.latest_at(room.window))[0].id
+}
+
+type Meanwhile = third_amount | batch | struck_out_batch | batch_without_it
+
+test "the old pace comes back unless costumes were made with another amount" {
+  play(() => {
+    room = double_after_twenty()
+    meanwhile = each(Meanwhile.third_amount, :batch, :struck_out_batch, :batch_without_it)
+    if meanwhile is :third_amount {
+      set_amount(room, room.plumes, 5)
+    } else {
+      room.dora.send(Server.trims.set_dropped(room.plumes, meanwhile is :batch_without_it))
+      room.ana.send(Server.recording.finish(room.window, 3))
+      if meanwhile is :struck_out_batch { strike_out_batch(room, 3) }
+    }
+
+    expect real_pace(room) is none
+    set_amount(room, room.plumes, 10)
+    expect real_pace(room)
+      == if meanwhile is :batch { none } else { some(Pace { amount: 200, costumes: 20 }) }
+  })
+}
+
+test "a draw that was on the table at the change counts for nothing once it's struck out" {
+  play(() => {
+    room = open_workroom()
+    room.ana.send(drawing(room.window, room.plumes, 500))
+    mistake = latest_at_window(room)
+    set_amount(room, room.plumes, 20)
+    room.ana.send(drawing(room.window, room.plumes, 100))
+    room.ana.send(Server.recording.finish(room.window, 5))
+    expect real_pace(room) == Pace { amount: 600, costumes: 5 }
+    room.ana.send(Server.ledger.strike_out(mistake))
+    expect real_pace(room) == Pace { amount: 100, costumes: 5 }
+  })
+}
+
+test "an old hand-back whose draw is struck out doesn't lower the new pace" {
+  play(() => {
+    room = open_workroom()
+    room.ana.send(drawing(room.window, room.plumes, 200))
+    mistake = latest_at_window(room)
+    room.ana.send(Server.recording.finish(room.window, 9))
+    room.ana.send(handing_back(room.window, room.plumes, 10))
+    set_amount(room, room.plumes, 20)
+    room.ana.send(drawing(room.window, room.plumes, 100))
+    room.ana.send(Server.recording.finish(room.window, 5))
+    room.ana.send(Server.ledger.strike_out(mistake))
+    expect real_pace(room) == Pace { amount: 100, costumes: 5 }
   })
 }

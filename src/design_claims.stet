@@ -31,25 +31,33 @@ spec fn has_trim(design: Int, row: Trim?, present_design: Int) -> Bool {
     and (trim.past_designs.has(design) or (design == present_design and not trim.is_dropped))
 }
 
-pub spec fn State.counts_for(self, entry: Entry, trim_id: Str) -> Bool {
+pub spec fn State.is_made_with(self, entry: Entry, trim_id: Str) -> Bool {
   is_batch(entry) and @design_has(entry.design, trim_id)
 }
 
-// How many of an entry's costumes have a trim.
+pub spec fn State.counts_for(self, entry: Entry, trim_id: Str) -> Bool {
+  @is_made_with(entry, trim_id) and entry.design >= @pace_start(trim_id).design
+}
+
+// How many of an entry's costumes count for a trim.
 pub spec fn State.counted(self, entry: Entry, trim_id: Str) -> Int {
   if @counts_for(entry, trim_id) { entry.amount } else { 0 }
 }
 
 spec fn State.rows(self) -> [MapEntry<Text, Entry>] { @ledger.contents().entry_list() }
 
-// The finished costumes that have a trim, added up from the whole ledger.
+// The finished costumes that count for a trim, added up from the whole ledger.
 pub spec fn State.costumes_with(self, trim_id: Str) -> Int {
-  (trim, present) = (@trims.row(trim_id), @design)
-  @ledger.sum(entry => if is_batch(entry) and has_trim(entry.design, trim, present) {
-    entry.amount
-  } else {
-    0
-  })
+  (trim, present, first) = (@trims.row(trim_id), @design, @pace_start(trim_id).design)
+  @ledger.sum(
+    entry => if is_batch(entry)
+        and has_trim(entry.design, trim, present)
+        and entry.design >= first {
+      entry.amount
+    } else {
+      0
+    }
+  )
 }
 
 pub spec fn State.costumes_with_at(self, table_id: Str, trim_id: Str) -> Int {

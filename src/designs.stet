@@ -1,7 +1,7 @@
 // Which finished costumes count toward a trim's pace. A *design* is the set of trims that were in
-// the costume for a time. Designs are numbered, and each batch of costumes bears the number of its
-// own. Design 0 is that of the batches that were saved before there were numbers, and it has every
-// trim that was saved by then.
+// the costume for a time, with their amounts. Designs are numbered, and each batch of costumes
+// bears the number of its own. Design 0 is that of the batches that were saved before there were
+// numbers, and it has every trim that was saved by then.
 part of state
 
 // Call this before adding, dropping or restoring a trim, so that the costumes which are already
@@ -42,33 +42,34 @@ pub fn State.start_new_design(edit self) {
   @design += 1
 }
 
-// The costumes that a table finished while a trim was in the costume.
+// A table's finished costumes that count toward a trim's pace.
 pub fn State.measured_at(self, table_id: Str, trim_id: Str) -> Count {
   claim if @is_valid() and @index_adds_up() { result == @costumes_with_at(table_id, trim_id) }
 
+  first = @pace_start(trim_id).design
   designs = @designs_with(trim_id)
   proof adds_up_by_design(self, table_id, trim_id, designs)
-  costumes = designs.sum(design => @made_at(table_id, design))
+  costumes = designs.sum(design => if design < first { 0 } else { @made_at(table_id, design) })
   Count.of(costumes) else panic("they're among the finished costumes")
 }
 
-// The place in the ledger of the latest of those costumes.
-pub fn State.last_measured_at(self, table_id: Str, trim_id: Str) -> Text? {
+// The place in the ledger of a table's latest batch that has a trim, whether or not it counts.
+pub fn State.last_batch_with(self, table_id: Str, trim_id: Str) -> Text? {
   claim if result is some(place) {
     any id: Text {
       @ledger.row(id) is some(batch)
         and batch.place(id) == place
         and batch.table_id == table_id
-        and @counts_for(batch, trim_id)
+        and @is_made_with(batch, trim_id)
     }
   }
 
-  // No batch that counts has a later design, or the same design and a later place.
+  // No such batch has a later design, or the same design and a later place.
   claim if @is_valid() {
     every id: Text {
       if @ledger.row(id) is some(batch)
           and batch.table_id == table_id
-          and @counts_for(batch, trim_id) {
+          and @is_made_with(batch, trim_id) {
         result is some(place) and any design: Int {
           @has_batch_at(place, table_id, design)
             and (batch.design < design or (batch.design == design and batch.place(id) <= place))

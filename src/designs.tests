@@ -30,7 +30,7 @@ test "the costumes in older data count for every trim in it, and for none that's
 
   db.record("b", Entry { ..saved_batch(10), design: db.design })
   expect measured(db) == [60, 50, 10]
-  expect db.trims.all().keys().map(id => db.last_measured_at("window", id) else "")
+  expect db.trims.all().keys().map(id => db.last_batch_with("window", id) else "")
     == ["b", "a", "b"]
 
   db.start_new_design()

@@ -1,63 +1,99 @@
-// The trim that's out on a table, for a batch that isn't finished yet.
+// The trim that's out on a table, for a batch that isn't finished yet, and the part of a table's
+// use that a pace goes by.
+import ../share/amounts { Amount, max_amount }
 import ./entry { Entry, onto_table }
 import ./state { State }
 
 // What a table has drawn of a trim, and kept, since it last finished a costume that has it.
 pub fn on_table(db: State, table_id: Str, trim_id: Str) -> Int {
-  spec slips = slips_since(db, table_id, trim_id, db.last_measured_at(table_id, trim_id))
+  spec slips = slips_between(db, table_id, trim_id, db.last_batch_with(table_id, trim_id), none)
   claim result == max(0, min(slips, db.used_at(table_id, trim_id)))
 
-  kept = kept_since(db, table_id, trim_id, db.last_measured_at(table_id, trim_id))
+  kept = kept_between(db, table_id, trim_id, db.last_batch_with(table_id, trim_id), none)
   kept.clamp(0, db.used_at(table_id, trim_id))
 }
 
-fn kept_since(db: State, table_id: Str, trim_id: Str, last_batch: Text?) -> Int {
-  claim result == slips_since(db, table_id, trim_id, last_batch)
+// A table's use of a trim that counts toward the pace. That's what was on it when the amount was
+// last changed, with its draws and hand-backs since.
+pub fn measured_use(db: State, table_id: Str, trim_id: Str) -> Amount {
+  claim result == min(use_that_counts(db, table_id, trim_id), max_amount)
+
+  (start, used) = (db.pace_start(trim_id), db.used_at(table_id, trim_id))
+  if start.moment is none { return used }
+  last_batch = start.last_batches.get(table_id) else none
+  kept_then = kept_between(db, table_id, trim_id, last_batch, start.moment)
+  since = kept_between(db, table_id, trim_id, start.moment, none)
+
+  // Striking out an older draw and not its hand-back can leave this above `used`, or any supply.
+  (max(0, min(kept_then, used - since)) + since).clamp(0, max_amount)
+}
+
+pub spec fn use_that_counts(db: State, table_id: Str, trim_id: Str) -> Int {
+  start = db.pace_start(trim_id)
+  if start.moment is none { return db.used_at(table_id, trim_id) }
+  later = slips_between(db, table_id, trim_id, start.moment, none)
+  used_then = db.used_at(table_id, trim_id) - later
+  since_batch =
+    slips_between(db, table_id, trim_id, start.last_batches.get(table_id) else none, start.moment)
+  max(0, max(0, min(since_batch, used_then)) + later)
+}
+
+// Both ends are places in the ledger. Where one is none, there's no limit on that side.
+fn kept_between(db: State, table_id: Str, trim_id: Str, start: Text?, end: Text?) -> Int {
+  claim result == slips_between(db, table_id, trim_id, start, end)
 
   var kept = 0
   spec var unread = db.ledger.contents()
-  for row in db.ledger.all_with_key(it => it.slips, (table_id, trim_id)).after(last_batch) {
+  for row in db.ledger.all_with_key(it => it.slips, (table_id, trim_id)).after(start).before(end) {
     invariant every id: Text {
       if _rest.rows_left().has(id) { identical(_rest.rows_left().get(id), unread.get(id)) }
     }
 
     invariant every id: Text {
       if unread.get(id) is some(entry) {
-        _rest.rows_left().has(id) == is_slip_since(id, entry, table_id, trim_id, last_batch)
+        _rest.rows_left().has(id) == is_slip_between(id, entry, table_id, trim_id, start, end)
       }
     }
 
-    invariant kept + unread.entry_list().sum(it => kept_by(it, table_id, trim_id, last_batch))
-      == slips_since(db, table_id, trim_id, last_batch)
+    invariant kept + unread.entry_list().sum(it => kept_by(it, table_id, trim_id, start, end))
+      == slips_between(db, table_id, trim_id, start, end)
 
     kept += row.value().effect().used
     spec unread = unread.without(row.key())
   }
 
   prove every it in unread.entry_list() { identical(unread.get(it.key), some(it.value)) }
-  prove every it in unread.entry_list() { kept_by(it, table_id, trim_id, last_batch) == 0 }
+  prove every it in unread.entry_list() { kept_by(it, table_id, trim_id, start, end) == 0 }
   kept
 }
 
 // The draws less the hand-backs, added up from the whole ledger.
-spec fn slips_since(db: State, table_id: Str, trim_id: Str, last_batch: Text?) -> Int {
-  db.ledger.contents().entry_list().sum(row => kept_by(row, table_id, trim_id, last_batch))
+spec fn slips_between(db: State, table_id: Str, trim_id: Str, start: Text?, end: Text?) -> Int {
+  db.ledger.contents().entry_list().sum(row => kept_by(row, table_id, trim_id, start, end))
 }
 
-spec fn is_slip_since(
+spec fn is_slip_between(
   id: Text,
   entry: Entry,
   table_id: Str,
   trim_id: Str,
-  last_batch: Text?,
+  start: Text?,
+  end: Text?,
 ) -> Bool {
   entry.table_id == table_id
     and entry.trim_id == trim_id
-    and if last_batch is some(last) { last < id }
+    and (if start is some(first) { first < id })
+    and (if end is some(last) { id < last })
 }
 
-spec fn kept_by(row: MapEntry<Text, Entry>, table_id: Str, trim_id: Str, last_batch: Text?) -> Int {
-  if is_slip_since(row.key, row.value, table_id, trim_id, last_batch)
+spec fn kept_by(
+  row: MapEntry<Text, Entry>,
+  table_id: Str,
+  trim_id: Str,
+  start: Text?,
+  end: Text?,
+) -> Int {
+  if is_slip_between(row.key, row.value, table_id, trim_id, start, end)
       and row.value.struck_out is none {
     row.value.amount * onto_table(row.value.kind)
   } else {

@@ -1,10 +1,10 @@
 // Where the workroom stands. The page makes the forecast from this, with share/forecast.stet.
 import fields
 import server/backend { User }
-import ../share/amounts { Amount, Count }
+import ../share/amounts { Amount, Count, max_amount }
 import ../share/forecast { Standing }
 import ./costume
-import ./mid_batch { on_table }
+import ./mid_batch { measured_use, on_table }
 import ./state
 import ./state { State }
 import ./trims
@@ -22,8 +22,14 @@ pub data Overview {
   tables: List<worktables.Worktable>,
 }
 
-// `used` and `measured` are the table's own, and `standing` is the whole workroom's.
-pub data TableTrim { trim: trims.Trim, standing: Standing, used: Amount, measured: Count }
+// `standing` is the whole workroom's, and the other figures are the table's own.
+pub data TableTrim {
+  trim: trims.Trim,
+  standing: Standing,
+  used: Amount,
+  measured: Count,
+  measured_use: Amount,
+}
 
 pub TableTrim is fields.Fields
 
@@ -60,7 +66,7 @@ export query of_table(user: User, db: State, id: Text) -> TableReport {
   claim if succeeds {
     every row in result.trims {
       is_standing_of(db, row.trim, row.standing)
-        and is_use_at(db, id, row.trim.id, row.used, row.measured)
+        and is_use_at(db, id, row.trim.id, row.used, row.measured, row.measured_use)
     }
   }
 
@@ -88,7 +94,7 @@ fn table_trim(db: State, table_id: Str, trim_id: Str) -> TableTrim {
   claim if succeeds {
     result.trim.id == trim_id
       and is_standing_of(db, result.trim, result.standing)
-      and is_use_at(db, table_id, result.trim.id, result.used, result.measured)
+      and is_use_at(db, table_id, result.trim.id, result.used, result.measured, result.measured_use)
   }
 
   whole = trim_standing(db, trim_id)
@@ -97,6 +103,7 @@ fn table_trim(db: State, table_id: Str, trim_id: Str) -> TableTrim {
     standing: whole.standing,
     used: db.used_at(table_id, trim_id),
     measured: db.measured_at(table_id, trim_id),
+    measured_use: measured_use(db, table_id, trim_id),
   }
 }
 
@@ -113,14 +120,17 @@ pub fn trim_standing(db: State, id: Str) -> TrimStanding {
   measured = table_ids.sum(table_id => db.measured_at(table_id, id))
   prove if db.is_valid() and db.index_adds_up() { measured == db.costumes_with(id) }
   if measured > db.finished { panic("they're among the finished costumes") }
+  shares = table_ids.map(table_id => (on_table(db, table_id, id), measured_use(db, table_id, id)))
   standing = Standing {
     copies: db.copies(),
     finished: db.finished,
     measured,
     prototype: saved.per_costume,
     used: stock.used,
+    measured_use: min(shares.sum(((_, counted)) => counted), max_amount),
     in_store: stock.in_store(),
-    on_tables: table_ids.sum(table_id => on_table(db, table_id, id)),
+    on_tables: shares.sum(((lying, _)) => lying),
+    measured_on_tables: shares.sum(((lying, counted)) => min(lying, counted)),
   }
 
   TrimStanding { trim: trims.shown(id, saved), standing }
@@ -130,7 +140,10 @@ pub fn trim_standing(db: State, id: Str) -> TrimStanding {
 pub spec fn is_standing_of(db: State, trim: trims.Trim, standing: Standing) -> Bool {
   saved = db.trims.row(trim.id) else return false
   stock = db.stock_of(trim.id)
-  on_tables = db.worktables.all().keys().sum(table_id => on_table(db, table_id, trim.id))
+  table_ids = db.worktables.all().keys()
+  on_tables = table_ids.sum(id => on_table(db, id, trim.id))
+  counted = table_ids.sum(id => measured_use(db, id, trim.id))
+  both = table_ids.sum(id => min(on_table(db, id, trim.id), measured_use(db, id, trim.id)))
   trim.name == saved.name
     and trim.unit == saved.unit
     and trim.per_costume == saved.per_costume
@@ -139,14 +152,24 @@ pub spec fn is_standing_of(db: State, trim: trims.Trim, standing: Standing) -> B
     and standing.in_store == stock.supply - stock.used
     and standing.used == stock.used
     and standing.on_tables == on_tables
+    and standing.measured_use == min(counted, max_amount)
+    and standing.measured_on_tables == both
     and standing.finished == db.finished
     and standing.copies == (db.costume?.copies else 0)
     and if db.is_valid() and db.index_adds_up() { standing.measured == db.costumes_with(trim.id) }
 }
 
 // A table's pace is made from its own figures.
-pub spec fn is_use_at(db: State, table_id: Str, trim_id: Str, used: Int, measured: Int) -> Bool {
+pub spec fn is_use_at(
+  db: State,
+  table_id: Str,
+  trim_id: Str,
+  used: Int,
+  measured: Int,
+  counted: Int,
+) -> Bool {
   used == db.used_at(table_id, trim_id)
+    and counted == measured_use(db, table_id, trim_id)
     and if db.is_valid() and db.index_adds_up() {
       measured == db.costumes_with_at(table_id, trim_id)
     }

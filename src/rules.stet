@@ -16,6 +16,8 @@ pub State is saved_state.Stored {
       trims,
       worktables,
       design,
+      pace_starts,
+      old_paces,
       ledger,
       stock: _,
       table_use: _,
@@ -33,6 +35,8 @@ pub State is saved_state.Stored {
     same_plan = costume == before.costume
       and design == before.design
       and trims.all_changes(before.trims, (_, _, _) => false)
+      and pace_starts.all_changes(before.pace_starts, (_, _, _) => false)
+      and old_paces.all_changes(before.old_paces, (_, _, _) => false)
       and worktables.all_changes(before.worktables, (_, _, _) => false)
     kept_plan = tx.keeps_rule("only a designer changes the plan", is_designer or same_plan)
     proved require kept_plan
@@ -44,6 +48,13 @@ pub State is saved_state.Stored {
 
     kept_units = tx.keeps_rule("a trim is never removed, and keeps its unit", same_units)
     proved require kept_units
+
+    follows_amount = pace_starts.all_changes(before.pace_starts, (id, _, _) => {
+      trims.get(id)?.per_costume != before.trims.get(id)?.per_costume
+    })
+
+    kept_pace = tx.keeps_rule("only a new amount restarts a trim's pace", follows_amount)
+    proved require kept_pace
 
     // This covers striking an entry out, as well as adding one.
     own_tables = ledger.all_changes(before.ledger, (_, _, entry) => {

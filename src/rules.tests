@@ -94,6 +94,20 @@ test "a trim is never removed, and keeps its unit" {
   expect not is_allowed("dora", db => db.trims.put("plumes", Trim { ..plumes, unit: :meters }))
 }
 
+test "only a new amount restarts a trim's pace" {
+  expect broken_rule("dora", db => db.restart_pace("plumes", 10, 20, "now"))
+    == "only a new amount restarts a trim's pace"
+  expect is_only_for_designers(db => {
+    db.restart_pace("plumes", 10, 20, "now")
+    _ = db.trims.update("plumes", trim => trim.per_costume = 20)
+  })
+
+  expect is_only_for_designers(db => db.old_paces.put(("plumes", 5), OldPace {
+    start: PaceStart {},
+    ended: 1,
+  }))
+}
+
 test "leaders record only for their own tables" {
   kind = each(EntryKind.draw, EntryKind.hand_back, EntryKind.finish)
   user_id = each("ana", "beto", "dora")

@@ -3,6 +3,7 @@
 part design_claims
 part design_lemmas
 part designs
+part pace_starts
 part rules
 part totals
 
@@ -63,6 +64,9 @@ pub type State {
 
   // The number of the design that's being made now.
   pub readonly design: Int = 1,
+
+  pace_starts: store.Table<Text, PaceStart> = store.Table(),     // by trim
+  old_paces: store.Table<(Text, Int), OldPace> = store.Table(),  // by trim and amount
 
   // By id, and so in the order that they were recorded.
   pub readonly ledger: store.Table<Text, Entry, store.InMemory, EntryIndexes> = store.Table(),

@@ -3,18 +3,19 @@ import fields
 import server/backend { User }
 import ../share/amounts { Amount, Count }
 import ../share/forecast { Standing }
-import ./mid_batch { on_table }
+import ./mid_batch { measured_use, on_table }
 import ./overview
 import ./state { State }
 import ./trims
 
-// `measured` is how many of its finished costumes were made while the trim was in the costume.
+// `measured` and `measured_use` are the costumes and the use that count toward its pace.
 pub data TableUse {
   id: Text,
   name: Text,
   used: Amount,
   finished: Count,
   measured: Count,
+  measured_use: Amount,
   is_mid_batch: Bool,
 }
 
@@ -37,7 +38,7 @@ export query one(_: User, db: State, id: Text) -> TrimReport {
 
   claim if succeeds {
     every row in result.tables {
-      overview.is_use_at(db, row.id, id, row.used, row.measured)
+      overview.is_use_at(db, row.id, id, row.used, row.measured, row.measured_use)
         and row.finished == db.finished_at(row.id)
     }
   }
@@ -49,6 +50,7 @@ export query one(_: User, db: State, id: Text) -> TrimReport {
     used: db.used_at(row.key(), id),
     finished: db.finished_at(row.key()),
     measured: db.measured_at(row.key(), id),
+    measured_use: measured_use(db, row.key(), id),
     is_mid_batch: on_table(db, row.key(), id) > 0,
   })
 

@@ -98,6 +98,7 @@ export mutation add(
 export mutation update(
   _: Staff,
   edit db: State,
+  edit tx: Tx,
   id: Text,
   change: Edit<TrimDetails>,
 ) -> TrimDetails {
@@ -111,7 +112,10 @@ export mutation update(
   if not saved.is_dropped { check_name_is_free(db, id, details.name) }
   TrimDetails { name, kind, color, per_costume } = details
   portion = steps(saved.unit, per_costume, "per_costume")
-  db.trims.put(id, state.Trim { ..saved, name, kind, color, per_costume: portion })
+  if portion != saved.per_costume { db.restart_pace(id, saved.per_costume, portion, tx.new_id()) }
+
+  // A new design changes the row, so it's read again.
+  db.trims.put(id, state.Trim { ..find(db, id), name, kind, color, per_costume: portion })
   details
 }
 

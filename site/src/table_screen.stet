@@ -56,7 +56,7 @@ view UseTable(report: TableReport) {
         "used" => "{unit.show(row.used)}"
         "pace" => <RealPace
           unit={unit}
-          pace={forecast.real_pace(row.used, row.measured)}
+          pace={forecast.real_pace(row.measured_use, row.measured)}
           prototype={row.trim.per_costume}
         />
         else => if row.trim.is_dropped { "Dropped" } else { {suggestion(unit, row.standing)} }

@@ -159,7 +159,7 @@ view ByTable(report: TrimReport) {
         "used" => "{@trim.unit.show(row.used)}"
         else => <RealPace
           unit={@trim.unit}
-          pace={forecast.real_pace(row.used, row.measured)}
+          pace={forecast.real_pace(row.measured_use, row.measured)}
           prototype={@trim.per_costume}
         />
       }

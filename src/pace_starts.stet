@@ -1,0 +1,40 @@
+// Where each trim's pace starts, which is when its amount on the prototype was last changed.
+part of state
+
+// The defaults are for a pace that has never been restarted.
+pub data PaceStart {
+  design: Int = 0,  // The first whose costumes count.
+  // An id that sorts between the ledger's earlier entries and its later ones.
+  moment: Text? = none,
+
+  // By table, the place of the last batch that it had finished. What it drew after that was still
+  // on it. This is saved, so that striking out the batch can't bring older use into the pace.
+  last_batches: Map<Text, Text?> = Map(),
+}
+
+// A pace that was left for another amount. `ended` is the first design that had the other.
+pub data OldPace { start: PaceStart, ended: Int }
+
+pub fn State.pace_start(self, trim_id: Str) -> PaceStart {
+  @pace_starts.get(trim_id) else PaceStart {}
+}
+
+// Call this when a trim's amount changes from `was` to `amount`. `moment` is a new id.
+pub fn State.restart_pace(edit self, trim_id: Str, was: Int, amount: Int, moment: Str) {
+  @start_new_design()
+  start = @pace_to_restore(trim_id, amount) else PaceStart {
+    design: @design,
+    moment: Text(moment),
+    last_batches: Map.of(@worktables.all().keys(), id => (id, @last_batch_with(id, trim_id))),
+  }
+
+  @old_paces.put((trim_id, was), OldPace { start: @pace_start(trim_id), ended: @design })
+  @pace_starts.put(trim_id, start)
+}
+
+fn State.pace_to_restore(self, trim_id: Str, amount: Int) -> PaceStart? {
+  earlier = try @old_paces.get((trim_id, amount))
+  is_too_late =
+    @designs_with(trim_id).any(design => design >= earlier.ended and @has_costumes(design))
+  if is_too_late { none } else { earlier.start }
+}
