@@ -31,8 +31,15 @@ type Move =
   | strike_out(u8)
   | correct(u8, Few)
 
-// `time` is the number of the move.
-data Happening { entry_id: Text, time: Int, place: Place, used: Int = 0, costumes: Int = 0 }
+// `time` is the number of the move. `had_use` says whether any use of the trim counted at the time.
+data Happening {
+  entry_id: Text,
+  time: Int,
+  place: Place,
+  used: Int = 0,
+  costumes: Int = 0,
+  had_use: Bool = false,
+}
 
 // When a trim was given an amount, and when each table had last finished a batch by then.
 data Start { amount: Int = 10, time: Int = 0, last_batches: List<Int> = [0, 0] }
@@ -69,7 +76,7 @@ fn Diary.use_that_counts(self, place: Place) -> Int {
 }
 
 fn Diary.costumes_that_count(self, place: Place) -> Int {
-  costumes(@at(place).filter(it => it.time > @start.time))
+  costumes(@at(place).filter(it => it.time > @start.time and it.had_use))
 }
 
 fn Diary.set_amount(edit self, amount: Int, time: Int) {
@@ -150,7 +157,8 @@ fn Season.make(edit self, move: Move) {
       batch = Happening { entry_id: @note_entry(place), time: @time, place, costumes: count }
       @batches.push(batch)
       for edit diary in @diaries {
-        if diary.is_in_costume { diary.happenings.push(batch) }
+        had_use = Place.all.any(anywhere => diary.use_that_counts(anywhere) > 0)
+        if diary.is_in_costume { diary.happenings.push(Happening { ..batch, had_use }) }
       }
     }
     :strike_out(choice) => {
