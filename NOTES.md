@@ -1,12 +1,6 @@
 # Notes
 
 ## Open questions
-3. **Should a first draw set the pace, if costumes were finished before any of the trim was drawn?**
-   Today it does. Say that 20 of 100 costumes are finished with none of the 400 plumes drawn, at 10
-   on the prototype. The forecast is "Runs out at costume 61". A table then draws 20, so the pace is
-   1 each and the verdict turns to "Lasts", with a warning that the pace may be too low. Once that
-   table finishes 2 costumes, the warning goes too. Leaving those 20 out of the pace would cure it,
-   but a trim that was there all along would no longer be measured on every costume.
 4. **Should a draw say how many costumes it's for?** Today it doesn't. With 1,050 plumes for 100
    costumes, Window draws 500 for 50. Door is then told "Only 5 each", though there's enough for 10.
    If Window records just its first costume, its batch is taken to be over: the pace is 500, and the
@@ -54,7 +48,8 @@ The forecast:
 - A trim's real pace is the use that counts, divided by the costumes that count. Until there's some
   of both, the prototype's amount stands in.
 - Costumes count if they were recorded as finished after the trim was added and its amount last
-  changed, while it wasn't dropped, and aren't struck out.
+  changed, while it wasn't dropped and some table had use of it that counted, and they aren't struck
+  out.
 - The use that counts is all that was drawn and not handed back, until the trim's amount is changed.
   At each table it's then what was on it at that moment, plus later draws, less later hand-backs,
   and never below nothing. The workroom's is their sum. Struck-out draws and hand-backs count for
@@ -66,7 +61,8 @@ The forecast:
   finished costumes.
 - If some finished costumes don't count for a trim, even all of them, its screen says how many do.
 - Costumes that were saved before the app kept track of this count for every trim that was saved by
-  then, even a dropped one, and for none that's added later.
+  then, even a dropped one, and for none that's added later. Costumes and changes of amount that
+  were saved before it looked for use, or restarted paces, keep the figures that they had.
 - Trim that's lying on a table counts as used until it's handed back. The screens also show what
   tables have drawn since they last finished a costume that has the trim, and the best case,
   which is as if each table handed all of that back.

@@ -36,7 +36,9 @@ pub spec fn State.is_made_with(self, entry: Entry, trim_id: Str) -> Bool {
 }
 
 pub spec fn State.counts_for(self, entry: Entry, trim_id: Str) -> Bool {
-  @is_made_with(entry, trim_id) and entry.design >= @pace_start(trim_id).design
+  @is_made_with(entry, trim_id)
+    and entry.design >= @pace_start(trim_id).design
+    and not entry.unused_trims.has(trim_id)
 }
 
 // How many of an entry's costumes count for a trim.
@@ -52,7 +54,8 @@ pub spec fn State.costumes_with(self, trim_id: Str) -> Int {
   @ledger.sum(
     entry => if is_batch(entry)
         and has_trim(entry.design, trim, present)
-        and entry.design >= first {
+        and entry.design >= first
+        and not entry.unused_trims.has(trim_id) {
       entry.amount
     } else {
       0
@@ -65,12 +68,13 @@ pub spec fn State.costumes_with_at(self, table_id: Str, trim_id: Str) -> Int {
     .sum(row => if row.value.table_key() == table_id { @counted(row.value, trim_id) } else { 0 })
 }
 
-spec fn State.costumes_made_to(self, table_id: Str, design: Int) -> Int {
+spec fn State.costumes_made_to(self, table_id: Str, design: Int, trim_id: Str) -> Int {
   @rows()
     .sum(
       row => if row.value.table_id == table_id
           and is_batch(row.value)
-          and row.value.design == design {
+          and row.value.design == design
+          and not row.value.unused_trims.has(trim_id) {
         row.value.amount
       } else {
         0
@@ -82,7 +86,9 @@ spec fn State.costumes_made_to(self, table_id: Str, design: Int) -> Int {
 pub spec fn State.index_adds_up(self) -> Bool {
   every table_id: Text {
     every design: Int {
-      @made_at(table_id, design) == @costumes_made_to(table_id, design)
+      every trim_id: Text {
+        @made_at(table_id, design, trim_id) == @costumes_made_to(table_id, design, trim_id)
+      }
     }
   }
 }
@@ -135,11 +141,11 @@ pub spec fn State.is_valid(self) -> Bool {
 
 pub proof fn new_state_is_valid() { claim State {}.is_valid() }
 
-// A trim that was in the costume all along is measured on every finished costume.
-pub proof fn all_costumes_count_if_all_had_it(db: State, trim_id: Str) {
+// A trim for which every batch counts is measured on every finished costume.
+pub proof fn no_costume_is_left_out(db: State, trim_id: Str) {
   require db.is_valid()
   require every id: Text {
-    if db.ledger.row(id) is some(entry) and is_batch(entry) { db.design_has(entry.design, trim_id) }
+    if db.ledger.row(id) is some(entry) and is_batch(entry) { db.counts_for(entry, trim_id) }
   }
 
   claim db.costumes_with(trim_id) == db.finished

@@ -2,10 +2,14 @@
 part of state
 
 proof fn adds_up_by_design(db: State, table_id: Str, trim_id: Str, designs: [Int]) {
+  spec first = db.pace_start(trim_id).design
   claim if is_increasing(designs)
       and (every design: Int { designs.has(design) == db.design_has(design, trim_id) }) {
-    designs.sum(design => db.costumes_made_to(table_id, design))
-      == db.costumes_with_at(table_id, trim_id)
+    designs.sum(design => if design < first {
+      0
+    } else {
+      db.costumes_made_to(table_id, design, trim_id)
+    }) == db.costumes_with_at(table_id, trim_id)
   }
 
   if not is_increasing(designs) { return }
@@ -13,7 +17,10 @@ proof fn adds_up_by_design(db: State, table_id: Str, trim_id: Str, designs: [Int
     designs,
     db.rows(),
     row => row.value.design,
-    row => if row.value.table_id == table_id and is_batch(row.value) {
+    row => if row.value.table_id == table_id
+        and is_batch(row.value)
+        and row.value.design >= first
+        and not row.value.unused_trims.has(trim_id) {
       row.value.amount
     } else {
       0

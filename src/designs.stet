@@ -49,7 +49,8 @@ pub fn State.measured_at(self, table_id: Str, trim_id: Str) -> Count {
   first = @pace_start(trim_id).design
   designs = @designs_with(trim_id)
   proof adds_up_by_design(self, table_id, trim_id, designs)
-  costumes = designs.sum(design => if design < first { 0 } else { @made_at(table_id, design) })
+  costumes =
+    designs.sum(design => if design < first { 0 } else { @made_at(table_id, design, trim_id) })
   Count.of(costumes) else panic("they're among the finished costumes")
 }
 
@@ -99,11 +100,13 @@ fn State.designs_with(self, trim_id: Str) -> List<Int> {
   if trim.is_dropped { trim.past_designs } else { trim.past_designs + [@design] }
 }
 
-fn State.made_at(self, table_id: Str, design: Int) -> Int {
+// A table's costumes to one design, less those that were recorded with no use of a trim.
+fn State.made_at(self, table_id: Str, design: Int, trim_id: Str) -> Int {
   // A proof can't see how the store keeps this sum, so the others suppose `index_adds_up`.
-  tested claim result == @costumes_made_to(table_id, design)
+  tested claim result == @costumes_made_to(table_id, design, trim_id)
 
   @ledger.sum_by(it => it.batches, (table_id, design))
+    - @ledger.sum_by(it => it.unused, (table_id, design, trim_id))
 }
 
 // Keeps the designs that any costumes have been finished to.

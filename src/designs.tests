@@ -39,8 +39,17 @@ test "the costumes in older data count for every trim in it, and for none that's
 }
 
 type Design = Int where 0 <= it <= 2
+type Material = plumes | braid
 type Few = Int where 1 <= it <= 9
-data Batch { is_at_window: Bool, design: Design, costumes: Few, is_struck_out: Bool }
+
+data Batch {
+  is_at_window: Bool,
+  design: Design,
+  costumes: Few,
+  is_struck_out: Bool,
+  unused: List<Material>,
+}
+
 type Batches = List<Batch> where it.size <= 30
 
 fn Batch.table_id(self) -> Text {
@@ -55,6 +64,7 @@ test "the index adds up each table's costumes to each design" (batches: Batches)
       ..saved_batch(batch.costumes),
       table_id: batch.table_id(),
       design: batch.design,
+      unused_trims: batch.unused.map(it => Text(it.name)),
     })
   }
 
@@ -69,7 +79,10 @@ test "the index adds up each table's costumes to each design" (batches: Batches)
       made = batches.filter(
         it => it.table_id() == table_id and it.design == design and not it.is_struck_out
       )
-      expect db.made_at(table_id, design) == made.sum(it => it.costumes)
+      for trim in Material.all {
+        expect db.made_at(table_id, design, trim.name)
+          == made.filter(it => not it.unused.has(trim)).sum(it => it.costumes)
+      }
     }
   }
 }

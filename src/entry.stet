@@ -22,6 +22,9 @@ pub data Entry {
   struck_out: Signature? = none,
   design: Int = 0,  // For finished costumes, this says which trims they have (designs.stet).
   correction: Correction? = none,
+
+  // The trims in that design of which no use counted, when these costumes were recorded.
+  unused_trims: List<Text> = [],
 }
   where (table_id is none) == (kind is :delivery | :write_off)
     and (trim_id is none) == (kind is :finish)
@@ -87,6 +90,9 @@ pub data EntryIndexes {
   // The same batches, in two parts. Only the originals' ids are in the order of their places.
   originals: store.Index<(Text, Int)>,
   corrections: store.Index<(Text, Int)>,
+
+  // The same batches again, added up by table, design and each of their unused trims.
+  unused: store.Index<(Text, Int, Text)>,
 }
 
 pub EntryIndexes is store.Indexes<Text, Entry> {
@@ -100,6 +106,10 @@ pub EntryIndexes is store.Indexes<Text, Entry> {
         @originals.add((table_id, entry.design))
       } else {
         @corrections.add((table_id, entry.design))
+      }
+
+      for trim_id in Set.of(entry.unused_trims) {
+        @unused.add_amount((table_id, entry.design, trim_id), entry.amount)
       }
     }
   }

@@ -2,8 +2,9 @@
 import test_tabs { css }
 import server/scenarios
 import ./main { play }
-import ./mid_season { figures, table_paces }
-import ./workroom { Workroom, drawing, open_workroom }
+import ./mid_season { batch_of, figures, strike_out_batch, table_paces }
+import ./workroom { Workroom, drawing, open_workroom, set_amount }
+import ./ledger
 import ./recording
 
 with scenarios, test_tabs
@@ -30,5 +31,46 @@ test "costumes that were finished before any draw don't count toward the pace" {
     expect table_paces(tab) == ["None yet", "10 pcs"]
     expect tab.is_visible("To go on at 10 pcs each, buy 400 pcs more.")
     expect tab.is_visible("Measured on 2 of the 22 finished costumes.")
+  })
+}
+
+test "correcting or striking out those costumes leaves the pace alone" {
+  play(() => {
+    room = draw_after_twenty()
+    room.beto.send(Server.recording.finish(room.door, 2))
+    room.ana.send(Server.ledger.correct(batch_of(room, 20), 30))
+    tab = room.ana.open_tab("/trims/{room.plumes}")
+    expect figures(tab) == ["Runs out at costume 71", "10 pcs", "5 pcs"]
+    strike_out_batch(room, 30)
+    tab.reload()
+    expect figures(tab) == ["Runs out at costume 41", "10 pcs", "3 pcs"]
+  })
+}
+
+test "one table's draw makes another's costumes count, but not after a new amount" {
+  play(() => {
+    room = draw_after_twenty()
+    room.ana.send(Server.recording.finish(room.window, 1))
+    room.beto.send(Server.recording.finish(room.door, 1))
+    tab = room.ana.open_tab("/trims/{room.plumes}")
+    expect tab.is_visible("Measured on 2 of the 22 finished costumes.")
+
+    set_amount(room, room.plumes, 5)
+    room.beto.send(Server.recording.finish(room.door, 8))
+    tab.reload()
+    expect tab.is_visible("Measured on 0 of the 30 finished costumes.")
+  })
+}
+
+test "costumes still count when a mistyped draw is struck out and recorded again" {
+  play(() => {
+    room = open_workroom()
+    room.ana.send(drawing(room.window, room.plumes, 22))
+    mistake = copy room.ana.send(Server.ledger.latest_at(room.window))[0].id
+    room.ana.send(Server.recording.finish(room.window, 20))
+    room.ana.send(Server.ledger.strike_out(mistake))
+    room.ana.send(drawing(room.window, room.plumes, 220))
+    expect figures(room.ana.open_tab("/trims/{room.plumes}"))
+      == ["Runs out at costume 96", "11 pcs +10%", "10 pcs"]
   })
 }

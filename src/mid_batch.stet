@@ -28,6 +28,25 @@ pub fn measured_use(db: State, table_id: Str, trim_id: Str) -> Amount {
   (max(0, min(kept_then, used - since)) + since).clamp(0, max_amount)
 }
 
+// The trims in the costume of which no table has any use that counts.
+pub fn unused_trims(db: State) -> List<Text> {
+  claim every id: Text {
+    result.has(id) == (db.is_in_costume(id) and not has_use(db, id))
+  }
+
+  table_ids = db.worktables.all().keys()
+  db.trims.all().keys().filter(id => {
+    db.trims.get(id)?.is_dropped == false
+      and table_ids.all(table_id => measured_use(db, table_id, id) == 0)
+  })
+}
+
+pub spec fn has_use(db: State, trim_id: Str) -> Bool {
+  any table_id: Text {
+    db.worktables.row(table_id) is not none and use_that_counts(db, table_id, trim_id) > 0
+  }
+}
+
 pub spec fn use_that_counts(db: State, table_id: Str, trim_id: Str) -> Int {
   start = db.pace_start(trim_id)
   if start.moment is none { return db.used_at(table_id, trim_id) }

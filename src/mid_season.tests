@@ -169,6 +169,7 @@ test "when batches race with a drop, those that were recorded before it count" {
   play(() => {
     simulate(only: [], () => {
       room = open_workroom()
+      for trim_id in [room.plumes, room.braid] { room.ana.send(drawing(room.window, trim_id, 10)) }
       racers = [
         (copy room.dora, Server.trims.set_dropped(room.plumes, true)),
         (copy room.ana, Server.recording.finish(room.window, 1)),

@@ -95,11 +95,16 @@ test "drawing for the last batch isn't taken for a certain shortage" {
   })
 }
 
-test "a first draw that comes after finished costumes doesn't silence the warning" {
+test "a low pace that rests only on what's on the tables comes with a warning" {
   play(() => {
     room = open_workroom()
     room.dora.send(Server.recording.write_off(room.plumes, 650, ""))
+
+    // These costumes count, though all that was drawn for them comes back.
+    both = [room.plumes, room.braid]
+    for trim_id in both { room.ana.send(drawing(room.window, trim_id, 5)) }
     room.ana.send(Server.recording.finish(room.window, 20))
+    for trim_id in both { room.ana.send(handing_back(room.window, trim_id, 5)) }
     tab = room.dora.open_tab("/")
     expect tab.is_visible("Plumes will run out at costume 61")
 

@@ -7,6 +7,7 @@ import ../share/amounts { Copies, Quantity, max_amount }
 import ../share/entry_kinds { EntryKind }
 import ./access
 import ./entry { Entry, Note, Signature, into_store, onto_table }
+import ./mid_batch { has_use, unused_trims }
 import ./state { Refusal, State }
 import ./trims
 
@@ -54,12 +55,13 @@ export mutation finish(user: User, edit db: State, edit tx: Tx, table_id: Text, 
       and gains_one_entry(old db, db, :finish, table_id, none, costumes)
   }
 
-  // They count for the trims that are in the costume, and leave every other trim's pace alone.
+  // They count for the trims that are in the costume and in use, and leave every other pace alone.
   claim if succeeds and (old db).is_valid() {
     every trim_id: Text {
       db.stock_of(trim_id) == (old db).stock_of(trim_id)
         and db.costumes_with(trim_id)
-          == (old db).costumes_with(trim_id) + if db.is_in_costume(trim_id) { costumes } else { 0 }
+          == (old db).costumes_with(trim_id)
+            + if db.is_in_costume(trim_id) and has_use(old db, trim_id) { costumes } else { 0 }
     }
   }
 
@@ -71,6 +73,7 @@ export mutation finish(user: User, edit db: State, edit tx: Tx, table_id: Text, 
     amount: costumes,
     recorded: signature(tx),
     design: db.design,
+    unused_trims: unused_trims(db),
   }
 
   record(edit db, edit tx, entry, "costumes")

@@ -191,7 +191,13 @@ test "a correction takes the place of a batch that it strikes out" {
   var moved = copy right
   if edit moved.correction is some(correction) { correction.place = "new" }
   redrawn = entry_by("ana", :draw, 30).corrected("drawn", 3, signed("ana"))
-  for entry in [right, moved, redrawn, Entry { ..right, design: 0 }] {
+  for entry in [
+    right,
+    moved,
+    redrawn,
+    Entry { ..right, design: 0 },
+    Entry { ..right, unused_trims: ["plumes"] },
+  ] {
     expect broken_rule("ana", db => {
       db.strike_out(entry.correction?.replaces else "", signed("ana"))
       db.record("new", entry)
