@@ -1,0 +1,35 @@
+// How the screens show the costumes and the use that a pace leaves out.
+import test_tabs
+import server/scenarios
+import ./changed_amounts { double_in_mid_batch }
+import ./main { play }
+import ./mid_season { batch_of, make_ten_with_stones }
+import ./trim_report { points }
+import ./workroom { open_workroom }
+import ./ledger
+
+with scenarios, test_tabs
+
+test "the prototype's line starts after the costumes from before a trim was added" {
+  play(() => {
+    room = open_workroom()
+    stones = make_ten_with_stones(room)
+    room.ana.send(Server.ledger.correct(batch_of(room, 50), 49))
+    tab = room.ana.open_tab("/trims/{stones}")
+
+    // The top is 510, and the supply is 300.
+    expect points(tab, "planned") == "49.0,100.0 100.0,0.0"
+    expect points(tab, "supply") == "0.0,41.2 100.0,41.2"
+  })
+}
+
+test "the prototype's line starts above the use from before a new amount" {
+  play(() => {
+    room = double_in_mid_batch()
+    tab = room.ana.open_tab("/trims/{room.plumes}")
+
+    // It goes from 200 to the top, which is 1,800. The supply is 1,050.
+    expect points(tab, "planned") == "20.0,88.9 100.0,0.0"
+    expect points(tab, "supply") == "0.0,41.7 100.0,41.7"
+  })
+}
