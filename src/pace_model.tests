@@ -221,6 +221,16 @@ fn Season.check_forecasts(self) {
   }
 }
 
+// The line starts at what the pace leaves out. The chart is as high as its end, or as the supply.
+fn Season.prototype_line(self, diary: Diary) -> Text {
+  first = costumes(@batches) - Place.all.sum(place => diary.costumes_that_count(place))
+  low = max(0, used(diary.happenings) - Place.all.sum(place => diary.use_that_counts(place)))
+  high = low + (100 - first) * diary.start.amount
+  top = max(high, if diary.trim_id == @room.plumes { 1050 } else { 1000 })
+  heights = [low, high].map(amount => (100.0 - 100.0 * F64(amount) / F64(top)).to_fixed(1))
+  "{first}.0,{heights[0]} 100.0,{heights[1]}"
+}
+
 // A table's pace is shown on the trim's screen, and on the table's own.
 fn Season.check_screens(self) {
   tab = @room.dora.open_tab("/")
@@ -228,6 +238,9 @@ fn Season.check_screens(self) {
     tab.visit("/trims/{diary.trim_id}")
     cells = tab.texts(css("tbody td:last-child"))
     for place in Place.all { expect shows_pace(cells[Int(place)], diary, place) }
+    if diary.is_in_costume {
+      expect trim_report.points(tab, "planned") == @prototype_line(diary)
+    }
   }
 
   for place in Place.all {
