@@ -68,7 +68,8 @@ The forecast:
   which is as if each table handed all of that back.
 - If all of a trim's use that counts is on the tables, and its real pace is below the prototype's
   amount, the screens warn that the pace may be too low, and don't call their figures cautious.
-- The chart's "Like the prototype" line starts at the first costume, whenever the trim was added.
+- The chart's "Like the prototype" line starts at the number of costumes, and the amount of use,
+  that the pace leaves out. From there it rises by the prototype's amount.
 - A trim is never deleted: the designer drops it from the costume, which takes it out of the
   forecast and frees its name. It can still be handed back, and its entries can be struck out. Slips
   and the ledger then call it "Plumes (dropped)".

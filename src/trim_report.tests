@@ -6,7 +6,9 @@ import ./recording
 
 with scenarios, test_tabs
 
-pub fn points(tab: BrowserTab, line: Str) -> Text? { tab.attribute(css("polyline.{line}"), "points") }
+pub fn points(tab: BrowserTab, line: Str) -> Text? {
+  tab.attribute(css("polyline.{line}"), "points")
+}
 
 test "a trim's screen gives its figures, its advice and each table's pace" {
   play(() => {

@@ -28,7 +28,14 @@ fn line(points: [Point]) -> Text {
 
 pub view UseChart(unit: Unit, standing: Standing, history: List<Milestone>) {
   live supply = standing.used + standing.in_store
-  live planned = standing.prototype * standing.copies
+
+  // The prototype's line starts here. More can count than was used, if an older draw is struck out.
+  live left_out = Milestone {
+    finished: standing.finished - standing.measured,
+    used: max(0, standing.used - standing.measured_use),
+  }
+
+  live planned = @left_out.used + standing.prototype * (standing.copies - @left_out.finished)
   live scale = Scale {
     costumes: max(1, standing.copies),
     amount: max(max(1, @planned), max(@supply, history.map(it => it.used).max() else 0)),
@@ -53,7 +60,7 @@ pub view UseChart(unit: Unit, standing: Standing, history: List<Milestone>) {
         />
         <polyline
           class="planned"
-          points={line([@scale.at(0, 0), @scale.at(standing.copies, @planned)])}
+          points={line([@scale.at(@left_out.finished, @left_out.used), @scale.at(standing.copies, @planned)])}
         />
         if @runs_out_at is not none and standing.suggested() is some(each) {
           <polyline
