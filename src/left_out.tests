@@ -3,10 +3,11 @@ import test_tabs
 import server/scenarios
 import ./changed_amounts { double_in_mid_batch }
 import ./main { play }
-import ./mid_season { batch_of, make_ten_with_stones }
+import ./mid_season { batch_of, make_ten_with_stones, table_paces }
 import ./trim_report { points }
-import ./workroom { open_workroom }
+import ./workroom { drawing, open_workroom }
 import ./ledger
+import ./recording
 
 with scenarios, test_tabs
 
@@ -31,5 +32,17 @@ test "the prototype's line starts above the use from before a new amount" {
     // It goes from 200 to the top, which is 1,800. The supply is 1,050.
     expect points(tab, "planned") == "20.0,88.9 100.0,0.0"
     expect points(tab, "supply") == "0.0,41.7 100.0,41.7"
+  })
+}
+
+test "a table's pace says what it goes by, if that isn't all of its costumes and use" {
+  play(() => {
+    room = open_workroom()
+    stones = make_ten_with_stones(room)
+    room.ana.send(Server.ledger.correct(batch_of(room, 50), 49))
+    room.beto.send(drawing(room.door, stones, 20))
+    room.beto.send(Server.recording.finish(room.door, 2))
+    expect table_paces(room.ana.open_tab("/trims/{stones}"))
+      == ["10 pcs 100 pcs on 10 costumes", "10 pcs"]
   })
 }
