@@ -96,12 +96,17 @@ fn Diary.pace(self, amount: Int, made: Int) -> Pace {
   }
 }
 
-// Whether a cell such as "11.3 pcs +13%" gives a table's pace, to the nearest tenth.
-fn shows_pace(cell: Str, diary: Diary, place: Place) -> Bool {
+// Whether a cell such as "11.3 pcs +13%" gives a table's pace, to the nearest tenth. It has to say
+// what was divided, unless that's all of the table's use and costumes.
+fn Season.shows_pace(self, cell: Str, diary: Diary, place: Place) -> Bool {
   (amount, made) = (diary.use_that_counts(place), diary.costumes_that_count(place))
   if amount == 0 or made == 0 { return cell == "None yet" }
   shown = cell.cut(' ').0.to_float() else return false
+  is_all =
+    amount == used(diary.at(place)) and made == costumes(@batches.filter(it => it.place == place))
+  note: Text = " {amount} pcs on {made.with_noun("costume", "costumes")}"
   (shown - F64(amount) / F64(made)).abs() < 0.0501
+    and if is_all { not cell.contains(" on ") } else { cell.ends_with(note) }
 }
 
 fn leader(room: Workroom, place: Place) -> TestClient {
@@ -237,7 +242,7 @@ fn Season.check_screens(self) {
   for diary in @diaries {
     tab.visit("/trims/{diary.trim_id}")
     cells = tab.texts(css("tbody td:last-child"))
-    for place in Place.all { expect shows_pace(cells[Int(place)], diary, place) }
+    for place in Place.all { expect @shows_pace(cells[Int(place)], diary, place) }
     if diary.is_in_costume {
       expect trim_report.points(tab, "planned") == @prototype_line(diary)
     }
@@ -247,7 +252,7 @@ fn Season.check_screens(self) {
     tab.visit("/tables/{table_id(@room, place)}")
     cells = tab.texts(css("[aria-label=\"This table's use\"] tbody td:nth-child(3)"))
     listed = @diaries.filter(diary => diary.is_in_costume or used(diary.at(place)) > 0)
-    for i, diary in listed { expect shows_pace(cells[i], diary, place) }
+    for i, diary in listed { expect @shows_pace(cells[i], diary, place) }
   }
 }
 
