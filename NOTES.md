@@ -59,6 +59,8 @@ The forecast:
   restarts a pace.
 - A table's pace follows the same rule. Costume numbers and the suggested amount go by all the
   finished costumes.
+- Where a table's pace leaves out some of its costumes or use, the trim's screen and the table's own
+  show what it goes by, as "100 pcs on 10 costumes". "None yet" has no such note.
 - If some finished costumes don't count for a trim, even all of them, its screen says how many do.
 - Costumes that were saved before the app kept track of this count for every trim that was saved by
   then, even a dropped one, and for none that's added later. Costumes and changes of amount that

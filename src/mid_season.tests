@@ -68,11 +68,19 @@ test "a trim that's added halfway is measured on the costumes since then, on eve
     room = open_workroom()
     tab = room.ana.open_tab("/trims/{make_ten_with_stones(room)}")
     expect figures(tab) == ["Runs out at costume 81", "10 pcs", "5 pcs"]
-    expect tab.texts(css("tbody td"))
-      == ["Window", "60", "100 pcs", "10 pcs", "Door", "0", "0 pcs", "None yet"]
+    expect tab.texts(css("tbody td")) == [
+      "Window",
+      "60",
+      "100 pcs",
+      "10 pcs 100 pcs on 10 costumes",
+      "Door",
+      "0",
+      "0 pcs",
+      "None yet",
+    ]
     expect tab.is_visible("To go on at 10 pcs each, buy 200 pcs more.")
     expect tab.is_visible("Measured on 10 of the 60 finished costumes.")
-    expect tab.attribute(css("polyline.heading"), "points") == "60.0,90.0 80.0,70.0"
+    expect tab.attribute(css("polyline.heading"), "points") == "60.0,80.0 80.0,40.0"
 
     tab.visit("/")
     expect tab.is_visible("Stones will run out at costume 81")
@@ -84,7 +92,7 @@ test "a trim that's added halfway is measured on the costumes since then, on eve
 
     tab.visit("/tables/{room.window}")
     expect tab.texts(css("[aria-label=\"This table's use\"] tbody tr:last-child td"))
-      == ["Stones", "100 pcs", "10 pcs", "5 pcs"]
+      == ["Stones", "100 pcs", "10 pcs 100 pcs on 10 costumes", "5 pcs"]
   })
 }
 
@@ -96,7 +104,7 @@ test "each table's pace is measured on its own costumes that have the trim" {
     room.beto.send(Server.recording.finish(room.door, 5))
     tab = room.ana.open_tab("/trims/{stones}")
     expect figures(tab) == ["Runs out at costume 77", "11.3 pcs +13%", "3 pcs"]
-    expect table_paces(tab) == ["10 pcs", "14 pcs +40%"]
+    expect table_paces(tab) == ["10 pcs 100 pcs on 10 costumes", "14 pcs +40%"]
     expect tab.is_visible("To go on at 11.3 pcs each, buy 267 pcs more.")
   })
 }
@@ -130,7 +138,7 @@ test "costumes that are finished while a trim is dropped don't count for it" {
     make_twenty_without(room, stones)
     tab = room.ana.open_tab("/trims/{stones}")
     expect figures(tab) == ["Only just lasts", "10 pcs", "10 pcs"]
-    expect table_paces(tab) == ["10 pcs", "None yet"]
+    expect table_paces(tab) == ["10 pcs 100 pcs on 10 costumes", "None yet"]
     expect tab.is_visible("Measured on 10 of the 80 finished costumes.")
   })
 }

@@ -31,6 +31,17 @@ pub view RealPace(unit: Unit, pace: Pace?, prototype: Portion) {
   }
 }
 
+// `used` and `finished` are the table's totals, which the screen shows too.
+pub view TablePace(unit: Unit, pace: Pace?, prototype: Portion, used: Int, finished: Int) {
+  <RealPace unit={unit} pace={pace} prototype={prototype}/>
+  if pace is some(real) and (real.amount != used or real.costumes != finished) {
+    " "
+    <small class="muted goes-by">
+      "{unit.show(real.amount)} on {real.costumes.with_noun("costume", "costumes")}"
+    </small>
+  }
+}
+
 pub view Verdict(standing: Standing) {
   if standing.runs_out_at(standing.pace()) is some(costume) {
     <span class="badge danger verdict">"Runs out at costume {costume.with_commas()}"</span>

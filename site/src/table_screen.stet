@@ -4,7 +4,7 @@ import ../../share/forecast
 import ../../src/ledger
 import ../../src/overview { TableReport }
 import ./entries { LatestEntries }
-import ./figures { RealPace, suggestion }
+import ./figures { TablePace, suggestion }
 import ./layout { Shell }
 import ./short_table { ShortTable }
 import ./slip_forms { Recorder }
@@ -54,10 +54,12 @@ view UseTable(report: TableReport) {
       match field {
         "trim.name" => <TrimLink trim={row.trim}/>
         "used" => "{unit.show(row.used)}"
-        "pace" => <RealPace
+        "pace" => <TablePace
           unit={unit}
           pace={forecast.real_pace(row.measured_use, row.measured)}
           prototype={row.trim.per_costume}
+          used={row.used}
+          finished={report.worktable.finished}
         />
         else => if row.trim.is_dropped { "Dropped" } else { {suggestion(unit, row.standing)} }
       }

@@ -5,7 +5,7 @@ import ../../share/forecast
 import ../../share/forecast { Pace }
 import ../../src/account
 import ../../src/trim_report { TrimReport }
-import ./figures { LowPaceWarning, RealPace, Verdict, per_costume, suggestion }
+import ./figures { LowPaceWarning, RealPace, TablePace, Verdict, per_costume, suggestion }
 import ./layout { Field, Shell }
 import ./short_table { ShortTable }
 import ./supply_forms { DeliveryButton, WriteOffButton }
@@ -157,10 +157,12 @@ view ByTable(report: TrimReport) {
         }
         "finished" => "{row.finished.with_commas()}"
         "used" => "{@trim.unit.show(row.used)}"
-        else => <RealPace
+        else => <TablePace
           unit={@trim.unit}
           pace={forecast.real_pace(row.measured_use, row.measured)}
           prototype={@trim.per_costume}
+          used={row.used}
+          finished={row.finished}
         />
       }
     }

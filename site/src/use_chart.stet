@@ -60,7 +60,10 @@ pub view UseChart(unit: Unit, standing: Standing, history: List<Milestone>) {
         />
         <polyline
           class="planned"
-          points={line([@scale.at(@left_out.finished, @left_out.used), @scale.at(standing.copies, @planned)])}
+          points={line([
+            @scale.at(@left_out.finished, @left_out.used),
+            @scale.at(standing.copies, @planned),
+          ])}
         />
         if @runs_out_at is not none and standing.suggested() is some(each) {
           <polyline
