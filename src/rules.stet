@@ -32,6 +32,17 @@ pub State is saved_state.Stored {
       tx.keeps_rule("only a designer can set someone else's name", only_own_name or is_designer)
     proved require kept_names
 
+    no_impostor = names.all_changes(before.names, (id, old_name, new_name) => {
+      (some(was), some(name)) = (old_name, new_name) else return true
+      key = unicode.name_key(name)
+      id != tx.user_id
+        or key == unicode.name_key(was)
+        or names.all().keys().all(other => other == id or name_of_person(names.get(other)) != key)
+    })
+
+    kept_apart = tx.keeps_rule("nobody changes their name to someone else's", no_impostor)
+    proved require kept_apart
+
     same_plan = costume == before.costume
       and design == before.design
       and trims.all_changes(before.trims, (_, _, _) => false)
@@ -257,6 +268,7 @@ fn name_in_costume(row: Trim?) -> Text? {
   if trim.is_dropped { none } else { unicode.name_key(trim.name) }
 }
 
+fn name_of_person(row: UserName?) -> Text? { unicode.name_key(try row) }
 fn name_of_table(row: Worktable?) -> Text? { unicode.name_key((try row).name) }
 
 fn are_in_order(past: [Int], present: Int) -> Bool {

@@ -73,6 +73,17 @@ test "only a designer can set someone else's name" {
   expect is_only_for_designers(db => db.names.put("beto", "Beto"))
 }
 
+test "nobody changes their name to someone else's" {
+  var named = sample_state()
+  named.names.put("ana", "Ana")
+  named.names.put("second ana", "Ana")
+  named.names.put("beto", "Béto")
+  for (name, is_free) in [("Ana", true), (" ANA", true), ("Beto", true), (" BÉTO ", false)] {
+    expect broken_rule("ana", db => db.names.put("ana", name), before: named)
+      == if is_free { "" } else { "nobody changes their name to someone else's" }
+  }
+}
+
 test "only a designer changes the plan" {
   expect is_only_for_designers(db => db.costume = Costume {
     name: "Macaw",
