@@ -5,8 +5,6 @@
    costumes, Window draws 500 for 50. Door is then told "Only 5 each", though there's enough for 10.
    If Window records just its first costume, its batch is taken to be over: the pace is 500, and the
    list says to buy 48,950, with no note. Knowing each batch's size would put both right.
-5. **May a leader take someone else's name?** Today they may, and their entries then show it, so the
-   ledger can seem to blame another person. Names could be unique, or be set only by designers.
 6. **Should there be a limit on how much one person records?** Today there's none, so a leader with
    a script could swell the ledger for good, until a designer disables them.
 
@@ -20,6 +18,7 @@ Who may see and do what:
 - Only a **designer** changes the costume, its trims, their supply, the tables and who leads them.
   Designers also invite leaders.
 - An **admin** can do what a designer can, and gives out roles.
+- Nobody changes their own name to one that someone else has.
 
 The store:
 - Nobody draws more than the store has, so two tables can't both draw the last of a trim.
@@ -93,3 +92,5 @@ The forecast:
   the chart, it stands in the old one's place. A correction can be corrected in turn.
 - An entry can't be struck out if the store, or its table, would then have less than nothing.
 - People can change their own name, and the ledger then shows the new one on all their entries.
+  Someone who is only invited, or is disabled, still has their name. A designer may invite two people
+  under one name, and each may keep it or change its capitals.

@@ -36,6 +36,7 @@
 /* Forms */
 .field-row { display: grid; grid-template-columns: repeat(auto-fit, minmax(7rem, 1fr)); gap: 1rem; align-items: start }
 .short-form { max-width: 30rem }
+.short-form fieldset { display: block; margin: 0; padding: 0; border: 0 }
 
 /* Signing in */
 .welcome {

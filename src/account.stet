@@ -1,5 +1,6 @@
 // Joining, signing in, and a user's own account.
 import calls
+import unicode
 import server/backend { Password, Session, User }
 import ../share/joining { anyone_may_join }
 import ./account_mail
@@ -13,9 +14,26 @@ pub fn name_of(db: State, user_id: Str) -> Text { db.names.get(user_id) else "" 
 export query my_name(user: User, db: State) -> Text { name_of(db, user.id) }
 
 export mutation rename(user: User, edit db: State, change: calls.Edit<UserName>) -> UserName {
-  name = change.over(db.names.get(user.id) else fail calls.not_found())
+  saved = db.names.get(user.id) else fail calls.not_found()
+  name = change.over(saved)
+
+  // Two people may have been invited under one name, and both keep it.
+  if unicode.name_key(name) != unicode.name_key(saved) { check_name_is_free(db, name) }
   db.names.put(user.id, name)
   name
+}
+
+fn check_name_is_free(db: State, name: Str) {
+  claim succeeds == every id: Text {
+    if db.names.row(id) is some(other) { unicode.name_key(other) != unicode.name_key(name) }
+  }
+
+  for row in db.names.all() {
+    if unicode.name_key(row.value()) == unicode.name_key(name) {
+      prove identical(db.names.row(row.key()), some(row.value()))
+      fail calls.invalid("Someone else already has that name.", field: "name")
+    }
+  }
 }
 
 export query is_designer(user: User) -> Bool { user.role >= Role.designer.rank() }

@@ -1,20 +1,20 @@
 // Two people may have one name, and so may a dropped trim and the one that replaces it.
-import calls { Edit }
 import test_tabs { BrowserTab, css, role }
 import server/scenarios
+import ./account { signed_in }
 import ./main { play }
+import ./people { invited }
 import ./trims { TrimDetails }
 import ./workroom { Workroom, drawing, in_store, make_twenty, open_workroom }
-import ./account
 import ./worktables
 
 with scenarios, test_tabs
 
-// Beto calls himself Ana too. Dora replaces the Plumes, and Window draws 100 of the new 3,000.
+// Bia is invited as Ana too. Dora replaces the Plumes, and Window draws 100 of the new 3,000.
 fn open_with_namesakes() -> Workroom {
   room = open_workroom()
   make_twenty(room)
-  _ = room.beto.send(Server.account.rename(Edit.of("Beto", "Ana")))
+  _ = invited("Bia", shown_as: "Ana")
   room.dora.send(Server.trims.set_dropped(room.plumes, true))
   details = TrimDetails { name: "Plumes", kind: :feathers, color: :pink, per_costume: 10 }
   new_plumes = room.dora.send(Server.trims.add(details, :pieces, 3000))
@@ -41,10 +41,10 @@ test "the designer can tell two people with one name apart when choosing a leade
     tab.click("Add a table")
     tab.type("Name", "Hall")
     tab.type("Leaders", "Ana")
-    expect tab.texts(css("[role=option]")) == ["Ana (ana@example.com)", "Ana (beto@example.com)"]
-    tab.click("Ana (beto@example.com)")
+    expect tab.texts(css("[role=option]")) == ["Ana (ana@example.com)", "Ana (bia@example.com)"]
+    tab.click("Ana (bia@example.com)")
     tab.click("Add table")
-    expect room.beto.send(Server.worktables.list()).filter(it => it.is_mine).size == 2
+    expect signed_in("Bia").send(Server.worktables.list()).filter(it => it.is_mine).size == 1
     expect room.ana.send(Server.worktables.list()).filter(it => it.is_mine).size == 1
   })
 }

@@ -70,6 +70,7 @@ Invitation is backend.Change {
     if @role is not :leader { roles.check_at_least(staff.role, :admin) }
     member = password_reset.invite(edit tx, @email, members.as_staff(staff), database)
     members.set_role(edit tx, member.id, @role.rank(), members.as_staff(staff), database)
+    if member.id == tx.user_id { panic("whoever is signed in can't be invited again") }
     db.names.put(member.id, @name)
   }
 }

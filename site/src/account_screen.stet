@@ -53,12 +53,15 @@ view NameForm(saved: account.UserName) {
       toasts.show("Your name has been changed.", kind: :success)
     }
   >
-    <Field
-      label="Your name, as the ledger shows it"
-      value={edit @draft}
-      required
-      autocomplete="name"
-    />
+    // A draft of one text has no named fields, so this says where a refusal is shown.
+    <fieldset name="name">
+      <Field
+        label="Your name, as the ledger shows it"
+        value={edit @draft}
+        required
+        autocomplete="name"
+      />
+    </fieldset>
     <button>"Change name"</button>
   </form>
 }
