@@ -14,6 +14,8 @@ pub fn name_of(db: State, user_id: Str) -> Text { db.names.get(user_id) else "" 
 export query my_name(user: User, db: State) -> Text { name_of(db, user.id) }
 
 export mutation rename(user: User, edit db: State, change: calls.Edit<UserName>) -> UserName {
+  claim if succeeds { db.names.row(user.id) == result }
+
   saved = db.names.get(user.id) else fail calls.not_found()
   name = change.over(saved)
 

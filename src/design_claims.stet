@@ -46,6 +46,18 @@ pub spec fn State.counted(self, entry: Entry, trim_id: Str) -> Int {
   if @counts_for(entry, trim_id) { entry.amount } else { 0 }
 }
 
+// The pace that a trim had with an amount, if no costume has been made with the trim since.
+pub spec fn State.restorable_pace(self, trim_id: Str, amount: Int) -> PaceStart? {
+  earlier = try @old_paces.row((trim_id, amount))
+  is_too_late = any id: Text {
+    @ledger.row(id) is some(entry)
+      and @is_made_with(entry, trim_id)
+      and entry.design >= earlier.ended
+  }
+
+  if is_too_late { none } else { earlier.start }
+}
+
 spec fn State.rows(self) -> [MapEntry<Text, Entry>] { @ledger.contents().entry_list() }
 
 // The finished costumes that count for a trim, added up from the whole ledger.
@@ -131,6 +143,10 @@ spec fn State.designs_are_in_order(self) -> Bool {
 // State.
 pub spec fn State.is_valid(self) -> Bool {
   @designs_are_in_order()
+    and @design >= 0
+    and (every id: Text {
+      if @pace_starts.row(id) is some(start) { start.design <= @design }
+    })
     and @finished == @ledger.sum(entry => entry.effect().finished)
     and every id: Text {
       if @ledger.row(id) is some(entry) and is_batch(entry) {

@@ -88,7 +88,20 @@ pub fn State.last_batch_with(self, table_id: Str, trim_id: Str) -> Text? {
     }
   }
 
-  @last_batch(table_id, design)
+  last = @last_batch(table_id, design)
+  prove last is some(place) and @has_batch_at(place, table_id, design)
+  prove if @is_valid() {
+    every id: Text {
+      if @ledger.row(id) is some(batch)
+          and batch.table_id == table_id
+          and @is_made_with(batch, trim_id) {
+        batch.design < design
+          or (batch.design == design and last is some(place) and batch.place(id) <= place)
+      }
+    }
+  }
+
+  last
 }
 
 // Gives the oldest first.
@@ -141,12 +154,33 @@ fn State.last_batch(self, table_id: Str, design: Int) -> Text? {
     }
   }
 
-  var last = @ledger.all_with_key(it => it.originals, (table_id, design)).reversed().first()?.key()
-  for row in @ledger.all_with_key(it => it.corrections, (table_id, design)) {
-    place = row.value().place(row.key())
-    if last is some(later) and place <= later { continue }
-    last = place
+  original = @last_original(table_id, design)
+  corrected = @last_corrected(table_id, design) else return original
+  if original is some(id) and id > corrected { original } else { corrected }
+}
+
+fn State.last_original(self, table_id: Str, design: Int) -> Text? {
+  claim if result is some(id) {
+    @is_batch_of(id, table_id, design) and @ledger.row(id)?.correction is none
   }
 
-  last
+  claim every id: Text {
+    if @is_batch_of(id, table_id, design) and @ledger.row(id)?.correction is none {
+      result is some(last) and id <= last
+    }
+  }
+
+  @ledger.all_with_key(it => it.originals, (table_id, design)).reversed().first()?.key()
+}
+
+fn State.last_corrected(self, table_id: Str, design: Int) -> Text? {
+  claim if result is some(place) { @has_batch_at(place, table_id, design) }
+  claim every id: Text {
+    if @is_batch_of(id, table_id, design) and @ledger.row(id)?.correction is some(correction) {
+      result is some(last) and correction.place <= last
+    }
+  }
+
+  ids = @ledger.all_with_key(it => it.corrections, (table_id, design)).keys()
+  ids.map(id => (@ledger.get(id) else panic("it's in the index")).place(id)).max()
 }

@@ -97,6 +97,28 @@ pub data EntryIndexes {
 
 pub EntryIndexes is store.Indexes<Text, Entry> {
   fn add_keys(edit self, _id: Text, entry: Entry) {
+    // The prover can't follow the loop, so these say which keys are added.
+    claim every key: Text {
+      @by_table.has(key) == ((old @by_table).has(key) or entry.table_id == key)
+    }
+
+    claim every key: (Text, Text) {
+      @slips.has(key)
+        == ((old @slips).has(key) or (entry.table_id == key.0 and entry.trim_id == key.1))
+    }
+
+    claim every key: (Text, Int) {
+      is_added = entry.kind is :finish
+        and entry.struck_out is none
+        and entry.table_id == key.0
+        and entry.design == key.1
+      @batches.has(key) == ((old @batches).has(key) or is_added)
+        and @originals.has(key)
+          == ((old @originals).has(key) or (is_added and entry.correction is none))
+        and @corrections.has(key)
+          == ((old @corrections).has(key) or (is_added and entry.correction is not none))
+    }
+
     table_id = entry.table_id else return
     @by_table.add(table_id)
     if entry.trim_id is some(trim_id) { @slips.add((table_id, trim_id)) }

@@ -9,6 +9,7 @@ import ../share/entry_kinds { EntryKind }
 import ./access
 import ./account
 import ./entry { Entry }
+import ./mid_batch { a_batch_changes_no_use, has_same_use }
 import ./recording
 import ./state
 import ./state { Refusal, State }
@@ -111,7 +112,7 @@ export mutation strike_out(user: User, edit db: State, edit tx: Tx, id: Text) {
       and db.ledger.row(id)?.struck_out is not none
   }
 
-  // Costumes come off the count of just the trims that they had.
+  // Costumes come off the count of just the trims that they counted for.
   claim if succeeds and old db.ledger.row(id) is some(mistake) {
     every trim_id: Text {
       db.costumes_with(trim_id)
@@ -119,10 +120,15 @@ export mutation strike_out(user: User, edit db: State, edit tx: Tx, id: Text) {
     }
   }
 
+  claim if succeeds and old db.ledger.row(id)?.kind == :finish { has_same_use(old db, db) }
+
   entry = find(db, id)
   access.check_could_record(db, user, entry, "strike out")
   if entry.struck_out is not none { fail calls.invalid("That entry is already struck out.") }
   db.strike_out(id, recording.signature(tx)) catch refusal { fail calls.invalid(explain(refusal)) }
+  if entry.kind is :finish {
+    proof a_batch_changes_no_use(old db, db, id)
+  }
 }
 
 export mutation correct(user: User, edit db: State, edit tx: Tx, id: Text, costumes: Copies) {
@@ -144,6 +150,17 @@ export mutation correct(user: User, edit db: State, edit tx: Tx, id: Text, costu
       }
   }
 
+  // The new count takes the old one's place in each pace that had it, and no other pace changes.
+  claim if succeeds and old db.ledger.row(id) is some(wrong) {
+    every trim_id: Text {
+      db.costumes_with(trim_id)
+        == (old db).costumes_with(trim_id)
+          + if (old db).counts_for(wrong, trim_id) { costumes - wrong.amount } else { 0 }
+    }
+  }
+
+  claim if succeeds { has_same_use(old db, db) }
+
   entry = find(db, id)
   access.check_could_record(db, user, entry, "correct")
   if entry.kind is not :finish {
@@ -151,13 +168,18 @@ export mutation correct(user: User, edit db: State, edit tx: Tx, id: Text, costu
   }
 
   strike_out(user, edit db, edit tx, id)
-  db.record(tx.new_id(), entry.corrected(id, costumes, recording.signature(tx))) catch _ {
+  if entry.design > db.design { panic("an invariant rules this out") }
+  spec struck = db
+  right_id = tx.new_id()
+  db.record(right_id, entry.corrected(id, costumes, recording.signature(tx))) catch _ {
     (total, copies) = (db.finished + costumes, db.copies())
     fail calls.invalid(
       "That would make {total.with_commas()} costumes, out of {copies.with_commas()}.",
       field: "costumes",
     )
   }
+
+  proof a_batch_changes_no_use(struck, db, right_id)
 }
 
 table explain(refusal: Refusal) -> Str {

@@ -1,5 +1,7 @@
 // The trim that's out on a table, for a batch that isn't finished yet, and the part of a table's
 // use that a pace goes by.
+part use_claims
+
 import ../share/amounts { Amount, max_amount }
 import ./entry { Entry, onto_table }
 import ./state { State }
@@ -41,22 +43,6 @@ pub fn unused_trims(db: State) -> List<Text> {
   })
 }
 
-pub spec fn has_use(db: State, trim_id: Str) -> Bool {
-  any table_id: Text {
-    db.worktables.row(table_id) is not none and use_that_counts(db, table_id, trim_id) > 0
-  }
-}
-
-pub spec fn use_that_counts(db: State, table_id: Str, trim_id: Str) -> Int {
-  start = db.pace_start(trim_id)
-  if start.moment is none { return db.used_at(table_id, trim_id) }
-  later = slips_between(db, table_id, trim_id, start.moment, none)
-  used_then = db.used_at(table_id, trim_id) - later
-  since_batch =
-    slips_between(db, table_id, trim_id, start.last_batches.get(table_id) else none, start.moment)
-  max(0, max(0, min(since_batch, used_then)) + later)
-}
-
 // Both ends are places in the ledger. Where one is none, there's no limit on that side.
 fn kept_between(db: State, table_id: Str, trim_id: Str, start: Text?, end: Text?) -> Int {
   claim result == slips_between(db, table_id, trim_id, start, end)
@@ -84,38 +70,4 @@ fn kept_between(db: State, table_id: Str, trim_id: Str, start: Text?, end: Text?
   prove every it in unread.entry_list() { identical(unread.get(it.key), some(it.value)) }
   prove every it in unread.entry_list() { kept_by(it, table_id, trim_id, start, end) == 0 }
   kept
-}
-
-// The draws less the hand-backs, added up from the whole ledger.
-spec fn slips_between(db: State, table_id: Str, trim_id: Str, start: Text?, end: Text?) -> Int {
-  db.ledger.contents().entry_list().sum(row => kept_by(row, table_id, trim_id, start, end))
-}
-
-spec fn is_slip_between(
-  id: Text,
-  entry: Entry,
-  table_id: Str,
-  trim_id: Str,
-  start: Text?,
-  end: Text?,
-) -> Bool {
-  entry.table_id == table_id
-    and entry.trim_id == trim_id
-    and (if start is some(first) { first < id })
-    and (if end is some(last) { id < last })
-}
-
-spec fn kept_by(
-  row: MapEntry<Text, Entry>,
-  table_id: Str,
-  trim_id: Str,
-  start: Text?,
-  end: Text?,
-) -> Int {
-  if is_slip_between(row.key, row.value, table_id, trim_id, start, end)
-      and row.value.struck_out is none {
-    row.value.amount * onto_table(row.value.kind)
-  } else {
-    0
-  }
 }

@@ -28,6 +28,7 @@ pub fn State.restart_pace(edit self, trim_id: Str, was: Int, amount: Int, moment
     last_batches: Map.of(@worktables.all().keys(), id => (id, @last_batch_with(id, trim_id))),
   }
 
+  if start.design > @design { panic("a pace never starts in the future") }
   @old_paces.put((trim_id, was), OldPace { start: @pace_start(trim_id), ended: @design })
   @pace_starts.put(trim_id, start)
 }

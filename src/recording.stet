@@ -7,7 +7,7 @@ import ../share/amounts { Copies, Quantity, max_amount }
 import ../share/entry_kinds { EntryKind }
 import ./access
 import ./entry { Entry, Note, Signature, into_store, onto_table }
-import ./mid_batch { has_use, unused_trims }
+import ./mid_batch { a_batch_changes_no_use, has_same_use, has_use, unused_trims }
 import ./state { Refusal, State }
 import ./trims
 
@@ -64,6 +64,8 @@ export mutation finish(user: User, edit db: State, edit tx: Tx, table_id: Text, 
             + if db.is_in_costume(trim_id) and has_use(old db, trim_id) { costumes } else { 0 }
     }
   }
+
+  claim if succeeds { has_same_use(old db, db) }
 
   access.check_leads(db, user, table_id)
   entry = Entry {
@@ -180,8 +182,13 @@ pub fn signature(tx: Tx) -> Signature { Signature { user_id: tx.user_id, at: tx.
 
 // A refusal is shown at `field`.
 fn record(edit db: State, edit tx: Tx, entry: Entry, field: Str) {
-  db.record(tx.new_id(), entry) catch refusal {
+  id = tx.new_id()
+  db.record(id, entry) catch refusal {
     fail calls.invalid(explain(db, entry, refusal), field: field)
+  }
+
+  if entry.kind is :finish {
+    proof a_batch_changes_no_use(old db, db, id)
   }
 }
 

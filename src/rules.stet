@@ -238,6 +238,11 @@ pub State is saved_state.Stored {
 
     // Otherwise a batch could count twice for a trim, or for one that's added later.
     designs_in_order = after.design >= before.design
+      and after.pace_starts.all_new_values(
+        before.pace_starts,
+        start => start.design,
+        first => first <= after.design,
+      )
       and trims.all_changes(before.trims, (_, old_trim, new_trim) => {
         trim = new_trim else return true
         are_in_order(trim.past_designs, after.design)

@@ -107,6 +107,19 @@ export mutation update(
       and changed.unit.quantity(changed.per_costume) == result.per_costume
   }
 
+  // With a new amount, no earlier costume counts, unless the pace is one that this amount had.
+  claim if succeeds
+      and (old db).is_valid()
+      and db.trims.row(id) is some(changed)
+      and changed.per_costume != old db.trims.row(id)?.per_costume {
+    match (old db).restorable_pace(id, changed.per_costume) {
+      some(start) => identical(db.pace_start(id), start)
+      none => every entry_id: Text {
+        if db.ledger.row(entry_id) is some(entry) { not db.counts_for(entry, id) }
+      }
+    }
+  }
+
   saved = find(db, id)
   details = change.over(details_of(saved))
   if not saved.is_dropped { check_name_is_free(db, id, details.name) }
