@@ -3,6 +3,7 @@
 
 1,000 costumes with 20 trims each make a ledger of over 20,000 entries. The first trim is 100 costumes
 short, so the tables race for the last of it. The totals have to be exact, and to survive a kill.
+Every trim's amount is changed at the start, and the last 100 counts are corrected.
 Last, no request that a leader could send may tie the server up or flood that ledger.
 """
 import json
@@ -14,7 +15,7 @@ import urllib.error
 import urllib.request
 from concurrent.futures import ThreadPoolExecutor
 
-COPIES, TRIMS, TABLES, EACH = 1000, 20, 12, 3
+COPIES, TRIMS, TABLES, EACH, CORRECTED = 1000, 20, 12, 3, 100
 URL = os.environ["URL"]
 ADMIN = {"email": "admin@example.com", "password": "a-long-test-password"}
 browser = urllib.request.build_opener(
@@ -69,8 +70,13 @@ def play_season():
         call("worktables/add", details={"name": f"Table {number}", "leader_ids": leader_ids})
         for number in range(TABLES)
     ]
+    for row in call("trims/list"):
+        change = {"was": row["details"], "now": {**row["details"], "per_costume": EACH + 1}}
+        call("trims/update", id=row["trim"]["id"], change=change)
     with ThreadPoolExecutor(TABLES) as pool:
         list(pool.map(lambda n: make_costume(table_ids[n % TABLES], trim_ids), range(COPIES)))
+    for row in call("ledger/list", query={"filter": "kind:finish", "page_size": CORRECTED})["rows"]:
+        call("ledger/correct", id=row["id"], costumes=1)
 
 
 def timed(name, **arguments):
@@ -87,7 +93,8 @@ def check_totals():
     report = timed("trim_report/one", id=overview["trims"][0]["trim"]["id"])
     assert sum(table["used"] for table in report["tables"]) == EACH * (COPIES - 100)
     assert report["standing"]["measured"] == COPIES
-    assert timed("ledger/list", query={})["total"] == TRIMS + COPIES * (TRIMS + 1) - 100
+    assert report["standing"]["measured_use"] == EACH * (COPIES - 100)
+    assert timed("ledger/list", query={})["total"] == TRIMS + COPIES * (TRIMS + 1) - 100 + CORRECTED
     assert timed("ledger/list", query={"search": "first supply"})["total"] == TRIMS
 
 
