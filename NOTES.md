@@ -1,12 +1,14 @@
 # Notes
 
 ## Open questions
-4. **Should a draw say how many costumes it's for?** Today it doesn't. With 1,050 plumes for 100
-   costumes, Window draws 500 for 50. Door is then told "Only 5 each", though there's enough for 10.
-   If Window records just its first costume, its batch is taken to be over: the pace is 500, and the
-   list says to buy 48,950, with no note. Knowing each batch's size would put both right.
-6. **Should there be a limit on how much one person records?** Today there's none, so a leader with
-   a script could swell the ledger for good, until a designer disables them.
+1. **Should costumes stop counting if the only draw before them is struck out?** Today they don't,
+   since that's settled when they're recorded. So a mistyped draw can be struck out and recorded
+   again. But with 400 plumes, a draw made by mistake, 20 finished, that draw struck out, 20 drawn
+   and 2 more finished, the verdict is "Lasts", at 0.9 each. If they stopped counting, a draw that's
+   recorded again would make the pace too high instead.
+2. **Should costumes that were finished while a trim was dropped stop its old pace from coming
+   back?** Today they don't. The ticket says "before any more costumes are finished", but it's an
+   older rule that such costumes never change a trim's pace.
 
 ## Rules that must always hold
 Who may see and do what:
@@ -53,6 +55,8 @@ The forecast:
   At each table it's then what was on it at that moment, plus later draws, less later hand-backs,
   and never below nothing. The workroom's is their sum. Struck-out draws and hand-backs count for
   nothing, but striking out an older batch doesn't change what was on the table at that moment.
+- If an older draw is struck out and its hand-back isn't, more use can count than a table has in all.
+  The chart's line then starts at no less than nothing.
 - Putting an amount back before any more costumes are finished restores the pace that it had, even
   by way of a third amount. Costumes that are struck out by then don't prevent that. No other edit
   restarts a pace.
@@ -79,6 +83,7 @@ The forecast:
   and email address, since two people may have one name.
 - A table that's in the ledger can't be removed, and the number of copies can't go below the number
   that are finished.
+- A draw doesn't say how many costumes it's for, and there's no limit on how much one person records.
 - A leader's slip may have several trims. If one line is refused, none of it is saved. It can't
   have more lines than there are trims.
 - A search of the ledger is at most 200 characters.
