@@ -122,14 +122,7 @@ pub State is saved_state.Stored {
       tx.keeps_rule("a correction takes the place of a batch that it strikes out", stands_in_place)
     proved require kept_place
 
-    same_past = same_plan or trims.all().keys().all(id => {
-      (was, now) = (before.designs_with(id), after.designs_with(id))
-
-      // The first test saves looking up every design's costumes, and implies the second.
-      now.filter(it => it <= before.design) == was
-        or before.made_so_far(now) == before.made_so_far(was)
-    })
-
+    same_past = same_plan or trims.all().keys().all(id => keeps_its_past(before, after, id))
     kept_past = tx.keeps_rule("a finished costume never gains or loses a trim", same_past)
     proved require kept_past
 
@@ -265,6 +258,23 @@ fn is_added_or_struck_out_by(user_id: Str, old_entry: Entry?, new_entry: Entry?)
   entry = new_entry else return false
   earlier = old_entry else return entry.recorded.user_id == user_id and entry.struck_out is none
   entry.struck_out?.user_id == user_id and earlier == Entry { ..entry, struck_out: none }
+}
+
+fn keeps_its_past(before: State, after: State, trim_id: Str) -> Bool {
+  // These are the two ways in which `start_new_design` leaves a trim.
+  claim if before.trims.row(trim_id) is some(earlier) and after.trims.row(trim_id) is some(later) {
+    (past, present) = (earlier.past_designs, before.design)
+    is_in_place =
+      after.design == present and not before.has_costumes(present) and later.past_designs == past
+    is_closed = after.design > present
+      and later.past_designs == if earlier.is_dropped { past } else { past + [present] }
+    if is_in_place or is_closed { result }
+  }
+
+  (was, now) = (before.designs_with(trim_id), after.designs_with(trim_id))
+
+  // The first test saves looking up every design's costumes, and implies the second.
+  now.filter(it => it <= before.design) == was or before.made_so_far(now) == before.made_so_far(was)
 }
 
 // These give a name in the form that's compared. A dropped trim has given up its own.
