@@ -9,14 +9,21 @@
 2. **Should costumes that were finished while a trim was dropped stop its old pace from coming
    back?** Today they don't. The ticket says "before any more costumes are finished", but it's an
    older rule that such costumes never change a trim's pace.
+3. **Should costumes count while the only use of a trim is in another table's open batch?** Today
+   they wait until one of those batches is closed, and then count as they would have with no batches.
+   If they counted at once, 20 costumes and a later draw of 20 would make a pace of 1.
+4. **Should a batch be charged for costumes that it finished without a trim?** Today it is, as the
+   ticket says "each costume it has finished". So if a trim is added when a batch of 20 has finished
+   10, the first 10 costumes' worth that it draws isn't held, and is offered again on its slip.
 
 ## Rules that must always hold
 Who may see and do what:
 - Only people who were invited can sign in, and a visitor sees nothing of the workroom.
 - Everyone who is signed in sees the prototype, the forecast, the tables and the ledger. Only
   designers and admins see email addresses.
-- A **leader** records draws, hand-backs and finished costumes only for their own tables. A
-  designer records for a table, or corrects its entries, only as one of its leaders.
+- A **leader** records draws, hand-backs and finished costumes, and starts, resizes and closes
+  batches, only for their own tables. A designer does any of that, or corrects a table's entries,
+  only as one of its leaders.
 - Only a **designer** changes the costume, its trims, their supply, the tables and who leads them.
   Designers also invite leaders.
 - An **admin** can do what a designer can, and gives out roles.
@@ -33,15 +40,24 @@ The store:
 - A dropped trim can't be drawn.
 - No two tables have the same name, and nor do two trims that are in the costume.
 
+Batches:
+- The finished costumes and all those that open batches have to go never exceed the copies, so two
+  tables can't both take on the last costumes.
+- A table has one open batch at most, and can't be removed while it does.
+- A batch never closes by itself, or reopens.
+- A workroom that has never started a batch has the figures that it had before there were batches.
+
 The forecast:
 - The suggested amount is rounded down, so giving it to every remaining costume never needs more
-  than the store has.
+  than the store has. No table has to use another's trim for that, so long as a batch's finished
+  costumes took no more than an even share of its trim.
 - The costume at which a trim runs out is the first that can't have all of it, at the real pace.
 - Buying what the shopping list says is enough to reach the last costume at that pace.
 - Costumes that were finished while a trim wasn't in the costume never change its real pace.
 - Correcting a count changes the forecast only as typing the right count in the first place would have.
 - Recording, striking out or correcting costumes that don't count for a trim leaves its real pace as
   it was.
+- An open batch's use and costumes are in no pace.
 
 ## Other rules
 - A server holds one costume. Another one needs its own data folder.
@@ -50,11 +66,11 @@ The forecast:
   of both, the prototype's amount stands in.
 - Costumes count if they were recorded as finished after the trim was added and its amount last
   changed, while it wasn't dropped and some table had use of it that counted, and they aren't struck
-  out.
+  out. Open batches are the exception, below.
 - The use that counts is all that was drawn and not handed back, until the trim's amount is changed.
   At each table it's then what was on it at that moment, plus later draws, less later hand-backs,
   and never below nothing. The workroom's is their sum. Struck-out draws and hand-backs count for
-  nothing, but striking out an older batch doesn't change what was on the table at that moment.
+  nothing, but striking out older costumes doesn't change what was on the table at that moment.
 - If an older draw is struck out and its hand-back isn't, more use can count than a table has in all.
   The chart's line then starts at no less than nothing.
 - Putting an amount back before any more costumes are finished restores the pace that it had, even
@@ -70,11 +86,13 @@ The forecast:
   were saved before it looked for use, or restarted paces, keep the figures that they had.
 - Trim that's lying on a table counts as used until it's handed back. The screens also show what
   tables have drawn since they last finished a costume that has the trim, and the best case,
-  which is as if each table handed all of that back.
+  which is as if each table handed all of that back. Both leave out tables with an open batch, and
+  so does the "Mid-batch" badge.
 - If all of a trim's use that counts is on the tables, and its real pace is below the prototype's
   amount, the screens warn that the pace may be too low, and don't call their figures cautious.
 - The chart's "Like the prototype" line starts at the number of costumes, and the amount of use,
-  that the pace leaves out. From there it rises by the prototype's amount.
+  that the pace leaves out, less what batches hold at the prototype's amount. From there it rises by
+  that amount. The lines that look ahead stay level for as long as what batches hold would last.
 - A trim is never deleted: the designer drops it from the costume, which takes it out of the
   forecast and frees its name. It can still be handed back, and its entries can be struck out. Slips
   and the ledger then call it "Plumes (dropped)".
@@ -82,15 +100,16 @@ The forecast:
 - A table may have several leaders, and a person may lead several. The designer chooses them by name
   and email address, since two people may have one name.
 - A table that's in the ledger can't be removed, and the number of copies can't go below the number
-  that are finished.
+  that are finished or under way.
 - A draw doesn't say how many costumes it's for, and there's no limit on how much one person records.
 - A leader's slip may have several trims. If one line is refused, none of it is saved. It can't
   have more lines than there are trims.
 - A search of the ledger is at most 200 characters.
 - A trim "only just lasts" if it has less to spare than a twentieth of what the remaining costumes
-  need, in whole pieces, grams or centimeters.
-- A table is told to use the prototype's amount, or the suggested amount if that's less. A batch
-  fills in the slip with that amount for each costume, and is cut to the costumes that are left.
+  need. In whole pieces, grams or centimeters, the first is rounded down and the second up.
+- A table is told to use the prototype's amount, or the suggested amount if that's less. With an
+  open batch, "Fill in the amounts" gives what its costumes to go need at that amount, less what it
+  holds. Without one, it asks how many costumes, and cuts that to the remaining ones that no batch has.
 - Whoever may strike out finished costumes may instead correct their count, to 1 or more. That
   strikes out the old entry and adds one in the corrector's name, both or neither. The ledger lists
   it as the newest entry, with "Correction of 50 costumes". For every pace, what's on the table and
@@ -99,3 +118,26 @@ The forecast:
 - People can change their own name, and the ledger then shows the new one on all their entries.
   Someone who is only invited, or is disabled, still has their name. A designer may invite two people
   under one name, and each may keep it or change its capitals.
+
+Batches:
+- A batch is of 1 or more costumes. Starting, resizing and closing one aren't ledger entries.
+- What its table draws, hands back and finishes while it's open belongs to it, unless that's struck
+  out. A correction belongs where the old entry did.
+- Its costumes *to go* are its size less those that it has finished, and never below none. So it may
+  finish more than its size, or be made smaller than what it has finished.
+- It may be closed with costumes to go, which the screen asks about first. Any table can then take
+  those on.
+- Once it's closed, its use and costumes count toward the pace as they would have without it. But if a
+  trim's amount changed while it was open, only what that table records after closing it counts for
+  the trim. A pace that's restored leaves out just the batches that it left out before.
+- At an amount per costume, an open batch *holds* its draws, less its hand-backs, less that amount
+  for each costume that it has finished. That's kept between nothing and what its costumes to go
+  need. Its draws less its hand-backs are taken to be no more than its table has in all, which only
+  matters if an older draw is struck out and its hand-back isn't.
+- What's *available* is the store and what the batches hold. The verdict, the run-out costume, the
+  shopping list, "Try an amount" and what's left over go by it, and are rounded only at the end. The
+  suggested amount is the largest whole one at which it covers every remaining costume.
+- "+190 pcs in batches" is what's held at the forecast's pace. "Open batches drew 500 pcs more than
+  they need" adds up each batch's own excess over its finished costumes and those to go, so one
+  that's short doesn't offset another. Both are rounded down. Neither is shown if it's nothing, and
+  nor is the banner's "19 under way".
