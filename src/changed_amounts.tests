@@ -3,7 +3,7 @@ import test_tabs { css }
 import server/scenarios { kill, start }
 import ../share/forecast { Pace }
 import ./main { play }
-import ./mid_season { batch_of, figures, strike_out_batch, table_paces }
+import ./mid_season { tally_of, figures, strike_out_tally, table_paces }
 import ./workroom { Workroom, drawing, edit_trim, handing_back, open_workroom, set_amount }
 import ./ledger
 import ./recording
@@ -69,12 +69,12 @@ test "correcting or striking out costumes from before the new amount leaves its 
     room = double_in_mid_batch()
     kill()
     start([])
-    room.ana.send(Server.ledger.correct(batch_of(room, 20), 19))
+    room.ana.send(Server.ledger.correct(tally_of(room, 20), 19))
     tab = room.ana.open_tab("/trims/{room.plumes}")
     expect figures(tab) == ["Runs out at costume 60", "21 pcs +5%", "9 pcs"]
     expect tab.is_visible("To go on at 21 pcs each, buy 851 pcs more.")
 
-    strike_out_batch(room, 19)
+    strike_out_tally(room, 19)
     tab.reload()
     expect figures(tab) == ["Runs out at costume 41", "21 pcs +5%", "7 pcs"]
     expect tab.is_visible("To go on at 21 pcs each, buy 1,250 pcs more.")
@@ -105,7 +105,7 @@ test "the old pace comes back unless costumes were made with another amount" {
     } else {
       room.dora.send(Server.trims.set_dropped(room.plumes, meanwhile is :batch_without_it))
       room.ana.send(Server.recording.finish(room.window, 3))
-      if meanwhile is :struck_out_batch { strike_out_batch(room, 3) }
+      if meanwhile is :struck_out_batch { strike_out_tally(room, 3) }
     }
 
     expect real_pace(room) is none

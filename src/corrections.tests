@@ -6,7 +6,7 @@ import extra/data_table { Query }
 import server/scenarios
 import ../share/amounts { Copies }
 import ./main { play }
-import ./mid_season { batch_of, figures, make_ten_with_stones }
+import ./mid_season { tally_of, figures, make_ten_with_stones }
 import ./workroom { drawing, open_workroom, refusal }
 import ./worktables { TableDetails }
 import ./ledger
@@ -41,7 +41,7 @@ test "a correction that's refused changes nothing" {
   play(() => {
     room = open_workroom()
     _ = make_ten_with_stones(room)
-    (fifty, ten) = (batch_of(room, 50), batch_of(room, 10))
+    (fifty, ten) = (tally_of(room, 50), tally_of(room, 10))
     room.ana.send(Server.ledger.correct(fifty, 49))
     (listing, forecast) = (Server.ledger.list(Query {}), Server.overview.everything())
     (entries, standings) = (room.ana.send(listing).rows, room.ana.send(forecast).trims)
@@ -75,11 +75,11 @@ test "what was drawn after a batch stays on the table, however often its count i
   play(() => {
     room = open_workroom()
     stones = make_ten_with_stones(room)
-    room.ana.send(Server.ledger.correct(batch_of(room, 50), 49))
+    room.ana.send(Server.ledger.correct(tally_of(room, 50), 49))
     room.ana.send(drawing(room.window, stones, 50))
     counts: List<Copies> = each([10, 8], [10, 7, 8])
     for i in 1..counts.size {
-      room.ana.send(Server.ledger.correct(batch_of(room, counts[i - 1]), counts[i]))
+      room.ana.send(Server.ledger.correct(tally_of(room, counts[i - 1]), counts[i]))
     }
 
     tab = room.ana.open_tab("/trims/{stones}")
@@ -97,7 +97,7 @@ test "when two leaders correct one count at once, one of them does, in their own
       both = TableDetails { ..tables[0], leader_ids: tables[0].leader_ids + tables[1].leader_ids }
       _ = room.dora.send(Server.worktables.update(room.window, Edit.of(tables[0], both)))
       room.ana.send(Server.recording.finish(room.window, 50))
-      wrong = batch_of(room, 50)
+      wrong = tally_of(room, 50)
       racers = [
         (copy room.ana, Server.ledger.correct(wrong, 49)),
         (copy room.beto, Server.ledger.correct(wrong, 48)),

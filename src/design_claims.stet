@@ -1,20 +1,20 @@
 // The terms in which designs.stet and rules.stet say which costumes count for a trim.
 part of state
 
-pub spec fn is_batch(entry: Entry) -> Bool { entry.kind is :finish and entry.struck_out is none }
+pub spec fn is_tally(entry: Entry) -> Bool { entry.kind is :finish and entry.struck_out is none }
 
-spec fn State.is_batch_of(self, id: Str, table_id: Str, design: Int) -> Bool {
+spec fn State.is_tally_of(self, id: Str, table_id: Str, design: Int) -> Bool {
   @ledger.row(id) is some(entry)
-    and is_batch(entry)
+    and is_tally(entry)
     and entry.table_id == table_id
     and entry.design == design
 }
 
-spec fn State.has_batch_at(self, place: Str, table_id: Str, design: Int) -> Bool {
+spec fn State.has_tally_at(self, place: Str, table_id: Str, design: Int) -> Bool {
   any id: Text {
-    @is_batch_of(id, table_id, design)
-      and @ledger.row(id) is some(batch)
-      and batch.place(id) == place
+    @is_tally_of(id, table_id, design)
+      and @ledger.row(id) is some(tally)
+      and tally.place(id) == place
   }
 }
 
@@ -32,7 +32,7 @@ spec fn has_trim(design: Int, row: Trim?, present_design: Int) -> Bool {
 }
 
 pub spec fn State.is_made_with(self, entry: Entry, trim_id: Str) -> Bool {
-  is_batch(entry) and @design_has(entry.design, trim_id)
+  is_tally(entry) and @design_has(entry.design, trim_id)
 }
 
 pub spec fn State.counts_for(self, entry: Entry, trim_id: Str) -> Bool {
@@ -64,7 +64,7 @@ spec fn State.rows(self) -> [MapEntry<Text, Entry>] { @ledger.contents().entry_l
 pub spec fn State.costumes_with(self, trim_id: Str) -> Int {
   (trim, present, first) = (@trims.row(trim_id), @design, @pace_start(trim_id).design)
   @ledger.sum(
-    entry => if is_batch(entry)
+    entry => if is_tally(entry)
         and has_trim(entry.design, trim, present)
         and entry.design >= first
         and not entry.unused_trims.has(trim_id) {
@@ -84,7 +84,7 @@ spec fn State.costumes_made_to(self, table_id: Str, design: Int, trim_id: Str) -
   @rows()
     .sum(
       row => if row.value.table_id == table_id
-          and is_batch(row.value)
+          and is_tally(row.value)
           and row.value.design == design
           and not row.value.unused_trims.has(trim_id) {
         row.value.amount
@@ -94,7 +94,7 @@ spec fn State.costumes_made_to(self, table_id: Str, design: Int, trim_id: Str) -
     )
 }
 
-// That the store's index adds up the batches' amounts. This is only tested, at `made_at`.
+// That the store's index adds up the tallies' amounts. This is only tested, at `made_at`.
 pub spec fn State.index_adds_up(self) -> Bool {
   every table_id: Text {
     every design: Int {
@@ -105,15 +105,15 @@ pub spec fn State.index_adds_up(self) -> Bool {
   }
 }
 
-// A new batch has just the trims that are in the costume, and an older one has those that it had.
-// A correction has those of the batch that it replaces.
-spec fn batches_keep_their_trims(before: State, after: State) -> Bool {
+// A new tally has just the trims that are in the costume, and an older one has those that it had.
+// A correction has those of the tally that it replaces.
+spec fn tallies_keep_their_trims(before: State, after: State) -> Bool {
   every id: Text {
     every trim_id: Text {
-      if after.ledger.row(id) is some(batch) and is_batch(batch) {
-        after.design_has(batch.design, trim_id) == match before.ledger.row(id) {
+      if after.ledger.row(id) is some(tally) and is_tally(tally) {
+        after.design_has(tally.design, trim_id) == match before.ledger.row(id) {
           some(earlier) => before.design_has(earlier.design, trim_id)
-          none => if batch.correction is some(correction) {
+          none => if tally.correction is some(correction) {
             before.ledger.row(correction.replaces) is some(wrong)
               and before.design_has(wrong.design, trim_id)
           } else {
@@ -149,7 +149,7 @@ pub spec fn State.is_valid(self) -> Bool {
     })
     and @finished == @ledger.sum(entry => entry.effect().finished)
     and every id: Text {
-      if @ledger.row(id) is some(entry) and is_batch(entry) {
+      if @ledger.row(id) is some(entry) and is_tally(entry) {
         entry.design <= @design and @worktables.row(entry.table_key()) is not none
       }
     }
@@ -157,11 +157,11 @@ pub spec fn State.is_valid(self) -> Bool {
 
 pub proof fn new_state_is_valid() { claim State {}.is_valid() }
 
-// A trim for which every batch counts is measured on every finished costume.
+// A trim for which every tally counts is measured on every finished costume.
 pub proof fn no_costume_is_left_out(db: State, trim_id: Str) {
   require db.is_valid()
   require every id: Text {
-    if db.ledger.row(id) is some(entry) and is_batch(entry) { db.counts_for(entry, trim_id) }
+    if db.ledger.row(id) is some(entry) and is_tally(entry) { db.counts_for(entry, trim_id) }
   }
 
   claim db.costumes_with(trim_id) == db.finished

@@ -18,7 +18,7 @@ proof fn adds_up_by_design(db: State, table_id: Str, trim_id: Str, designs: [Int
     db.rows(),
     row => row.value.design,
     row => if row.value.table_id == table_id
-        and is_batch(row.value)
+        and is_tally(row.value)
         and row.value.design >= first
         and not row.value.unused_trims.has(trim_id) {
       row.value.amount

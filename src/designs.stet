@@ -1,6 +1,6 @@
 // Which finished costumes count toward a trim's pace. A *design* is the set of trims that were in
-// the costume for a time, with their amounts. Designs are numbered, and each batch of costumes
-// bears the number of its own. Design 0 is that of the batches that were saved before there were
+// the costume for a time, with their amounts. Designs are numbered, and each tally
+// bears the number of its own. Design 0 is that of the tallies that were saved before there were
 // numbers, and it has every trim that was saved by then.
 part of state
 
@@ -15,7 +15,7 @@ pub fn State.start_new_design(edit self) {
 
   claim if (old self).is_valid() {
     @is_valid() and every id: Text {
-      if @ledger.row(id) is some(entry) and is_batch(entry) { entry.design < @design }
+      if @ledger.row(id) is some(entry) and is_tally(entry) { entry.design < @design }
     }
   }
 
@@ -54,49 +54,49 @@ pub fn State.measured_at(self, table_id: Str, trim_id: Str) -> Count {
   Count.of(costumes) else panic("they're among the finished costumes")
 }
 
-// The place in the ledger of a table's latest batch that has a trim, whether or not it counts.
-pub fn State.last_batch_with(self, table_id: Str, trim_id: Str) -> Text? {
+// The place in the ledger of a table's latest tally that has a trim, whether or not it counts.
+pub fn State.last_tally_with(self, table_id: Str, trim_id: Str) -> Text? {
   claim if result is some(place) {
     any id: Text {
-      @ledger.row(id) is some(batch)
-        and batch.place(id) == place
-        and batch.table_id == table_id
-        and @is_made_with(batch, trim_id)
+      @ledger.row(id) is some(tally)
+        and tally.place(id) == place
+        and tally.table_id == table_id
+        and @is_made_with(tally, trim_id)
     }
   }
 
-  // No such batch has a later design, or the same design and a later place.
+  // No such tally has a later design, or the same design and a later place.
   claim if @is_valid() {
     every id: Text {
-      if @ledger.row(id) is some(batch)
-          and batch.table_id == table_id
-          and @is_made_with(batch, trim_id) {
+      if @ledger.row(id) is some(tally)
+          and tally.table_id == table_id
+          and @is_made_with(tally, trim_id) {
         result is some(place) and any design: Int {
-          @has_batch_at(place, table_id, design)
-            and (batch.design < design or (batch.design == design and batch.place(id) <= place))
+          @has_tally_at(place, table_id, design)
+            and (tally.design < design or (tally.design == design and tally.place(id) <= place))
         }
       }
     }
   }
 
-  design = try @designs_with(trim_id).last_where(it => @has_batches(table_id, it))
+  design = try @designs_with(trim_id).last_where(it => @has_tallies(table_id, it))
 
-  // The designs are in order, so the last that has a batch is also the newest.
+  // The designs are in order, so the last that has a tally is also the newest.
   prove if @is_valid() {
     every other: Int {
-      if other > design and @design_has(other, trim_id) { not @has_batches(table_id, other) }
+      if other > design and @design_has(other, trim_id) { not @has_tallies(table_id, other) }
     }
   }
 
-  last = @last_batch(table_id, design)
-  prove last is some(place) and @has_batch_at(place, table_id, design)
+  last = @last_tally(table_id, design)
+  prove last is some(place) and @has_tally_at(place, table_id, design)
   prove if @is_valid() {
     every id: Text {
-      if @ledger.row(id) is some(batch)
-          and batch.table_id == table_id
-          and @is_made_with(batch, trim_id) {
-        batch.design < design
-          or (batch.design == design and last is some(place) and batch.place(id) <= place)
+      if @ledger.row(id) is some(tally)
+          and tally.table_id == table_id
+          and @is_made_with(tally, trim_id) {
+        tally.design < design
+          or (tally.design == design and last is some(place) and tally.place(id) <= place)
       }
     }
   }
@@ -118,7 +118,7 @@ fn State.made_at(self, table_id: Str, design: Int, trim_id: Str) -> Int {
   // A proof can't see how the store keeps this sum, so the others suppose `index_adds_up`.
   tested claim result == @costumes_made_to(table_id, design, trim_id)
 
-  @ledger.sum_by(it => it.batches, (table_id, design))
+  @ledger.sum_by(it => it.tallies, (table_id, design))
     - @ledger.sum_by(it => it.unused, (table_id, design, trim_id))
 }
 
@@ -130,27 +130,27 @@ fn State.made_so_far(self, designs: [Int]) -> List<Int> {
 fn State.has_costumes(self, design: Int) -> Bool {
   claim every id: Text {
     if @ledger.row(id) is some(entry)
-        and is_batch(entry)
+        and is_tally(entry)
         and entry.design == design
         and @worktables.row(entry.table_key()) is not none {
       result
     }
   }
 
-  @worktables.all().keys().any(table_id => @has_batches(table_id, design))
+  @worktables.all().keys().any(table_id => @has_tallies(table_id, design))
 }
 
-fn State.has_batches(self, table_id: Str, design: Int) -> Bool {
-  claim result == any id: Text { @is_batch_of(id, table_id, design) }
+fn State.has_tallies(self, table_id: Str, design: Int) -> Bool {
+  claim result == any id: Text { @is_tally_of(id, table_id, design) }
 
-  @ledger.count_by(it => it.batches, (table_id, design)) > 0
+  @ledger.count_by(it => it.tallies, (table_id, design)) > 0
 }
 
-fn State.last_batch(self, table_id: Str, design: Int) -> Text? {
-  claim if result is some(place) { @has_batch_at(place, table_id, design) }
+fn State.last_tally(self, table_id: Str, design: Int) -> Text? {
+  claim if result is some(place) { @has_tally_at(place, table_id, design) }
   claim every id: Text {
-    if @is_batch_of(id, table_id, design) and @ledger.row(id) is some(batch) {
-      result is some(last) and batch.place(id) <= last
+    if @is_tally_of(id, table_id, design) and @ledger.row(id) is some(tally) {
+      result is some(last) and tally.place(id) <= last
     }
   }
 
@@ -161,11 +161,11 @@ fn State.last_batch(self, table_id: Str, design: Int) -> Text? {
 
 fn State.last_original(self, table_id: Str, design: Int) -> Text? {
   claim if result is some(id) {
-    @is_batch_of(id, table_id, design) and @ledger.row(id)?.correction is none
+    @is_tally_of(id, table_id, design) and @ledger.row(id)?.correction is none
   }
 
   claim every id: Text {
-    if @is_batch_of(id, table_id, design) and @ledger.row(id)?.correction is none {
+    if @is_tally_of(id, table_id, design) and @ledger.row(id)?.correction is none {
       result is some(last) and id <= last
     }
   }
@@ -174,9 +174,9 @@ fn State.last_original(self, table_id: Str, design: Int) -> Text? {
 }
 
 fn State.last_corrected(self, table_id: Str, design: Int) -> Text? {
-  claim if result is some(place) { @has_batch_at(place, table_id, design) }
+  claim if result is some(place) { @has_tally_at(place, table_id, design) }
   claim every id: Text {
-    if @is_batch_of(id, table_id, design) and @ledger.row(id)?.correction is some(correction) {
+    if @is_tally_of(id, table_id, design) and @ledger.row(id)?.correction is some(correction) {
       result is some(last) and correction.place <= last
     }
   }

@@ -7,7 +7,7 @@ const saved_trim = Trim {
   per_costume: 10,
 }
 
-fn saved_batch(costumes: Portion) -> Entry {
+fn saved_tally(costumes: Portion) -> Entry {
   recorded = Signature { user_id: "ana", at: Moment.epoch() }
   Entry { kind: :finish, table_id: "window", trim_id: none, amount: costumes, recorded }
 }
@@ -21,16 +21,16 @@ test "the costumes in older data count for every trim in it, and for none that's
   db.worktables.insert("window", Worktable { name: "Window", leader_ids: ["ana"] })
   db.trims.insert("1 kept", saved_trim)
   db.trims.insert("2 dropped", Trim { ..saved_trim, is_dropped: true })
-  db.record("a", saved_batch(50))
+  db.record("a", saved_tally(50))
   expect measured(db) == [50, 50]
 
   db.start_new_design()
   db.trims.insert("3 added", Trim { ..saved_trim, past_designs: [] })
   expect measured(db) == [50, 50, 0]
 
-  db.record("b", Entry { ..saved_batch(10), design: db.design })
+  db.record("b", Entry { ..saved_tally(10), design: db.design })
   expect measured(db) == [60, 50, 10]
-  expect db.trims.all().keys().map(id => db.last_batch_with("window", id) else "")
+  expect db.trims.all().keys().map(id => db.last_tally_with("window", id) else "")
     == ["b", "a", "b"]
 
   db.start_new_design()
@@ -42,7 +42,7 @@ type Design = Int where 0 <= it <= 2
 type Material = plumes | braid
 type Few = Int where 1 <= it <= 9
 
-data Batch {
+data Tally {
   is_at_window: Bool,
   design: Design,
   costumes: Few,
@@ -50,33 +50,33 @@ data Batch {
   unused: List<Material>,
 }
 
-type Batches = List<Batch> where it.size <= 30
+type Tallies = List<Tally> where it.size <= 30
 
-fn Batch.table_id(self) -> Text {
+fn Tally.table_id(self) -> Text {
   if @is_at_window { "window" } else { "door" }
 }
 
 // This is `index_adds_up`, which the proofs about measured costumes take as given.
-test "the index adds up each table's costumes to each design" (batches: Batches) {
+test "the index adds up each table's costumes to each design" (tallies: Tallies) {
   var db = State { costume: Costume { name: "Firebird", copies: 100_000, parade: none } }
-  for i, batch in batches {
+  for i, tally in tallies {
     db.record("{i}", Entry {
-      ..saved_batch(batch.costumes),
-      table_id: batch.table_id(),
-      design: batch.design,
-      unused_trims: batch.unused.map(it => Text(it.name)),
+      ..saved_tally(tally.costumes),
+      table_id: tally.table_id(),
+      design: tally.design,
+      unused_trims: tally.unused.map(it => Text(it.name)),
     })
   }
 
-  for i, batch in batches {
-    if batch.is_struck_out {
+  for i, tally in tallies {
+    if tally.is_struck_out {
       db.strike_out("{i}", Signature { user_id: "ana", at: Moment.epoch() })
     }
   }
 
   for table_id in ["window", "door"] {
     for design in 0..=3 {
-      made = batches.filter(
+      made = tallies.filter(
         it => it.table_id() == table_id and it.design == design and not it.is_struck_out
       )
       for trim in Material.all {

@@ -1,4 +1,5 @@
-// A line of the ledger, and what it does to the workroom's totals.
+// A line of the ledger, and what it does to the workroom's totals. A *tally* is an entry for
+// finished costumes.
 import server/store
 import ../share/amounts { Portion }
 import ../share/entry_kinds { EntryKind }
@@ -85,13 +86,13 @@ pub data EntryIndexes {
   slips: store.Index<(Text, Text)>,
 
   // Finished costumes that aren't struck out, by table and design. It also adds them up.
-  batches: store.Index<(Text, Int)>,
+  tallies: store.Index<(Text, Int)>,
 
-  // The same batches, in two parts. Only the originals' ids are in the order of their places.
+  // The same tallies, in two parts. Only the originals' ids are in the order of their places.
   originals: store.Index<(Text, Int)>,
   corrections: store.Index<(Text, Int)>,
 
-  // The same batches again, added up by table, design and each of their unused trims.
+  // The same tallies again, added up by table, design and each of their unused trims.
   unused: store.Index<(Text, Int, Text)>,
 }
 
@@ -112,7 +113,7 @@ pub EntryIndexes is store.Indexes<Text, Entry> {
         and entry.struck_out is none
         and entry.table_id == key.0
         and entry.design == key.1
-      @batches.has(key) == ((old @batches).has(key) or is_added)
+      @tallies.has(key) == ((old @tallies).has(key) or is_added)
         and @originals.has(key)
           == ((old @originals).has(key) or (is_added and entry.correction is none))
         and @corrections.has(key)
@@ -123,7 +124,7 @@ pub EntryIndexes is store.Indexes<Text, Entry> {
     @by_table.add(table_id)
     if entry.trim_id is some(trim_id) { @slips.add((table_id, trim_id)) }
     if entry.kind is :finish and entry.struck_out is none {
-      @batches.add_amount((table_id, entry.design), entry.amount)
+      @tallies.add_amount((table_id, entry.design), entry.amount)
       if entry.correction is none {
         @originals.add((table_id, entry.design))
       } else {

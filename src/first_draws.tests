@@ -2,7 +2,7 @@
 import test_tabs { css }
 import server/scenarios
 import ./main { play }
-import ./mid_season { batch_of, figures, strike_out_batch, table_paces }
+import ./mid_season { tally_of, figures, strike_out_tally, table_paces }
 import ./workroom { Workroom, drawing, open_workroom, set_amount }
 import ./ledger
 import ./recording
@@ -38,10 +38,10 @@ test "correcting or striking out those costumes leaves the pace alone" {
   play(() => {
     room = draw_after_twenty()
     room.beto.send(Server.recording.finish(room.door, 2))
-    room.ana.send(Server.ledger.correct(batch_of(room, 20), 30))
+    room.ana.send(Server.ledger.correct(tally_of(room, 20), 30))
     tab = room.ana.open_tab("/trims/{room.plumes}")
     expect figures(tab) == ["Runs out at costume 71", "10 pcs", "5 pcs"]
-    strike_out_batch(room, 30)
+    strike_out_tally(room, 30)
     tab.reload()
     expect figures(tab) == ["Runs out at costume 41", "10 pcs", "3 pcs"]
   })

@@ -9,7 +9,7 @@ import ../share/entry_kinds { EntryKind }
 import ./access
 import ./account
 import ./entry { Entry }
-import ./mid_batch { a_batch_changes_no_use, has_same_use }
+import ./mid_batch { a_tally_changes_no_use, has_same_use }
 import ./recording
 import ./state
 import ./state { Refusal, State }
@@ -127,14 +127,14 @@ export mutation strike_out(user: User, edit db: State, edit tx: Tx, id: Text) {
   if entry.struck_out is not none { fail calls.invalid("That entry is already struck out.") }
   db.strike_out(id, recording.signature(tx)) catch refusal { fail calls.invalid(explain(refusal)) }
   if entry.kind is :finish {
-    proof a_batch_changes_no_use(old db, db, id)
+    proof a_tally_changes_no_use(old db, db, id)
   }
 }
 
 export mutation correct(user: User, edit db: State, edit tx: Tx, id: Text, costumes: Copies) {
   claim succeeds
     == (old db.ledger.row(id) is some(wrong)
-      and state.is_batch(wrong)
+      and state.is_tally(wrong)
       and access.could_record(old db, user, wrong)
       and old db.finished - wrong.amount + costumes <= old (db.costume?.copies else 0))
   claim if succeeds and old db.ledger.row(id) is some(wrong) {
@@ -179,7 +179,7 @@ export mutation correct(user: User, edit db: State, edit tx: Tx, id: Text, costu
     )
   }
 
-  proof a_batch_changes_no_use(struck, db, right_id)
+  proof a_tally_changes_no_use(struck, db, right_id)
 }
 
 table explain(refusal: Refusal) -> Str {

@@ -3,7 +3,7 @@ import test_tabs
 import server/scenarios
 import ./changed_amounts { double_in_mid_batch }
 import ./main { play }
-import ./mid_season { batch_of, make_ten_with_stones, table_paces }
+import ./mid_season { tally_of, make_ten_with_stones, table_paces }
 import ./trim_report { points }
 import ./workroom { drawing, open_workroom }
 import ./ledger
@@ -15,7 +15,7 @@ test "the prototype's line starts after the costumes from before a trim was adde
   play(() => {
     room = open_workroom()
     stones = make_ten_with_stones(room)
-    room.ana.send(Server.ledger.correct(batch_of(room, 50), 49))
+    room.ana.send(Server.ledger.correct(tally_of(room, 50), 49))
     tab = room.ana.open_tab("/trims/{stones}")
 
     // The top is 510, and the supply is 300.
@@ -39,7 +39,7 @@ test "a table's pace says what it goes by, if that isn't all of its costumes and
   play(() => {
     room = open_workroom()
     stones = make_ten_with_stones(room)
-    room.ana.send(Server.ledger.correct(batch_of(room, 50), 49))
+    room.ana.send(Server.ledger.correct(tally_of(room, 50), 49))
     room.beto.send(drawing(room.door, stones, 20))
     room.beto.send(Server.recording.finish(room.door, 2))
     expect table_paces(room.ana.open_tab("/trims/{stones}"))

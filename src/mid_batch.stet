@@ -1,4 +1,4 @@
-// The trim that's out on a table, for a batch that isn't finished yet, and the part of a table's
+// The trim that's out on a table, for costumes that aren't finished yet, and the part of a table's
 // use that a pace goes by.
 part use_claims
 
@@ -8,10 +8,10 @@ import ./state { State }
 
 // What a table has drawn of a trim, and kept, since it last finished a costume that has it.
 pub fn on_table(db: State, table_id: Str, trim_id: Str) -> Int {
-  spec slips = slips_between(db, table_id, trim_id, db.last_batch_with(table_id, trim_id), none)
+  spec slips = slips_between(db, table_id, trim_id, db.last_tally_with(table_id, trim_id), none)
   claim result == max(0, min(slips, db.used_at(table_id, trim_id)))
 
-  kept = kept_between(db, table_id, trim_id, db.last_batch_with(table_id, trim_id), none)
+  kept = kept_between(db, table_id, trim_id, db.last_tally_with(table_id, trim_id), none)
   kept.clamp(0, db.used_at(table_id, trim_id))
 }
 
@@ -22,8 +22,8 @@ pub fn measured_use(db: State, table_id: Str, trim_id: Str) -> Amount {
 
   (start, used) = (db.pace_start(trim_id), db.used_at(table_id, trim_id))
   if start.moment is none { return used }
-  last_batch = start.last_batches.get(table_id) else none
-  kept_then = kept_between(db, table_id, trim_id, last_batch, start.moment)
+  last_tally = start.last_tallies.get(table_id) else none
+  kept_then = kept_between(db, table_id, trim_id, last_tally, start.moment)
   since = kept_between(db, table_id, trim_id, start.moment, none)
 
   // Striking out an older draw and not its hand-back can leave this above `used`, or any supply.

@@ -36,13 +36,13 @@ fn make_twenty_without(room: Workroom, trim_id: Str) {
 }
 
 // The id of Window's latest entry for that many costumes.
-pub fn batch_of(room: Workroom, costumes: Int) -> Text {
+pub fn tally_of(room: Workroom, costumes: Int) -> Text {
   rows = room.ana.send(Server.ledger.latest_at(room.window))
   copy rows.filter(row => row.kind is :finish and row.amount == costumes)[0].id
 }
 
-pub fn strike_out_batch(room: Workroom, costumes: Int) {
-  room.ana.send(Server.ledger.strike_out(batch_of(room, costumes)))
+pub fn strike_out_tally(room: Workroom, costumes: Int) {
+  room.ana.send(Server.ledger.strike_out(tally_of(room, costumes)))
 }
 
 // Gives the verdict, the real pace and what each costume can have, from a trim's screen.
@@ -113,7 +113,7 @@ test "striking out costumes from before a trim was added leaves its pace alone" 
   play(() => {
     room = open_workroom()
     stones = make_ten_with_stones(room)
-    strike_out_batch(room, 50)
+    strike_out_tally(room, 50)
     tab = room.ana.open_tab("/trims/{stones}")
     expect figures(tab) == ["Runs out at costume 31", "10 pcs", "2 pcs"]
     expect tab.is_visible("To go on at 10 pcs each, buy 700 pcs more.")
@@ -125,7 +125,7 @@ test "striking out the only costumes that had a trim leaves it with no pace" {
   play(() => {
     room = open_workroom()
     stones = make_ten_with_stones(room)
-    strike_out_batch(room, 10)
+    strike_out_tally(room, 10)
     expect figures(room.ana.open_tab("/trims/{stones}"))
       == ["Runs out at costume 71", "None yet", "4 pcs"]
   })

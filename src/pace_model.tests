@@ -1,5 +1,5 @@
 // Plays generated seasons, in which the design changes while the tables work, and compares every
-// pace with a plain model. The model keeps a diary for each trim, and writes a batch of costumes
+// pace with a plain model. The model keeps a diary for each trim, and writes a tally
 // only in the diaries of the trims that they have. So no other costume can affect a trim's figures.
 import random
 import test_tabs { css }
@@ -20,7 +20,7 @@ type Place = window | door
 type Few = Int where 1 <= it <= 6
 type Tens = Int where 1 <= it <= 3
 
-// A u8 picks one of the trims, entries or batches that there are by then.
+// A u8 picks one of the trims, entries or tallies that there are by then.
 type Move =
   | add_trim
   | drop_or_restore(u8)
@@ -41,8 +41,8 @@ data Happening {
   had_use: Bool = false,
 }
 
-// When a trim was given an amount, and when each table had last finished a batch by then.
-data Start { amount: Int = 10, time: Int = 0, last_batches: List<Int> = [0, 0] }
+// When a trim was given an amount, and when each table had last recorded a tally by then.
+data Start { amount: Int = 10, time: Int = 0, last_tallies: List<Int> = [0, 0] }
 
 // `given_up` has each start that was left for another amount, and when that was.
 data Diary {
@@ -58,7 +58,7 @@ fn Diary.at(self, place: Place) -> List<Happening> { @happenings.filter(it => it
 fn used(happenings: [Happening]) -> Int { happenings.sum(it => it.used) }
 fn costumes(happenings: [Happening]) -> Int { happenings.sum(it => it.costumes) }
 
-fn last_batch(happenings: [Happening]) -> Int {
+fn last_tally(happenings: [Happening]) -> Int {
   happenings.last_where(it => it.costumes > 0)?.time else 0
 }
 
@@ -67,12 +67,12 @@ fn lying_since(happenings: [Happening], time: Int) -> Int {
   max(0, min(used(happenings.filter(it => it.time > time)), used(happenings)))
 }
 
-fn Diary.on_table(self, place: Place) -> Int { lying_since(@at(place), last_batch(@at(place))) }
+fn Diary.on_table(self, place: Place) -> Int { lying_since(@at(place), last_tally(@at(place))) }
 
 fn Diary.use_that_counts(self, place: Place) -> Int {
   earlier = @at(place).filter(it => it.time < @start.time)
   later = @at(place).filter(it => it.time > @start.time)
-  max(0, lying_since(earlier, @start.last_batches[Int(place)]) + used(later))
+  max(0, lying_since(earlier, @start.last_tallies[Int(place)]) + used(later))
 }
 
 fn Diary.costumes_that_count(self, place: Place) -> Int {
@@ -82,9 +82,9 @@ fn Diary.costumes_that_count(self, place: Place) -> Int {
 fn Diary.set_amount(edit self, amount: Int, time: Int) {
   if amount == @start.amount { return }
   @given_up.push((@start, time))
-  @start = Start { amount, time, last_batches: Place.all.map(place => last_batch(@at(place))) }
+  @start = Start { amount, time, last_tallies: Place.all.map(place => last_tally(@at(place))) }
   for (start, ended) in @given_up {
-    if start.amount == amount and last_batch(@happenings) < ended { @start = start }
+    if start.amount == amount and last_tally(@happenings) < ended { @start = start }
   }
 }
 
@@ -103,7 +103,7 @@ fn Season.shows_pace(self, cell: Str, diary: Diary, place: Place) -> Bool {
   if amount == 0 or made == 0 { return cell == "None yet" }
   shown = cell.cut(' ').0.to_float() else return false
   is_all =
-    amount == used(diary.at(place)) and made == costumes(@batches.filter(it => it.place == place))
+    amount == used(diary.at(place)) and made == costumes(@tallies.filter(it => it.place == place))
   note: Text = " {amount} pcs on {made.with_noun("costume", "costumes")}"
   (shown - F64(amount) / F64(made)).abs() < 0.0501
     and if is_all { not cell.contains(" on ") } else { cell.ends_with(note) }
@@ -123,7 +123,7 @@ type Season {
   room: Workroom,
   diaries: List<Diary>,
   entries: List<(Text, Place)> = [],
-  batches: List<Happening> = [],
+  tallies: List<Happening> = [],
   time: Int = 0,
 }
 
@@ -159,11 +159,11 @@ fn Season.make(edit self, move: Move) {
     :finish(place, count) => {
       call = Server.recording.finish(table_id(@room, place), count)
       if refusal(leader(@room, place), call) != "" { return }
-      batch = Happening { entry_id: @note_entry(place), time: @time, place, costumes: count }
-      @batches.push(batch)
+      tally = Happening { entry_id: @note_entry(place), time: @time, place, costumes: count }
+      @tallies.push(tally)
       for edit diary in @diaries {
         had_use = Place.all.any(anywhere => diary.use_that_counts(anywhere) > 0)
-        if diary.is_in_costume { diary.happenings.push(Happening { ..batch, had_use }) }
+        if diary.is_in_costume { diary.happenings.push(Happening { ..tally, had_use }) }
       }
     }
     :strike_out(choice) => {
@@ -171,22 +171,22 @@ fn Season.make(edit self, move: Move) {
       (id, place) = copy @entries[choice % @entries.size]
       if refusal(leader(@room, place), Server.ledger.strike_out(id)) != "" { return }
       for edit diary in @diaries { diary.happenings.retain(it => it.entry_id != id) }
-      @batches.retain(it => it.entry_id != id)
+      @tallies.retain(it => it.entry_id != id)
     }
-    :correct(choice, count) => if not @batches.is_empty() {
-      @correct(choice % @batches.size, count)
+    :correct(choice, count) => if not @tallies.is_empty() {
+      @correct(choice % @tallies.size, count)
     }
   }
 }
 
 // The model just rubs out the number, as if the right one had been typed in the first place.
 fn Season.correct(edit self, which: Int, count: Few) {
-  wrong = copy @batches[which]
+  wrong = copy @tallies[which]
   refused = refusal(leader(@room, wrong.place), Server.ledger.correct(wrong.entry_id, count))
-  expect (refused == "") == (costumes(@batches) - wrong.costumes + count <= 100)
+  expect (refused == "") == (costumes(@tallies) - wrong.costumes + count <= 100)
   if refused != "" { return }
   right = Happening { ..wrong, entry_id: @note_entry(wrong.place), costumes: count }
-  @batches[which] = right
+  @tallies[which] = right
   for edit diary in @diaries {
     for edit happening in diary.happenings {
       if happening.entry_id == wrong.entry_id {
@@ -221,14 +221,14 @@ fn Season.check_forecasts(self) {
     // In the best case, each table hands back what's lying on it.
     sewn_on = Place.all.sum(place => max(0, diary.use_that_counts(place) - diary.on_table(place)))
     expect standing.at_best().pace() == diary.pace(sewn_on, made)
-    expect standing.finished == costumes(@batches)
-    for i in 0..=@batches.size { expect report.history[i].finished == costumes(@batches[..i]) }
+    expect standing.finished == costumes(@tallies)
+    for i in 0..=@tallies.size { expect report.history[i].finished == costumes(@tallies[..i]) }
   }
 }
 
 // The line starts at what the pace leaves out. The chart is as high as its end, or as the supply.
 fn Season.prototype_line(self, diary: Diary) -> Text {
-  first = costumes(@batches) - Place.all.sum(place => diary.costumes_that_count(place))
+  first = costumes(@tallies) - Place.all.sum(place => diary.costumes_that_count(place))
   low = max(0, used(diary.happenings) - Place.all.sum(place => diary.use_that_counts(place)))
   high = low + (100 - first) * diary.start.amount
   top = max(high, if diary.trim_id == @room.plumes { 1050 } else { 1000 })

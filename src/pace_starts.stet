@@ -7,10 +7,12 @@ pub data PaceStart {
   // An id that sorts between the ledger's earlier entries and its later ones.
   moment: Text? = none,
 
-  // By table, the place of the last batch that it had finished. What it drew after that was still
-  // on it. This is saved, so that striking out the batch can't bring older use into the pace.
-  last_batches: Map<Text, Text?> = Map(),
+  // By table, the place of the last tally that it had recorded. What it drew after that was still
+  // on it. This is saved, so that striking out the tally can't bring older use into the pace.
+  last_tallies: Map<Text, Text?> = Map(),
 }
+
+pub PaceStart is store.Row { last_tallies as "last_batches" }
 
 // A pace that was left for another amount. `ended` is the first design that had the other.
 pub data OldPace { start: PaceStart, ended: Int }
@@ -25,7 +27,7 @@ pub fn State.restart_pace(edit self, trim_id: Str, was: Int, amount: Int, moment
   start = @pace_to_restore(trim_id, amount) else PaceStart {
     design: @design,
     moment: Text(moment),
-    last_batches: Map.of(@worktables.all().keys(), id => (id, @last_batch_with(id, trim_id))),
+    last_tallies: Map.of(@worktables.all().keys(), id => (id, @last_tally_with(id, trim_id))),
   }
 
   if start.design > @design { panic("a pace never starts in the future") }

@@ -7,7 +7,7 @@ import ../share/amounts { Copies, Quantity, max_amount }
 import ../share/entry_kinds { EntryKind }
 import ./access
 import ./entry { Entry, Note, Signature, into_store, onto_table }
-import ./mid_batch { a_batch_changes_no_use, has_same_use, has_use, unused_trims }
+import ./mid_batch { a_tally_changes_no_use, has_same_use, has_use, unused_trims }
 import ./state { Refusal, State }
 import ./trims
 
@@ -188,7 +188,7 @@ fn record(edit db: State, edit tx: Tx, entry: Entry, field: Str) {
   }
 
   if entry.kind is :finish {
-    proof a_batch_changes_no_use(old db, db, id)
+    proof a_tally_changes_no_use(old db, db, id)
   }
 }
 

@@ -119,16 +119,16 @@ pub State is saved_state.Stored {
     })
 
     kept_place =
-      tx.keeps_rule("a correction takes the place of a batch that it strikes out", stands_in_place)
+      tx.keeps_rule("a correction takes the place of a tally that it strikes out", stands_in_place)
     proved require kept_place
 
     same_past = same_plan or trims.all().keys().all(id => keeps_its_past(before, after, id))
     kept_past = tx.keeps_rule("a finished costume never gains or loses a trim", same_past)
     proved require kept_past
 
-    // This says the same of each batch in the ledger, without the lookups that the code uses.
+    // This says the same of each tally in the ledger, without the lookups that the code uses.
     if not tx.skips_proof {
-      proved require if before.is_valid() { batches_keep_their_trims(before, after) }
+      proved require if before.is_valid() { tallies_keep_their_trims(before, after) }
     }
   }
 
@@ -229,7 +229,7 @@ pub State is saved_state.Stored {
     kept_table_names = checks.keeps_rule("no two tables have the same name", tables_differ)
     proved require kept_table_names
 
-    // Otherwise a batch could count twice for a trim, or for one that's added later.
+    // Otherwise a tally could count twice for a trim, or for one that's added later.
     designs_in_order = after.design >= before.design
       and after.pace_starts.all_new_values(
         before.pace_starts,

@@ -194,8 +194,8 @@ test "costumes are made to the present design" {
     == (design == 1)
 }
 
-test "a correction takes the place of a batch that it strikes out" {
-  rule = "a correction takes the place of a batch that it strikes out"
+test "a correction takes the place of a tally that it strikes out" {
+  rule = "a correction takes the place of a tally that it strikes out"
   right = entry_by("ana", :finish, 2).corrected("finished", 3, signed("ana"))
   expect broken_rule("ana", db => db.record("new", right)) == rule
 

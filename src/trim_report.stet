@@ -57,8 +57,8 @@ export query one(_: User, db: State, id: Text) -> TrimReport {
   TrimReport { trim: whole.trim, standing: whole.standing, tables, history: history(db, id) }
 }
 
-// Gives the start, each batch that was finished, and the present. What's handed back after a batch
-// is taken off that batch, and a corrected count is drawn in the old one's place.
+// Gives the start, each tally, and the present. What's handed back after a tally
+// is taken off that tally, and a corrected count is drawn in the old one's place.
 fn history(db: State, trim_id: Str) -> List<Milestone> {
   corrections = db.ledger.all_by(it => it.corrections).to_list()
   corrected = Map.of(corrections, ((id, entry)) => (entry.place(id), entry.amount))

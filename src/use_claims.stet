@@ -1,4 +1,4 @@
-// The terms in which mid_batch.stet says which use counts, and why no batch of costumes changes it.
+// The terms in which mid_batch.stet says which use counts, and why no tally changes it.
 part of mid_batch
 
 pub spec fn has_same_use(was: State, db: State) -> Bool {
@@ -20,9 +20,9 @@ pub spec fn use_that_counts(db: State, table_id: Str, trim_id: Str) -> Int {
   if start.moment is none { return db.used_at(table_id, trim_id) }
   later = slips_between(db, table_id, trim_id, start.moment, none)
   used_then = db.used_at(table_id, trim_id) - later
-  since_batch =
-    slips_between(db, table_id, trim_id, start.last_batches.get(table_id) else none, start.moment)
-  max(0, max(0, min(since_batch, used_then)) + later)
+  since_tally =
+    slips_between(db, table_id, trim_id, start.last_tallies.get(table_id) else none, start.moment)
+  max(0, max(0, min(since_tally, used_then)) + later)
 }
 
 // The draws less the hand-backs, added up from the whole ledger.
@@ -60,8 +60,8 @@ spec fn kept_by(
 }
 
 // No entry for finished costumes, whether it's added or struck out, changes the use that counts.
-pub proof fn a_batch_changes_no_use(was: State, db: State, id: Text) {
-  require differ_by_a_batch(was, db, id)
+pub proof fn a_tally_changes_no_use(was: State, db: State, id: Text) {
+  require differ_by_a_tally(was, db, id)
   require every trim_id: Text {
     identical(db.pace_start(trim_id), was.pace_start(trim_id)) and every table_id: Text {
       db.used_at(table_id, trim_id) == was.used_at(table_id, trim_id)
@@ -76,26 +76,26 @@ pub proof fn a_batch_changes_no_use(was: State, db: State, id: Text) {
     }
   } by {
     start = was.pace_start(trim_id)
-    a_batch_is_no_slip(was, db, id, table_id, trim_id, start.moment, none)
-    a_batch_is_no_slip(
+    a_tally_is_no_slip(was, db, id, table_id, trim_id, start.moment, none)
+    a_tally_is_no_slip(
       was,
       db,
       id,
       table_id,
       trim_id,
-      start.last_batches.get(table_id) else none,
+      start.last_tallies.get(table_id) else none,
       start.moment,
     )
   }
 }
 
-spec fn differ_by_a_batch(was: State, db: State, id: Text) -> Bool {
+spec fn differ_by_a_tally(was: State, db: State, id: Text) -> Bool {
   db.ledger.differs_only_at(was.ledger, id)
     and was.ledger.row(id)?.trim_id is none
     and db.ledger.row(id)?.trim_id is none
 }
 
-proof fn a_batch_is_no_slip(
+proof fn a_tally_is_no_slip(
   was: State,
   db: State,
   id: Text,
@@ -104,7 +104,7 @@ proof fn a_batch_is_no_slip(
   start: Text?,
   end: Text?,
 ) {
-  require differ_by_a_batch(was, db, id)
+  require differ_by_a_tally(was, db, id)
 
   claim slips_between(db, table_id, trim_id, start, end)
     == slips_between(was, table_id, trim_id, start, end)
