@@ -6,7 +6,7 @@ import ./account { joined, signed_in }
 import ./main { play }
 import ./people { invited }
 import ./trims { TrimDetails }
-import ./workroom { describe_costume, drawing, handing_back, open_workroom }
+import ./workroom { describe_costume, drawing, handing_back, open_workroom, starting }
 import ./worktables { TableDetails }
 import ./recording
 
@@ -108,6 +108,7 @@ fn work_at_own_table(admin: TestClient, leader: TestClient, leader_id: Str, name
     leader_ids: [leader_id],
   }))
 
+  leader.send(starting(table_id, 10))
   leader.send(drawing(table_id, trim_id, 1000))
   leader.send(handing_back(table_id, trim_id, 1))
   leader.send(Server.recording.finish(table_id, 1))

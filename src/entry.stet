@@ -26,6 +26,8 @@ pub data Entry {
 
   // The trims in that design of which no use counted, when these costumes were recorded.
   unused_trims: List<Text> = [],
+
+  batch_id: Text? = none,  // The batch that was open at its table.
 }
   where (table_id is none) == (kind is :delivery | :write_off)
     and (trim_id is none) == (kind is :finish)
@@ -78,6 +80,7 @@ pub fn Entry.effect(self) -> Effect {
 // The keys of the totals that an entry adds to. One that has no trim or no table adds 0 under "".
 pub fn Entry.trim_key(self) -> Text { @trim_id else "" }
 pub fn Entry.table_key(self) -> Text { @table_id else "" }
+pub fn Entry.batch_key(self) -> (Text, Text) { (@table_key(), @batch_id else "") }
 
 pub data EntryIndexes {
   by_table: store.Index<Text>,

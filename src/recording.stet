@@ -76,6 +76,7 @@ export mutation finish(user: User, edit db: State, edit tx: Tx, table_id: Text, 
     recorded: signature(tx),
     design: db.design,
     unused_trims: unused_trims(db),
+    batch_id: db.open_batch_id(table_id),
   }
 
   record(edit db, edit tx, entry, "costumes")
@@ -172,6 +173,7 @@ fn record_slip(edit db: State, edit tx: Tx, kind: EntryKind, table_id: Str, line
       trim_id: line.trim_id,
       amount,
       recorded: signature(tx),
+      batch_id: db.open_batch_id(table_id),
     }
 
     record(edit db, edit tx, entry, field)

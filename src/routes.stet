@@ -3,6 +3,7 @@ import server/backend
 import server/http
 import ./account
 import ./account_mail
+import ./batches
 import ./costume
 import ./ledger
 import ./overview
@@ -24,6 +25,7 @@ pub fn config() -> http.Config {
 // A file's add_routes serves its queries and mutations.
 pub fn add(edit router: backend.Router) {
   account.add_routes(edit router)
+  batches.add_routes(edit router)
   costume.add_routes(edit router)
   ledger.add_routes(edit router)
   overview.add_routes(edit router)

@@ -18,11 +18,13 @@ pub State is saved_state.Stored {
       design,
       pace_starts,
       old_paces,
+      open_batches,
       ledger,
       stock: _,
       table_use: _,
       table_output: _,
       finished: _,
+      batch_output,
     } = after
 
     is_designer = tx.role >= Role.designer.rank()
@@ -75,6 +77,35 @@ pub State is saved_state.Stored {
 
     kept_own_tables = tx.keeps_rule("leaders record only for their own tables", own_tables)
     proved require kept_own_tables
+
+    own_batches = open_batches.all_changes(before.open_batches, (table_id, _, _) => {
+      before.worktables.get(table_id) is some(worktable) and worktable.leader_ids.has(tx.user_id)
+    })
+
+    kept_own_batches = tx.keeps_rule("only a table's leaders run its batches", own_batches)
+    proved require kept_own_batches
+
+    // `batch_output` remembers every batch that was started.
+    never_reopens = batch_output.all_changes(before.batch_output, (_, _, made) => made is not none)
+      and open_batches.all_changes(before.open_batches, (table_id, old_batch, new_batch) => {
+        id = new_batch?.id else return true
+        old_batch?.id == id
+          or (batch_output.has((table_id, id)) and not before.batch_output.has((table_id, id)))
+      })
+
+    kept_closed = tx.keeps_rule("a batch never reopens", never_reopens)
+    proved require kept_closed
+
+    // A correction is a copy of the old entry, and so has its batch.
+    is_in_open_batch = ledger.all_changes(before.ledger, (_, old_entry, entry) => {
+      table_id = entry?.table_id else return true
+      old_entry is not none
+        or entry?.correction is not none
+        or entry?.batch_id == open_batches.get(table_id)?.id
+    })
+
+    kept_batch = tx.keeps_rule("an entry belongs to its table's open batch", is_in_open_batch)
+    proved require kept_batch
 
     same_supply = ledger.all_changes(before.ledger, (_, _, entry) => entry?.table_id is not none)
     kept_supply = tx.keeps_rule("only a designer changes the supply", is_designer or same_supply)
@@ -135,6 +166,7 @@ pub State is saved_state.Stored {
   fn invariants(before: State, after: State, edit checks: saved_state.Checks) {
     State { costume, trims, worktables, ledger, stock, table_use, table_output, finished, .. } =
       after
+    State { open_batches, batch_output, .. } = after
 
     // A Stock can't have more used than supplied, so with these two nobody overdraws the store.
     supply_adds_up = ledger.totals_match(
@@ -185,6 +217,18 @@ pub State is saved_state.Stored {
       checks.keeps_rule("the finished costumes are the sum of their entries", output_adds_up)
     proved require kept_output
 
+    batches_add_up = ledger.totals_match(
+      before.ledger,
+      key: entry => entry.batch_key(),
+      amount: entry => if entry.batch_id is none { 0 } else { entry.effect().finished },
+      totals: batch_output,
+      totals_before: before.batch_output,
+      total: total => total,
+    )
+    kept_batch_output =
+      checks.keeps_rule("a batch's finished costumes are the sum of its entries", batches_add_up)
+    proved require kept_batch_output
+
     is_within_copies = finished <= (costume?.copies else 0)
       or (finished == before.finished and costume == before.costume)
     kept_copies =
@@ -207,6 +251,16 @@ pub State is saved_state.Stored {
 
     kept_references = checks.keeps_rule("an entry's trim and table exist", names_exist)
     proved require kept_references
+
+    has_table = open_batches.all_changes(before.open_batches, (id, _, batch) => {
+      batch is none or worktables.has(id)
+    })
+      and worktables.all_changes(before.worktables, (id, _, _) => {
+        worktables.has(id) or not open_batches.has(id)
+      })
+
+    kept_batch_tables = checks.keeps_rule("an open batch's table exists", has_table)
+    proved require kept_batch_tables
 
     trims_differ = trims.all_changes(before.trims, (id, old_trim, new_trim) => {
       name = name_in_costume(new_trim) else return true

@@ -280,3 +280,60 @@ test "the totals take an entry that just fits, and refuse one more" {
   fitting.record("new", entry_by("ana", kind, most))
   expect overfull.record("new", entry_by("ana", kind, most + 1)) fails e and e == refusal
 }
+
+// Window has taken on 5 of the last 8 costumes.
+fn with_batch() -> State {
+  var sample = sample_state()
+  sample.start_batch("window", "first", 5)
+  sample
+}
+
+fn in_batch(kind: EntryKind, amount: Portion) -> Entry {
+  Entry { ..entry_by("ana", kind, amount), batch_id: "first" }
+}
+
+test "only a table's leaders run its batches" {
+  user_id = each("ana", "beto", "dora")
+  rule = if user_id == "ana" { "" } else { "only a table's leaders run its batches" }
+  expect broken_rule(user_id, db => db.start_batch("window", "first", 5)) == rule
+  expect broken_rule(user_id, db => db.resize_batch("window", 4), before: with_batch()) == rule
+  expect broken_rule(user_id, db => db.close_batch("window"), before: with_batch()) == rule
+}
+
+test "a batch never reopens" {
+  rule = "a batch never reopens"
+  var closed = with_batch()
+  closed.close_batch("window")
+  for id in ["first", "one that would be forgotten"] {
+    expect broken_rule(
+      "ana",
+      db => db.open_batches.put("window", Batch { id, size: 5 }),
+      before: closed,
+    ) == rule
+  }
+
+  expect broken_rule("ana", db => db.batch_output.remove(("window", "first")), before: closed)
+    == rule
+  expect broken_rule("ana", db => db.start_batch("window", "second", 5), before: closed) == ""
+}
+
+test "an entry belongs to its table's open batch" {
+  rule = "an entry belongs to its table's open batch"
+  kind = each(EntryKind.draw, EntryKind.hand_back, EntryKind.finish)
+  (inside, outside) = (in_batch(kind, 1), entry_by("ana", kind, 1))
+  expect broken_rule("ana", db => db.record("new", inside), before: with_batch()) == ""
+  expect broken_rule("ana", db => db.record("new", outside), before: with_batch()) == rule
+  expect broken_rule("ana", db => db.record("new", inside)) == rule
+}
+
+test "a batch's finished costumes are the sum of its entries" {
+  expect broken_rule("ana", db => db.batch_output.put(("window", "first"), 1), before: with_batch())
+    == "a batch's finished costumes are the sum of its entries"
+}
+
+test "an open batch's table exists" {
+  var busy = sample_state()
+  busy.start_batch("door", "first", 5)
+  expect broken_rule("dora", db => db.worktables.remove("door"), before: busy)
+    == "an open batch's table exists"
+}

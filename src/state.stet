@@ -3,6 +3,7 @@
 part design_claims
 part design_lemmas
 part designs
+part open_batches
 part pace_starts
 part rules
 part totals
@@ -68,6 +69,8 @@ pub type State {
   pace_starts: store.Table<Text, PaceStart> = store.Table(),     // by trim
   old_paces: store.Table<(Text, Int), OldPace> = store.Table(),  // by trim and amount
 
+  pub readonly open_batches: store.Table<Text, Batch> = store.Table(),  // by table
+
   // By id, and so in the order that they were recorded.
   pub readonly ledger: store.Table<Text, Entry, store.InMemory, EntryIndexes> = store.Table(),
 
@@ -76,6 +79,9 @@ pub type State {
   table_use: store.Table<(Text, Text), Amount> = store.Table(),  // by table and trim
   table_output: store.Table<Text, Count> = store.Table(),        // finished costumes, by table
   pub readonly finished: Count = 0,
+
+  // Finished costumes, by table and batch. Every batch that was ever started has a row.
+  batch_output: store.Table<(Text, Text), Count> = store.Table(),
 }
 
 pub State is store.Tables

@@ -99,7 +99,7 @@ pub fn State.strike_out(edit self, id: Str, take signature: Signature) {
 
 fn State.add_to_totals(edit self, entry: Entry, effect: Effect) {
   if entry.kind is :finish {
-    @add_costumes(entry.table_key(), effect.finished)
+    @add_costumes(entry, effect.finished)
     return
   }
 
@@ -124,8 +124,14 @@ fn State.add_use(edit self, table_id: Str, trim_id: Str, change: Int) {
   @table_use.put((table_id, trim_id), Amount.of(used) else fail Refusal.store_too_low)
 }
 
-fn State.add_costumes(edit self, table_id: Str, change: Int) {
+fn State.add_costumes(edit self, tally: Entry, change: Int) {
+  table_id = tally.table_key()
   if @finished + change > @copies() { fail Refusal.too_many_costumes }
+  if tally.batch_id is some(batch_id) {
+    made = Count.of(@finished_in(table_id, batch_id) + change) else panic("it's a sum of entries")
+    @batch_output.put((table_id, batch_id), made)
+  }
+
   @table_output.put(
     table_id,
     Count.of(@finished_at(table_id) + change) else panic("it's a sum of entries"),

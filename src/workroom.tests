@@ -3,6 +3,7 @@ import calls { Edit, ExportCall }
 import time
 import server/scenarios { TestClient }
 import ../share/amounts { Copies, Quantity }
+import ./batches { Batch }
 import ./costume { Costume }
 import ./people { invited }
 import ./recording { Line }
@@ -76,6 +77,27 @@ pub fn handing_back(table_id: Str, trim_id: Str, quantity: Quantity) -> ExportCa
   Server.recording.hand_back(table_id, [Line { trim_id, quantity }])
 }
 
+pub fn starting(table_id: Str, size: Copies) -> ExportCall<()> {
+  Server.batches.start(table_id, size)
+}
+
+pub fn closing(room: Workroom, table_id: Str) -> ExportCall<()> {
+  Server.batches.close(table_id, batch_at(room, table_id).id)
+}
+
+fn open_batch(room: Workroom, table_id: Str) -> Batch? {
+  copy room.dora.send(Server.worktables.list()).first_where(it => it.id == table_id)?.batch
+}
+
+pub fn batch_at(room: Workroom, table_id: Str) -> Batch {
+  open_batch(room, table_id) else panic("the table has no open batch")
+}
+
+// Gives the size of a table's open batch, and its costumes to go.
+pub fn progress(room: Workroom, table_id: Str) -> (Int, Int)? {
+  open_batch(room, table_id).map(batch => (Int(batch.size), Int(batch.to_go)))
+}
+
 // Gives the plumes and the centimeters of braid that are in the store.
 pub fn in_store(room: Workroom) -> List<Int> {
   room.dora.send(Server.trims.list()).map(listed => listed.in_store)
@@ -84,5 +106,12 @@ pub fn in_store(room: Workroom) -> List<Int> {
 // Gives the message that a call is refused with, or "" if it's accepted.
 pub fn refusal(client: TestClient, call: ExportCall<()>) -> Text {
   client.send(call) catch e { return copy e.message }
+  ""
+}
+
+// The same for a new size, from someone whose screen shows `batch`.
+pub fn resize_refusal(client: TestClient, table_id: Str, batch: Batch, size: Copies) -> Text {
+  call = Server.batches.resize(table_id, batch.id, Edit.of(batch.size, size))
+  _ = client.send(call) catch e { return copy e.message }
   ""
 }

@@ -5,6 +5,7 @@ import server/backend { Staff, Tx, User }
 import ../share/amounts { Count }
 import ./access
 import ./account
+import ./batches
 import ./state { Name, State }
 
 pub data TableDetails { name: Name, leader_ids: List<Text> }
@@ -16,6 +17,7 @@ pub data Worktable {
   leaders: List<Text>,
   is_mine: Bool,
   finished: Count,
+  batch: batches.Batch?,
 }
 
 fn details_of(saved: state.Worktable) -> TableDetails {
@@ -30,6 +32,7 @@ pub fn shown(db: State, user: User, id: Str) -> Worktable {
     leaders: saved.leader_ids.map(leader_id => account.name_of(db, leader_id)),
     is_mine: access.leads(db, user, id),
     finished: db.finished_at(id),
+    batch: batches.shown(db, id),
   }
 }
 
@@ -61,6 +64,10 @@ export mutation remove(_: Staff, edit db: State, id: Text, seen: Seen<TableDetai
     fail calls.invalid(
       "This table is in the ledger, so it has to stay. You can take off its leaders."
     )
+  }
+
+  if db.open_batches.has(id) {
+    fail calls.invalid("This table has an open batch. One of its leaders has to close that first.")
   }
 
   db.worktables.remove(id)

@@ -1,0 +1,106 @@
+// Starting, resizing and closing batches. These call the server directly, as anyone could.
+import calls { Seen }
+import extra/data_table { Query }
+import server/scenarios { kill }
+import ./main { play }
+import ./mid_season { strike_out_tally, tally_of }
+import ./workroom { batch_at, closing, open_workroom, progress, refusal, resize_refusal, starting }
+import ./ledger
+import ./recording
+import ./worktables
+
+with scenarios
+
+test "a batch counts down what its table finishes, and stays open until it's closed" {
+  play(() => {
+    room = open_workroom()
+    room.ana.send(starting(room.window, 20))
+    room.ana.send(Server.recording.finish(room.window, 1))
+    room.beto.send(Server.recording.finish(room.door, 7))
+    kill()
+    scenarios.start([])
+    expect progress(room, room.window) == (20, 19) and progress(room, room.door) is none
+
+    room.ana.send(Server.recording.finish(room.window, 21))
+    expect progress(room, room.window) == (20, 0)
+    expect resize_refusal(room.ana, room.window, batch_at(room, room.window), 25) == ""
+    expect progress(room, room.window) == (25, 3)
+    room.ana.send(closing(room, room.window))
+    expect progress(room, room.window) is none
+
+    // The ledger has the two first supplies and the three tallies.
+    expect room.ana.send(Server.ledger.list(Query {})).total == 5
+  })
+}
+
+test "a correction belongs where the old entry did, and what's struck out belongs nowhere" {
+  play(() => {
+    room = open_workroom()
+    room.ana.send(Server.recording.finish(room.window, 1))
+    room.ana.send(starting(room.window, 5))
+    room.ana.send(Server.recording.finish(room.window, 2))
+    room.ana.send(closing(room, room.window))
+    room.ana.send(starting(room.window, 20))
+    room.ana.send(Server.recording.finish(room.window, 3))
+
+    room.ana.send(Server.ledger.correct(tally_of(room, 1), 11))
+    room.ana.send(Server.ledger.correct(tally_of(room, 2), 12))
+    expect progress(room, room.window) == (20, 17)
+    room.ana.send(Server.ledger.correct(tally_of(room, 3), 13))
+    expect progress(room, room.window) == (20, 7)
+    strike_out_tally(room, 12)
+    expect progress(room, room.window) == (20, 7)
+    strike_out_tally(room, 13)
+    expect progress(room, room.window) == (20, 20)
+  })
+}
+
+test "only a table's leaders run its batch, and it has one at most" {
+  play(() => {
+    room = open_workroom()
+    room.ana.send(starting(room.window, 60))
+    batch = batch_at(room, room.window)
+    expect refusal(room.ana, starting(room.window, 1))
+      == "This table already has an open batch. Close that one first."
+    not_theirs = "Only this table's leaders can record for it."
+    for outsider in [room.beto, room.dora] {
+      expect refusal(outsider, starting(room.window, 1)) == not_theirs
+      expect resize_refusal(outsider, room.window, batch, 50) == not_theirs
+      expect refusal(outsider, closing(room, room.window)) == not_theirs
+    }
+
+    expect room.beto.send(Server.batches.close(room.door, batch.id)) fails _
+    expect batch_at(room, room.window) == batch
+  })
+}
+
+test "a table can't be removed while it has an open batch" {
+  play(() => {
+    room = open_workroom()
+    room.ana.send(starting(room.window, 60))
+    seen = Seen.of(copy room.ana.send(Server.worktables.list())[0].details)
+    removing = Server.worktables.remove(room.window, seen)
+    expect refusal(room.dora, removing)
+      == "This table has an open batch. One of its leaders has to close that first."
+    room.ana.send(closing(room, room.window))
+    expect refusal(room.dora, removing) == ""
+  })
+}
+
+test "a screen that's out of date can't change a later batch, or undo a new size" {
+  play(() => {
+    room = open_workroom()
+    room.ana.send(starting(room.window, 70))
+    (first, closing_first) = (batch_at(room, room.window), closing(room, room.window))
+    room.ana.send(closing_first)
+    expect resize_refusal(room.ana, room.window, first, 5) == "That batch has been closed."
+    room.ana.send(starting(room.window, 70))
+    expect refusal(room.ana, closing_first) == "That batch has been closed."
+    expect resize_refusal(room.ana, room.window, first, 5) == "That batch has been closed."
+
+    second = batch_at(room, room.window)
+    expect resize_refusal(room.ana, room.window, second, 60) == ""
+    expect resize_refusal(room.ana, room.window, second, 50) != ""
+    expect progress(room, room.window) == (60, 60)
+  })
+}

@@ -1,0 +1,33 @@
+// The costumes that the tables have taken on. Only this code opens, resizes or closes a batch.
+part of state
+
+// The id sorts between the ledger's earlier entries and those that belong to the batch.
+pub data Batch { id: Text, size: Copies }
+
+pub fn State.open_batch_id(self, table_id: Str) -> Text? { @open_batches.get(table_id)?.id }
+
+pub fn State.finished_in(self, table_id: Str, batch_id: Str) -> Count {
+  claim result == (@batch_output.row((table_id, batch_id)) else 0)
+
+  @batch_output.get((table_id, batch_id)) else 0
+}
+
+// This is 0 for a table that has no open batch.
+pub fn State.to_go_at(self, table_id: Str) -> Count {
+  batch = @open_batches.get(table_id) else return 0
+  max(0, batch.size - @finished_in(table_id, batch.id))
+}
+
+pub fn State.start_batch(edit self, table_id: Str, id: Str, size: Copies) {
+  require not @open_batches.has(table_id)
+
+  @batch_output.insert((table_id, id), 0)
+  @open_batches.insert(table_id, Batch { id, size })
+}
+
+pub fn State.resize_batch(edit self, table_id: Str, size: Copies) {
+  batch = @open_batches.get(table_id) else panic("the caller has just found it")
+  @open_batches.put(table_id, Batch { ..batch, size })
+}
+
+pub fn State.close_batch(edit self, table_id: Str) { @open_batches.remove(table_id) }
