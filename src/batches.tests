@@ -1,13 +1,17 @@
 // Starting, resizing and closing batches. These call the server directly, as anyone could.
 import calls { Seen }
+import tasks
 import extra/data_table { Query }
 import server/scenarios { kill }
 import ./main { play }
 import ./mid_season { strike_out_tally, tally_of }
-import ./workroom { batch_at, closing, open_workroom, progress, refusal, resize_refusal, starting }
+import ./workroom {
+  batch_at, closing, describe_costume, open_workroom, progress, refusal, resize_refusal, starting,
+}
 import ./ledger
+import ./overview
 import ./recording
-import ./worktables
+import ./worktables { TableDetails }
 
 with scenarios
 
@@ -102,5 +106,65 @@ test "a screen that's out of date can't change a later batch, or undo a new size
     expect resize_refusal(room.ana, room.window, second, 60) == ""
     expect resize_refusal(room.ana, room.window, second, 50) != ""
     expect progress(room, room.window) == (60, 60)
+  })
+}
+
+test "nothing may put more costumes under way than are left to make" {
+  play(() => {
+    room = open_workroom()
+    room.ana.send(starting(room.window, 60))
+    before = room.dora.send(Server.overview.everything())
+    taken = "Other tables' batches have 60 of the 100 costumes left to make."
+    expect refusal(room.beto, starting(room.door, 41)) == taken
+    expect refusal(room.beto, Server.recording.finish(room.door, 41)) == taken
+    expect describe_costume(room.dora, 59) fails e
+      and e.message == "The tables have finished 0, and have 60 more under way."
+    expect room.dora.send(Server.overview.everything()) == before
+
+    room.beto.send(starting(room.door, 40))
+    room.ana.send(Server.recording.finish(room.window, 10))
+    expect refusal(room.ana, Server.ledger.correct(tally_of(room, 10), 61))
+      == "That would make 61 costumes, with 40 more under way, out of 100."
+    expect resize_refusal(room.ana, room.window, batch_at(room, room.window), 61)
+      == "This batch can be of at most 60. Other tables' batches have 40 of the 90 costumes left to make."
+    expect refusal(room.ana, Server.recording.finish(room.window, 51)) != ""
+    expect progress(room, room.window) == (60, 50)
+
+    room.beto.send(closing(room, room.door))
+    room.ana.send(Server.recording.finish(room.window, 55))
+    expect progress(room, room.window) == (60, 0)
+  })
+}
+
+test "with every costume taken, a batch's own counts can still be mended, but no older one raised" {
+  play(() => {
+    room = open_workroom()
+    room.ana.send(Server.recording.finish(room.window, 5))
+    room.ana.send(starting(room.window, 95))
+    room.ana.send(Server.recording.finish(room.window, 10))
+    expect refusal(room.ana, Server.ledger.correct(tally_of(room, 5), 6))
+      == "That would make 16 costumes, with 85 more under way, out of 100."
+    room.ana.send(Server.ledger.correct(tally_of(room, 10), 95))
+    strike_out_tally(room, 95)
+    expect progress(room, room.window) == (95, 95)
+    describe_costume(room.dora, 100)
+  })
+}
+
+test "when two tables race for the last costumes, exactly one gets them" {
+  play(() => {
+    simulate(only: [], () => {
+      room = open_workroom()
+      leader_ids = copy room.ana.send(Server.worktables.list())[0].details.leader_ids
+      hall = room.dora.send(Server.worktables.add(TableDetails { name: "Hall", leader_ids }))
+      room.ana.send(starting(room.window, 70))
+      racers = [(copy room.beto, starting(room.door, 30)), (copy room.ana, starting(hall, 30))]
+      refusals = tasks.map_index(2, i => refusal(racers[i].0, racers[i].1))
+      expect refusals.sorted()
+        == ["", "Other tables' batches have 100 of the 100 costumes left to make."]
+      for i, table_id in [room.door, hall] {
+        expect (progress(room, table_id) is none) == (refusals[i] != "")
+      }
+    })
   })
 }

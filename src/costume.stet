@@ -21,6 +21,13 @@ export mutation describe(_: Staff, edit db: State, change: Edit<Costume?>) -> Co
     fail calls.invalid("The tables have already finished {db.finished}.", field: "copies")
   }
 
+  if copies < db.finished + db.under_way() {
+    fail calls.invalid(
+      "The tables have finished {db.finished}, and have {db.under_way()} more under way.",
+      field: "copies",
+    )
+  }
+
   db.costume = state.Costume { name, copies, parade }
   shown(db)
 }

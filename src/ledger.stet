@@ -136,7 +136,7 @@ export mutation correct(user: User, edit db: State, edit tx: Tx, id: Text, costu
     == (old db.ledger.row(id) is some(wrong)
       and state.is_tally(wrong)
       and access.could_record(old db, user, wrong)
-      and old db.finished - wrong.amount + costumes <= old (db.costume?.copies else 0))
+      and (old db).has_room_for_costumes(wrong, costumes - wrong.amount))
   claim if succeeds and old db.ledger.row(id) is some(wrong) {
     db.ledger.row(id)?.struck_out is not none
       and db.finished == old db.finished - wrong.amount + costumes
@@ -173,8 +173,15 @@ export mutation correct(user: User, edit db: State, edit tx: Tx, id: Text, costu
   right_id = tx.new_id()
   db.record(right_id, entry.corrected(id, costumes, recording.signature(tx))) catch _ {
     (total, copies) = (db.finished + costumes, db.copies())
+    under_way = db.under_way_after(entry, costumes)
+    besides: Text = if under_way > 0 {
+      " with {under_way.with_commas()} more under way,"
+    } else {
+      ""
+    }
+
     fail calls.invalid(
-      "That would make {total.with_commas()} costumes, out of {copies.with_commas()}.",
+      "That would make {total.with_commas()} costumes,{besides} out of {copies.with_commas()}.",
       field: "costumes",
     )
   }

@@ -18,15 +18,33 @@ pub fn State.to_go_at(self, table_id: Str) -> Count {
   max(0, batch.size - @finished_in(table_id, batch.id))
 }
 
+// The costumes that all the open batches have to go.
+pub fn State.under_way(self) -> Int { @open_batches.all().keys().sum(id => @to_go_at(id)) }
+
+// The remaining costumes that no batch has.
+pub fn State.unclaimed(self) -> Int { @copies() - @finished - @under_way() }
+
+// What the costumes under way would be, if a tally's count were `change` more.
+pub fn State.under_way_after(self, tally: Entry, change: Int) -> Int {
+  table_id = tally.table_key()
+  batch = @open_batches.get(table_id) else return @under_way()
+  if tally.batch_id != batch.id { return @under_way() }
+  made = @finished_in(table_id, batch.id) + change
+  @under_way() - @to_go_at(table_id) + max(0, batch.size - made)
+}
+
 pub fn State.start_batch(edit self, table_id: Str, id: Str, size: Copies) {
   require not @open_batches.has(table_id)
 
+  if size > @unclaimed() { fail Refusal.too_many_costumes }
   @batch_output.insert((table_id, id), 0)
   @open_batches.insert(table_id, Batch { id, size })
 }
 
 pub fn State.resize_batch(edit self, table_id: Str, size: Copies) {
   batch = @open_batches.get(table_id) else panic("the caller has just found it")
+  to_go = max(0, size - @finished_in(table_id, batch.id))
+  if to_go - @to_go_at(table_id) > @unclaimed() { fail Refusal.too_many_costumes }
   @open_batches.put(table_id, Batch { ..batch, size })
 }
 

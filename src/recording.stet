@@ -6,6 +6,7 @@ import server/backend { Staff, Tx, User }
 import ../share/amounts { Copies, Quantity, max_amount }
 import ../share/entry_kinds { EntryKind }
 import ./access
+import ./batches { costumes_left }
 import ./entry { Entry, Note, Signature, into_store, onto_table }
 import ./mid_batch { a_tally_changes_no_use, has_same_use, has_use, unused_trims }
 import ./state { Refusal, State }
@@ -46,9 +47,10 @@ export mutation hand_back(
 }
 
 export mutation finish(user: User, edit db: State, edit tx: Tx, table_id: Text, costumes: Copies) {
+  spec still_to_go = (old db).under_way() - min(costumes, (old db).to_go_at(table_id))
   claim succeeds
     == (is_leader(old db, user, table_id)
-      and old db.finished + costumes <= old (db.costume?.copies else 0))
+      and old db.finished + costumes + still_to_go <= old (db.costume?.copies else 0))
   claim if succeeds {
     db.finished == old db.finished + costumes
       and db.finished_at(table_id) == old db.finished_at(table_id) + costumes
@@ -195,7 +197,7 @@ fn record(edit db: State, edit tx: Tx, entry: Entry, field: Str) {
 }
 
 fn explain(db: State, entry: Entry, refusal: Refusal) -> Text {
-  trim = db.trims.get(entry.trim_key()) else return costumes_left(db)
+  trim = db.trims.get(entry.trim_key()) else return costumes_left(db, entry.table_key())
   in_store = db.stock_of(entry.trim_key()).in_store()
   at_table = db.used_at(entry.table_key(), entry.trim_key())
   match refusal {
@@ -204,17 +206,5 @@ fn explain(db: State, entry: Entry, refusal: Refusal) -> Text {
     :table_too_low if at_table == 0 => "This table has no {trim.name} to hand back."
     :table_too_low => "This table can hand back at most {trim.unit.show(at_table)} of {trim.name}."
     else => "That's more than the store can count."
-  }
-}
-
-fn costumes_left(db: State) -> Text {
-  if db.costume is none {
-    return "The designer hasn't yet said how many copies to make."
-  }
-
-  match db.copies() - db.finished {
-    0 => "Every costume is already finished."
-    1 => "There's only 1 costume left to make."
-    left => "There are only {left} costumes left to make."
   }
 }

@@ -235,6 +235,14 @@ pub State is saved_state.Stored {
       checks.keeps_rule("no more costumes are finished than are to be made", is_within_copies)
     proved require kept_copies
 
+    has_room = finished + after.under_way() <= (costume?.copies else 0)
+      or (finished == before.finished
+        and costume == before.costume
+        and after.under_way() <= before.under_way())
+    kept_room =
+      checks.keeps_rule("no more costumes are finished or under way than are to be made", has_room)
+    proved require kept_room
+
     names_exist = ledger.all_new_values(
       before.ledger,
       entry => entry.trim_id,

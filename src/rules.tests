@@ -337,3 +337,18 @@ test "an open batch's table exists" {
   expect broken_rule("dora", db => db.worktables.remove("door"), before: busy)
     == "an open batch's table exists"
 }
+
+test "no more costumes are finished or under way than are to be made" {
+  is_over = each(false, true)
+  rule = if is_over {
+    "no more costumes are finished or under way than are to be made"
+  } else {
+    ""
+  }
+
+  batch = Batch { id: "first", size: if is_over { 9 } else { 8 } }
+  expect broken_rule("ana", db => db.open_batches.put("window", batch), before: with_batch())
+    == rule
+  costume = Costume { name: "Firebird", copies: if is_over { 6 } else { 7 }, parade: none }
+  expect broken_rule("dora", db => db.costume = costume, before: with_batch()) == rule
+}

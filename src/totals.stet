@@ -29,13 +29,25 @@ pub fn State.copies(self) -> Count { @costume?.copies else 0 }
 // taken off.
 pub spec fn State.has_room_for(self, entry: Entry, sign: Int) -> Bool {
   amount = sign * entry.amount
-  trim_id = entry.trim_id else return @finished + amount <= (@costume?.copies else 0)
+  trim_id = entry.trim_id else return @has_room_for_costumes(entry, amount)
   in_store = @stock_of(trim_id).in_store() + amount * into_store(entry.kind)
   used = @stock_of(trim_id).used + amount * onto_table(entry.kind)
   table_id = entry.table_id else return in_store >= 0 and in_store + used <= max_amount
   in_store >= 0
     and used >= 0
     and 0 <= @used_at(table_id, trim_id) + amount * onto_table(entry.kind) <= max_amount
+}
+
+// A tally in an open batch changes what that has to go, as well as what's finished.
+pub spec fn State.has_room_for_costumes(self, tally: Entry, change: Int) -> Bool {
+  table_id = tally.table_key()
+  to_go = match @open_batches.row(table_id) {
+    some(batch) if tally.batch_id == batch.id =>
+      max(0, batch.size - @finished_in(table_id, batch.id) - change)
+    else => @to_go_at(table_id)
+  }
+
+  @finished + change + to_go + (@under_way() - @to_go_at(table_id)) <= (@costume?.copies else 0)
 }
 
 // Whether the totals differ from `was` by just that.
@@ -126,7 +138,10 @@ fn State.add_use(edit self, table_id: Str, trim_id: Str, change: Int) {
 
 fn State.add_costumes(edit self, tally: Entry, change: Int) {
   table_id = tally.table_key()
-  if @finished + change > @copies() { fail Refusal.too_many_costumes }
+  if @finished + change + @under_way_after(tally, change) > @copies() {
+    fail Refusal.too_many_costumes
+  }
+
   if tally.batch_id is some(batch_id) {
     made = Count.of(@finished_in(table_id, batch_id) + change) else panic("it's a sum of entries")
     @batch_output.put((table_id, batch_id), made)
