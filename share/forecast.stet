@@ -1,16 +1,21 @@
 // Will a trim last? Everything here is exact arithmetic on whole steps.
 must not panic
 
+part forecast_claims
+
 import ./amounts { Amount, Copies, Count, Portion, max_amount }
 
 // A rate of use, which is `amount` for every `costumes`. It's a fraction so that nothing is rounded
 // before the last step.
 pub data Pace { amount: Portion, costumes: Copies = 1 }
 
+// One table's open batch. `kept` is what it has drawn of a trim and not handed back.
+pub data OpenBatch { kept: Amount, finished: Count, to_go: Count }
+
 // All that a trim's forecast depends on. `prototype` is the amount on the prototype costume.
 // `measured` and `measured_use` are the finished costumes and the use that count toward the pace.
-// `on_tables` is the part of `used` that was drawn for batches that aren't finished yet, and
-// `measured_on_tables` is how much of that is in `measured_use`.
+// `on_tables` is the part of `used` that tables with no open batch drew for costumes that aren't
+// finished yet, and `measured_on_tables` is how much of that is in `measured_use`.
 pub data Standing {
   copies: Count,
   finished: Count,
@@ -21,11 +26,14 @@ pub data Standing {
   in_store: Amount,
   on_tables: Amount = 0,
   measured_on_tables: Amount = 0,
+  batches: List<OpenBatch> = [],
 }
   where measured <= finished <= copies
     and on_tables <= used
     and used + in_store <= max_amount
     and measured_on_tables <= min(on_tables, measured_use)
+    and batches.sum(batch => batch.to_go) <= copies - finished
+    and batches.sum(batch => batch.kept) <= used - on_tables
 
 // `tight` lasts, with less than a twentieth to spare.
 pub type Outlook = short | tight | enough
@@ -40,8 +48,54 @@ pub fn Standing.left(self) -> Count {
   @copies - @finished
 }
 
-// The forecast only relies on what's in the store. This is the hopeful view, in which all that's on
-// the tables goes to the remaining costumes too.
+// The remaining costumes that no batch has.
+pub fn Standing.unclaimed(self) -> Count {
+  claim @finished + @batches.sum(batch => batch.to_go) + result == @copies
+
+  @left() - @batches.sum(batch => batch.to_go)
+}
+
+// What a batch holds if every `per` costumes take `amount`. So that nothing is rounded, this and
+// the next two count in *parts*, of which there are `per` to a step.
+fn OpenBatch.parts_held(self, amount: Amount, per: Copies) -> Int {
+  claim result == holding(self, amount, per)
+
+  (@kept * per - amount * @finished).clamp(0, amount * @to_go)
+}
+
+pub fn Standing.parts_held(self, amount: Amount, per: Copies) -> Int {
+  claim result == @holdings(amount, per)
+
+  @batches.sum(batch => batch.parts_held(amount, per))
+}
+
+fn Standing.parts_available(self, amount: Amount, per: Copies) -> Int {
+  claim result == @in_store * per + @holdings(amount, per)
+
+  @in_store * per + @parts_held(amount, per)
+}
+
+// What the batches hold, rounded down.
+pub fn Standing.in_batches(self, pace: Pace) -> Int {
+  claim 0 <= @holdings(pace.amount, pace.costumes) - result * pace.costumes < pace.costumes
+
+  @parts_held(pace.amount, pace.costumes) / pace.costumes
+}
+
+// What batches drew and kept beyond what all their costumes take, rounded down.
+pub fn Standing.excess(self, pace: Pace) -> Int {
+  spec exact = @batches.sum(batch => overdrawn(batch, pace))
+  claim 0 <= exact - result * pace.costumes < pace.costumes
+
+  parts = @batches.sum(batch => {
+    max(0, batch.kept * pace.costumes - pace.amount * (batch.finished + batch.to_go))
+  })
+
+  parts / pace.costumes
+}
+
+// The forecast only relies on the store and on what batches hold. This is the hopeful view, in
+// which all that's on the other tables goes to the remaining costumes too.
 pub fn Standing.at_best(self) -> Standing {
   // What's on the tables moves to the store, and no trim or costume appears or goes missing.
   claim result.in_store == @in_store + @on_tables and result.on_tables == 0
@@ -89,22 +143,17 @@ pub fn Standing.pace(self) -> Pace {
   @real_pace() else @prototype_pace()
 }
 
-// Whether `amount` is enough for that many costumes.
-pub spec fn is_enough(amount: Int, costumes: Int, pace: Pace) -> Bool {
-  costumes * pace.amount <= amount * pace.costumes
-}
-
 // Returns the number of the first costume that can't have all of its share, or none if the last
 // one can.
 pub fn Standing.runs_out_at(self, pace: Pace) -> Int? {
-  claim (result is none) == is_enough(@in_store, @copies - @finished, pace)
+  claim (result is none) == @covers(@copies - @finished, pace, 0)
   claim if result is some(costume) {
     @finished < costume <= @copies
-      and is_enough(@in_store, costume - 1 - @finished, pace)
-      and not is_enough(@in_store, costume - @finished, pace)
+      and @covers(costume - 1 - @finished, pace, 0)
+      and not @covers(costume - @finished, pace, 0)
   }
 
-  covered = @in_store * pace.costumes / pace.amount
+  covered = @parts_available(pace.amount, pace.costumes) / pace.amount
   if covered >= @left() { none } else { @finished + covered + 1 }
 }
 
@@ -112,41 +161,78 @@ pub fn Standing.runs_out_at(self, pace: Pace) -> Int? {
 pub fn Standing.suggested(self) -> Amount? {
   claim (result is none) == (@finished == @copies)
 
-  // It never needs more than remains, and one step more would.
-  claim if result is some(each) {
-    each * (@copies - @finished) <= @in_store < (each + 1) * (@copies - @finished)
+  // It never needs more than is available, and one step more would.
+  claim if result is some(each) { @can_give(each) and not @can_give(each + 1) }
+
+  if @left() == 0 { return none }
+
+  // What's held depends on the amount. It's between nothing and all that the batches kept.
+  var enough: Amount = @in_store / @left()
+  var most: Amount = (@in_store + @batches.sum(batch => batch.kept)) / @left()
+  while enough < most {
+    invariant enough <= most and @can_give(enough) and not @can_give(most + 1)
+
+    middle = (enough + most + 1) / 2
+    if @left_over(middle) >= 0 { enough = middle } else { most = middle - 1 }
   }
 
-  if @left() == 0 { none } else { @in_store / @left() }
+  enough
+}
+
+// What's left if every remaining costume has `each`. It's negative if they can't.
+pub fn Standing.left_over(self, each: Amount) -> Int {
+  claim result == @in_store + @holdings(each, 1) - each * (@copies - @finished)
+
+  @parts_available(each, 1) - each * @left()
 }
 
 // What a table should put on its next costume. Having trim to spare is no reason to outdo the
 // prototype.
 pub fn Standing.ration(self) -> Amount {
-  claim result <= @prototype and result * (@copies - @finished) <= @in_store
+  claim result <= @prototype and @can_give(result)
   claim result == @prototype or @suggested() == result
 
   min(@prototype, @suggested() else @prototype)
 }
 
-// What to draw for a batch. A batch is cut to the costumes that are left.
-pub fn Standing.for_batch(self, batch: Copies) -> Amount {
-  spec costumes = min(batch, @copies - @finished)
+// What a table with no open batch should draw. `wanted` is cut to the costumes that no batch has.
+pub fn Standing.for_costumes(self, wanted: Copies) -> Amount {
+  spec costumes = min(wanted, @copies - @finished - @batches.sum(batch => batch.to_go))
   claim result == costumes * @ration()
 
-  // The store has that much, and is left with as much each for all the other costumes.
-  claim result <= @in_store and result <= batch * @prototype
-  claim (@in_store - result) * costumes >= result * (@copies - @finished - costumes)
+  // The store has that much, and as much each is still available for all the other costumes.
+  claim result <= @in_store and result <= wanted * @prototype
+  claim @in_store - result + @holdings(@ration(), 1) >= @ration() * (@copies - @finished - costumes)
 
-  @ration() * min(batch, @left())
+  @ration() * min(wanted, @unclaimed())
+}
+
+// What an open batch has still to draw.
+pub fn Standing.for_batch(self, batch: OpenBatch) -> Amount {
+  require @batches.has(batch)
+
+  claim result == batch.to_go * @ration() - holding(batch, @ration(), 1)
+  claim result <= @in_store
+
+  each = @ration()
+  batch.to_go * each - batch.parts_held(each, 1)
 }
 
 // Returns the least that has to be bought to reach the last costume.
 pub fn Standing.to_buy(self, pace: Pace) -> Int {
-  claim result >= 0 and is_enough(@in_store + result, @copies - @finished, pace)
-  claim result == 0 or not is_enough(@in_store + result - 1, @copies - @finished, pace)
+  claim result >= 0 and @covers(@copies - @finished, pace, result)
+  claim result == 0 or not @covers(@copies - @finished, pace, result - 1)
 
-  max(0, @needed(pace) - @in_store)
+  max(0, -@to_spare(pace))
+}
+
+// What's available beyond the remaining costumes' need, rounded down. It's negative if that's
+// short.
+fn Standing.to_spare(self, pace: Pace) -> Int {
+  claim @covers(@copies - @finished, pace, -result)
+  claim not @covers(@copies - @finished, pace, -result - 1)
+
+  (@parts_available(pace.amount, pace.costumes) - @left() * pace.amount).floor_div(pace.costumes)
 }
 
 // What the remaining costumes would take, rounded up.
@@ -158,19 +244,20 @@ pub fn Standing.needed(self, pace: Pace) -> Int {
 }
 
 pub fn Standing.outlook(self) -> Outlook {
-  claim (result is :short) == (not is_enough(@in_store, @copies - @finished, @pace()))
+  claim (result is :short) == (not @covers(@copies - @finished, @pace(), 0))
 
-  spec to_spare = @in_store - @needed(@pace())
+  spec to_spare = @to_spare(@pace())
   claim (result is :tight) == (0 <= to_spare and 20 * to_spare < @needed(@pace()))
 
-  // A trim that's shown with no warning would still last if every costume took a twentieth more.
+  // With no warning, what's available would do if every remaining costume took a twentieth more.
   claim if result is :enough {
-    is_enough(20 * @in_store, 21 * (@copies - @finished), @pace())
+    Pace { amount, costumes } = @pace()
+    21 * (@copies - @finished) * amount <= 20 * (@in_store * costumes + @holdings(amount, costumes))
   }
 
-  needed = @needed(@pace())
-  if @in_store < needed { return :short }
-  if (@in_store - needed) * 20 < needed { :tight } else { :enough }
+  spare = @to_spare(@pace())
+  if spare < 0 { return :short }
+  if spare * 20 < @needed(@pace()) { :tight } else { :enough }
 }
 
 pub fn Standing.leaning(self) -> Leaning {
@@ -206,51 +293,4 @@ pub fn Pace.percent_over(self, prototype: Portion) -> Int {
 
   planned = prototype * @costumes
   (@amount * 200 + planned) / (planned * 2) - 100
-}
-
-// A table that follows the suggestion does the others no harm. Whatever number of costumes it makes
-// with that amount, the store has it, and the costumes after those can have at least as much.
-pub proof fn following_the_suggestion_is_safe(now: Standing, later: Standing, each: Amount) {
-  require now.suggested() == each
-  require later.copies == now.copies and later.finished >= now.finished
-
-  spec taken = each * (later.finished - now.finished)
-  claim taken <= now.in_store
-  claim if later.in_store == now.in_store - taken and later.suggested() is some(next) {
-    next >= each
-  }
-}
-
-// `leaning` says when the best case runs out no sooner.
-pub proof fn the_best_case_suggests_no_less(now: Standing) {
-  spec best = now.at_best()
-  claim best.ration() >= now.ration()
-  claim if now.suggested() is some(each) { best.suggested() is some(hope) and hope >= each }
-}
-
-spec fn is_no_faster(pace: Pace, other: Pace) -> Bool {
-  pace.amount * other.costumes <= other.amount * pace.costumes
-}
-
-proof fn a_slower_pace_is_no_worse(now: Standing, best: Standing, pace: Pace, slower: Pace) {
-  require best.copies == now.copies and best.finished == now.finished
-  require best.in_store >= now.in_store
-
-  claim if is_no_faster(slower, pace) { now.to_buy(pace) >= best.to_buy(slower) }
-  claim if is_no_faster(slower, pace) and best.runs_out_at(slower) is some(hope) {
-    now.runs_out_at(pace) is some(costume) and costume <= hope
-  }
-
-  still_enough(now.in_store + now.to_buy(pace), now.left(), pace, slower)
-  if best.runs_out_at(slower) is some(hope) {
-    still_enough(now.in_store, hope - now.finished, pace, slower)
-  }
-}
-
-proof fn still_enough(amount: Int, costumes: Int, pace: Pace, slower: Pace) {
-  require costumes >= 0
-
-  claim if is_no_faster(slower, pace) and is_enough(amount, costumes, pace) {
-    is_enough(amount, costumes, slower)
-  }
 }

@@ -43,9 +43,10 @@ test "nothing runs out once every costume is finished" {
 }
 
 test "a batch gets the prototype's amount or the suggestion, for the costumes that are left" {
-  expect plumes.for_batch(5) == 45 and Standing { ..plumes, in_store: 5000 }.for_batch(5) == 50
-  expect plumes.for_batch(81) == 720
-  expect Standing { ..plumes, finished: 100 }.for_batch(5) == 0
+  expect plumes.for_costumes(5) == 45
+    and Standing { ..plumes, in_store: 5000 }.for_costumes(5) == 50
+  expect plumes.for_costumes(81) == 720
+  expect Standing { ..plumes, finished: 100 }.for_costumes(5) == 0
 }
 
 test "the best case goes by the prototype if all that was used is still on the tables" {
@@ -96,4 +97,62 @@ test "the forecast agrees with making the costumes one at a time" (
   }
 
   expect standing.runs_out_at(standing.pace()) == first_short
+}
+
+// The pace is 12.5, and a batch of 20 has drawn 200 and finished 5, so it holds 137.5.
+const door = OpenBatch { kept: 200, finished: 5, to_go: 15 }
+const batched = Standing { ..plumes, finished: 25, used: 450, in_store: 600, batches: [door] }
+
+test "what a batch holds takes its place beside the store" {
+  pace = batched.pace()
+  expect batched.in_batches(pace) == 137 and batched.excess(pace) == 0
+
+  // 737.5 plumes are exactly 59 costumes' worth, so rounding first would lose one.
+  expect batched.runs_out_at(pace) == 85 and batched.to_buy(pace) == 200
+  expect batched.suggested() == 10 and batched.left_over(10) == 0 and batched.left_over(9) == 60
+  expect Standing { ..batched, in_store: 799 }.outlook() is :short
+  expect Standing { ..batched, in_store: 846 }.outlook() is :tight
+  expect Standing { ..batched, in_store: 847 }.outlook() is :enough
+}
+
+test "a batch holds no more than its costumes to go need, and no less than nothing" {
+  greedy = OpenBatch { kept: 163, finished: 1, to_go: 2 }
+  spent = OpenBatch { kept: 20, finished: 4, to_go: 13 }
+  standing = Standing { ..batched, batches: [greedy, spent] }
+  expect standing.in_batches(standing.pace()) == 25 and standing.excess(standing.pace()) == 125
+  expect standing.ration() == 8
+  expect standing.for_batch(greedy) == 0 and standing.for_batch(spent) == 104
+  expect standing.for_costumes(61) == 480
+}
+
+type Few = Int where 0 <= it <= 6
+data Drawn { kept: u8, finished: Few, to_go: Few }
+
+test "the suggestion is the most that each table can have from its own trim and the store" (
+  drawn: [Drawn; 3],
+  unclaimed: Few,
+  in_store: u8,
+) {
+  (finished, to_go) = (drawn.sum(it => it.finished), drawn.sum(it => it.to_go))
+  standing = Standing {
+    ..plumes,
+    copies: 20 + finished + to_go + unclaimed,
+    finished: 20 + finished,
+    used: 250 + drawn.sum(it => Int(it.kept)),
+    in_store,
+    batches: drawn.map(it => OpenBatch { kept: it.kept, finished: it.finished, to_go: it.to_go }),
+  }
+
+  var most: Int? = none
+  for each in 0..=1100 {
+    var shelf = in_store - each * unclaimed
+    for batch in drawn {
+      own = max(0, batch.kept - each * batch.finished)
+      shelf -= max(0, each * batch.to_go - own)
+    }
+
+    if shelf >= 0 and to_go + unclaimed > 0 { most = each }
+  }
+
+  expect standing.suggested() == most
 }

@@ -46,7 +46,7 @@ view DrawForm(table_id: Text, rows: List<TableTrim>) {
     skip if running
 
     for i, row in rows {
-      quantity = row.trim.unit.as_typed(row.standing.for_batch(batch))
+      quantity = row.trim.unit.as_typed(row.standing.for_costumes(batch))
       await form_state.enter("draw", "lines[{i}].quantity", quantity)
     }
   }

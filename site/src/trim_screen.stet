@@ -69,7 +69,7 @@ view Advice(report: TrimReport) {
   live unit = report.trim.unit
   live standing = report.standing
   live each = @standing.suggested() else 0
-  live spare = @standing.in_store - @each * @standing.left()
+  live spare = @standing.left_over(@each)
   live to_buy = @standing.to_buy(@standing.pace())
 
   <div class="card stack advice">
@@ -128,7 +128,7 @@ view WhatIf(report: TrimReport) {
             "That runs out at costume {costume.with_commas()}."
           </strong>
           none => <strong class="success">
-            "That lasts, with {@unit.show(@standing.in_store - @standing.needed(pace))} to spare."
+            "That lasts, with {@unit.show(@standing.left_over(amount))} to spare."
           </strong>
         }
       } else {
