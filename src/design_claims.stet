@@ -35,10 +35,19 @@ pub spec fn State.is_made_with(self, entry: Entry, trim_id: Str) -> Bool {
   is_tally(entry) and @design_has(entry.design, trim_id)
 }
 
-pub spec fn State.counts_for(self, entry: Entry, trim_id: Str) -> Bool {
+// Whether it counts for a trim once every batch is closed.
+pub spec fn State.would_count(self, entry: Entry, trim_id: Str) -> Bool {
   @is_made_with(entry, trim_id)
     and entry.design >= @pace_start(trim_id).design
     and not entry.unused_trims.has(trim_id)
+}
+
+spec fn is_waiting(entry: Entry, open: SpecMap<Text, Batch>) -> Bool {
+  open.get(entry.table_key()) is some(batch) and entry.batch_id == batch.id
+}
+
+pub spec fn State.counts_for(self, entry: Entry, trim_id: Str) -> Bool {
+  @would_count(entry, trim_id) and not is_waiting(entry, @open_batches.contents())
 }
 
 // How many of an entry's costumes count for a trim.
@@ -63,11 +72,13 @@ spec fn State.rows(self) -> [MapEntry<Text, Entry>] { @ledger.contents().entry_l
 // The finished costumes that count for a trim, added up from the whole ledger.
 pub spec fn State.costumes_with(self, trim_id: Str) -> Int {
   (trim, present, first) = (@trims.row(trim_id), @design, @pace_start(trim_id).design)
+  open = @open_batches.contents()
   @ledger.sum(
     entry => if is_tally(entry)
         and has_trim(entry.design, trim, present)
         and entry.design >= first
-        and not entry.unused_trims.has(trim_id) {
+        and not entry.unused_trims.has(trim_id)
+        and not is_waiting(entry, open) {
       entry.amount
     } else {
       0

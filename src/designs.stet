@@ -51,7 +51,19 @@ pub fn State.measured_at(self, table_id: Str, trim_id: Str) -> Count {
   proof adds_up_by_design(self, table_id, trim_id, designs)
   costumes =
     designs.sum(design => if design < first { 0 } else { @made_at(table_id, design, trim_id) })
-  Count.of(costumes) else panic("they're among the finished costumes")
+  waiting = @waiting_at(table_id, trim_id)
+  Count.of(costumes - waiting) else panic("they're among the finished costumes")
+}
+
+// A table's finished costumes that would count for a trim, if every batch were closed.
+fn State.waiting_at(self, table_id: Str, trim_id: Str) -> Int {
+  batch_id = @open_batch_id(table_id) else return 0
+  (first, designs) = (@pace_start(trim_id).design, @designs_with(trim_id))
+  @ledger.all_with_key(it => it.in_batch, (table_id, batch_id)).values().sum(tally => {
+    would_count =
+      tally.design >= first and designs.has(tally.design) and not tally.unused_trims.has(trim_id)
+    if would_count { tally.amount } else { 0 }
+  })
 }
 
 // The place in the ledger of a table's latest tally that has a trim, whether or not it counts.

@@ -97,6 +97,9 @@ pub data EntryIndexes {
 
   // The same tallies again, added up by table, design and each of their unused trims.
   unused: store.Index<(Text, Int, Text)>,
+
+  // Those of them that belong to a batch, by table and batch.
+  in_batch: store.Index<(Text, Text)>,
 }
 
 pub EntryIndexes is store.Indexes<Text, Entry> {
@@ -123,6 +126,14 @@ pub EntryIndexes is store.Indexes<Text, Entry> {
           == ((old @corrections).has(key) or (is_added and entry.correction is not none))
     }
 
+    claim every key: (Text, Text) {
+      is_added = entry.kind is :finish
+        and entry.struck_out is none
+        and entry.table_id == key.0
+        and entry.batch_id == key.1
+      @in_batch.has(key) == ((old @in_batch).has(key) or is_added)
+    }
+
     table_id = entry.table_id else return
     @by_table.add(table_id)
     if entry.trim_id is some(trim_id) { @slips.add((table_id, trim_id)) }
@@ -134,6 +145,7 @@ pub EntryIndexes is store.Indexes<Text, Entry> {
         @corrections.add((table_id, entry.design))
       }
 
+      if entry.batch_id is some(batch_id) { @in_batch.add((table_id, batch_id)) }
       for trim_id in Set.of(entry.unused_trims) {
         @unused.add_amount((table_id, entry.design, trim_id), entry.amount)
       }

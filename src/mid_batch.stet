@@ -3,34 +3,76 @@
 part use_claims
 
 import ../share/amounts { Amount, max_amount }
+import ../share/forecast { OpenBatch }
 import ./entry { Entry, onto_table }
 import ./state { State }
 
-// What a table has drawn of a trim, and kept, since it last finished a costume that has it.
+// What a table has drawn of a trim, and kept, since it last finished a costume that has it. A table
+// with an open batch is left out.
 pub fn on_table(db: State, table_id: Str, trim_id: Str) -> Int {
   spec slips = slips_between(db, table_id, trim_id, db.last_tally_with(table_id, trim_id), none)
-  claim result == max(0, min(slips, db.used_at(table_id, trim_id)))
+  claim if db.open_batches.row(table_id) is none {
+    result == max(0, min(slips, db.used_at(table_id, trim_id)))
+  } else {
+    result == 0
+  }
 
+  if db.open_batches.has(table_id) { return 0 }
   kept = kept_between(db, table_id, trim_id, db.last_tally_with(table_id, trim_id), none)
   kept.clamp(0, db.used_at(table_id, trim_id))
 }
 
-// A table's use of a trim that counts toward the pace. That's what was on it when the amount was
-// last changed, with its draws and hand-backs since.
+// A table's open batch, as a trim's forecast sees it.
+pub fn open_batch(db: State, table_id: Str, trim_id: Str) -> OpenBatch? {
+  claim (result is none) == (db.open_batches.row(table_id) is none)
+  claim if result is some(shown) and db.open_batches.row(table_id) is some(batch) {
+    shown.kept == max(0, min(slips_in_batch(db, table_id, trim_id), db.used_at(table_id, trim_id)))
+      and shown.finished == db.finished_in(table_id, batch.id)
+      and shown.to_go == max(0, batch.size - shown.finished)
+  }
+
+  batch_id = try db.open_batch_id(table_id)
+  OpenBatch {
+    // Otherwise, striking out an older draw and not its hand-back would add to the supply.
+    kept: kept_in_batch(db, table_id, trim_id).clamp(0, db.used_at(table_id, trim_id)),
+    finished: db.finished_in(table_id, batch_id),
+    to_go: db.to_go_at(table_id),
+  }
+}
+
+// A table's use of a trim that counts toward the pace.
 pub fn measured_use(db: State, table_id: Str, trim_id: Str) -> Amount {
   claim result == min(use_that_counts(db, table_id, trim_id), max_amount)
+
+  // Striking out an older draw and not its hand-back can leave this above the table's use, or any
+  // supply.
+  (use_once_closed(db, table_id, trim_id) - kept_in_batch(db, table_id, trim_id)).clamp(
+    0,
+    max_amount,
+  )
+}
+
+// What was on a table when the trim's amount was last changed, with its draws and hand-backs since,
+// including those of an open batch. It may be negative.
+fn use_once_closed(db: State, table_id: Str, trim_id: Str) -> Int {
+  claim result == use_that_would_count(db, table_id, trim_id)
 
   (start, used) = (db.pace_start(trim_id), db.used_at(table_id, trim_id))
   if start.moment is none { return used }
   last_tally = start.last_tallies.get(table_id) else none
   kept_then = kept_between(db, table_id, trim_id, last_tally, start.moment)
   since = kept_between(db, table_id, trim_id, start.moment, none)
-
-  // Striking out an older draw and not its hand-back can leave this above `used`, or any supply.
-  (max(0, min(kept_then, used - since)) + since).clamp(0, max_amount)
+  max(0, min(kept_then, used - since)) + since
 }
 
-// The trims in the costume of which no table has any use that counts.
+fn kept_in_batch(db: State, table_id: Str, trim_id: Str) -> Int {
+  claim result == slips_in_batch(db, table_id, trim_id)
+
+  batch_id = db.open_batch_id(table_id) else return 0
+  kept_between(db, table_id, trim_id, batch_id, none)
+}
+
+// The trims in the costume of which no table has any use that counts, or will once it's closed.
 pub fn unused_trims(db: State) -> List<Text> {
   claim every id: Text {
     result.has(id) == (db.is_in_costume(id) and not has_use(db, id))
@@ -39,7 +81,7 @@ pub fn unused_trims(db: State) -> List<Text> {
   table_ids = db.worktables.all().keys()
   db.trims.all().keys().filter(id => {
     db.trims.get(id)?.is_dropped == false
-      and table_ids.all(table_id => measured_use(db, table_id, id) == 0)
+      and table_ids.all(table_id => use_once_closed(db, table_id, id) <= 0)
   })
 }
 

@@ -2,9 +2,9 @@
 import fields
 import server/backend { User }
 import ../share/amounts { Amount, Count, max_amount }
-import ../share/forecast { Standing }
+import ../share/forecast { OpenBatch, Standing }
 import ./costume
-import ./mid_batch { measured_use, on_table }
+import ./mid_batch { measured_use, on_table, open_batch }
 import ./state
 import ./state { State }
 import ./trims
@@ -29,6 +29,7 @@ pub data TableTrim {
   used: Amount,
   measured: Count,
   measured_use: Amount,
+  batch: OpenBatch?,
 }
 
 pub TableTrim is fields.Fields
@@ -67,6 +68,7 @@ export query of_table(user: User, db: State, id: Text) -> TableReport {
     every row in result.trims {
       is_standing_of(db, row.trim, row.standing)
         and is_use_at(db, id, row.trim.id, row.used, row.measured, row.measured_use)
+        and row.batch == open_batch(db, id, row.trim.id)
     }
   }
 
@@ -95,6 +97,7 @@ fn table_trim(db: State, table_id: Str, trim_id: Str) -> TableTrim {
     result.trim.id == trim_id
       and is_standing_of(db, result.trim, result.standing)
       and is_use_at(db, table_id, result.trim.id, result.used, result.measured, result.measured_use)
+      and result.batch == open_batch(db, table_id, trim_id)
   }
 
   whole = trim_standing(db, trim_id)
@@ -104,6 +107,7 @@ fn table_trim(db: State, table_id: Str, trim_id: Str) -> TableTrim {
     used: db.used_at(table_id, trim_id),
     measured: db.measured_at(table_id, trim_id),
     measured_use: measured_use(db, table_id, trim_id),
+    batch: open_batch(db, table_id, trim_id),
   }
 }
 
@@ -131,6 +135,7 @@ pub fn trim_standing(db: State, id: Str) -> TrimStanding {
     in_store: stock.in_store(),
     on_tables: shares.sum(((lying, _)) => lying),
     measured_on_tables: shares.sum(((lying, counted)) => min(lying, counted)),
+    batches: table_ids.filter_map(table_id => open_batch(db, table_id, id)),
   }
 
   TrimStanding { trim: trims.shown(id, saved), standing }
@@ -154,6 +159,7 @@ pub spec fn is_standing_of(db: State, trim: trims.Trim, standing: Standing) -> B
     and standing.on_tables == on_tables
     and standing.measured_use == min(counted, max_amount)
     and standing.measured_on_tables == both
+    and standing.batches == table_ids.filter_map(id => open_batch(db, id, trim.id))
     and standing.finished == db.finished
     and standing.copies == (db.costume?.copies else 0)
     and if db.is_valid() and db.index_adds_up() { standing.measured == db.costumes_with(trim.id) }

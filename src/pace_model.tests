@@ -6,10 +6,13 @@ import test_tabs { css }
 import extra/data_table { Query }
 import server/scenarios { TestClient }
 import ../share/amounts { Hundredths, Quantity }
-import ../share/forecast { Pace }
+import ../share/forecast { OpenBatch, Pace }
 import ./main { play }
 import ./trims { TrimDetails }
-import ./workroom { Workroom, drawing, handing_back, open_workroom, refusal, set_amount }
+import ./workroom {
+  Workroom, batch_at, closing, drawing, handing_back, open_workroom, refusal, resize_refusal,
+  set_amount, starting,
+}
 import ./ledger
 import ./recording
 import ./trim_report
@@ -30,6 +33,8 @@ type Move =
   | finish(Place, Few)
   | strike_out(u8)
   | correct(u8, Few)
+  | start_or_resize(Place, Few)
+  | close(Place)
 
 // `time` is the number of the move. `had_use` says whether any use of the trim counted at the time.
 data Happening {
@@ -39,6 +44,15 @@ data Happening {
   used: Int = 0,
   costumes: Int = 0,
   had_use: Bool = false,
+  is_in_open_batch: Bool = false,
+}
+
+fn settled(happenings: [Happening]) -> List<Happening> {
+  happenings.filter(it => not it.is_in_open_batch)
+}
+
+fn batched(happenings: [Happening]) -> List<Happening> {
+  happenings.filter(it => it.is_in_open_batch)
 }
 
 // When a trim was given an amount, and when each table had last recorded a tally by then.
@@ -67,16 +81,21 @@ fn lying_since(happenings: [Happening], time: Int) -> Int {
   max(0, min(used(happenings.filter(it => it.time > time)), used(happenings)))
 }
 
-fn Diary.on_table(self, place: Place) -> Int { lying_since(@at(place), last_tally(@at(place))) }
+fn Season.on_table(self, diary: Diary, place: Place) -> Int {
+  if @has_batch(place) { 0 } else { lying_since(diary.at(place), last_tally(diary.at(place))) }
+}
 
-fn Diary.use_that_counts(self, place: Place) -> Int {
-  earlier = @at(place).filter(it => it.time < @start.time)
-  later = @at(place).filter(it => it.time > @start.time)
+fn Diary.use_that_counts(self, place: Place) -> Int { @use_in(settled(@at(place)), place) }
+fn Diary.use_once_closed(self, place: Place) -> Int { @use_in(@at(place), place) }
+
+fn Diary.use_in(self, happenings: [Happening], place: Place) -> Int {
+  earlier = happenings.filter(it => it.time < @start.time)
+  later = happenings.filter(it => it.time > @start.time)
   max(0, lying_since(earlier, @start.last_tallies[Int(place)]) + used(later))
 }
 
 fn Diary.costumes_that_count(self, place: Place) -> Int {
-  costumes(@at(place).filter(it => it.time > @start.time and it.had_use))
+  costumes(settled(@at(place)).filter(it => it.time > @start.time and it.had_use))
 }
 
 fn Diary.set_amount(edit self, amount: Int, time: Int) {
@@ -124,7 +143,30 @@ type Season {
   diaries: List<Diary>,
   entries: List<(Text, Place)> = [],
   tallies: List<Happening> = [],
+  sizes: List<Int> = [0, 0],  // Each table's open batch, or 0 if it has none.
   time: Int = 0,
+}
+
+fn Season.has_batch(self, place: Place) -> Bool { @sizes[Int(place)] > 0 }
+
+fn made_in_batch(tallies: [Happening], place: Place) -> Int {
+  costumes(batched(tallies).filter(it => it.place == place))
+}
+
+fn to_go(tallies: [Happening], sizes: [Int], place: Place) -> Int {
+  max(0, sizes[Int(place)] - made_in_batch(tallies, place))
+}
+
+fn fits(tallies: [Happening], sizes: [Int]) -> Bool {
+  costumes(tallies) + Place.all.sum(place => to_go(tallies, sizes, place)) <= 100
+}
+
+fn Season.open_batches(self, diary: Diary) -> List<OpenBatch> {
+  Place.all.filter(place => @has_batch(place)).map(place => OpenBatch {
+    kept: max(0, min(used(batched(diary.at(place))), used(diary.at(place)))),
+    finished: made_in_batch(@tallies, place),
+    to_go: to_go(@tallies, @sizes, place),
+  })
 }
 
 // Notes the entry that was just recorded, and gives its id.
@@ -157,12 +199,15 @@ fn Season.make(edit self, move: Move) {
     :draw(place, choice, tens) => @move_trim(place, choice % @diaries.size, 10 * tens)
     :hand_back(place, choice, count) => @move_trim(place, choice % @diaries.size, -count)
     :finish(place, count) => {
-      call = Server.recording.finish(table_id(@room, place), count)
-      if refusal(leader(@room, place), call) != "" { return }
-      tally = Happening { entry_id: @note_entry(place), time: @time, place, costumes: count }
+      refused =
+        refusal(leader(@room, place), Server.recording.finish(table_id(@room, place), count))
+      var tally = Happening { ..@happening(place), costumes: count }
+      expect (refused == "") == fits(@tallies + [tally], @sizes)
+      if refused != "" { return }
+      tally.entry_id = @note_entry(place)
       @tallies.push(tally)
       for edit diary in @diaries {
-        had_use = Place.all.any(anywhere => diary.use_that_counts(anywhere) > 0)
+        had_use = Place.all.any(anywhere => diary.use_once_closed(anywhere) > 0)
         if diary.is_in_costume { diary.happenings.push(Happening { ..tally, had_use }) }
       }
     }
@@ -176,6 +221,40 @@ fn Season.make(edit self, move: Move) {
     :correct(choice, count) => if not @tallies.is_empty() {
       @correct(choice % @tallies.size, count)
     }
+    :start_or_resize(place, few) => @start_or_resize(place, 2 * few * few)
+    :close(place) => if @has_batch(place) { @close(place) }
+  }
+}
+
+fn Season.happening(self, place: Place) -> Happening {
+  Happening { entry_id: "", time: @time, place, is_in_open_batch: @has_batch(place) }
+}
+
+fn Season.start_or_resize(edit self, place: Place, size: Int) {
+  (client, at) = (leader(@room, place), table_id(@room, place))
+  refused = if @has_batch(place) {
+    resize_refusal(client, at, batch_at(@room, at), size)
+  } else {
+    refusal(client, starting(at, size))
+  }
+
+  var sizes = copy @sizes
+  sizes[Int(place)] = size
+  expect (refused == "") == fits(@tallies, sizes)
+  if refused == "" { @sizes = sizes }
+}
+
+// The model then forgets that there ever was a batch.
+fn Season.close(edit self, place: Place) {
+  leader(@room, place).send(closing(@room, table_id(@room, place)))
+  @sizes[Int(place)] = 0
+  settle(edit @tallies, place)
+  for edit diary in @diaries { settle(edit diary.happenings, place) }
+}
+
+fn settle(edit happenings: List<Happening>, place: Place) {
+  for edit happening in happenings {
+    if happening.place == place { happening.is_in_open_batch = false }
   }
 }
 
@@ -183,7 +262,9 @@ fn Season.make(edit self, move: Move) {
 fn Season.correct(edit self, which: Int, count: Few) {
   wrong = copy @tallies[which]
   refused = refusal(leader(@room, wrong.place), Server.ledger.correct(wrong.entry_id, count))
-  expect (refused == "") == (costumes(@tallies) - wrong.costumes + count <= 100)
+  var corrected = copy @tallies
+  corrected[which].costumes = count
+  expect (refused == "") == fits(corrected, @sizes)
   if refused != "" { return }
   right = Happening { ..wrong, entry_id: @note_entry(wrong.place), costumes: count }
   @tallies[which] = right
@@ -205,7 +286,8 @@ fn Season.move_trim(edit self, place: Place, which: Int, amount: Int) {
   }
 
   if refusal(leader(@room, place), call) != "" { return }
-  happening = Happening { entry_id: @note_entry(place), time: @time, place, used: amount }
+  entry_id = @note_entry(place)
+  happening = Happening { ..@happening(place), entry_id, used: amount }
   @diaries[which].happenings.push(happening)
 }
 
@@ -216,10 +298,11 @@ fn Season.check_forecasts(self) {
     amount = Place.all.sum(place => diary.use_that_counts(place))
     made = Place.all.sum(place => diary.costumes_that_count(place))
     expect standing.pace() == diary.pace(amount, made) and standing.measured == made
-    expect standing.on_tables == Place.all.sum(place => diary.on_table(place))
+    expect standing.on_tables == Place.all.sum(place => @on_table(diary, place))
+    expect standing.batches == @open_batches(diary)
 
     // In the best case, each table hands back what's lying on it.
-    sewn_on = Place.all.sum(place => max(0, diary.use_that_counts(place) - diary.on_table(place)))
+    sewn_on = Place.all.sum(place => max(0, diary.use_that_counts(place) - @on_table(diary, place)))
     expect standing.at_best().pace() == diary.pace(sewn_on, made)
     expect standing.finished == costumes(@tallies)
     for i in 0..=@tallies.size { expect report.history[i].finished == costumes(@tallies[..i]) }
@@ -279,16 +362,19 @@ test "every pace is measured on just the costumes and the use that count" (moves
 test "so is the pace of one trim, in seasons in which everything happens to it" {
   set_time_limit(5m)
   var dice = random.new(each(1..=20))
+  kinds = each(16, 21)  // The first leaves out batches.
   compare_with_model(List.filled_by(40, _ => {
     (place, choice, few) = (Place.all[dice.below(2)], u8(dice.below(256)), 1 + dice.below(6))
-    match dice.below(16) {
+    match dice.below(kinds) {
       0 => Move.drop_or_restore(0)
       1..=3 => Move.set_amount(0, 1 + dice.below(3))
       4..=6 => Move.draw(place, 0, few)
       7..=8 => Move.hand_back(place, 0, few)
       9..=11 => Move.finish(place, few)
       12..=14 => Move.strike_out(choice)
-      else => Move.correct(choice, few)
+      15 => Move.correct(choice, few)
+      16..=18 => Move.start_or_resize(place, few)
+      else => Move.close(place)
     }
   }))
 }

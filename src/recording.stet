@@ -63,7 +63,13 @@ export mutation finish(user: User, edit db: State, edit tx: Tx, table_id: Text, 
       db.stock_of(trim_id) == (old db).stock_of(trim_id)
         and db.costumes_with(trim_id)
           == (old db).costumes_with(trim_id)
-            + if db.is_in_costume(trim_id) and has_use(old db, trim_id) { costumes } else { 0 }
+            + if db.is_in_costume(trim_id)
+                and has_use(old db, trim_id)
+                and db.open_batches.row(table_id) is none {
+                  costumes
+                } else {
+                  0
+                }
     }
   }
 

@@ -115,7 +115,7 @@ export mutation update(
     match (old db).restorable_pace(id, changed.per_costume) {
       some(start) => identical(db.pace_start(id), start)
       none => every entry_id: Text {
-        if db.ledger.row(entry_id) is some(entry) { not db.counts_for(entry, id) }
+        if db.ledger.row(entry_id) is some(entry) { not db.would_count(entry, id) }
       }
     }
   }

@@ -11,18 +11,28 @@ pub spec fn has_same_use(was: State, db: State) -> Bool {
 
 pub spec fn has_use(db: State, trim_id: Str) -> Bool {
   any table_id: Text {
-    db.worktables.row(table_id) is not none and use_that_counts(db, table_id, trim_id) > 0
+    db.worktables.row(table_id) is not none and use_that_would_count(db, table_id, trim_id) > 0
   }
 }
 
 pub spec fn use_that_counts(db: State, table_id: Str, trim_id: Str) -> Int {
+  max(0, use_that_would_count(db, table_id, trim_id) - slips_in_batch(db, table_id, trim_id))
+}
+
+// The same with the table's batch closed, but it may be negative.
+spec fn use_that_would_count(db: State, table_id: Str, trim_id: Str) -> Int {
   start = db.pace_start(trim_id)
   if start.moment is none { return db.used_at(table_id, trim_id) }
   later = slips_between(db, table_id, trim_id, start.moment, none)
   used_then = db.used_at(table_id, trim_id) - later
   since_tally =
     slips_between(db, table_id, trim_id, start.last_tallies.get(table_id) else none, start.moment)
-  max(0, max(0, min(since_tally, used_then)) + later)
+  max(0, min(since_tally, used_then)) + later
+}
+
+spec fn slips_in_batch(db: State, table_id: Str, trim_id: Str) -> Int {
+  batch = db.open_batches.row(table_id) else return 0
+  slips_between(db, table_id, trim_id, batch.id, none)
 }
 
 // The draws less the hand-backs, added up from the whole ledger.
