@@ -4,7 +4,9 @@ import server/scenarios { kill, start }
 import ../share/forecast { Pace }
 import ./main { play }
 import ./mid_season { tally_of, figures, strike_out_tally, table_paces }
-import ./workroom { Workroom, drawing, edit_trim, handing_back, open_workroom, set_amount }
+import ./workroom {
+  Workroom, closing, drawing, edit_trim, handing_back, open_workroom, set_amount, starting,
+}
 import ./ledger
 import ./recording
 import ./trim_report
@@ -141,5 +143,45 @@ test "an old hand-back whose draw is struck out doesn't lower the new pace" {
     room.ana.send(Server.recording.finish(room.window, 5))
     room.ana.send(Server.ledger.strike_out(mistake))
     expect real_pace(room) == Pace { amount: 100, costumes: 5 }
+  })
+}
+
+// Window has 30 plumes left over, starts a batch, draws 200 and finishes 5. Dora then asks for 20.
+fn double_in_open_batch() -> Workroom {
+  room = open_workroom()
+  room.ana.send(drawing(room.window, room.plumes, 30))
+  room.ana.send(starting(room.window, 20))
+  room.ana.send(drawing(room.window, room.plumes, 200))
+  room.ana.send(Server.recording.finish(room.window, 5))
+  set_amount(room, room.plumes, 20)
+  room
+}
+
+test "a batch that was open at the change never counts, even by a later correction" {
+  play(() => {
+    room = double_in_open_batch()
+    room.ana.send(drawing(room.window, room.braid, 40))
+    room.ana.send(Server.recording.finish(room.window, 15))
+    room.ana.send(drawing(room.window, room.plumes, 70))
+    room.ana.send(closing(room, room.window))
+    room.ana.send(drawing(room.window, room.plumes, 42))
+    room.ana.send(Server.recording.finish(room.window, 2))
+    room.ana.send(Server.ledger.correct(tally_of(room, 15), 14))
+    expect real_pace(room) == Pace { amount: 42, costumes: 2 }
+
+    // The braid's amount didn't change, so the batch counts for that.
+    braid = room.ana.send(Server.trim_report.one(room.braid)).standing
+    expect braid.real_pace() == Pace { amount: 40_00, costumes: 16 }
+  })
+}
+
+test "putting the amount back makes that batch count again" {
+  play(() => {
+    room = double_in_open_batch()
+    is_still_open = each(true, false)
+    if is_still_open { set_amount(room, room.plumes, 10) }
+    room.ana.send(closing(room, room.window))
+    set_amount(room, room.plumes, 10)
+    expect real_pace(room) == Pace { amount: 230, costumes: 5 }
   })
 }

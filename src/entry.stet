@@ -24,7 +24,8 @@ pub data Entry {
   design: Int = 0,  // For finished costumes, this says which trims they have (designs.stet).
   correction: Correction? = none,
 
-  // The trims in that design of which no use counted, when these costumes were recorded.
+  // The trims in that design that these costumes never count for. When they were recorded, no use
+  // of the trim counted, or its amount had changed in the middle of their batch.
   unused_trims: List<Text> = [],
 
   batch_id: Text? = none,  // The batch that was open at its table.

@@ -10,7 +10,8 @@ import ./state { State }
 // What a table has drawn of a trim, and kept, since it last finished a costume that has it. A table
 // with an open batch is left out.
 pub fn on_table(db: State, table_id: Str, trim_id: Str) -> Int {
-  spec slips = slips_between(db, table_id, trim_id, db.last_tally_with(table_id, trim_id), none)
+  spec slips =
+    slips_between(db, table_id, trim_id, db.last_tally_with(table_id, trim_id), none, none)
   claim if db.open_batches.row(table_id) is none {
     result == max(0, min(slips, db.used_at(table_id, trim_id)))
   } else {
@@ -44,6 +45,8 @@ pub fn open_batch(db: State, table_id: Str, trim_id: Str) -> OpenBatch? {
 pub fn measured_use(db: State, table_id: Str, trim_id: Str) -> Amount {
   claim result == min(use_that_counts(db, table_id, trim_id), max_amount)
 
+  if db.is_batch_outdated(table_id, trim_id) { return 0 }
+
   // Striking out an older draw and not its hand-back can leave this above the table's use, or any
   // supply.
   (use_once_closed(db, table_id, trim_id) - kept_in_batch(db, table_id, trim_id)).clamp(
@@ -53,12 +56,17 @@ pub fn measured_use(db: State, table_id: Str, trim_id: Str) -> Amount {
 }
 
 // What was on a table when the trim's amount was last changed, with its draws and hand-backs since,
-// including those of an open batch. It may be negative.
+// including those of an open batch. If it had a batch open then, it's just those since that was
+// closed. It may be negative.
 fn use_once_closed(db: State, table_id: Str, trim_id: Str) -> Int {
   claim result == use_that_would_count(db, table_id, trim_id)
 
   (start, used) = (db.pace_start(trim_id), db.used_at(table_id, trim_id))
   if start.moment is none { return used }
+  if start.open_batch_ids.get(table_id) is some(outdated) {
+    return kept_between(db, table_id, trim_id, start.moment, none, skipped: outdated)
+  }
+
   last_tally = start.last_tallies.get(table_id) else none
   kept_then = kept_between(db, table_id, trim_id, last_tally, start.moment)
   since = kept_between(db, table_id, trim_id, start.moment, none)
@@ -72,22 +80,33 @@ fn kept_in_batch(db: State, table_id: Str, trim_id: Str) -> Int {
   kept_between(db, table_id, trim_id, batch_id, none)
 }
 
-// The trims in the costume of which no table has any use that counts, or will once it's closed.
-pub fn unused_trims(db: State) -> List<Text> {
+// The trims in the costume that a table's new costumes will never count for. Either no table has
+// any use that counts, even with its batch closed, or this one's batch began with another amount.
+pub fn unused_trims(db: State, table_id: Str) -> List<Text> {
   claim every id: Text {
-    result.has(id) == (db.is_in_costume(id) and not has_use(db, id))
+    result.has(id)
+      == (db.is_in_costume(id) and (is_outdated(db, table_id, id) or not has_use(db, id)))
   }
 
   table_ids = db.worktables.all().keys()
   db.trims.all().keys().filter(id => {
     db.trims.get(id)?.is_dropped == false
-      and table_ids.all(table_id => use_once_closed(db, table_id, id) <= 0)
+      and (db.is_batch_outdated(table_id, id)
+        or table_ids.all(other => use_once_closed(db, other, id) <= 0))
   })
 }
 
-// Both ends are places in the ledger. Where one is none, there's no limit on that side.
-fn kept_between(db: State, table_id: Str, trim_id: Str, start: Text?, end: Text?) -> Int {
-  claim result == slips_between(db, table_id, trim_id, start, end)
+// Both ends are places in the ledger. Where one is none, there's no limit on that side. What
+// belongs to the batch `skipped` is left out.
+fn kept_between(
+  db: State,
+  table_id: Str,
+  trim_id: Str,
+  start: Text?,
+  end: Text?,
+  skipped: Text? = none,
+) -> Int {
+  claim result == slips_between(db, table_id, trim_id, start, end, skipped)
 
   var kept = 0
   spec var unread = db.ledger.contents()
@@ -102,14 +121,16 @@ fn kept_between(db: State, table_id: Str, trim_id: Str, start: Text?, end: Text?
       }
     }
 
-    invariant kept + unread.entry_list().sum(it => kept_by(it, table_id, trim_id, start, end))
-      == slips_between(db, table_id, trim_id, start, end)
+    invariant kept
+        + unread.entry_list().sum(it => kept_by(it, table_id, trim_id, start, end, skipped))
+      == slips_between(db, table_id, trim_id, start, end, skipped)
 
-    kept += row.value().effect().used
+    entry = row.value()
+    if skipped is none or entry.batch_id != skipped { kept += entry.effect().used }
     spec unread = unread.without(row.key())
   }
 
   prove every it in unread.entry_list() { identical(unread.get(it.key), some(it.value)) }
-  prove every it in unread.entry_list() { kept_by(it, table_id, trim_id, start, end) == 0 }
+  prove every it in unread.entry_list() { kept_by(it, table_id, trim_id, start, end, skipped) == 0 }
   kept
 }

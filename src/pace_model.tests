@@ -55,8 +55,20 @@ fn batched(happenings: [Happening]) -> List<Happening> {
   happenings.filter(it => it.is_in_open_batch)
 }
 
+const not_yet = 1_000_000
+
 // When a trim was given an amount, and when each table had last recorded a tally by then.
-data Start { amount: Int = 10, time: Int = 0, last_tallies: List<Int> = [0, 0] }
+// `closings` has when each closed the batch that it had open then, or 0 if it had none.
+data Start {
+  amount: Int = 10,
+  time: Int = 0,
+  last_tallies: List<Int> = [0, 0],
+  closings: List<Int> = [0, 0],
+}
+
+fn Start.note_closing(edit self, place: Place, time: Int) {
+  if @closings[Int(place)] == not_yet { @closings[Int(place)] = time }
+}
 
 // `given_up` has each start that was left for another amount, and when that was.
 data Diary {
@@ -89,19 +101,31 @@ fn Diary.use_that_counts(self, place: Place) -> Int { @use_in(settled(@at(place)
 fn Diary.use_once_closed(self, place: Place) -> Int { @use_in(@at(place), place) }
 
 fn Diary.use_in(self, happenings: [Happening], place: Place) -> Int {
+  closed = @start.closings[Int(place)]
+  if closed > 0 {
+    return max(0, used(happenings.filter(it => it.time > closed)))
+  }
+
   earlier = happenings.filter(it => it.time < @start.time)
   later = happenings.filter(it => it.time > @start.time)
   max(0, lying_since(earlier, @start.last_tallies[Int(place)]) + used(later))
 }
 
 fn Diary.costumes_that_count(self, place: Place) -> Int {
-  costumes(settled(@at(place)).filter(it => it.time > @start.time and it.had_use))
+  from = max(@start.time, @start.closings[Int(place)])
+  costumes(settled(@at(place)).filter(it => it.time > from and it.had_use))
 }
 
-fn Diary.set_amount(edit self, amount: Int, time: Int) {
+fn Diary.set_amount(edit self, amount: Int, time: Int, sizes: [Int]) {
   if amount == @start.amount { return }
   @given_up.push((@start, time))
-  @start = Start { amount, time, last_tallies: Place.all.map(place => last_tally(@at(place))) }
+  @start = Start {
+    amount,
+    time,
+    last_tallies: Place.all.map(place => last_tally(@at(place))),
+    closings: sizes.map(size => if size > 0 { not_yet } else { 0 }),
+  }
+
   for (start, ended) in @given_up {
     if start.amount == amount and last_tally(@happenings) < ended { @start = start }
   }
@@ -194,7 +218,7 @@ fn Season.make(edit self, move: Move) {
     :set_amount(choice, tens) => {
       edit diary = @diaries[choice % @diaries.size]
       set_amount(@room, diary.trim_id, pieces(10 * tens))
-      diary.set_amount(10 * tens, @time)
+      diary.set_amount(10 * tens, @time, @sizes)
     }
     :draw(place, choice, tens) => @move_trim(place, choice % @diaries.size, 10 * tens)
     :hand_back(place, choice, count) => @move_trim(place, choice % @diaries.size, -count)
@@ -244,12 +268,16 @@ fn Season.start_or_resize(edit self, place: Place, size: Int) {
   if refused == "" { @sizes = sizes }
 }
 
-// The model then forgets that there ever was a batch.
+// The model then forgets that there ever was a batch, unless an amount changed in it.
 fn Season.close(edit self, place: Place) {
   leader(@room, place).send(closing(@room, table_id(@room, place)))
   @sizes[Int(place)] = 0
   settle(edit @tallies, place)
-  for edit diary in @diaries { settle(edit diary.happenings, place) }
+  for edit diary in @diaries {
+    settle(edit diary.happenings, place)
+    diary.start.note_closing(place, @time)
+    for edit given_up in diary.given_up { given_up.0.note_closing(place, @time) }
+  }
 }
 
 fn settle(edit happenings: List<Happening>, place: Place) {

@@ -10,6 +10,9 @@ pub data PaceStart {
   // By table, the place of the last tally that it had recorded. What it drew after that was still
   // on it. This is saved, so that striking out the tally can't bring older use into the pace.
   last_tallies: Map<Text, Text?> = Map(),
+
+  // By table, the batch that it had open. Nothing counts there until after that one is closed.
+  open_batch_ids: Map<Text, Text> = Map(),
 }
 
 pub PaceStart is store.Row { last_tallies as "last_batches" }
@@ -21,6 +24,12 @@ pub fn State.pace_start(self, trim_id: Str) -> PaceStart {
   @pace_starts.get(trim_id) else PaceStart {}
 }
 
+// Whether a table's open batch is one that a trim's pace started in, and will never go by.
+pub fn State.is_batch_outdated(self, table_id: Str, trim_id: Str) -> Bool {
+  batch_id = @open_batch_id(table_id) else return false
+  @pace_start(trim_id).open_batch_ids.get(table_id) == batch_id
+}
+
 // Call this when a trim's amount changes from `was` to `amount`. `moment` is a new id.
 pub fn State.restart_pace(edit self, trim_id: Str, was: Int, amount: Int, moment: Str) {
   @start_new_design()
@@ -28,6 +37,7 @@ pub fn State.restart_pace(edit self, trim_id: Str, was: Int, amount: Int, moment
     design: @design,
     moment: Text(moment),
     last_tallies: Map.of(@worktables.all().keys(), id => (id, @last_tally_with(id, trim_id))),
+    open_batch_ids: Map.of(@open_batches.all().to_list(), ((id, batch)) => (id, batch.id)),
   }
 
   if start.design > @design { panic("a pace never starts in the future") }

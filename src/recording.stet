@@ -83,7 +83,7 @@ export mutation finish(user: User, edit db: State, edit tx: Tx, table_id: Text, 
     amount: costumes,
     recorded: signature(tx),
     design: db.design,
-    unused_trims: unused_trims(db),
+    unused_trims: unused_trims(db, table_id),
     batch_id: db.open_batch_id(table_id),
   }
 

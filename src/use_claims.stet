@@ -16,28 +16,50 @@ pub spec fn has_use(db: State, trim_id: Str) -> Bool {
 }
 
 pub spec fn use_that_counts(db: State, table_id: Str, trim_id: Str) -> Int {
+  if is_outdated(db, table_id, trim_id) { return 0 }
   max(0, use_that_would_count(db, table_id, trim_id) - slips_in_batch(db, table_id, trim_id))
 }
 
-// The same with the table's batch closed, but it may be negative.
+// Whether a table's open batch was already open when the trim's pace started.
+spec fn is_outdated(db: State, table_id: Str, trim_id: Str) -> Bool {
+  db.open_batches.row(table_id) is some(batch)
+    and db.pace_start(trim_id).open_batch_ids.get(table_id) == batch.id
+}
+
+// `use_that_counts` with the table's batch closed, but it may be negative.
 spec fn use_that_would_count(db: State, table_id: Str, trim_id: Str) -> Int {
   start = db.pace_start(trim_id)
   if start.moment is none { return db.used_at(table_id, trim_id) }
-  later = slips_between(db, table_id, trim_id, start.moment, none)
+  outdated = start.open_batch_ids.get(table_id)
+  later = slips_between(db, table_id, trim_id, start.moment, none, outdated)
+  if outdated is not none { return later }
   used_then = db.used_at(table_id, trim_id) - later
-  since_tally =
-    slips_between(db, table_id, trim_id, start.last_tallies.get(table_id) else none, start.moment)
+  since_tally = slips_between(
+    db,
+    table_id,
+    trim_id,
+    start.last_tallies.get(table_id) else none,
+    start.moment,
+    none,
+  )
   max(0, min(since_tally, used_then)) + later
 }
 
 spec fn slips_in_batch(db: State, table_id: Str, trim_id: Str) -> Int {
   batch = db.open_batches.row(table_id) else return 0
-  slips_between(db, table_id, trim_id, batch.id, none)
+  slips_between(db, table_id, trim_id, batch.id, none, none)
 }
 
 // The draws less the hand-backs, added up from the whole ledger.
-spec fn slips_between(db: State, table_id: Str, trim_id: Str, start: Text?, end: Text?) -> Int {
-  db.ledger.contents().entry_list().sum(row => kept_by(row, table_id, trim_id, start, end))
+spec fn slips_between(
+  db: State,
+  table_id: Str,
+  trim_id: Str,
+  start: Text?,
+  end: Text?,
+  skipped: Text?,
+) -> Int {
+  db.ledger.contents().entry_list().sum(row => kept_by(row, table_id, trim_id, start, end, skipped))
 }
 
 spec fn is_slip_between(
@@ -60,9 +82,11 @@ spec fn kept_by(
   trim_id: Str,
   start: Text?,
   end: Text?,
+  skipped: Text?,
 ) -> Int {
   if is_slip_between(row.key, row.value, table_id, trim_id, start, end)
-      and row.value.struck_out is none {
+      and row.value.struck_out is none
+      and (if skipped is not none { row.value.batch_id != skipped }) {
     row.value.amount * onto_table(row.value.kind)
   } else {
     0
@@ -71,7 +95,7 @@ spec fn kept_by(
 
 // No entry for finished costumes, whether it's added or struck out, changes the use that counts.
 pub proof fn a_tally_changes_no_use(was: State, db: State, id: Text) {
-  require differ_by_a_tally(was, db, id)
+  require differ_by_a_tally(was, db, id) and identical(db.open_batches, was.open_batches)
   require every trim_id: Text {
     identical(db.pace_start(trim_id), was.pace_start(trim_id)) and every table_id: Text {
       db.used_at(table_id, trim_id) == was.used_at(table_id, trim_id)
@@ -86,7 +110,17 @@ pub proof fn a_tally_changes_no_use(was: State, db: State, id: Text) {
     }
   } by {
     start = was.pace_start(trim_id)
-    a_tally_is_no_slip(was, db, id, table_id, trim_id, start.moment, none)
+    a_tally_is_no_slip(
+      was,
+      db,
+      id,
+      table_id,
+      trim_id,
+      start.moment,
+      none,
+      start.open_batch_ids.get(table_id),
+    )
+    a_tally_is_no_slip(was, db, id, table_id, trim_id, was.open_batch_id(table_id), none, none)
     a_tally_is_no_slip(
       was,
       db,
@@ -95,6 +129,7 @@ pub proof fn a_tally_changes_no_use(was: State, db: State, id: Text) {
       trim_id,
       start.last_tallies.get(table_id) else none,
       start.moment,
+      none,
     )
   }
 }
@@ -113,16 +148,17 @@ proof fn a_tally_is_no_slip(
   trim_id: Str,
   start: Text?,
   end: Text?,
+  skipped: Text?,
 ) {
   require differ_by_a_tally(was, db, id)
 
-  claim slips_between(db, table_id, trim_id, start, end)
-    == slips_between(was, table_id, trim_id, start, end)
+  claim slips_between(db, table_id, trim_id, start, end, skipped)
+    == slips_between(was, table_id, trim_id, start, end, skipped)
 
   sums_agree(
     was.ledger.contents(),
     db.ledger.contents(),
-    row => kept_by(row, table_id, trim_id, start, end),
+    row => kept_by(row, table_id, trim_id, start, end, skipped),
   )
 }
 
