@@ -108,8 +108,13 @@ fn work_at_own_table(admin: TestClient, leader: TestClient, leader_id: Str, name
     leader_ids: [leader_id],
   }))
 
-  leader.send(starting(table_id, 10))
   leader.send(drawing(table_id, trim_id, 1000))
   leader.send(handing_back(table_id, trim_id, 1))
+  leader.send(Server.recording.finish(table_id, 1))
+
+  // If the batch had the trim's only draw, the other table's tallies would rightly name it in
+  // `awaited`. The test would take that for a leak, unless it stopped checking the whole ledger.
+  leader.send(starting(table_id, 10))
+  leader.send(drawing(table_id, trim_id, 100))
   leader.send(Server.recording.finish(table_id, 1))
 }

@@ -42,12 +42,20 @@ pub spec fn State.would_count(self, entry: Entry, trim_id: Str) -> Bool {
     and not entry.unused_trims.has(trim_id)
 }
 
-spec fn is_waiting(entry: Entry, open: SpecMap<Text, Batch>) -> Bool {
-  open.get(entry.table_key()) is some(batch) and entry.batch_id == batch.id
+// `open` has the open batches, by table.
+spec fn is_waiting(entry: Entry, trim_id: Str, open: SpecMap<Text, Batch>) -> Bool {
+  (open.get(entry.table_key()) is some(batch) and entry.batch_id == batch.id)
+    or awaits_others(entry, trim_id, open)
+}
+
+spec fn awaits_others(entry: Entry, trim_id: Str, open: SpecMap<Text, Batch>) -> Bool {
+  (any it in entry.awaited { it.trim_id == trim_id }) and every it in entry.awaited {
+    if it.trim_id == trim_id { open.get(it.table_id)?.id == it.batch_id }
+  }
 }
 
 pub spec fn State.counts_for(self, entry: Entry, trim_id: Str) -> Bool {
-  @would_count(entry, trim_id) and not is_waiting(entry, @open_batches.contents())
+  @would_count(entry, trim_id) and not is_waiting(entry, trim_id, @open_batches.contents())
 }
 
 // How many of an entry's costumes count for a trim.
@@ -78,7 +86,7 @@ pub spec fn State.costumes_with(self, trim_id: Str) -> Int {
         and has_trim(entry.design, trim, present)
         and entry.design >= first
         and not entry.unused_trims.has(trim_id)
-        and not is_waiting(entry, open) {
+        and not is_waiting(entry, trim_id, open) {
       entry.amount
     } else {
       0

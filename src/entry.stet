@@ -12,6 +12,9 @@ pub data Signature { user_id: Text, at: Moment }
 // Both are entries' ids. They differ if the one that's replaced was a correction itself.
 pub data Correction { replaces: Text, place: Text }
 
+// Another table's batch, which was open and had some use of a trim.
+pub data Awaited { trim_id: Text, table_id: Text, batch_id: Text }
+
 // `amount` is in steps of the trim's unit, or else it's a number of finished costumes.
 pub data Entry {
   kind: EntryKind,
@@ -29,6 +32,10 @@ pub data Entry {
   unused_trims: List<Text> = [],
 
   batch_id: Text? = none,  // The batch that was open at its table.
+
+  // If all the use of a trim was in other tables' open batches, these costumes don't count for it
+  // until one of those is closed.
+  awaited: List<Awaited> = [],
 }
   where (table_id is none) == (kind is :delivery | :write_off)
     and (trim_id is none) == (kind is :finish)
@@ -101,6 +108,9 @@ pub data EntryIndexes {
 
   // Those of them that belong to a batch, by table and batch.
   in_batch: store.Index<(Text, Text)>,
+
+  // Those of them that awaited other tables' batches, by table.
+  awaiting: store.Index<Text>,
 }
 
 pub EntryIndexes is store.Indexes<Text, Entry> {
@@ -135,6 +145,14 @@ pub EntryIndexes is store.Indexes<Text, Entry> {
       @in_batch.has(key) == ((old @in_batch).has(key) or is_added)
     }
 
+    claim every key: Text {
+      is_added = entry.kind is :finish
+        and entry.struck_out is none
+        and entry.table_id == key
+        and not entry.awaited.is_empty()
+      @awaiting.has(key) == ((old @awaiting).has(key) or is_added)
+    }
+
     table_id = entry.table_id else return
     @by_table.add(table_id)
     if entry.trim_id is some(trim_id) { @slips.add((table_id, trim_id)) }
@@ -147,6 +165,7 @@ pub EntryIndexes is store.Indexes<Text, Entry> {
       }
 
       if entry.batch_id is some(batch_id) { @in_batch.add((table_id, batch_id)) }
+      if not entry.awaited.is_empty() { @awaiting.add(table_id) }
       for trim_id in Set.of(entry.unused_trims) {
         @unused.add_amount((table_id, entry.design, trim_id), entry.amount)
       }

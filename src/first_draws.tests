@@ -3,7 +3,8 @@ import test_tabs { css }
 import server/scenarios
 import ./main { play }
 import ./mid_season { tally_of, figures, strike_out_tally, table_paces }
-import ./workroom { Workroom, drawing, open_workroom, set_amount }
+import ./workroom { Workroom, closing, drawing, open_workroom, set_amount, starting }
+import ./worktables { TableDetails }
 import ./ledger
 import ./recording
 
@@ -72,5 +73,33 @@ test "costumes still count when a mistyped draw is struck out and recorded again
     room.ana.send(drawing(room.window, room.plumes, 220))
     expect figures(room.ana.open_tab("/trims/{room.plumes}"))
       == ["Runs out at costume 96", "11 pcs +10%", "10 pcs"]
+  })
+}
+
+test "costumes wait for another table's batch, if it has all that was drawn" {
+  play(() => {
+    room = open_workroom()
+    leader_ids = copy room.ana.send(Server.worktables.list())[0].details.leader_ids
+    hall = room.dora.send(Server.worktables.add(TableDetails { name: "Hall", leader_ids }))
+    for table_id in [room.window, hall] {
+      room.ana.send(starting(table_id, 20))
+      room.ana.send(drawing(table_id, room.plumes, 200))
+    }
+
+    // If these counted, the pace would be 1.
+    is_batch = each(false, true)
+    if is_batch { room.beto.send(starting(room.door, 20)) }
+    room.beto.send(Server.recording.finish(room.door, 20))
+    if is_batch { room.beto.send(closing(room, room.door)) }
+    room.beto.send(drawing(room.door, room.plumes, 20))
+    tab = room.ana.open_tab("/trims/{room.plumes}")
+    expect figures(tab)[1] == "None yet"
+
+    // Either batch will do, and a later one at the same table doesn't make them wait again.
+    first = each(room.window, hall)
+    room.ana.send(closing(room, first))
+    room.ana.send(starting(first, 20))
+    tab.reload()
+    expect figures(tab)[1] == "11 pcs +10%"
   })
 }

@@ -4,7 +4,7 @@ part use_claims
 
 import ../share/amounts { Amount, max_amount }
 import ../share/forecast { OpenBatch }
-import ./entry { Entry, onto_table }
+import ./entry { Awaited, Entry, onto_table }
 import ./state { State }
 
 // What a table has drawn of a trim, and kept, since it last finished a costume that has it. A table
@@ -93,6 +93,24 @@ pub fn unused_trims(db: State, table_id: Str) -> List<Text> {
     db.trims.get(id)?.is_dropped == false
       and (db.is_batch_outdated(table_id, id)
         or table_ids.all(other => use_once_closed(db, other, id) <= 0))
+  })
+}
+
+// The batches that a table's new costumes have to wait for. If they counted while all the use of a
+// trim was left out, the next small draw would make a pace that's far too low.
+pub fn awaited_batches(db: State, table_id: Str) -> List<Awaited> {
+  if db.open_batches.size() == 0 { return [] }
+  db.trims.all().keys().flat_map(trim_id => awaited_for(db, table_id, trim_id))
+}
+
+fn awaited_for(db: State, table_id: Str, trim_id: Str) -> List<Awaited> {
+  if use_once_closed(db, table_id, trim_id) > 0 { return [] }
+  users = db.worktables.all().keys().filter(id => use_once_closed(db, id, trim_id) > 0)
+  if users.any(id => measured_use(db, id, trim_id) > 0) { return [] }
+  users.map(id => Awaited {
+    trim_id,
+    table_id: id,
+    batch_id: db.open_batch_id(id) else panic("only an open batch keeps use from counting"),
   })
 }
 

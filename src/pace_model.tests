@@ -36,7 +36,9 @@ type Move =
   | start_or_resize(Place, Few)
   | close(Place)
 
-// `time` is the number of the move. `had_use` says whether any use of the trim counted at the time.
+// `time` is the number of the move. `had_use` says whether any use of the trim counted at the time,
+// or would have with no batches, and `awaits` has the other table if that was all in its open
+// batch.
 data Happening {
   entry_id: Text,
   time: Int,
@@ -45,6 +47,7 @@ data Happening {
   costumes: Int = 0,
   had_use: Bool = false,
   is_in_open_batch: Bool = false,
+  awaits: Place? = none,
 }
 
 fn settled(happenings: [Happening]) -> List<Happening> {
@@ -113,7 +116,7 @@ fn Diary.use_in(self, happenings: [Happening], place: Place) -> Int {
 
 fn Diary.costumes_that_count(self, place: Place) -> Int {
   from = max(@start.time, @start.closings[Int(place)])
-  costumes(settled(@at(place)).filter(it => it.time > from and it.had_use))
+  costumes(settled(@at(place)).filter(it => it.time > from and it.had_use and it.awaits is none))
 }
 
 fn Diary.set_amount(edit self, amount: Int, time: Int, sizes: [Int]) {
@@ -232,7 +235,12 @@ fn Season.make(edit self, move: Move) {
       @tallies.push(tally)
       for edit diary in @diaries {
         had_use = Place.all.any(anywhere => diary.use_once_closed(anywhere) > 0)
-        if diary.is_in_costume { diary.happenings.push(Happening { ..tally, had_use }) }
+        other = Place.all[1 - Int(place)]
+        is_alone = diary.use_once_closed(place) == 0 and diary.use_that_counts(other) == 0
+        awaits = if is_alone { some(other) } else { none }
+        if diary.is_in_costume {
+          diary.happenings.push(Happening { ..tally, had_use, awaits })
+        }
       }
     }
     :strike_out(choice) => {
@@ -283,6 +291,7 @@ fn Season.close(edit self, place: Place) {
 fn settle(edit happenings: List<Happening>, place: Place) {
   for edit happening in happenings {
     if happening.place == place { happening.is_in_open_batch = false }
+    if happening.awaits == place { happening.awaits = none }
   }
 }
 

@@ -8,7 +8,9 @@ import ../share/entry_kinds { EntryKind }
 import ./access
 import ./batches { costumes_left }
 import ./entry { Entry, Note, Signature, into_store, onto_table }
-import ./mid_batch { a_tally_changes_no_use, has_same_use, has_use, unused_trims }
+import ./mid_batch {
+  a_tally_changes_no_use, awaited_batches, has_same_use, has_settled_use, unused_trims,
+}
 import ./state { Refusal, State }
 import ./trims
 
@@ -64,7 +66,7 @@ export mutation finish(user: User, edit db: State, edit tx: Tx, table_id: Text, 
         and db.costumes_with(trim_id)
           == (old db).costumes_with(trim_id)
             + if db.is_in_costume(trim_id)
-                and has_use(old db, trim_id)
+                and has_settled_use(old db, trim_id)
                 and db.open_batches.row(table_id) is none {
                   costumes
                 } else {
@@ -85,6 +87,7 @@ export mutation finish(user: User, edit db: State, edit tx: Tx, table_id: Text, 
     design: db.design,
     unused_trims: unused_trims(db, table_id),
     batch_id: db.open_batch_id(table_id),
+    awaited: awaited_batches(db, table_id),
   }
 
   record(edit db, edit tx, entry, "costumes")

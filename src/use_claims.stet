@@ -9,6 +9,16 @@ pub spec fn has_same_use(was: State, db: State) -> Bool {
   }
 }
 
+// Whether some table has use that counts, and that closing its batch wouldn't take away.
+pub spec fn has_settled_use(db: State, trim_id: Str) -> Bool {
+  any table_id: Text {
+    db.worktables.row(table_id) is not none
+      and use_that_counts(db, table_id, trim_id) > 0
+      and use_that_would_count(db, table_id, trim_id) > 0
+  }
+}
+
+// Whether some table would have use that counts, if every batch were closed.
 pub spec fn has_use(db: State, trim_id: Str) -> Bool {
   any table_id: Text {
     db.worktables.row(table_id) is not none and use_that_would_count(db, table_id, trim_id) > 0
