@@ -35,6 +35,9 @@
 
 /* Forms */
 .field-row { display: grid; grid-template-columns: repeat(auto-fit, minmax(7rem, 1fr)); gap: 1rem; align-items: start }
+/* A field with its button beside it. */
+.one-line { display: grid; grid-template-columns: minmax(0, 1fr) auto; gap: .75rem; align-items: end }
+.one-line button { align-self: end }
 .short-form { max-width: 30rem }
 .short-form fieldset { display: block; margin: 0; padding: 0; border: 0 }
 

@@ -18,6 +18,7 @@ pub TrimStanding is fields.Fields
 pub data Overview {
   costume: costume.Costume?,
   finished: Count,
+  under_way: Int,
   trims: List<TrimStanding>,
   tables: List<worktables.Worktable>,
 }
@@ -50,13 +51,16 @@ export query everything(user: User, db: State) -> Overview {
   }
 
   claim if succeeds {
-    result.finished == db.finished and result.costume?.copies == db.costume?.copies
+    result.finished == db.finished
+      and result.under_way == db.under_way()
+      and result.costume?.copies == db.costume?.copies
   }
 
   standings = db.trims.all().keys().map(id => trim_standing(db, id))
   Overview {
     costume: costume.shown(db),
     finished: db.finished,
+    under_way: db.under_way(),
     trims: standings.filter(it => not it.trim.is_dropped),
     tables: db.worktables.all().keys().map(id => worktables.shown(db, user, id)),
   }

@@ -18,7 +18,11 @@ view ForecastScreen() at "/" in Shell {
   if @workroom.costume is some(prototype) and not @rows.is_empty() {
     <div class="banner sequined">
       <Answer prototype={prototype} finished={@workroom.finished} rows={@rows}/>
-      <Progress prototype={prototype} finished={@workroom.finished}/>
+      <Progress
+        prototype={prototype}
+        finished={@workroom.finished}
+        under_way={@workroom.under_way}
+      />
     </div>
     <LowPaceWarnings rows={@rows}/>
     <OwnTables workroom={@workroom}/>
@@ -82,7 +86,7 @@ view Answer(prototype: Costume, finished: Int, rows: List<TrimStanding>) {
   </hgroup>
 }
 
-view Progress(prototype: Costume, finished: Int) {
+view Progress(prototype: Costume, finished: Int, under_way: Int) {
   var today = locale.local_date(Clock.now())
   live left = prototype.copies - finished
 
@@ -97,6 +101,7 @@ view Progress(prototype: Costume, finished: Int) {
   <div class="progress">
     <p><strong>{finished.with_commas()}</strong> " of {prototype.copies.with_commas()} finished"</p>
     <progress aria-label="Costumes finished" value="{finished}" max="{prototype.copies}"></progress>
+    if under_way > 0 { <p>"{under_way.with_commas()} under way"</p> }
     if @left > 0 and prototype.parade is some(parade) and @today is some(day) {
       <p>{countdown(time.days_between(day, parade), @left)}</p>
     }

@@ -1,6 +1,3 @@
-.batch { display: grid; grid-template-columns: minmax(0, 1fr) auto; gap: .75rem; align-items: end }
-.batch button { align-self: end }
-
 .slip-line {
   display: grid;
   grid-template-columns: auto minmax(0, 1fr) 7rem;

@@ -42,11 +42,18 @@ pub view Recorder(report: TableReport) {
 }
 
 view DrawForm(table_id: Text, rows: List<TableTrim>) {
-  action fill_in(batch: Copies) {
+  // Only a table with no open batch says how many costumes it's drawing for.
+  action fill_in(costumes: Copies?) {
     skip if running
 
     for i, row in rows {
-      quantity = row.trim.unit.as_typed(row.standing.for_costumes(batch))
+      amount = match (row.batch, costumes) {
+        (some(batch), _) => row.standing.for_batch(batch)
+        (none, some(wanted)) => row.standing.for_costumes(wanted)
+        (none, none) => return
+      }
+
+      quantity = row.trim.unit.as_typed(amount)
       await form_state.enter("draw", "lines[{i}].quantity", quantity)
     }
   }
@@ -56,10 +63,14 @@ view DrawForm(table_id: Text, rows: List<TableTrim>) {
     return
   }
 
-  <form class="batch" on.submit={fill_in(form)}>
-    <Field label="Costumes in this batch" name="batch" inputmode="numeric" required/>
-    <button>"Fill in the amounts"</button>
-  </form>
+  if rows[0].batch is none {
+    <form class="one-line" on.submit={fill_in(form)}>
+      <Field label="Costumes in this batch" name="costumes" inputmode="numeric" required/>
+      <button>"Fill in the amounts"</button>
+    </form>
+  } else {
+    <button on.click={fill_in(none)}>"Fill in the amounts"</button>
+  }
   <form
     id="draw"
     key={table_id}

@@ -3,6 +3,7 @@ import extra/data_table
 import ../../share/forecast
 import ../../src/ledger
 import ../../src/overview { TableReport }
+import ./batch_forms { BatchForms, BatchStatus }
 import ./entries { LatestEntries }
 import ./figures { TablePace, suggestion }
 import ./layout { Shell }
@@ -24,9 +25,12 @@ view TableScreen(id: Text) at "/tables/{id}" in Shell {
         "{led_by(@worktable)} · {@worktable.finished.with_noun("costume", "costumes")} finished"
       </p>
     </hgroup>
+    <BatchStatus worktable={@worktable}/>
   </header>
   <div class="bench" class.mine={@worktable.is_mine}>
-    if @worktable.is_mine { <Recorder report={@report}/> }
+    if @worktable.is_mine {
+      <div class="stack"><BatchForms worktable={@worktable}/><Recorder report={@report}/></div>
+    }
     <div class="stack">
       <h2>"This table's use"</h2>
       <UseTable report={@report}/>

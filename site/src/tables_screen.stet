@@ -2,6 +2,7 @@
 import icons { Icon }
 import ../../src/account
 import ../../src/worktables { Worktable }
+import ./batch_forms { BatchStatus }
 import ./layout { Shell }
 import ./table_form { EditTableDialog, NewTableDialog }
 
@@ -51,6 +52,7 @@ view TableCard(worktable: Worktable, is_designer: Bool) {
       <strong>{worktable.finished.with_commas()}</strong>
       if worktable.finished == 1 { " costume finished" } else { " costumes finished" }
     </p>
+    <BatchStatus worktable={worktable}/>
     if @is_editing {
       <EditTableDialog worktable={worktable} on.close={@is_editing = false}/>
     }

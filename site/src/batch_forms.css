@@ -1,0 +1,1 @@
+.batch-status { width: fit-content; font-size: .95rem }
