@@ -19,7 +19,7 @@
 
 .drift { display: inline; font-family: var(--font-sans); font-weight: 600; white-space: nowrap }
 
-.on-tables, .goes-by { display: block; font-size: .78rem }
+.in-batches, .on-tables, .goes-by { display: block; font-size: .78rem }
 
 @media print { .screen-only, .account { display: none } }
 

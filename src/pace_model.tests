@@ -346,11 +346,14 @@ fn Season.check_forecasts(self) {
   }
 }
 
-// The line starts at what the pace leaves out. The chart is as high as its end, or as the supply.
+// The line starts at what the pace leaves out, less what batches hold. The chart is as high as its
+// end, or as the supply.
 fn Season.prototype_line(self, diary: Diary) -> Text {
   first = costumes(@tallies) - Place.all.sum(place => diary.costumes_that_count(place))
-  low = max(0, used(diary.happenings) - Place.all.sum(place => diary.use_that_counts(place)))
-  high = low + (100 - first) * diary.start.amount
+  each = diary.start.amount
+  held = @open_batches(diary).sum(it => max(0, min(it.kept - each * it.finished, each * it.to_go)))
+  low = max(0, used(diary.happenings) - Place.all.sum(place => diary.use_that_counts(place)) - held)
+  high = low + (100 - first) * each
   top = max(high, if diary.trim_id == @room.plumes { 1050 } else { 1000 })
   heights = [low, high].map(amount => (100.0 - 100.0 * F64(amount) / F64(top)).to_fixed(1))
   "{first}.0,{heights[0]} 100.0,{heights[1]}"

@@ -58,6 +58,14 @@ pub fn suggestion(unit: Unit, standing: Standing) -> Text {
   standing.suggested().map(each => unit.show(each)) else "—"
 }
 
+pub view InBatches(unit: Unit, standing: Standing) {
+  live held = standing.in_batches(standing.pace())
+
+  if @held > 0 {
+    " " <small class="muted in-batches">"+{unit.show(@held)} in batches"</small>
+  }
+}
+
 pub view OnTables(unit: Unit, standing: Standing) {
   if standing.leaning() is not :neither {
     " "

@@ -31,7 +31,10 @@ view ForecastScreen() at "/" in Shell {
         <span>"Next, " <a href="/tables">"add the tables and their leaders"</a> "."</span>
       </p>
     }
-    <div class="row"><h2>"Trim by trim"</h2><div class="end"><RunwayLegend/></div></div>
+    <div class="row">
+      <h2>"Trim by trim"</h2>
+      <div class="end"><RunwayLegend has_batches={@workroom.under_way > 0}/></div>
+    </div>
     <ul class="runways">
       for row in @rows key row.trim.id { <RunwayRow row={row}/> }
     </ul>

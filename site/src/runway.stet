@@ -1,7 +1,7 @@
 // One trim's row in the forecast.
 import ../../share/forecast { Standing }
 import ../../src/overview { TrimStanding }
-import ./figures { OnTables, RealPace, Verdict, suggestion }
+import ./figures { InBatches, OnTables, RealPace, Verdict, suggestion }
 import ./swatch { TrimLink }
 
 pub view RunwayRow(row: TrimStanding) {
@@ -19,7 +19,11 @@ pub view RunwayRow(row: TrimStanding) {
     <dl class="figures">
       <div>
         <dt>"In the store"</dt>
-        <dd>{@unit.show(@standing.in_store)}<OnTables unit={@unit} standing={@standing}/></dd>
+        <dd>
+          {@unit.show(@standing.in_store)}
+          <InBatches unit={@unit} standing={@standing}/>
+          <OnTables unit={@unit} standing={@standing}/>
+        </dd>
       </div>
       <div><dt>"Prototype"</dt><dd>{@unit.show(@standing.prototype)}</dd></div>
       <div>
@@ -33,8 +37,8 @@ pub view RunwayRow(row: TrimStanding) {
   </li>
 }
 
-// A bar from the first costume to the last: those that are finished, those that the store covers,
-// and those that would go without.
+// A bar from the first costume to the last: those that are finished, those that the store and the
+// batches cover, and those that would go without.
 view Runway(standing: Standing) {
   live reach =
     standing.runs_out_at(standing.pace()).map(costume => costume - 1) else standing.copies
@@ -54,10 +58,13 @@ view Runway(standing: Standing) {
   </div>
 }
 
-pub view RunwayLegend() {
+pub view RunwayLegend(has_batches: Bool) {
   <p class="legend muted" aria-hidden="true">
     <span><i class="finished"></i>"Finished"</span>
-    <span><i class="covered"></i>"Covered by the store"</span>
+    <span>
+      <i class="covered"></i>
+      if has_batches { "Covered by the store and batches" } else { "Covered by the store" }
+    </span>
     <span><i class="bare"></i>"Would go without"</span>
   </p>
 }

@@ -3,7 +3,7 @@ import icons { Icon }
 import extra/data_table { Query }
 import ../../share/forecast { Pace }
 import ../../src/overview { TrimStanding }
-import ./figures { LowPaceWarnings, MidBatchNote, OnTables, per_costume }
+import ./figures { InBatches, LowPaceWarnings, MidBatchNote, OnTables, per_costume }
 import ./layout { Shell }
 import ./short_table { ShortTable }
 import ./swatch { TrimLink }
@@ -59,6 +59,7 @@ view ShoppingTable(rows: List<TrimStanding>) {
         "prototype" => <ToBuy row={row} pace={row.standing.prototype_pace()}/>
         else => {
           "{row.trim.unit.show(row.standing.in_store)}"
+          <InBatches unit={row.trim.unit} standing={row.standing}/>
           <OnTables unit={row.trim.unit} standing={row.standing}/>
         }
       }

@@ -5,7 +5,9 @@ import ../../share/forecast
 import ../../share/forecast { Pace }
 import ../../src/account
 import ../../src/trim_report { TrimReport }
-import ./figures { LowPaceWarning, RealPace, TablePace, Verdict, per_costume, suggestion }
+import ./figures {
+  InBatches, LowPaceWarning, RealPace, TablePace, Verdict, per_costume, suggestion,
+}
 import ./layout { Field, Shell }
 import ./short_table { ShortTable }
 import ./supply_forms { DeliveryButton, WriteOffButton }
@@ -18,6 +20,7 @@ view TrimScreen(id: Text) at "/trims/{id}" in Shell {
   live trim = @report.trim
   live standing = @report.standing
   live has_forecast = @standing.copies > 0 and not @trim.is_dropped
+  live excess = @standing.excess(@standing.pace())
 
   <title>{@trim.name}</title>
   <header>
@@ -32,7 +35,13 @@ view TrimScreen(id: Text) at "/trims/{id}" in Shell {
     }
   </header>
   <dl class="stats">
-    <div><dt>"In the store"</dt><dd>{@trim.unit.show(@standing.in_store)}</dd></div>
+    <div>
+      <dt>"In the store"</dt>
+      <dd>
+        {@trim.unit.show(@standing.in_store)}
+        if @has_forecast { <InBatches unit={@trim.unit} standing={@standing}/> }
+      </dd>
+    </div>
     <div><dt>"On the prototype"</dt><dd>{@trim.unit.show(@standing.prototype)}</dd></div>
     <div>
       <dt>"Real pace"</dt>
@@ -51,6 +60,9 @@ view TrimScreen(id: Text) at "/trims/{id}" in Shell {
   }
   if @has_forecast {
     <LowPaceWarning name={@trim.name} standing={@standing}/>
+    if @excess > 0 {
+      <p class="alert">"Open batches drew {@trim.unit.show(@excess)} more than they need."</p>
+    }
     <div class="columns forecast">
       <div class="card wide">
         <UseChart unit={@trim.unit} standing={@standing} history={@report.history}/>
@@ -98,13 +110,19 @@ view Advice(report: TrimReport) {
 view BestCase(report: TrimReport) {
   live unit = report.trim.unit
   live best = report.standing.at_best()
+  live takers = if report.standing.batches.is_empty() {
+    "batches that aren't finished"
+  } else {
+    "tables with no open batch"
+  }
+
   live fate: Text = match @best.runs_out_at(@best.pace()) {
     some(costume) => "runs out at costume {costume.with_commas()}"
     none => "lasts"
   }
 
   <p class="muted best-case">
-    "Another {@unit.show(report.standing.on_tables)} went to batches that aren't finished. If that counts as remaining, each can have {suggestion(@unit, @best)}, and at the pace so far it {@fate}."
+    "Another {@unit.show(report.standing.on_tables)} went to {@takers}. If that counts as remaining, each can have {suggestion(@unit, @best)}, and at the pace so far it {@fate}."
   </p>
 }
 

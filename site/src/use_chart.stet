@@ -1,7 +1,7 @@
 // Draws how much of a trim had been used as the costumes were finished, and where that's heading.
 // The drawing is a square from 0 to 100 that's stretched to fit, and its labels are HTML, so that
 // they stay readable on a phone.
-import ../../share/amounts { Unit }
+import ../../share/amounts { Amount, Copies, Unit }
 import ../../share/forecast { Standing }
 import ../../src/trim_report { Milestone }
 
@@ -14,12 +14,16 @@ fn Scale.point(self, costume: F64, amount: F64) -> Point {
 
 fn Scale.at(self, costume: Int, amount: Int) -> Point { @point(F64(costume), F64(amount)) }
 
-// Where the real pace leads, which is to the end of the supply or else to the last costume.
-fn Scale.heading(self, standing: Standing) -> Point {
-  pace = standing.pace()
-  each = F64(pace.amount) / F64(pace.costumes)
-  more = min(F64(standing.left()), F64(standing.in_store) / each)
-  @point(F64(standing.finished) + more, F64(standing.used) + more * each)
+// Where it leads if every `per` costumes take `amount`, which is to the end of the supply or else
+// to the last costume. What batches hold is already drawn, so the line is level while that lasts.
+fn Scale.ahead(self, standing: Standing, amount: Amount, per: Copies) -> List<Point> {
+  (finished, used, left) = (F64(standing.finished), F64(standing.used), F64(standing.left()))
+  (each, held) = (F64(amount) / F64(per), F64(standing.parts_held(amount, per)) / F64(per))
+  var points: List<Point> = [@point(finished, used)]
+  if held > 0.0 { points.push(@point(finished + held / each, used)) }
+  more = if amount == 0 { left } else { min(left, (F64(standing.in_store) + held) / each) }
+  points.push(@point(finished + more, used + more * each - held))
+  points
 }
 
 fn line(points: [Point]) -> Text {
@@ -29,10 +33,14 @@ fn line(points: [Point]) -> Text {
 pub view UseChart(unit: Unit, standing: Standing, history: List<Milestone>) {
   live supply = standing.used + standing.in_store
 
-  // The prototype's line starts here. More can count than was used, if an older draw is struck out.
+  // The prototype's line starts here. What batches hold is for the costumes on that line, so it
+  // isn't left out. More can count than was used, if an older draw is struck out.
   live left_out = Milestone {
     finished: standing.finished - standing.measured,
-    used: max(0, standing.used - standing.measured_use),
+    used: max(
+      0,
+      standing.used - standing.measured_use - standing.in_batches(standing.prototype_pace()),
+    ),
   }
 
   live planned = @left_out.used + standing.prototype * (standing.copies - @left_out.finished)
@@ -42,7 +50,8 @@ pub view UseChart(unit: Unit, standing: Standing, history: List<Milestone>) {
   }
 
   live now = @scale.at(standing.finished, standing.used)
-  live heading = @scale.heading(standing)
+  live at_this_pace = @scale.ahead(standing, standing.pace().amount, standing.pace().costumes)
+  live heading = @at_this_pace[@at_this_pace.size - 1]
   live supply_y = @scale.at(0, @supply).y
   live runs_out_at = standing.runs_out_at(standing.pace())
 
@@ -66,15 +75,9 @@ pub view UseChart(unit: Unit, standing: Standing, history: List<Milestone>) {
           ])}
         />
         if @runs_out_at is not none and standing.suggested() is some(each) {
-          <polyline
-            class="rationed"
-            points={line([
-              @now,
-              @scale.at(standing.copies, standing.used + each * standing.left()),
-            ])}
-          />
+          <polyline class="rationed" points={line(@scale.ahead(standing, each, 1))}/>
         }
-        <polyline class="heading" points={line([@now, @heading])}/>
+        <polyline class="heading" points={line(@at_this_pace)}/>
         <polyline class="real" points={line(history.map(it => @scale.at(it.finished, it.used)))}/>
       </svg>
       <span class="supply-label" style.top="{@supply_y}%">"Supply: {unit.show(@supply)}"</span>

@@ -1,0 +1,219 @@
+// What the screens forecast while batches are open.
+import test_tabs { BrowserTab, css }
+import server/scenarios { kill, start }
+import ../share/amounts { Copies, Quantity }
+import ./batch_screens { asking_to_close, filled_in, resize_on_screen, start_on_screen }
+import ./main { play }
+import ./mid_season { figures, table_paces }
+import ./trim_report { points }
+import ./workroom { Workroom, closing, drawing, handing_back, open_workroom, set_amount, starting }
+import ./ledger
+import ./recording
+import ./trims
+
+with scenarios, test_tabs
+
+// The costume has 10 of the 1,050 plumes, and no other trim.
+fn plumes_only() -> Workroom {
+  room = open_workroom()
+  room.dora.send(Server.trims.set_dropped(room.braid, true))
+  room
+}
+
+fn at_window(room: Workroom, size: Copies, drawn: Quantity, finished: Copies) {
+  room.ana.send(starting(room.window, size))
+  room.ana.send(drawing(room.window, room.plumes, drawn))
+  room.ana.send(Server.recording.finish(room.window, finished))
+}
+
+fn window_screen(room: Workroom) -> BrowserTab { room.ana.open_tab("/tables/{room.window}") }
+fn plumes_screen(room: Workroom) -> BrowserTab { room.ana.open_tab("/trims/{room.plumes}") }
+
+// Gives the verdict, the real pace, what each can have, what's in the store and what to buy.
+fn outlook(room: Workroom) -> List<Text> {
+  tab = plumes_screen(room)
+  to_buy = tab.texts(css(".advice > p > strong"))[1..]
+  shown = figures(tab) + [tab.texts(css(".stats dd"))[0], to_buy.first() else "Nothing"]
+
+  // The forecast's row has to agree.
+  tab.visit("/")
+  row = tab.texts(css("dd"))
+  expect tab.texts(css(".verdict")) + row[2..] == shown[..3] and row[0].starts_with(shown[3])
+  tab.close()
+  shown
+}
+
+test "a batch's draw isn't taken for its first costume's, and waste shows once it's closed" {
+  play(() => {
+    room = plumes_only()
+    tab = window_screen(room)
+    start_on_screen(tab, 20)
+    expect filled_in(tab) == "200"
+    tab.click("Record the draw")
+    room.ana.send(Server.recording.finish(room.window, 1))
+    for _ in 0..2 {
+      expect outlook(room)
+        == ["Lasts", "None yet", "10 pcs", "850 pcs +190 pcs in batches", "Nothing"]
+      tab.visit("/")
+      expect tab.is_visible("19 under way") and tab.count(css(".on-tables, .mid-batch")) == 0
+      tab.visit("/shopping")
+      expect tab.is_visible("There's nothing to buy.")
+      tab.visit("/tables/{room.window}")
+      expect tab.is_visible("Batch of 20, 19 to go") and not tab.is_visible(asking_to_close)
+      kill()
+      start([])
+    }
+
+    room.ana.send(drawing(room.window, room.plumes, 50))
+    room.ana.send(Server.recording.finish(room.window, 19))
+    room.ana.send(handing_back(room.window, room.plumes, 10))
+    expect outlook(room) == ["Only just lasts", "None yet", "10 pcs", "810 pcs", "Nothing"]
+    tab.reload()
+    expect tab.is_visible(asking_to_close)
+    tab.click("Close the batch")
+    expect outlook(room)
+      == ["Runs out at costume 88", "12 pcs +20%", "10 pcs", "810 pcs", "150 pcs"]
+  })
+}
+
+test "what a batch holds depends on the amount, and follows corrections" {
+  play(() => {
+    room = plumes_only()
+    at_window(room, 20, 240, 20)
+    room.ana.send(closing(room, room.window))
+    room.beto.send(starting(room.door, 20))
+    room.beto.send(drawing(room.door, room.plumes, 200))
+    room.beto.send(Server.recording.finish(room.door, 5))
+    in_store = "610 pcs +140 pcs in batches"
+    expect outlook(room) == ["Runs out at costume 88", "12 pcs +20%", "10 pcs", in_store, "150 pcs"]
+
+    tab = plumes_screen(room)
+    expect tab.is_visible("Measured on 20 of the 25 finished costumes.")
+    expect table_paces(tab) == ["12 pcs +20%", "None yet"]
+    expect tab.is_visible("With 75 costumes to go, each can have 10 pcs, which leaves 10 pcs over.")
+    tab.type("Try an amount per costume (pcs)", "10")
+    expect tab.is_visible("That lasts, with 10 pcs to spare.")
+    tab.type("Try an amount per costume (pcs)", "11")
+    expect tab.is_visible("That runs out at costume 94.")
+
+    // The top of the chart is the supply. 140 plumes last 11.7 costumes, and 150 last 15 at 10
+    // each.
+    expect points(tab, "heading") == "25.0,58.1 36.7,58.1 87.5,0.0"
+    expect points(tab, "rationed") == "25.0,58.1 40.0,58.1 100.0,1.0"
+    tab.visit("/")
+    expect tab.attribute(css(".runway"), "aria-label") == "25 finished, 62 covered, 13 without"
+    tab.visit("/shopping")
+    expect tab.texts(css("tbody td"))
+      == ["Plumes", in_store, "Buy 150 pcs at 12 pcs each", "Nothing at 10 pcs each"]
+
+    entries = room.beto.send(Server.ledger.latest_at(room.door))
+    room.beto.send(Server.ledger.correct(entries[0].id, 4))
+    expect outlook(room)[3] == "610 pcs +152 pcs in batches"
+    room.beto.send(Server.ledger.strike_out(entries[1].id))
+    expect outlook(room)
+      == ["Runs out at costume 92", "12 pcs +20%", "10 pcs", "810 pcs", "102 pcs"]
+    door = room.beto.open_tab("/tables/{room.door}")
+    expect door.is_visible("Batch of 20, 16 to go") and filled_in(door) == "160"
+  })
+}
+
+test "what a batch drew beyond its need isn't available to anyone" {
+  play(() => {
+    room = plumes_only()
+    room.ana.send(starting(room.window, 10))
+    room.ana.send(drawing(room.window, room.plumes, 600))
+    expect outlook(room)
+      == ["Runs out at costume 56", "None yet", "5 pcs", "450 pcs +100 pcs in batches", "450 pcs"]
+    expect plumes_screen(room).texts(css(".alert"))
+      == ["Open batches drew 500 pcs more than they need."]
+
+    room.ana.send(handing_back(room.window, room.plumes, 500))
+    expect outlook(room)[0] == "Lasts" and plumes_screen(room).count(css(".alert")) == 0
+    resize_on_screen(window_screen(room), 5)
+    expect outlook(room)[0] == "Only just lasts"
+    room.ana.send(closing(room, room.window))
+    expect outlook(room) == ["Runs out at costume 96", "None yet", "9 pcs", "950 pcs", "50 pcs"]
+    expect room.ana.open_tab("/").texts(css(".on-tables")) == ["+100 pcs on tables"]
+  })
+}
+
+test "a batch that follows the suggestion doesn't lower it" {
+  play(() => {
+    room = plumes_only()
+    room.dora.send(Server.recording.write_off(room.plumes, 250, ""))
+    room.ana.send(starting(room.window, 20))
+    tab = window_screen(room)
+    expect filled_in(tab) == "160"
+    tab.click("Record the draw")
+    expect outlook(room)[2] == "8 pcs"
+    room.ana.send(Server.recording.finish(room.window, 16))
+    expect outlook(room) == ["Runs out at costume 81", "None yet", "8 pcs", "640 pcs", "200 pcs"]
+    expect filled_in(window_screen(room)) == ""
+  })
+}
+
+test "after a new amount in mid-batch, the pace starts with the next batch" {
+  play(() => {
+    room = plumes_only()
+    at_window(room, 20, 200, 5)
+    set_amount(room, room.plumes, 20)
+    expect outlook(room)
+      == ["Runs out at costume 53", "None yet", "10 pcs", "850 pcs +100 pcs in batches", "950 pcs"]
+    room.ana.send(drawing(room.window, room.plumes, 200))
+    room.ana.send(Server.recording.finish(room.window, 15))
+    room.ana.send(closing(room, room.window))
+    expect outlook(room) == ["Runs out at costume 53", "None yet", "8 pcs", "650 pcs", "950 pcs"]
+    at_window(room, 10, 210, 10)
+    room.ana.send(closing(room, room.window))
+    expect outlook(room)
+      == ["Runs out at costume 51", "21 pcs +5%", "6 pcs", "440 pcs", "1,030 pcs"]
+  })
+}
+
+test "a table with no batch works beside one that has" {
+  play(() => {
+    room = plumes_only()
+    at_window(room, 20, 200, 10)
+    room.beto.send(drawing(room.door, room.plumes, 120))
+    room.beto.send(Server.recording.finish(room.door, 10))
+    room.beto.send(drawing(room.door, room.plumes, 30))
+    expect outlook(room) == [
+      "Runs out at costume 71",
+      "15 pcs +50%",
+      "10 pcs",
+      "700 pcs +50 pcs in batches",
+      "450 pcs",
+    ]
+    expect room.ana.open_tab("/").texts(css(".on-tables")) == ["+30 pcs on tables"]
+    expect plumes_screen(room).texts(css(".best-case")) == [
+      "Another 30 pcs went to tables with no open batch. If that counts as remaining, each can have 10 pcs, and at the pace so far it runs out at costume 88.",
+    ]
+  })
+}
+
+test "no line of the chart passes the supply while a batch's trim lasts" {
+  play(() => {
+    room = plumes_only()
+    at_window(room, 20, 200, 1)
+    tab = plumes_screen(room)
+
+    // The top is the supply, and both lines end at 1,000.
+    expect points(tab, "supply") == "0.0,0.0 100.0,0.0"
+    expect points(tab, "heading") == "1.0,81.0 20.0,81.0 100.0,4.8"
+    expect points(tab, "planned") == "1.0,99.0 100.0,4.8"
+  })
+}
+
+test "striking out an older draw can't make more available than was supplied" {
+  play(() => {
+    room = plumes_only()
+    room.ana.send(drawing(room.window, room.plumes, 100))
+    mistake = copy room.ana.send(Server.ledger.latest_at(room.window))[0].id
+    room.ana.send(handing_back(room.window, room.plumes, 50))
+    room.ana.send(starting(room.window, 20))
+    room.ana.send(drawing(room.window, room.plumes, 200))
+    room.ana.send(Server.ledger.strike_out(mistake))
+    expect outlook(room)
+      == ["Lasts", "None yet", "10 pcs", "900 pcs +150 pcs in batches", "Nothing"]
+  })
+}
