@@ -20,6 +20,7 @@
 .drift { display: inline; font-family: var(--font-sans); font-weight: 600; white-space: nowrap }
 
 .in-batches, .on-tables, .goes-by { display: block; font-size: .78rem }
+.in-batches { font-family: var(--font-sans); letter-spacing: normal }
 
 @media print { .screen-only, .account { display: none } }
 

@@ -3,7 +3,8 @@
 
 1,000 costumes with 20 trims each make a ledger of over 20,000 entries. The first trim is 100 costumes
 short, so the tables race for the last of it. The totals have to be exact, and to survive a kill.
-Every trim's amount is changed at the start, and the last 100 counts are corrected.
+Every trim's amount is changed at the start, and the last 100 counts are corrected. Half of the
+tables do all their work in one batch, which stays open over a kill and is then closed.
 Last, no request that a leader could send may tie the server up or flood that ledger.
 """
 import json
@@ -16,6 +17,7 @@ import urllib.request
 from concurrent.futures import ThreadPoolExecutor
 
 COPIES, TRIMS, TABLES, EACH, CORRECTED = 1000, 20, 12, 3, 100
+BATCHES, BATCH_SIZE = TABLES // 2, COPIES // TABLES
 URL = os.environ["URL"]
 ADMIN = {"email": "admin@example.com", "password": "a-long-test-password"}
 browser = urllib.request.build_opener(
@@ -73,6 +75,8 @@ def play_season():
     for row in call("trims/list"):
         change = {"was": row["details"], "now": {**row["details"], "per_costume": EACH + 1}}
         call("trims/update", id=row["trim"]["id"], change=change)
+    for table_id in table_ids[-BATCHES:]:
+        call("batches/start", table_id=table_id, size=BATCH_SIZE)
     with ThreadPoolExecutor(TABLES) as pool:
         list(pool.map(lambda n: make_costume(table_ids[n % TABLES], trim_ids), range(COPIES)))
     for row in call("ledger/list", query={"filter": "kind:finish", "page_size": CORRECTED})["rows"]:
@@ -84,6 +88,22 @@ def timed(name, **arguments):
     result = call(name, **arguments)
     print(f"{name} took {1000 * (time.monotonic() - started):.0f} ms")
     return result
+
+
+def check_open_batches():
+    overview = timed("overview/everything")
+    assert overview["finished"] == COPIES and overview["under_way"] == 0
+    standing = overview["trims"][1]["standing"]
+    batch = {"kept": EACH * BATCH_SIZE, "finished": BATCH_SIZE, "to_go": 0}
+    assert standing["batches"] == [batch] * BATCHES
+    assert standing["measured"] == COPIES - BATCHES * BATCH_SIZE
+    assert standing["measured_use"] == EACH * standing["measured"]
+    assert timed("overview/of_table", id=overview["tables"][-1]["id"])["trims"][1]["batch"] == batch
+
+
+def close_batches():
+    for table in call("worktables/list")[-BATCHES:]:
+        call("batches/close", table_id=table["id"], id=table["batch"]["id"])
 
 
 def check_totals():
@@ -134,7 +154,11 @@ def check_outsize_requests():
 
 
 with tempfile.TemporaryDirectory() as folder:
-    for steps in [[play_season, check_totals], [check_totals, check_outsize_requests]]:
+    for steps in [
+        [play_season, check_open_batches],
+        [check_open_batches, close_batches, check_totals],
+        [check_totals, check_outsize_requests],
+    ]:
         server = start(f"{folder}/data")
         try:
             for step in steps:
