@@ -9,6 +9,10 @@ import ./amounts { Amount, Copies, Count, Portion, max_amount }
 // before the last step.
 pub data Pace { amount: Portion, costumes: Copies = 1 }
 
+// So that nothing is rounded, an amount may be counted in parts, with one to a step for each of a
+// pace's costumes.
+pub type Parts = Int where 0 <= it <= max_amount * 100_000
+
 // One table's open batch. `kept` is what it has drawn of a trim and not handed back.
 pub data OpenBatch { kept: Amount, finished: Count, to_go: Count }
 
@@ -27,13 +31,14 @@ pub data Standing {
   on_tables: Amount = 0,
   measured_on_tables: Amount = 0,
   batches: List<OpenBatch> = [],
+  kept_by_batches: Amount = 0,
 }
   where measured <= finished <= copies
-    and on_tables <= used
+    and on_tables + kept_by_batches <= used
     and used + in_store <= max_amount
     and measured_on_tables <= min(on_tables, measured_use)
     and batches.sum(batch => batch.to_go) <= copies - finished
-    and batches.sum(batch => batch.kept) <= used - on_tables
+    and batches.sum(batch => batch.kept) == kept_by_batches
 
 // `tight` lasts, with less than a twentieth to spare.
 pub type Outlook = short | tight | enough
@@ -52,21 +57,38 @@ pub fn Standing.left(self) -> Count {
 pub fn Standing.unclaimed(self) -> Count {
   claim @finished + @batches.sum(batch => batch.to_go) + result == @copies
 
-  @left() - @batches.sum(batch => batch.to_go)
+  @left() - sum_within(@batches, @left(), batch => batch.to_go)
 }
 
-// What a batch holds if every `per` costumes take `amount`. So that nothing is rounded, this and
-// the next two count in *parts*, of which there are `per` to a step.
-fn OpenBatch.parts_held(self, amount: Amount, per: Copies) -> Int {
+// The check for overflow can't follow a sum, so it's given a limit. Each caller's claim shows that
+// the limit takes nothing off.
+fn sum_within(batches: [OpenBatch], limit: Parts, part: fn(OpenBatch) -> Parts) -> Parts {
+  claim result <= limit
+  claim result == min(limit, batches.sum(part))
+
+  var total: Parts = 0
+  for done, batch in batches {
+    invariant total <= limit
+    invariant total == min(limit, batches[..done].sum(part))
+
+    total = min(limit, total + part(batch))
+  }
+
+  total
+}
+
+// What a batch holds if every `per` costumes take `amount`.
+fn OpenBatch.parts_held(self, amount: Amount, per: Copies) -> Parts {
   claim result == holding(self, amount, per)
 
   (@kept * per - amount * @finished).clamp(0, amount * @to_go)
 }
 
-pub fn Standing.parts_held(self, amount: Amount, per: Copies) -> Int {
+pub fn Standing.parts_held(self, amount: Amount, per: Copies) -> Parts {
   claim result == @holdings(amount, per)
 
-  @batches.sum(batch => batch.parts_held(amount, per))
+  proof holdings_are_bounded(self, amount, per)
+  sum_within(@batches, @used * per, batch => batch.parts_held(amount, per))
 }
 
 fn Standing.parts_available(self, amount: Amount, per: Copies) -> Int {
@@ -87,7 +109,8 @@ pub fn Standing.excess(self, pace: Pace) -> Int {
   spec exact = @batches.sum(batch => overdrawn(batch, pace))
   claim 0 <= exact - result * pace.costumes < pace.costumes
 
-  parts = @batches.sum(batch => {
+  proof excess_is_bounded(self, pace)
+  parts = sum_within(@batches, @used * pace.costumes, batch => {
     max(0, batch.kept * pace.costumes - pace.amount * (batch.finished + batch.to_go))
   })
 
@@ -167,10 +190,13 @@ pub fn Standing.suggested(self) -> Amount? {
   if @left() == 0 { return none }
 
   // What's held depends on the amount. It's between nothing and all that the batches kept.
+  proof holdings_are_bounded(self, @in_store / @left(), 1)
+  proof holdings_are_bounded(self, (@in_store + @kept_by_batches) / @left() + 1, 1)
   var enough: Amount = @in_store / @left()
-  var most: Amount = (@in_store + @batches.sum(batch => batch.kept)) / @left()
+  var most: Amount = (@in_store + @kept_by_batches) / @left()
   while enough < most {
-    invariant enough <= most and @can_give(enough) and not @can_give(most + 1)
+    invariant enough <= most
+    invariant @can_give(enough) and not @can_give(most + 1)
 
     middle = (enough + most + 1) / 2
     if @left_over(middle) >= 0 { enough = middle } else { most = middle - 1 }
@@ -192,11 +218,13 @@ pub fn Standing.ration(self) -> Amount {
   claim result <= @prototype and @can_give(result)
   claim result == @prototype or @suggested() == result
 
+  proof less_is_enough_too(self, @prototype, @suggested() else @prototype)
+  proof holdings_are_bounded(self, @prototype, 1)
   min(@prototype, @suggested() else @prototype)
 }
 
 // What a table with no open batch should draw. `wanted` is cut to the costumes that no batch has.
-pub fn Standing.for_costumes(self, wanted: Copies) -> Amount {
+pub fn Standing.for_costumes(self, wanted: Copies) -> Int {
   spec costumes = min(wanted, @copies - @finished - @batches.sum(batch => batch.to_go))
   claim result == costumes * @ration()
 
@@ -204,17 +232,19 @@ pub fn Standing.for_costumes(self, wanted: Copies) -> Amount {
   claim result <= @in_store and result <= wanted * @prototype
   claim @in_store - result + @holdings(@ration(), 1) >= @ration() * (@copies - @finished - costumes)
 
+  proof holdings_are_bounded(self, @ration(), 1)
   @ration() * min(wanted, @unclaimed())
 }
 
 // What an open batch has still to draw.
-pub fn Standing.for_batch(self, batch: OpenBatch) -> Amount {
+pub fn Standing.for_batch(self, batch: OpenBatch) -> Int {
   require @batches.has(batch)
 
   claim result == batch.to_go * @ration() - holding(batch, @ration(), 1)
-  claim result <= @in_store
+  claim 0 <= result <= @in_store
 
   each = @ration()
+  proof one_batch_lacks_no_more_than_all(self, batch, each)
   batch.to_go * each - batch.parts_held(each, 1)
 }
 

@@ -101,7 +101,15 @@ test "the forecast agrees with making the costumes one at a time" (
 
 // The pace is 12.5, and a batch of 20 has drawn 200 and finished 5, so it holds 137.5.
 const door = OpenBatch { kept: 200, finished: 5, to_go: 15 }
-const batched = Standing { ..plumes, finished: 25, used: 450, in_store: 600, batches: [door] }
+
+const batched = Standing {
+  ..plumes,
+  finished: 25,
+  used: 450,
+  in_store: 600,
+  batches: [door],
+  kept_by_batches: 200,
+}
 
 test "what a batch holds takes its place beside the store" {
   pace = batched.pace()
@@ -118,7 +126,7 @@ test "what a batch holds takes its place beside the store" {
 test "a batch holds no more than its costumes to go need, and no less than nothing" {
   greedy = OpenBatch { kept: 163, finished: 1, to_go: 2 }
   spent = OpenBatch { kept: 20, finished: 4, to_go: 13 }
-  standing = Standing { ..batched, batches: [greedy, spent] }
+  standing = Standing { ..batched, batches: [greedy, spent], kept_by_batches: 183 }
   expect standing.in_batches(standing.pace()) == 25 and standing.excess(standing.pace()) == 125
   expect standing.ration() == 8
   expect standing.for_batch(greedy) == 0 and standing.for_batch(spent) == 104
@@ -140,6 +148,7 @@ test "the suggestion is the most that each table can have from its own trim and 
     finished: 20 + finished,
     used: 250 + drawn.sum(it => Int(it.kept)),
     in_store,
+    kept_by_batches: drawn.sum(it => Int(it.kept)),
     batches: drawn.map(it => OpenBatch { kept: it.kept, finished: it.finished, to_go: it.to_go }),
   }
 

@@ -129,6 +129,7 @@ pub fn trim_standing(db: State, id: Str) -> TrimStanding {
   prove if db.is_valid() and db.index_adds_up() { measured == db.costumes_with(id) }
   if measured > db.finished { panic("they're among the finished costumes") }
   shares = table_ids.map(table_id => (on_table(db, table_id, id), measured_use(db, table_id, id)))
+  batches = table_ids.filter_map(table_id => open_batch(db, table_id, id))
   standing = Standing {
     copies: db.copies(),
     finished: db.finished,
@@ -139,7 +140,8 @@ pub fn trim_standing(db: State, id: Str) -> TrimStanding {
     in_store: stock.in_store(),
     on_tables: shares.sum(((lying, _)) => lying),
     measured_on_tables: shares.sum(((lying, counted)) => min(lying, counted)),
-    batches: table_ids.filter_map(table_id => open_batch(db, table_id, id)),
+    kept_by_batches: batches.sum(batch => batch.kept),
+    batches,
   }
 
   TrimStanding { trim: trims.shown(id, saved), standing }
