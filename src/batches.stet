@@ -3,6 +3,7 @@ import calls { Edit }
 import server/backend { Tx, User }
 import ../share/amounts { Copies, Count }
 import ./access
+import ./recording { is_leader }
 import ./state { State }
 
 // An open batch, as the page shows it.
@@ -14,6 +15,17 @@ pub fn shown(db: State, table_id: Str) -> Batch? {
 }
 
 export mutation start(user: User, edit db: State, edit tx: Tx, table_id: Text, size: Copies) {
+  claim succeeds
+    == (is_leader(old db, user, table_id)
+      and old db.open_batches.row(table_id) is none
+      and old db.finished + (old db).all_to_go() + size <= old (db.costume?.copies else 0))
+  claim if succeeds {
+    db.open_batches.row(table_id)?.size == size
+      and db.to_go_at(table_id) == size
+      and db.all_to_go() == (old db).all_to_go() + size
+      and changes_only_batch_at(old db, db, table_id)
+  }
+
   access.check_leads(db, user, table_id)
   if db.open_batches.has(table_id) {
     fail calls.invalid("This table already has an open batch. Close that one first.")
@@ -31,6 +43,12 @@ export mutation resize(
   id: Text,
   change: Edit<Copies>,
 ) -> Copies {
+  claim if succeeds {
+    old db.open_batches.row(table_id)?.id == id
+      and db.open_batches.row(table_id) == state.Batch { id, size: result }
+      and changes_only_batch_at(old db, db, table_id)
+  }
+
   access.check_leads(db, user, table_id)
   size = change.over(find_open(db, table_id, id).size)
   db.resize_batch(table_id, size) catch _ {
@@ -44,6 +62,14 @@ export mutation resize(
 }
 
 export mutation close(user: User, edit db: State, table_id: Text, id: Text) {
+  claim succeeds
+    == (is_leader(old db, user, table_id) and old db.open_batches.row(table_id)?.id == id)
+  claim if succeeds {
+    db.open_batches.row(table_id) is none
+      and db.all_to_go() == (old db).all_to_go() - (old db).to_go_at(table_id)
+      and changes_only_batch_at(old db, db, table_id)
+  }
+
   access.check_leads(db, user, table_id)
   _ = find_open(db, table_id, id)
   db.close_batch(table_id)
@@ -72,4 +98,27 @@ pub fn costumes_left(db: State, table_id: Str) -> Text {
     1 => "There's only 1 costume left to make."
     else => "There are only {left} costumes left to make."
   }
+}
+
+spec fn changes_only_batch_at(was: State, db: State, table_id: Str) -> Bool {
+  db.open_batches.differs_only_at(was.open_batches, table_id)
+    and identical(db.ledger, was.ledger)
+    and db.finished == was.finished
+}
+
+// Nothing calls this. Changes take effect one at a time, so it stands for any two starts that race.
+// If both are accepted, there were that many costumes that no batch had.
+pub fn two_tables_cannot_both_take_the_last(
+  edit db: State,
+  edit tx: Tx,
+  users: (User, User),
+  table_ids: (Text, Text),
+  sizes: (Copies, Copies),
+) -> ProofOnly<Bool> fails nothing {
+  claim result
+
+  spec unclaimed = (db.costume?.copies else 0) - db.finished - db.all_to_go()
+  start(users.0, edit db, edit tx, table_ids.0, sizes.0) catch _ { return proof_only(true) }
+  start(users.1, edit db, edit tx, table_ids.1, sizes.1) catch _ { return proof_only(true) }
+  proof_only(sizes.0 + sizes.1 <= unclaimed)
 }

@@ -99,6 +99,16 @@ pub spec fn State.costumes_with_at(self, table_id: Str, trim_id: Str) -> Int {
     .sum(row => if row.value.table_key() == table_id { @counted(row.value, trim_id) } else { 0 })
 }
 
+// Those that would count too, if every batch were closed.
+spec fn State.costumes_waiting_at(self, table_id: Str, trim_id: Str) -> Int {
+  @rows().sum(row => @waiting(row.value, table_id, trim_id))
+}
+
+spec fn State.waiting(self, entry: Entry, table_id: Str, trim_id: Str) -> Int {
+  is_left_out = @would_count(entry, trim_id) and not @counts_for(entry, trim_id)
+  if entry.table_id == table_id and is_left_out { entry.amount } else { 0 }
+}
+
 spec fn State.costumes_made_to(self, table_id: Str, design: Int, trim_id: Str) -> Int {
   @rows()
     .sum(

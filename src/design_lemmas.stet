@@ -9,10 +9,18 @@ proof fn adds_up_by_design(db: State, table_id: Str, trim_id: Str, designs: [Int
       0
     } else {
       db.costumes_made_to(table_id, design, trim_id)
-    }) == db.costumes_with_at(table_id, trim_id)
+    }) == db.costumes_with_at(table_id, trim_id) + db.costumes_waiting_at(table_id, trim_id)
   }
 
   if not is_increasing(designs) { return }
+  prove db.costumes_with_at(table_id, trim_id) + db.costumes_waiting_at(table_id, trim_id)
+    == db.rows()
+      .sum(row => if row.value.table_id == table_id and db.would_count(row.value, trim_id) {
+        row.value.amount
+      } else {
+        0
+      })
+
   adds_up_by_key(
     designs,
     db.rows(),
@@ -64,4 +72,27 @@ proof fn adds_up_by_key<K: Equal + Exact, R: Exact>(
     == rows.sum(row => if keys.has(key(row)) { amount(row) } else { 0 })
 
   if keys.size > 0 { adds_up_by_key(keys[..keys.size - 1], rows, key, amount) }
+}
+
+// Two maps have the same sum if each key adds as much to one as to the other.
+pub proof fn sums_agree<V: Copy + Owned>(
+  a: SpecMap<Text, V>,
+  b: SpecMap<Text, V>,
+  in_a: fn(MapEntry<Text, V>) -> Int,
+  in_b: fn(MapEntry<Text, V>) -> Int,
+) {
+  require every key: Text {
+    (if a.get(key) is some(value) { in_a(MapEntry { key, value }) } else { 0 })
+      == (if b.get(key) is some(value) { in_b(MapEntry { key, value }) } else { 0 })
+  }
+
+  claim a.entry_list().sum(in_a) == b.entry_list().sum(in_b)
+  decreases a.size()
+
+  if a.entry_list().first() is some(row) {
+    sums_agree(a.without(row.key), b.without(row.key), in_a, in_b)
+  } else {
+    prove every it in b.entry_list() { identical(b.get(it.key), some(it.value)) }
+    prove every it in b.entry_list() { in_b(it) == 0 }
+  }
 }

@@ -55,43 +55,6 @@ pub fn State.measured_at(self, table_id: Str, trim_id: Str) -> Count {
   Count.of(costumes - waiting) else panic("they're among the finished costumes")
 }
 
-// A table's finished costumes that would count for a trim, if every batch were closed.
-fn State.waiting_at(self, table_id: Str, trim_id: Str) -> Int {
-  if @open_batches.size() == 0 { return 0 }
-  (open_id, first, designs) =
-    (@open_batch_id(table_id), @pace_start(trim_id).design, @designs_with(trim_id))
-  own = match open_id {
-    some(id) => @ledger
-      .all_with_key(it => it.in_batch, (table_id, id))
-      .values()
-      .sum(tally => costumes_for(tally, trim_id, designs, first))
-    none => 0
-  }
-
-  own + @ledger.all_with_key(it => it.awaiting, table_id).values().sum(tally => {
-    is_own = open_id is not none and tally.batch_id == open_id
-    if not is_own and @still_awaits(tally, trim_id) {
-      costumes_for(tally, trim_id, designs, first)
-    } else {
-      0
-    }
-  })
-}
-
-// `designs` are those that have the trim, and its pace starts at `first`.
-fn costumes_for(tally: Entry, trim_id: Str, designs: [Int], first: Int) -> Int {
-  would_count =
-    tally.design >= first and designs.has(tally.design) and not tally.unused_trims.has(trim_id)
-  if would_count { tally.amount } else { 0 }
-}
-
-fn State.still_awaits(self, tally: Entry, trim_id: Str) -> Bool {
-  claim result == awaits_others(tally, trim_id, @open_batches.contents())
-
-  tally.awaited.any(it => it.trim_id == trim_id)
-    and tally.awaited.all(it => it.trim_id != trim_id or @open_batch_id(it.table_id) == it.batch_id)
-}
-
 // The place in the ledger of a table's latest tally that has a trim, whether or not it counts.
 pub fn State.last_tally_with(self, table_id: Str, trim_id: Str) -> Text? {
   claim if result is some(place) {

@@ -5,6 +5,7 @@ part use_claims
 import ../share/amounts { Amount, max_amount }
 import ../share/forecast { OpenBatch }
 import ./entry { Awaited, Entry, onto_table }
+import ./state
 import ./state { State }
 
 // What a table has drawn of a trim, and kept, since it last finished a costume that has it. A table
@@ -99,11 +100,41 @@ pub fn unused_trims(db: State, table_id: Str) -> List<Text> {
 // The batches that a table's new costumes have to wait for. If they counted while all the use of a
 // trim was left out, the next small draw would make a pace that's far too low.
 pub fn awaited_batches(db: State, table_id: Str) -> List<Awaited> {
+  claim every it in result { db.open_batches.row(it.table_id)?.id == it.batch_id }
+  claim every id: Text {
+    if db.is_in_costume(id) and db.worktables.row(table_id) is not none {
+      (any it in result { it.trim_id == id }) == has_to_wait(db, table_id, id)
+    }
+  }
+
   if db.open_batches.size() == 0 { return [] }
-  db.trims.all().keys().flat_map(trim_id => awaited_for(db, table_id, trim_id))
+  var awaited = List<Awaited>()
+  trim_ids = db.trims.all().keys()
+  for done, trim_id in trim_ids {
+    invariant every it in awaited { db.open_batches.row(it.table_id)?.id == it.batch_id }
+    invariant every id: Text {
+      if db.worktables.row(table_id) is not none {
+        (any it in awaited { it.trim_id == id })
+          == (trim_ids[..done].has(id) and has_to_wait(db, table_id, id))
+      }
+    }
+
+    more = awaited_for(db, table_id, trim_id)
+    awaited.extend(more)
+  }
+
+  awaited
 }
 
 fn awaited_for(db: State, table_id: Str, trim_id: Str) -> List<Awaited> {
+  claim every it in result {
+    it.trim_id == trim_id and db.open_batches.row(it.table_id)?.id == it.batch_id
+  }
+
+  claim if db.worktables.row(table_id) is not none {
+    result.is_empty() != has_to_wait(db, table_id, trim_id)
+  }
+
   if use_once_closed(db, table_id, trim_id) > 0 { return [] }
   users = db.worktables.all().keys().filter(id => use_once_closed(db, id, trim_id) > 0)
   if users.any(id => measured_use(db, id, trim_id) > 0) { return [] }

@@ -52,7 +52,7 @@ export query everything(user: User, db: State) -> Overview {
 
   claim if succeeds {
     result.finished == db.finished
-      and result.under_way == db.under_way()
+      and result.under_way == db.all_to_go()
       and result.costume?.copies == db.costume?.copies
   }
 

@@ -9,7 +9,8 @@ import ./access
 import ./batches { costumes_left }
 import ./entry { Entry, Note, Signature, into_store, onto_table }
 import ./mid_batch {
-  a_tally_changes_no_use, awaited_batches, has_same_use, has_settled_use, unused_trims,
+  a_tally_changes_no_use, awaited_batches, has_same_use, has_settled_use, has_use, is_outdated,
+  unused_trims,
 }
 import ./state { Refusal, State }
 import ./trims
@@ -49,7 +50,7 @@ export mutation hand_back(
 }
 
 export mutation finish(user: User, edit db: State, edit tx: Tx, table_id: Text, costumes: Copies) {
-  spec still_to_go = (old db).under_way() - min(costumes, (old db).to_go_at(table_id))
+  spec still_to_go = (old db).all_to_go() - min(costumes, (old db).to_go_at(table_id))
   claim succeeds
     == (is_leader(old db, user, table_id)
       and old db.finished + costumes + still_to_go <= old (db.costume?.copies else 0))
@@ -77,20 +78,48 @@ export mutation finish(user: User, edit db: State, edit tx: Tx, table_id: Text, 
 
   claim if succeeds { has_same_use(old db, db) }
 
+  // They come off what the table's batch has to go, and it stays open even if that's none.
+  claim if succeeds {
+    db.to_go_at(table_id) == max(0, (old db).to_go_at(table_id) - costumes)
+      and db.all_to_go() == still_to_go
+      and identical(db.open_batches, old db.open_batches)
+  }
+
   access.check_leads(db, user, table_id)
-  entry = Entry {
+  record(edit db, edit tx, new_tally(db, table_id, costumes, signature(tx)), "costumes")
+}
+
+fn new_tally(db: State, table_id: Text, costumes: Copies, take recorded: Signature) -> Entry {
+  // Once the batches are closed, only a change of amount in this one can have made a difference.
+  claim every trim_id: Text {
+    if db.is_valid() {
+      db.would_count(result, trim_id)
+        == (db.is_in_costume(trim_id)
+          and has_use(db, trim_id)
+          and not is_outdated(db, table_id, trim_id))
+    }
+  }
+
+  claim every trim_id: Text {
+    if db.is_valid() and db.worktables.row(table_id) is not none {
+      db.counts_for(result, trim_id)
+        == (db.is_in_costume(trim_id)
+          and has_settled_use(db, trim_id)
+          and db.open_batches.row(table_id) is none)
+    }
+  }
+
+  Entry {
     kind: :finish,
     table_id,
     trim_id: none,
     amount: costumes,
-    recorded: signature(tx),
+    recorded,
     design: db.design,
     unused_trims: unused_trims(db, table_id),
     batch_id: db.open_batch_id(table_id),
     awaited: awaited_batches(db, table_id),
   }
-
-  record(edit db, edit tx, entry, "costumes")
 }
 
 export mutation deliver(

@@ -1,7 +1,7 @@
 // The terms in which recording.stet says what's accepted, and what's saved.
 part of recording
 
-spec fn is_leader(db: State, user: User, table_id: Str) -> Bool {
+pub spec fn is_leader(db: State, user: User, table_id: Str) -> Bool {
   db.worktables.row(table_id) is some(worktable) and worktable.leader_ids.has(user.id)
 }
 

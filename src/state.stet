@@ -1,5 +1,6 @@
 // What the server saves. Rows are held in memory, and each change is synced to a log on disk before
 // the reply is sent. rules.stet has the rules that every change follows.
+part batch_claims
 part design_claims
 part design_lemmas
 part designs
@@ -7,6 +8,7 @@ part open_batches
 part pace_starts
 part rules
 part totals
+part waiting
 
 import time
 import unicode

@@ -41,13 +41,13 @@ pub spec fn State.has_room_for(self, entry: Entry, sign: Int) -> Bool {
 // A tally in an open batch changes what that has to go, as well as what's finished.
 pub spec fn State.has_room_for_costumes(self, tally: Entry, change: Int) -> Bool {
   table_id = tally.table_key()
-  to_go = match @open_batches.row(table_id) {
+  here = match @open_batches.row(table_id) {
     some(batch) if tally.batch_id == batch.id =>
       max(0, batch.size - @finished_in(table_id, batch.id) - change)
     else => @to_go_at(table_id)
   }
 
-  @finished + change + to_go + (@under_way() - @to_go_at(table_id)) <= (@costume?.copies else 0)
+  @finished + change + here + (@all_to_go() - @to_go_at(table_id)) <= (@costume?.copies else 0)
 }
 
 // Whether the totals differ from `was` by just that.
@@ -73,7 +73,21 @@ pub spec fn State.has_moved_by(self, was: State, entry: Entry, sign: Int) -> Boo
       == was.finished_at(table_id) + if entry.table_id == table_id { costumes } else { 0 }
   }
 
-  stocks_moved and uses_moved and outputs_moved and @finished == was.finished + costumes
+  batches_moved = every table_id: Text {
+    every batch_id: Text {
+      is_its_own = entry.table_id == table_id and entry.batch_id == batch_id
+      @finished_in(table_id, batch_id)
+        == was.finished_in(table_id, batch_id) + if is_its_own { costumes } else { 0 }
+    }
+  }
+
+  at = entry.table_key()
+  stocks_moved
+    and uses_moved
+    and outputs_moved
+    and batches_moved
+    and @finished == was.finished + costumes
+    and @all_to_go() - @to_go_at(at) == was.all_to_go() - was.to_go_at(at)
 }
 
 pub fn State.record(edit self, id: Str, take entry: Entry) {
@@ -152,4 +166,5 @@ fn State.add_costumes(edit self, tally: Entry, change: Int) {
     Count.of(@finished_at(table_id) + change) else panic("it's a sum of entries"),
   )
   @finished = Count.of(@finished + change) else panic("it's a sum of entries")
+  proof others_are_unmoved(old self, self, table_id)
 }

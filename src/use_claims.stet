@@ -25,13 +25,20 @@ pub spec fn has_use(db: State, trim_id: Str) -> Bool {
   }
 }
 
+// Whether all of a trim's use is in the open batches of other tables than this.
+spec fn has_to_wait(db: State, table_id: Str, trim_id: Str) -> Bool {
+  has_use(db, trim_id)
+    and not has_settled_use(db, trim_id)
+    and use_that_would_count(db, table_id, trim_id) <= 0
+}
+
 pub spec fn use_that_counts(db: State, table_id: Str, trim_id: Str) -> Int {
   if is_outdated(db, table_id, trim_id) { return 0 }
   max(0, use_that_would_count(db, table_id, trim_id) - slips_in_batch(db, table_id, trim_id))
 }
 
 // Whether a table's open batch was already open when the trim's pace started.
-spec fn is_outdated(db: State, table_id: Str, trim_id: Str) -> Bool {
+pub spec fn is_outdated(db: State, table_id: Str, trim_id: Str) -> Bool {
   db.open_batches.row(table_id) is some(batch)
     and db.pace_start(trim_id).open_batch_ids.get(table_id) == batch.id
 }
@@ -165,30 +172,10 @@ proof fn a_tally_is_no_slip(
   claim slips_between(db, table_id, trim_id, start, end, skipped)
     == slips_between(was, table_id, trim_id, start, end, skipped)
 
-  sums_agree(
+  state.sums_agree(
     was.ledger.contents(),
     db.ledger.contents(),
     row => kept_by(row, table_id, trim_id, start, end, skipped),
+    row => kept_by(row, table_id, trim_id, start, end, skipped),
   )
-}
-
-proof fn sums_agree(
-  a: SpecMap<Text, Entry>,
-  b: SpecMap<Text, Entry>,
-  amount: fn(MapEntry<Text, Entry>) -> Int,
-) {
-  require every key: Text {
-    (if a.get(key) is some(value) { amount(MapEntry { key, value }) } else { 0 })
-      == (if b.get(key) is some(value) { amount(MapEntry { key, value }) } else { 0 })
-  }
-
-  claim a.entry_list().sum(amount) == b.entry_list().sum(amount)
-  decreases a.size()
-
-  if a.entry_list().first() is some(row) {
-    sums_agree(a.without(row.key), b.without(row.key), amount)
-  } else {
-    prove every it in b.entry_list() { identical(b.get(it.key), some(it.value)) }
-    prove every it in b.entry_list() { amount(it) == 0 }
-  }
 }

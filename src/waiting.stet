@@ -1,0 +1,98 @@
+// The finished costumes that a pace leaves out for now. They're in an open batch, or all the use of
+// the trim was in other tables' batches when they were recorded, and those are all still open.
+part of state
+
+// A table's finished costumes that would count for a trim, if every batch were closed.
+fn State.waiting_at(self, table_id: Str, trim_id: Str) -> Int {
+  claim result == @costumes_waiting_at(table_id, trim_id)
+
+  @waiting_for_own_batch(table_id, trim_id) + @waiting_for_others(table_id, trim_id)
+}
+
+fn State.waiting_for_own_batch(self, table_id: Str, trim_id: Str) -> Int {
+  claim result == @rows().sum(row => if @is_in_open_batch(row.value) {
+    @waiting(row.value, table_id, trim_id)
+  } else {
+    0
+  })
+
+  batch_id = @open_batch_id(table_id) else return 0
+  (first, designs) = (@pace_start(trim_id).design, @designs_with(trim_id))
+  tallies = @ledger.all_with_key(it => it.in_batch, (table_id, batch_id))
+  proof sums_agree(
+    tallies.rows_left(),
+    @ledger.contents(),
+    row => costumes_for(row.value, trim_id, designs, first),
+    row => if @is_in_open_batch(row.value) { @waiting(row.value, table_id, trim_id) } else { 0 },
+  )
+  add_up(tallies, tally => costumes_for(tally, trim_id, designs, first))
+}
+
+fn State.waiting_for_others(self, table_id: Str, trim_id: Str) -> Int {
+  claim result == @rows().sum(row => if @is_in_open_batch(row.value) {
+    0
+  } else {
+    @waiting(row.value, table_id, trim_id)
+  })
+
+  (first, designs) = (@pace_start(trim_id).design, @designs_with(trim_id))
+  tallies = @ledger.all_with_key(it => it.awaiting, table_id)
+  proof sums_agree(
+    tallies.rows_left(),
+    @ledger.contents(),
+    row => if @still_awaits(row.value, trim_id) and not @is_in_open_batch(row.value) {
+      costumes_for(row.value, trim_id, designs, first)
+    } else {
+      0
+    },
+    row => if @is_in_open_batch(row.value) { 0 } else { @waiting(row.value, table_id, trim_id) },
+  )
+  add_up(tallies, tally => if @still_awaits(tally, trim_id) and not @is_in_open_batch(tally) {
+    costumes_for(tally, trim_id, designs, first)
+  } else {
+    0
+  })
+}
+
+// `designs` are those that have the trim, and its pace starts at `first`.
+fn costumes_for(tally: Entry, trim_id: Str, designs: [Int], first: Int) -> Int {
+  would_count =
+    tally.design >= first and designs.has(tally.design) and not tally.unused_trims.has(trim_id)
+  if would_count { tally.amount } else { 0 }
+}
+
+// The walk has to be one that gives each of its rows once, as `all_with_key` does.
+fn add_up(
+  take tallies: store.Iter<Text, Entry, store.InMemory, store.ByIndex<Text>>,
+  costumes: fn(Entry) -> Int,
+) -> Int {
+  proved require tallies.plan.is_exact and not tallies.plan.is_limited
+
+  spec all = (old tallies).rows_left().entry_list().sum(row => costumes(row.value))
+  claim result == all
+
+  var total = 0
+  spec var unread = tallies.rows_left()
+  for row in take tallies {
+    invariant every id: Text { identical(_rest.rows_left().get(id), unread.get(id)) }
+    invariant total + unread.entry_list().sum(it => costumes(it.value)) == all
+
+    total += costumes(row.value())
+    spec unread = unread.without(row.key())
+  }
+
+  prove every it in unread.entry_list() { identical(unread.get(it.key), some(it.value)) }
+  prove unread.entry_list().is_empty()
+  total
+}
+
+fn State.is_in_open_batch(self, entry: Entry) -> Bool {
+  entry.batch_id is not none and entry.batch_id == @open_batch_id(entry.table_key())
+}
+
+fn State.still_awaits(self, tally: Entry, trim_id: Str) -> Bool {
+  claim result == awaits_others(tally, trim_id, @open_batches.contents())
+
+  tally.awaited.any(it => it.trim_id == trim_id)
+    and tally.awaited.all(it => it.trim_id != trim_id or @open_batch_id(it.table_id) == it.batch_id)
+}
