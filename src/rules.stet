@@ -166,7 +166,6 @@ pub State is saved_state.Stored {
   fn invariants(before: State, after: State, edit checks: saved_state.Checks) {
     State { costume, trims, worktables, ledger, stock, table_use, table_output, finished, .. } =
       after
-    State { open_batches, batch_output, .. } = after
 
     // A Stock can't have more used than supplied, so with these two nobody overdraws the store.
     supply_adds_up = ledger.totals_match(
@@ -217,31 +216,11 @@ pub State is saved_state.Stored {
       checks.keeps_rule("the finished costumes are the sum of their entries", output_adds_up)
     proved require kept_output
 
-    batches_add_up = ledger.totals_match(
-      before.ledger,
-      key: entry => entry.batch_key(),
-      amount: entry => if entry.batch_id is none { 0 } else { entry.effect().finished },
-      totals: batch_output,
-      totals_before: before.batch_output,
-      total: total => total,
-    )
-    kept_batch_output =
-      checks.keeps_rule("a batch's finished costumes are the sum of its entries", batches_add_up)
-    proved require kept_batch_output
-
     is_within_copies = finished <= (costume?.copies else 0)
       or (finished == before.finished and costume == before.costume)
     kept_copies =
       checks.keeps_rule("no more costumes are finished than are to be made", is_within_copies)
     proved require kept_copies
-
-    has_room = finished + after.under_way() <= (costume?.copies else 0)
-      or (finished == before.finished
-        and costume == before.costume
-        and after.under_way() <= before.under_way())
-    kept_room =
-      checks.keeps_rule("no more costumes are finished or under way than are to be made", has_room)
-    proved require kept_room
 
     names_exist = ledger.all_new_values(
       before.ledger,
@@ -259,16 +238,6 @@ pub State is saved_state.Stored {
 
     kept_references = checks.keeps_rule("an entry's trim and table exist", names_exist)
     proved require kept_references
-
-    has_table = open_batches.all_changes(before.open_batches, (id, _, batch) => {
-      batch is none or worktables.has(id)
-    })
-      and worktables.all_changes(before.worktables, (id, _, _) => {
-        worktables.has(id) or not open_batches.has(id)
-      })
-
-    kept_batch_tables = checks.keeps_rule("an open batch's table exists", has_table)
-    proved require kept_batch_tables
 
     trims_differ = trims.all_changes(before.trims, (id, old_trim, new_trim) => {
       name = name_in_costume(new_trim) else return true
@@ -313,6 +282,38 @@ pub State is saved_state.Stored {
 
     // The rules above look only at what changed. This shows that they're enough for all the rows.
     proved require if before.is_valid() and checks.have_passed() { after.is_valid() }
+
+    // `is_valid` says nothing of batches, so their rules come after it, out of its proof's way.
+    State { open_batches, batch_output, .. } = after
+    batches_add_up = ledger.totals_match(
+      before.ledger,
+      key: entry => entry.batch_key(),
+      amount: entry => if entry.batch_id is none { 0 } else { entry.effect().finished },
+      totals: batch_output,
+      totals_before: before.batch_output,
+      total: total => total,
+    )
+    kept_batch_output =
+      checks.keeps_rule("a batch's finished costumes are the sum of its entries", batches_add_up)
+    proved require kept_batch_output
+
+    has_room = finished + after.under_way() <= (costume?.copies else 0)
+      or (finished == before.finished
+        and costume == before.costume
+        and after.under_way() <= before.under_way())
+    kept_room =
+      checks.keeps_rule("no more costumes are finished or under way than are to be made", has_room)
+    proved require kept_room
+
+    has_table = open_batches.all_changes(before.open_batches, (id, _, batch) => {
+      batch is none or worktables.has(id)
+    })
+      and worktables.all_changes(before.worktables, (id, _, _) => {
+        worktables.has(id) or not open_batches.has(id)
+      })
+
+    kept_batch_tables = checks.keeps_rule("an open batch's table exists", has_table)
+    proved require kept_batch_tables
   }
 }
 
