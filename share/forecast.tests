@@ -136,13 +136,9 @@ test "a batch holds no more than its costumes to go need, and no less than nothi
 type Few = Int where 0 <= it <= 6
 data Drawn { kept: u8, finished: Few, to_go: Few }
 
-test "the suggestion is the most that each table can have from its own trim and the store" (
-  drawn: [Drawn; 3],
-  unclaimed: Few,
-  in_store: u8,
-) {
+fn with_batches(drawn: [Drawn], unclaimed: Few, in_store: u8) -> Standing {
   (finished, to_go) = (drawn.sum(it => it.finished), drawn.sum(it => it.to_go))
-  standing = Standing {
+  Standing {
     ..plumes,
     copies: 20 + finished + to_go + unclaimed,
     finished: 20 + finished,
@@ -151,7 +147,14 @@ test "the suggestion is the most that each table can have from its own trim and 
     kept_by_batches: drawn.sum(it => Int(it.kept)),
     batches: drawn.map(it => OpenBatch { kept: it.kept, finished: it.finished, to_go: it.to_go }),
   }
+}
 
+test "the suggestion is the most that each table can have from its own trim and the store" (
+  drawn: [Drawn; 3],
+  unclaimed: Few,
+  in_store: u8,
+) {
+  standing = with_batches(drawn, unclaimed, in_store)
   var most: Int? = none
   for each in 0..=1100 {
     var shelf = in_store - each * unclaimed
@@ -160,8 +163,39 @@ test "the suggestion is the most that each table can have from its own trim and 
       shelf -= max(0, each * batch.to_go - own)
     }
 
-    if shelf >= 0 and to_go + unclaimed > 0 { most = each }
+    if shelf >= 0 and standing.left() > 0 { most = each }
   }
 
   expect standing.suggested() == most
+}
+
+test "a batch that isn't behind with its draws can follow the suggestion without lowering it" (
+  drawn: [Drawn; 2],
+  unclaimed: Few,
+  in_store: u8,
+  made: Few,
+) {
+  now = with_batches(drawn, unclaimed, in_store)
+  (each, draw) = (now.ration(), now.for_batch(now.batches[0]))
+
+  // If it's behind, the draw is put down to its finished costumes first (NOTES.md, question 4).
+  if now.batches[0].kept < each * now.batches[0].finished { return }
+  var later = copy now.batches
+  done = min(made, later[0].to_go)
+  later[0] = OpenBatch {
+    kept: later[0].kept + draw,
+    finished: later[0].finished + done,
+    to_go: later[0].to_go - done,
+  }
+
+  after = Standing {
+    ..now,
+    finished: now.finished + done,
+    used: now.used + draw,
+    in_store: now.in_store - draw,
+    batches: later,
+    kept_by_batches: now.kept_by_batches + draw,
+  }
+
+  expect after.ration() >= each
 }
