@@ -12,9 +12,10 @@
 3. **Should costumes count while the only use of a trim is in another table's open batch?** Today
    they wait until one of those batches is closed, and then count as they would have with no batches.
    If they counted at once, 20 costumes and a later draw of 20 would make a pace of 1.
-4. **Should a batch be charged for costumes that it finished without a trim?** Today it is, as the
-   ticket says "each costume it has finished". So if a trim is added when a batch of 20 has finished
-   10, the first 10 costumes' worth that it draws isn't held, and is offered again on its slip.
+4. **Should a batch be charged for costumes that it finished without a trim, or before drawing it?**
+   Today it is, as the ticket says "each costume it has finished". So if a trim is added when a batch
+   of 20 has finished 10, the first 10 costumes' worth that it draws isn't held. That lowers the
+   suggestion, and "Fill in the amounts" offers it again.
 
 ## Rules that must always hold
 Who may see and do what:

@@ -8,9 +8,21 @@ Open http://127.0.0.1:8081 and sign in, and the first screen lists what to set u
 
 A trim's pace is measured on the costumes that were recorded as finished while it was in the costume and some of it was in use. Changing its amount on the prototype starts the pace afresh. The app can't know whether earlier costumes get a new trim or amount afterwards, and assumes that they don't. If they do, the forecast sets nothing aside for them, and what's drawn for them makes the pace look higher.
 
-**The app knows only the order in which things are recorded, and not which costumes a draw or hand-back was for.** So:
+## Batches
+A table's leaders tell the app which costumes are under way by starting a batch on its screen, **before they draw for it.** What the table draws, hands back and finishes then belongs to the batch, until they close it. They can change its size, but it never closes by itself or reopens. No other table can take on or finish the costumes that it has to go.
+
+An open batch is left out of the pace. The forecast supposes that its finished costumes took the usual amount, and counts the rest of its trim toward its costumes to go, as "+190 pcs in batches". Anything beyond their need is of no use to other tables until it's handed back.
+
+**So waste shows in the pace only once a batch is closed.** Keep batches short, hand back what's left over, and close each one when it's done. If a trim's amount changes while a batch is open, only what that table records after closing it counts for the trim. Handing back that batch's leftovers afterwards would make the new pace too low.
+
+A table doesn't have to use batches. Without one, all that it draws counts as used at once, and the screens show a best case too.
+
+## Limits
+**The app knows only the order in which things are recorded.** Outside a batch, it doesn't know which costumes a draw or hand-back was for. So:
 - **If your workroom joins in mid-season, record its finished costumes before its first draw.** Otherwise they seem to have been made from that draw, and the pace is far too low.
-- Mend a wrong count with "Correct". A batch that's recorded late, or struck out and recorded again, counts as if it had only just been made.
+- Mend a wrong count with "Correct". Costumes that are recorded late, or struck out and recorded again, count as if they had only just been made. Any entry that's recorded again belongs to the batch that's open then.
+- A batch is taken to have put every trim on all of its finished costumes. So if the designer adds a trim in mid-batch, close the batch and start another for the rest, before drawing it.
+- **Costumes go on counting if the only draw before them is struck out.** That lets a mistyped draw be recorded again, but if it isn't, the pace is too low. With 400 plumes, a draw made by mistake, 20 finished, that draw struck out, 20 drawn and 2 more finished, the verdict is "Lasts", at 0.9 each.
 
 [NOTES.md](NOTES.md) has the rules. In the code, start with share/forecast.stet for the arithmetic, and src/state.stet and src/rules.stet for the data. The page is in site/src/.
 
@@ -18,45 +30,50 @@ A trim's pace is measured on the costumes that were recorded as finished while i
 `stet prove` shows what follows, taking Stet's store and sign-in on trust. A proof says nothing of a call that panics, and such a call saves nothing.
 
 **Of every mutation,** including any that's added later (src/rules.stet). None can skip these proofs, and the rules are also checked as each change is saved.
-- Leaders record, and strike out entries, only for their own tables.
+- Leaders record, strike out entries, and start, resize and close batches, only for their own tables.
 - Only a designer or an admin changes the costume, its trims, their supply, the tables or someone else's name.
 - Nobody changes their own name to one that someone else has, whatever the capitals or outer spaces.
-- The store never has less than nothing, no table hands back more than it drew, and no more costumes are finished than are to be made.
+- The store never has less than nothing, no table hands back more than it drew, and no more costumes are finished or under way than are to be made.
+- A table has one open batch at most, and can't be removed while it does. A batch never reopens. A new entry belongs to the batch that's open at its table, and a batch's finished costumes are the sum of its entries.
 - Every saved total is the sum of the entries that aren't struck out. Deliveries and hand-backs add to the store, and draws and write-offs take from it.
 - An entry bears its author's account, and all that can happen to it is to be struck out, once. Its trim and its table exist, and a trim keeps its unit.
 - A dropped trim can't be drawn. No table takes another's name, and no trim takes that of another that's in the costume, whatever the capitals.
-- A batch of costumes has just the trims that were in the costume when it was recorded, and never gains or loses one. A correction strikes out a batch, and takes its table, its trims and its place.
+- Finished costumes have just the trims that were in the costume when they were recorded, and never gain or lose one. A correction strikes out their entry, and takes its table, its batch, its trims and its place.
 - Nothing but a new amount restarts a trim's pace.
 
-**Of today's mutations** (src/recording.stet, src/ledger.stet and src/trims.stet):
+**Of today's mutations** (src/recording.stet, src/ledger.stet, src/batches.stet and src/trims.stet):
 - A draw, a hand-back, finished costumes, a delivery or a write-off is accepted exactly when it's valid and fits, and so is striking one out. The ledger gains an entry for each line that was filled in, and the totals move by just the amounts that the server was sent. A new trim's first supply and amount per costume are saved as they were sent too.
 - A correction is accepted exactly when it's of finished costumes that the person could strike out, and the new count fits. It adds one entry, and the new count replaces the old in just the paces that had it.
-- Finished costumes count for just the trims that are in the costume and have some use that counts, at any table. Recording, striking out or correcting costumes never changes the use that counts. So costumes that don't count for a trim leave both sides of its pace as they were.
-- After a change of amount, no earlier costume counts for the trim. The exception is a pace that was kept for that amount, with no costume made with the trim since, which is then restored. Keeping the right pace, and noting the moment of the change and each table's last batch, are only tested.
+- A leader can start a batch exactly when the table has none open and there are that many costumes that no batch has, so two tables can't both take on the last costumes. They can close it exactly when they name the open one. A new size is taken only for that one, and only if it fits. None of these touches the ledger or another table's batch. Costumes come off what their batch has to go, and finishing them never closes it.
+- Costumes that are finished in a batch count for no trim while it's open. Others count at once for just the trims that are in the costume and have some use that counts at a table, and that closing its batch wouldn't take away. Once the batches are closed, either kind counts for the trims of which there was some use, in a batch or not, unless its own batch was open when that pace started. Recording, striking out or correcting costumes never changes the use that counts. So costumes that don't count for a trim leave both sides of its pace as they were.
+- After a change of amount, no earlier costume counts for the trim. The exception is a pace that was kept for that amount, with no costume made with the trim since, which is then restored. Keeping the right pace, and noting the moment of the change, each table's last costumes and its open batch, are only tested.
 - Two draws that are both accepted never add up to more than the store had, so two tables can't both draw the last of a trim.
 - Nobody can join by themselves, and only an admin can set a role or invite anyone but a leader. The role that's given is the one that was asked for.
 
-**Of the figures that the server sends** (src/overview.stet, src/trim_report.stet and src/mid_batch.stet):
+**Of the figures that the server sends** (src/overview.stet, src/trim_report.stet, src/mid_batch.stet and src/waiting.stet):
 - The forecast lists every trim that's in the costume, and no other. A table's screen has every trim that it may draw or hand back. On each screen, a trim's name and figures come from its own row and totals, and a table's use from its own.
-- What's on a table is what it drew and didn't hand back since its last batch with that trim, kept between nothing and all that it has used. "Last" and "since" go by the designs' numbers and the entries' ids, where a correction has the place of the entry that it replaced. That ids are in order of time is taken from the store.
-- The use that counts at a table is all of its use, or after a change of amount, what was on it at the noted moment, plus later draws, less later hand-backs, and never below nothing. Struck-out entries count for nothing, and the workroom's is the tables' sum. Both stop at a trillion steps, the most that the store can count.
+- What's on a table is what it drew and didn't hand back since its last costumes with that trim, kept between nothing and all that it has used. It's nothing if the table has an open batch. What a batch has kept is what the table drew and didn't hand back since it started, within the same bounds. "Last" and "since" go by the designs' numbers and the entries' ids, where a correction has the place of the entry that it replaced. That ids are in order of time is taken from the store.
+- The use that counts at a table is all of its use, or after a change of amount, what was on it at the noted moment, plus later draws, less later hand-backs, and never below nothing. It leaves out an open batch, and after a change in mid-batch, all up to that batch's close. Struck-out entries count for nothing, and the workroom's is the tables' sum. Both stop at a trillion steps, the most that the store can count.
 - A pace is measured on just the finished costumes that count for the trim, in the workroom and at each table. **This rests on one step that's only tested:** that the store's indexes add up a table's costumes to one design, and those of them that had no use of the trim (`made_at` in src/designs.stet). The prover can't see inside that sum.
 
 **Of the forecast,** for any figures (share/forecast.stet):
-- The suggested amount never needs more than the store has, and one more piece, gram or centimeter each would. Following it never lowers it for the costumes that come after, once that batch is recorded as finished. Until then the draw counts as used, and other tables are told less.
+- At any amount per costume, a batch holds what it has kept, less that amount for each costume that it has finished, between nothing and what its costumes to go need. What's available is the store and what the batches hold. The verdict, the run-out costume, the amount to buy and what's left over go by it, with nothing rounded before the end. With no open batch, they go by the store alone.
+- The suggested amount is the largest at which what's available covers every remaining costume. Giving it to them all never needs more than the store has, with no table using another's trim, so long as a batch's finished costumes took no more than an even share of its trim.
+- A table with no batch that follows the suggestion never lowers it for the costumes that come after, once its own are recorded as finished. Until then the draw counts as used, and other tables are told less. The same is only tested for a batch, and only holds if it has drawn that much for the costumes that it has already finished.
 - The real pace is the use that counts, divided by the costumes that count for the trim. Until there's some of both, the prototype's amount stands in. Its difference from the prototype is right to the nearest percent.
 - The costume at which a trim runs out is the first that can't have its share, at that pace.
 - The amount to buy is the least that reaches the last costume.
-- A trim "only just lasts" exactly when it lasts with less than a twentieth to spare. One that lasts with no warning would still do so if every costume took a twentieth more.
-- A batch's amount is the prototype's or the suggested one, whichever is less, for each of its costumes, up to those that are left. The store has that much, and is left with as much each for the rest.
+- A trim "only just lasts" exactly when it lasts with less than a twentieth to spare. One that lasts with no warning would still do so if every remaining costume took a twentieth more.
+- "Fill in the amounts" goes by the prototype's amount or the suggested one, whichever is less. A batch gets what its costumes to go need, less what it holds. Any other table gets that amount for each costume, up to those that no batch has, and as much each is still available for the rest. The store has either amount.
+- What's shown as held in batches, and as drawn beyond their need, is the exact sum rounded down.
 - The best case moves what's on the tables to the store, takes the part that counted off the pace, and changes nothing else. It never suggests less. Nor does it run out sooner or need more bought, unless the forecast is marked as hopeful. That's only when all the use that counts is still on the tables, and is less than the prototype's amount for the costumes that count.
 
 ## What's only tested
 `stet test --scripts` covers the rest:
-- The page: that a form sends what was typed, that a batch's amount is written on the slip as it would be typed, and that each screen shows the right figure, with the chart, the warning of a hopeful forecast and the words of refusals. Also that the shopping list prints whole, and that people or trims with one name can be told apart.
-- The ledger's screen, and that a valid change to the costume, a trim, a table or an account is accepted and takes effect.
+- The page: that a form sends what was typed, that what's filled in is written on the slip as it would be typed, and that each screen shows the right figure, with the chart, the warning of a hopeful forecast and the words of refusals. Also that the shopping list prints whole, and that people or trims with one name can be told apart.
+- The ledger's screen, and that a valid change to the costume, a trim, a table, a batch's size or an account is accepted and takes effect.
 - That a correction leaves the whole forecast, with what's on the tables and the chart, as typing the right count at first would have.
-- The indexes' sum that's named above. It's compared with the ledger on generated batches, and in the scenes. Generated days and seasons are also compared with two plain models, from end to end.
+- The indexes' sum that's named above. It's compared with the ledger on generated entries, and in the scenes. Generated days and seasons, with batches and without, are also compared with two plain models, from end to end. That's what shows that a closed batch leaves the figures as they'd have been without it.
 - Races, a slip that's refused whole, screens that are out of date, lost replies, crashes, and a season of 20,000 entries on the built server, where outsize searches and slips have to be answered or refused quickly.
 - That a visitor sees nothing, and a leader sees no email addresses. The compiler also keeps all but the account modules from reading the accounts directly (package.stet). No table is private, since everyone who was invited may see the whole workroom.
 
