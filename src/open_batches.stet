@@ -56,7 +56,7 @@ pub fn State.under_way_after(self, tally: Entry, change: Int) -> Int {
 }
 
 pub fn State.start_batch(edit self, table_id: Str, id: Str, size: Copies) {
-  require not @open_batches.has(table_id)
+  proved require @open_batches.row(table_id) is none
 
   if size > @unclaimed() { fail Refusal.too_many_costumes }
   @batch_output.insert((table_id, id), 0)
