@@ -1,21 +1,9 @@
 # Notes
 
 ## Open questions
-1. **Should costumes stop counting if the only draw before them is struck out?** Today they don't,
-   since that's settled when they're recorded. So a mistyped draw can be struck out and recorded
-   again. But with 400 plumes, a draw made by mistake, 20 finished, that draw struck out, 20 drawn
-   and 2 more finished, the verdict is "Lasts", at 0.9 each. If they stopped counting, a draw that's
-   recorded again would make the pace too high instead.
-2. **Should costumes that were finished while a trim was dropped stop its old pace from coming
-   back?** Today they don't. The ticket says "before any more costumes are finished", but it's an
-   older rule that such costumes never change a trim's pace.
-3. **Should costumes count while the only use of a trim is in another table's open batch?** Today
-   they wait until one of those batches is closed, and then count as they would have with no batches.
-   If they counted at once, 20 costumes and a later draw of 20 would make a pace of 1.
-4. **Should a batch be charged for costumes that it finished without a trim, or before drawing it?**
-   Today it is, as the ticket says "each costume it has finished". So if a trim is added when a batch
-   of 20 has finished 10, the first 10 costumes' worth that it draws isn't held. That lowers the
-   suggestion, and "Fill in the amounts" offers it again.
+1. **Should a draw be corrected upward after its trim is dropped?** Today that's refused. The ticket
+   lets leaders correct any draw, but it would take more of a dropped trim from the store, and it's
+   an older rule that a dropped trim can't be drawn. The designer can restore the trim first.
 
 ## Rules that must always hold
 Who may see and do what:
@@ -38,6 +26,7 @@ The store:
 - An entry is never changed or removed, and it bears the name of whoever made it. A mistake is
   struck out, by someone who could have recorded it, and stays on show.
 - An entry that's accepted has the amount that was typed.
+- Of two corrections of one entry, one at most is accepted.
 - A dropped trim can't be drawn.
 - No two tables have the same name, and nor do two trims that are in the costume.
 
@@ -56,6 +45,8 @@ The forecast:
 - Buying what the shopping list says is enough to reach the last costume at that pace.
 - Costumes that were finished while a trim wasn't in the costume never change its real pace.
 - Correcting a count changes the forecast only as typing the right count in the first place would have.
+- Correcting a draw or a hand-back never changes which costumes count for a trim. Apart from that,
+  the forecast is as if the right amount had been typed at first.
 - Recording, striking out or correcting costumes that don't count for a trim leaves its real pace as
   it was.
 - An open batch's use and costumes are in no pace.
@@ -67,16 +58,17 @@ The forecast:
   of both, the prototype's amount stands in.
 - Costumes count if they were recorded as finished after the trim was added and its amount last
   changed, while it wasn't dropped and some table had use of it that counted, and they aren't struck
-  out. Open batches are the exception, below.
+  out. Open batches are the exception, below. They go on counting if the only draw before them is
+  struck out.
 - The use that counts is all that was drawn and not handed back, until the trim's amount is changed.
   At each table it's then what was on it at that moment, plus later draws, less later hand-backs,
   and never below nothing. The workroom's is their sum. Struck-out draws and hand-backs count for
   nothing, but striking out older costumes doesn't change what was on the table at that moment.
-- If an older draw is struck out and its hand-back isn't, more use can count than a table has in all.
-  The chart's line then starts at no less than nothing.
+- If an older draw is struck out, or corrected to less than was handed back of it, more use can count
+  than a table has in all. The chart's line then starts at no less than nothing.
 - Putting an amount back before any more costumes are finished restores the pace that it had, even
-  by way of a third amount. Costumes that are struck out by then don't prevent that. No other edit
-  restarts a pace.
+  by way of a third amount. Costumes that are struck out by then don't prevent that, and nor do
+  those that were finished while the trim was dropped. No other edit restarts a pace.
 - A table's pace follows the same rule. Costume numbers and the suggested amount go by all the
   finished costumes.
 - Where a table's pace leaves out some of its costumes or use, the trim's screen and the table's own
@@ -88,15 +80,15 @@ The forecast:
 - Trim that's lying on a table counts as used until it's handed back. The screens also show what
   tables have drawn since they last finished a costume that has the trim, and the best case,
   which is as if each table handed all of that back. Both leave out tables with an open batch, and
-  so does the "Mid-batch" badge.
+  so does the "Trim on the table" badge.
 - If all of a trim's use that counts is on the tables, and its real pace is below the prototype's
   amount, the screens warn that the pace may be too low, and don't call their figures cautious.
 - The chart's "Like the prototype" line starts at the number of costumes, and the amount of use,
   that the pace leaves out, less what batches hold at the prototype's amount. From there it rises by
   that amount. The lines that look ahead stay level for as long as what batches hold would last.
 - A trim is never deleted: the designer drops it from the costume, which takes it out of the
-  forecast and frees its name. It can still be handed back, and its entries can be struck out. Slips
-  and the ledger then call it "Plumes (dropped)".
+  forecast and frees its name. It can still be handed back, and its entries can be struck out or
+  corrected, but no draw to more than it was. Slips and the ledger then call it "Plumes (dropped)".
 - Names are compared without regard to capitals, or to spaces at their ends.
 - A table may have several leaders, and a person may lead several. The designer chooses them by name
   and email address, since two people may have one name.
@@ -110,11 +102,17 @@ The forecast:
   need. In whole pieces, grams or centimeters, the first is rounded down and the second up.
 - A table is told to use the prototype's amount, or the suggested amount if that's less. With an
   open batch, "Fill in the amounts" gives what its costumes to go need at that amount, less what it
-  holds. Without one, it asks how many costumes, and cuts that to the remaining ones that no batch has.
-- Whoever may strike out finished costumes may instead correct their count, to 1 or more. That
-  strikes out the old entry and adds one in the corrector's name, both or neither. The ledger lists
-  it as the newest entry, with "Correction of 50 costumes". For every pace, what's on the table and
-  the chart, it stands in the old one's place. A correction can be corrected in turn.
+  holds. Without one, it asks for the "Costumes to draw for", and cuts that to the remaining ones
+  that no batch has.
+- Whoever may strike out a table's entry may instead correct it: finished costumes to 1 or more, and
+  a draw or a hand-back to more than nothing, typed as on a slip. Its trim, table and kind stay the
+  same. Deliveries and write-offs can't be corrected.
+- A correction strikes out the old entry and adds one in the corrector's name, both or neither. The
+  ledger lists it as the newest entry, with "Correction of 50 costumes" or "Correction of 24 pcs".
+  For every pace, what's on the table, what batches hold and the chart, it stands in the old one's
+  place. A correction can be corrected in turn.
+- Only the difference has to fit, and it's judged by today's totals. So an entry that can't be struck
+  out may still be corrected. A correction that's refused gives the reason, and changes nothing.
 - An entry can't be struck out if the store, or its table, would then have less than nothing.
 - People can change their own name, and the ledger then shows the new one on all their entries.
   Someone who is only invited, or is disabled, still has their name. A designer may invite two people
@@ -131,10 +129,13 @@ Batches:
 - Once it's closed, its use and costumes count toward the pace as they would have without it. But if a
   trim's amount changed while it was open, only what that table records after closing it counts for
   the trim. A pace that's restored leaves out just the batches that it left out before.
+- While all the use of a trim is in other tables' open batches, a table's new costumes wait until one
+  of those is closed. They then count as they would have with no batches.
 - At an amount per costume, an open batch *holds* its draws, less its hand-backs, less that amount
-  for each costume that it has finished. That's kept between nothing and what its costumes to go
-  need. Its draws less its hand-backs are taken to be no more than its table has in all, which only
-  matters if an older draw is struck out and its hand-back isn't.
+  for each costume that it has finished, even one that it finished without the trim or before
+  drawing it. That's kept between nothing and what its costumes to go need. Its draws less its
+  hand-backs are taken to be no more than its table has in all, which only matters if an older draw
+  is struck out, or corrected to less than was handed back of it.
 - What's *available* is the store and what the batches hold. The verdict, the run-out costume, the
   shopping list, "Try an amount" and what's left over go by it, and are rounded only at the end. The
   suggested amount is the largest whole one at which it covers every remaining costume.
