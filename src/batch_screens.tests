@@ -79,7 +79,7 @@ test "a table with no batch can't take, or fill in for, the costumes that anothe
     start_on_screen(tab, 41)
     expect tab.is_visible("Other tables' batches have 60 of the 100 costumes left to make.")
     expect progress(room, room.door) is none
-    tab.type("Costumes in this batch", "50")
+    tab.type("Costumes to draw for", "50")
     expect filled_in(tab) == "400"
   })
 }

@@ -169,7 +169,7 @@ test "trim stays on a table that finishes costumes without it" {
     expect tab.texts(css(".best-case")) == [
       "Another 70 pcs went to batches that aren't finished. If that counts as remaining, each can have 10 pcs, and at the pace so far it lasts.",
     ]
-    expect tab.texts(css("tbody td:first-child")) == ["Window", "Door Mid-batch"]
+    expect tab.texts(css("tbody td:first-child")) == ["Window", "Door Trim on the table"]
   })
 }
 

@@ -12,7 +12,7 @@ test "a leader draws for a batch, finishes it, and hands back what's left" {
     room = open_workroom()
     tab = room.ana.open_tab("/")
     tab.click("Record for Window")
-    tab.type("Costumes in this batch", "5")
+    tab.type("Costumes to draw for", "5")
     tab.click("Fill in the amounts")
     expect tab.value("Draw Plumes") == "50" and tab.value("Draw Braid") == "12.5"
     tab.type("Draw Plumes", "60")
@@ -42,7 +42,7 @@ test "a batch is filled in with the suggested amount of a trim that's short" {
     expect tab.texts(css("#draw .hint"))
       == ["Only 9 pcs each (10 pcs at best) 799 pcs in the store", "2.5 m each 255 m in the store"]
     (batch, plumes) = each(("10", "90"), ("500", "720"))
-    tab.type("Costumes in this batch", batch)
+    tab.type("Costumes to draw for", batch)
     tab.click("Fill in the amounts")
     expect tab.value("Draw Plumes") == plumes
   })

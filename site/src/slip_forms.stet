@@ -65,7 +65,7 @@ view DrawForm(table_id: Text, rows: List<TableTrim>) {
 
   if rows[0].batch is none {
     <form class="one-line" on.submit={fill_in(form)}>
-      <Field label="Costumes in this batch" name="costumes" inputmode="numeric" required/>
+      <Field label="Costumes to draw for" name="costumes" inputmode="numeric" required/>
       <button>"Fill in the amounts"</button>
     </form>
   } else {
