@@ -105,10 +105,10 @@ export mutation strike_out(user: User, edit db: State, edit tx: Tx, id: Text) {
     == (old db.ledger.row(id) is some(mistake)
       and mistake.struck_out is none
       and access.could_record(old db, user, mistake)
-      and (old db).has_room_for(mistake, -1))
+      and (old db).has_room_for(mistake, -mistake.amount))
   claim if succeeds {
     old db.ledger.row(id) is some(mistake)
-      and db.has_moved_by(old db, mistake, -1)
+      and db.has_moved_by(old db, mistake, -mistake.amount)
       and db.ledger.row(id)?.struck_out is not none
   }
 
@@ -122,12 +122,10 @@ export mutation strike_out(user: User, edit db: State, edit tx: Tx, id: Text) {
 
   claim if succeeds and old db.ledger.row(id)?.kind == :finish { has_same_use(old db, db) }
 
-  entry = find(db, id)
-  access.check_could_record(db, user, entry, "strike out")
-  if entry.struck_out is not none { fail calls.invalid("That entry is already struck out.") }
+  entry = find_mistake(db, user, id, "strike out")
   db.strike_out(id, recording.signature(tx)) catch refusal { fail calls.invalid(explain(refusal)) }
   if entry.kind is :finish {
-    proof a_tally_changes_no_use(old db, db, id)
+    proof a_tally_changes_no_use(old db, db)
   }
 }
 
@@ -161,19 +159,16 @@ export mutation correct(user: User, edit db: State, edit tx: Tx, id: Text, costu
 
   claim if succeeds { has_same_use(old db, db) }
 
-  entry = find(db, id)
-  access.check_could_record(db, user, entry, "correct")
+  entry = find_mistake(db, user, id, "correct")
   if entry.kind is not :finish {
     fail calls.invalid("Only finished costumes can be corrected.")
   }
 
-  strike_out(user, edit db, edit tx, id)
   if entry.design > db.design { panic("an invariant rules this out") }
-  spec struck = db
-  right_id = tx.new_id()
-  db.record(right_id, entry.corrected(id, costumes, recording.signature(tx))) catch _ {
-    (total, copies) = (db.finished + costumes, db.copies())
-    under_way = db.under_way_after(entry, costumes)
+  db.correct(id, tx.new_id(), costumes, recording.signature(tx)) catch _ {
+    more = costumes - entry.amount
+    (total, copies) = (db.finished + more, db.copies())
+    under_way = db.under_way_after(entry, more)
     besides: Text = if under_way > 0 {
       " with {under_way.with_commas()} more under way,"
     } else {
@@ -186,13 +181,21 @@ export mutation correct(user: User, edit db: State, edit tx: Tx, id: Text, costu
     )
   }
 
-  proof a_tally_changes_no_use(struck, db, right_id)
+  proof a_tally_changes_no_use(old db, db)
 }
 
 table explain(refusal: Refusal) -> Str {
   :store_too_low => "That can't be struck out, since the store no longer has that much."
   :table_too_low => "The table has handed some of that back. Strike out the hand-back first."
   else           => "That can't be struck out, since the totals would be too large."
+}
+
+// Gives an entry that this person may strike out or correct.
+fn find_mistake(db: State, user: User, id: Str, verb: Str) -> Entry {
+  entry = find(db, id)
+  access.check_could_record(db, user, entry, verb)
+  if entry.struck_out is not none { fail calls.invalid("That entry is already struck out.") }
+  entry
 }
 
 fn find(db: State, id: Str) -> Entry {

@@ -230,7 +230,7 @@ fn record(edit db: State, edit tx: Tx, entry: Entry, field: Str) {
   }
 
   if entry.kind is :finish {
-    proof a_tally_changes_no_use(old db, db, id)
+    proof a_tally_changes_no_use(old db, db)
   }
 }
 

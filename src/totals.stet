@@ -25,10 +25,9 @@ pub fn State.finished_at(self, table_id: Str) -> Count {
 
 pub fn State.copies(self) -> Count { @costume?.copies else 0 }
 
-// Whether the totals would still be possible with an entry's amount added, or with `sign` -1,
-// taken off.
-pub spec fn State.has_room_for(self, entry: Entry, sign: Int) -> Bool {
-  amount = sign * entry.amount
+// Whether the totals would still be possible with `amount` more of an entry's kind. That's negative
+// if some is taken off.
+pub spec fn State.has_room_for(self, entry: Entry, amount: Int) -> Bool {
   trim_id = entry.trim_id else return @has_room_for_costumes(entry, amount)
   in_store = @stock_of(trim_id).in_store() + amount * into_store(entry.kind)
   used = @stock_of(trim_id).used + amount * onto_table(entry.kind)
@@ -51,8 +50,7 @@ pub spec fn State.has_room_for_costumes(self, tally: Entry, change: Int) -> Bool
 }
 
 // Whether the totals differ from `was` by just that.
-pub spec fn State.has_moved_by(self, was: State, entry: Entry, sign: Int) -> Bool {
-  amount = sign * entry.amount
+pub spec fn State.has_moved_by(self, was: State, entry: Entry, amount: Int) -> Bool {
   costumes = if entry.kind is :finish { amount } else { 0 }
   stocks_moved = every trim_id: Text {
     moved = if entry.trim_id == trim_id { amount } else { 0 }
@@ -94,8 +92,8 @@ pub fn State.record(edit self, id: Str, take entry: Entry) {
   require entry.struck_out is none
 
   // The rules would all hold if every entry were refused, so this says exactly when one fits.
-  claim succeeds == (old self).has_room_for(old entry, 1)
-  claim if succeeds { @has_moved_by(old self, old entry, 1) }
+  claim succeeds == (old self).has_room_for(old entry, old entry.amount)
+  claim if succeeds { @has_moved_by(old self, old entry, old entry.amount) }
   claim if succeeds {
     old @ledger.row(id) is none
       and @ledger.row(id) == old entry
@@ -109,9 +107,9 @@ pub fn State.record(edit self, id: Str, take entry: Entry) {
 
 pub fn State.strike_out(edit self, id: Str, take signature: Signature) {
   claim if old @ledger.row(id) is some(mistake) and mistake.struck_out is none {
-    succeeds == (old self).has_room_for(mistake, -1)
+    succeeds == (old self).has_room_for(mistake, -mistake.amount)
       and if succeeds {
-        @has_moved_by(old self, mistake, -1)
+        @has_moved_by(old self, mistake, -mistake.amount)
           and @ledger.row(id) == Entry { ..mistake, struck_out: old signature }
           and @ledger.differs_only_at(old @ledger, id)
       }
@@ -121,6 +119,27 @@ pub fn State.strike_out(edit self, id: Str, take signature: Signature) {
   Effect { supply, used, finished } = entry.effect()
   @add_to_totals(entry, Effect { supply: -supply, used: -used, finished: -finished })
   @ledger.put(id, Entry { ..entry, struck_out: signature })
+}
+
+// Only the difference has to fit. The totals may not be able to do without the old entry, even for
+// a moment, as when some of a draw has been handed back.
+pub fn State.correct(edit self, id: Str, right_id: Str, amount: Portion, signature: Signature) {
+  claim if old @ledger.row(id) is some(wrong) and wrong.struck_out is none {
+    succeeds == (old self).has_room_for(wrong, amount - wrong.amount)
+      and if succeeds { @has_moved_by(old self, wrong, amount - wrong.amount) }
+  }
+
+  wrong = @ledger.get(id) else panic("the caller has just found it")
+  right = wrong.corrected(id, amount, signature)
+  (was, now) = (wrong.effect(), right.effect())
+  @add_to_totals(wrong, Effect {
+    supply: now.supply - was.supply,
+    used: now.used - was.used,
+    finished: now.finished - was.finished,
+  })
+
+  @ledger.put(id, Entry { ..wrong, struck_out: signature })
+  @ledger.insert(right_id, right)
 }
 
 fn State.add_to_totals(edit self, entry: Entry, effect: Effect) {

@@ -111,8 +111,8 @@ spec fn kept_by(
 }
 
 // No entry for finished costumes, whether it's added or struck out, changes the use that counts.
-pub proof fn a_tally_changes_no_use(was: State, db: State, id: Text) {
-  require differ_by_a_tally(was, db, id) and identical(db.open_batches, was.open_batches)
+pub proof fn a_tally_changes_no_use(was: State, db: State) {
+  require has_same_slips(was, db) and identical(db.open_batches, was.open_batches)
   require every trim_id: Text {
     identical(db.pace_start(trim_id), was.pace_start(trim_id)) and every table_id: Text {
       db.used_at(table_id, trim_id) == was.used_at(table_id, trim_id)
@@ -130,18 +130,16 @@ pub proof fn a_tally_changes_no_use(was: State, db: State, id: Text) {
     a_tally_is_no_slip(
       was,
       db,
-      id,
       table_id,
       trim_id,
       start.moment,
       none,
       start.open_batch_ids.get(table_id),
     )
-    a_tally_is_no_slip(was, db, id, table_id, trim_id, was.open_batch_id(table_id), none, none)
+    a_tally_is_no_slip(was, db, table_id, trim_id, was.open_batch_id(table_id), none, none)
     a_tally_is_no_slip(
       was,
       db,
-      id,
       table_id,
       trim_id,
       start.last_tallies.get(table_id) else none,
@@ -151,23 +149,23 @@ pub proof fn a_tally_changes_no_use(was: State, db: State, id: Text) {
   }
 }
 
-spec fn differ_by_a_tally(was: State, db: State, id: Text) -> Bool {
-  db.ledger.differs_only_at(was.ledger, id)
-    and was.ledger.row(id)?.trim_id is none
-    and db.ledger.row(id)?.trim_id is none
+spec fn has_same_slips(was: State, db: State) -> Bool {
+  every id: Text {
+    identical(db.ledger.row(id), was.ledger.row(id))
+      or (was.ledger.row(id)?.trim_id is none and db.ledger.row(id)?.trim_id is none)
+  }
 }
 
 proof fn a_tally_is_no_slip(
   was: State,
   db: State,
-  id: Text,
   table_id: Str,
   trim_id: Str,
   start: Text?,
   end: Text?,
   skipped: Text?,
 ) {
-  require differ_by_a_tally(was, db, id)
+  require has_same_slips(was, db)
 
   claim slips_between(db, table_id, trim_id, start, end, skipped)
     == slips_between(was, table_id, trim_id, start, end, skipped)
