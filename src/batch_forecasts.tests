@@ -14,23 +14,23 @@ import ./trims
 with scenarios, test_tabs
 
 // The costume has 10 of the 1,050 plumes, and no other trim.
-fn plumes_only() -> Workroom {
+pub fn plumes_only() -> Workroom {
   room = open_workroom()
   room.dora.send(Server.trims.set_dropped(room.braid, true))
   room
 }
 
-fn at_window(room: Workroom, size: Copies, drawn: Quantity, finished: Copies) {
+pub fn at_window(room: Workroom, size: Copies, drawn: Quantity, finished: Copies) {
   room.ana.send(starting(room.window, size))
   room.ana.send(drawing(room.window, room.plumes, drawn))
   room.ana.send(Server.recording.finish(room.window, finished))
 }
 
-fn window_screen(room: Workroom) -> BrowserTab { room.ana.open_tab("/tables/{room.window}") }
-fn plumes_screen(room: Workroom) -> BrowserTab { room.ana.open_tab("/trims/{room.plumes}") }
+pub fn window_screen(room: Workroom) -> BrowserTab { room.ana.open_tab("/tables/{room.window}") }
+pub fn plumes_screen(room: Workroom) -> BrowserTab { room.ana.open_tab("/trims/{room.plumes}") }
 
 // Gives the verdict, the real pace, what each can have, what's in the store and what to buy.
-fn outlook(room: Workroom) -> List<Text> {
+pub fn outlook(room: Workroom) -> List<Text> {
   tab = plumes_screen(room)
   to_buy = tab.texts(css(".advice > p > strong"))[1..]
   shown = figures(tab) + [tab.texts(css(".stats dd"))[0], to_buy.first() else "Nothing"]

@@ -62,7 +62,7 @@ test "a correction that's refused changes nothing" {
     expect refusal(room.ana, Server.ledger.correct(fifty, 48))
       == "That entry is already struck out."
     expect refusal(room.ana, Server.ledger.correct(entries[2].id, 9))
-      == "Only finished costumes can be corrected."
+      == "Only finished costumes have a count to correct."
     expect tab.count(css("button", text: "Correct")) == 2
     expect room.ana.send(listing).rows == entries and room.ana.send(forecast).trims == standings
 

@@ -93,8 +93,10 @@ pub fn Entry.batch_key(self) -> (Text, Text) { (@table_key(), @batch_id else "")
 pub data EntryIndexes {
   by_table: store.Index<Text>,
 
-  // Draws and hand-backs, by table and trim.
+  // Draws and hand-backs, by table and trim, in two parts. The first has no corrections, so its ids
+  // are in the order of their places. The second has the corrections that aren't struck out.
   slips: store.Index<(Text, Text)>,
+  slip_corrections: store.Index<(Text, Text)>,
 
   // Finished costumes that aren't struck out, by table and design. It also adds them up.
   tallies: store.Index<(Text, Int)>,
@@ -121,8 +123,10 @@ pub EntryIndexes is store.Indexes<Text, Entry> {
     }
 
     claim every key: (Text, Text) {
-      @slips.has(key)
-        == ((old @slips).has(key) or (entry.table_id == key.0 and entry.trim_id == key.1))
+      is_slip = entry.table_id == key.0 and entry.trim_id == key.1
+      is_correction = is_slip and entry.correction is not none and entry.struck_out is none
+      @slips.has(key) == ((old @slips).has(key) or (is_slip and entry.correction is none))
+        and @slip_corrections.has(key) == ((old @slip_corrections).has(key) or is_correction)
     }
 
     claim every key: (Text, Int) {
@@ -155,7 +159,14 @@ pub EntryIndexes is store.Indexes<Text, Entry> {
 
     table_id = entry.table_id else return
     @by_table.add(table_id)
-    if entry.trim_id is some(trim_id) { @slips.add((table_id, trim_id)) }
+    if entry.trim_id is some(trim_id) {
+      if entry.correction is none {
+        @slips.add((table_id, trim_id))
+      } else if entry.struck_out is none {
+        @slip_corrections.add((table_id, trim_id))
+      }
+    }
+
     if entry.kind is :finish and entry.struck_out is none {
       @tallies.add_amount((table_id, entry.design), entry.amount)
       if entry.correction is none {

@@ -4,7 +4,7 @@ import fields
 import text_search
 import extra/data_table { Query, ServerPage }
 import server/backend { Tx, User }
-import ../share/amounts { Copies }
+import ../share/amounts { Copies, Quantity }
 import ../share/entry_kinds { EntryKind }
 import ./access
 import ./account
@@ -16,7 +16,7 @@ import ./state { Refusal, State }
 import ./trims
 
 // `trim` is none for finished costumes, and `table_name` is "" for a change to the supply.
-// `corrects` is the count that a correction replaced.
+// `corrects` is the amount that a correction replaced.
 pub data LedgerRow {
   key id: Text,
   at: Moment,
@@ -161,7 +161,7 @@ export mutation correct(user: User, edit db: State, edit tx: Tx, id: Text, costu
 
   entry = find_mistake(db, user, id, "correct")
   if entry.kind is not :finish {
-    fail calls.invalid("Only finished costumes can be corrected.")
+    fail calls.invalid("Only finished costumes have a count to correct.")
   }
 
   if entry.design > db.design { panic("an invariant rules this out") }
@@ -182,6 +182,38 @@ export mutation correct(user: User, edit db: State, edit tx: Tx, id: Text, costu
   }
 
   proof a_tally_changes_no_use(old db, db)
+}
+
+export mutation correct_slip(user: User, edit db: State, edit tx: Tx, id: Text, quantity: Quantity) {
+  entry = find_mistake(db, user, id, "correct")
+  if entry.kind is not :draw | :hand_back {
+    fail calls.invalid("Only a draw or a hand-back has an amount to correct.")
+  }
+
+  trim = trims.find(db, entry.trim_key())
+  amount = trims.steps(trim.unit, quantity, "quantity")
+  if trim.is_dropped and entry.kind is :draw and amount > entry.amount {
+    fail calls.invalid(
+      "The designer has dropped {trim.name} from the costume, so no more can be drawn.",
+      field: "quantity",
+    )
+  }
+
+  db.correct(id, tx.new_id(), amount, recording.signature(tx)) catch refusal {
+    (reason, room) = if refusal is :table_too_low {
+      ("This table would have handed back more than it drew.", db.used_at(entry.table_key(), entry.trim_key()))
+    } else {
+      ("The store doesn't have enough for that.", db.stock_of(entry.trim_key()).in_store())
+    }
+
+    limit: Text = if amount > entry.amount {
+      "at most {trim.unit.show(entry.amount + room)}"
+    } else {
+      "at least {trim.unit.show(entry.amount - room)}"
+    }
+
+    fail calls.invalid("{reason} The amount has to be {limit}.", field: "quantity")
+  }
 }
 
 table explain(refusal: Refusal) -> Str {

@@ -157,29 +157,24 @@ fn kept_between(
 ) -> Int {
   claim result == slips_between(db, table_id, trim_id, start, end, skipped)
 
-  var kept = 0
-  spec var unread = db.ledger.contents()
-  for row in db.ledger.all_with_key(it => it.slips, (table_id, trim_id)).after(start).before(end) {
-    invariant every id: Text {
-      if _rest.rows_left().has(id) { identical(_rest.rows_left().get(id), unread.get(id)) }
-    }
+  originals = db.ledger.all_with_key(it => it.slips, (table_id, trim_id)).after(start).before(end)
 
-    invariant every id: Text {
-      if unread.get(id) is some(entry) {
-        _rest.rows_left().has(id) == is_slip_between(id, entry, table_id, trim_id, start, end)
-      }
-    }
+  // A correction's id says nothing of its place, so each one has to be looked at.
+  corrections = db.ledger.all_with_key(it => it.slip_corrections, (table_id, trim_id))
+  state.add_up(originals, slip => kept_outside(slip, skipped))
+    + state.add_up(corrections, slip => if stands_between(slip, start, end) {
+      kept_outside(slip, skipped)
+    } else {
+      0
+    })
+}
 
-    invariant kept
-        + unread.entry_list().sum(it => kept_by(it, table_id, trim_id, start, end, skipped))
-      == slips_between(db, table_id, trim_id, start, end, skipped)
+fn kept_outside(slip: Entry, batch_id: Text?) -> Int {
+  if batch_id is none or slip.batch_id != batch_id { slip.effect().used } else { 0 }
+}
 
-    entry = row.value()
-    if skipped is none or entry.batch_id != skipped { kept += entry.effect().used }
-    spec unread = unread.without(row.key())
-  }
-
-  prove every it in unread.entry_list() { identical(unread.get(it.key), some(it.value)) }
-  prove every it in unread.entry_list() { kept_by(it, table_id, trim_id, start, end, skipped) == 0 }
-  kept
+fn stands_between(slip: Entry, start: Text?, end: Text?) -> Bool {
+  place = slip.correction?.place else return false
+  (start is none or start is some(first) and first < place)
+    and (end is none or end is some(last) and place < last)
 }

@@ -119,11 +119,15 @@ pub State is saved_state.Stored {
       tx.keeps_rule("an entry is signed by its author, and can only be struck out", is_honest)
     proved require kept_history
 
+    // Correcting a draw to no more than it was takes nothing from the store.
     is_in_costume = ledger.all_changes(before.ledger, (_, old_entry, new_entry) => {
       entry = new_entry else return true
       old_entry is not none
         or entry.kind is not :draw
         or trims.get(entry.trim_key())?.is_dropped != true
+        or (entry.correction is some(correction)
+          and before.ledger.get(correction.replaces) is some(wrong)
+          and entry.amount <= wrong.amount)
     })
 
     kept_dropped = tx.keeps_rule("a dropped trim can't be drawn", is_in_costume)
@@ -144,13 +148,16 @@ pub State is saved_state.Stored {
       id = entry.correction?.replaces else return true
       old_entry is not none
         or (before.ledger.get(id) is some(wrong)
-          and wrong.effect().finished > 0
+          and wrong.table_id is not none
+          and wrong.struck_out is none
           and ledger.get(id)?.struck_out is not none
           and entry == wrong.corrected(id, entry.amount, entry.recorded))
     })
 
-    kept_place =
-      tx.keeps_rule("a correction takes the place of a tally that it strikes out", stands_in_place)
+    kept_place = tx.keeps_rule(
+      "a correction takes the place of a table's entry that it strikes out",
+      stands_in_place,
+    )
     proved require kept_place
 
     same_past = same_plan or trims.all().keys().all(id => keeps_its_past(before, after, id))

@@ -155,6 +155,12 @@ test "a dropped trim can't be drawn" {
   expect broken_rule("ana", db => db.record("new", entry_by("ana", :hand_back, 1)), before: dropped)
     == ""
   expect broken_rule("ana", db => db.strike_out("drawn", signed("ana")), before: dropped) == ""
+  amount = each(29, 30, 31)
+  expect broken_rule(
+    "ana",
+    db => db.correct("drawn", "new", amount, signed("ana")),
+    before: dropped,
+  ) == if amount > 30 { "a dropped trim can't be drawn" } else { "" }
 }
 
 test "no two trims in the costume have the same name" {
@@ -194,8 +200,8 @@ test "costumes are made to the present design" {
     == (design == 1)
 }
 
-test "a correction takes the place of a tally that it strikes out" {
-  rule = "a correction takes the place of a tally that it strikes out"
+test "a correction takes the place of a table's entry that it strikes out" {
+  rule = "a correction takes the place of a table's entry that it strikes out"
   right = entry_by("ana", :finish, 2).corrected("finished", 3, signed("ana"))
   expect broken_rule("ana", db => db.record("new", right)) == rule
 
@@ -208,12 +214,20 @@ test "a correction takes the place of a tally that it strikes out" {
     redrawn,
     Entry { ..right, design: 0 },
     Entry { ..right, unused_trims: ["plumes"] },
+    Entry { ..redrawn, batch_id: "first" },
+    Entry { ..redrawn, kind: :finish, trim_id: none },
   ] {
     expect broken_rule("ana", db => {
       db.strike_out(entry.correction?.replaces else "", signed("ana"))
       db.record("new", entry)
-    }) == if entry == right { "" } else { rule }
+    }) == if entry == right or entry == redrawn { "" } else { rule }
   }
+
+  expect broken_rule("dora", db => db.correct("delivered", "new", 99, signed("dora"))) == rule
+
+  var corrected = sample_state()
+  corrected.correct("drawn", "first", 4, signed("ana"))
+  expect broken_rule("ana", db => db.record("second", redrawn), before: corrected) == rule
 }
 
 test "a finished costume never gains or loses a trim" {

@@ -187,3 +187,28 @@ fn State.add_costumes(edit self, tally: Entry, change: Int) {
   @finished = Count.of(@finished + change) else panic("it's a sum of entries")
   proof others_are_unmoved(old self, self, table_id)
 }
+
+// The walk has to be one that gives each of its rows once, as `all_with_key` does.
+pub fn add_up(
+  take entries: store.Iter<Text, Entry, store.InMemory, store.ByIndex<Text>>,
+  amount: fn(Entry) -> Int,
+) -> Int {
+  proved require entries.plan.is_exact and not entries.plan.is_limited
+
+  spec all = (old entries).rows_left().entry_list().sum(row => amount(row.value))
+  claim result == all
+
+  var total = 0
+  spec var unread = entries.rows_left()
+  for row in take entries {
+    invariant every id: Text { identical(_rest.rows_left().get(id), unread.get(id)) }
+    invariant total + unread.entry_list().sum(it => amount(it.value)) == all
+
+    total += amount(row.value())
+    spec unread = unread.without(row.key())
+  }
+
+  prove every it in unread.entry_list() { identical(unread.get(it.key), some(it.value)) }
+  prove unread.entry_list().is_empty()
+  total
+}

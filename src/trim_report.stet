@@ -3,6 +3,7 @@ import fields
 import server/backend { User }
 import ../share/amounts { Amount, Count }
 import ../share/forecast { Standing }
+import ./entry { Effect }
 import ./mid_batch { measured_use, on_table }
 import ./overview
 import ./state { State }
@@ -58,20 +59,23 @@ export query one(_: User, db: State, id: Text) -> TrimReport {
 }
 
 // Gives the start, each tally, and the present. What's handed back after a tally
-// is taken off that tally, and a corrected count is drawn in the old one's place.
+// is taken off that tally, and a correction is drawn in the old entry's place.
 fn history(db: State, trim_id: Str) -> List<Milestone> {
   corrections = db.ledger.all_by(it => it.corrections).to_list()
-  corrected = Map.of(corrections, ((id, entry)) => (entry.place(id), entry.amount))
+    + db.ledger.all_by(it => it.slip_corrections).to_list()
+  corrected = Map.of(corrections, ((id, entry)) => (entry.place(id), entry.effect()))
   var milestones: List<Milestone> = [Milestone {}], now = Milestone {}
   for row in db.ledger.all() {
     entry = row.value()
-    effect = entry.effect()
-    if entry.kind is :finish and entry.correction is none {
-      costumes: Int = corrected.get(row.key()) else effect.finished
-      now.finished += costumes
-      if costumes > 0 { milestones.push(now) }
+    if entry.correction is not none { continue }
+    effect = if entry.struck_out is none {
+      entry.effect()
+    } else {
+      corrected.get(row.key()) else Effect {}
     }
 
+    now.finished += effect.finished
+    if effect.finished > 0 { milestones.push(now) }
     if entry.trim_id == trim_id {
       now.used += effect.used
       edit latest = milestones[milestones.size - 1]

@@ -89,8 +89,8 @@ spec fn is_slip_between(
 ) -> Bool {
   entry.table_id == table_id
     and entry.trim_id == trim_id
-    and (if start is some(first) { first < id })
-    and (if end is some(last) { id < last })
+    and (if start is some(first) { first < entry.place(id) })
+    and (if end is some(last) { entry.place(id) < last })
 }
 
 spec fn kept_by(

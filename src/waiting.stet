@@ -61,31 +61,6 @@ fn costumes_for(tally: Entry, trim_id: Str, designs: [Int], first: Int) -> Int {
   if would_count { tally.amount } else { 0 }
 }
 
-// The walk has to be one that gives each of its rows once, as `all_with_key` does.
-fn add_up(
-  take tallies: store.Iter<Text, Entry, store.InMemory, store.ByIndex<Text>>,
-  costumes: fn(Entry) -> Int,
-) -> Int {
-  proved require tallies.plan.is_exact and not tallies.plan.is_limited
-
-  spec all = (old tallies).rows_left().entry_list().sum(row => costumes(row.value))
-  claim result == all
-
-  var total = 0
-  spec var unread = tallies.rows_left()
-  for row in take tallies {
-    invariant every id: Text { identical(_rest.rows_left().get(id), unread.get(id)) }
-    invariant total + unread.entry_list().sum(it => costumes(it.value)) == all
-
-    total += costumes(row.value())
-    spec unread = unread.without(row.key())
-  }
-
-  prove every it in unread.entry_list() { identical(unread.get(it.key), some(it.value)) }
-  prove unread.entry_list().is_empty()
-  total
-}
-
 fn State.is_in_open_batch(self, entry: Entry) -> Bool {
   entry.batch_id is not none and entry.batch_id == @open_batch_id(entry.table_key())
 }

@@ -1,0 +1,206 @@
+// Correcting the amount of a draw or a hand-back.
+import calls { ExportCall }
+import tasks
+import test_tabs { css }
+import extra/data_table { Query }
+import server/scenarios { kill, start }
+import ../share/amounts { Quantity }
+import ./batch_forecasts { at_window, outlook, plumes_only, plumes_screen, window_screen }
+import ./batch_screens { filled_in }
+import ./main { play }
+import ./workroom {
+  Workroom, closing, drawing, handing_back, in_store, open_workroom, refusal, set_amount, starting,
+}
+import ./ledger
+import ./recording
+import ./trim_report
+import ./trims
+
+with scenarios, test_tabs
+
+// Corrects Window's latest draw or hand-back of `wrong` pieces or centimeters.
+pub fn correcting(room: Workroom, wrong: Int, right: Quantity) -> ExportCall<()> {
+  rows = room.ana.send(Server.ledger.latest_at(room.window))
+  id = copy rows.filter(row => row.kind is not :finish and row.amount == wrong)[0].id
+  Server.ledger.correct_slip(id, right)
+}
+
+pub fn draw_and_finish_ten(room: Workroom, drawn: Quantity) {
+  room.ana.send(drawing(room.window, room.plumes, drawn))
+  room.ana.send(Server.recording.finish(room.window, 10))
+}
+
+pub fn ledger_rows(room: Workroom) -> List<ledger.LedgerRow> {
+  room.ana.send(Server.ledger.list(Query {})).rows
+}
+
+test "a corrected draw stays in its own batch, though the next one is open" {
+  play(() => {
+    room = plumes_only()
+    at_window(room, 20, 24, 20)
+    room.ana.send(closing(room, room.window))
+    room.ana.send(starting(room.window, 20))
+    room.ana.send(drawing(room.window, room.plumes, 200))
+    expect outlook(room)[..2] == ["Lasts", "1.2 pcs −88%"]
+
+    room.ana.send(correcting(room, 24, 240))
+    for _ in 0..2 {
+      expect outlook(room) == [
+        "Runs out at costume 88",
+        "12 pcs +20%",
+        "10 pcs",
+        "610 pcs +200 pcs in batches",
+        "150 pcs",
+      ]
+      rows = ledger_rows(room)
+      expect rows[0].kind is :draw and rows[0].amount == 240 and rows[0].corrects == 24
+      expect rows[0].author == "Ana" and rows[0].struck_out_by is none
+      expect rows[3].amount == 24 and rows[3].struck_out_by == "Ana"
+      kill()
+      start([])
+    }
+  })
+}
+
+test "a corrected draw isn't taken to be on the table, and the chart has it in its old place" {
+  play(() => {
+    room = plumes_only()
+    draw_and_finish_ten(room, 300)
+    room.ana.send(drawing(room.window, room.plumes, 50))
+    room.ana.send(correcting(room, 300, 100))
+    expect outlook(room)
+      == ["Runs out at costume 71", "15 pcs +50%", "10 pcs", "900 pcs", "450 pcs"]
+    expect room.ana.open_tab("/").texts(css(".on-tables")) == ["+50 pcs on tables"]
+    history = room.ana.send(Server.trim_report.one(room.plumes)).history
+    expect history.map(it => (it.finished, it.used)) == [(0, 0), (10, 100), (10, 150)]
+
+    room.ana.send(correcting(room, 100, 110))
+    expect ledger_rows(room)[0].corrects == 100
+    expect outlook(room)[..2] == ["Runs out at costume 66", "16 pcs +60%"]
+    expect room.ana.open_tab("/").texts(css(".on-tables")) == ["+50 pcs on tables"]
+    expect plumes_screen(room).texts(css("tbody td:first-child"))
+      == ["Window Trim on the table", "Door"]
+    expect window_screen(room).is_visible("Costumes to draw for")
+  })
+}
+
+test "a draw that's partly handed back can be corrected, and so can the hand-back" {
+  play(() => {
+    room = plumes_only()
+    draw_and_finish_ten(room, 500)
+    room.ana.send(handing_back(room.window, room.plumes, 30))
+    room.ana.send(correcting(room, 500, 150))
+    expect outlook(room)[..4] == ["Runs out at costume 88", "12 pcs +20%", "10 pcs", "930 pcs"]
+    room.ana.send(correcting(room, 30, 50))
+    expect outlook(room) == ["Lasts", "10 pcs", "10 pcs", "950 pcs", "Nothing"]
+  })
+}
+
+test "what an open batch holds follows its corrected draw" {
+  play(() => {
+    room = plumes_only()
+    room.ana.send(starting(room.window, 20))
+    room.ana.send(drawing(room.window, room.plumes, 600))
+    expect plumes_screen(room).texts(css(".alert"))
+      == ["Open batches drew 400 pcs more than they need."]
+
+    room.ana.send(correcting(room, 600, 160))
+    expect plumes_screen(room).count(css(".alert")) == 0
+    expect outlook(room)
+      == ["Lasts", "None yet", "10 pcs", "890 pcs +160 pcs in batches", "Nothing"]
+    expect filled_in(window_screen(room)) == "40"
+  })
+}
+
+test "correcting a draw from before a new amount leaves the new pace alone" {
+  play(() => {
+    room = plumes_only()
+    draw_and_finish_ten(room, 100)
+    set_amount(room, room.plumes, 20)
+    draw_and_finish_ten(room, 200)
+    room.ana.send(correcting(room, 100, 150))
+    expect outlook(room) == ["Runs out at costume 56", "20 pcs", "8 pcs", "700 pcs", "900 pcs"]
+  })
+}
+
+test "costumes that didn't count still don't, after the draw before them is corrected" {
+  play(() => {
+    room = plumes_only()
+    room.ana.send(drawing(room.window, room.plumes, 20))
+    correction = correcting(room, 20, 70)
+    room.ana.send(handing_back(room.window, room.plumes, 20))
+    room.ana.send(Server.recording.finish(room.window, 5))
+    room.ana.send(correction)
+    shown = outlook(room)
+    expect shown[1] == "None yet" and shown[3] == "1,000 pcs"
+  })
+}
+
+test "only the difference has to fit, and a refusal says how much would" {
+  (store, table) = (
+    "The store doesn't have enough for that.",
+    "This table would have handed back more than it drew.",
+  )
+  (wrong, most, too_far, reason): (Int, Quantity, Quantity, Text) = each(
+    (100, 110, 111, "{store} The amount has to be at most 110 pcs."),
+    (100, 40, 39, "{table} The amount has to be at least 40 pcs."),
+    (40, 100, 101, "{table} The amount has to be at most 100 pcs."),
+    (40, 30, 29, "{store} The amount has to be at least 30 pcs."),
+  )
+  play(() => {
+    room = open_workroom()
+    room.ana.send(drawing(room.window, room.plumes, 100))
+    room.ana.send(handing_back(room.window, room.plumes, 40))
+    room.beto.send(drawing(room.door, room.plumes, 980))
+    rows = ledger_rows(room)
+    expect refusal(room.ana, correcting(room, wrong, too_far)) == reason
+    expect ledger_rows(room) == rows and in_store(room) == [10, 300_00]
+    room.ana.send(correcting(room, wrong, most))
+    expect in_store(room)[0] == if reason.starts_with(store) { 0 } else { 70 }
+  })
+}
+
+test "a dropped trim's entries can be corrected, but no draw to more than it was" {
+  play(() => {
+    room = open_workroom()
+    room.ana.send(drawing(room.window, room.plumes, 100))
+    room.ana.send(handing_back(room.window, room.plumes, 40))
+    room.dora.send(Server.trims.set_dropped(room.plumes, true))
+    expect refusal(room.ana, correcting(room, 100, 101))
+      == "The designer has dropped Plumes from the costume, so no more can be drawn."
+    room.ana.send(correcting(room, 100, 90))
+    room.ana.send(correcting(room, 40, 45))
+    room.ana.send(correcting(room, 45, 30))
+    expect in_store(room) == [990, 300_00]
+  })
+}
+
+test "when two screens correct one draw at once, exactly one does" {
+  play(() => {
+    simulate(only: [], () => {
+      room = open_workroom()
+      room.ana.send(drawing(room.window, room.plumes, 100))
+      (racers, entries) =
+        ([correcting(room, 100, 80), correcting(room, 100, 90)], ledger_rows(room))
+      refusals = tasks.map_index(2, i => refusal(room.ana, racers[i]))
+      expect refusals.sorted() == ["", "That entry is already struck out."]
+      expect ledger_rows(room).size == entries.size + 1
+      expect in_store(room)[0] == if refusals[0] == "" { 970 } else { 960 }
+    })
+  })
+}
+
+test "when a correction and another table's draw race for the last of a trim, one gets it" {
+  play(() => {
+    simulate(only: [], () => {
+      room = open_workroom()
+      room.ana.send(drawing(room.window, room.plumes, 1000))
+      racers = [
+        (copy room.ana, correcting(room, 1000, 1050)),
+        (copy room.beto, drawing(room.door, room.plumes, 50)),
+      ]
+      refusals = tasks.map_index(2, i => refusal(racers[i].0, racers[i].1))
+      expect refusals.count(it => it == "") == 1 and in_store(room)[0] == 0
+    })
+  })
+}
