@@ -63,7 +63,7 @@ test "a correction that's refused changes nothing" {
       == "That entry is already struck out."
     expect refusal(room.ana, Server.ledger.correct(entries[2].id, 9))
       == "Only finished costumes have a count to correct."
-    expect tab.count(css("button", text: "Correct")) == 2
+    expect tab.count(css("button", text: "Correct")) == 3  // Two tallies and the draw.
     expect room.ana.send(listing).rows == entries and room.ana.send(forecast).trims == standings
 
     correct_on_screen(tab, 10, 51)

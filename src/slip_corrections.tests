@@ -1,7 +1,7 @@
 // Correcting the amount of a draw or a hand-back.
 import calls { ExportCall }
 import tasks
-import test_tabs { css }
+import test_tabs { BrowserTab, css }
 import extra/data_table { Query }
 import server/scenarios { kill, start }
 import ../share/amounts { Quantity }
@@ -12,25 +12,31 @@ import ./workroom {
   Workroom, closing, drawing, handing_back, in_store, open_workroom, refusal, set_amount, starting,
 }
 import ./ledger
-import ./recording
+import ./recording { Line }
 import ./trim_report
 import ./trims
 
 with scenarios, test_tabs
 
 // Corrects Window's latest draw or hand-back of `wrong` pieces or centimeters.
-pub fn correcting(room: Workroom, wrong: Int, right: Quantity) -> ExportCall<()> {
+fn correcting(room: Workroom, wrong: Int, right: Quantity) -> ExportCall<()> {
   rows = room.ana.send(Server.ledger.latest_at(room.window))
   id = copy rows.filter(row => row.kind is not :finish and row.amount == wrong)[0].id
   Server.ledger.correct_slip(id, right)
 }
 
-pub fn draw_and_finish_ten(room: Workroom, drawn: Quantity) {
+fn correct_on_screen(tab: BrowserTab, entry: Str, field: Str, typed: Str) {
+  tab.click("Correct {entry}")
+  tab.type(field, typed)
+  tab.click("Correct the amount")
+}
+
+fn draw_and_finish_ten(room: Workroom, drawn: Quantity) {
   room.ana.send(drawing(room.window, room.plumes, drawn))
   room.ana.send(Server.recording.finish(room.window, 10))
 }
 
-pub fn ledger_rows(room: Workroom) -> List<ledger.LedgerRow> {
+fn ledger_rows(room: Workroom) -> List<ledger.LedgerRow> {
   room.ana.send(Server.ledger.list(Query {})).rows
 }
 
@@ -43,8 +49,11 @@ test "a corrected draw stays in its own batch, though the next one is open" {
     room.ana.send(drawing(room.window, room.plumes, 200))
     expect outlook(room)[..2] == ["Lasts", "1.2 pcs −88%"]
 
-    room.ana.send(correcting(room, 24, 240))
+    tab = room.ana.open_tab(if each(true, false) { "/ledger" } else { "/tables/{room.window}" })
+    correct_on_screen(tab, "Drawn: 24 pcs of Plumes", "Drawn (pcs)", "240")
     for _ in 0..2 {
+      expect tab.texts(css("del")) == ["24 pcs of Plumes"]
+      expect tab.is_visible("240 pcs of Plumes") and tab.is_visible("Correction of 24 pcs")
       expect outlook(room) == [
         "Runs out at costume 88",
         "12 pcs +20%",
@@ -58,6 +67,7 @@ test "a corrected draw stays in its own batch, though the next one is open" {
       expect rows[3].amount == 24 and rows[3].struck_out_by == "Ana"
       kill()
       start([])
+      tab.reload()
     }
   })
 }
@@ -75,7 +85,7 @@ test "a corrected draw isn't taken to be on the table, and the chart has it in i
     expect history.map(it => (it.finished, it.used)) == [(0, 0), (10, 100), (10, 150)]
 
     room.ana.send(correcting(room, 100, 110))
-    expect ledger_rows(room)[0].corrects == 100
+    expect window_screen(room).has_text(css(".latest li:first-child"), "Correction of 100 pcs")
     expect outlook(room)[..2] == ["Runs out at costume 66", "16 pcs +60%"]
     expect room.ana.open_tab("/").texts(css(".on-tables")) == ["+50 pcs on tables"]
     expect plumes_screen(room).texts(css("tbody td:first-child"))
@@ -91,7 +101,12 @@ test "a draw that's partly handed back can be corrected, and so can the hand-bac
     room.ana.send(handing_back(room.window, room.plumes, 30))
     room.ana.send(correcting(room, 500, 150))
     expect outlook(room)[..4] == ["Runs out at costume 88", "12 pcs +20%", "10 pcs", "930 pcs"]
-    room.ana.send(correcting(room, 30, 50))
+    correct_on_screen(
+      window_screen(room),
+      "Handed back: 30 pcs of Plumes",
+      "Handed back (pcs)",
+      "50",
+    )
     expect outlook(room) == ["Lasts", "10 pcs", "10 pcs", "950 pcs", "Nothing"]
   })
 }
@@ -133,6 +148,53 @@ test "costumes that didn't count still don't, after the draw before them is corr
     room.ana.send(correction)
     shown = outlook(room)
     expect shown[1] == "None yet" and shown[3] == "1,000 pcs"
+  })
+}
+
+test "one line of a slip is corrected in its own unit, and a refusal changes nothing" {
+  play(() => {
+    room = open_workroom()
+    slip = [
+      Line { trim_id: room.plumes, quantity: 100 },
+      Line { trim_id: room.braid, quantity: 25 },
+    ]
+    room.ana.send(Server.recording.draw(room.window, slip))
+    tab = window_screen(room)
+    correct_on_screen(tab, "Drawn: 25 m of Braid", "Drawn (m)", "2.75")
+    expect tab.is_visible("2.75 m of Braid") and tab.is_visible("Correction of 25 m")
+    expect in_store(room) == [950, 297_25]
+
+    rows = ledger_rows(room)
+    for (entry, field, typed, reason) in [
+      ("100 pcs of Plumes", "pcs", "0", "Enter an amount above 0, up to 100 million."),
+      ("100 pcs of Plumes", "pcs", "", "This is required."),
+      ("100 pcs of Plumes", "pcs", "1.5", "Enter a whole number of pieces."),
+      (
+        "2.75 m of Braid",
+        "m",
+        "2.755",
+        "Enter a plain number such as 1.50, with at most 2 decimal places.",
+      ),
+    ] {
+      correct_on_screen(tab, "Drawn: {entry}", "Drawn ({field})", typed)
+      expect tab.is_visible(reason)
+      tab.click("Cancel")
+    }
+
+    for outsider in [room.beto, room.dora] {
+      for wrong in [100, 2_75] {
+        expect refusal(outsider, correcting(room, wrong, 3))
+          == "Only that table's leaders can correct that entry."
+      }
+
+      expect outsider.open_tab("/ledger").count(css("button", text: "Correct")) == 0
+    }
+
+    expect refusal(room.ana, correcting(room, 25_00, 3)) == "That entry is already struck out."
+    expect rows[3].kind is :delivery
+    expect refusal(room.dora, Server.ledger.correct_slip(rows[3].id, 200))
+      == "Only a draw or a hand-back has an amount to correct."
+    expect ledger_rows(room) == rows and in_store(room) == [950, 297_25]
   })
 }
 

@@ -7,8 +7,12 @@ import ./swatch { trim_label }
 
 // Gives a text such as "50 pcs of Plumes" or "3 costumes".
 pub fn subject(row: LedgerRow) -> Text {
-  trim = row.trim else return row.amount.with_noun("costume", "costumes")
-  "{trim.unit.show(row.amount)} of {trim_label(trim)}"
+  amount = in_unit(row, row.amount)
+  if row.trim is some(trim) { "{amount} of {trim_label(trim)}" } else { amount }
+}
+
+fn in_unit(row: LedgerRow, amount: Int) -> Text {
+  if row.trim is some(trim) { trim.unit.show(amount) } else { amount.with_noun("costume", "costumes") }
 }
 
 pub view KindBadge(row: LedgerRow) {
@@ -32,13 +36,13 @@ pub view Subject(row: LedgerRow) {
     <span>{subject(row)}</span>
   }
   if row.corrects is some(wrong) {
-    " " <small class="muted">"Correction of {wrong.with_noun("costume", "costumes")}"</small>
+    " " <small class="muted">"Correction of {in_unit(row, wrong)}"</small>
   }
   if not row.note.is_blank() { " " <small class="muted">{row.note}</small> }
 }
 
 pub view CorrectButton(row: LedgerRow, on.open) {
-  if row.may_strike_out and row.kind is :finish {
+  if row.may_strike_out and row.kind is :draw | :hand_back | :finish {
     <button
       class="ghost small"
       aria-label="Correct {row.kind.label}: {subject(row)}"
@@ -51,32 +55,56 @@ pub view CorrectButton(row: LedgerRow, on.open) {
 
 // Draw this outside the list, since other people's entries may push its row off the page.
 pub view CorrectionDialog(row: LedgerRow, on.close) {
-  <dialog.Dialog aria-label="Correct a count" on.close={on.close()}>
+  <dialog.Dialog
+    aria-label={if row.trim is none { "Correct a count" } else { "Correct an amount" }}
+    on.close={on.close()}
+  >
     <h2>"Correct {subject(row)} at {row.table_name}"</h2>
-    <form
-      key={row.id}
-      on.submit={
-        await Server.ledger.correct(row.id, form)
-        on.close()
-      }
-    >
-      <p class="muted">
-        "The old entry will be struck out, and the new one will count in its place."
-      </p>
-      <Field
-        label="Costumes finished"
-        name="costumes"
-        inputmode="numeric"
-        autocomplete="off"
-        required
-        autofocus
-      />
-      <footer>
-        <button type="button" on.click={on.close()}>"Cancel"</button>
-        <button class="primary">"Correct the count"</button>
-      </footer>
-    </form>
+    if row.trim is some(trim) {
+      <form
+        key={row.id}
+        on.submit={
+          await Server.ledger.correct_slip(row.id, form)
+          on.close()
+        }
+      >
+        <CorrectionFields
+          label="{row.kind.label} ({trim.unit.symbol})"
+          name="quantity"
+          inputmode="decimal"
+          verb="Correct the amount"
+          on.cancel={on.close()}
+        />
+      </form>
+    } else {
+      <form
+        key={row.id}
+        on.submit={
+          await Server.ledger.correct(row.id, form)
+          on.close()
+        }
+      >
+        <CorrectionFields
+          label="Costumes finished"
+          name="costumes"
+          inputmode="numeric"
+          verb="Correct the count"
+          on.cancel={on.close()}
+        />
+      </form>
+    }
   </dialog.Dialog>
+}
+
+view CorrectionFields(label: Str, verb: Str, on.cancel, ...input) {
+  <p class="muted">
+    "The old entry will be struck out, and the new one will count in its place."
+  </p>
+  <Field label={label} autocomplete="off" required autofocus .../>
+  <footer>
+    <button type="button" on.click={on.cancel()}>"Cancel"</button>
+    <button class="primary">{verb}</button>
+  </footer>
 }
 
 pub view StrikeOutButton(row: LedgerRow) {
