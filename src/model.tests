@@ -14,7 +14,7 @@ import ./trim_report
 // Trim moves in fifties and costumes in fives, so that the limits are often met exactly.
 type Lots = Int where 1 <= it <= 21
 data Step { kind: EntryKind, is_at_window: Bool, lots: Lots }
-type Move = record(Step) | strike_out(u8)
+type Move = record(Step) | strike_out(u8) | correct(u8, Lots)
 
 fn total(steps: [Step], kind: EntryKind) -> Int {
   steps.filter(step => step.kind == kind).sum(step => step.lots)
@@ -50,6 +50,11 @@ fn call_for(room: Workroom, step: Step) -> ExportCall<()> {
   }
 }
 
+fn correction(id: Str, right: Step) -> ExportCall<()> {
+  if right.kind is :finish { return Server.ledger.correct(id, right.lots * 5) }
+  Server.ledger.correct_slip(id, Hundredths.units(right.lots * 50_00))
+}
+
 test "the server accepts just what's possible, and its totals are the model's" (moves: [Move; 16])
     with scenarios {
   set_time_limit(5m)
@@ -73,6 +78,18 @@ test "the server accepts just what's possible, and its totals are the model's" (
           expect is_accepted == is_possible(steps[..at] + steps[at + 1..])
           if not is_accepted { continue }
           _ = (steps.remove(at), entry_ids.remove(at))
+        }
+        :correct(choice, lots) => {
+          if steps.is_empty() { continue }
+          at = choice % steps.size
+          right = Step { ..steps[at], lots }
+          is_accepted = refusal(author(room, right), correction(entry_ids[at], right)) == ""
+          expect is_accepted
+            == (right.kind is not :delivery | :write_off
+              and is_possible(steps[..at] + [right] + steps[at + 1..]))
+          if not is_accepted { continue }
+          steps[at] = right
+          entry_ids[at] = room.dora.send(Server.ledger.list(Query {})).rows[0].id
         }
       }
     }

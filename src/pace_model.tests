@@ -33,6 +33,7 @@ type Move =
   | finish(Place, Few)
   | strike_out(u8)
   | correct(u8, Few)
+  | correct_slip(u8, u8, Few)
   | start_or_resize(Place, Few)
   | close(Place)
 
@@ -253,6 +254,7 @@ fn Season.make(edit self, move: Move) {
     :correct(choice, count) => if not @tallies.is_empty() {
       @correct(choice % @tallies.size, count)
     }
+    :correct_slip(trim, choice, few) => @correct_slip(trim % @diaries.size, choice, few)
     :start_or_resize(place, few) => @start_or_resize(place, 2 * few * few)
     :close(place) => if @has_batch(place) { @close(place) }
   }
@@ -314,6 +316,40 @@ fn Season.correct(edit self, which: Int, count: Few) {
   }
 }
 
+// So it does for a draw or a hand-back. Each tally keeps its `had_use` and `awaits`.
+fn Season.correct_slip(edit self, which: Int, choice: u8, few: Few) {
+  var diary = copy @diaries[which]
+  slips = diary.happenings.filter(it => it.used != 0)
+  if slips.is_empty() { return }
+  wrong = copy slips[choice % slips.size]
+  amount = if wrong.used > 0 { 2 * few * few } else { few * few }
+  call = Server.ledger.correct_slip(wrong.entry_id, pieces(amount))
+  at = diary.happenings.find(wrong) else panic("it's one of them")
+  diary.happenings[at].used = if wrong.used > 0 { amount } else { -amount }
+  is_allowed = used(diary.at(wrong.place)) >= 0
+    and used(diary.happenings) <= @supply(diary)
+    and (diary.is_in_costume or wrong.used < 0 or amount <= wrong.used)
+  expect (refusal(leader(@room, wrong.place), call) == "") == is_allowed
+  if not is_allowed { return }
+  diary.happenings[at].entry_id = @note_entry(wrong.place)
+  @diaries[which] = diary
+}
+
+fn Season.supply(self, diary: Diary) -> Int {
+  if diary.trim_id == @room.plumes { 1050 } else { 1000 }
+}
+
+// The chart gives each tally the least that was in use from then until the next one.
+fn Season.charted_use(self, diary: Diary, tally: Int) -> Int {
+  until = @tallies.get(tally + 1)?.time else @time + 1
+  var least = Int.max_value()
+  for time in @tallies[tally].time..until {
+    least = min(least, used(diary.happenings.filter(it => it.time <= time)))
+  }
+
+  max(0, least)
+}
+
 fn Season.move_trim(edit self, place: Place, which: Int, amount: Int) {
   (at, trim_id) = (table_id(@room, place), copy @diaries[which].trim_id)
   call = if amount > 0 {
@@ -343,6 +379,7 @@ fn Season.check_forecasts(self) {
     expect standing.at_best().pace() == diary.pace(sewn_on, made)
     expect standing.finished == costumes(@tallies)
     for i in 0..=@tallies.size { expect report.history[i].finished == costumes(@tallies[..i]) }
+    for i in 0..@tallies.size { expect report.history[i + 1].used == @charted_use(diary, i) }
   }
 }
 
@@ -354,7 +391,7 @@ fn Season.prototype_line(self, diary: Diary) -> Text {
   held = @open_batches(diary).sum(it => max(0, min(it.kept - each * it.finished, each * it.to_go)))
   low = max(0, used(diary.happenings) - Place.all.sum(place => diary.use_that_counts(place)) - held)
   high = low + (100 - first) * each
-  top = max(high, if diary.trim_id == @room.plumes { 1050 } else { 1000 })
+  top = max(high, @supply(diary))
   heights = [low, high].map(amount => (100.0 - 100.0 * F64(amount) / F64(top)).to_fixed(1))
   "{first}.0,{heights[0]} 100.0,{heights[1]}"
 }
@@ -402,7 +439,7 @@ test "every pace is measured on just the costumes and the use that count" (moves
 test "so is the pace of one trim, in seasons in which everything happens to it" {
   set_time_limit(5m)
   var dice = random.new(each(1..=20))
-  kinds = each(16, 21)  // The first leaves out batches.
+  kinds = each(16, 21, 27)  // The first leaves out batches, and only the last corrects slips.
   compare_with_model(List.filled_by(40, _ => {
     (place, choice, few) = (Place.all[dice.below(2)], u8(dice.below(256)), 1 + dice.below(6))
     match dice.below(kinds) {
@@ -414,7 +451,8 @@ test "so is the pace of one trim, in seasons in which everything happens to it" 
       12..=14 => Move.strike_out(choice)
       15 => Move.correct(choice, few)
       16..=18 => Move.start_or_resize(place, few)
-      else => Move.close(place)
+      19..=20 => Move.close(place)
+      else => Move.correct_slip(0, choice, few)
     }
   }))
 }
@@ -426,5 +464,16 @@ test "a hand-back whose draw is struck out comes off what's on the table" {
     :finish(:door, 1),
     :draw(:door, 0, 1),
     :strike_out(0),
+  ])
+}
+
+test "a draw that's corrected to less than its hand-back keeps the chart above nothing" {
+  compare_with_model([
+    :draw(:door, 0, 1),
+    :hand_back(:door, 0, 6),
+    :finish(:door, 1),
+    :finish(:door, 1),
+    :draw(:door, 0, 1),
+    :correct_slip(0, 0, 1),
   ])
 }

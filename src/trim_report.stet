@@ -75,7 +75,7 @@ fn history(db: State, trim_id: Str) -> List<Milestone> {
     }
 
     now.finished += effect.finished
-    if effect.finished > 0 { milestones.push(now) }
+    if effect.finished > 0 { milestones.push(Milestone { ..now, used: max(0, now.used) }) }
     if entry.trim_id == trim_id {
       now.used += effect.used
       edit latest = milestones[milestones.size - 1]
