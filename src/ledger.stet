@@ -9,8 +9,10 @@ import ../share/entry_kinds { EntryKind }
 import ./access
 import ./account
 import ./entry { Entry }
-import ./mid_batch { a_tally_changes_no_use, has_same_use }
-import ./recording
+import ./mid_batch {
+  a_correction_is_as_if_typed, a_tally_changes_no_use, has_same_use, is_as_if_typed,
+}
+import ./recording { Line }
 import ./state
 import ./state { Refusal, State }
 import ./trims
@@ -136,16 +138,8 @@ export mutation correct(user: User, edit db: State, edit tx: Tx, id: Text, costu
       and access.could_record(old db, user, wrong)
       and (old db).has_room_for_costumes(wrong, costumes - wrong.amount))
   claim if succeeds and old db.ledger.row(id) is some(wrong) {
-    db.ledger.row(id)?.struck_out is not none
-      and db.finished == old db.finished - wrong.amount + costumes
-      and db.ledger.size() == old db.ledger.size() + 1
-      and every new_id: Text {
-        if old db.ledger.row(new_id) is none and db.ledger.row(new_id) is some(right) {
-          right.amount == costumes
-            and right.correction?.replaces == id
-            and right.place(new_id) == wrong.place(id)
-        }
-      }
+    db.finished == old db.finished - wrong.amount + costumes
+      and is_replaced(old db, db, id, costumes)
   }
 
   // The new count takes the old one's place in each pace that had it, and no other pace changes.
@@ -184,7 +178,40 @@ export mutation correct(user: User, edit db: State, edit tx: Tx, id: Text, costu
   proof a_tally_changes_no_use(old db, db)
 }
 
-export mutation correct_slip(user: User, edit db: State, edit tx: Tx, id: Text, quantity: Quantity) {
+export mutation correct_slip(
+  user: User,
+  edit db: State,
+  edit tx: Tx,
+  id: Text,
+  quantity: Quantity,
+) {
+  spec line = Line { trim_id: old db.ledger.row(id)?.trim_id else "", quantity }
+  spec typed = recording.steps_typed(old db, line)
+  claim succeeds
+    == (old db.ledger.row(id) is some(wrong)
+      and wrong.kind is :draw | :hand_back
+      and wrong.struck_out is none
+      and access.could_record(old db, user, wrong)
+      and typed > 0
+      and (wrong.kind is :hand_back
+        or typed <= wrong.amount
+        or (old db).is_in_costume(line.trim_id))
+      and (old db).has_room_for(wrong, typed - wrong.amount))
+  claim if succeeds and old db.ledger.row(id) is some(wrong) {
+    db.has_moved_by(old db, wrong, typed - wrong.amount) and is_replaced(old db, db, id, typed)
+  }
+
+  // The same costumes count for each trim.
+  claim if succeeds {
+    every trim_id: Text {
+      db.costumes_with(trim_id) == (old db).costumes_with(trim_id) and every tally: Entry {
+        db.counts_for(tally, trim_id) == (old db).counts_for(tally, trim_id)
+      }
+    }
+  }
+
+  claim if succeeds { is_as_if_typed(old db, db, id, typed) }
+
   entry = find_mistake(db, user, id, "correct")
   if entry.kind is not :draw | :hand_back {
     fail calls.invalid("Only a draw or a hand-back has an amount to correct.")
@@ -199,9 +226,13 @@ export mutation correct_slip(user: User, edit db: State, edit tx: Tx, id: Text, 
     )
   }
 
-  db.correct(id, tx.new_id(), amount, recording.signature(tx)) catch refusal {
+  right_id = tx.new_id()
+  db.correct(id, right_id, amount, recording.signature(tx)) catch refusal {
     (reason, room) = if refusal is :table_too_low {
-      ("This table would have handed back more than it drew.", db.used_at(entry.table_key(), entry.trim_key()))
+      (
+        "This table would have handed back more than it drew.",
+        db.used_at(entry.table_key(), entry.trim_key()),
+      )
     } else {
       ("The store doesn't have enough for that.", db.stock_of(entry.trim_key()).in_store())
     }
@@ -214,6 +245,46 @@ export mutation correct_slip(user: User, edit db: State, edit tx: Tx, id: Text, 
 
     fail calls.invalid("{reason} The amount has to be {limit}.", field: "quantity")
   }
+
+  proof a_correction_is_as_if_typed(old db, db, id, right_id, amount)
+}
+
+// The entry `id` is struck out, and the ledger has gained one like it for `amount`, in its place.
+// No other entry has changed.
+spec fn is_replaced(was: State, db: State, id: Text, amount: Int) -> Bool {
+  wrong = was.ledger.row(id) else return false
+  db.ledger.row(id)?.struck_out is not none
+    and db.ledger.size() == was.ledger.size() + 1
+    and every other_id: Text {
+      if was.ledger.row(other_id) is none and db.ledger.row(other_id) is some(right) {
+        right.amount == amount
+          and right.struck_out is none
+          and right.kind == wrong.kind
+          and right.table_id == wrong.table_id
+          and right.trim_id == wrong.trim_id
+          and right.batch_id == wrong.batch_id
+          and right.correction?.replaces == id
+          and right.place(other_id) == wrong.place(id)
+      } else {
+        other_id == id or db.ledger.row(other_id) == was.ledger.row(other_id)
+      }
+    }
+}
+
+// Nothing calls this. Changes take effect one at a time, so it stands for any two corrections of a
+// draw or a hand-back that race.
+pub fn only_one_correction_is_accepted(
+  edit db: State,
+  edit tx: Tx,
+  users: (User, User),
+  id: Text,
+  quantities: (Quantity, Quantity),
+) -> ProofOnly<Bool> fails nothing {
+  claim result
+
+  correct_slip(users.0, edit db, edit tx, id, quantities.0) catch _ { return proof_only(true) }
+  correct_slip(users.1, edit db, edit tx, id, quantities.1) catch _ { return proof_only(true) }
+  proof_only(false)
 }
 
 table explain(refusal: Refusal) -> Str {

@@ -2,7 +2,7 @@
 // use that a pace goes by.
 part use_claims
 
-import ../share/amounts { Amount, max_amount }
+import ../share/amounts { Amount, Portion, max_amount }
 import ../share/forecast { OpenBatch }
 import ./entry { Awaited, Entry, onto_table }
 import ./state
@@ -161,6 +161,26 @@ fn kept_between(
 
   // A correction's id says nothing of its place, so each one has to be looked at.
   corrections = db.ledger.all_with_key(it => it.slip_corrections, (table_id, trim_id))
+  proof state.sums_agree(
+    originals.rows_left(),
+    db.ledger.contents(),
+    row => kept_outside(row.value, skipped),
+    row => if row.value.correction is none {
+      kept_by(row, table_id, trim_id, start, end, skipped)
+    } else {
+      0
+    },
+  )
+  proof state.sums_agree(
+    corrections.rows_left(),
+    db.ledger.contents(),
+    row => if stands_between(row.value, start, end) { kept_outside(row.value, skipped) } else { 0 },
+    row => if row.value.correction is none {
+      0
+    } else {
+      kept_by(row, table_id, trim_id, start, end, skipped)
+    },
+  )
   state.add_up(originals, slip => kept_outside(slip, skipped))
     + state.add_up(corrections, slip => if stands_between(slip, start, end) {
       kept_outside(slip, skipped)

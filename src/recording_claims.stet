@@ -7,7 +7,7 @@ pub spec fn is_leader(db: State, user: User, table_id: Str) -> Bool {
 
 // The pieces, centimeters or grams that were typed. It's 0 if the line is blank, there's no such
 // trim, or it's for part of a piece or of a gram.
-spec fn steps_typed(db: State, line: Line) -> Int {
+pub spec fn steps_typed(db: State, line: Line) -> Int {
   quantity = line.quantity else return 0
   trim = db.trims.row(line.trim_id) else return 0
   if trim.unit is :meters { return quantity.units }

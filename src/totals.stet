@@ -129,6 +129,14 @@ pub fn State.correct(edit self, id: Str, right_id: Str, amount: Portion, signatu
       and if succeeds { @has_moved_by(old self, wrong, amount - wrong.amount) }
   }
 
+  claim if succeeds {
+    old @ledger.row(id) is some(wrong)
+      and old @ledger.row(right_id) is none
+      and @ledger.row(id) == Entry { ..wrong, struck_out: signature }
+      and @ledger.row(right_id) == wrong.corrected(id, amount, signature)
+      and @ledger.size() == old @ledger.size() + 1
+  }
+
   wrong = @ledger.get(id) else panic("the caller has just found it")
   right = wrong.corrected(id, amount, signature)
   (was, now) = (wrong.effect(), right.effect())

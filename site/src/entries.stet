@@ -12,7 +12,11 @@ pub fn subject(row: LedgerRow) -> Text {
 }
 
 fn in_unit(row: LedgerRow, amount: Int) -> Text {
-  if row.trim is some(trim) { trim.unit.show(amount) } else { amount.with_noun("costume", "costumes") }
+  if row.trim is some(trim) {
+    trim.unit.show(amount)
+  } else {
+    amount.with_noun("costume", "costumes")
+  }
 }
 
 pub view KindBadge(row: LedgerRow) {
@@ -64,6 +68,7 @@ pub view CorrectionDialog(row: LedgerRow, on.close) {
       <form
         key={row.id}
         on.submit={
+          // allow(unchecked-edit): The field starts blank, and an entry can only be corrected once.
           await Server.ledger.correct_slip(row.id, form)
           on.close()
         }
@@ -97,9 +102,7 @@ pub view CorrectionDialog(row: LedgerRow, on.close) {
 }
 
 view CorrectionFields(label: Str, verb: Str, on.cancel, ...input) {
-  <p class="muted">
-    "The old entry will be struck out, and the new one will count in its place."
-  </p>
+  <p class="muted">"The old entry will be struck out, and the new one will count in its place."</p>
   <Field label={label} autocomplete="off" required autofocus .../>
   <footer>
     <button type="button" on.click={on.cancel()}>"Cancel"</button>
