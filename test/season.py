@@ -4,7 +4,8 @@
 1,000 costumes with 20 trims each make a ledger of over 20,000 entries. The first trim is 100 costumes
 short, so the tables race for the last of it. The totals have to be exact, and to survive a kill.
 Every trim's amount is changed at the start, and the last 100 counts are corrected. Half of the
-tables do all their work in one batch, which stays open over a kill and is then closed.
+tables do all their work in one batch, which stays open over a kill and is then closed. Then 100
+draws of a trim that has run out are corrected down and up again, which has to leave its report alone.
 Last, no request that a leader could send may tie the server up or flood that ledger.
 """
 import json
@@ -106,6 +107,17 @@ def close_batches():
         call("batches/close", table_id=table["id"], id=table["batch"]["id"])
 
 
+def correct_draws():
+    trim_id = call("trims/list")[0]["trim"]["id"]
+    report = call("trim_report/one", id=trim_id)
+    query = {"filter": f"kind:draw,trim:{trim_id}", "page_size": CORRECTED}
+    for page, quantity in [(2, 1), (1, EACH)]:
+        for row in call("ledger/list", query={**query, "page": page})["rows"]:
+            call("ledger/correct_slip", id=row["id"], quantity=quantity)
+        assert call("trims/list")[0]["in_store"] == CORRECTED * (EACH - quantity)
+    assert call("trim_report/one", id=trim_id) == report
+
+
 def check_totals():
     overview = timed("overview/everything")
     assert overview["finished"] == COPIES
@@ -114,7 +126,8 @@ def check_totals():
     assert sum(table["used"] for table in report["tables"]) == EACH * (COPIES - 100)
     assert report["standing"]["measured"] == COPIES
     assert report["standing"]["measured_use"] == EACH * (COPIES - 100)
-    assert timed("ledger/list", query={})["total"] == TRIMS + COPIES * (TRIMS + 1) - 100 + CORRECTED
+    entries = TRIMS + COPIES * (TRIMS + 1) - 100 + 3 * CORRECTED
+    assert timed("ledger/list", query={})["total"] == entries
     assert timed("ledger/list", query={"search": "first supply"})["total"] == TRIMS
 
 
@@ -156,7 +169,7 @@ def check_outsize_requests():
 with tempfile.TemporaryDirectory() as folder:
     for steps in [
         [play_season, check_open_batches],
-        [check_open_batches, close_batches, check_totals],
+        [check_open_batches, close_batches, correct_draws, check_totals],
         [check_totals, check_outsize_requests],
     ]:
         server = start(f"{folder}/data")
