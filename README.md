@@ -17,12 +17,16 @@ An open batch is left out of the pace. The forecast supposes that its finished c
 
 A table doesn't have to use batches. Without one, all that it draws counts as used at once, and the screens show a best case too.
 
+## Mistakes
+**Mend a mistyped amount or count with "Correct",** on the table's screen or in the ledger. A table's leaders can do that to its draws, hand-backs and finished costumes. The old entry is struck out, and the new one takes its place and its batch, however late the mistake is noticed. Keep "Strike out" for an entry that shouldn't be there at all, and for a wrong delivery or write-off.
+
 ## Limits
 **The app knows only the order in which things are recorded.** Outside a batch, it doesn't know which costumes a draw or hand-back was for. So:
 - **If your workroom joins in mid-season, record its finished costumes before its first draw.** Otherwise they seem to have been made from that draw, and the pace is far too low.
-- Mend a wrong count with "Correct". Costumes that are recorded late, or struck out and recorded again, count as if they had only just been made. Any entry that's recorded again belongs to the batch that's open then.
+- An entry that's recorded late, or struck out and recorded again, counts as if it had only just happened, and belongs to the batch that's open then.
+- Correcting a draw or a hand-back never changes which costumes count. If they were recorded when none of the trim seemed to be in use, they stay out of its pace.
 - A batch is taken to have put every trim on all of its finished costumes. So if the designer adds a trim in mid-batch, close the batch and start another for the rest, before drawing it.
-- **Costumes go on counting if the only draw before them is struck out.** That lets a mistyped draw be recorded again, but if it isn't, the pace is too low. With 400 plumes, a draw made by mistake, 20 finished, that draw struck out, 20 drawn and 2 more finished, the verdict is "Lasts", at 0.9 each.
+- **Costumes go on counting if the only draw before them is struck out.** Unless that draw is recorded again, the pace is then too low. With 400 plumes, a draw made by mistake, 20 finished, that draw struck out, 20 drawn and 2 more finished, the verdict is "Lasts", at 0.9 each.
 
 [NOTES.md](NOTES.md) has the rules. In the code, start with share/forecast.stet for the arithmetic, and src/state.stet and src/rules.stet for the data. The page is in site/src/.
 
@@ -37,13 +41,16 @@ A table doesn't have to use batches. Without one, all that it draws counts as us
 - A table has one open batch at most, and can't be removed while it does. A batch never reopens. A new entry belongs to the batch that's open at its table, and a batch's finished costumes are the sum of its entries.
 - Every saved total is the sum of the entries that aren't struck out. Deliveries and hand-backs add to the store, and draws and write-offs take from it.
 - An entry bears its author's account, and all that can happen to it is to be struck out, once. Its trim and its table exist, and a trim keeps its unit.
-- A dropped trim can't be drawn. No table takes another's name, and no trim takes that of another that's in the costume, whatever the capitals.
-- Finished costumes have just the trims that were in the costume when they were recorded, and never gain or lose one. A correction strikes out their entry, and takes its table, its batch, its trims and its place.
+- A dropped trim can't be drawn, and no draw of it can be corrected to more than it was. No table takes another's name, and no trim takes that of another that's in the costume, whatever the capitals.
+- Finished costumes have just the trims that were in the costume when they were recorded, and never gain or lose one.
+- A correction strikes out a table's entry that wasn't yet struck out. It takes that entry's kind, table, batch and place, and its trim or trims.
 - Nothing but a new amount restarts a trim's pace.
 
 **Of today's mutations** (src/recording.stet, src/ledger.stet, src/batches.stet and src/trims.stet):
 - A draw, a hand-back, finished costumes, a delivery or a write-off is accepted exactly when it's valid and fits, and so is striking one out. The ledger gains an entry for each line that was filled in, and the totals move by just the amounts that the server was sent. A new trim's first supply and amount per costume are saved as they were sent too.
-- A correction is accepted exactly when it's of finished costumes that the person could strike out, and the new count fits. It adds one entry, and the new count replaces the old in just the paces that had it.
+- A corrected count is accepted exactly when it's of finished costumes that the person could strike out, and the new count fits. It adds one entry, and the new count replaces the old in just the paces that had it.
+- A corrected draw or hand-back is accepted exactly when the person leads its table, it isn't struck out, the amount is valid in the trim's unit, the difference fits, and it draws no more of a dropped trim. It adds one entry, and the totals move by just the difference. The same costumes count for every trim. Every sum of draws and hand-backs that a pace, what's on a table or a batch goes by is as if the right amount had been typed at first.
+- Of two corrections of one entry, one at most is accepted.
 - A leader can start a batch exactly when the table has none open and there are that many costumes that no batch has, so two tables can't both take on the last costumes. They can close it exactly when they name the open one. A new size is taken only for that one, and only if it fits. None of these touches the ledger or another table's batch. Costumes come off what their batch has to go, and finishing them never closes it.
 - Costumes that are finished in a batch count for no trim while it's open. Others count at once for just the trims that are in the costume and have some use that counts at a table, and that closing its batch wouldn't take away. Once the batches are closed, either kind counts for the trims of which there was some use, in a batch or not, unless its own batch was open when that pace started. Recording, striking out or correcting costumes never changes the use that counts. So costumes that don't count for a trim leave both sides of its pace as they were.
 - After a change of amount, no earlier costume counts for the trim. The exception is a pace that was kept for that amount, with no costume made with the trim since, which is then restored. Keeping the right pace, and noting the moment of the change, each table's last costumes and its open batch, are only tested.
@@ -72,7 +79,7 @@ A table doesn't have to use batches. Without one, all that it draws counts as us
 `stet test --scripts` covers the rest:
 - The page: that a form sends what was typed, that what's filled in is written on the slip as it would be typed, and that each screen shows the right figure, with the chart, the warning of a hopeful forecast and the words of refusals. Also that the shopping list prints whole, and that people or trims with one name can be told apart.
 - The ledger's screen, and that a valid change to the costume, a trim, a table, a batch's size or an account is accepted and takes effect.
-- That a correction leaves the whole forecast, with what's on the tables and the chart, as typing the right count at first would have.
+- That a correction leaves the whole forecast, with what's on the tables and the chart, as typing the right count or amount at first would have, apart from which costumes count.
 - The indexes' sum that's named above. It's compared with the ledger on generated entries, and in the scenes. Generated days and seasons, with batches and without, are also compared with two plain models, from end to end. That's what shows that a closed batch leaves the figures as they'd have been without it.
 - Races, a slip that's refused whole, screens that are out of date, lost replies, crashes, and a season of 20,000 entries on the built server, where outsize searches and slips have to be answered or refused quickly.
 - That a visitor sees nothing, and a leader sees no email addresses. The compiler also keeps all but the account modules from reading the accounts directly (package.stet). No table is private, since everyone who was invited may see the whole workroom.
