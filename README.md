@@ -31,41 +31,47 @@ A table doesn't have to use batches. Without one, all that it draws counts as us
 [NOTES.md](NOTES.md) has the rules. In the code, start with share/forecast.stet for the arithmetic, and src/state.stet and src/rules.stet for the data. The page is in site/src/.
 
 ## What's proved
-`stet prove` shows what follows, taking Stet's store and sign-in on trust. A proof says nothing of a call that panics, and such a call saves nothing.
+`stet prove` shows what follows, taking Stet's store, sign-in and experimental pages on trust. A proof says nothing of a call that panics, and such a call saves nothing.
 
-**Of every mutation,** including any that's added later (src/rules.stet). None can skip these proofs, and the rules are also checked as each change is saved.
+**The proofs go by what was recorded, and not by what the costumes really take.** In the cases under Batches and Limits, a trim that's short can still be said to last. [REVIEWS.md](REVIEWS.md) has examples.
+
+**Of every change that's saved,** including any kind that's added later (src/rules.stet). None can skip these proofs, and the rules are also checked as each change is saved.
 - Leaders record, strike out entries, and start, resize and close batches, only for their own tables.
 - Only a designer or an admin changes the costume, its trims, their supply, the tables or someone else's name.
-- Nobody changes their own name to one that someone else has, whatever the capitals or outer spaces.
+- Nobody changes their own name to someone else's, no table takes another's name, and no trim takes that of another that's in the costume. Capitals and outer spaces make no difference, but a name that only looks the same, as with a doubled space, is accepted.
 - The store never has less than nothing, no table hands back more than it drew, and no more costumes are finished or under way than are to be made.
 - A table has one open batch at most, and can't be removed while it does. A batch never reopens. A new entry belongs to the batch that's open at its table, and a batch's finished costumes are the sum of its entries.
 - Every saved total is the sum of the entries that aren't struck out. Deliveries and hand-backs add to the store, and draws and write-offs take from it.
 - An entry bears its author's account, and all that can happen to it is to be struck out, once. Its trim and its table exist, and a trim keeps its unit.
-- A dropped trim can't be drawn, and no draw of it can be corrected to more than it was. No table takes another's name, and no trim takes that of another that's in the costume, whatever the capitals.
+- A dropped trim can't be drawn, and no draw of it can be corrected to more than it was.
 - Finished costumes have just the trims that were in the costume when they were recorded, and never gain or lose one.
 - A correction strikes out a table's entry that wasn't yet struck out. It takes that entry's kind, table, batch and place, and its trim or trims.
 - Nothing but a new amount restarts a trim's pace.
 
-**Of today's mutations** (src/recording.stet, src/ledger.stet, src/batches.stet and src/trims.stet):
+**Of what people can do today** (src/recording.stet, src/ledger.stet, src/batches.stet, src/trims.stet, src/account.stet and src/people.stet):
 - A draw, a hand-back, finished costumes, a delivery or a write-off is accepted exactly when it's valid and fits, and so is striking one out. The ledger gains an entry for each line that was filled in, and the totals move by just the amounts that the server was sent. A new trim's first supply and amount per costume are saved as they were sent too.
 - A corrected count is accepted exactly when it's of finished costumes that the person could strike out, and the new count fits. It adds one entry, and the new count replaces the old in just the paces that had it.
-- A corrected draw or hand-back is accepted exactly when the person leads its table, it isn't struck out, the amount is valid in the trim's unit, the difference fits, and it draws no more of a dropped trim. It adds one entry, and the totals move by just the difference. The same costumes count for every trim. Every sum of draws and hand-backs that a pace, what's on a table or a batch goes by is as if the right amount had been typed at first.
+- A corrected draw or hand-back is accepted exactly when the person leads its table, it isn't struck out, the amount is valid in the trim's unit, the difference fits, and it draws no more of a dropped trim. It adds one entry, and the totals move by just the difference. The same costumes count for every trim. The sums of draws and hand-backs behind each pace, table and batch are as if the right amount had been typed at first.
 - Of two corrections of one entry, one at most is accepted.
-- A leader can start a batch exactly when the table has none open and there are that many costumes that no batch has, so two tables can't both take on the last costumes. They can close it exactly when they name the open one. A new size is taken only for that one, and only if it fits. None of these touches the ledger or another table's batch. Costumes come off what their batch has to go, and finishing them never closes it.
-- Costumes that are finished in a batch count for no trim while it's open. Others count at once for just the trims that are in the costume and have some use that counts at a table, and that closing its batch wouldn't take away. Once the batches are closed, either kind counts for the trims of which there was some use, in a batch or not, unless its own batch was open when that pace started. Recording, striking out or correcting costumes never changes the use that counts. So costumes that don't count for a trim leave both sides of its pace as they were.
-- After a change of amount, no earlier costume counts for the trim. The exception is a pace that was kept for that amount, with no costume made with the trim since, which is then restored. Keeping the right pace, and noting the moment of the change, each table's last costumes and its open batch, are only tested.
+- A leader can start a batch exactly when the table has none open and that many costumes are left that no batch has. So two tables can't both take on the last costumes.
+- A leader can always close their table's open batch, and can resize it only to a size that fits. A screen that still shows an earlier batch can do neither. Starting, resizing or closing one never touches the ledger or another table's batch.
+- Finished costumes come off what their batch has to go, and finishing them never closes it.
+- Once the batches are closed, finished costumes count for just the trims that were in the costume and in use when they were recorded. They don't count for one whose amount had changed during their batch.
+- Costumes count for nothing while their own batch is open. They also wait if a trim is in use only in other tables' open batches, though which of those they wait for is only tested.
+- Recording, striking out or correcting costumes never changes the use that counts. So costumes that don't count for a trim leave its pace as it was.
+- After a change of amount, no earlier costume counts for the trim. But putting an amount back, with no costume made with the trim since, restores the pace that was kept for it. It's only tested that the right pace is kept, and that the change notes its moment, each table's last costumes and its open batch.
 - Two draws that are both accepted never add up to more than the store had, so two tables can't both draw the last of a trim.
-- Nobody can join by themselves, and only an admin can set a role or invite anyone but a leader. The role that's given is the one that was asked for.
+- Nobody can join by themselves, and only an admin can set a role or invite anyone but a leader. No role is given but the one that was asked for.
 
 **Of the figures that the server sends** (src/overview.stet, src/trim_report.stet, src/mid_batch.stet and src/waiting.stet):
-- The forecast lists every trim that's in the costume, and no other. A table's screen has every trim that it may draw or hand back. On each screen, a trim's name and figures come from its own row and totals, and a table's use from its own.
-- What's on a table is what it drew and didn't hand back since its last costumes with that trim, kept between nothing and all that it has used. It's nothing if the table has an open batch. What a batch has kept is what the table drew and didn't hand back since it started, within the same bounds. "Last" and "since" go by the designs' numbers and the entries' ids, where a correction has the place of the entry that it replaced. That ids are in order of time is taken from the store.
-- The use that counts at a table is all of its use, or after a change of amount, what was on it at the noted moment, plus later draws, less later hand-backs, and never below nothing. It leaves out an open batch, and after a change in mid-batch, all up to that batch's close. Struck-out entries count for nothing, and the workroom's is the tables' sum. Both stop at a trillion steps, the most that the store can count.
-- A pace is measured on just the finished costumes that count for the trim, in the workroom and at each table. **This rests on one step that's only tested:** that the store's indexes add up a table's costumes to one design, and those of them that had no use of the trim (`made_at` in src/designs.stet). The prover can't see inside that sum.
+- The forecast lists every trim that's in the costume, and no other. A table's screen has every trim that it may draw or hand back. For the forecast, the shopping list and a trim's or a table's screen, each trim is sent with its own name and figures, and each table with its own use. The Prototype screen's figures and the tables' cards are only tested.
+- What's on a table is what it drew and didn't hand back since its last costumes with that trim, kept between nothing and all that it has used. It's nothing if the table has an open batch. What a batch has kept is what the table drew and didn't hand back since it started, within the same bounds. Both go by the order of recording, which is taken from the store, with a correction in the old entry's place.
+- The use that counts at a table is all that it drew and didn't hand back, apart from its open batch. After a change of amount, it's what was on the table then, plus later draws, less later hand-backs, and never below nothing. If the table had a batch open then, only what it records after closing that counts. Struck-out entries count for nothing. The workroom's use is the tables' sum, up to the most that the store can count.
+- A pace is measured on just the finished costumes that count for the trim, in the workroom and at each table. **This rests on one step that's only tested:** that the store's indexes add up each table's costumes correctly (`made_at` in src/designs.stet).
 
 **Of the forecast,** for any figures (share/forecast.stet):
 - At any amount per costume, a batch holds what it has kept, less that amount for each costume that it has finished, between nothing and what its costumes to go need. What's available is the store and what the batches hold. The verdict, the run-out costume, the amount to buy and what's left over go by it, with nothing rounded before the end. With no open batch, they go by the store alone.
-- The suggested amount is the largest at which what's available covers every remaining costume. Giving it to them all never needs more than the store has, with no table using another's trim, so long as a batch's finished costumes took no more than an even share of its trim.
+- The suggested amount is the largest at which what's available covers every remaining costume. Giving it to them all never needs more than the store has, with no table using another's trim. **That holds only if each open batch's finished costumes took no more than an even share of what it drew.** If a batch draws as it goes, the suggestion can need more than remains.
 - A table with no batch that follows the suggestion never lowers it for the costumes that come after, once its own are recorded as finished. Until then the draw counts as used, and other tables are told less. The same is only tested for a batch, and only holds if it has drawn that much for the costumes that it has already finished.
 - The real pace is the use that counts, divided by the costumes that count for the trim. Until there's some of both, the prototype's amount stands in. Its difference from the prototype is right to the nearest percent.
 - The costume at which a trim runs out is the first that can't have its share, at that pace.
