@@ -1,0 +1,107 @@
+// A trim that lasts at the real pace, but wouldn't at the prototype's amount.
+import test_tabs { css }
+import server/scenarios
+import ../share/amounts { Quantity }
+import ./batch_forecasts { at_window, outlook, plumes_only, plumes_screen }
+import ./main { play }
+import ./workroom { Workroom, closing, drawing, handing_back, open_workroom, set_amount }
+import ./recording
+
+with scenarios, test_tabs
+
+const plain_yes = "Yes, everything will last"
+const hedged_yes = "Yes, if the tables keep to this pace"
+
+// Gives the forecast's answer, and then its warnings. The plumes' own screen has to agree.
+pub fn answer(room: Workroom) -> List<Text> {
+  tab = plumes_screen(room)
+  warnings = tab.texts(css(".alert.warning"))
+  tab.visit("/")
+  expect tab.texts(css(".alert.warning")) == warnings
+  shown = tab.texts(css("h1")) + warnings
+  tab.close()
+  shown
+}
+
+pub fn warning(each: Int, costume: Int) -> Text {
+  "At the prototype's {each} pcs each, Plumes would run out at costume {costume}."
+}
+
+fn deliver(room: Workroom, quantity: Quantity) {
+  room.dora.send(Server.recording.deliver(room.plumes, quantity, ""))
+}
+
+test "leftovers from before a new amount can't hide a shortage" {
+  play(() => {
+    room = plumes_only()
+    at_window(room, 20, 300, 20)
+    room.ana.send(closing(room, room.window))
+    set_amount(room, room.plumes, 15)
+    room.ana.send(handing_back(room.window, room.plumes, 100))
+    at_window(room, 10, 150, 10)
+    room.ana.send(closing(room, room.window))
+    expect outlook(room)[..2] == ["Lasts", "5 pcs −67%"]
+    expect answer(room) == [hedged_yes, warning(15, 77)]
+    deliver(room, 349)
+    expect answer(room) == [hedged_yes, warning(15, 100)]
+    deliver(room, 1)
+    expect answer(room) == [plain_yes]
+  })
+}
+
+test "nor can costumes that were made before their table joined" {
+  play(() => {
+    room = plumes_only()
+    room.dora.send(Server.recording.write_off(room.plumes, 650, ""))
+    room.beto.send(drawing(room.door, room.plumes, 10))
+    room.beto.send(Server.recording.finish(room.door, 1))
+    room.ana.send(Server.recording.finish(room.window, 20))
+    expect outlook(room)[..2] == ["Lasts", "0.5 pcs −95%"]
+    expect answer(room) == [hedged_yes, warning(10, 61)]
+
+    room.ana.send(Server.recording.finish(room.window, 79))
+    expect answer(room) == ["The sequins lasted!"]
+  })
+}
+
+test "a low pace needs no warning if the prototype's amount would last too" {
+  play(() => {
+    room = plumes_only()
+    room.ana.send(drawing(room.window, room.plumes, 80))
+    room.ana.send(Server.recording.finish(room.window, 10))
+    expect outlook(room)[..2] == ["Lasts", "8 pcs −20%"] and answer(room) == [plain_yes]
+  })
+}
+
+test "the warning of a pace that may be too low is enough" {
+  play(() => {
+    room = plumes_only()
+    room.ana.send(drawing(room.window, room.plumes, 5))
+    room.ana.send(Server.recording.finish(room.window, 20))
+    room.ana.send(handing_back(room.window, room.plumes, 5))
+    room.beto.send(drawing(room.door, room.plumes, 20))
+    too_low = "The real pace of Plumes may be too low: costumes are finished, but all that was drawn is still on the tables."
+    expect answer(room) == [plain_yes, too_low]
+
+    // The last 80 take 800. The store then has 799, though there are 20 more on the table.
+    room.dora.send(Server.recording.write_off(room.plumes, 231, ""))
+    expect answer(room) == [hedged_yes, too_low]
+  })
+}
+
+test "a trim that only just lasts is warned of, even while another runs out" {
+  play(() => {
+    room = open_workroom()
+    room.dora.send(Server.recording.write_off(room.plumes, 600, ""))
+    room.dora.send(Server.recording.write_off(room.braid, 100, ""))
+    room.ana.send(drawing(room.window, room.braid, 20))
+    room.ana.send(Server.recording.finish(room.window, 10))
+    tab = room.ana.open_tab("/")
+    expect tab.texts(css("h1, .verdict, .alert")) == [
+      "Plumes will run out at costume 56",
+      "At the prototype's 2.5 m each, Braid would run out at costume 83.",
+      "Runs out at costume 56",
+      "Only just lasts",
+    ]
+  })
+}
