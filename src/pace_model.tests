@@ -2,7 +2,7 @@
 // pace with a plain model. The model keeps a diary for each trim, and writes a tally
 // only in the diaries of the trims that they have. So no other costume can affect a trim's figures.
 import random
-import test_tabs { css }
+import test_tabs { BrowserTab, css }
 import extra/data_table { Query }
 import server/scenarios { TestClient }
 import ../share/amounts { Hundredths, Quantity }
@@ -397,8 +397,7 @@ fn Season.prototype_line(self, diary: Diary) -> Text {
 }
 
 // A table's pace is shown on the trim's screen, and on the table's own.
-fn Season.check_screens(self) {
-  tab = @room.dora.open_tab("/")
+fn Season.check_paces(self, tab: BrowserTab) {
   for diary in @diaries {
     tab.visit("/trims/{diary.trim_id}")
     cells = tab.texts(css("tbody td:last-child"))
@@ -416,6 +415,63 @@ fn Season.check_screens(self) {
   }
 }
 
+fn Season.left(self) -> Int { 100 - costumes(@tallies) }
+fn Season.in_store(self, diary: Diary) -> Int { @supply(diary) - used(diary.happenings) }
+
+fn Diary.forecast_pace(self) -> Pace {
+  amount = Place.all.sum(place => @use_that_counts(place))
+  @pace(amount, Place.all.sum(place => @costumes_that_count(place)))
+}
+
+// What a batch holds at a pace, multiplied by the pace's costumes.
+fn held_at(batch: OpenBatch, pace: Pace) -> Int {
+  max(0, min(batch.kept * pace.costumes - pace.amount * batch.finished, pace.amount * batch.to_go))
+}
+
+// Makes the remaining costumes one at a time, and gives the first that would go short.
+fn Season.first_short(self, diary: Diary, pace: Pace) -> Int? {
+  var shelf = @in_store(diary) * pace.costumes + @open_batches(diary).sum(it => held_at(it, pace))
+  for costume in costumes(@tallies) + 1..=100 {
+    shelf -= pace.amount
+    if shelf < 0 { return costume }
+  }
+
+  none
+}
+
+// No trim is said to last without a warning, if it would run out at the prototype's amount. Nor is
+// any other warned of in that way.
+fn Season.check_warnings(self, tab: BrowserTab) {
+  tab.visit("/")
+  (answer, on_forecast) = (tab.texts(css("h1"))[0], tab.texts(css(".alert.warning")))
+  diaries = @diaries.filter(it => it.is_in_costume)
+  var on_trims = List<Text>(), is_any_at_risk = false
+  for diary in diaries {
+    tab.visit("/trims/{diary.trim_id}")
+    (name, warnings) = (tab.texts(css("h1"))[0], tab.texts(css(".alert.warning")))
+    on_trims.extend(warnings)
+    lasts = @first_short(diary, diary.forecast_pace()) is none
+    expect tab.texts(css(".verdict"))[0].starts_with("Runs out") != lasts
+
+    is_low = warnings.any(it => it.starts_with("The real pace of {name} may be too low"))
+    each = diary.start.amount
+    if lasts and @first_short(diary, Pace { amount: each }) is some(costume) {
+      is_any_at_risk = true
+      expect warnings.size == 1
+      expect is_low
+        or warnings[0]
+          == "At the prototype's {each} pcs each, {name} would run out at costume {costume}."
+    } else {
+      expect warnings.size == Int(is_low)
+    }
+  }
+
+  expect on_forecast.sorted() == on_trims.sorted()
+  if answer.starts_with("Yes") {
+    expect (answer == "Yes, everything will last") != is_any_at_risk
+  }
+}
+
 fn compare_with_model(moves: [Move]) {
   play(() => {
     room = open_workroom()
@@ -426,7 +482,9 @@ fn compare_with_model(moves: [Move]) {
       season.check_forecasts()
     }
 
-    season.check_screens()
+    tab = season.room.dora.open_tab("/")
+    season.check_paces(tab)
+    season.check_warnings(tab)
   })
 }
 
