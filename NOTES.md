@@ -42,6 +42,7 @@ The forecast:
   than the store has. No table has to use another's trim for that, so long as a batch's finished
   costumes took no more than an even share of its trim.
 - The costume at which a trim runs out is the first that can't have all of it, at the real pace.
+- No trim is said to last without a warning, if it would run out at the prototype's amount.
 - Buying what the shopping list says is enough to reach the last costume at that pace.
 - Costumes that were finished while a trim wasn't in the costume never change its real pace.
 - Correcting a count changes the forecast only as typing the right count in the first place would have.
@@ -83,6 +84,10 @@ The forecast:
   so does the "Trim on the table" badge.
 - If all of a trim's use that counts is on the tables, and its real pace is below the prototype's
   amount, the screens warn that the pace may be too low, and don't call their figures cautious.
+- If a trim lasts, even only just, but would run out at the prototype's amount, the forecast and the
+  trim's screen say at which costume. Where the pace is warned of as too low, that warning is the
+  only one. Either way, the answer is "Yes, if the tables keep to this pace", unless another trim
+  runs out. This goes by the verdict, and not by the best case.
 - The chart's "Like the prototype" line starts at the number of costumes, and the amount of use,
   that the pace leaves out, less what batches hold at the prototype's amount. From there it rises by
   that amount. The lines that look ahead stay level for as long as what batches hold would last.

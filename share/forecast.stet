@@ -290,6 +290,24 @@ pub fn Standing.outlook(self) -> Outlook {
   if spare * 20 < @needed(@pace()) { :tight } else { :enough }
 }
 
+// A pace can be too low for reasons that the ledger doesn't show. So for a trim that's said to
+// last, this gives the costume at which it would run out at the prototype's amount.
+pub fn Standing.hidden_shortage(self) -> Int? {
+  spec planned = Pace { amount: @prototype }
+  claim (result is none) == (@outlook() is :short or @can_give(@prototype))
+  claim if result is some(costume) {
+    @finished < costume <= @copies
+      and @covers(costume - 1 - @finished, planned, 0)
+      and not @covers(costume - @finished, planned, 0)
+  }
+
+  // Any trim that the tables are told to skimp on is either short or has this to warn of.
+  claim if @ration() < @prototype { @outlook() is :short or result is not none }
+
+  proof less_is_enough_too(self, @ration() + 1, @prototype)
+  if @outlook() is :short { none } else { @runs_out_at(@prototype_pace()) }
+}
+
 pub fn Standing.leaning(self) -> Leaning {
   claim (result is :neither) == (@on_tables == 0 or @finished == @copies)
 

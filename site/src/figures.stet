@@ -3,6 +3,7 @@ import locale
 import ../../share/amounts { Portion, Unit }
 import ../../share/forecast { Pace, Standing }
 import ../../src/overview { TrimStanding }
+import ../../src/trims { Trim }
 
 // Gives the amount for one costume, to the nearest tenth of a piece or gram, or centimeter.
 pub fn per_costume(unit: Unit, pace: Pace) -> Text {
@@ -99,5 +100,14 @@ pub view LowPaceWarning(name: Str, standing: Standing) {
 pub view LowPaceWarnings(rows: [TrimStanding]) {
   for row in rows key row.trim.id {
     <LowPaceWarning name={row.trim.name} standing={row.standing}/>
+  }
+}
+
+// Where there's a LowPaceWarning, that one is enough.
+pub view PrototypeWarning(trim: Trim, standing: Standing) {
+  if standing.leaning() is not :hopeful and standing.hidden_shortage() is some(costume) {
+    <p class="alert warning">
+      "At the prototype's {trim.unit.show(standing.prototype)} each, {trim.name} would run out at costume {costume.with_commas()}."
+    </p>
   }
 }

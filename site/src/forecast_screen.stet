@@ -5,7 +5,7 @@ import time
 import ../../src/account
 import ../../src/costume { Costume }
 import ../../src/overview { Overview, TrimStanding }
-import ./figures { LowPaceWarnings, MidBatchNote }
+import ./figures { LowPaceWarnings, MidBatchNote, PrototypeWarning }
 import ./layout { Shell }
 import ./runway { RunwayLegend, RunwayRow }
 
@@ -25,6 +25,9 @@ view ForecastScreen() at "/" in Shell {
       />
     </div>
     <LowPaceWarnings rows={@rows}/>
+    for row in @rows key row.trim.id {
+      <PrototypeWarning trim={row.trim} standing={row.standing}/>
+    }
     <OwnTables workroom={@workroom}/>
     if @is_designer and @workroom.tables.is_empty() {
       <p class="alert">
@@ -83,7 +86,11 @@ view Answer(prototype: Costume, finished: Int, rows: List<TrimStanding>) {
       <h1>"The sequins lasted!"</h1>
       <p>"Every costume is finished. See you on the avenue."</p>
     } else {
-      <h1>"Yes, everything will last"</h1>
+      if rows.any(row => row.standing.hidden_shortage() is not none) {
+        <h1>"Yes, if the tables keep to this pace"</h1>
+      } else {
+        <h1>"Yes, everything will last"</h1>
+      }
       <p>"At this pace, every trim reaches costume {@last}."</p>
     }
   </hgroup>

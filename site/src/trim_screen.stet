@@ -6,7 +6,8 @@ import ../../share/forecast { Pace }
 import ../../src/account
 import ../../src/trim_report { TrimReport }
 import ./figures {
-  InBatches, LowPaceWarning, RealPace, TablePace, Verdict, per_costume, suggestion,
+  InBatches, LowPaceWarning, PrototypeWarning, RealPace, TablePace, Verdict, per_costume,
+  suggestion,
 }
 import ./layout { Field, Shell }
 import ./short_table { ShortTable }
@@ -60,6 +61,7 @@ view TrimScreen(id: Text) at "/trims/{id}" in Shell {
   }
   if @has_forecast {
     <LowPaceWarning name={@trim.name} standing={@standing}/>
+    <PrototypeWarning trim={@trim} standing={@standing}/>
     if @excess > 0 {
       <p class="alert">"Open batches drew {@trim.unit.show(@excess)} more than they need."</p>
     }
