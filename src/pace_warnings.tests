@@ -10,7 +10,7 @@ import ./recording
 with scenarios, test_tabs
 
 const plain_yes = "Yes, everything will last"
-const hedged_yes = "Yes, if the tables keep to this pace"
+pub const hedged_yes = "Yes, if the tables keep to this pace"
 
 // Gives the forecast's answer, and then its warnings. The plumes' own screen has to agree.
 pub fn answer(room: Workroom) -> List<Text> {
