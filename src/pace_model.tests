@@ -472,6 +472,51 @@ fn Season.check_warnings(self, tab: BrowserTab) {
   }
 }
 
+// Whether every remaining costume can have `each`, from its own batch's trim and the store, if the
+// open batches' finished costumes took `taken`.
+fn Season.can_have(self, diary: Diary, each: Int, taken: Pace) -> Bool {
+  (batches, per) = (@open_batches(diary), taken.costumes)
+  var shelf = (@in_store(diary) - each * (@left() - batches.sum(it => it.to_go))) * per
+  for batch in batches {
+    own = max(0, batch.kept * per - taken.amount * batch.finished)
+    shelf -= max(0, each * batch.to_go * per - own)
+  }
+
+  shelf >= 0
+}
+
+// Wherever it says "Each can have", the last amount is one that there's enough for, even if the
+// open batches' finished costumes took the forecast's pace.
+fn Season.check_suggestions(self, tab: BrowserTab) {
+  if @left() == 0 { return }
+  tab.visit("/")
+  on_forecast = tab.texts(css(".suggested dd"))
+  tab.visit("/tables/{@room.door}")
+  on_table = tab.texts(css("[aria-label=\"This table's use\"] tbody td:last-child"))
+  var on_trims = List<Text>()
+  for diary in @diaries.filter(it => it.is_in_costume) {
+    var suggested = 0, at_this_pace = 0
+    for each in 1..=@supply(diary) {
+      if @can_have(diary, each, Pace { amount: each }) { suggested = each }
+      if @can_have(diary, each, diary.forecast_pace()) { at_this_pace = each }
+    }
+
+    tab.visit("/trims/{diary.trim_id}")
+    shown = copy tab.texts(css(".stats dd"))[3]
+    if at_this_pace < suggested {
+      expect shown.starts_with("{suggested} pcs Only {at_this_pace} pcs if open batches' finished")
+      expect tab.has_text(css(".advice"), "the rest can have only {at_this_pace} pcs.")
+    } else {
+      expect shown == "{suggested} pcs" and not tab.has_text(css(".advice"), "can have only")
+    }
+
+    on_trims.push(shown)
+  }
+
+  expect on_forecast.sorted() == on_trims.sorted()
+  expect on_table.filter(it => it != "Dropped") == on_trims
+}
+
 fn compare_with_model(moves: [Move]) {
   play(() => {
     room = open_workroom()
@@ -485,6 +530,7 @@ fn compare_with_model(moves: [Move]) {
     tab = season.room.dora.open_tab("/")
     season.check_paces(tab)
     season.check_warnings(tab)
+    season.check_suggestions(tab)
   })
 }
 
@@ -513,6 +559,24 @@ test "so is the pace of one trim, in seasons in which everything happens to it" 
       else => Move.correct_slip(0, choice, few)
     }
   }))
+}
+
+// The others seldom end with batches that have gone far, or with a trim that's short.
+test "the screens are right in seasons that end in the middle of large batches" {
+  set_time_limit(5m)
+  var dice = random.new(each(1..=12))
+  var moves: List<Move> = [:add_trim, :set_amount(0, 1 + dice.below(3))]
+  if dice.below(2) == 0 {
+    moves.extend([Move.draw(:door, 0, 6), :finish(:door, 1 + dice.below(6))])
+  }
+
+  moves.extend([Move.start_or_resize(:window, 5), :start_or_resize(:door, 4)])
+  for _ in 0..20 {
+    (place, trim, few) = (Place.all[dice.below(2)], u8(dice.below(2)), 1 + dice.below(6))
+    moves.push(if dice.below(4) == 0 { :finish(place, few) } else { :draw(place, trim, few) })
+  }
+
+  compare_with_model(moves)
 }
 
 test "a hand-back whose draw is struck out comes off what's on the table" {
