@@ -41,6 +41,8 @@ The forecast:
 - The suggested amount is rounded down, so giving it to every remaining costume never needs more
   than the store has. No table has to use another's trim for that, so long as a batch's finished
   costumes took no more than an even share of its trim.
+- If open batches' finished costumes took no more than the forecast's pace, the lower "Each can have"
+  never needs more than remains.
 - The costume at which a trim runs out is the first that can't have all of it, at the real pace.
 - No trim is said to last without a warning, if it would run out at the prototype's amount.
 - Buying what the shopping list says is enough to reach the last costume at that pace.
@@ -144,6 +146,10 @@ Batches:
 - What's *available* is the store and what the batches hold. The verdict, the run-out costume, the
   shopping list, "Try an amount" and what's left over go by it, and are rounded only at the end. The
   suggested amount is the largest whole one at which it covers every remaining costume.
+- The *lower amount* is the largest whole one that's covered if open batches' finished costumes took
+  the forecast's pace, with no batch holding more than its costumes to go need at that amount. If
+  it's less than the suggestion, it's shown with its condition beside every "Each can have", and in
+  the trim's advice. The slips, the chart and the best case go by the suggestion alone.
 - "+190 pcs in batches" is what's held at the forecast's pace. "Open batches drew 500 pcs more than
   they need" adds up each batch's own excess over its finished costumes and those to go, so one
   that's short doesn't offset another. Both are rounded down. Neither is shown if it's nothing, and

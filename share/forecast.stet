@@ -192,17 +192,63 @@ pub fn Standing.suggested(self) -> Amount? {
   // What's held depends on the amount. It's between nothing and all that the batches kept.
   proof holdings_are_bounded(self, @in_store / @left(), 1)
   proof holdings_are_bounded(self, (@in_store + @kept_by_batches) / @left() + 1, 1)
-  var enough: Amount = @in_store / @left()
-  var most: Amount = (@in_store + @kept_by_batches) / @left()
+  most: Amount = (@in_store + @kept_by_batches) / @left()
+  largest_that_fits(@in_store / @left(), most, each => @left_over(each) >= 0)
+}
+
+// `low` is taken to fit.
+fn largest_that_fits(low: Amount, high: Amount, fits: fn(Amount) -> Bool) -> Amount {
+  proved require low <= high
+
+  claim low <= result <= high
+  claim (result == low or fits(result)) and (result == high or not fits(result + 1))
+
+  var enough = low, most = high
   while enough < most {
-    invariant enough <= most
-    invariant @can_give(enough) and not @can_give(most + 1)
+    invariant low <= enough <= most <= high
+    invariant (enough == low or fits(enough)) and (most == high or not fits(most + 1))
 
     middle = (enough + most + 1) / 2
-    if @left_over(middle) >= 0 { enough = middle } else { most = middle - 1 }
+    if fits(middle) { enough = middle } else { most = middle - 1 }
   }
 
   enough
+}
+
+// The suggestion supposes that open batches' finished costumes took the suggested amount too. This
+// is the most that the rest can have if those took the forecast's pace, or none if that's no less.
+pub fn Standing.lower_suggestion(self) -> Amount? {
+  claim (result is none)
+    == (@finished == @copies or @suggested() is some(each) and @can_give_after(@pace(), each))
+  claim if result is some(lower) {
+    @suggested() is some(each)
+      and lower < each
+      and @can_give_after(@pace(), lower)
+      and not @can_give_after(@pace(), lower + 1)
+  }
+
+  (suggested, pace) = (try @suggested(), @pace())
+  most = largest_that_fits(0, suggested, each => @is_covered_after(pace, each))
+  proof holdings_after_are_bounded(self, pace, 0)
+  proof less_is_enough_after_too(self, pace, most + 1, suggested)
+  if most < suggested { most } else { none }
+}
+
+fn Standing.is_covered_after(self, pace: Pace, each: Amount) -> Bool {
+  claim result == @can_give_after(pace, each)
+
+  proof holdings_after_are_bounded(self, pace, each)
+  parts = sum_within(@batches, @used * pace.costumes, batch => batch.parts_held_after(pace, each))
+  each * @left() <= @in_store + parts / pace.costumes
+}
+
+// What a batch holds if its finished costumes took `pace`, and those to go take `each`.
+fn OpenBatch.parts_held_after(self, pace: Pace, each: Amount) -> Parts {
+  claim result == holding_after(self, pace, each)
+
+  // It can't hold more than it kept, and saying so keeps the product in range.
+  most = min(@kept, each * @to_go) * pace.costumes
+  (@kept * pace.costumes - pace.amount * @finished).clamp(0, most)
 }
 
 // What's left if every remaining costume has `each`. It's negative if they can't.

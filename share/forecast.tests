@@ -169,6 +169,47 @@ test "the suggestion is the most that each table can have from its own trim and 
   expect standing.suggested() == most
 }
 
+test "the lower amount is the most that each can have, once finished costumes have taken the pace" (
+  drawn: [Drawn; 3],
+  unclaimed: Few,
+  in_store: u8,
+) {
+  standing = with_batches(drawn, unclaimed, in_store)
+  suggested = standing.suggested() else return
+  var most = 0
+  for each in 0..=1100 {
+    // The pace is 12.5, so this counts in halves.
+    var shelf = 2 * (in_store - each * unclaimed)
+    for batch in drawn {
+      own = max(0, 2 * Int(batch.kept) - 25 * batch.finished)
+      shelf -= max(0, 2 * each * batch.to_go - own)
+    }
+
+    if shelf >= 0 { most = each }
+  }
+
+  expect standing.lower_suggestion() == if most < suggested { some(most) } else { none }
+}
+
+test "the lower amount is exact at the largest figures" {
+  batch = OpenBatch { kept: 999_999_999_999, finished: 1, to_go: 2 }
+  standing = Standing {
+    copies: 100_000,
+    finished: 99_998,
+    measured: 99_997,
+    prototype: 1,
+    used: 999_999_999_999,
+    measured_use: 1_000_000_000_000,
+    in_store: 1,
+    batches: [batch],
+    kept_by_batches: batch.kept,
+  }
+
+  expect standing.suggested() == 333_333_333_333 and standing.lower_suggestion() is none
+  few = Standing { ..standing, measured: 2 }
+  expect few.lower_suggestion() == 250_000_000_000
+}
+
 test "a batch that isn't behind with its draws can follow the suggestion without lowering it" (
   drawn: [Drawn; 2],
   unclaimed: Few,
@@ -178,7 +219,7 @@ test "a batch that isn't behind with its draws can follow the suggestion without
   now = with_batches(drawn, unclaimed, in_store)
   (each, draw) = (now.ration(), now.for_batch(now.batches[0]))
 
-  // If it's behind, the draw is put down to its finished costumes first (NOTES.md, question 4).
+  // If it's behind, the draw is put down to its finished costumes first.
   if now.batches[0].kept < each * now.batches[0].finished { return }
   var later = copy now.batches
   done = min(made, later[0].to_go)

@@ -31,6 +31,22 @@ spec fn Standing.can_give(self, each: Int) -> Bool {
   each * (@copies - @finished) <= @in_store + @holdings(each, 1)
 }
 
+// What a batch holds if its finished costumes took `pace` and those to go take `each`, multiplied
+// by the pace's costumes.
+spec fn holding_after(batch: OpenBatch, pace: Pace, each: Int) -> Int {
+  unused = batch.kept * pace.costumes - batch.finished * pace.amount
+  max(0, min(unused, batch.to_go * each * pace.costumes))
+}
+
+spec fn Standing.holdings_after(self, pace: Pace, each: Int) -> Int {
+  @batches.sum(batch => holding_after(batch, pace, each))
+}
+
+spec fn Standing.can_give_after(self, pace: Pace, each: Int) -> Bool {
+  each * (@copies - @finished) * pace.costumes
+    <= @in_store * pace.costumes + @holdings_after(pace, each)
+}
+
 // A table that follows the suggestion does the others no harm. Whatever number of costumes it makes
 // with that amount, of those that no batch has, the store has it, and the costumes after those can
 // have at least as much.
@@ -252,6 +268,74 @@ proof fn an_even_share_is_safe(batch: OpenBatch, taken: Int, each: Amount) {
   }
 }
 
+// The lower of the amounts that are shown never needs more than remains, or another table's trim.
+// Each batch comes with what its finished costumes really took, which is at most the forecast's
+// pace.
+pub proof fn the_lower_amount_is_safe(now: Standing, each: Amount, sewn: [(OpenBatch, Int)]) {
+  spec pace = now.pace()
+
+  require now.lower_suggestion() == each
+    or (now.lower_suggestion() is none and now.suggested() == each)
+  require identical(now.batches, sewn.map(it => it.0))
+  require every (batch, taken) in sewn {
+    taken * pace.costumes <= pace.amount * batch.finished and taken <= batch.kept
+  }
+
+  spec lacking = sewn.sum(it => shortfall(it, each))
+  claim lacking + each * now.unclaimed() <= now.in_store
+
+  per = pace.costumes
+  prove every it in sewn {
+    per * shortfall(it, each) <= (each * per) * it.0.to_go - holding_after(it.0, pace, each)
+  }
+
+  sum_scaled(sewn, per, it => shortfall(it, each), it => per * shortfall(it, each))
+  sum_le(
+    sewn,
+    it => per * shortfall(it, each),
+    it => (each * per) * it.0.to_go - holding_after(it.0, pace, each),
+  )
+  sum_scaled(now.batches, each * per, it => it.to_go, it => (each * per) * it.to_go)
+  prove per * lacking
+    <= (each * per) * now.batches.sum(it => it.to_go) - now.holdings_after(pace, each)
+  prove per * (lacking + each * now.unclaimed()) <= per * now.in_store
+}
+
+// What a batch needs from the store, given what its finished costumes took.
+spec fn shortfall(sewn: (OpenBatch, Int), each: Int) -> Int {
+  (batch, taken) = sewn
+  max(0, each * batch.to_go - (batch.kept - taken))
+}
+
+proof fn holdings_after_are_bounded(now: Standing, pace: Pace, each: Int) {
+  claim 0 <= now.holdings_after(pace, each) <= pace.costumes * now.used
+
+  sum_scaled(now.batches, pace.costumes, it => it.kept, it => pace.costumes * it.kept)
+  sum_le(now.batches, it => holding_after(it, pace, each), it => pace.costumes * it.kept)
+}
+
+proof fn less_is_enough_after_too(now: Standing, pace: Pace, less: Int, more: Int) {
+  require less >= 0
+
+  claim if less <= more and now.can_give_after(pace, more) { now.can_give_after(pace, less) }
+
+  if less >= more { return }
+  step = (more - less) * pace.costumes
+  prove every it in now.batches {
+    holding_after(it, pace, more) <= holding_after(it, pace, less) + step * it.to_go
+  }
+
+  sum_scaled(now.batches, step, it => it.to_go, it => step * it.to_go)
+  sum_le(
+    now.batches,
+    it => holding_after(it, pace, more),
+    it => holding_after(it, pace, less) + step * it.to_go,
+  )
+  prove now.batches.sum(it => holding_after(it, pace, less) + step * it.to_go)
+    == now.holdings_after(pace, less) + now.batches.sum(it => step * it.to_go)
+  prove step * now.batches.sum(it => it.to_go) <= step * now.left()
+}
+
 // With no open batch, every figure goes by the store alone.
 pub proof fn no_batch_changes_nothing(now: Standing, pace: Pace) {
   require now.batches.is_empty()
@@ -263,6 +347,7 @@ pub proof fn no_batch_changes_nothing(now: Standing, pace: Pace) {
   }
 
   claim if now.suggested() is some(each) { each == now.in_store / now.left() }
+  claim now.lower_suggestion() is none
   claim now.to_spare(pace) == now.in_store - now.needed(pace)
   claim now.in_batches(pace) == 0 and now.excess(pace) == 0
 }

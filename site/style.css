@@ -19,8 +19,9 @@
 
 .drift { display: inline; font-family: var(--font-sans); font-weight: 600; white-space: nowrap }
 
-.in-batches, .on-tables, .goes-by { display: block; font-size: .78rem }
-.in-batches { font-family: var(--font-sans); letter-spacing: normal }
+.in-batches, .on-tables, .goes-by, .lower-amount { display: block; font-size: .78rem }
+.in-batches, .lower-amount { font-family: var(--font-sans); letter-spacing: normal }
+.lower-amount { min-width: 6rem; font-weight: 400; line-height: 1.3; white-space: normal }
 
 @media print { .screen-only, .account { display: none } }
 

@@ -32,7 +32,7 @@ pub fn plumes_screen(room: Workroom) -> BrowserTab { room.ana.open_tab("/trims/{
 // Gives the verdict, the real pace, what each can have, what's in the store and what to buy.
 pub fn outlook(room: Workroom) -> List<Text> {
   tab = plumes_screen(room)
-  to_buy = tab.texts(css(".advice > p > strong"))[1..]
+  to_buy = tab.texts(css(".advice > p > strong:not(.warning)"))[1..]
   shown = figures(tab) + [tab.texts(css(".stats dd"))[0], to_buy.first() else "Nothing"]
 
   // The forecast's row has to agree.
@@ -147,7 +147,8 @@ test "a batch that follows the suggestion doesn't lower it" {
     tab.click("Record the draw")
     expect outlook(room)[2] == "8 pcs"
     room.ana.send(Server.recording.finish(room.window, 16))
-    expect outlook(room) == ["Runs out at costume 81", "None yet", "8 pcs", "640 pcs", "200 pcs"]
+    each = "8 pcs Only 7 pcs if open batches' finished costumes took 10 pcs each"
+    expect outlook(room) == ["Runs out at costume 81", "None yet", each, "640 pcs", "200 pcs"]
     expect filled_in(window_screen(room)) == ""
   })
 }
@@ -180,7 +181,7 @@ test "a table with no batch works beside one that has" {
     expect outlook(room) == [
       "Runs out at costume 71",
       "15 pcs +50%",
-      "10 pcs",
+      "10 pcs Only 9 pcs if open batches' finished costumes took 15 pcs each",
       "700 pcs +50 pcs in batches",
       "450 pcs",
     ]

@@ -59,6 +59,18 @@ pub fn suggestion(unit: Unit, standing: Standing) -> Text {
   standing.suggested().map(each => unit.show(each)) else "—"
 }
 
+// What goes under "Each can have".
+pub view EachCanHave(unit: Unit, standing: Standing) {
+  {suggestion(unit, standing)}
+  if standing.lower_suggestion() is some(lower) {
+    " "
+    <small class="lower-amount">
+      <strong class="warning">"Only {unit.show(lower)}"</strong>
+      " if open batches' finished costumes took {per_costume(unit, standing.pace())} each"
+    </small>
+  }
+}
+
 pub view InBatches(unit: Unit, standing: Standing) {
   live held = standing.in_batches(standing.pace())
 

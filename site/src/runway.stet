@@ -1,7 +1,7 @@
 // One trim's row in the forecast.
 import ../../share/forecast { Standing }
 import ../../src/overview { TrimStanding }
-import ./figures { InBatches, OnTables, RealPace, Verdict, suggestion }
+import ./figures { EachCanHave, InBatches, OnTables, RealPace, Verdict }
 import ./swatch { TrimLink }
 
 pub view RunwayRow(row: TrimStanding) {
@@ -32,7 +32,10 @@ pub view RunwayRow(row: TrimStanding) {
           <RealPace unit={@unit} pace={@standing.real_pace()} prototype={@standing.prototype}/>
         </dd>
       </div>
-      <div class="suggested"><dt>"Each can have"</dt><dd>{suggestion(@unit, @standing)}</dd></div>
+      <div class="suggested">
+        <dt>"Each can have"</dt>
+        <dd><EachCanHave unit={@unit} standing={@standing}/></dd>
+      </div>
     </dl>
   </li>
 }

@@ -5,7 +5,7 @@ import ../../src/ledger
 import ../../src/overview { TableReport }
 import ./batch_forms { BatchForms, BatchStatus }
 import ./entries { LatestEntries }
-import ./figures { TablePace, suggestion }
+import ./figures { EachCanHave, TablePace }
 import ./layout { Shell }
 import ./short_table { ShortTable }
 import ./slip_forms { Recorder }
@@ -65,7 +65,11 @@ view UseTable(report: TableReport) {
           used={row.used}
           finished={report.worktable.finished}
         />
-        else => if row.trim.is_dropped { "Dropped" } else { {suggestion(unit, row.standing)} }
+        else => if row.trim.is_dropped {
+          "Dropped"
+        } else {
+          <EachCanHave unit={unit} standing={row.standing}/>
+        }
       }
     }
   </ShortTable>

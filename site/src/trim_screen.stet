@@ -6,8 +6,8 @@ import ../../share/forecast { Pace }
 import ../../src/account
 import ../../src/trim_report { TrimReport }
 import ./figures {
-  InBatches, LowPaceWarning, PrototypeWarning, RealPace, TablePace, Verdict, per_costume,
-  suggestion,
+  EachCanHave, InBatches, LowPaceWarning, PrototypeWarning, RealPace, TablePace, Verdict,
+  per_costume, suggestion,
 }
 import ./layout { Field, Shell }
 import ./short_table { ShortTable }
@@ -51,7 +51,10 @@ view TrimScreen(id: Text) at "/trims/{id}" in Shell {
       </dd>
     </div>
     if @has_forecast {
-      <div><dt>"Each can have"</dt><dd>{suggestion(@trim.unit, @standing)}</dd></div>
+      <div>
+        <dt>"Each can have"</dt>
+        <dd><EachCanHave unit={@trim.unit} standing={@standing}/></dd>
+      </div>
     }
   </dl>
   if @standing.measured < @standing.finished {
@@ -97,6 +100,13 @@ view Advice(report: TrimReport) {
         ", which leaves none over."
       }
     </p>
+    if @standing.lower_suggestion() is some(lower) {
+      <p>
+        "If open batches' finished costumes took {per_costume(@unit, @standing.pace())} each, the rest can have "
+        <strong class="warning">"only {@unit.show(lower)}"</strong>
+        "."
+      </p>
+    }
     if @to_buy > 0 {
       <p>
         "To go on at {per_costume(@unit, @standing.pace())} each, buy "
