@@ -1,0 +1,111 @@
+// What a leader is asked before a batch's start or end makes trim count as used.
+import test_tabs { BrowserTab, css }
+import server/scenarios
+import ./batch_forecasts { at_window, outlook, plumes_only, window_screen }
+import ./batch_screens { filled_in, start_on_screen }
+import ./main { play }
+import ./workroom { closing, drawing, handing_back, open_workroom, progress, starting }
+import ./recording
+import ./trims
+
+with scenarios, test_tabs
+
+// Gives the question's detail, or none if nothing is being asked.
+pub fn question(tab: BrowserTab) -> Text? { copy tab.texts(css("dialog p")).first() }
+
+fn hand_back_on_screen(tab: BrowserTab, plumes: Int) {
+  tab.click("Hand back")
+  tab.type("Hand back Plumes", "{plumes}")
+  tab.click("Record the hand-back")
+  tab.click("Draw")
+}
+
+test "a leader is told what a batch holds before closing it, and can hand that back first" {
+  play(() => {
+    room = plumes_only()
+    at_window(room, 20, 200, 5)
+    tab = window_screen(room)
+    tab.click("Close the batch")
+    expect question(tab)
+      == "It has 15 costumes to go, and can't be reopened. 150 pcs of Plumes will count as used unless they're handed back first."
+    tab.click("Cancel")
+    expect progress(room, room.window) == (20, 15)
+
+    hand_back_on_screen(tab, 150)
+    tab.click("Close the batch")
+    expect question(tab) == "It has 15 costumes to go, and can't be reopened."
+    tab.click("Close it")
+    start_on_screen(tab, 15)
+    expect question(tab) is none and progress(room, room.window) == (15, 15)
+    expect outlook(room)[..2] == ["Lasts", "10 pcs"] and filled_in(tab) == "150"
+  })
+}
+
+test "a leader is told what's on her table before starting a batch" {
+  play(() => {
+    room = plumes_only()
+    room.ana.send(drawing(room.window, room.plumes, 100))
+    room.ana.send(Server.recording.finish(room.window, 10))
+    room.ana.send(drawing(room.window, room.plumes, 200))
+    door = room.beto.open_tab("/tables/{room.door}")
+    start_on_screen(door, 10)
+    expect question(door) is none and progress(room, room.door) == (10, 10)
+
+    tab = window_screen(room)
+    start_on_screen(tab, 20)
+    expect question(tab) == "200 pcs of Plumes will count as used unless they're handed back first."
+    tab.click("Cancel")
+    expect progress(room, room.window) is none and tab.value("Size of a new batch") == "20"
+
+    start_on_screen(tab, 81)
+    tab.click("Start it")
+    expect tab.texts(css(".field-error"))
+      == ["Other tables' batches have 10 of the 90 costumes left to make."]
+    start_on_screen(tab, 20)
+    tab.click("Start it")
+    expect progress(room, room.window) == (20, 20)
+    expect outlook(room)[..2] == ["Runs out at costume 36", "30 pcs +200%"]
+  })
+}
+
+test "the questions list each trim in the costume, rounded down, and leave out nothing at all" {
+  play(() => {
+    room = open_workroom()
+    room.beto.send(drawing(room.door, room.plumes, 25))
+    room.beto.send(Server.recording.finish(room.door, 2))
+    at_window(room, 20, 38, 1)
+    room.ana.send(drawing(room.window, room.braid, 10.25))
+    tab = window_screen(room)
+    tab.click("Close the batch")
+    expect tab.has_text(css("dialog"), " 25 pcs of Plumes and 7.75 m of Braid will count as used")
+    tab.click("Cancel")
+
+    // At 12.5 each, that leaves half a plume.
+    room.ana.send(Server.recording.finish(room.window, 2))
+    tab.reload()
+    tab.click("Close the batch")
+    expect tab.has_text(css("dialog"), "reopened. 2.75 m of Braid will count as used")
+    tab.click("Close it")
+
+    room.ana.send(drawing(room.window, room.braid, 5))
+    room.dora.send(Server.trims.set_dropped(room.braid, true))
+    tab.reload()
+    start_on_screen(tab, 5)
+    expect question(tab) is none and progress(room, room.window) == (5, 5)
+  })
+}
+
+test "the questions include a draw that the screen hasn't yet shown" {
+  play(() => {
+    room = plumes_only()
+    has_batch = each(false, true)
+    if has_batch { room.ana.send(starting(room.window, 20)) }
+    tab = window_screen(room)
+    tab.set_network(:offline)
+    room.ana.send(drawing(room.window, room.plumes, 120))
+    if has_batch { tab.click("Close the batch") } else { start_on_screen(tab, 20) }
+    tab.set_network(:ok)
+    expect scenarios.becomes_true(15s, () => question(tab) is not none)
+    expect tab.has_text(css("dialog"), "120 pcs of Plumes will count as used")
+  })
+}
