@@ -7,6 +7,8 @@ import extra/data_table { Query }
 import server/scenarios { TestClient }
 import ../share/amounts { Hundredths, Quantity }
 import ../share/forecast { OpenBatch, Pace }
+import ./batch_questions { question }
+import ./batch_screens { start_on_screen }
 import ./main { play }
 import ./trims { TrimDetails }
 import ./workroom {
@@ -77,6 +79,7 @@ fn Start.note_closing(edit self, place: Place, time: Int) {
 // `given_up` has each start that was left for another amount, and when that was.
 data Diary {
   trim_id: Text,
+  name: Text,
   is_in_costume: Bool = true,
   happenings: List<Happening> = [],
   start: Start = Start {},
@@ -190,11 +193,15 @@ fn fits(tallies: [Happening], sizes: [Int]) -> Bool {
 }
 
 fn Season.open_batches(self, diary: Diary) -> List<OpenBatch> {
-  Place.all.filter(place => @has_batch(place)).map(place => OpenBatch {
+  Place.all.filter(place => @has_batch(place)).map(place => @open_batch(diary, place))
+}
+
+fn Season.open_batch(self, diary: Diary, place: Place) -> OpenBatch {
+  OpenBatch {
     kept: max(0, min(used(batched(diary.at(place))), used(diary.at(place)))),
     finished: made_in_batch(@tallies, place),
     to_go: to_go(@tallies, @sizes, place),
-  })
+  }
 }
 
 // Notes the entry that was just recorded, and gives its id.
@@ -212,7 +219,8 @@ fn Season.make(edit self, move: Move) {
       if @diaries.size == 3 { return }  // With so few, the moves often meet on one trim.
       name = "Stones {@diaries.size}"
       details = TrimDetails { name, kind: :stones, color: :red, per_costume: 10 }
-      @diaries.push(Diary { trim_id: @room.dora.send(Server.trims.add(details, :pieces, 1000)) })
+      trim_id = @room.dora.send(Server.trims.add(details, :pieces, 1000))
+      @diaries.push(Diary { trim_id, name })
     }
     :drop_or_restore(choice) => {
       edit diary = @diaries[choice % @diaries.size]
@@ -448,7 +456,7 @@ fn Season.check_warnings(self, tab: BrowserTab) {
   var on_trims = List<Text>(), is_any_at_risk = false
   for diary in diaries {
     tab.visit("/trims/{diary.trim_id}")
-    (name, warnings) = (tab.texts(css("h1"))[0], tab.texts(css(".alert.warning")))
+    (name, warnings) = (diary.name, tab.texts(css(".alert.warning")))
     on_trims.extend(warnings)
     lasts = @first_short(diary, diary.forecast_pace()) is none
     expect tab.texts(css(".verdict"))[0].starts_with("Runs out") != lasts
@@ -517,11 +525,35 @@ fn Season.check_suggestions(self, tab: BrowserTab) {
   expect on_table.filter(it => it != "Dropped") == on_trims
 }
 
+// Nobody starts or closes a batch without being told of each trim that then counts as used. This
+// comes last, since a leader who isn't asked anything goes ahead.
+fn Season.check_question(self, place: Place) {
+  var at_stake = List<Text>()
+  for diary in @diaries.filter(it => it.is_in_costume) {
+    pace = diary.forecast_pace()
+    amount = if @has_batch(place) {
+      held_at(@open_batch(diary, place), pace) / pace.costumes
+    } else {
+      @on_table(diary, place)
+    }
+
+    if amount > 0 { at_stake.push("{amount} pcs of {diary.name}") }
+  }
+
+  tab = leader(@room, place).open_tab("/tables/{table_id(@room, place)}")
+  if @has_batch(place) { tab.click("Close the batch") } else { start_on_screen(tab, 1) }
+  asked = question(tab) else ""
+  expect (asked != "") == (not at_stake.is_empty() or to_go(@tallies, @sizes, place) > 0)
+  expect asked.split_text(" pcs of ").list().size == at_stake.size + 1
+  for it in at_stake { expect " {asked}".contains(" {it}") }
+  expect asked.contains("will count as used") != at_stake.is_empty()
+}
+
 fn compare_with_model(moves: [Move]) {
   play(() => {
     room = open_workroom()
     room.dora.send(Server.trims.set_dropped(room.braid, true))
-    var season = Season { diaries: [Diary { trim_id: room.plumes }], room }
+    var season = Season { diaries: [Diary { trim_id: room.plumes, name: "Plumes" }], room }
     for move in moves {
       season.make(move)
       season.check_forecasts()
@@ -531,6 +563,7 @@ fn compare_with_model(moves: [Move]) {
     season.check_paces(tab)
     season.check_warnings(tab)
     season.check_suggestions(tab)
+    season.check_question(Place.all[season.entries.size % 2])
   })
 }
 
