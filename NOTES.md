@@ -132,7 +132,11 @@ Batches:
 - Its costumes *to go* are its size less those that it has finished, and never below none. So it may
   finish more than its size, or be made smaller than what it has finished.
 - It may be closed with costumes to go, which the screen asks about first. Any table can then take
-  those on.
+  those on. The question lists what the batch holds at the forecast's pace, and says that it will
+  count as used unless it's handed back first.
+- The screen asks in the same way before a batch is started at a table that has trim on it. Both
+  questions list just the trims that are in the costume, rounded down, and leave out any that comes
+  to nothing. They go by what's recorded when the button is pressed.
 - Once it's closed, its use and costumes count toward the pace as they would have without it. But if a
   trim's amount changed while it was open, only what that table records after closing it counts for
   the trim. A pace that's restored leaves out just the batches that it left out before.

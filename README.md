@@ -25,7 +25,7 @@ A table doesn't have to use batches. Without one, all that it draws counts as us
 - **If your workroom joins in mid-season, record its finished costumes before its first draw.** Otherwise they seem to have been made from that draw, and the pace is far too low.
 - An entry that's recorded late, or struck out and recorded again, counts as if it had only just happened, and belongs to the batch that's open then.
 - Correcting a draw or a hand-back never changes which costumes count. If they were recorded when none of the trim seemed to be in use, they stay out of its pace.
-- A batch is taken to have put every trim on all of its finished costumes. So if the designer adds a trim in mid-batch, close the batch and start another for the rest, before drawing it.
+- A batch is taken to have put every trim on all of its finished costumes. So if the designer adds a trim in mid-batch, **hand back all that isn't sewn on,** and then close the batch. Start another for the rest, and only then draw the new trim, and the others again.
 - **Costumes go on counting if the only draw before them is struck out.** Unless that draw is recorded again, the pace is then too low. With 400 plumes, a draw made by mistake, 20 finished, that draw struck out, 20 drawn and 2 more finished, the verdict is "Lasts", at 0.9 each.
 
 [NOTES.md](NOTES.md) has the rules. In the code, start with share/forecast.stet for the arithmetic, and src/state.stet and src/rules.stet for the data. The page is in site/src/.

@@ -84,6 +84,16 @@ fn OpenBatch.parts_held(self, amount: Amount, per: Copies) -> Parts {
   (@kept * per - amount * @finished).clamp(0, amount * @to_go)
 }
 
+// What one batch holds, rounded down.
+pub fn OpenBatch.held(self, pace: Pace) -> Int {
+  claim 0 <= holding(self, pace.amount, pace.costumes) - result * pace.costumes < pace.costumes
+
+  // So the question about a batch's costumes to go is never skipped while it holds something.
+  claim if @to_go == 0 { result == 0 }
+
+  @parts_held(pace.amount, pace.costumes) / pace.costumes
+}
+
 pub fn Standing.parts_held(self, amount: Amount, per: Copies) -> Parts {
   claim result == @holdings(amount, per)
 

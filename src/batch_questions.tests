@@ -1,10 +1,13 @@
 // What a leader is asked before a batch's start or end makes trim count as used.
+import tasks
 import test_tabs { BrowserTab, css }
-import server/scenarios
+import server/scenarios { becomes_true, wait }
 import ./batch_forecasts { at_window, outlook, plumes_only, window_screen }
 import ./batch_screens { filled_in, start_on_screen }
 import ./main { play }
 import ./workroom { closing, drawing, handing_back, open_workroom, progress, starting }
+import ./batches
+import ./overview
 import ./recording
 import ./trims
 
@@ -68,7 +71,7 @@ test "a leader is told what's on her table before starting a batch" {
   })
 }
 
-test "the questions list each trim in the costume, rounded down, and leave out nothing at all" {
+test "the questions list each trim in the costume, rounded down, unless that comes to nothing" {
   play(() => {
     room = open_workroom()
     room.beto.send(drawing(room.door, room.plumes, 25))
@@ -105,7 +108,51 @@ test "the questions include a draw that the screen hasn't yet shown" {
     room.ana.send(drawing(room.window, room.plumes, 120))
     if has_batch { tab.click("Close the batch") } else { start_on_screen(tab, 20) }
     tab.set_network(:ok)
-    expect scenarios.becomes_true(15s, () => question(tab) is not none)
+    expect becomes_true(15s, () => question(tab) is not none)
     expect tab.has_text(css("dialog"), "120 pcs of Plumes will count as used")
+  })
+}
+
+test "on a bad network, a start and a draw keep their order, and only a draw first is asked about" {
+  play(() => {
+    room = plumes_only()
+    tab = window_screen(room)
+    tab.type("Draw Plumes", "200")
+    if each(false, true) { tab.set_network(:offline) } else { tab.set_network(:late_request(5s)) }
+    is_start_first = each(false, true)
+    if is_start_first { start_on_screen(tab, 20) }
+    wait(4s)
+    tab.click("Record the draw")
+    if not is_start_first { start_on_screen(tab, 20) }
+    tab.set_network(:ok)
+    wait(15s)
+    if is_start_first {
+      expect question(tab) is none and outlook(room)[3] == "850 pcs +200 pcs in batches"
+    } else {
+      expect tab.has_text(css("dialog"), "200 pcs of Plumes")
+        and progress(room, room.window) is none
+    }
+  })
+}
+
+test "if a start races a draw, either the draw is in the batch or no batch starts" {
+  play(() => {
+    simulate(only: [], () => {
+      room = plumes_only()
+      start = Server.batches.start_if_clear(room.window, 20)
+      expect room.beto.send(start) fails _
+      is_started = tasks.map_index(2, i => {
+        if i == 0 { return room.ana.send(start) }
+        room.ana.send(drawing(room.window, room.plumes, 200))
+        false
+      })[0]
+
+      plumes = copy room.ana.send(Server.overview.of_table(room.window)).trims[0]
+      if is_started {
+        expect plumes.batch?.kept == 200
+      } else {
+        expect plumes.batch is none and plumes.on_table == 200
+      }
+    })
   })
 }

@@ -3,6 +3,7 @@ import calls { Edit }
 import server/backend { Tx, User }
 import ../share/amounts { Copies, Count }
 import ./access
+import ./mid_batch { on_table }
 import ./recording { is_leader }
 import ./state { State }
 
@@ -34,6 +35,39 @@ export mutation start(user: User, edit db: State, edit tx: Tx, table_id: Text, s
   db.start_batch(table_id, tx.new_id(), size) catch _ {
     fail calls.invalid(costumes_left(db, table_id), field: "size")
   }
+}
+
+// Returns false, and starts nothing, if the table has trim on it that would then count as used. The
+// page can't look first, since a draw could get between its look and the start.
+export mutation start_if_clear(
+  user: User,
+  edit db: State,
+  edit tx: Tx,
+  table_id: Text,
+  size: Copies,
+) -> Bool {
+  claim if succeeds {
+    result == every id: Text {
+      if (old db).is_in_costume(id) { on_table(old db, table_id, id) == 0 }
+    }
+  }
+
+  claim if succeeds {
+    if result { db.open_batches.row(table_id)?.size == size } else { identical(db, old db) }
+  }
+
+  claim if succeeds {
+    is_leader(old db, user, table_id) and changes_only_batch_at(old db, db, table_id)
+  }
+
+  access.check_leads(db, user, table_id)
+  has_trim = db.trims.all().keys().any(id => {
+    db.trims.get(id)?.is_dropped == false and on_table(db, table_id, id) > 0
+  })
+
+  if has_trim { return false }
+  start(user, edit db, edit tx, table_id, size)
+  true
 }
 
 export mutation resize(

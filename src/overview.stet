@@ -30,6 +30,7 @@ pub data TableTrim {
   used: Amount,
   measured: Count,
   measured_use: Amount,
+  on_table: Int,
   batch: OpenBatch?,
 }
 
@@ -72,6 +73,7 @@ export query of_table(user: User, db: State, id: Text) -> TableReport {
     every row in result.trims {
       is_standing_of(db, row.trim, row.standing)
         and is_use_at(db, id, row.trim.id, row.used, row.measured, row.measured_use)
+        and row.on_table == on_table(db, id, row.trim.id)
         and row.batch == open_batch(db, id, row.trim.id)
     }
   }
@@ -101,6 +103,7 @@ fn table_trim(db: State, table_id: Str, trim_id: Str) -> TableTrim {
     result.trim.id == trim_id
       and is_standing_of(db, result.trim, result.standing)
       and is_use_at(db, table_id, result.trim.id, result.used, result.measured, result.measured_use)
+      and result.on_table == on_table(db, table_id, trim_id)
       and result.batch == open_batch(db, table_id, trim_id)
   }
 
@@ -111,6 +114,7 @@ fn table_trim(db: State, table_id: Str, trim_id: Str) -> TableTrim {
     used: db.used_at(table_id, trim_id),
     measured: db.measured_at(table_id, trim_id),
     measured_use: measured_use(db, table_id, trim_id),
+    on_table: on_table(db, table_id, trim_id),
     batch: open_batch(db, table_id, trim_id),
   }
 }
