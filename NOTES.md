@@ -59,6 +59,8 @@ The forecast:
 - Pieces and grams are whole numbers, and meters go to the centimeter. A trim's unit can't change.
 - A trim's real pace is the use that counts, divided by the costumes that count. Until there's some
   of both, the prototype's amount stands in.
+- A pace is shown to the nearest tenth of a piece, gram or centimeter, with a half rounded up. If
+  that would look whole when it isn't, it has the fewest decimals that show the difference.
 - Costumes count if they were recorded as finished after the trim was added and its amount last
   changed, while it wasn't dropped and some table had use of it that counted, and they aren't struck
   out. Open batches are the exception, below. They go on counting if the only draw before them is

@@ -146,8 +146,9 @@ fn Diary.pace(self, amount: Int, made: Int) -> Pace {
   }
 }
 
-// Whether a cell such as "11.3 pcs +13%" gives a table's pace, to the nearest tenth. It has to say
-// what was divided, unless that's all of the table's use and costumes.
+// Whether a cell such as "11.3 pcs +13%" gives a table's pace, to a tenth or better, and is whole
+// only if that is. It has to say what was divided, unless that's all of the table's use and
+// costumes.
 fn Season.shows_pace(self, cell: Str, diary: Diary, place: Place) -> Bool {
   (amount, made) = (diary.use_that_counts(place), diary.costumes_that_count(place))
   if amount == 0 or made == 0 { return cell == "None yet" }
@@ -156,6 +157,7 @@ fn Season.shows_pace(self, cell: Str, diary: Diary, place: Place) -> Bool {
     amount == used(diary.at(place)) and made == costumes(@tallies.filter(it => it.place == place))
   note: Text = " {amount} pcs on {made.with_noun("costume", "costumes")}"
   (shown - F64(amount) / F64(made)).abs() < 0.0501
+    and (shown == shown.floor()) == (amount % made == 0)
     and if is_all { not cell.contains(" on ") } else { cell.ends_with(note) }
 }
 

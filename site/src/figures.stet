@@ -5,16 +5,22 @@ import ../../share/forecast { Pace, Standing }
 import ../../src/overview { TrimStanding }
 import ../../src/trims { Trim }
 
-// Gives the amount for one costume, to the nearest tenth of a piece or gram, or centimeter.
+// Gives the amount for one costume, to the nearest tenth of a piece, gram or centimeter. If that
+// would look whole when it isn't, it has as many more decimals as it takes.
 pub fn per_costume(unit: Unit, pace: Pace) -> Text {
-  steps = F64(pace.amount) / F64(pace.costumes)
-  number = if unit is :meters {
-    locale.number(steps / 100.0, max_decimals: 2)
-  } else {
-    locale.number(steps, max_decimals: 1)
+  var decimals = 1
+  while pace.amount % pace.costumes != 0 and rounded(pace, decimals) % Int(10).pow(decimals) == 0 {
+    decimals += 1
   }
 
-  "{number} {unit.symbol}"
+  places = if unit is :meters { decimals + 2 } else { decimals }
+  number = F64(rounded(pace, decimals)) / F64(Int(10).pow(places))
+  "{locale.number(number, max_decimals: places)} {unit.symbol}"
+}
+
+// Gives 1004 for a pace of 10.04 and two decimals.
+fn rounded(pace: Pace, decimals: Int) -> Int {
+  (2 * pace.amount * Int(10).pow(decimals) + pace.costumes) / (2 * pace.costumes)
 }
 
 // A real pace, and how far it is from the prototype's amount.
