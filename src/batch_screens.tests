@@ -116,3 +116,24 @@ test "what was meant for one batch never reaches the next" {
     expect not tab.is_visible("Close it") and progress(room, room.window) == (70, 70)
   })
 }
+
+test "trim on a table with no batch is said to be for costumes" {
+  play(() => {
+    room = open_workroom()
+    room.ana.send(drawing(room.window, room.plumes, 100))
+    room.ana.send(Server.recording.finish(room.window, 10))
+    room.ana.send(drawing(room.window, room.plumes, 50))
+    tab = room.ana.open_tab("/trims/{room.plumes}")
+    expect tab.has_text(css(".best-case"), "Another 50 pcs went to costumes that aren't finished.")
+    for address in ["/", "/shopping"] {
+      tab.visit(address)
+      expect tab.has_text(css(".mid-batch"), "cautious side until those costumes are finished.")
+    }
+
+    tab.visit("/tables/{room.window}")
+    tab.click("Hand back")
+    expect tab.is_visible(
+      "Whatever stays on the table counts as used, so hand back what's left over."
+    )
+  })
+}

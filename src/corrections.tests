@@ -84,7 +84,7 @@ test "what was drawn after a batch stays on the table, however often its count i
 
     tab = room.ana.open_tab("/trims/{stones}")
     expect figures(tab) == ["Runs out at costume 66", "18.8 pcs +88%", "3 pcs"]
-    expect tab.has_text(css(".best-case"), "Another 50 pcs went to batches that aren't finished.")
+    expect tab.has_text(css(".best-case"), "Another 50 pcs went to costumes that aren't finished.")
     expect tab.is_visible("To go on at 18.8 pcs each, buy 657 pcs more.")
   })
 }

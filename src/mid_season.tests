@@ -167,7 +167,7 @@ test "trim stays on a table that finishes costumes without it" {
     tab = room.ana.open_tab("/trims/{stones}")
     expect figures(tab) == ["Runs out at costume 88", "17 pcs +70%", "6 pcs"]
     expect tab.texts(css(".best-case")) == [
-      "Another 70 pcs went to batches that aren't finished. If that counts as remaining, each can have 10 pcs, and at the pace so far it lasts.",
+      "Another 70 pcs went to costumes that aren't finished. If that counts as remaining, each can have 10 pcs, and at the pace so far it lasts.",
     ]
     expect tab.texts(css("tbody td:first-child")) == ["Window", "Door Trim on the table"]
   })

@@ -70,7 +70,7 @@ test "trim that's out for an unfinished batch is shown beside the cautious forec
     tab = room.ana.open_tab("/trims/{room.braid}")
     expect tab.texts(css(".stats dd")) == ["155 m", "2.5 m", "7.25 m +190%", "1.93 m"]
     expect tab.texts(css(".best-case")) == [
-      "Another 100 m went to batches that aren't finished. If that counts as remaining, each can have 3.18 m, and at the pace so far it lasts.",
+      "Another 100 m went to costumes that aren't finished. If that counts as remaining, each can have 3.18 m, and at the pace so far it lasts.",
     ]
     expect tab.texts(css("tbody td:first-child")) == ["Window", "Door Trim on the table"]
 
