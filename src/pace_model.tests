@@ -527,6 +527,27 @@ fn Season.check_suggestions(self, tab: BrowserTab) {
   expect on_table.filter(it => it != "Dropped") == on_trims
 }
 
+// While no batch is open, no screen speaks of one, apart from the form that would start it.
+fn Season.check_wording(self) {
+  if Place.all.any(place => @has_batch(place)) { return }
+  tab = @room.ana.open_tab("/tables/{@room.window}")
+  var shown = ""
+  for job in ["Draw", "Hand back", "Finish"] {
+    tab.click(job)
+    shown.add(tab.screen())
+  }
+
+  addresses: List<Text> = ["/", "/shopping", "/tables", "/ledger", "/prototype"]
+  for address in addresses + @diaries.map(diary => Text("/trims/{diary.trim_id}")) {
+    tab.visit(address)
+    shown.add(tab.screen())
+  }
+
+  tab.close()
+  rest = shown.replace("Size of a new batch", "").replace("Start a batch", "")
+  expect rest.lines().filter(line => line.lower_ascii().contains("batch")) == []
+}
+
 // Nobody starts or closes a batch without being told of each trim that then counts as used. This
 // comes last, since a leader who isn't asked anything goes ahead.
 fn Season.check_question(self, place: Place) {
@@ -565,6 +586,7 @@ fn compare_with_model(moves: [Move]) {
     season.check_paces(tab)
     season.check_warnings(tab)
     season.check_suggestions(tab)
+    season.check_wording()
     season.check_question(Place.all[season.entries.size % 2])
   })
 }
