@@ -97,7 +97,7 @@ pub view MidBatchNote(rows: [TrimStanding]) {
 
   if @leanings.has(:cautious) and not @leanings.has(:hopeful) {
     <p class="muted mid-batch">
-      "Trim that's on the tables counts as used, so these figures are on the cautious side until those batches are finished. Open a trim to see the best case."
+      "Trim that's on the tables counts as used, so these figures are on the cautious side until those costumes are finished. Open a trim to see the best case."
     </p>
   }
 }

@@ -120,7 +120,7 @@ view HandBackForm(table_id: Text, rows: List<TableTrim>) {
     }
   >
     <p class="muted">
-      "Whatever stays on the table counts as used, so hand back what's left after each batch."
+      "Whatever stays on the table counts as used, so hand back what's left over."
     </p>
     <div>
       for i, row in rows key row.trim.id {

@@ -123,7 +123,7 @@ view BestCase(report: TrimReport) {
   live unit = report.trim.unit
   live best = report.standing.at_best()
   live takers = if report.standing.batches.is_empty() {
-    "batches that aren't finished"
+    "costumes that aren't finished"
   } else {
     "tables with no open batch"
   }
