@@ -77,7 +77,7 @@ def play_season():
         change = {"was": row["details"], "now": {**row["details"], "per_costume": EACH + 1}}
         call("trims/update", id=row["trim"]["id"], change=change)
     for table_id in table_ids[-BATCHES:]:
-        call("batches/start", table_id=table_id, size=BATCH_SIZE)
+        assert call("batches/start_if_clear", table_id=table_id, size=BATCH_SIZE)
     with ThreadPoolExecutor(TABLES) as pool:
         list(pool.map(lambda n: make_costume(table_ids[n % TABLES], trim_ids), range(COPIES)))
     for row in call("ledger/list", query={"filter": "kind:finish", "page_size": CORRECTED})["rows"]:
@@ -105,6 +105,20 @@ def check_open_batches():
 def close_batches():
     for table in call("worktables/list")[-BATCHES:]:
         call("batches/close", table_id=table["id"], id=table["batch"]["id"])
+
+
+def check_no_batch_can_start():
+    """The server looks for every trim on the table before it finds that no costume is left."""
+    table_id = call("worktables/list")[0]["id"]
+    assert [row["on_table"] for row in timed("overview/of_table", id=table_id)["trims"]] == [0] * TRIMS
+    started = time.monotonic()
+    try:
+        call("batches/start_if_clear", table_id=table_id, size=1)
+    except urllib.error.HTTPError as refusal:
+        assert json.load(refusal)["message"] == "Every costume is already finished."
+    else:
+        raise SystemExit("a batch wasn't refused")
+    print(f"batches/start_if_clear took {1000 * (time.monotonic() - started):.0f} ms")
 
 
 def correct_draws():
@@ -170,7 +184,7 @@ with tempfile.TemporaryDirectory() as folder:
     for steps in [
         [play_season, check_open_batches],
         [check_open_batches, close_batches, correct_draws, check_totals],
-        [check_totals, check_outsize_requests],
+        [check_totals, check_no_batch_can_start, check_outsize_requests],
     ]:
         server = start(f"{folder}/data")
         try:
