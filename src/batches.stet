@@ -16,10 +16,7 @@ pub fn shown(db: State, table_id: Str) -> Batch? {
 }
 
 export mutation start(user: User, edit db: State, edit tx: Tx, table_id: Text, size: Copies) {
-  claim succeeds
-    == (is_leader(old db, user, table_id)
-      and old db.open_batches.row(table_id) is none
-      and old db.finished + (old db).all_to_go() + size <= old (db.costume?.copies else 0))
+  claim succeeds == (is_leader(old db, user, table_id) and can_start(old db, table_id, size))
   claim if succeeds {
     db.open_batches.row(table_id)?.size == size
       and db.to_go_at(table_id) == size
@@ -46,18 +43,18 @@ export mutation start_if_clear(
   table_id: Text,
   size: Copies,
 ) -> Bool {
+  spec is_clear = every id: Text {
+    if (old db).is_in_costume(id) { on_table(old db, table_id, id) == 0 }
+  }
+
+  claim succeeds
+    == (is_leader(old db, user, table_id) and (not is_clear or can_start(old db, table_id, size)))
   claim if succeeds {
-    result == every id: Text {
-      if (old db).is_in_costume(id) { on_table(old db, table_id, id) == 0 }
-    }
+    result == is_clear and changes_only_batch_at(old db, db, table_id)
   }
 
   claim if succeeds {
     if result { db.open_batches.row(table_id)?.size == size } else { identical(db, old db) }
-  }
-
-  claim if succeeds {
-    is_leader(old db, user, table_id) and changes_only_batch_at(old db, db, table_id)
   }
 
   access.check_leads(db, user, table_id)
@@ -132,6 +129,11 @@ pub fn costumes_left(db: State, table_id: Str) -> Text {
     1 => "There's only 1 costume left to make."
     else => "There are only {left} costumes left to make."
   }
+}
+
+spec fn can_start(db: State, table_id: Str, size: Int) -> Bool {
+  db.open_batches.row(table_id) is none
+    and db.finished + db.all_to_go() + size <= (db.costume?.copies else 0)
 }
 
 spec fn changes_only_batch_at(was: State, db: State, table_id: Str) -> Bool {
