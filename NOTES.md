@@ -1,9 +1,13 @@
 # Notes
 
 ## Open questions
-1. **Should a draw be corrected upward after its trim is dropped?** Today that's refused. The ticket
-   lets leaders correct any draw, but it would take more of a dropped trim from the store, and it's
-   an older rule that a dropped trim can't be drawn. The designer can restore the trim first.
+1. **Should closing a batch also warn of trim beyond its need?** Today the question lists only what
+   the batch *holds*, as the ticket says. If a batch of 10 draws 600 Plumes at 10 each, it names 100,
+   though all 600 will count as used. Once those 10 are finished, nothing is asked, and the screen
+   only says to hand back what's left over.
+2. **Should the best case be held to the prototype's amount too?** Today only a verdict that a trim
+   lasts gets that warning. Beside one that it runs out, the screens may still say that it would last
+   counting what's on the tables, at a pace that's below the prototype's amount.
 
 ## Rules that must always hold
 Who may see and do what:
@@ -91,7 +95,7 @@ The forecast:
 - If a trim lasts, even only just, but would run out at the prototype's amount, the forecast and the
   trim's screen say at which costume. Where the pace is warned of as too low, that warning is the
   only one. Either way, the answer is "Yes, if the tables keep to this pace", unless another trim
-  runs out. This goes by the verdict, and not by the best case.
+  runs out.
 - The chart's "Like the prototype" line starts at the number of costumes, and the amount of use,
   that the pace leaves out, less what batches hold at the prototype's amount. From there it rises by
   that amount. The lines that look ahead stay level for as long as what batches hold would last.

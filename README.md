@@ -15,6 +15,8 @@ An open batch is left out of the pace. The forecast supposes that its finished c
 
 **So waste shows in the pace only once a batch is closed.** Keep batches short, hand back what's left over, and close each one when it's done. If a trim's amount changes while a batch is open, only what that table records after closing it counts for the trim. Handing back that batch's leftovers afterwards would make the new pace too low.
 
+**Trim doesn't carry over into a batch, or out of one.** What a batch holds counts as used once it's closed, and so does what's on a table when it starts one. The screen lists that trim and asks first, so cancel, hand it back, and draw it again for the next batch.
+
 A table doesn't have to use batches. Without one, all that it draws counts as used at once, and the screens show a best case too.
 
 ## Mistakes
@@ -26,14 +28,19 @@ A table doesn't have to use batches. Without one, all that it draws counts as us
 - An entry that's recorded late, or struck out and recorded again, counts as if it had only just happened, and belongs to the batch that's open then.
 - Correcting a draw or a hand-back never changes which costumes count. If they were recorded when none of the trim seemed to be in use, they stay out of its pace.
 - A batch is taken to have put every trim on all of its finished costumes. So if the designer adds a trim in mid-batch, **hand back all that isn't sewn on,** and then close the batch. Start another for the rest, and only then draw the new trim, and the others again.
-- **Costumes go on counting if the only draw before them is struck out.** Unless that draw is recorded again, the pace is then too low. With 400 plumes, a draw made by mistake, 20 finished, that draw struck out, 20 drawn and 2 more finished, the verdict is "Lasts", at 0.9 each.
+- **Costumes go on counting if the only draw before them is struck out.** Unless that draw is recorded again, the pace is then too low. With 400 plumes, a draw made by mistake, 20 finished, that draw struck out, 20 drawn and 2 more finished, the verdict is "Lasts", at 0.9 each, with a warning that the prototype's amount would run out.
+
+**Nor does it know what a costume really took.** So:
+- **A pace can be too low.** A trim that lasts at the real pace, but wouldn't at the prototype's amount, comes with a warning, and the answer is only "Yes, if the tables keep to this pace". The app can't tell thrift from a false pace, so it warns of both. If costumes take more than both the pace and the prototype's amount, a trim can still run out with no warning.
+- **"Each can have" can be too high while a batch is open,** since it supposes that the batch's finished costumes took that amount too. Where less would remain if they took the forecast's pace, that lower amount is shown beside it. If they took more than the pace, even that can be too high. The slip and "Fill in the amounts" don't go by the lower amount.
+- **The question before closing a batch is an estimate.** It lists what the batch holds at the forecast's pace, which leaves out anything beyond what its costumes to go need. Before starting one, it lists only what was drawn since the table's last finished costumes. So hand back what's really there. If you go ahead without doing so, the pace and the amount to buy can be far too high.
 
 [NOTES.md](NOTES.md) has the rules. In the code, start with share/forecast.stet for the arithmetic, and src/state.stet and src/rules.stet for the data. The page is in site/src/.
 
 ## What's proved
 `stet prove` shows what follows, taking Stet's store, sign-in and experimental pages on trust. A proof says nothing of a call that panics, and such a call saves nothing.
 
-**The proofs go by what was recorded, and not by what the costumes really take.** In the cases under Batches and Limits, a trim that's short can still be said to last. [REVIEWS.md](REVIEWS.md) has examples.
+**The proofs go by what was recorded, and not by what the costumes really take.** In the cases under Batches and Limits, a trim that's short can still be said to last.
 
 **Of every change that's saved,** including any kind that's added later (src/rules.stet). None can skip these proofs, and the rules are also checked as each change is saved.
 - Leaders record, strike out entries, and start, resize and close batches, only for their own tables.
@@ -54,6 +61,7 @@ A table doesn't have to use batches. Without one, all that it draws counts as us
 - A corrected draw or hand-back is accepted exactly when the person leads its table, it isn't struck out, the amount is valid in the trim's unit, the difference fits, and it draws no more of a dropped trim. It adds one entry, and the totals move by just the difference. The same costumes count for every trim. The sums of draws and hand-backs behind each pace, table and batch are as if the right amount had been typed at first.
 - Of two corrections of one entry, one at most is accepted.
 - A leader can start a batch exactly when the table has none open and that many costumes are left that no batch has. So two tables can't both take on the last costumes.
+- The first call that "Start a batch" makes changes nothing if any of the costume's trims is on the table, and otherwise starts the batch by that same rule. The question that follows is only tested.
 - A leader can always close their table's open batch, and can resize it only to a size that fits. A screen that still shows an earlier batch can do neither. Starting, resizing or closing one never touches the ledger or another table's batch.
 - Finished costumes come off what their batch has to go, and finishing them never closes it.
 - Once the batches are closed, finished costumes count for just the trims that were in the costume and in use when they were recorded. They don't count for one whose amount had changed during their batch.
@@ -64,7 +72,7 @@ A table doesn't have to use batches. Without one, all that it draws counts as us
 - Nobody can join by themselves, and only an admin can set a role or invite anyone but a leader. No role is given but the one that was asked for.
 
 **Of the figures that the server sends** (src/overview.stet, src/trim_report.stet, src/mid_batch.stet and src/waiting.stet):
-- The forecast lists every trim that's in the costume, and no other. A table's screen has every trim that it may draw or hand back. For the forecast, the shopping list and a trim's or a table's screen, each trim is sent with its own name and figures, and each table with its own use. The Prototype screen's figures and the tables' cards are only tested.
+- The forecast lists every trim that's in the costume, and no other. A table's screen has every trim that it may draw or hand back. For the forecast, the shopping list and a trim's or a table's screen, each trim is sent with its own name and figures, and each table with its own use. A table's screen is also sent what's on that table. The Prototype screen's figures and the tables' cards are only tested.
 - What's on a table is what it drew and didn't hand back since its last costumes with that trim, kept between nothing and all that it has used. It's nothing if the table has an open batch. What a batch has kept is what the table drew and didn't hand back since it started, within the same bounds. Both go by the order of recording, which is taken from the store, with a correction in the old entry's place.
 - The use that counts at a table is all that it drew and didn't hand back, apart from its open batch. After a change of amount, it's what was on the table then, plus later draws, less later hand-backs, and never below nothing. If the table had a batch open then, only what it records after closing that counts. Struck-out entries count for nothing. The workroom's use is the tables' sum, up to the most that the store can count.
 - A pace is measured on just the finished costumes that count for the trim, in the workroom and at each table. **This rests on one step that's only tested:** that the store's indexes add up each table's costumes correctly (`made_at` in src/designs.stet).
@@ -72,21 +80,23 @@ A table doesn't have to use batches. Without one, all that it draws counts as us
 **Of the forecast,** for any figures (share/forecast.stet):
 - At any amount per costume, a batch holds what it has kept, less that amount for each costume that it has finished, between nothing and what its costumes to go need. What's available is the store and what the batches hold. The verdict, the run-out costume, the amount to buy and what's left over go by it, with nothing rounded before the end. With no open batch, they go by the store alone.
 - The suggested amount is the largest at which what's available covers every remaining costume. Giving it to them all never needs more than the store has, with no table using another's trim. **That holds only if each open batch's finished costumes took no more than an even share of what it drew.** If a batch draws as it goes, the suggestion can need more than remains.
+- The lower amount is the largest that's covered if open batches' finished costumes took the forecast's pace, and there is one exactly when the suggestion isn't covered then. If they took no more than that pace, the lower of the two never needs more than the store has, with no table using another's trim.
 - A table with no batch that follows the suggestion never lowers it for the costumes that come after, once its own are recorded as finished. Until then the draw counts as used, and other tables are told less. The same is only tested for a batch, and only holds if it has drawn that much for the costumes that it has already finished.
 - The real pace is the use that counts, divided by the costumes that count for the trim. Until there's some of both, the prototype's amount stands in. Its difference from the prototype is right to the nearest percent.
 - The costume at which a trim runs out is the first that can't have its share, at that pace.
+- A trim that lasts, even only just, is marked for a warning exactly when it would run out at the prototype's amount, with the first costume that would go short. That the screens then show a warning is only tested.
 - The amount to buy is the least that reaches the last costume.
 - A trim "only just lasts" exactly when it lasts with less than a twentieth to spare. One that lasts with no warning would still do so if every remaining costume took a twentieth more.
 - "Fill in the amounts" goes by the prototype's amount or the suggested one, whichever is less. A batch gets what its costumes to go need, less what it holds. Any other table gets that amount for each costume, up to those that no batch has, and as much each is still available for the rest. The store has either amount.
-- What's shown as held in batches, and as drawn beyond their need, is the exact sum rounded down.
+- What's shown as held in batches, and as drawn beyond their need, is the exact sum rounded down. What one batch holds is rounded down too, and is nothing if it has none to go.
 - The best case moves what's on the tables to the store, takes the part that counted off the pace, and changes nothing else. It never suggests less. Nor does it run out sooner or need more bought, unless the forecast is marked as hopeful. That's only when all the use that counts is still on the tables, and is less than the prototype's amount for the costumes that count.
 
 ## What's only tested
 `stet test --scripts` covers the rest:
-- The page: that a form sends what was typed, that what's filled in is written on the slip as it would be typed, and that each screen shows the right figure, with the chart, the warning of a hopeful forecast and the words of refusals. Also that the shopping list prints whole, and that people or trims with one name can be told apart.
+- The page: that a form sends what was typed, that what's filled in is written on the slip as it would be typed, and that each screen shows the right figure, with the chart, the warnings, the lower amount, the questions before starting or closing a batch, and the words of refusals. A pace's decimals are checked by reading generated ones back. Also that the shopping list prints whole, and that people or trims with one name can be told apart.
 - The ledger's screen, and that a valid change to the costume, a trim, a table, a batch's size or an account is accepted and takes effect.
 - That a correction leaves the whole forecast, with what's on the tables and the chart, as typing the right count or amount at first would have, apart from which costumes count.
-- The indexes' sum that's named above. It's compared with the ledger on generated entries, and in the scenes. Generated days and seasons, with batches and without, are also compared with two plain models, from end to end. That's what shows that a closed batch leaves the figures as they'd have been without it.
+- The indexes' sum that's named above. It's compared with the ledger on generated entries, and in the scenes. Generated days and seasons, with batches and without, are also compared with two plain models, from end to end. That's what shows that a closed batch leaves the figures as they'd have been without it. Each season ends by checking the screens' warnings, amounts and questions.
 - Races, a slip that's refused whole, screens that are out of date, lost replies, crashes, and a season of 20,000 entries on the built server, where outsize searches and slips have to be answered or refused quickly.
 - That a visitor sees nothing, and a leader sees no email addresses. The compiler also keeps all but the account modules from reading the accounts directly (package.stet). No table is private, since everyone who was invited may see the whole workroom.
 
