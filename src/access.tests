@@ -2,7 +2,7 @@ import calls { Edit }
 import server/access_test { Customer }
 import server/scenarios { TestClient, anonymous }
 import server/two_worlds
-import ./account { joined, signed_in }
+import ./account { signed_in }
 import ./main { play }
 import ./people { invited }
 import ./trims { TrimDetails }
@@ -85,7 +85,8 @@ const only_for_admins = """
 // This is called for each of two users, on one server. If the test can't make an export work, it
 // prints a line to add here, and a release waits for that.
 fn set_up_users(name: Str) -> Customer {
-  ((user, user_id), signed_out, admin) = (invited(name), joined("old-{name}"), signed_in("admin"))
+  ((user, user_id), signed_out, admin) =
+    (invited(name), invited("old-{name}").0, signed_in("admin"))
   expect signed_out.post("/_calls/sign_out", "").status() == 204
   ((clerk, _), (leaver, leaver_id)) =
     (invited("clerk-{name}", :designer), invited("left-{name}", :designer))

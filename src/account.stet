@@ -1,9 +1,7 @@
-// Joining, signing in, and a user's own account.
+// Signing in, and a user's own account.
 import calls
 import unicode
 import server/backend { Password, Session, User }
-import ../share/joining { anyone_may_join }
-import ./account_mail
 import ./roles { Role }
 import ./state { database, State }
 
@@ -41,10 +39,8 @@ fn check_name_is_free(db: State, name: Str) {
 export query is_designer(user: User) -> Bool { user.role >= Role.designer.rank() }
 export query is_admin(user: User) -> Bool { user.role >= Role.admin.rank() }
 
-// The page calls this twice: the first call mails a code, and the second brings it. Without that, a
-// stranger could take someone's address, and be given their records by staff who go by it. The
-// function that's passed last runs in the transaction that adds the user. It can refuse them or
-// save rows.
+// The page never calls this. It keeps its address so that whoever does is told why they're refused.
+// allow(unread): The parameters' names are part of the call, so they stay as they were.
 export mutation join(
   edit session: Session,
   name: UserName,
@@ -57,11 +53,7 @@ export mutation join(
   // Everyone who is signed in sees the whole workroom, so nobody may join without an invitation.
   claim fails
 
-  if not anyone_may_join { fail calls.forbidden("You need an invitation to join.") }
-  account_mail.check_can_send()
-  backend.sign_up_with_code(edit session, email, password, code, database, (draft, user) => {
-    draft.state.names.insert(user.id, name)
-  })
+  fail calls.forbidden("You need an invitation to join.")
 }
 
 export mutation sign_in(edit session: Session, email: Text, password: Password) by anyone {

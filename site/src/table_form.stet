@@ -68,7 +68,7 @@ pub view EditTableDialog(worktable: Worktable, on.close) {
   </dialog.Dialog>
 }
 
-// Anyone can change their name, even to someone else's, but not their address.
+// Two people may have been invited under one name, but never with one address.
 fn label_of(person: Person) -> Text { "{person.name} ({person.email})" }
 
 view TableFields(edit details: Draft<TableDetails>) {
