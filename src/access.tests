@@ -2,13 +2,14 @@ import calls { Edit }
 import server/access_test { Customer }
 import server/scenarios { TestClient, anonymous }
 import server/two_worlds
-import ./account { signed_in }
 import ./main { play }
-import ./people { invited }
-import ./trims { TrimDetails }
-import ./workroom { describe_costume, drawing, handing_back, open_workroom, starting }
-import ./worktables { TableDetails }
+import ./people
 import ./recording
+import ./trims { TrimDetails }
+import ./worktables { TableDetails }
+import ./helpers/accounts { invited, signed_in }
+import ./helpers/requests { drawing, handing_back, starting }
+import ./helpers/workroom { describe_costume, open_workroom }
 
 // This fails if a user can see or change what's another's, or use what's only for staff. It finds
 // each export by itself, and the list names those that the whole workroom shares.

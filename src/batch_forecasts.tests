@@ -1,47 +1,18 @@
 // What the screens forecast while batches are open.
-import test_tabs { BrowserTab, css }
+import test_tabs { css }
 import server/scenarios { kill, start }
-import ../share/amounts { Copies, Quantity }
-import ./batch_screens { asking_to_close, filled_in, resize_on_screen, start_on_screen }
-import ./main { play }
-import ./mid_season { figures, table_paces }
-import ./trim_report { points }
-import ./workroom { Workroom, closing, drawing, handing_back, open_workroom, set_amount, starting }
 import ./ledger
+import ./main { play }
 import ./recording
-import ./trims
+import ./helpers/forms { filled_in, resize_on_screen, start_on_screen }
+import ./helpers/requests { closing, drawing, handing_back, set_amount, starting }
+import ./helpers/screens {
+  asking_to_close, outlook, plumes_screen, points, table_paces, window_screen,
+}
+import ./helpers/setups { at_window }
+import ./helpers/workroom { plumes_only }
 
 with scenarios, test_tabs
-
-// The costume has 10 of the 1,050 plumes, and no other trim.
-pub fn plumes_only() -> Workroom {
-  room = open_workroom()
-  room.dora.send(Server.trims.set_dropped(room.braid, true))
-  room
-}
-
-pub fn at_window(room: Workroom, size: Copies, drawn: Quantity, finished: Copies) {
-  room.ana.send(starting(room.window, size))
-  room.ana.send(drawing(room.window, room.plumes, drawn))
-  room.ana.send(Server.recording.finish(room.window, finished))
-}
-
-pub fn window_screen(room: Workroom) -> BrowserTab { room.ana.open_tab("/tables/{room.window}") }
-pub fn plumes_screen(room: Workroom) -> BrowserTab { room.ana.open_tab("/trims/{room.plumes}") }
-
-// Gives the verdict, the real pace, what each can have, what's in the store and what to buy.
-pub fn outlook(room: Workroom) -> List<Text> {
-  tab = plumes_screen(room)
-  to_buy = tab.texts(css(".advice > p > strong:not(.warning)"))[1..]
-  shown = figures(tab) + [tab.texts(css(".stats dd"))[0], to_buy.first() else "Nothing"]
-
-  // The forecast's row has to agree.
-  tab.visit("/")
-  row = tab.texts(css("dd"))
-  expect tab.texts(css(".verdict")) + row[2..] == shown[..3] and row[0].starts_with(shown[3])
-  tab.close()
-  shown
-}
 
 test "a batch's draw isn't taken for its first costume's, and waste shows once it's closed" {
   play(() => {

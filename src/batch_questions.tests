@@ -1,27 +1,20 @@
 // What a leader is asked before a batch's start or end makes trim count as used.
 import tasks
-import test_tabs { BrowserTab, css }
+import test_tabs { css }
 import server/scenarios { becomes_true, wait }
-import ./batch_forecasts { at_window, outlook, plumes_only, window_screen }
-import ./batch_screens { filled_in, start_on_screen }
-import ./main { play }
-import ./workroom { closing, drawing, handing_back, open_workroom, progress, starting }
 import ./batches
+import ./main { play }
 import ./overview
 import ./recording
 import ./trims
+import ./helpers/forms { filled_in, hand_back_on_screen, start_on_screen }
+import ./helpers/lookups { progress }
+import ./helpers/requests { drawing, starting }
+import ./helpers/screens { outlook, question, window_screen }
+import ./helpers/setups { at_window }
+import ./helpers/workroom { open_workroom, plumes_only }
 
 with scenarios, test_tabs
-
-// Gives the question's detail, or none if nothing is being asked.
-pub fn question(tab: BrowserTab) -> Text? { copy tab.texts(css("dialog p")).first() }
-
-fn hand_back_on_screen(tab: BrowserTab, plumes: Int) {
-  tab.click("Hand back")
-  tab.type("Hand back Plumes", "{plumes}")
-  tab.click("Record the hand-back")
-  tab.click("Draw")
-}
 
 test "a leader is told what a batch holds before closing it, and can hand that back first" {
   play(() => {

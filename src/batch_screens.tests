@@ -1,30 +1,15 @@
 // Running a batch, through the page.
-import test_tabs { BrowserTab, css }
+import test_tabs { css }
 import server/scenarios { becomes_true, wait }
 import ./main { play }
-import ./workroom { closing, drawing, open_workroom, progress, starting }
 import ./recording
+import ./helpers/forms { filled_in, resize_on_screen, start_on_screen }
+import ./helpers/lookups { progress }
+import ./helpers/requests { closing, drawing, starting }
+import ./helpers/screens { asking_to_close }
+import ./helpers/workroom { open_workroom }
 
 with scenarios, test_tabs
-
-pub fn start_on_screen(tab: BrowserTab, size: Int) {
-  tab.type("Size of a new batch", "{size}")
-  tab.click("Start a batch")
-}
-
-pub fn resize_on_screen(tab: BrowserTab, size: Int) {
-  tab.type("Size of this batch", "{size}")
-  tab.click("Change the size")
-}
-
-// Gives what's filled in for the plumes.
-pub fn filled_in(tab: BrowserTab) -> Text {
-  tab.click("Fill in the amounts")
-  tab.value("Draw Plumes")
-}
-
-pub const asking_to_close =
-  "This batch has none to go. Hand back what's left over, and then close the batch."
 
 test "a leader starts a batch, resizes it, and is asked before closing it early" {
   play(() => {

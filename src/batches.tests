@@ -3,15 +3,14 @@ import calls { Seen }
 import tasks
 import extra/data_table { Query }
 import server/scenarios { kill }
-import ./main { play }
-import ./mid_season { strike_out_tally, tally_of }
-import ./workroom {
-  batch_at, closing, describe_costume, open_workroom, progress, refusal, resize_refusal, starting,
-}
 import ./ledger
+import ./main { play }
 import ./overview
 import ./recording
 import ./worktables { TableDetails }
+import ./helpers/lookups { batch_at, progress, tally_of }
+import ./helpers/requests { closing, refusal, resize_refusal, starting, strike_out_tally }
+import ./helpers/workroom { describe_costume, open_workroom }
 
 with scenarios
 

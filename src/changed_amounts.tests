@@ -2,15 +2,18 @@
 import test_tabs { css }
 import server/scenarios { kill, start }
 import ../share/forecast { Pace }
-import ./main { play }
-import ./mid_season { tally_of, figures, strike_out_tally, table_paces }
-import ./workroom {
-  Workroom, closing, drawing, edit_trim, handing_back, open_workroom, set_amount, starting,
-}
 import ./ledger
+import ./main { play }
 import ./recording
 import ./trim_report
 import ./trims
+import ./helpers/lookups { tally_of }
+import ./helpers/requests {
+  closing, drawing, edit_trim, handing_back, set_amount, starting, strike_out_tally,
+}
+import ./helpers/screens { figures, table_paces }
+import ./helpers/setups { double_in_mid_batch }
+import ./helpers/workroom { Workroom, open_workroom }
 
 with scenarios, test_tabs
 
@@ -20,19 +23,6 @@ fn double_after_twenty() -> Workroom {
   room.ana.send(drawing(room.window, room.plumes, 200))
   room.ana.send(Server.recording.finish(room.window, 20))
   set_amount(room, room.plumes, 20)
-  room
-}
-
-// When the amount is doubled, Window has 20 plumes left over, and Door has 100 for its next batch.
-pub fn double_in_mid_batch() -> Workroom {
-  room = open_workroom()
-  room.ana.send(drawing(room.window, room.plumes, 220))
-  room.ana.send(Server.recording.finish(room.window, 20))
-  room.beto.send(drawing(room.door, room.plumes, 100))
-  set_amount(room, room.plumes, 20)
-  room.ana.send(handing_back(room.window, room.plumes, 20))
-  room.beto.send(drawing(room.door, room.plumes, 110))
-  room.beto.send(Server.recording.finish(room.door, 10))
   room
 }
 

@@ -5,13 +5,16 @@ import test_tabs { BrowserTab, css }
 import extra/data_table { Query }
 import server/scenarios
 import ../share/amounts { Copies }
-import ./main { play }
-import ./mid_season { tally_of, figures, make_ten_with_stones }
-import ./workroom { drawing, open_workroom, refusal }
-import ./worktables { TableDetails }
 import ./ledger
+import ./main { play }
 import ./overview
 import ./recording
+import ./worktables { TableDetails }
+import ./helpers/lookups { tally_of }
+import ./helpers/requests { drawing, refusal }
+import ./helpers/screens { figures }
+import ./helpers/setups { make_ten_with_stones }
+import ./helpers/workroom { open_workroom }
 
 with scenarios, test_tabs
 

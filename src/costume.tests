@@ -1,7 +1,7 @@
 import test_tabs { css }
 import server/scenarios
 import ./main { play }
-import ./people { invited }
+import ./helpers/accounts { invited }
 
 test "the designer describes the costume, and is told of a mistake" with scenarios, test_tabs {
   play(() => {

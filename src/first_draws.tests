@@ -1,12 +1,14 @@
 // Costumes that are recorded as finished before any of a trim is drawn.
 import test_tabs { css }
 import server/scenarios
-import ./main { play }
-import ./mid_season { tally_of, figures, strike_out_tally, table_paces }
-import ./workroom { Workroom, closing, drawing, open_workroom, set_amount, starting }
-import ./worktables { TableDetails }
 import ./ledger
+import ./main { play }
 import ./recording
+import ./worktables { TableDetails }
+import ./helpers/lookups { tally_of }
+import ./helpers/requests { closing, drawing, set_amount, starting, strike_out_tally }
+import ./helpers/screens { figures, table_paces }
+import ./helpers/workroom { Workroom, open_workroom }
 
 with scenarios, test_tabs
 

@@ -2,17 +2,16 @@ import calls { Edit }
 import test_tabs { css }
 import server/scenarios { wait }
 import ./main { play }
-import ./people { invited }
-import ./trims { TrimDetails }
-import ./workroom { Workroom, drawing, handing_back, in_store, make_twenty, open_workroom, refusal }
-import ./worktables { TableDetails }
 import ./overview
+import ./trims { TrimDetails }
+import ./worktables { TableDetails }
+import ./helpers/accounts { invited }
+import ./helpers/lookups { in_store, newest_id }
+import ./helpers/requests { drawing, handing_back, refusal }
+import ./helpers/setups { make_twenty }
+import ./helpers/workroom { open_workroom }
 
 with scenarios
-
-fn newest_id(room: Workroom) -> Text {
-  copy room.dora.send(Server.ledger.list(Query {})).rows[0].id
-}
 
 test "the ledger lists the newest entries first, and can be searched and filtered" with test_tabs {
   play(() => {

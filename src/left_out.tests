@@ -1,13 +1,14 @@
 // How the screens show the costumes and the use that a pace leaves out.
 import test_tabs
 import server/scenarios
-import ./changed_amounts { double_in_mid_batch }
-import ./main { play }
-import ./mid_season { tally_of, make_ten_with_stones, table_paces }
-import ./trim_report { points }
-import ./workroom { drawing, open_workroom }
 import ./ledger
+import ./main { play }
 import ./recording
+import ./helpers/lookups { tally_of }
+import ./helpers/requests { drawing }
+import ./helpers/screens { points, table_paces }
+import ./helpers/setups { double_in_mid_batch, make_ten_with_stones }
+import ./helpers/workroom { open_workroom }
 
 with scenarios, test_tabs
 

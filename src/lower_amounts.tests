@@ -1,12 +1,13 @@
 // What each costume can have, if open batches' finished costumes took the forecast's pace.
 import test_tabs { css }
 import server/scenarios
-import ./batch_forecasts { at_window, outlook, plumes_only, plumes_screen, window_screen }
-import ./batch_screens { filled_in }
 import ./main { play }
-import ./pace_warnings { answer, hedged_yes, warning }
-import ./workroom { Workroom, closing, drawing, starting }
 import ./recording
+import ./helpers/forms { filled_in }
+import ./helpers/requests { closing, drawing, starting }
+import ./helpers/screens { answer, hedged_yes, outlook, plumes_screen, warning, window_screen }
+import ./helpers/setups { at_window }
+import ./helpers/workroom { Workroom, plumes_only }
 
 with scenarios, test_tabs
 

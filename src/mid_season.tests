@@ -1,57 +1,25 @@
 // Trims that are added, dropped and restored while the costumes are being made.
 import tasks
-import test_tabs { BrowserTab, css }
+import test_tabs { css }
 import extra/data_table { Query }
 import server/scenarios { kill, start }
-import ./main { play }
-import ./trims { TrimDetails }
-import ./workroom { Workroom, drawing, open_workroom }
 import ./ledger
+import ./main { play }
 import ./recording
 import ./trim_report
+import ./trims
+import ./helpers/requests { drawing, strike_out_tally }
+import ./helpers/screens { figures, table_paces }
+import ./helpers/setups { add_stones_halfway, make_ten_with_stones }
+import ./helpers/workroom { Workroom, open_workroom }
 
 with scenarios, test_tabs
-
-// Window finishes 50 of the 100 costumes. Dora then adds 300 Stones, at 10 each, and Window draws
-// 100 of them. Gives the Stones' id.
-fn add_stones_halfway(room: Workroom) -> Text {
-  room.ana.send(Server.recording.finish(room.window, 50))
-  details = TrimDetails { name: "Stones", kind: :stones, color: :red, per_costume: 10 }
-  stones = room.dora.send(Server.trims.add(details, :pieces, 300))
-  room.ana.send(drawing(room.window, stones, 100))
-  stones
-}
-
-// Window then makes 10 costumes with those, exactly as planned.
-pub fn make_ten_with_stones(room: Workroom) -> Text {
-  stones = add_stones_halfway(room)
-  room.ana.send(Server.recording.finish(room.window, 10))
-  stones
-}
 
 fn make_twenty_without(room: Workroom, trim_id: Str) {
   room.dora.send(Server.trims.set_dropped(trim_id, true))
   room.beto.send(Server.recording.finish(room.door, 20))
   room.dora.send(Server.trims.set_dropped(trim_id, false))
 }
-
-// The id of Window's latest entry for that many costumes.
-pub fn tally_of(room: Workroom, costumes: Int) -> Text {
-  rows = room.ana.send(Server.ledger.latest_at(room.window))
-  copy rows.filter(row => row.kind is :finish and row.amount == costumes)[0].id
-}
-
-pub fn strike_out_tally(room: Workroom, costumes: Int) {
-  room.ana.send(Server.ledger.strike_out(tally_of(room, costumes)))
-}
-
-// Gives the verdict, the real pace and what each costume can have, from a trim's screen.
-pub fn figures(tab: BrowserTab) -> List<Text> {
-  stats = tab.texts(css(".stats dd"))
-  tab.texts(css(".verdict")) + [stats[2], stats[3]]
-}
-
-pub fn table_paces(tab: BrowserTab) -> List<Text> { tab.texts(css("tbody td:last-child")) }
 
 test "the prototype stands in for a new trim until a costume has it" {
   play(() => {

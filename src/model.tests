@@ -3,13 +3,14 @@
 import calls { ExportCall }
 import extra/data_table { Query }
 import server/scenarios { TestClient }
-import ../share/amounts { Copies, Hundredths, Quantity }
+import ../share/amounts { Hundredths, Quantity }
 import ../share/entry_kinds { EntryKind }
-import ./main { play }
-import ./workroom { Workroom, drawing, handing_back, open_workroom, refusal }
-import ./recording
 import ./ledger
+import ./main { play }
+import ./recording
 import ./trim_report
+import ./helpers/requests { drawing, handing_back, refusal }
+import ./helpers/workroom { Workroom, open_workroom }
 
 // Trim moves in fifties and costumes in fives, so that the limits are often met exactly.
 type Lots = Int where 1 <= it <= 21

@@ -1,12 +1,14 @@
 // Two people may have one name, and so may a dropped trim and the one that replaces it.
 import test_tabs { BrowserTab, css, role }
 import server/scenarios
-import ./account { signed_in }
 import ./main { play }
-import ./people { invited }
 import ./trims { TrimDetails }
-import ./workroom { Workroom, drawing, in_store, make_twenty, open_workroom }
 import ./worktables
+import ./helpers/accounts { invited, signed_in }
+import ./helpers/lookups { in_store }
+import ./helpers/requests { drawing }
+import ./helpers/setups { make_twenty }
+import ./helpers/workroom { Workroom, open_workroom }
 
 with scenarios, test_tabs
 

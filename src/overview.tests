@@ -1,10 +1,12 @@
 import test_tabs { css }
 import time
 import server/scenarios { becomes_true, wait }
-import ./account { signed_in }
 import ./main { play }
-import ./workroom { describe_costume, drawing, handing_back, make_twenty, open_workroom }
 import ./recording
+import ./helpers/accounts { signed_in }
+import ./helpers/requests { drawing, handing_back }
+import ./helpers/setups { make_twenty }
+import ./helpers/workroom { describe_costume, open_workroom }
 
 with scenarios, test_tabs
 

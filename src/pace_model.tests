@@ -7,17 +7,18 @@ import extra/data_table { Query }
 import server/scenarios { TestClient }
 import ../share/amounts { Hundredths, Quantity }
 import ../share/forecast { OpenBatch, Pace }
-import ./batch_questions { question }
-import ./batch_screens { start_on_screen }
-import ./main { play }
-import ./trims { TrimDetails }
-import ./workroom {
-  Workroom, batch_at, closing, drawing, handing_back, open_workroom, refusal, resize_refusal,
-  set_amount, starting,
-}
 import ./ledger
+import ./main { play }
 import ./recording
 import ./trim_report
+import ./trims { TrimDetails }
+import ./helpers/forms { start_on_screen }
+import ./helpers/lookups { batch_at, in_store }
+import ./helpers/requests {
+  closing, drawing, handing_back, refusal, resize_refusal, set_amount, starting,
+}
+import ./helpers/screens { points, question }
+import ./helpers/workroom { Workroom, open_workroom }
 
 with scenarios, test_tabs
 
@@ -412,9 +413,7 @@ fn Season.check_paces(self, tab: BrowserTab) {
     tab.visit("/trims/{diary.trim_id}")
     cells = tab.texts(css("tbody td:last-child"))
     for place in Place.all { expect @shows_pace(cells[Int(place)], diary, place) }
-    if diary.is_in_costume {
-      expect trim_report.points(tab, "planned") == @prototype_line(diary)
-    }
+    if diary.is_in_costume { expect points(tab, "planned") == @prototype_line(diary) }
   }
 
   for place in Place.all {

@@ -2,30 +2,14 @@
 import test_tabs { css }
 import server/scenarios
 import ../share/amounts { Quantity }
-import ./batch_forecasts { at_window, outlook, plumes_only, plumes_screen }
 import ./main { play }
-import ./workroom { Workroom, closing, drawing, handing_back, open_workroom, set_amount }
 import ./recording
+import ./helpers/requests { closing, drawing, handing_back, set_amount }
+import ./helpers/screens { answer, hedged_yes, outlook, plain_yes, warning }
+import ./helpers/setups { at_window }
+import ./helpers/workroom { Workroom, open_workroom, plumes_only }
 
 with scenarios, test_tabs
-
-const plain_yes = "Yes, everything will last"
-pub const hedged_yes = "Yes, if the tables keep to this pace"
-
-// Gives the forecast's answer, and then its warnings. The plumes' own screen has to agree.
-pub fn answer(room: Workroom) -> List<Text> {
-  tab = plumes_screen(room)
-  warnings = tab.texts(css(".alert.warning"))
-  tab.visit("/")
-  expect tab.texts(css(".alert.warning")) == warnings
-  shown = tab.texts(css("h1")) + warnings
-  tab.close()
-  shown
-}
-
-pub fn warning(each: Int, costume: Int) -> Text {
-  "At the prototype's {each} pcs each, Plumes would run out at costume {costume}."
-}
 
 fn deliver(room: Workroom, quantity: Quantity) {
   room.dora.send(Server.recording.deliver(room.plumes, quantity, ""))

@@ -3,10 +3,10 @@ import calls { Edit, Seen }
 import tasks
 import server/scenarios { anonymous, kill, start }
 import ./main { play }
-import ./workroom {
-  Workroom, describe_costume, drawing, handing_back, in_store, open_workroom, refusal,
-}
 import ./worktables { TableDetails }
+import ./helpers/lookups { in_store }
+import ./helpers/requests { drawing, handing_back, refusal }
+import ./helpers/workroom { Workroom, describe_costume, open_workroom }
 
 with scenarios
 

@@ -3,10 +3,11 @@ import calls { Edit }
 import tasks
 import test_tabs { css }
 import server/scenarios
-import ./main { play }
-import ./workroom { open_workroom, refusal }
 import ./account
+import ./main { play }
 import ./people
+import ./helpers/requests { refusal }
+import ./helpers/workroom { open_workroom }
 
 with scenarios, test_tabs
 

@@ -2,11 +2,11 @@
 import test_tabs { css }
 import server/scenarios
 import ../share/amounts { Hundredths }
-import ./batch_forecasts { plumes_only, plumes_screen }
 import ./main { play }
-import ./mid_season { figures, table_paces }
-import ./workroom { describe_costume, drawing, open_workroom }
 import ./recording
+import ./helpers/requests { drawing }
+import ./helpers/screens { figures, plumes_screen, table_paces }
+import ./helpers/workroom { describe_costume, open_workroom, plumes_only }
 
 with scenarios, test_tabs
 

@@ -2,19 +2,19 @@
 import calls { ExportCall }
 import tasks
 import test_tabs { BrowserTab, css }
-import extra/data_table { Query }
 import server/scenarios { kill, start }
 import ../share/amounts { Quantity }
-import ./batch_forecasts { at_window, outlook, plumes_only, plumes_screen, window_screen }
-import ./batch_screens { filled_in }
-import ./main { play }
-import ./workroom {
-  Workroom, closing, drawing, handing_back, in_store, open_workroom, refusal, set_amount, starting,
-}
 import ./ledger
+import ./main { play }
 import ./recording { Line }
 import ./trim_report
 import ./trims
+import ./helpers/forms { filled_in }
+import ./helpers/lookups { in_store, ledger_rows }
+import ./helpers/requests { closing, drawing, handing_back, refusal, set_amount, starting }
+import ./helpers/screens { outlook, plumes_screen, window_screen }
+import ./helpers/setups { at_window }
+import ./helpers/workroom { Workroom, open_workroom, plumes_only }
 
 with scenarios, test_tabs
 
@@ -34,10 +34,6 @@ fn correct_on_screen(tab: BrowserTab, entry: Str, field: Str, typed: Str) {
 fn draw_and_finish_ten(room: Workroom, drawn: Quantity) {
   room.ana.send(drawing(room.window, room.plumes, drawn))
   room.ana.send(Server.recording.finish(room.window, 10))
-}
-
-fn ledger_rows(room: Workroom) -> List<ledger.LedgerRow> {
-  room.ana.send(Server.ledger.list(Query {})).rows
 }
 
 test "a corrected draw stays in its own batch, though the next one is open" {

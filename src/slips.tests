@@ -2,8 +2,11 @@
 import test_tabs { css }
 import server/scenarios { becomes_true, wait }
 import ./main { play }
-import ./workroom { drawing, in_store, make_twenty, open_workroom }
 import ./trims
+import ./helpers/lookups { in_store }
+import ./helpers/requests { drawing }
+import ./helpers/setups { make_twenty }
+import ./helpers/workroom { open_workroom }
 
 with scenarios, test_tabs
 

@@ -3,7 +3,10 @@ import test_tabs { css }
 import server/scenarios
 import ./main { play }
 import ./trims { TrimDetails }
-import ./workroom { drawing, in_store, make_twenty, open_workroom }
+import ./helpers/lookups { in_store }
+import ./helpers/requests { drawing }
+import ./helpers/setups { make_twenty }
+import ./helpers/workroom { open_workroom }
 
 with scenarios, test_tabs
 

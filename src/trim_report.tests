@@ -1,14 +1,13 @@
-import test_tabs { BrowserTab, css }
+import test_tabs { css }
 import server/scenarios
 import ./main { play }
-import ./workroom { drawing, make_twenty, open_workroom }
 import ./recording
+import ./helpers/requests { drawing }
+import ./helpers/screens { points }
+import ./helpers/setups { make_twenty }
+import ./helpers/workroom { open_workroom }
 
 with scenarios, test_tabs
-
-pub fn points(tab: BrowserTab, line: Str) -> Text? {
-  tab.attribute(css("polyline.{line}"), "points")
-}
 
 test "a trim's screen gives its figures, its advice and each table's pace" {
   play(() => {

@@ -1,8 +1,9 @@
 import test_tabs { css }
 import server/scenarios
 import ./main { play }
-import ./people { invited }
-import ./workroom { make_twenty, open_workroom }
+import ./helpers/accounts { invited }
+import ./helpers/setups { make_twenty }
+import ./helpers/workroom { open_workroom }
 
 test "the designer lists the prototype's trims, and a leader reads them" with scenarios, test_tabs {
   play(() => {

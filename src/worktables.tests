@@ -1,7 +1,8 @@
 import test_tabs { css }
 import server/scenarios
 import ./main { play }
-import ./people { invited }
+import ./people
+import ./helpers/accounts { invited }
 
 test "the designer gives a table two leaders, and later removes it" with scenarios, test_tabs {
   play(() => {
