@@ -5,6 +5,7 @@ import ./ledger
 import ./main { play }
 import ./recording
 import ./helpers/forms { filled_in, resize_on_screen, start_on_screen }
+import ./helpers/lookups { newest_id }
 import ./helpers/requests { closing, drawing, handing_back, set_amount, starting }
 import ./helpers/screens {
   asking_to_close, outlook, plumes_screen, points, table_paces, window_screen,
@@ -54,6 +55,7 @@ test "what a batch holds depends on the amount, and follows corrections" {
     room.ana.send(closing(room, room.window))
     room.beto.send(starting(room.door, 20))
     room.beto.send(drawing(room.door, room.plumes, 200))
+    draw = newest_id(room)
     room.beto.send(Server.recording.finish(room.door, 5))
     in_store = "610 pcs +140 pcs in batches"
     expect outlook(room) == ["Runs out at costume 88", "12 pcs +20%", "10 pcs", in_store, "150 pcs"]
@@ -77,10 +79,9 @@ test "what a batch holds depends on the amount, and follows corrections" {
     expect tab.texts(css("tbody td"))
       == ["Plumes", in_store, "Buy 150 pcs at 12 pcs each", "Nothing at 10 pcs each"]
 
-    entries = room.beto.send(Server.ledger.latest_at(room.door))
-    room.beto.send(Server.ledger.correct(entries[0].id, 4))
+    room.beto.send(Server.ledger.correct(newest_id(room), 4))
     expect outlook(room)[3] == "610 pcs +152 pcs in batches"
-    room.beto.send(Server.ledger.strike_out(entries[1].id))
+    room.beto.send(Server.ledger.strike_out(draw))
     expect outlook(room)
       == ["Runs out at costume 92", "12 pcs +20%", "10 pcs", "810 pcs", "102 pcs"]
     door = room.beto.open_tab("/tables/{room.door}")
@@ -180,7 +181,7 @@ test "striking out an older draw can't make more available than was supplied" {
   play(() => {
     room = plumes_only()
     room.ana.send(drawing(room.window, room.plumes, 100))
-    mistake = copy room.ana.send(Server.ledger.latest_at(room.window))[0].id
+    mistake = newest_id(room)
     room.ana.send(handing_back(room.window, room.plumes, 50))
     room.ana.send(starting(room.window, 20))
     room.ana.send(drawing(room.window, room.plumes, 200))

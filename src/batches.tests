@@ -7,9 +7,9 @@ import ./ledger
 import ./main { play }
 import ./overview
 import ./recording
-import ./worktables { TableDetails }
-import ./helpers/lookups { batch_at, progress, tally_of }
-import ./helpers/requests { closing, refusal, resize_refusal, starting, strike_out_tally }
+import ./worktables
+import ./helpers/lookups { batch_at, progress, table_details, tally_of }
+import ./helpers/requests { add_hall, closing, refusal, resize_refusal, starting, strike_out_tally }
 import ./helpers/workroom { describe_costume, open_workroom }
 
 with scenarios
@@ -81,7 +81,7 @@ test "a table can't be removed while it has an open batch" {
   play(() => {
     room = open_workroom()
     room.ana.send(starting(room.window, 60))
-    seen = Seen.of(copy room.ana.send(Server.worktables.list())[0].details)
+    seen = Seen.of(table_details(room, room.window))
     removing = Server.worktables.remove(room.window, seen)
     expect refusal(room.dora, removing)
       == "This table has an open batch. One of its leaders has to close that first."
@@ -154,8 +154,7 @@ test "when two tables race for the last costumes, exactly one gets them" {
   play(() => {
     simulate(only: [], () => {
       room = open_workroom()
-      leader_ids = copy room.ana.send(Server.worktables.list())[0].details.leader_ids
-      hall = room.dora.send(Server.worktables.add(TableDetails { name: "Hall", leader_ids }))
+      hall = add_hall(room)
       room.ana.send(starting(room.window, 70))
       racers = [(copy room.beto, starting(room.door, 30)), (copy room.ana, starting(hall, 30))]
       refusals = tasks.map_index(2, i => refusal(racers[i].0, racers[i].1))

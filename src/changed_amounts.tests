@@ -5,9 +5,8 @@ import ../share/forecast { Pace }
 import ./ledger
 import ./main { play }
 import ./recording
-import ./trim_report
 import ./trims
-import ./helpers/lookups { tally_of }
+import ./helpers/lookups { newest_id, standing_of, tally_of }
 import ./helpers/requests {
   closing, drawing, edit_trim, handing_back, set_amount, starting, strike_out_tally,
 }
@@ -78,13 +77,7 @@ test "correcting or striking out costumes from before the new amount leaves its 
   })
 }
 
-fn real_pace(room: Workroom) -> Pace? {
-  room.ana.send(Server.trim_report.one(room.plumes)).standing.real_pace()
-}
-
-fn latest_at_window(room: Workroom) -> Text {
-  copy room.ana.send(Server.ledger.latest_at(room.window))[0].id
-}
+fn real_pace(room: Workroom) -> Pace? { standing_of(room, room.plumes).real_pace() }
 
 type Meanwhile = third_amount | batch | struck_out_batch | batch_without_it
 
@@ -111,7 +104,7 @@ test "a draw that was on the table at the change counts for nothing once it's st
   play(() => {
     room = open_workroom()
     room.ana.send(drawing(room.window, room.plumes, 500))
-    mistake = latest_at_window(room)
+    mistake = newest_id(room)
     set_amount(room, room.plumes, 20)
     room.ana.send(drawing(room.window, room.plumes, 100))
     room.ana.send(Server.recording.finish(room.window, 5))
@@ -125,7 +118,7 @@ test "an old hand-back whose draw is struck out doesn't lower the new pace" {
   play(() => {
     room = open_workroom()
     room.ana.send(drawing(room.window, room.plumes, 200))
-    mistake = latest_at_window(room)
+    mistake = newest_id(room)
     room.ana.send(Server.recording.finish(room.window, 9))
     room.ana.send(handing_back(room.window, room.plumes, 10))
     set_amount(room, room.plumes, 20)
@@ -160,7 +153,7 @@ test "a batch that was open at the change never counts, even by a later correcti
     expect real_pace(room) == Pace { amount: 42, costumes: 2 }
 
     // The braid's amount didn't change, so the batch counts for that.
-    braid = room.ana.send(Server.trim_report.one(room.braid)).standing
+    braid = standing_of(room, room.braid)
     expect braid.real_pace() == Pace { amount: 40_00, costumes: 16 }
   })
 }

@@ -1,7 +1,7 @@
 // Correcting a count of finished costumes.
 import calls { Edit }
 import tasks
-import test_tabs { BrowserTab, css }
+import test_tabs { css }
 import extra/data_table { Query }
 import server/scenarios
 import ../share/amounts { Copies }
@@ -10,6 +10,7 @@ import ./main { play }
 import ./overview
 import ./recording
 import ./worktables { TableDetails }
+import ./helpers/forms { correct_on_screen }
 import ./helpers/lookups { tally_of }
 import ./helpers/requests { drawing, refusal }
 import ./helpers/screens { figures }
@@ -18,18 +19,12 @@ import ./helpers/workroom { open_workroom }
 
 with scenarios, test_tabs
 
-fn correct_on_screen(tab: BrowserTab, wrong: Int, right: Int) {
-  tab.click("Correct Finished: {wrong} costumes")
-  tab.type("Costumes finished", "{right}")
-  tab.click("Correct the count")
-}
-
 test "a corrected count from before a trim was added still doesn't count for it" {
   play(() => {
     room = open_workroom()
     stones = make_ten_with_stones(room)
     tab = room.ana.open_tab(if each(true, false) { "/ledger" } else { "/tables/{room.window}" })
-    correct_on_screen(tab, 50, 49)
+    correct_on_screen(tab, "Finished: 50 costumes", "49")
     expect tab.texts(css("del")) == ["50 costumes"]
     expect tab.is_visible("49 costumes") and tab.is_visible("Correction of 50 costumes")
 
@@ -50,10 +45,10 @@ test "a correction that's refused changes nothing" {
     (entries, standings) = (room.ana.send(listing).rows, room.ana.send(forecast).trims)
 
     tab = room.ana.open_tab("/tables/{room.window}")
-    correct_on_screen(tab, 10, 52)
+    correct_on_screen(tab, "Finished: 10 costumes", "52")
     expect tab.is_visible("That would make 101 costumes, out of 100.")
     tab.click("Cancel")
-    correct_on_screen(tab, 10, 0)
+    correct_on_screen(tab, "Finished: 10 costumes", "0")
     expect tab.is_visible("Enter a number from 1 to 100,000.")
     tab.click("Cancel")
     for outsider in [room.beto, room.dora] {
@@ -69,7 +64,7 @@ test "a correction that's refused changes nothing" {
     expect tab.count(css("button", text: "Correct")) == 3  // Two tallies and the draw.
     expect room.ana.send(listing).rows == entries and room.ana.send(forecast).trims == standings
 
-    correct_on_screen(tab, 10, 51)
+    correct_on_screen(tab, "Finished: 10 costumes", "51")
     expect room.ana.send(forecast).finished == 100
   })
 }

@@ -4,9 +4,8 @@ import server/scenarios
 import ./ledger
 import ./main { play }
 import ./recording
-import ./worktables { TableDetails }
-import ./helpers/lookups { tally_of }
-import ./helpers/requests { closing, drawing, set_amount, starting, strike_out_tally }
+import ./helpers/lookups { newest_id, tally_of }
+import ./helpers/requests { add_hall, closing, drawing, set_amount, starting, strike_out_tally }
 import ./helpers/screens { figures, table_paces }
 import ./helpers/workroom { Workroom, open_workroom }
 
@@ -69,7 +68,7 @@ test "costumes still count when a mistyped draw is struck out and recorded again
   play(() => {
     room = open_workroom()
     room.ana.send(drawing(room.window, room.plumes, 22))
-    mistake = copy room.ana.send(Server.ledger.latest_at(room.window))[0].id
+    mistake = newest_id(room)
     room.ana.send(Server.recording.finish(room.window, 20))
     room.ana.send(Server.ledger.strike_out(mistake))
     room.ana.send(drawing(room.window, room.plumes, 220))
@@ -81,8 +80,7 @@ test "costumes still count when a mistyped draw is struck out and recorded again
 test "costumes wait for another table's batch, if it has all that was drawn" {
   play(() => {
     room = open_workroom()
-    leader_ids = copy room.ana.send(Server.worktables.list())[0].details.leader_ids
-    hall = room.dora.send(Server.worktables.add(TableDetails { name: "Hall", leader_ids }))
+    hall = add_hall(room)
     for table_id in [room.window, hall] {
       room.ana.send(starting(table_id, 20))
       room.ana.send(drawing(table_id, room.plumes, 200))

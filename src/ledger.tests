@@ -6,7 +6,7 @@ import ./overview
 import ./trims { TrimDetails }
 import ./worktables { TableDetails }
 import ./helpers/accounts { invited }
-import ./helpers/lookups { in_store, newest_id }
+import ./helpers/lookups { in_store, ledger_rows, newest_id, table_details }
 import ./helpers/requests { drawing, handing_back, refusal }
 import ./helpers/setups { make_twenty }
 import ./helpers/workroom { open_workroom }
@@ -133,13 +133,13 @@ test "a batch whose finishing is struck out is on the table again" {
 test "an entry that a fellow leader strikes out stays in the ledger, with both their names" {
   play(() => {
     (room, (caio, caio_id)) = (open_workroom(), invited("Caio"))
-    was = copy room.ana.send(Server.worktables.list())[0].details
+    was = table_details(room, room.window)
     shared_table = TableDetails { ..was, leader_ids: was.leader_ids + [caio_id] }
     _ = room.dora.send(Server.worktables.update(room.window, Edit.of(was, shared_table)))
     room.ana.send(drawing(room.window, room.plumes, 5))
     caio.send(Server.ledger.strike_out(newest_id(room)))
 
-    row = copy room.ana.send(Server.ledger.list(Query {})).rows[0]
+    row = copy ledger_rows(room)[0]
     expect row.amount == 5 and row.author == "Ana" and row.struck_out_by == "Caio"
     expect not row.may_strike_out
   })

@@ -1,13 +1,11 @@
 // Trims that are added, dropped and restored while the costumes are being made.
 import tasks
 import test_tabs { css }
-import extra/data_table { Query }
 import server/scenarios { kill, start }
-import ./ledger
 import ./main { play }
 import ./recording
-import ./trim_report
 import ./trims
+import ./helpers/lookups { ledger_rows, standing_of }
 import ./helpers/requests { drawing, strike_out_tally }
 import ./helpers/screens { figures, table_paces }
 import ./helpers/setups { add_stones_halfway, make_ten_with_stones }
@@ -152,13 +150,13 @@ test "when batches race with a drop, those that were recorded before it count" {
         (copy room.beto, Server.recording.finish(room.door, 2)),
       ]
       _ = tasks.map_index(3, i => racers[i].0.send(racers[i].1))
-      first_batch = room.dora.send(Server.ledger.list(Query {})).rows[1].amount
-      plumes = room.dora.send(Server.trim_report.one(room.plumes)).standing
+      first_batch = ledger_rows(room)[1].amount
+      plumes = standing_of(room, room.plumes)
       expect [0, first_batch, 3].has(plumes.measured)
-      expect room.dora.send(Server.trim_report.one(room.braid)).standing.measured == 3
+      expect standing_of(room, room.braid).measured == 3
 
       room.dora.send(Server.trims.set_dropped(room.plumes, false))
-      expect room.dora.send(Server.trim_report.one(room.plumes)).standing == plumes
+      expect standing_of(room, room.plumes) == plumes
     })
   })
 }

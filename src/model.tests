@@ -1,7 +1,6 @@
 // Plays generated days in the workroom against the real server, and against a plain model that adds
 // up its whole list of steps every time.
 import calls { ExportCall }
-import extra/data_table { Query }
 import server/scenarios { TestClient }
 import ../share/amounts { Hundredths, Quantity }
 import ../share/entry_kinds { EntryKind }
@@ -9,6 +8,7 @@ import ./ledger
 import ./main { play }
 import ./recording
 import ./trim_report
+import ./helpers/lookups { newest_id }
 import ./helpers/requests { drawing, handing_back, refusal }
 import ./helpers/workroom { Workroom, open_workroom }
 
@@ -69,7 +69,7 @@ test "the server accepts just what's possible, and its totals are the model's" (
           expect is_accepted == is_possible(steps + [step])
           if not is_accepted { continue }
           steps.push(step)
-          entry_ids.push(room.dora.send(Server.ledger.list(Query {})).rows[0].id)
+          entry_ids.push(newest_id(room))
         }
         :strike_out(choice) => {
           if steps.is_empty() { continue }
@@ -90,7 +90,7 @@ test "the server accepts just what's possible, and its totals are the model's" (
               and is_possible(steps[..at] + [right] + steps[at + 1..]))
           if not is_accepted { continue }
           steps[at] = right
-          entry_ids[at] = room.dora.send(Server.ledger.list(Query {})).rows[0].id
+          entry_ids[at] = newest_id(room)
         }
       }
     }

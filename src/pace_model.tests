@@ -3,7 +3,6 @@
 // only in the diaries of the trims that they have. So no other costume can affect a trim's figures.
 import random
 import test_tabs { BrowserTab, css }
-import extra/data_table { Query }
 import server/scenarios { TestClient }
 import ../share/amounts { Hundredths, Quantity }
 import ../share/forecast { OpenBatch, Pace }
@@ -11,11 +10,11 @@ import ./ledger
 import ./main { play }
 import ./recording
 import ./trim_report
-import ./trims { TrimDetails }
+import ./trims
 import ./helpers/forms { start_on_screen }
-import ./helpers/lookups { batch_at, in_store }
+import ./helpers/lookups { batch_at, in_store, newest_id }
 import ./helpers/requests {
-  closing, drawing, handing_back, refusal, resize_refusal, set_amount, starting,
+  add_stones, closing, drawing, handing_back, refusal, resize_refusal, set_amount, starting,
 }
 import ./helpers/screens { points, question }
 import ./helpers/workroom { Workroom, open_workroom }
@@ -209,7 +208,7 @@ fn Season.open_batch(self, diary: Diary, place: Place) -> OpenBatch {
 
 // Notes the entry that was just recorded, and gives its id.
 fn Season.note_entry(edit self, place: Place) -> Text {
-  id = copy @room.dora.send(Server.ledger.list(Query {})).rows[0].id
+  id = newest_id(@room)
   @entries.push((id, place))
   id
 }
@@ -221,8 +220,7 @@ fn Season.make(edit self, move: Move) {
     :add_trim => {
       if @diaries.size == 3 { return }  // With so few, the moves often meet on one trim.
       name = "Stones {@diaries.size}"
-      details = TrimDetails { name, kind: :stones, color: :red, per_costume: 10 }
-      trim_id = @room.dora.send(Server.trims.add(details, :pieces, 1000))
+      trim_id = add_stones(@room, name, 1000)
       @diaries.push(Diary { trim_id, name })
     }
     :drop_or_restore(choice) => {

@@ -4,7 +4,7 @@ import tasks
 import server/scenarios { anonymous, kill, start }
 import ./main { play }
 import ./worktables { TableDetails }
-import ./helpers/lookups { in_store }
+import ./helpers/lookups { in_store, table_details }
 import ./helpers/requests { drawing, handing_back, refusal }
 import ./helpers/workroom { Workroom, describe_costume, open_workroom }
 
@@ -42,7 +42,7 @@ test "only a table's leaders record for it" {
 test "a leader who is taken off a table can no longer record for it" {
   play(() => {
     room = open_workroom()
-    was = copy room.ana.send(Server.worktables.list())[0].details
+    was = table_details(room, room.window)
     _ = room.dora.send(Server.worktables.update(room.window, Edit.of(was, TableDetails {
       ..was,
       leader_ids: [],
@@ -118,7 +118,7 @@ test "each mistake is explained" {
     expect refusal(ana, handing_back(window, plumes, 20)) == ""
 
     ana.send(drawing(window, braid, 1))
-    seen = Seen.of(copy ana.send(Server.worktables.list())[0].details)
+    seen = Seen.of(table_details(room, window))
     expect refusal(dora, Server.worktables.remove(window, seen))
       .starts_with("This table is in the ledger")
   })

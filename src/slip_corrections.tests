@@ -1,7 +1,7 @@
 // Correcting the amount of a draw or a hand-back.
 import calls { ExportCall }
 import tasks
-import test_tabs { BrowserTab, css }
+import test_tabs { css }
 import server/scenarios { kill, start }
 import ../share/amounts { Quantity }
 import ./ledger
@@ -9,7 +9,7 @@ import ./main { play }
 import ./recording { Line }
 import ./trim_report
 import ./trims
-import ./helpers/forms { filled_in }
+import ./helpers/forms { correct_on_screen, filled_in }
 import ./helpers/lookups { in_store, ledger_rows }
 import ./helpers/requests { closing, drawing, handing_back, refusal, set_amount, starting }
 import ./helpers/screens { outlook, plumes_screen, window_screen }
@@ -23,12 +23,6 @@ fn correcting(room: Workroom, wrong: Int, right: Quantity) -> ExportCall<()> {
   rows = room.ana.send(Server.ledger.latest_at(room.window))
   id = copy rows.filter(row => row.kind is not :finish and row.amount == wrong)[0].id
   Server.ledger.correct_slip(id, right)
-}
-
-fn correct_on_screen(tab: BrowserTab, entry: Str, field: Str, typed: Str) {
-  tab.click("Correct {entry}")
-  tab.type(field, typed)
-  tab.click("Correct the amount")
 }
 
 fn draw_and_finish_ten(room: Workroom, drawn: Quantity) {
@@ -46,7 +40,7 @@ test "a corrected draw stays in its own batch, though the next one is open" {
     expect outlook(room)[..2] == ["Lasts", "1.2 pcs −88%"]
 
     tab = room.ana.open_tab(if each(true, false) { "/ledger" } else { "/tables/{room.window}" })
-    correct_on_screen(tab, "Drawn: 24 pcs of Plumes", "Drawn (pcs)", "240")
+    correct_on_screen(tab, "Drawn: 24 pcs of Plumes", "240")
     for _ in 0..2 {
       expect tab.texts(css("del")) == ["24 pcs of Plumes"]
       expect tab.is_visible("240 pcs of Plumes") and tab.is_visible("Correction of 24 pcs")
@@ -97,12 +91,7 @@ test "a draw that's partly handed back can be corrected, and so can the hand-bac
     room.ana.send(handing_back(room.window, room.plumes, 30))
     room.ana.send(correcting(room, 500, 150))
     expect outlook(room)[..4] == ["Runs out at costume 88", "12 pcs +20%", "10 pcs", "930 pcs"]
-    correct_on_screen(
-      window_screen(room),
-      "Handed back: 30 pcs of Plumes",
-      "Handed back (pcs)",
-      "50",
-    )
+    correct_on_screen(window_screen(room), "Handed back: 30 pcs of Plumes", "50")
     expect outlook(room) == ["Lasts", "10 pcs", "10 pcs", "950 pcs", "Nothing"]
   })
 }
@@ -156,23 +145,22 @@ test "one line of a slip is corrected in its own unit, and a refusal changes not
     ]
     room.ana.send(Server.recording.draw(room.window, slip))
     tab = window_screen(room)
-    correct_on_screen(tab, "Drawn: 25 m of Braid", "Drawn (m)", "2.75")
+    correct_on_screen(tab, "Drawn: 25 m of Braid", "2.75")
     expect tab.is_visible("2.75 m of Braid") and tab.is_visible("Correction of 25 m")
     expect in_store(room) == [950, 297_25]
 
     rows = ledger_rows(room)
-    for (entry, field, typed, reason) in [
-      ("100 pcs of Plumes", "pcs", "0", "Enter an amount above 0, up to 100 million."),
-      ("100 pcs of Plumes", "pcs", "", "This is required."),
-      ("100 pcs of Plumes", "pcs", "1.5", "Enter a whole number of pieces."),
+    for (entry, typed, reason) in [
+      ("100 pcs of Plumes", "0", "Enter an amount above 0, up to 100 million."),
+      ("100 pcs of Plumes", "", "This is required."),
+      ("100 pcs of Plumes", "1.5", "Enter a whole number of pieces."),
       (
         "2.75 m of Braid",
-        "m",
         "2.755",
         "Enter a plain number such as 1.50, with at most 2 decimal places.",
       ),
     ] {
-      correct_on_screen(tab, "Drawn: {entry}", "Drawn ({field})", typed)
+      correct_on_screen(tab, "Drawn: {entry}", typed)
       expect tab.is_visible(reason)
       tab.click("Cancel")
     }

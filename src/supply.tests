@@ -2,9 +2,8 @@
 import test_tabs { css }
 import server/scenarios
 import ./main { play }
-import ./trims { TrimDetails }
 import ./helpers/lookups { in_store }
-import ./helpers/requests { drawing }
+import ./helpers/requests { add_stones, drawing }
 import ./helpers/setups { make_twenty }
 import ./helpers/workroom { open_workroom }
 
@@ -71,10 +70,7 @@ test "a long shopping list is printed whole" {
   play(() => {
     room = open_workroom()
     names = List.filled_by(120, i => "Stones {i}")
-    for name in names {
-      details = TrimDetails { name, kind: :stones, color: :red, per_costume: 10 }
-      _ = room.dora.send(Server.trims.add(details, :pieces, none))
-    }
+    for name in names { _ = add_stones(room, name, none) }
 
     tab = room.dora.open_tab("/shopping")
     tab.set_printing(true)

@@ -29,3 +29,17 @@ pub fn hand_back_on_screen(tab: BrowserTab, plumes: Int) {
   tab.click("Record the hand-back")
   tab.click("Draw")
 }
+
+// `entry` is a text such as "Finished: 50 costumes" or "Drawn: 24 pcs of Plumes".
+pub fn correct_on_screen(tab: BrowserTab, entry: Str, typed: Str) {
+  tab.click("Correct {entry}")
+  [kind, subject] = entry.split_text(": ").list() else panic("it names no kind of entry")
+  if kind == "Finished" {
+    tab.type("Costumes finished", typed)
+    tab.click("Correct the count")
+  } else {
+    [_, unit, ..] = subject.split(' ').list() else panic("it has no unit")
+    tab.type("{kind} ({unit})", typed)
+    tab.click("Correct the amount")
+  }
+}

@@ -7,8 +7,21 @@ import /src/batches { Batch }
 import /src/ledger
 import /src/recording { Line }
 import /src/trims { TrimDetails }
-import ./lookups { batch_at, tally_of }
+import /src/worktables { TableDetails }
+import ./lookups { batch_at, table_details, tally_of }
 import ./workroom { Workroom }
+
+// Adds a trim of which each costume takes 10 pieces, and gives its id.
+pub fn add_stones(room: Workroom, name: Str, supply: Quantity?) -> Text {
+  details = TrimDetails { name, kind: :stones, color: :red, per_costume: 10 }
+  room.dora.send(Server.trims.add(details, :pieces, supply))
+}
+
+// Adds a third table, which Ana leads too, and gives its id.
+pub fn add_hall(room: Workroom) -> Text {
+  details = TableDetails { ..table_details(room, room.window), name: "Hall" }
+  room.dora.send(Server.worktables.add(details))
+}
 
 pub fn edit_trim(room: Workroom, trim_id: Str, change: fn(edit TrimDetails)) {
   was = copy room.dora.send(Server.trims.list()).filter(it => it.trim.id == trim_id)[0].details

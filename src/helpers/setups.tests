@@ -1,8 +1,7 @@
 // Stretches of a season that scenes on several subjects start with.
 import /share/amounts { Copies, Quantity }
 import /src/recording
-import /src/trims { TrimDetails }
-import ./requests { drawing, handing_back, set_amount, starting }
+import ./requests { add_stones, drawing, handing_back, set_amount, starting }
 import ./workroom { Workroom, open_workroom }
 
 // Window makes 12 costumes with 168 plumes and 27 m of braid, and Door makes 8 with 82 and 18 m.
@@ -27,8 +26,7 @@ pub fn at_window(room: Workroom, size: Copies, drawn: Quantity, finished: Copies
 // 100 of them. Gives the Stones' id.
 pub fn add_stones_halfway(room: Workroom) -> Text {
   room.ana.send(Server.recording.finish(room.window, 50))
-  details = TrimDetails { name: "Stones", kind: :stones, color: :red, per_costume: 10 }
-  stones = room.dora.send(Server.trims.add(details, :pieces, 300))
+  stones = add_stones(room, "Stones", 300)
   room.ana.send(drawing(room.window, stones, 100))
   stones
 }
