@@ -8,7 +8,7 @@ import ./helpers/forms { filled_in, resize_on_screen, start_on_screen }
 import ./helpers/lookups { newest_id }
 import ./helpers/requests { closing, drawing, handing_back, set_amount, starting }
 import ./helpers/screens {
-  asking_to_close, outlook, plumes_screen, points, table_paces, window_screen,
+  Outlook, asking_to_close, outlook, plumes_screen, points, table_paces, window_screen,
 }
 import ./helpers/setups { at_window }
 import ./helpers/workroom { plumes_only }
@@ -24,8 +24,14 @@ test "a batch's draw isn't taken for its first costume's, and waste shows once i
     tab.click("Record the draw")
     room.ana.send(Server.recording.finish(room.window, 1))
     for _ in 0..2 {
-      expect outlook(room)
-        == ["Lasts", "None yet", "10 pcs", "850 pcs +190 pcs in batches", "Nothing"]
+      expect outlook(room) == Outlook {
+        verdict: "Lasts",
+        pace: "None yet",
+        each: "10 pcs",
+        in_store: "850 pcs +190 pcs in batches",
+        to_buy: "Nothing",
+      }
+
       tab.visit("/")
       expect tab.is_visible("19 under way") and tab.count(css(".on-tables, .mid-batch")) == 0
       tab.visit("/shopping")
@@ -39,12 +45,24 @@ test "a batch's draw isn't taken for its first costume's, and waste shows once i
     room.ana.send(drawing(room.window, room.plumes, 50))
     room.ana.send(Server.recording.finish(room.window, 19))
     room.ana.send(handing_back(room.window, room.plumes, 10))
-    expect outlook(room) == ["Only just lasts", "None yet", "10 pcs", "810 pcs", "Nothing"]
+    expect outlook(room) == Outlook {
+      verdict: "Only just lasts",
+      pace: "None yet",
+      each: "10 pcs",
+      in_store: "810 pcs",
+      to_buy: "Nothing",
+    }
+
     tab.reload()
     expect tab.is_visible(asking_to_close)
     tab.click("Close the batch")
-    expect outlook(room)
-      == ["Runs out at costume 88", "12 pcs +20%", "10 pcs", "810 pcs", "150 pcs"]
+    expect outlook(room) == Outlook {
+      verdict: "Runs out at costume 88",
+      pace: "12 pcs +20%",
+      each: "10 pcs",
+      in_store: "810 pcs",
+      to_buy: "150 pcs",
+    }
   })
 }
 
@@ -58,7 +76,13 @@ test "what a batch holds depends on the amount, and follows corrections" {
     draw = newest_id(room)
     room.beto.send(Server.recording.finish(room.door, 5))
     in_store = "610 pcs +140 pcs in batches"
-    expect outlook(room) == ["Runs out at costume 88", "12 pcs +20%", "10 pcs", in_store, "150 pcs"]
+    expect outlook(room) == Outlook {
+      verdict: "Runs out at costume 88",
+      pace: "12 pcs +20%",
+      each: "10 pcs",
+      in_store: in_store,
+      to_buy: "150 pcs",
+    }
 
     tab = plumes_screen(room)
     expect tab.is_visible("Measured on 20 of the 25 finished costumes.")
@@ -80,10 +104,16 @@ test "what a batch holds depends on the amount, and follows corrections" {
       == ["Plumes", in_store, "Buy 150 pcs at 12 pcs each", "Nothing at 10 pcs each"]
 
     room.beto.send(Server.ledger.correct(newest_id(room), 4))
-    expect outlook(room)[3] == "610 pcs +152 pcs in batches"
+    expect outlook(room).in_store == "610 pcs +152 pcs in batches"
     room.beto.send(Server.ledger.strike_out(draw))
-    expect outlook(room)
-      == ["Runs out at costume 92", "12 pcs +20%", "10 pcs", "810 pcs", "102 pcs"]
+    expect outlook(room) == Outlook {
+      verdict: "Runs out at costume 92",
+      pace: "12 pcs +20%",
+      each: "10 pcs",
+      in_store: "810 pcs",
+      to_buy: "102 pcs",
+    }
+
     door = room.beto.open_tab("/tables/{room.door}")
     expect door.is_visible("Batch of 20, 16 to go") and filled_in(door) == "160"
   })
@@ -94,17 +124,30 @@ test "what a batch drew beyond its need isn't available to anyone" {
     room = plumes_only()
     room.ana.send(starting(room.window, 10))
     room.ana.send(drawing(room.window, room.plumes, 600))
-    expect outlook(room)
-      == ["Runs out at costume 56", "None yet", "5 pcs", "450 pcs +100 pcs in batches", "450 pcs"]
+    expect outlook(room) == Outlook {
+      verdict: "Runs out at costume 56",
+      pace: "None yet",
+      each: "5 pcs",
+      in_store: "450 pcs +100 pcs in batches",
+      to_buy: "450 pcs",
+    }
+
     expect plumes_screen(room).texts(css(".alert"))
       == ["Open batches drew 500 pcs more than they need."]
 
     room.ana.send(handing_back(room.window, room.plumes, 500))
-    expect outlook(room)[0] == "Lasts" and plumes_screen(room).count(css(".alert")) == 0
+    expect outlook(room).verdict == "Lasts" and plumes_screen(room).count(css(".alert")) == 0
     resize_on_screen(window_screen(room), 5)
-    expect outlook(room)[0] == "Only just lasts"
+    expect outlook(room).verdict == "Only just lasts"
     room.ana.send(closing(room, room.window))
-    expect outlook(room) == ["Runs out at costume 96", "None yet", "9 pcs", "950 pcs", "50 pcs"]
+    expect outlook(room) == Outlook {
+      verdict: "Runs out at costume 96",
+      pace: "None yet",
+      each: "9 pcs",
+      in_store: "950 pcs",
+      to_buy: "50 pcs",
+    }
+
     expect room.ana.open_tab("/").texts(css(".on-tables")) == ["+100 pcs on tables"]
   })
 }
@@ -117,10 +160,17 @@ test "a batch that follows the suggestion doesn't lower it" {
     tab = window_screen(room)
     expect filled_in(tab) == "160"
     tab.click("Record the draw")
-    expect outlook(room)[2] == "8 pcs"
+    expect outlook(room).each == "8 pcs"
     room.ana.send(Server.recording.finish(room.window, 16))
     each = "8 pcs Only 7 pcs if open batches' finished costumes took 10 pcs each"
-    expect outlook(room) == ["Runs out at costume 81", "None yet", each, "640 pcs", "200 pcs"]
+    expect outlook(room) == Outlook {
+      verdict: "Runs out at costume 81",
+      pace: "None yet",
+      each: each,
+      in_store: "640 pcs",
+      to_buy: "200 pcs",
+    }
+
     expect filled_in(window_screen(room)) == ""
   })
 }
@@ -130,16 +180,34 @@ test "after a new amount in mid-batch, the pace starts with the next batch" {
     room = plumes_only()
     at_window(room, 20, 200, 5)
     set_amount(room, room.plumes, 20)
-    expect outlook(room)
-      == ["Runs out at costume 53", "None yet", "10 pcs", "850 pcs +100 pcs in batches", "950 pcs"]
+    expect outlook(room) == Outlook {
+      verdict: "Runs out at costume 53",
+      pace: "None yet",
+      each: "10 pcs",
+      in_store: "850 pcs +100 pcs in batches",
+      to_buy: "950 pcs",
+    }
+
     room.ana.send(drawing(room.window, room.plumes, 200))
     room.ana.send(Server.recording.finish(room.window, 15))
     room.ana.send(closing(room, room.window))
-    expect outlook(room) == ["Runs out at costume 53", "None yet", "8 pcs", "650 pcs", "950 pcs"]
+    expect outlook(room) == Outlook {
+      verdict: "Runs out at costume 53",
+      pace: "None yet",
+      each: "8 pcs",
+      in_store: "650 pcs",
+      to_buy: "950 pcs",
+    }
+
     at_window(room, 10, 210, 10)
     room.ana.send(closing(room, room.window))
-    expect outlook(room)
-      == ["Runs out at costume 51", "21 pcs +5%", "6 pcs", "440 pcs", "1,030 pcs"]
+    expect outlook(room) == Outlook {
+      verdict: "Runs out at costume 51",
+      pace: "21 pcs +5%",
+      each: "6 pcs",
+      in_store: "440 pcs",
+      to_buy: "1,030 pcs",
+    }
   })
 }
 
@@ -150,13 +218,14 @@ test "a table with no batch works beside one that has" {
     room.beto.send(drawing(room.door, room.plumes, 120))
     room.beto.send(Server.recording.finish(room.door, 10))
     room.beto.send(drawing(room.door, room.plumes, 30))
-    expect outlook(room) == [
-      "Runs out at costume 71",
-      "15 pcs +50%",
-      "10 pcs Only 9 pcs if open batches' finished costumes took 15 pcs each",
-      "700 pcs +50 pcs in batches",
-      "450 pcs",
-    ]
+    expect outlook(room) == Outlook {
+      verdict: "Runs out at costume 71",
+      pace: "15 pcs +50%",
+      each: "10 pcs Only 9 pcs if open batches' finished costumes took 15 pcs each",
+      in_store: "700 pcs +50 pcs in batches",
+      to_buy: "450 pcs",
+    }
+
     expect room.ana.open_tab("/").texts(css(".on-tables")) == ["+30 pcs on tables"]
     expect plumes_screen(room).texts(css(".best-case")) == [
       "Another 30 pcs went to tables with no open batch. If that counts as remaining, each can have 10 pcs, and at the pace so far it runs out at costume 88.",
@@ -186,7 +255,12 @@ test "striking out an older draw can't make more available than was supplied" {
     room.ana.send(starting(room.window, 20))
     room.ana.send(drawing(room.window, room.plumes, 200))
     room.ana.send(Server.ledger.strike_out(mistake))
-    expect outlook(room)
-      == ["Lasts", "None yet", "10 pcs", "900 pcs +150 pcs in batches", "Nothing"]
+    expect outlook(room) == Outlook {
+      verdict: "Lasts",
+      pace: "None yet",
+      each: "10 pcs",
+      in_store: "900 pcs +150 pcs in batches",
+      to_buy: "Nothing",
+    }
   })
 }

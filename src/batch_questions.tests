@@ -33,7 +33,7 @@ test "a leader is told what a batch holds before closing it, and can hand that b
     tab.click("Close it")
     start_on_screen(tab, 15)
     expect question(tab) is none and progress(room, room.window) == (15, 15)
-    expect outlook(room)[..2] == ["Lasts", "10 pcs"] and filled_in(tab) == "150"
+    expect outlook(room).verdict_and_pace() == ("Lasts", "10 pcs") and filled_in(tab) == "150"
   })
 }
 
@@ -60,7 +60,7 @@ test "a leader is told what's on her table before starting a batch" {
     start_on_screen(tab, 20)
     tab.click("Start it")
     expect progress(room, room.window) == (20, 20)
-    expect outlook(room)[..2] == ["Runs out at costume 36", "30 pcs +200%"]
+    expect outlook(room).verdict_and_pace() == ("Runs out at costume 36", "30 pcs +200%")
   })
 }
 
@@ -120,7 +120,7 @@ test "on a bad network, a start and a draw keep their order, and only a draw fir
     tab.set_network(:ok)
     wait(15s)
     if is_start_first {
-      expect question(tab) is none and outlook(room)[3] == "850 pcs +200 pcs in batches"
+      expect question(tab) is none and outlook(room).in_store == "850 pcs +200 pcs in batches"
     } else {
       expect tab.has_text(css("dialog"), "200 pcs of Plumes")
         and progress(room, room.window) is none

@@ -10,7 +10,7 @@ import ./helpers/lookups { newest_id, standing_of, tally_of }
 import ./helpers/requests {
   closing, drawing, edit_trim, handing_back, set_amount, starting, strike_out_tally,
 }
-import ./helpers/screens { figures, table_paces }
+import ./helpers/screens { Figures, figures, table_paces }
 import ./helpers/setups { double_in_mid_batch }
 import ./helpers/workroom { Workroom, open_workroom }
 
@@ -29,7 +29,8 @@ test "a new amount starts the pace afresh, and putting it back restores the old 
   play(() => {
     room = double_after_twenty()
     tab = room.ana.open_tab("/trims/{room.plumes}")
-    expect figures(tab) == ["Runs out at costume 63", "None yet", "10 pcs"]
+    expect figures(tab)
+      == Figures { verdict: "Runs out at costume 63", pace: "None yet", each: "10 pcs" }
     expect tab.is_visible("To go on at 20 pcs each, buy 750 pcs more.")
     expect tab.is_visible("Measured on 0 of the 20 finished costumes.")
     expect tab.count(css(".best-case")) == 0
@@ -37,7 +38,7 @@ test "a new amount starts the pace afresh, and putting it back restores the old 
     set_amount(room, room.plumes, 10)
     edit_trim(room, room.plumes, details => details.color = :red)
     tab.reload()
-    expect figures(tab) == ["Lasts", "10 pcs", "10 pcs"]
+    expect figures(tab) == Figures { verdict: "Lasts", pace: "10 pcs", each: "10 pcs" }
     expect not tab.screen().contains("Measured on")
   })
 }
@@ -46,7 +47,8 @@ test "the new pace goes by what was on the tables, and what has moved since" {
   play(() => {
     room = double_in_mid_batch()
     tab = room.ana.open_tab("/trims/{room.plumes}")
-    expect figures(tab) == ["Runs out at costume 61", "21 pcs +5%", "9 pcs"]
+    expect figures(tab)
+      == Figures { verdict: "Runs out at costume 61", pace: "21 pcs +5%", each: "9 pcs" }
     expect table_paces(tab) == ["None yet", "21 pcs +5%"]
 
     tab.visit("/shopping")
@@ -62,12 +64,14 @@ test "correcting or striking out costumes from before the new amount leaves its 
     start([])
     room.ana.send(Server.ledger.correct(tally_of(room, 20), 19))
     tab = room.ana.open_tab("/trims/{room.plumes}")
-    expect figures(tab) == ["Runs out at costume 60", "21 pcs +5%", "9 pcs"]
+    expect figures(tab)
+      == Figures { verdict: "Runs out at costume 60", pace: "21 pcs +5%", each: "9 pcs" }
     expect tab.is_visible("To go on at 21 pcs each, buy 851 pcs more.")
 
     strike_out_tally(room, 19)
     tab.reload()
-    expect figures(tab) == ["Runs out at costume 41", "21 pcs +5%", "7 pcs"]
+    expect figures(tab)
+      == Figures { verdict: "Runs out at costume 41", pace: "21 pcs +5%", each: "7 pcs" }
     expect tab.is_visible("To go on at 21 pcs each, buy 1,250 pcs more.")
 
     // Window's 200 are on its table again. The pace never had them, so it's 21 in the best case

@@ -13,7 +13,7 @@ import ./worktables { TableDetails }
 import ./helpers/forms { correct_on_screen }
 import ./helpers/lookups { tally_of }
 import ./helpers/requests { drawing, refusal }
-import ./helpers/screens { figures }
+import ./helpers/screens { Figures, figures }
 import ./helpers/setups { make_ten_with_stones }
 import ./helpers/workroom { open_workroom }
 
@@ -29,7 +29,8 @@ test "a corrected count from before a trim was added still doesn't count for it"
     expect tab.is_visible("49 costumes") and tab.is_visible("Correction of 50 costumes")
 
     tab.visit("/trims/{stones}")
-    expect figures(tab) == ["Runs out at costume 80", "10 pcs", "4 pcs"]
+    expect figures(tab)
+      == Figures { verdict: "Runs out at costume 80", pace: "10 pcs", each: "4 pcs" }
     expect tab.is_visible("To go on at 10 pcs each, buy 210 pcs more.")
     expect tab.is_visible("Measured on 10 of the 59 finished costumes.")
   })
@@ -81,7 +82,8 @@ test "what was drawn after a batch stays on the table, however often its count i
     }
 
     tab = room.ana.open_tab("/trims/{stones}")
-    expect figures(tab) == ["Runs out at costume 66", "18.8 pcs +88%", "3 pcs"]
+    expect figures(tab)
+      == Figures { verdict: "Runs out at costume 66", pace: "18.8 pcs +88%", each: "3 pcs" }
     expect tab.has_text(css(".best-case"), "Another 50 pcs went to costumes that aren't finished.")
     expect tab.is_visible("To go on at 18.8 pcs each, buy 657 pcs more.")
   })

@@ -6,7 +6,7 @@ import ./main { play }
 import ./recording
 import ./helpers/lookups { newest_id, tally_of }
 import ./helpers/requests { add_hall, closing, drawing, set_amount, starting, strike_out_tally }
-import ./helpers/screens { figures, table_paces }
+import ./helpers/screens { Figures, figures, table_paces }
 import ./helpers/workroom { Workroom, open_workroom }
 
 with scenarios, test_tabs
@@ -24,12 +24,14 @@ test "costumes that were finished before any draw don't count toward the pace" {
   play(() => {
     room = draw_after_twenty()
     tab = room.ana.open_tab("/trims/{room.plumes}")
-    expect figures(tab) == ["Runs out at costume 59", "None yet", "4 pcs"]
+    expect figures(tab)
+      == Figures { verdict: "Runs out at costume 59", pace: "None yet", each: "4 pcs" }
     expect tab.has_text(css(".best-case"), "it runs out at costume 61.")
 
     room.beto.send(Server.recording.finish(room.door, 2))
     tab.reload()
-    expect figures(tab) == ["Runs out at costume 61", "10 pcs", "4 pcs"]
+    expect figures(tab)
+      == Figures { verdict: "Runs out at costume 61", pace: "10 pcs", each: "4 pcs" }
     expect table_paces(tab) == ["None yet", "10 pcs"]
     expect tab.is_visible("To go on at 10 pcs each, buy 400 pcs more.")
     expect tab.is_visible("Measured on 2 of the 22 finished costumes.")
@@ -42,10 +44,12 @@ test "correcting or striking out those costumes leaves the pace alone" {
     room.beto.send(Server.recording.finish(room.door, 2))
     room.ana.send(Server.ledger.correct(tally_of(room, 20), 30))
     tab = room.ana.open_tab("/trims/{room.plumes}")
-    expect figures(tab) == ["Runs out at costume 71", "10 pcs", "5 pcs"]
+    expect figures(tab)
+      == Figures { verdict: "Runs out at costume 71", pace: "10 pcs", each: "5 pcs" }
     strike_out_tally(room, 30)
     tab.reload()
-    expect figures(tab) == ["Runs out at costume 41", "10 pcs", "3 pcs"]
+    expect figures(tab)
+      == Figures { verdict: "Runs out at costume 41", pace: "10 pcs", each: "3 pcs" }
   })
 }
 
@@ -73,7 +77,7 @@ test "costumes still count when a mistyped draw is struck out and recorded again
     room.ana.send(Server.ledger.strike_out(mistake))
     room.ana.send(drawing(room.window, room.plumes, 220))
     expect figures(room.ana.open_tab("/trims/{room.plumes}"))
-      == ["Runs out at costume 96", "11 pcs +10%", "10 pcs"]
+      == Figures { verdict: "Runs out at costume 96", pace: "11 pcs +10%", each: "10 pcs" }
   })
 }
 
@@ -93,13 +97,13 @@ test "costumes wait for another table's batch, if it has all that was drawn" {
     if is_batch { room.beto.send(closing(room, room.door)) }
     room.beto.send(drawing(room.door, room.plumes, 20))
     tab = room.ana.open_tab("/trims/{room.plumes}")
-    expect figures(tab)[1] == "None yet"
+    expect figures(tab).pace == "None yet"
 
     // Either batch will do, and a later one at the same table doesn't make them wait again.
     first = each(room.window, hall)
     room.ana.send(closing(room, first))
     room.ana.send(starting(first, 20))
     tab.reload()
-    expect figures(tab)[1] == "11 pcs +10%"
+    expect figures(tab).pace == "11 pcs +10%"
   })
 }

@@ -8,6 +8,7 @@ import ./worktables { TableDetails }
 import ./helpers/accounts { invited }
 import ./helpers/lookups { in_store, ledger_rows, newest_id, table_details }
 import ./helpers/requests { drawing, handing_back, refusal }
+import ./helpers/screens { column }
 import ./helpers/setups { make_twenty }
 import ./helpers/workroom { open_workroom }
 
@@ -20,18 +21,22 @@ test "the ledger lists the newest entries first, and can be searched and filtere
     room.dora.send(Server.recording.write_off(room.braid, 1.5, "Frayed"))
     tab = room.ana.open_tab("/ledger")
     expect tab.count(css("tbody tr")) == 10
-    expect tab.texts(css("tbody tr:nth-child(1) td"))[..4]
-      == ["1.5 m of Braid Frayed", "Written off", "", "Dora"]
-    expect tab.texts(css("tbody tr:nth-child(2) td"))[..4]
-      == ["8 costumes", "Finished", "Door", "Beto"]
+    for (heading, newest, next) in [
+      ("Trim", "1.5 m of Braid Frayed", "8 costumes"),
+      ("What", "Written off", "Finished"),
+      ("Table", "", "Door"),
+      ("Who", "Dora", "Beto"),
+    ] {
+      expect column(tab, heading)[..2] == [newest, next]
+    }
 
     tab.type(css("input[type=search]"), "beto braid")
     wait(2s)
-    expect tab.texts(css("tbody td:first-child")) == ["18 m of Braid"]
+    expect column(tab, "Trim") == ["18 m of Braid"]
     tab.visit("/ledger?filter=table:{room.window},trim:{room.plumes}")
-    expect tab.texts(css("tbody td:first-child")) == ["12 pcs of Plumes", "180 pcs of Plumes"]
+    expect column(tab, "Trim") == ["12 pcs of Plumes", "180 pcs of Plumes"]
     tab.visit("/ledger?filter=kind:finish")
-    expect tab.texts(css("tbody td:first-child")) == ["8 costumes", "12 costumes"]
+    expect column(tab, "Trim") == ["8 costumes", "12 costumes"]
   })
 }
 
@@ -116,7 +121,7 @@ test "the ledger shows the name that someone has chosen" with test_tabs {
     tab.type("Your name, as the ledger shows it", "Dona Dora")
     tab.click("Change name")
     tab.click("Ledger")
-    expect tab.texts(css("tbody td:nth-child(4)")) == ["Dona Dora", "Dona Dora"]
+    expect column(tab, "Who") == ["Dona Dora", "Dona Dora"]
   })
 }
 

@@ -5,7 +5,9 @@ import ./main { play }
 import ./recording
 import ./helpers/forms { filled_in }
 import ./helpers/requests { closing, drawing, starting }
-import ./helpers/screens { answer, hedged_yes, outlook, plumes_screen, warning, window_screen }
+import ./helpers/screens {
+  answer, column, figure, hedged_yes, outlook, plumes_screen, under, warning, window_screen,
+}
 import ./helpers/setups { at_window }
 import ./helpers/workroom { Workroom, plumes_only }
 
@@ -21,12 +23,12 @@ fn with_600_plumes() -> Workroom {
 // agree.
 fn each_can_have(room: Workroom) -> Text {
   tab = plumes_screen(room)
-  shown = copy tab.texts(css(".stats dd"))[3]
+  shown = figure(tab, "Each can have")
   tab.visit("/")
-  expect tab.texts(css(".suggested dd")) == [shown]
+  expect under(tab, "Each can have") == [shown]
   for table_id in [room.window, room.door] {
     tab.visit("/tables/{table_id}")
-    expect tab.texts(css("[aria-label=\"This table's use\"] tbody td:last-child")) == [shown]
+    expect column(tab, "Each can have") == [shown]
   }
 
   tab.close()
@@ -70,7 +72,7 @@ test "the lower amount changes no slip, and goes once the batch has none to go" 
     tab.reload()
     tab.click("Close the batch")
     expect tab.count(css(".batch-status")) == 0
-    expect outlook(room)[..2] == ["Only just lasts", "6 pcs −40%"]
+    expect outlook(room).verdict_and_pace() == ("Only just lasts", "6 pcs −40%")
     expect answer(room) == [hedged_yes, warning(10, 69)]
   })
 }

@@ -7,7 +7,7 @@ import ./recording
 import ./trims
 import ./helpers/lookups { ledger_rows, standing_of }
 import ./helpers/requests { drawing, strike_out_tally }
-import ./helpers/screens { figures, table_paces }
+import ./helpers/screens { Figures, cells, column, figures, forecast_row, points, table_paces }
 import ./helpers/setups { add_stones_halfway, make_ten_with_stones }
 import ./helpers/workroom { Workroom, open_workroom }
 
@@ -23,7 +23,8 @@ test "the prototype stands in for a new trim until a costume has it" {
   play(() => {
     room = open_workroom()
     tab = room.ana.open_tab("/trims/{add_stones_halfway(room)}")
-    expect figures(tab) == ["Runs out at costume 71", "None yet", "4 pcs"]
+    expect figures(tab)
+      == Figures { verdict: "Runs out at costume 71", pace: "None yet", each: "4 pcs" }
     expect tab.has_text(css(".best-case"), "at the pace so far it runs out at costume 81.")
     expect tab.is_visible("Measured on 0 of the 50 finished costumes.")
   })
@@ -33,7 +34,8 @@ test "a trim that's added halfway is measured on the costumes since then, on eve
   play(() => {
     room = open_workroom()
     tab = room.ana.open_tab("/trims/{make_ten_with_stones(room)}")
-    expect figures(tab) == ["Runs out at costume 81", "10 pcs", "5 pcs"]
+    expect figures(tab)
+      == Figures { verdict: "Runs out at costume 81", pace: "10 pcs", each: "5 pcs" }
     expect tab.texts(css("tbody td")) == [
       "Window",
       "60",
@@ -46,19 +48,20 @@ test "a trim that's added halfway is measured on the costumes since then, on eve
     ]
     expect tab.is_visible("To go on at 10 pcs each, buy 200 pcs more.")
     expect tab.is_visible("Measured on 10 of the 60 finished costumes.")
-    expect tab.attribute(css("polyline.heading"), "points") == "60.0,80.0 80.0,40.0"
+    expect points(tab, "heading") == "60.0,80.0 80.0,40.0"
 
     tab.visit("/")
     expect tab.is_visible("Stones will run out at costume 81")
-    expect tab.texts(css("dd"))[..4] == ["200 pcs", "10 pcs", "10 pcs", "5 pcs"]
+    expect tab.texts(css(".trim-name")).first() == "Stones"
+    expect forecast_row(tab, "Stones") == ["200 pcs", "10 pcs", "10 pcs", "5 pcs"]
 
     tab.visit("/shopping")
     expect tab.texts(css("tbody td"))
       == ["Stones", "200 pcs", "Buy 200 pcs at 10 pcs each", "Buy 200 pcs at 10 pcs each"]
 
     tab.visit("/tables/{room.window}")
-    expect tab.texts(css("[aria-label=\"This table's use\"] tbody tr:last-child td"))
-      == ["Stones", "100 pcs", "10 pcs 100 pcs on 10 costumes", "5 pcs"]
+    expect column(tab, "Trim") == ["Plumes", "Braid", "Stones"]
+    expect cells(tab, "Stones") == ["Stones", "100 pcs", "10 pcs 100 pcs on 10 costumes", "5 pcs"]
   })
 }
 
@@ -69,7 +72,8 @@ test "each table's pace is measured on its own costumes that have the trim" {
     room.beto.send(drawing(room.door, stones, 70))
     room.beto.send(Server.recording.finish(room.door, 5))
     tab = room.ana.open_tab("/trims/{stones}")
-    expect figures(tab) == ["Runs out at costume 77", "11.3 pcs +13%", "3 pcs"]
+    expect figures(tab)
+      == Figures { verdict: "Runs out at costume 77", pace: "11.3 pcs +13%", each: "3 pcs" }
     expect table_paces(tab) == ["10 pcs 100 pcs on 10 costumes", "14 pcs +40%"]
     expect tab.is_visible("To go on at 11.3 pcs each, buy 267 pcs more.")
   })
@@ -81,7 +85,8 @@ test "striking out costumes from before a trim was added leaves its pace alone" 
     stones = make_ten_with_stones(room)
     strike_out_tally(room, 50)
     tab = room.ana.open_tab("/trims/{stones}")
-    expect figures(tab) == ["Runs out at costume 31", "10 pcs", "2 pcs"]
+    expect figures(tab)
+      == Figures { verdict: "Runs out at costume 31", pace: "10 pcs", each: "2 pcs" }
     expect tab.is_visible("To go on at 10 pcs each, buy 700 pcs more.")
     expect not tab.screen().contains("Measured on")
   })
@@ -93,7 +98,7 @@ test "striking out the only costumes that had a trim leaves it with no pace" {
     stones = make_ten_with_stones(room)
     strike_out_tally(room, 10)
     expect figures(room.ana.open_tab("/trims/{stones}"))
-      == ["Runs out at costume 71", "None yet", "4 pcs"]
+      == Figures { verdict: "Runs out at costume 71", pace: "None yet", each: "4 pcs" }
   })
 }
 
@@ -103,7 +108,7 @@ test "costumes that are finished while a trim is dropped don't count for it" {
     stones = make_ten_with_stones(room)
     make_twenty_without(room, stones)
     tab = room.ana.open_tab("/trims/{stones}")
-    expect figures(tab) == ["Only just lasts", "10 pcs", "10 pcs"]
+    expect figures(tab) == Figures { verdict: "Only just lasts", pace: "10 pcs", each: "10 pcs" }
     expect table_paces(tab) == ["10 pcs 100 pcs on 10 costumes", "None yet"]
     expect tab.is_visible("Measured on 10 of the 80 finished costumes.")
   })
@@ -119,7 +124,8 @@ test "which costumes count for a trim outlasts a restart" {
     room.ana.send(drawing(room.window, stones, 60))
     room.ana.send(Server.recording.finish(room.window, 5))
     tab = room.ana.open_tab("/trims/{stones}")
-    expect figures(tab) == ["Runs out at costume 99", "10.7 pcs +7%", "9 pcs"]
+    expect figures(tab)
+      == Figures { verdict: "Runs out at costume 99", pace: "10.7 pcs +7%", each: "9 pcs" }
     expect tab.is_visible("To go on at 10.7 pcs each, buy 20 pcs more.")
   })
 }
@@ -131,11 +137,12 @@ test "trim stays on a table that finishes costumes without it" {
     room.beto.send(drawing(room.door, stones, 70))
     make_twenty_without(room, stones)
     tab = room.ana.open_tab("/trims/{stones}")
-    expect figures(tab) == ["Runs out at costume 88", "17 pcs +70%", "6 pcs"]
+    expect figures(tab)
+      == Figures { verdict: "Runs out at costume 88", pace: "17 pcs +70%", each: "6 pcs" }
     expect tab.texts(css(".best-case")) == [
       "Another 70 pcs went to costumes that aren't finished. If that counts as remaining, each can have 10 pcs, and at the pace so far it lasts.",
     ]
-    expect tab.texts(css("tbody td:first-child")) == ["Window", "Door Trim on the table"]
+    expect column(tab, "Table") == ["Window", "Door Trim on the table"]
   })
 }
 

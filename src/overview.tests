@@ -5,6 +5,7 @@ import ./main { play }
 import ./recording
 import ./helpers/accounts { signed_in }
 import ./helpers/requests { drawing, handing_back }
+import ./helpers/screens { forecast_row, under }
 import ./helpers/setups { make_twenty }
 import ./helpers/workroom { describe_costume, open_workroom }
 
@@ -62,11 +63,12 @@ test "the forecast has something to say from the first day to the last" {
     describe_costume(room.dora, 105)
     tab = room.ana.open_tab("/")
     expect tab.texts(css(".verdict")) == ["Only just lasts", "Lasts"]
-    expect tab.texts(css("dd"))[..4] == ["1,050 pcs", "10 pcs", "None yet", "10 pcs"]
+    expect tab.texts(css(".trim-name")) == ["Plumes", "Braid"]
+    expect forecast_row(tab, "Plumes") == ["1,050 pcs", "10 pcs", "None yet", "10 pcs"]
 
     room.ana.send(Server.recording.finish(room.window, 105))
     tab.reload()
-    expect tab.is_visible("The sequins lasted!") and tab.texts(css(".suggested dd")) == ["—", "—"]
+    expect tab.is_visible("The sequins lasted!") and under(tab, "Each can have") == ["—", "—"]
   })
 }
 

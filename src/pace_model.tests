@@ -16,7 +16,7 @@ import ./helpers/lookups { batch_at, in_store, newest_id }
 import ./helpers/requests {
   add_stones, closing, drawing, handing_back, refusal, resize_refusal, set_amount, starting,
 }
-import ./helpers/screens { points, question }
+import ./helpers/screens { column, figure, headline, points, question, table_paces, under, verdict }
 import ./helpers/workroom { Workroom, open_workroom }
 
 with scenarios, test_tabs
@@ -409,14 +409,14 @@ fn Season.prototype_line(self, diary: Diary) -> Text {
 fn Season.check_paces(self, tab: BrowserTab) {
   for diary in @diaries {
     tab.visit("/trims/{diary.trim_id}")
-    cells = tab.texts(css("tbody td:last-child"))
+    cells = table_paces(tab)
     for place in Place.all { expect @shows_pace(cells[Int(place)], diary, place) }
     if diary.is_in_costume { expect points(tab, "planned") == @prototype_line(diary) }
   }
 
   for place in Place.all {
     tab.visit("/tables/{table_id(@room, place)}")
-    cells = tab.texts(css("[aria-label=\"This table's use\"] tbody td:nth-child(3)"))
+    cells = column(tab, "Pace here")
     listed = @diaries.filter(diary => diary.is_in_costume or used(diary.at(place)) > 0)
     for i, diary in listed { expect @shows_pace(cells[i], diary, place) }
   }
@@ -450,7 +450,7 @@ fn Season.first_short(self, diary: Diary, pace: Pace) -> Int? {
 // any other warned of in that way.
 fn Season.check_warnings(self, tab: BrowserTab) {
   tab.visit("/")
-  (answer, on_forecast) = (tab.texts(css("h1"))[0], tab.texts(css(".alert.warning")))
+  (answer, on_forecast) = (headline(tab), tab.texts(css(".alert.warning")))
   diaries = @diaries.filter(it => it.is_in_costume)
   var on_trims = List<Text>(), is_any_at_risk = false
   for diary in diaries {
@@ -458,7 +458,7 @@ fn Season.check_warnings(self, tab: BrowserTab) {
     (name, warnings) = (diary.name, tab.texts(css(".alert.warning")))
     on_trims.extend(warnings)
     lasts = @first_short(diary, diary.forecast_pace()) is none
-    expect tab.texts(css(".verdict"))[0].starts_with("Runs out") != lasts
+    expect verdict(tab).starts_with("Runs out") != lasts
 
     is_low = warnings.any(it => it.starts_with("The real pace of {name} may be too low"))
     each = diary.start.amount
@@ -497,9 +497,9 @@ fn Season.can_have(self, diary: Diary, each: Int, taken: Pace) -> Bool {
 fn Season.check_suggestions(self, tab: BrowserTab) {
   if @left() == 0 { return }
   tab.visit("/")
-  on_forecast = tab.texts(css(".suggested dd"))
+  on_forecast = under(tab, "Each can have")
   tab.visit("/tables/{@room.door}")
-  on_table = tab.texts(css("[aria-label=\"This table's use\"] tbody td:last-child"))
+  on_table = column(tab, "Each can have")
   var on_trims = List<Text>()
   for diary in @diaries.filter(it => it.is_in_costume) {
     var suggested = 0, at_this_pace = 0
@@ -509,7 +509,7 @@ fn Season.check_suggestions(self, tab: BrowserTab) {
     }
 
     tab.visit("/trims/{diary.trim_id}")
-    shown = copy tab.texts(css(".stats dd"))[3]
+    shown = figure(tab, "Each can have")
     if at_this_pace < suggested {
       expect shown.starts_with("{suggested} pcs Only {at_this_pace} pcs if open batches' finished")
       expect tab.has_text(css(".advice"), "the rest can have only {at_this_pace} pcs.")

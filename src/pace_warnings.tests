@@ -24,7 +24,7 @@ test "leftovers from before a new amount can't hide a shortage" {
     room.ana.send(handing_back(room.window, room.plumes, 100))
     at_window(room, 10, 150, 10)
     room.ana.send(closing(room, room.window))
-    expect outlook(room)[..2] == ["Lasts", "5 pcs −67%"]
+    expect outlook(room).verdict_and_pace() == ("Lasts", "5 pcs −67%")
     expect answer(room) == [hedged_yes, warning(15, 77)]
     deliver(room, 349)
     expect answer(room) == [hedged_yes, warning(15, 100)]
@@ -40,7 +40,7 @@ test "nor can costumes that were made before their table joined" {
     room.beto.send(drawing(room.door, room.plumes, 10))
     room.beto.send(Server.recording.finish(room.door, 1))
     room.ana.send(Server.recording.finish(room.window, 20))
-    expect outlook(room)[..2] == ["Lasts", "0.5 pcs −95%"]
+    expect outlook(room).verdict_and_pace() == ("Lasts", "0.5 pcs −95%")
     expect answer(room) == [hedged_yes, warning(10, 61)]
 
     room.ana.send(Server.recording.finish(room.window, 79))
@@ -53,7 +53,8 @@ test "a low pace needs no warning if the prototype's amount would last too" {
     room = plumes_only()
     room.ana.send(drawing(room.window, room.plumes, 80))
     room.ana.send(Server.recording.finish(room.window, 10))
-    expect outlook(room)[..2] == ["Lasts", "8 pcs −20%"] and answer(room) == [plain_yes]
+    expect outlook(room).verdict_and_pace() == ("Lasts", "8 pcs −20%")
+      and answer(room) == [plain_yes]
   })
 }
 

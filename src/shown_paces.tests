@@ -1,11 +1,11 @@
 // A pace that's close to a whole number, as the screens show it.
-import test_tabs { css }
+import test_tabs
 import server/scenarios
 import ../share/amounts { Hundredths }
 import ./main { play }
 import ./recording
 import ./helpers/requests { drawing }
-import ./helpers/screens { figures, plumes_screen, table_paces }
+import ./helpers/screens { Figures, column, figure, figures, plumes_screen, table_paces }
 import ./helpers/workroom { describe_costume, open_workroom, plumes_only }
 
 with scenarios, test_tabs
@@ -18,17 +18,18 @@ test "advice at a pace just above the prototype's amount shows the difference" {
     room.ana.send(drawing(room.window, room.plumes, 1004))
     room.ana.send(Server.recording.finish(room.window, 100))
     tab = plumes_screen(room)
-    expect figures(tab) == ["Runs out at costume 500", "10.04 pcs", "10 pcs"]
+    expect figures(tab)
+      == Figures { verdict: "Runs out at costume 500", pace: "10.04 pcs", each: "10 pcs" }
     expect table_paces(tab) == ["10.04 pcs", "None yet"]
     expect tab.is_visible("With 400 costumes to go, each can have 10 pcs, which leaves 6 pcs over.")
     expect tab.is_visible("To go on at 10.04 pcs each, buy 10 pcs more.")
     tab.visit("/shopping")
-    expect tab.texts(css("tbody td"))[2..]
-      == ["Buy 10 pcs at 10.04 pcs each", "Nothing at 10 pcs each"]
+    expect column(tab, "To go on at this pace") == ["Buy 10 pcs at 10.04 pcs each"]
+    expect column(tab, "To match the prototype") == ["Nothing at 10 pcs each"]
     tab.visit("/")
-    expect tab.texts(css("dd"))[2] == "10.04 pcs"
+    expect figure(tab, "Real pace") == "10.04 pcs"
     tab.visit("/tables/{room.window}")
-    expect tab.texts(css("tbody td"))[2] == "10.04 pcs"
+    expect column(tab, "Pace here") == ["10.04 pcs"]
   })
 }
 
@@ -46,7 +47,7 @@ test "a pace has the fewest decimals that tell it from a whole number" {
 
     room.ana.send(drawing(room.window, room.plumes, Hundredths.units(100 * drawn)))
     room.ana.send(Server.recording.finish(room.window, finished))
-    expect figures(plumes_screen(room))[1] == pace
+    expect figures(plumes_screen(room)).pace == pace
   })
 }
 
@@ -55,6 +56,6 @@ test "a pace in meters isn't rounded to a whole centimeter" {
     room = open_workroom()
     room.ana.send(drawing(room.window, room.braid, 25.04))
     room.ana.send(Server.recording.finish(room.window, 10))
-    expect figures(room.ana.open_tab("/trims/{room.braid}"))[1] == "2.504 m"
+    expect figures(room.ana.open_tab("/trims/{room.braid}")).pace == "2.504 m"
   })
 }

@@ -12,7 +12,7 @@ import ./trims
 import ./helpers/forms { correct_on_screen, filled_in }
 import ./helpers/lookups { in_store, ledger_rows }
 import ./helpers/requests { closing, drawing, handing_back, refusal, set_amount, starting }
-import ./helpers/screens { outlook, plumes_screen, window_screen }
+import ./helpers/screens { Outlook, column, outlook, plumes_screen, window_screen }
 import ./helpers/setups { at_window }
 import ./helpers/workroom { Workroom, open_workroom, plumes_only }
 
@@ -37,20 +37,21 @@ test "a corrected draw stays in its own batch, though the next one is open" {
     room.ana.send(closing(room, room.window))
     room.ana.send(starting(room.window, 20))
     room.ana.send(drawing(room.window, room.plumes, 200))
-    expect outlook(room)[..2] == ["Lasts", "1.2 pcs −88%"]
+    expect outlook(room).verdict_and_pace() == ("Lasts", "1.2 pcs −88%")
 
     tab = room.ana.open_tab(if each(true, false) { "/ledger" } else { "/tables/{room.window}" })
     correct_on_screen(tab, "Drawn: 24 pcs of Plumes", "240")
     for _ in 0..2 {
       expect tab.texts(css("del")) == ["24 pcs of Plumes"]
       expect tab.is_visible("240 pcs of Plumes") and tab.is_visible("Correction of 24 pcs")
-      expect outlook(room) == [
-        "Runs out at costume 88",
-        "12 pcs +20%",
-        "10 pcs",
-        "610 pcs +200 pcs in batches",
-        "150 pcs",
-      ]
+      expect outlook(room) == Outlook {
+        verdict: "Runs out at costume 88",
+        pace: "12 pcs +20%",
+        each: "10 pcs",
+        in_store: "610 pcs +200 pcs in batches",
+        to_buy: "150 pcs",
+      }
+
       rows = ledger_rows(room)
       expect rows[0].kind is :draw and rows[0].amount == 240 and rows[0].corrects == 24
       expect rows[0].author == "Ana" and rows[0].struck_out_by is none
@@ -68,18 +69,23 @@ test "a corrected draw isn't taken to be on the table, and the chart has it in i
     draw_and_finish_ten(room, 300)
     room.ana.send(drawing(room.window, room.plumes, 50))
     room.ana.send(correcting(room, 300, 100))
-    expect outlook(room)
-      == ["Runs out at costume 71", "15 pcs +50%", "10 pcs", "900 pcs", "450 pcs"]
+    expect outlook(room) == Outlook {
+      verdict: "Runs out at costume 71",
+      pace: "15 pcs +50%",
+      each: "10 pcs",
+      in_store: "900 pcs",
+      to_buy: "450 pcs",
+    }
+
     expect room.ana.open_tab("/").texts(css(".on-tables")) == ["+50 pcs on tables"]
     history = room.ana.send(Server.trim_report.one(room.plumes)).history
     expect history.map(it => (it.finished, it.used)) == [(0, 0), (10, 100), (10, 150)]
 
     room.ana.send(correcting(room, 100, 110))
     expect window_screen(room).has_text(css(".latest li:first-child"), "Correction of 100 pcs")
-    expect outlook(room)[..2] == ["Runs out at costume 66", "16 pcs +60%"]
+    expect outlook(room).verdict_and_pace() == ("Runs out at costume 66", "16 pcs +60%")
     expect room.ana.open_tab("/").texts(css(".on-tables")) == ["+50 pcs on tables"]
-    expect plumes_screen(room).texts(css("tbody td:first-child"))
-      == ["Window Trim on the table", "Door"]
+    expect column(plumes_screen(room), "Table") == ["Window Trim on the table", "Door"]
     expect window_screen(room).is_visible("Costumes to draw for")
   })
 }
@@ -90,9 +96,22 @@ test "a draw that's partly handed back can be corrected, and so can the hand-bac
     draw_and_finish_ten(room, 500)
     room.ana.send(handing_back(room.window, room.plumes, 30))
     room.ana.send(correcting(room, 500, 150))
-    expect outlook(room)[..4] == ["Runs out at costume 88", "12 pcs +20%", "10 pcs", "930 pcs"]
+    expect outlook(room) == Outlook {
+      verdict: "Runs out at costume 88",
+      pace: "12 pcs +20%",
+      each: "10 pcs",
+      in_store: "930 pcs",
+      to_buy: "150 pcs",
+    }
+
     correct_on_screen(window_screen(room), "Handed back: 30 pcs of Plumes", "50")
-    expect outlook(room) == ["Lasts", "10 pcs", "10 pcs", "950 pcs", "Nothing"]
+    expect outlook(room) == Outlook {
+      verdict: "Lasts",
+      pace: "10 pcs",
+      each: "10 pcs",
+      in_store: "950 pcs",
+      to_buy: "Nothing",
+    }
   })
 }
 
@@ -106,8 +125,14 @@ test "what an open batch holds follows its corrected draw" {
 
     room.ana.send(correcting(room, 600, 160))
     expect plumes_screen(room).count(css(".alert")) == 0
-    expect outlook(room)
-      == ["Lasts", "None yet", "10 pcs", "890 pcs +160 pcs in batches", "Nothing"]
+    expect outlook(room) == Outlook {
+      verdict: "Lasts",
+      pace: "None yet",
+      each: "10 pcs",
+      in_store: "890 pcs +160 pcs in batches",
+      to_buy: "Nothing",
+    }
+
     expect filled_in(window_screen(room)) == "40"
   })
 }
@@ -119,7 +144,13 @@ test "correcting a draw from before a new amount leaves the new pace alone" {
     set_amount(room, room.plumes, 20)
     draw_and_finish_ten(room, 200)
     room.ana.send(correcting(room, 100, 150))
-    expect outlook(room) == ["Runs out at costume 56", "20 pcs", "8 pcs", "700 pcs", "900 pcs"]
+    expect outlook(room) == Outlook {
+      verdict: "Runs out at costume 56",
+      pace: "20 pcs",
+      each: "8 pcs",
+      in_store: "700 pcs",
+      to_buy: "900 pcs",
+    }
   })
 }
 
@@ -132,7 +163,7 @@ test "costumes that didn't count still don't, after the draw before them is corr
     room.ana.send(Server.recording.finish(room.window, 5))
     room.ana.send(correction)
     shown = outlook(room)
-    expect shown[1] == "None yet" and shown[3] == "1,000 pcs"
+    expect shown.pace == "None yet" and shown.in_store == "1,000 pcs"
   })
 }
 

@@ -5,6 +5,7 @@ import ./main { play }
 import ./trims
 import ./helpers/lookups { in_store }
 import ./helpers/requests { drawing }
+import ./helpers/screens { cells, column }
 import ./helpers/setups { make_twenty }
 import ./helpers/workroom { open_workroom }
 
@@ -59,7 +60,7 @@ test "anyone else sees a table's own figures, and no forms" {
     tab = room.beto.open_tab("/tables")
     expect tab.texts(css(".output")) == ["8 costumes finished", "12 costumes finished"]
     tab.click("Window")
-    expect tab.texts(css("tbody td"))[..4] == ["Plumes", "168 pcs", "14 pcs +40%", "10 pcs"]
+    expect cells(tab, "Plumes") == ["Plumes", "168 pcs", "14 pcs +40%", "10 pcs"]
     expect tab.count(css("form")) == 0
   })
 }
@@ -113,7 +114,7 @@ test "a table isn't offered what only another table could hand back" {
     room.beto.send(drawing(room.door, room.braid, 10))
     room.dora.send(Server.trims.set_dropped(room.plumes, true))
     tab = room.ana.open_tab("/tables/{room.window}")
-    expect tab.texts(css("tbody td:first-child")) == ["Braid"]
+    expect column(tab, "Trim") == ["Braid"]
     tab.click("Hand back")
     expect tab.is_visible("This table has nothing to hand back.")
   })

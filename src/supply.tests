@@ -4,6 +4,7 @@ import server/scenarios
 import ./main { play }
 import ./helpers/lookups { in_store }
 import ./helpers/requests { add_stones, drawing }
+import ./helpers/screens { cells, column }
 import ./helpers/setups { make_twenty }
 import ./helpers/workroom { open_workroom }
 
@@ -44,7 +45,8 @@ test "a write-off can leave too little to match the prototype" {
     expect in_store(room) == [800, 189_50]
 
     tab.click("To buy")
-    expect tab.texts(css("tbody td"))[4..]
+    expect column(tab, "Trim") == ["Plumes", "Braid"]
+    expect cells(tab, "Braid")
       == ["Braid", "189.5 m", "Nothing at 2.25 m each", "Buy 10.5 m at 2.5 m each"]
   })
 }
@@ -57,8 +59,8 @@ test "what to buy and what each can have don't count on the trim that's on the t
     // That makes 300 used on 20 costumes, so the last 80 would take 1,200.
     room.beto.send(drawing(room.door, room.plumes, 50))
     tab = room.dora.open_tab("/shopping")
-    expect tab.texts(css("tbody td"))[2..]
-      == ["Buy 450 pcs at 15 pcs each", "Buy 50 pcs at 10 pcs each"]
+    expect column(tab, "To go on at this pace") == ["Buy 450 pcs at 15 pcs each"]
+    expect column(tab, "To match the prototype") == ["Buy 50 pcs at 10 pcs each"]
 
     tab.click("Plumes")
     expect tab.is_visible("With 80 costumes to go, each can have 9 pcs, which leaves 30 pcs over.")

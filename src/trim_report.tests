@@ -3,7 +3,7 @@ import server/scenarios
 import ./main { play }
 import ./recording
 import ./helpers/requests { drawing }
-import ./helpers/screens { points }
+import ./helpers/screens { column, points }
 import ./helpers/setups { make_twenty }
 import ./helpers/workroom { open_workroom }
 
@@ -71,7 +71,7 @@ test "trim that's out for an unfinished batch is shown beside the cautious forec
     expect tab.texts(css(".best-case")) == [
       "Another 100 m went to costumes that aren't finished. If that counts as remaining, each can have 3.18 m, and at the pace so far it lasts.",
     ]
-    expect tab.texts(css("tbody td:first-child")) == ["Window", "Door Trim on the table"]
+    expect column(tab, "Table") == ["Window", "Door Trim on the table"]
 
     room.beto.send(Server.recording.finish(room.door, 40))
     tab.reload()

@@ -2,6 +2,7 @@ import test_tabs { css }
 import server/scenarios
 import ./main { play }
 import ./helpers/accounts { invited }
+import ./helpers/screens { cells }
 import ./helpers/setups { make_twenty }
 import ./helpers/workroom { open_workroom }
 
@@ -62,7 +63,7 @@ test "the prototype lists each trim's supply, and what's left of it" with scenar
   play(() => {
     room = open_workroom()
     make_twenty(room)
-    expect room.ana.open_tab("/prototype").texts(css("tbody td"))[..5]
+    expect cells(room.ana.open_tab("/prototype"), "Plumes")
       == ["Plumes", "Feathers", "10 pcs", "1,050 pcs", "800 pcs"]
   })
 }
