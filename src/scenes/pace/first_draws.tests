@@ -1,13 +1,13 @@
 // Costumes that are recorded as finished before any of a trim is drawn.
 import test_tabs { css }
 import server/scenarios
-import ./ledger
-import ./main { play }
-import ./recording
-import ./helpers/lookups { newest_id, tally_of }
-import ./helpers/requests { add_hall, closing, drawing, set_amount, starting, strike_out_tally }
-import ./helpers/screens { Figures, figures, table_paces }
-import ./helpers/workroom { Workroom, open_workroom }
+import /src/ledger
+import /src/main { play }
+import /src/recording
+import /src/helpers/lookups { newest_id, tally_of }
+import /src/helpers/requests { add_hall, closing, drawing, set_amount, starting, strike_out_tally }
+import /src/helpers/screens { Figures, figures, table_paces }
+import /src/helpers/workroom { Workroom, open_workroom }
 
 with scenarios, test_tabs
 

@@ -1,17 +1,17 @@
 // What the screens forecast while batches are open.
 import test_tabs { css }
 import server/scenarios { kill, start }
-import ./ledger
-import ./main { play }
-import ./recording
-import ./helpers/forms { filled_in, resize_on_screen, start_on_screen }
-import ./helpers/lookups { newest_id }
-import ./helpers/requests { closing, drawing, handing_back, set_amount, starting }
-import ./helpers/screens {
+import /src/ledger
+import /src/main { play }
+import /src/recording
+import /src/helpers/forms { filled_in, resize_on_screen, start_on_screen }
+import /src/helpers/lookups { newest_id }
+import /src/helpers/requests { closing, drawing, handing_back, set_amount, starting }
+import /src/helpers/screens {
   Outlook, asking_to_close, outlook, plumes_screen, points, table_paces, window_screen,
 }
-import ./helpers/setups { at_window }
-import ./helpers/workroom { plumes_only }
+import /src/helpers/setups { at_window }
+import /src/helpers/workroom { plumes_only }
 
 with scenarios, test_tabs
 

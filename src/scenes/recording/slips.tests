@@ -1,13 +1,13 @@
 // A leader's day, through the page.
 import test_tabs { css }
 import server/scenarios { becomes_true, wait }
-import ./main { play }
-import ./trims
-import ./helpers/lookups { in_store }
-import ./helpers/requests { drawing }
-import ./helpers/screens { cells, column }
-import ./helpers/setups { make_twenty }
-import ./helpers/workroom { open_workroom }
+import /src/main { play }
+import /src/trims
+import /src/helpers/lookups { in_store }
+import /src/helpers/requests { drawing }
+import /src/helpers/screens { cells, column }
+import /src/helpers/setups { make_twenty }
+import /src/helpers/workroom { open_workroom }
 
 with scenarios, test_tabs
 

@@ -1,18 +1,18 @@
 // Trims whose amount on the prototype is changed while the costumes are being made.
 import test_tabs { css }
 import server/scenarios { kill, start }
-import ../share/forecast { Pace }
-import ./ledger
-import ./main { play }
-import ./recording
-import ./trims
-import ./helpers/lookups { newest_id, standing_of, tally_of }
-import ./helpers/requests {
+import /share/forecast { Pace }
+import /src/ledger
+import /src/main { play }
+import /src/recording
+import /src/trims
+import /src/helpers/lookups { newest_id, standing_of, tally_of }
+import /src/helpers/requests {
   closing, drawing, edit_trim, handing_back, set_amount, starting, strike_out_tally,
 }
-import ./helpers/screens { Figures, figures, table_paces }
-import ./helpers/setups { double_in_mid_batch }
-import ./helpers/workroom { Workroom, open_workroom }
+import /src/helpers/screens { Figures, figures, table_paces }
+import /src/helpers/setups { double_in_mid_batch }
+import /src/helpers/workroom { Workroom, open_workroom }
 
 with scenarios, test_tabs
 

@@ -1,14 +1,14 @@
 // How the screens show the costumes and the use that a pace leaves out.
 import test_tabs
 import server/scenarios
-import ./ledger
-import ./main { play }
-import ./recording
-import ./helpers/lookups { tally_of }
-import ./helpers/requests { drawing }
-import ./helpers/screens { points, table_paces }
-import ./helpers/setups { double_in_mid_batch, make_ten_with_stones }
-import ./helpers/workroom { open_workroom }
+import /src/ledger
+import /src/main { play }
+import /src/recording
+import /src/helpers/lookups { tally_of }
+import /src/helpers/requests { drawing }
+import /src/helpers/screens { points, table_paces }
+import /src/helpers/setups { double_in_mid_batch, make_ten_with_stones }
+import /src/helpers/workroom { open_workroom }
 
 with scenarios, test_tabs
 

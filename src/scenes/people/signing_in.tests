@@ -1,8 +1,10 @@
+// Signing in, and trying to join without an invitation.
 import test_tabs { open_tab }
 import server/scenarios { anonymous }
-import ./main { play }
-import ./helpers/accounts { invited }
-import ./helpers/forms { sign_in_by_form }
+import /src/account
+import /src/main { play }
+import /src/helpers/accounts { invited }
+import /src/helpers/forms { sign_in_by_form }
 
 test "signing in takes the right password, which its owner can change" with scenarios, test_tabs {
   play(() => {

@@ -1,8 +1,11 @@
+// Adding, changing and removing the tables.
+import calls { Edit, Seen }
 import test_tabs { css }
 import server/scenarios
-import ./main { play }
-import ./people
-import ./helpers/accounts { invited }
+import /src/main { play }
+import /src/people
+import /src/worktables { TableDetails }
+import /src/helpers/accounts { invited }
 
 test "the designer gives a table two leaders, and later removes it" with scenarios, test_tabs {
   play(() => {

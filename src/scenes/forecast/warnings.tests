@@ -1,13 +1,13 @@
 // A trim that lasts at the real pace, but wouldn't at the prototype's amount.
 import test_tabs { css }
 import server/scenarios
-import ../share/amounts { Quantity }
-import ./main { play }
-import ./recording
-import ./helpers/requests { closing, drawing, handing_back, set_amount }
-import ./helpers/screens { answer, hedged_yes, outlook, plain_yes, warning }
-import ./helpers/setups { at_window }
-import ./helpers/workroom { Workroom, open_workroom, plumes_only }
+import /share/amounts { Quantity }
+import /src/main { play }
+import /src/recording
+import /src/helpers/requests { closing, drawing, handing_back, set_amount }
+import /src/helpers/screens { answer, hedged_yes, outlook, plain_yes, warning }
+import /src/helpers/setups { at_window }
+import /src/helpers/workroom { Workroom, open_workroom, plumes_only }
 
 with scenarios, test_tabs
 

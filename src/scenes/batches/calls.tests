@@ -3,14 +3,17 @@ import calls { Seen }
 import tasks
 import extra/data_table { Query }
 import server/scenarios { kill }
-import ./ledger
-import ./main { play }
-import ./overview
-import ./recording
-import ./worktables
-import ./helpers/lookups { batch_at, progress, table_details, tally_of }
-import ./helpers/requests { add_hall, closing, refusal, resize_refusal, starting, strike_out_tally }
-import ./helpers/workroom { describe_costume, open_workroom }
+import /src/batches
+import /src/ledger
+import /src/main { play }
+import /src/overview
+import /src/recording
+import /src/worktables
+import /src/helpers/lookups { batch_at, progress, table_details, tally_of }
+import /src/helpers/requests {
+  add_hall, closing, refusal, resize_refusal, starting, strike_out_tally,
+}
+import /src/helpers/workroom { describe_costume, open_workroom }
 
 with scenarios
 

@@ -1,7 +1,10 @@
+// Describing the costume.
+import calls { Edit }
 import test_tabs { css }
 import server/scenarios
-import ./main { play }
-import ./helpers/accounts { invited }
+import /src/costume { Costume }
+import /src/main { play }
+import /src/helpers/accounts { invited }
 
 test "the designer describes the costume, and is told of a mistake" with scenarios, test_tabs {
   play(() => {

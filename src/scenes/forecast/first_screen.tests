@@ -1,13 +1,15 @@
+// The forecast for all the trims, on the first screen.
 import test_tabs { css }
 import time
 import server/scenarios { becomes_true, wait }
-import ./main { play }
-import ./recording
-import ./helpers/accounts { signed_in }
-import ./helpers/requests { drawing, handing_back }
-import ./helpers/screens { forecast_row, under }
-import ./helpers/setups { make_twenty }
-import ./helpers/workroom { describe_costume, open_workroom }
+import /src/main { play }
+import /src/recording
+import /src/trims
+import /src/helpers/accounts { signed_in }
+import /src/helpers/requests { drawing, handing_back }
+import /src/helpers/screens { forecast_row, under }
+import /src/helpers/setups { make_twenty }
+import /src/helpers/workroom { describe_costume, open_workroom }
 
 with scenarios, test_tabs
 

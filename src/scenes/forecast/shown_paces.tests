@@ -1,12 +1,12 @@
 // A pace that's close to a whole number, as the screens show it.
 import test_tabs
 import server/scenarios
-import ../share/amounts { Hundredths }
-import ./main { play }
-import ./recording
-import ./helpers/requests { drawing }
-import ./helpers/screens { Figures, column, figure, figures, plumes_screen, table_paces }
-import ./helpers/workroom { describe_costume, open_workroom, plumes_only }
+import /share/amounts { Hundredths }
+import /src/main { play }
+import /src/recording
+import /src/helpers/requests { drawing }
+import /src/helpers/screens { Figures, column, figure, figures, plumes_screen, table_paces }
+import /src/helpers/workroom { describe_costume, open_workroom, plumes_only }
 
 with scenarios, test_tabs
 

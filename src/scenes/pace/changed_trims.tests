@@ -2,14 +2,14 @@
 import tasks
 import test_tabs { css }
 import server/scenarios { kill, start }
-import ./main { play }
-import ./recording
-import ./trims
-import ./helpers/lookups { ledger_rows, standing_of }
-import ./helpers/requests { drawing, strike_out_tally }
-import ./helpers/screens { Figures, cells, column, figures, forecast_row, points, table_paces }
-import ./helpers/setups { add_stones_halfway, make_ten_with_stones }
-import ./helpers/workroom { Workroom, open_workroom }
+import /src/main { play }
+import /src/recording
+import /src/trims
+import /src/helpers/lookups { ledger_rows, standing_of }
+import /src/helpers/requests { drawing, strike_out_tally }
+import /src/helpers/screens { Figures, cells, column, figures, forecast_row, points, table_paces }
+import /src/helpers/setups { add_stones_halfway, make_ten_with_stones }
+import /src/helpers/workroom { Workroom, open_workroom }
 
 with scenarios, test_tabs
 

@@ -1,13 +1,13 @@
 // Running a batch, through the page.
 import test_tabs { css }
 import server/scenarios { becomes_true, wait }
-import ./main { play }
-import ./recording
-import ./helpers/forms { filled_in, resize_on_screen, start_on_screen }
-import ./helpers/lookups { progress }
-import ./helpers/requests { closing, drawing, starting }
-import ./helpers/screens { asking_to_close }
-import ./helpers/workroom { open_workroom }
+import /src/main { play }
+import /src/recording
+import /src/helpers/forms { filled_in, resize_on_screen, start_on_screen }
+import /src/helpers/lookups { progress }
+import /src/helpers/requests { closing, drawing, starting }
+import /src/helpers/screens { asking_to_close }
+import /src/helpers/workroom { open_workroom }
 
 with scenarios, test_tabs
 

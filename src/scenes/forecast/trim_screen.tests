@@ -1,11 +1,12 @@
+// One trim's figures, advice and chart.
 import test_tabs { css }
 import server/scenarios
-import ./main { play }
-import ./recording
-import ./helpers/requests { drawing }
-import ./helpers/screens { column, points }
-import ./helpers/setups { make_twenty }
-import ./helpers/workroom { open_workroom }
+import /src/main { play }
+import /src/recording
+import /src/helpers/requests { drawing }
+import /src/helpers/screens { column, points }
+import /src/helpers/setups { make_twenty }
+import /src/helpers/workroom { open_workroom }
 
 with scenarios, test_tabs
 

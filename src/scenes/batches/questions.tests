@@ -2,17 +2,17 @@
 import tasks
 import test_tabs { css }
 import server/scenarios { becomes_true, wait }
-import ./batches
-import ./main { play }
-import ./overview
-import ./recording
-import ./trims
-import ./helpers/forms { filled_in, hand_back_on_screen, start_on_screen }
-import ./helpers/lookups { progress }
-import ./helpers/requests { drawing, starting }
-import ./helpers/screens { outlook, question, window_screen }
-import ./helpers/setups { at_window }
-import ./helpers/workroom { open_workroom, plumes_only }
+import /src/batches
+import /src/main { play }
+import /src/overview
+import /src/recording
+import /src/trims
+import /src/helpers/forms { filled_in, hand_back_on_screen, start_on_screen }
+import /src/helpers/lookups { progress }
+import /src/helpers/requests { drawing, starting }
+import /src/helpers/screens { outlook, question, window_screen }
+import /src/helpers/setups { at_window }
+import /src/helpers/workroom { open_workroom, plumes_only }
 
 with scenarios, test_tabs
 

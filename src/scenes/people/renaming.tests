@@ -3,11 +3,11 @@ import calls { Edit }
 import tasks
 import test_tabs { css }
 import server/scenarios
-import ./account
-import ./main { play }
-import ./people
-import ./helpers/requests { refusal }
-import ./helpers/workroom { open_workroom }
+import /src/account
+import /src/main { play }
+import /src/people
+import /src/helpers/requests { refusal }
+import /src/helpers/workroom { open_workroom }
 
 with scenarios, test_tabs
 

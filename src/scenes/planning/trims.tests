@@ -1,10 +1,13 @@
+// Listing, changing and dropping the prototype's trims.
+import calls { Edit }
 import test_tabs { css }
 import server/scenarios
-import ./main { play }
-import ./helpers/accounts { invited }
-import ./helpers/screens { cells }
-import ./helpers/setups { make_twenty }
-import ./helpers/workroom { open_workroom }
+import /src/main { play }
+import /src/trims { TrimDetails }
+import /src/helpers/accounts { invited }
+import /src/helpers/screens { cells }
+import /src/helpers/setups { make_twenty }
+import /src/helpers/workroom { open_workroom }
 
 test "the designer lists the prototype's trims, and a leader reads them" with scenarios, test_tabs {
   play(() => {

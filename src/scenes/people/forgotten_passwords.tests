@@ -1,9 +1,11 @@
+// Choosing a new password by a mailed link.
 import test_tabs { open_tab }
 import server/scenarios { anonymous, checkpoint }
-import ./account
-import ./main { play }
-import ./helpers/accounts { invited, mailed_code }
-import ./helpers/forms { sign_in_by_form }
+import /src/account
+import /src/main { play }
+import /src/reset
+import /src/helpers/accounts { invited, mailed_code }
+import /src/helpers/forms { sign_in_by_form }
 
 test "a mailed link replaces a forgotten password, and works once" with scenarios, test_tabs {
   play(() => {

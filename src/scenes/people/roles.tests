@@ -1,9 +1,11 @@
+// Inviting people, giving them roles and disabling them.
 import test_tabs
 import server/scenarios { anonymous, checkpoint }
-import ./main { play }
-import ./people
-import ./reset
-import ./helpers/accounts { id_of, invited, mailed_code, signed_in }
+import /src/account
+import /src/main { play }
+import /src/people
+import /src/reset
+import /src/helpers/accounts { id_of, invited, mailed_code, signed_in }
 
 test "an admin invites someone as a designer, demotes them, and disables them"
     with scenarios, test_tabs {

@@ -4,18 +4,18 @@ import tasks
 import test_tabs { css }
 import extra/data_table { Query }
 import server/scenarios
-import ../share/amounts { Copies }
-import ./ledger
-import ./main { play }
-import ./overview
-import ./recording
-import ./worktables { TableDetails }
-import ./helpers/forms { correct_on_screen }
-import ./helpers/lookups { tally_of }
-import ./helpers/requests { drawing, refusal }
-import ./helpers/screens { Figures, figures }
-import ./helpers/setups { make_ten_with_stones }
-import ./helpers/workroom { open_workroom }
+import /share/amounts { Copies }
+import /src/ledger
+import /src/main { play }
+import /src/overview
+import /src/recording
+import /src/worktables { TableDetails }
+import /src/helpers/forms { correct_on_screen }
+import /src/helpers/lookups { tally_of }
+import /src/helpers/requests { drawing, refusal }
+import /src/helpers/screens { Figures, figures }
+import /src/helpers/setups { make_ten_with_stones }
+import /src/helpers/workroom { open_workroom }
 
 with scenarios, test_tabs
 

@@ -1,12 +1,12 @@
 // The shopping list, and the designer's changes to the supply, through the page.
 import test_tabs { css }
 import server/scenarios
-import ./main { play }
-import ./helpers/lookups { in_store }
-import ./helpers/requests { add_stones, drawing }
-import ./helpers/screens { cells, column }
-import ./helpers/setups { make_twenty }
-import ./helpers/workroom { open_workroom }
+import /src/main { play }
+import /src/helpers/lookups { in_store }
+import /src/helpers/requests { add_stones, drawing }
+import /src/helpers/screens { cells, column }
+import /src/helpers/setups { make_twenty }
+import /src/helpers/workroom { open_workroom }
 
 with scenarios, test_tabs
 

@@ -3,18 +3,18 @@ import calls { ExportCall }
 import tasks
 import test_tabs { css }
 import server/scenarios { kill, start }
-import ../share/amounts { Quantity }
-import ./ledger
-import ./main { play }
-import ./recording { Line }
-import ./trim_report
-import ./trims
-import ./helpers/forms { correct_on_screen, filled_in }
-import ./helpers/lookups { in_store, ledger_rows }
-import ./helpers/requests { closing, drawing, handing_back, refusal, set_amount, starting }
-import ./helpers/screens { Outlook, column, outlook, plumes_screen, window_screen }
-import ./helpers/setups { at_window }
-import ./helpers/workroom { Workroom, open_workroom, plumes_only }
+import /share/amounts { Quantity }
+import /src/ledger
+import /src/main { play }
+import /src/recording { Line }
+import /src/trim_report
+import /src/trims
+import /src/helpers/forms { correct_on_screen, filled_in }
+import /src/helpers/lookups { in_store, ledger_rows }
+import /src/helpers/requests { closing, drawing, handing_back, refusal, set_amount, starting }
+import /src/helpers/screens { Outlook, column, outlook, plumes_screen, window_screen }
+import /src/helpers/setups { at_window }
+import /src/helpers/workroom { Workroom, open_workroom, plumes_only }
 
 with scenarios, test_tabs
 

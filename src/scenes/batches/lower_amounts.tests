@@ -1,15 +1,15 @@
 // What each costume can have, if open batches' finished costumes took the forecast's pace.
 import test_tabs { css }
 import server/scenarios
-import ./main { play }
-import ./recording
-import ./helpers/forms { filled_in }
-import ./helpers/requests { closing, drawing, starting }
-import ./helpers/screens {
+import /src/main { play }
+import /src/recording
+import /src/helpers/forms { filled_in }
+import /src/helpers/requests { closing, drawing, starting }
+import /src/helpers/screens {
   answer, column, figure, hedged_yes, outlook, plumes_screen, under, warning, window_screen,
 }
-import ./helpers/setups { at_window }
-import ./helpers/workroom { Workroom, plumes_only }
+import /src/helpers/setups { at_window }
+import /src/helpers/workroom { Workroom, plumes_only }
 
 with scenarios, test_tabs
 

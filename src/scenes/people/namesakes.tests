@@ -1,14 +1,14 @@
 // Two people may have one name, and so may a dropped trim and the one that replaces it.
 import test_tabs { BrowserTab, css, role }
 import server/scenarios
-import ./main { play }
-import ./trims { TrimDetails }
-import ./worktables
-import ./helpers/accounts { invited, signed_in }
-import ./helpers/lookups { in_store }
-import ./helpers/requests { drawing }
-import ./helpers/setups { make_twenty }
-import ./helpers/workroom { Workroom, open_workroom }
+import /src/main { play }
+import /src/trims { TrimDetails }
+import /src/worktables
+import /src/helpers/accounts { invited, signed_in }
+import /src/helpers/lookups { in_store }
+import /src/helpers/requests { drawing }
+import /src/helpers/setups { make_twenty }
+import /src/helpers/workroom { Workroom, open_workroom }
 
 with scenarios, test_tabs
 

@@ -1,12 +1,15 @@
-// These call the server directly, as anyone could.
+// Recording draws, hand-backs and finished costumes. These call the server directly, as anyone
+// could.
 import calls { Edit, Seen }
 import tasks
 import server/scenarios { anonymous, kill, start }
-import ./main { play }
-import ./worktables { TableDetails }
-import ./helpers/lookups { in_store, table_details }
-import ./helpers/requests { drawing, handing_back, refusal }
-import ./helpers/workroom { Workroom, describe_costume, open_workroom }
+import /src/main { play }
+import /src/recording { Line }
+import /src/trims
+import /src/worktables { TableDetails }
+import /src/helpers/lookups { in_store, table_details }
+import /src/helpers/requests { drawing, handing_back, refusal }
+import /src/helpers/workroom { Workroom, describe_costume, open_workroom }
 
 with scenarios
 
