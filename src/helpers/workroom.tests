@@ -4,6 +4,7 @@ import time
 import server/scenarios { TestClient }
 import /share/amounts { Copies }
 import /src/costume { Costume }
+import /src/recording
 import /src/trims { TrimDetails }
 import /src/worktables { TableDetails }
 import ./accounts { invited }
@@ -49,4 +50,10 @@ pub fn describe_costume(designer: TestClient, copies: Copies, parade: time.Date?
   saved = designer.send(Server.costume.details())
   firebird = Costume { name: "Firebird", copies, parade }
   _ = designer.send(Server.costume.describe(Edit.of(saved, some(firebird))))
+}
+
+pub fn with_600_plumes() -> Workroom {
+  room = plumes_only()
+  room.dora.send(Server.recording.write_off(room.plumes, 450, ""))
+  room
 }

@@ -9,15 +9,9 @@ import /src/helpers/screens {
   answer, column, figure, hedged_yes, outlook, plumes_screen, under, warning, window_screen,
 }
 import /src/helpers/setups { at_window }
-import /src/helpers/workroom { Workroom, plumes_only }
+import /src/helpers/workroom { Workroom, with_600_plumes }
 
 with scenarios, test_tabs
-
-fn with_600_plumes() -> Workroom {
-  room = plumes_only()
-  room.dora.send(Server.recording.write_off(room.plumes, 450, ""))
-  room
-}
 
 // Gives what's under "Each can have" on the trim's screen. The forecast and both tables have to
 // agree.

@@ -10,7 +10,7 @@ import /src/trims
 import /src/helpers/forms { filled_in, hand_back_on_screen, start_on_screen }
 import /src/helpers/lookups { progress }
 import /src/helpers/requests { drawing, starting }
-import /src/helpers/screens { outlook, question, window_screen }
+import /src/helpers/screens { outlook, plumes_screen, question, window_screen }
 import /src/helpers/setups { at_window }
 import /src/helpers/workroom { open_workroom, plumes_only }
 
@@ -147,5 +147,25 @@ test "if a start races a draw, either the draw is in the batch or no batch start
         expect plumes.batch is none and plumes.on_table == 200
       }
     })
+  })
+}
+
+test "the question names only what a batch holds, though all that it drew will count as used" {
+  play(() => {
+    room = plumes_only()
+    room.ana.send(starting(room.window, 10))
+    room.ana.send(drawing(room.window, room.plumes, 600))
+    expect outlook(room).verdict == "Runs out at costume 56"
+    expect plumes_screen(room).is_visible("Open batches drew 500 pcs more than they need.")
+    tab = window_screen(room)
+    tab.click("Close the batch")
+    expect question(tab)
+      == "It has 10 costumes to go, and can't be reopened. 100 pcs of Plumes will count as used unless they're handed back first."
+    tab.click("Cancel")
+
+    room.ana.send(Server.recording.finish(room.window, 10))
+    tab.click("Close the batch")
+    expect question(tab) is none and progress(room, room.window) is none
+    expect outlook(room).verdict_and_pace() == ("Runs out at costume 18", "60 pcs +500%")
   })
 }

@@ -6,10 +6,10 @@ import /src/main { play }
 import /src/recording
 import /src/trims
 import /src/helpers/accounts { signed_in }
-import /src/helpers/requests { drawing, handing_back }
-import /src/helpers/screens { forecast_row, under }
+import /src/helpers/requests { drawing, handing_back, refusal, starting }
+import /src/helpers/screens { Outlook, answer, forecast_row, outlook, plumes_screen, under }
 import /src/helpers/setups { make_twenty }
-import /src/helpers/workroom { describe_costume, open_workroom }
+import /src/helpers/workroom { describe_costume, open_workroom, plumes_only }
 
 with scenarios, test_tabs
 
@@ -129,5 +129,28 @@ test "a low pace that rests only on what's on the tables comes with a warning" {
     room.beto.send(handing_back(room.door, room.plumes, 20))
     tab.visit("/")
     expect tab.screen().contains("on the cautious side") and tab.count(css(".alert")) == 0
+  })
+}
+
+test "nobody can take on more than the last costume, and once it's finished the trim has lasted" {
+  play(() => {
+    room = plumes_only()
+    room.ana.send(drawing(room.window, room.plumes, 990))
+    room.ana.send(Server.recording.finish(room.window, 99))
+    for call in [Server.recording.finish(room.door, 2), starting(room.door, 2)] {
+      expect refusal(room.beto, call) == "There's only 1 costume left to make."
+    }
+
+    room.beto.send(Server.recording.finish(room.door, 1))
+    expect answer(room) == ["The sequins lasted!"]
+    expect outlook(room) == Outlook {
+      verdict: "Lasted",
+      pace: "9.9 pcs −1%",
+      each: "—",
+      in_store: "60 pcs",
+      to_buy: "Nothing",
+    }
+
+    expect plumes_screen(room).count(css(".advice")) == 0
   })
 }

@@ -3,10 +3,11 @@ import test_tabs { css }
 import server/scenarios
 import /src/main { play }
 import /src/recording
-import /src/helpers/requests { drawing }
-import /src/helpers/screens { column, points }
+import /src/trims { TrimDetails }
+import /src/helpers/requests { drawing, refusal }
+import /src/helpers/screens { Figures, column, figures, points }
 import /src/helpers/setups { make_twenty }
-import /src/helpers/workroom { open_workroom }
+import /src/helpers/workroom { open_workroom, plumes_only }
 
 with scenarios, test_tabs
 
@@ -77,5 +78,24 @@ test "trim that's out for an unfinished batch is shown beside the cautious forec
     room.beto.send(Server.recording.finish(room.door, 40))
     tab.reload()
     expect tab.count(css(".best-case")) == 0
+  })
+}
+
+test "a trim in grams is forecast in whole grams, and no part of one can be drawn or tried" {
+  play(() => {
+    room = plumes_only()
+    details = TrimDetails { name: "Glitter", kind: :other, color: :gold, per_costume: 40 }
+    glitter = room.dora.send(Server.trims.add(details, :grams, 5000))
+    room.ana.send(drawing(room.window, glitter, 450))
+    room.ana.send(Server.recording.finish(room.window, 8))
+    tab = room.ana.open_tab("/trims/{glitter}")
+    expect figures(tab)
+      == Figures { verdict: "Runs out at costume 89", pace: "56.3 g +41%", each: "49 g" }
+    expect tab.is_visible("With 92 costumes to go, each can have 49 g, which leaves 42 g over.")
+    expect tab.is_visible("To go on at 56.3 g each, buy 625 g more.")
+
+    expect refusal(room.ana, drawing(room.window, glitter, 0.5)) == "Enter a whole number of grams."
+    tab.type("Try an amount per costume (g)", "49.5")
+    expect tab.is_visible("Enter a whole number of grams.")
   })
 }

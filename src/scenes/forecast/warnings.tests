@@ -7,7 +7,7 @@ import /src/recording
 import /src/helpers/requests { closing, drawing, handing_back, set_amount }
 import /src/helpers/screens { answer, hedged_yes, outlook, plain_yes, warning }
 import /src/helpers/setups { at_window }
-import /src/helpers/workroom { Workroom, open_workroom, plumes_only }
+import /src/helpers/workroom { Workroom, open_workroom, plumes_only, with_600_plumes }
 
 with scenarios, test_tabs
 
@@ -88,5 +88,20 @@ test "a trim that only just lasts is warned of, even while another runs out" {
       "Runs out at costume 56",
       "Only just lasts",
     ]
+  })
+}
+
+test "only a verdict is held to the prototype's amount, and not the best case" {
+  play(() => {
+    room = with_600_plumes()
+    room.ana.send(drawing(room.window, room.plumes, 30))
+    room.ana.send(Server.recording.finish(room.window, 10))
+    room.ana.send(drawing(room.window, room.plumes, 400))
+    expect answer(room) == ["Plumes will run out at costume 14"]
+    expect room.ana.open_tab("/")
+      .has_text(css("hgroup"), "Counting what's on the tables, everything would last.")
+
+    room.ana.send(handing_back(room.window, room.plumes, 400))
+    expect answer(room) == [hedged_yes, warning(10, 68)]
   })
 }

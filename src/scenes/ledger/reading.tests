@@ -13,7 +13,7 @@ import /src/worktables { TableDetails }
 import /src/helpers/requests { drawing }
 import /src/helpers/screens { column }
 import /src/helpers/setups { make_twenty }
-import /src/helpers/workroom { open_workroom }
+import /src/helpers/workroom { open_workroom, plumes_only }
 
 with scenarios
 
@@ -92,5 +92,20 @@ test "a large workroom can search for a whole note, with every filter ticked" {
     expect room.ana.send(Server.ledger.list(by_note)).rows.map(row => row.amount) == [1]
     by_table = Query { filter: (filters + table_filters).join(",") }
     expect room.ana.send(Server.ledger.list(by_table)).rows.map(row => row.amount) == [5]
+  })
+}
+
+test "a search finds a table's name, but no amount" with test_tabs {
+  play(() => {
+    room = plumes_only()
+    room.ana.send(drawing(room.window, room.plumes, 240))
+    tab = room.ana.open_tab("/ledger")
+    tab.type("Search", "window")
+    wait(2s)
+    expect column(tab, "Trim") == ["240 pcs of Plumes"]
+    tab.type("Search", "240")
+    wait(2s)
+    expect not tab.screen().contains("pcs of")
+    expect room.ana.send(Server.ledger.list(Query { search: "240" })).total == 0
   })
 }

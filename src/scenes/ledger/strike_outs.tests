@@ -11,10 +11,12 @@ import /src/recording
 import /src/trims
 import /src/worktables { TableDetails }
 import /src/helpers/accounts { invited }
+import /src/helpers/forms { correct_on_screen }
 import /src/helpers/lookups { in_store, ledger_rows, newest_id, table_details }
 import /src/helpers/requests { drawing, handing_back, refusal }
+import /src/helpers/screens { outlook }
 import /src/helpers/setups { make_twenty }
-import /src/helpers/workroom { open_workroom }
+import /src/helpers/workroom { open_workroom, plumes_only }
 
 with scenarios
 
@@ -106,5 +108,19 @@ test "an entry that a fellow leader strikes out stays in the ledger, with both t
     row = copy ledger_rows(room)[0]
     expect row.amount == 5 and row.author == "Ana" and row.struck_out_by == "Caio"
     expect not row.may_strike_out
+  })
+}
+
+test "striking out a correction doesn't bring back the old entry" with test_tabs {
+  play(() => {
+    room = plumes_only()
+    room.ana.send(drawing(room.window, room.plumes, 24))
+    tab = room.ana.open_tab(if each(true, false) { "/ledger" } else { "/tables/{room.window}" })
+    correct_on_screen(tab, "Drawn: 24 pcs of Plumes", "420")
+    tab.click("Strike out Drawn: 420 pcs of Plumes")
+    tab.click("Strike it out")
+    expect tab.texts(css("del")) == ["420 pcs of Plumes", "24 pcs of Plumes"]
+    for offer in ["Correct", "Strike out"] { expect tab.count(css("button", text: offer)) == 0 }
+    expect outlook(room).in_store == "1,050 pcs"
   })
 }

@@ -6,10 +6,14 @@ import /src/main { play }
 import /src/recording
 import /src/trims
 import /src/helpers/lookups { ledger_rows, standing_of }
-import /src/helpers/requests { drawing, strike_out_tally }
-import /src/helpers/screens { Figures, cells, column, figures, forecast_row, points, table_paces }
-import /src/helpers/setups { add_stones_halfway, make_ten_with_stones }
-import /src/helpers/workroom { Workroom, open_workroom }
+import /src/helpers/requests {
+  add_stones, closing, drawing, handing_back, starting, strike_out_tally,
+}
+import /src/helpers/screens {
+  Figures, cells, column, figures, forecast_row, plumes_screen, points, table_paces,
+}
+import /src/helpers/setups { add_stones_halfway, at_window, make_ten_with_stones }
+import /src/helpers/workroom { Workroom, open_workroom, plumes_only }
 
 with scenarios, test_tabs
 
@@ -165,5 +169,28 @@ test "when batches race with a drop, those that were recorded before it count" {
       room.dora.send(Server.trims.set_dropped(room.plumes, false))
       expect standing_of(room, room.plumes) == plumes
     })
+  })
+}
+
+test "a trim that's added during a batch is measured rightly if the table starts another" {
+  play(() => {
+    room = plumes_only()
+    at_window(room, 20, 200, 5)
+    stones = add_stones(room, "Stones", 1000)
+    room.ana.send(handing_back(room.window, room.plumes, 150))
+    room.ana.send(closing(room, room.window))
+    room.ana.send(starting(room.window, 15))
+    room.ana.send(drawing(room.window, room.plumes, 150))
+    room.ana.send(drawing(room.window, stones, 180))
+    room.ana.send(Server.recording.finish(room.window, 15))
+    room.ana.send(closing(room, room.window))
+    expect figures(plumes_screen(room))
+      == Figures { verdict: "Lasts", pace: "10 pcs", each: "10 pcs" }
+
+    tab = room.ana.open_tab("/trims/{stones}")
+    expect figures(tab)
+      == Figures { verdict: "Runs out at costume 89", pace: "12 pcs +20%", each: "10 pcs" }
+    expect tab.is_visible("Measured on 15 of the 20 finished costumes.")
+    expect tab.is_visible("To go on at 12 pcs each, buy 140 pcs more.")
   })
 }
