@@ -85,8 +85,8 @@ pub fn answer(room: Workroom) -> List<Text> {
 pub const plain_yes = "Yes, everything will last"
 pub const hedged_yes = "Yes, if the tables keep to this pace"
 
-pub fn warning(each: Int, costume: Int) -> Text {
-  "At the prototype's {each} pcs each, Plumes would run out at costume {costume}."
+pub fn warning(each: Int, costume: Int, trim: Str = "Plumes") -> Text {
+  "At the prototype's {each} pcs each, {trim} would run out at costume {costume}."
 }
 
 pub fn points(tab: BrowserTab, line: Str) -> Text? {

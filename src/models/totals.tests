@@ -2,15 +2,15 @@
 // up its whole list of steps every time.
 import calls { ExportCall }
 import server/scenarios { TestClient }
-import ../share/amounts { Hundredths, Quantity }
-import ../share/entry_kinds { EntryKind }
-import ./ledger
-import ./main { play }
-import ./recording
-import ./trim_report
-import ./helpers/lookups { newest_id }
-import ./helpers/requests { drawing, handing_back, refusal }
-import ./helpers/workroom { Workroom, open_workroom }
+import /share/amounts { Hundredths, Quantity }
+import /share/entry_kinds { EntryKind }
+import /src/ledger
+import /src/main { play }
+import /src/recording
+import /src/trim_report
+import /src/helpers/lookups { newest_id }
+import /src/helpers/requests { drawing, handing_back, refusal }
+import /src/helpers/workroom { Workroom, open_workroom }
 
 // Trim moves in fifties and costumes in fives, so that the limits are often met exactly.
 type Lots = Int where 1 <= it <= 21
