@@ -42,7 +42,7 @@ test "nothing runs out once every costume is finished" {
   expect done.outlook() is :enough
 }
 
-test "a batch gets the prototype's amount or the suggestion, for the costumes that are left" {
+test "a draw goes by the prototype's amount or the suggestion, for the costumes that are left" {
   expect plumes.for_costumes(5) == 45
     and Standing { ..plumes, in_store: 5000 }.for_costumes(5) == 50
   expect plumes.for_costumes(81) == 720

@@ -15,6 +15,7 @@ pub data PaceStart {
   open_batch_ids: Map<Text, Text> = Map(),
 }
 
+// A tally was called a batch before tables had batches, and saved rows still have that name.
 pub PaceStart is store.Row { last_tallies as "last_batches" }
 
 // A pace that was left for another amount. `ended` is the first design that had the other.

@@ -1,5 +1,6 @@
 // One trim in depth: how each table uses it, and how its use has grown.
 import fields
+import json { Json }
 import server/backend { User }
 import ../share/amounts { Amount, Count }
 import ../share/forecast { Standing }
@@ -17,10 +18,13 @@ pub data TableUse {
   finished: Count,
   measured: Count,
   measured_use: Amount,
-  is_mid_batch: Bool,
+  has_trim_on_it: Bool,
 }
 
 pub TableUse is fields.Fields
+
+// A page that was opened before a deploy knows the field by its old name.
+pub TableUse is Json { has_trim_on_it as "is_mid_batch" }
 
 // How much had been used when so many costumes were finished.
 pub data Milestone { finished: Int = 0, used: Int = 0 }
@@ -52,7 +56,7 @@ export query one(_: User, db: State, id: Text) -> TrimReport {
     finished: db.finished_at(row.key()),
     measured: db.measured_at(row.key(), id),
     measured_use: measured_use(db, row.key(), id),
-    is_mid_batch: on_table(db, row.key(), id) > 0,
+    has_trim_on_it: on_table(db, row.key(), id) > 0,
   })
 
   TrimReport { trim: whole.trim, standing: whole.standing, tables, history: history(db, id) }

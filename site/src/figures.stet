@@ -92,11 +92,11 @@ pub view OnTables(unit: Unit, standing: Standing) {
   }
 }
 
-pub view MidBatchNote(rows: [TrimStanding]) {
+pub view OnTablesNote(rows: [TrimStanding]) {
   live leanings = rows.map(row => row.standing.leaning())
 
   if @leanings.has(:cautious) and not @leanings.has(:hopeful) {
-    <p class="muted mid-batch">
+    <p class="muted on-tables-note">
       "Trim that's on the tables counts as used, so these figures are on the cautious side until those costumes are finished. Open a trim to see the best case."
     </p>
   }

@@ -5,7 +5,7 @@ import time
 import ../../src/account
 import ../../src/costume { Costume }
 import ../../src/overview { Overview, TrimStanding }
-import ./figures { LowPaceWarnings, MidBatchNote, PrototypeWarning }
+import ./figures { LowPaceWarnings, OnTablesNote, PrototypeWarning }
 import ./layout { Shell }
 import ./runway { RunwayLegend, RunwayRow }
 
@@ -41,7 +41,7 @@ view ForecastScreen() at "/" in Shell {
     <ul class="runways">
       for row in @rows key row.trim.id { <RunwayRow row={row}/> }
     </ul>
-    <MidBatchNote rows={@rows}/>
+    <OnTablesNote rows={@rows}/>
   } else {
     <GettingStarted workroom={@workroom} is_designer={@is_designer}/>
   }

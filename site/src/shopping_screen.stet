@@ -3,7 +3,7 @@ import icons { Icon }
 import extra/data_table { Query }
 import ../../share/forecast { Pace }
 import ../../src/overview { TrimStanding }
-import ./figures { InBatches, LowPaceWarnings, MidBatchNote, OnTables, per_costume }
+import ./figures { InBatches, LowPaceWarnings, OnTablesNote, OnTables, per_costume }
 import ./layout { Shell }
 import ./short_table { ShortTable }
 import ./swatch { TrimLink }
@@ -29,7 +29,7 @@ view ShoppingScreen() at "/shopping" in Shell {
   </header>
   <LowPaceWarnings rows={@rows}/>
   <ShoppingTable rows={@rows}/>
-  <MidBatchNote rows={@rows}/>
+  <OnTablesNote rows={@rows}/>
 }
 
 // A trim that lasts only because the tables are skimping is listed too.

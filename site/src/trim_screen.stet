@@ -183,7 +183,7 @@ view ByTable(report: TrimReport) {
       match field {
         "name" => {
           <a href="/tables/{row.id}">{row.name}</a>
-          if row.is_mid_batch { " " <span class="badge">"Trim on the table"</span> }
+          if row.has_trim_on_it { " " <span class="badge">"Trim on the table"</span> }
         }
         "finished" => "{row.finished.with_commas()}"
         "used" => "{@trim.unit.show(row.used)}"

@@ -38,8 +38,8 @@ pub fn make_ten_with_stones(room: Workroom) -> Text {
   stones
 }
 
-// When the amount is doubled, Window has 20 plumes left over, and Door has 100 for its next batch.
-pub fn double_in_mid_batch() -> Workroom {
+// When the amount is doubled, Window has 20 plumes left over, and Door has 100 on its table.
+pub fn double_with_trim_on_tables() -> Workroom {
   room = open_workroom()
   room.ana.send(drawing(room.window, room.plumes, 220))
   room.ana.send(Server.recording.finish(room.window, 20))

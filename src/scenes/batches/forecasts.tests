@@ -33,7 +33,7 @@ test "a batch's draw isn't taken for its first costume's, and waste shows once i
       }
 
       tab.visit("/")
-      expect tab.is_visible("19 under way") and tab.count(css(".on-tables, .mid-batch")) == 0
+      expect tab.is_visible("19 under way") and tab.count(css(".on-tables, .on-tables-note")) == 0
       tab.visit("/shopping")
       expect tab.is_visible("There's nothing to buy.")
       tab.visit("/tables/{room.window}")
@@ -175,7 +175,7 @@ test "a batch that follows the suggestion doesn't lower it" {
   })
 }
 
-test "after a new amount in mid-batch, the pace starts with the next batch" {
+test "after a new amount in on-tables-note, the pace starts with the next batch" {
   play(() => {
     room = plumes_only()
     at_window(room, 20, 200, 5)

@@ -112,7 +112,10 @@ test "trim on a table with no batch is said to be for costumes" {
     expect tab.has_text(css(".best-case"), "Another 50 pcs went to costumes that aren't finished.")
     for address in ["/", "/shopping"] {
       tab.visit(address)
-      expect tab.has_text(css(".mid-batch"), "cautious side until those costumes are finished.")
+      expect tab.has_text(
+        css(".on-tables-note"),
+        "cautious side until those costumes are finished.",
+      )
     }
 
     tab.visit("/tables/{room.window}")

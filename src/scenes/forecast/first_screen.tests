@@ -34,7 +34,7 @@ test "the forecast compares each trim's real use with the prototype" {
       expect style.contains("flex-grow: {costumes};")
     }
 
-    expect tab.count(css(".mid-batch")) == 0
+    expect tab.count(css(".on-tables-note")) == 0
   })
 }
 
@@ -48,12 +48,13 @@ test "an open forecast follows the tables, and puts what runs out first at the t
     room.beto.send(drawing(room.door, room.braid, 55))
     expect becomes_true(15s, () => tab.is_visible("Braid will run out at costume 61"))
     expect tab.texts(css(".trim-name")) == ["Braid", "Plumes"]
-    expect tab.texts(css(".on-tables")) == ["+55 m on tables"] and tab.count(css(".mid-batch")) == 1
+    expect tab.texts(css(".on-tables")) == ["+55 m on tables"]
+      and tab.count(css(".on-tables-note")) == 1
 
     room.beto.send(handing_back(room.door, room.braid, 55))
     room.dora.send(Server.trims.set_dropped(room.plumes, true))
     expect becomes_true(15s, () => tab.is_visible("Yes, everything will last"))
-    expect tab.texts(css(".trim-name")) == ["Braid"] and tab.count(css(".mid-batch")) == 0
+    expect tab.texts(css(".trim-name")) == ["Braid"] and tab.count(css(".on-tables-note")) == 0
   })
 }
 
@@ -90,7 +91,7 @@ test "the days to the parade count down, and then it has passed" {
   })
 }
 
-test "drawing for the last batch isn't taken for a certain shortage" {
+test "drawing for the last costumes isn't taken for a certain shortage" {
   play(() => {
     room = open_workroom()
     room.ana.send(drawing(room.window, room.plumes, 950))

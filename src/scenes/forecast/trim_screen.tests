@@ -63,7 +63,7 @@ test "the chart of a trim that lasts goes on to the last costume" {
   })
 }
 
-test "trim that's out for an unfinished batch is shown beside the cautious forecast" {
+test "trim that's on a table is shown beside the cautious forecast" {
   play(() => {
     room = open_workroom()
     make_twenty(room)

@@ -70,7 +70,7 @@ test "a correction that's refused changes nothing" {
   })
 }
 
-test "what was drawn after a batch stays on the table, however often its count is corrected" {
+test "what was drawn after a tally stays on the table, however often its count is corrected" {
   play(() => {
     room = open_workroom()
     stones = make_ten_with_stones(room)

@@ -20,7 +20,7 @@ import /src/helpers/workroom { open_workroom, plumes_only }
 
 with scenarios
 
-test "a leader strikes out a slip of the finger, and it no longer counts" with test_tabs {
+test "a leader strikes out a mistyped count, and it no longer counts" with test_tabs {
   play(() => {
     room = open_workroom()
     make_twenty(room)
@@ -86,7 +86,7 @@ test "an entry that later ones rest on can't be struck out" {
   })
 }
 
-test "a batch whose finishing is struck out is on the table again" {
+test "what was drawn before a tally is on the table again, once that is struck out" {
   play(() => {
     room = open_workroom()
     room.ana.send(drawing(room.window, room.plumes, 50))

@@ -11,7 +11,7 @@ import /src/helpers/requests {
   closing, drawing, edit_trim, handing_back, set_amount, starting, strike_out_tally,
 }
 import /src/helpers/screens { Figures, figures, table_paces }
-import /src/helpers/setups { double_in_mid_batch }
+import /src/helpers/setups { double_with_trim_on_tables }
 import /src/helpers/workroom { Workroom, open_workroom }
 
 with scenarios, test_tabs
@@ -45,7 +45,7 @@ test "a new amount starts the pace afresh, and putting it back restores the old 
 
 test "the new pace goes by what was on the tables, and what has moved since" {
   play(() => {
-    room = double_in_mid_batch()
+    room = double_with_trim_on_tables()
     tab = room.ana.open_tab("/trims/{room.plumes}")
     expect figures(tab)
       == Figures { verdict: "Runs out at costume 61", pace: "21 pcs +5%", each: "9 pcs" }
@@ -59,7 +59,7 @@ test "the new pace goes by what was on the tables, and what has moved since" {
 
 test "correcting or striking out costumes from before the new amount leaves its pace alone" {
   play(() => {
-    room = double_in_mid_batch()
+    room = double_with_trim_on_tables()
     kill()
     start([])
     room.ana.send(Server.ledger.correct(tally_of(room, 20), 19))
@@ -83,24 +83,24 @@ test "correcting or striking out costumes from before the new amount leaves its 
 
 fn real_pace(room: Workroom) -> Pace? { standing_of(room, room.plumes).real_pace() }
 
-type Meanwhile = third_amount | batch | struck_out_batch | batch_without_it
+type Meanwhile = third_amount | tally | struck_out_tally | tally_without_it
 
 test "the old pace comes back unless costumes were made with another amount" {
   play(() => {
     room = double_after_twenty()
-    meanwhile = each(Meanwhile.third_amount, :batch, :struck_out_batch, :batch_without_it)
+    meanwhile = each(Meanwhile.third_amount, :tally, :struck_out_tally, :tally_without_it)
     if meanwhile is :third_amount {
       set_amount(room, room.plumes, 5)
     } else {
-      room.dora.send(Server.trims.set_dropped(room.plumes, meanwhile is :batch_without_it))
+      room.dora.send(Server.trims.set_dropped(room.plumes, meanwhile is :tally_without_it))
       room.ana.send(Server.recording.finish(room.window, 3))
-      if meanwhile is :struck_out_batch { strike_out_tally(room, 3) }
+      if meanwhile is :struck_out_tally { strike_out_tally(room, 3) }
     }
 
     expect real_pace(room) is none
     set_amount(room, room.plumes, 10)
     expect real_pace(room)
-      == if meanwhile is :batch { none } else { some(Pace { amount: 200, costumes: 20 }) }
+      == if meanwhile is :tally { none } else { some(Pace { amount: 200, costumes: 20 }) }
   })
 }
 

@@ -150,7 +150,7 @@ test "trim stays on a table that finishes costumes without it" {
   })
 }
 
-test "when batches race with a drop, those that were recorded before it count" {
+test "when tallies race with a drop, those that were recorded before it count" {
   play(() => {
     simulate(only: [], () => {
       room = open_workroom()
@@ -161,9 +161,9 @@ test "when batches race with a drop, those that were recorded before it count" {
         (copy room.beto, Server.recording.finish(room.door, 2)),
       ]
       _ = tasks.map_index(3, i => racers[i].0.send(racers[i].1))
-      first_batch = ledger_rows(room)[1].amount
+      first_tally = ledger_rows(room)[1].amount
       plumes = standing_of(room, room.plumes)
-      expect [0, first_batch, 3].has(plumes.measured)
+      expect [0, first_tally, 3].has(plumes.measured)
       expect standing_of(room, room.braid).measured == 3
 
       room.dora.send(Server.trims.set_dropped(room.plumes, false))

@@ -91,10 +91,10 @@ test "costumes wait for another table's batch, if it has all that was drawn" {
     }
 
     // If these counted, the pace would be 1.
-    is_batch = each(false, true)
-    if is_batch { room.beto.send(starting(room.door, 20)) }
+    has_batch = each(false, true)
+    if has_batch { room.beto.send(starting(room.door, 20)) }
     room.beto.send(Server.recording.finish(room.door, 20))
-    if is_batch { room.beto.send(closing(room, room.door)) }
+    if has_batch { room.beto.send(closing(room, room.door)) }
     room.beto.send(drawing(room.door, room.plumes, 20))
     tab = room.ana.open_tab("/trims/{room.plumes}")
     expect figures(tab).pace == "None yet"

@@ -7,7 +7,7 @@ import /src/recording
 import /src/helpers/lookups { tally_of }
 import /src/helpers/requests { drawing }
 import /src/helpers/screens { points, table_paces }
-import /src/helpers/setups { double_in_mid_batch, make_ten_with_stones }
+import /src/helpers/setups { double_with_trim_on_tables, make_ten_with_stones }
 import /src/helpers/workroom { open_workroom }
 
 with scenarios, test_tabs
@@ -27,7 +27,7 @@ test "the prototype's line starts after the costumes from before a trim was adde
 
 test "the prototype's line starts above the use from before a new amount" {
   play(() => {
-    room = double_in_mid_batch()
+    room = double_with_trim_on_tables()
     tab = room.ana.open_tab("/trims/{room.plumes}")
 
     // It goes from 200 to the top, which is 1,800. The supply is 1,050.

@@ -11,7 +11,7 @@ import /src/helpers/workroom { open_workroom }
 
 with scenarios, test_tabs
 
-test "a leader draws for a batch, finishes it, and hands back what's left" {
+test "a leader draws for five costumes, finishes them, and hands back what's left" {
   play(() => {
     room = open_workroom()
     tab = room.ana.open_tab("/")
@@ -37,7 +37,7 @@ test "a leader draws for a batch, finishes it, and hands back what's left" {
   })
 }
 
-test "a batch is filled in with the suggested amount of a trim that's short" {
+test "a slip is filled in with the suggested amount of a trim that's short" {
   play(() => {
     room = open_workroom()
     make_twenty(room)
@@ -45,8 +45,8 @@ test "a batch is filled in with the suggested amount of a trim that's short" {
     tab = room.ana.open_tab("/tables/{room.window}")
     expect tab.texts(css("#draw .hint"))
       == ["Only 9 pcs each (10 pcs at best) 799 pcs in the store", "2.5 m each 255 m in the store"]
-    (batch, plumes) = each(("10", "90"), ("500", "720"))
-    tab.type("Costumes to draw for", batch)
+    (costumes, plumes) = each(("10", "90"), ("500", "720"))
+    tab.type("Costumes to draw for", costumes)
     tab.click("Fill in the amounts")
     expect tab.value("Draw Plumes") == plumes
   })
