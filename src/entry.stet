@@ -1,5 +1,5 @@
 // A line of the ledger, and what it does to the workroom's totals. A *tally* is an entry for
-// finished costumes.
+// finished costumes, and a *transfer* is a draw or a hand-back.
 import server/store
 import ../share/amounts { Portion }
 import ../share/entry_kinds { EntryKind }
@@ -93,10 +93,10 @@ pub fn Entry.batch_key(self) -> (Text, Text) { (@table_key(), @batch_id else "")
 pub data EntryIndexes {
   by_table: store.Index<Text>,
 
-  // Draws and hand-backs, by table and trim, in two parts. The first has no corrections, so its ids
+  // Transfers, by table and trim, in two parts. The first has no corrections, so its ids
   // are in the order of their places. The second has the corrections that aren't struck out.
-  slips: store.Index<(Text, Text)>,
-  slip_corrections: store.Index<(Text, Text)>,
+  transfers: store.Index<(Text, Text)>,
+  transfer_corrections: store.Index<(Text, Text)>,
 
   // Finished costumes that aren't struck out, by table and design. It also adds them up.
   tallies: store.Index<(Text, Int)>,
@@ -123,10 +123,12 @@ pub EntryIndexes is store.Indexes<Text, Entry> {
     }
 
     claim every key: (Text, Text) {
-      is_slip = entry.table_id == key.0 and entry.trim_id == key.1
-      is_correction = is_slip and entry.correction is not none and entry.struck_out is none
-      @slips.has(key) == ((old @slips).has(key) or (is_slip and entry.correction is none))
-        and @slip_corrections.has(key) == ((old @slip_corrections).has(key) or is_correction)
+      is_transfer = entry.table_id == key.0 and entry.trim_id == key.1
+      is_correction = is_transfer and entry.correction is not none and entry.struck_out is none
+      @transfers.has(key)
+          == ((old @transfers).has(key) or (is_transfer and entry.correction is none))
+        and @transfer_corrections.has(key)
+          == ((old @transfer_corrections).has(key) or is_correction)
     }
 
     claim every key: (Text, Int) {
@@ -161,9 +163,9 @@ pub EntryIndexes is store.Indexes<Text, Entry> {
     @by_table.add(table_id)
     if entry.trim_id is some(trim_id) {
       if entry.correction is none {
-        @slips.add((table_id, trim_id))
+        @transfers.add((table_id, trim_id))
       } else if entry.struck_out is none {
-        @slip_corrections.add((table_id, trim_id))
+        @transfer_corrections.add((table_id, trim_id))
       }
     }
 

@@ -11,10 +11,10 @@ import ./state { State }
 // What a table has drawn of a trim, and kept, since it last finished a costume that has it. A table
 // with an open batch is left out.
 pub fn on_table(db: State, table_id: Str, trim_id: Str) -> Int {
-  spec slips =
-    slips_between(db, table_id, trim_id, db.last_tally_with(table_id, trim_id), none, none)
+  spec transfers =
+    transfers_between(db, table_id, trim_id, db.last_tally_with(table_id, trim_id), none, none)
   claim if db.open_batches.row(table_id) is none {
-    result == max(0, min(slips, db.used_at(table_id, trim_id)))
+    result == max(0, min(transfers, db.used_at(table_id, trim_id)))
   } else {
     result == 0
   }
@@ -28,7 +28,8 @@ pub fn on_table(db: State, table_id: Str, trim_id: Str) -> Int {
 pub fn open_batch(db: State, table_id: Str, trim_id: Str) -> OpenBatch? {
   claim (result is none) == (db.open_batches.row(table_id) is none)
   claim if result is some(shown) and db.open_batches.row(table_id) is some(batch) {
-    shown.kept == max(0, min(slips_in_batch(db, table_id, trim_id), db.used_at(table_id, trim_id)))
+    shown.kept
+        == max(0, min(transfers_in_batch(db, table_id, trim_id), db.used_at(table_id, trim_id)))
       and shown.finished == db.finished_in(table_id, batch.id)
       and shown.to_go == max(0, batch.size - shown.finished)
   }
@@ -75,7 +76,7 @@ fn use_once_closed(db: State, table_id: Str, trim_id: Str) -> Int {
 }
 
 fn kept_in_batch(db: State, table_id: Str, trim_id: Str) -> Int {
-  claim result == slips_in_batch(db, table_id, trim_id)
+  claim result == transfers_in_batch(db, table_id, trim_id)
 
   batch_id = db.open_batch_id(table_id) else return 0
   kept_between(db, table_id, trim_id, batch_id, none)
@@ -155,12 +156,13 @@ fn kept_between(
   end: Text?,
   skipped: Text? = none,
 ) -> Int {
-  claim result == slips_between(db, table_id, trim_id, start, end, skipped)
+  claim result == transfers_between(db, table_id, trim_id, start, end, skipped)
 
-  originals = db.ledger.all_with_key(it => it.slips, (table_id, trim_id)).after(start).before(end)
+  originals =
+    db.ledger.all_with_key(it => it.transfers, (table_id, trim_id)).after(start).before(end)
 
   // A correction's id says nothing of its place, so each one has to be looked at.
-  corrections = db.ledger.all_with_key(it => it.slip_corrections, (table_id, trim_id))
+  corrections = db.ledger.all_with_key(it => it.transfer_corrections, (table_id, trim_id))
   proof state.sums_agree(
     originals.rows_left(),
     db.ledger.contents(),
@@ -181,20 +183,20 @@ fn kept_between(
       kept_by(row, table_id, trim_id, start, end, skipped)
     },
   )
-  state.add_up(originals, slip => kept_outside(slip, skipped))
-    + state.add_up(corrections, slip => if stands_between(slip, start, end) {
-      kept_outside(slip, skipped)
+  state.add_up(originals, transfer => kept_outside(transfer, skipped))
+    + state.add_up(corrections, transfer => if stands_between(transfer, start, end) {
+      kept_outside(transfer, skipped)
     } else {
       0
     })
 }
 
-fn kept_outside(slip: Entry, batch_id: Text?) -> Int {
-  if batch_id is none or slip.batch_id != batch_id { slip.effect().used } else { 0 }
+fn kept_outside(transfer: Entry, batch_id: Text?) -> Int {
+  if batch_id is none or transfer.batch_id != batch_id { transfer.effect().used } else { 0 }
 }
 
-fn stands_between(slip: Entry, start: Text?, end: Text?) -> Bool {
-  place = slip.correction?.place else return false
+fn stands_between(transfer: Entry, start: Text?, end: Text?) -> Bool {
+  place = transfer.correction?.place else return false
   (start is none or start is some(first) and first < place)
     and (end is none or end is some(last) and place < last)
 }

@@ -15,7 +15,8 @@ import ./mid_batch {
 import ./state { Refusal, State }
 import ./trims
 
-// One line of a table's slip. The page sends a line for every trim, and most are left blank.
+// A *slip* is the whole form on which a table draws or hands back, and each line that's filled in
+// becomes an entry. The page sends a line for every trim, and most are left blank.
 pub data Line { trim_id: Text, quantity: Quantity? }
 
 // A slip is one transaction, so if one of its lines is refused, none is saved.

@@ -66,7 +66,7 @@ export query one(_: User, db: State, id: Text) -> TrimReport {
 // is taken off that tally, and a correction is drawn in the old entry's place.
 fn history(db: State, trim_id: Str) -> List<Milestone> {
   corrections = db.ledger.all_by(it => it.corrections).to_list()
-    + db.ledger.all_by(it => it.slip_corrections).to_list()
+    + db.ledger.all_by(it => it.transfer_corrections).to_list()
   corrected = Map.of(corrections, ((id, entry)) => (entry.place(id), entry.effect()))
   var milestones: List<Milestone> = [Milestone {}], now = Milestone {}
   for row in db.ledger.all() {

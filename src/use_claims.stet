@@ -34,7 +34,7 @@ spec fn has_to_wait(db: State, table_id: Str, trim_id: Str) -> Bool {
 
 pub spec fn use_that_counts(db: State, table_id: Str, trim_id: Str) -> Int {
   if is_outdated(db, table_id, trim_id) { return 0 }
-  max(0, use_that_would_count(db, table_id, trim_id) - slips_in_batch(db, table_id, trim_id))
+  max(0, use_that_would_count(db, table_id, trim_id) - transfers_in_batch(db, table_id, trim_id))
 }
 
 // Whether a table's open batch was already open when the trim's pace started.
@@ -48,10 +48,10 @@ spec fn use_that_would_count(db: State, table_id: Str, trim_id: Str) -> Int {
   start = db.pace_start(trim_id)
   if start.moment is none { return db.used_at(table_id, trim_id) }
   outdated = start.open_batch_ids.get(table_id)
-  later = slips_between(db, table_id, trim_id, start.moment, none, outdated)
+  later = transfers_between(db, table_id, trim_id, start.moment, none, outdated)
   if outdated is not none { return later }
   used_then = db.used_at(table_id, trim_id) - later
-  since_tally = slips_between(
+  since_tally = transfers_between(
     db,
     table_id,
     trim_id,
@@ -62,13 +62,13 @@ spec fn use_that_would_count(db: State, table_id: Str, trim_id: Str) -> Int {
   max(0, min(since_tally, used_then)) + later
 }
 
-spec fn slips_in_batch(db: State, table_id: Str, trim_id: Str) -> Int {
+spec fn transfers_in_batch(db: State, table_id: Str, trim_id: Str) -> Int {
   batch = db.open_batches.row(table_id) else return 0
-  slips_between(db, table_id, trim_id, batch.id, none, none)
+  transfers_between(db, table_id, trim_id, batch.id, none, none)
 }
 
 // The draws less the hand-backs, added up from the whole ledger.
-spec fn slips_between(
+spec fn transfers_between(
   db: State,
   table_id: Str,
   trim_id: Str,
@@ -79,7 +79,7 @@ spec fn slips_between(
   db.ledger.contents().entry_list().sum(row => kept_by(row, table_id, trim_id, start, end, skipped))
 }
 
-spec fn is_slip_between(
+spec fn is_transfer_between(
   id: Text,
   entry: Entry,
   table_id: Str,
@@ -101,7 +101,7 @@ spec fn kept_by(
   end: Text?,
   skipped: Text?,
 ) -> Int {
-  if is_slip_between(row.key, row.value, table_id, trim_id, start, end)
+  if is_transfer_between(row.key, row.value, table_id, trim_id, start, end)
       and row.value.struck_out is none
       and (if skipped is not none { row.value.batch_id != skipped }) {
     row.value.amount * onto_table(row.value.kind)
@@ -112,7 +112,7 @@ spec fn kept_by(
 
 // No entry for finished costumes, whether it's added or struck out, changes the use that counts.
 pub proof fn a_tally_changes_no_use(was: State, db: State) {
-  require has_same_slips(was, db) and identical(db.open_batches, was.open_batches)
+  require has_same_transfers(was, db) and identical(db.open_batches, was.open_batches)
   require every trim_id: Text {
     identical(db.pace_start(trim_id), was.pace_start(trim_id)) and every table_id: Text {
       db.used_at(table_id, trim_id) == was.used_at(table_id, trim_id)
@@ -127,7 +127,7 @@ pub proof fn a_tally_changes_no_use(was: State, db: State) {
     }
   } by {
     start = was.pace_start(trim_id)
-    a_tally_is_no_slip(
+    a_tally_is_no_transfer(
       was,
       db,
       table_id,
@@ -136,8 +136,8 @@ pub proof fn a_tally_changes_no_use(was: State, db: State) {
       none,
       start.open_batch_ids.get(table_id),
     )
-    a_tally_is_no_slip(was, db, table_id, trim_id, was.open_batch_id(table_id), none, none)
-    a_tally_is_no_slip(
+    a_tally_is_no_transfer(was, db, table_id, trim_id, was.open_batch_id(table_id), none, none)
+    a_tally_is_no_transfer(
       was,
       db,
       table_id,
@@ -149,14 +149,14 @@ pub proof fn a_tally_changes_no_use(was: State, db: State) {
   }
 }
 
-spec fn has_same_slips(was: State, db: State) -> Bool {
+spec fn has_same_transfers(was: State, db: State) -> Bool {
   every id: Text {
     identical(db.ledger.row(id), was.ledger.row(id))
       or (was.ledger.row(id)?.trim_id is none and db.ledger.row(id)?.trim_id is none)
   }
 }
 
-proof fn a_tally_is_no_slip(
+proof fn a_tally_is_no_transfer(
   was: State,
   db: State,
   table_id: Str,
@@ -165,10 +165,10 @@ proof fn a_tally_is_no_slip(
   end: Text?,
   skipped: Text?,
 ) {
-  require has_same_slips(was, db)
+  require has_same_transfers(was, db)
 
-  claim slips_between(db, table_id, trim_id, start, end, skipped)
-    == slips_between(was, table_id, trim_id, start, end, skipped)
+  claim transfers_between(db, table_id, trim_id, start, end, skipped)
+    == transfers_between(was, table_id, trim_id, start, end, skipped)
 
   state.sums_agree(
     was.ledger.contents(),
@@ -186,8 +186,8 @@ pub spec fn is_as_if_typed(was: State, db: State, id: Text, amount: Int) -> Bool
       every start: Text? {
         every end: Text? {
           every skipped: Text? {
-            slips_between(db, table_id, trim_id, start, end, skipped)
-              == slips_if_typed(was, id, amount, table_id, trim_id, start, end, skipped)
+            transfers_between(db, table_id, trim_id, start, end, skipped)
+              == transfers_if_typed(was, id, amount, table_id, trim_id, start, end, skipped)
           }
         }
       }
@@ -195,7 +195,7 @@ pub spec fn is_as_if_typed(was: State, db: State, id: Text, amount: Int) -> Bool
   }
 }
 
-spec fn slips_if_typed(
+spec fn transfers_if_typed(
   db: State,
   id: Text,
   amount: Int,
@@ -238,8 +238,8 @@ pub proof fn a_correction_is_as_if_typed(
       every start: Text? {
         every end: Text? {
           every skipped: Text? {
-            slips_between(db, table_id, trim_id, start, end, skipped)
-              == slips_if_typed(was, id, amount, table_id, trim_id, start, end, skipped)
+            transfers_between(db, table_id, trim_id, start, end, skipped)
+              == transfers_if_typed(was, id, amount, table_id, trim_id, start, end, skipped)
           }
         }
       }
