@@ -3,7 +3,7 @@ import calls { Edit }
 import server/backend { Tx, User }
 import ../share/amounts { Copies, Count }
 import ./access
-import ./mid_batch { on_table }
+import ./on_tables { on_table }
 import ./recording { is_leader }
 import ./state { State }
 

@@ -93,8 +93,8 @@ pub fn Entry.batch_key(self) -> (Text, Text) { (@table_key(), @batch_id else "")
 pub data EntryIndexes {
   by_table: store.Index<Text>,
 
-  // Transfers, by table and trim, in two parts. The first has no corrections, so its ids
-  // are in the order of their places. The second has the corrections that aren't struck out.
+  // Transfers, by table and trim, in two parts. The first has no corrections, so its ids are in the
+  // order of their places. The second has the corrections that aren't struck out.
   transfers: store.Index<(Text, Text)>,
   transfer_corrections: store.Index<(Text, Text)>,
 

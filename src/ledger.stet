@@ -8,13 +8,12 @@ import ../share/amounts { Copies, Quantity }
 import ../share/entry_kinds { EntryKind }
 import ./access
 import ./account
+import ./counted_use { a_tally_changes_no_use, has_same_use }
 import ./entry { Entry }
-import ./mid_batch {
-  a_correction_is_as_if_typed, a_tally_changes_no_use, has_same_use, is_as_if_typed,
-}
 import ./recording { Line }
 import ./state
 import ./state { Refusal, State }
+import ./transfers { a_correction_is_as_if_typed, is_as_if_typed }
 import ./trims
 
 // `trim` is none for finished costumes, and `table_name` is "" for a change to the supply.

@@ -4,7 +4,8 @@ import server/backend { User }
 import ../share/amounts { Amount, Count, max_amount }
 import ../share/forecast { OpenBatch, Standing }
 import ./costume
-import ./mid_batch { measured_use, on_table, open_batch }
+import ./counted_use { measured_use }
+import ./on_tables { on_table, open_batch }
 import ./state
 import ./state { State }
 import ./trims

@@ -7,12 +7,11 @@ import ../share/amounts { Copies, Quantity, max_amount }
 import ../share/entry_kinds { EntryKind }
 import ./access
 import ./batches { costumes_left }
-import ./entry { Entry, Note, Signature, into_store, onto_table }
-import ./mid_batch {
-  a_tally_changes_no_use, awaited_batches, has_same_use, has_settled_use, has_use, is_outdated,
-  unused_trims,
+import ./counted_use {
+  a_tally_changes_no_use, has_same_use, has_settled_use, has_use, is_outdated, unused_trims,
 }
-import ./state { Refusal, State }
+import ./entry { Entry, Note, Signature, into_store, onto_table }
+import ./state { Refusal, State, awaited_batches }
 import ./trims
 
 // A *slip* is the whole form on which a table draws or hands back, and each line that's filled in

@@ -17,7 +17,10 @@ import server/saved_state
 import server/store
 import ../share/amounts { Amount, Copies, Count, Portion, Unit, max_amount }
 import ../share/looks { Color, TrimKind }
-import ./entry { Effect, Entry, EntryIndexes, Signature, into_store, onto_table }
+import ./counted_use {
+  has_settled_use, has_use, measured_use, use_once_closed, use_that_would_count,
+}
+import ./entry { Awaited, Effect, Entry, EntryIndexes, Signature, into_store, onto_table }
 import ./roles { Role }
 
 // A form shows the message that follows each `where`.

@@ -4,8 +4,9 @@ import json { Json }
 import server/backend { User }
 import ../share/amounts { Amount, Count }
 import ../share/forecast { Standing }
+import ./counted_use { measured_use }
 import ./entry { Effect }
-import ./mid_batch { measured_use, on_table }
+import ./on_tables { on_table }
 import ./overview
 import ./state { State }
 import ./trims

@@ -1,6 +1,62 @@
 // The finished costumes that a pace leaves out for now. They're in an open batch, or all the use of
-// the trim was in other tables' batches when they were recorded, and those are all still open.
+// the trim was in other tables' batches when they were recorded, and those are all still open. A
+// new tally notes those batches, from `awaited_batches`, and `waiting_at` reads the note.
 part of state
+
+// The batches that a table's new costumes have to wait for. If they counted while all the use of a
+// trim was left out, the next small draw would make a pace that's far too low.
+pub fn awaited_batches(db: State, table_id: Str) -> List<Awaited> {
+  claim every it in result { db.open_batches.row(it.table_id)?.id == it.batch_id }
+  claim every id: Text {
+    if db.is_in_costume(id) and db.worktables.row(table_id) is not none {
+      (any it in result { it.trim_id == id }) == has_to_wait(db, table_id, id)
+    }
+  }
+
+  if db.open_batches.size() == 0 { return [] }
+  var awaited = List<Awaited>()
+  trim_ids = db.trims.all().keys()
+  for done, trim_id in trim_ids {
+    invariant every it in awaited { db.open_batches.row(it.table_id)?.id == it.batch_id }
+    invariant every id: Text {
+      if db.worktables.row(table_id) is not none {
+        (any it in awaited { it.trim_id == id })
+          == (trim_ids[..done].has(id) and has_to_wait(db, table_id, id))
+      }
+    }
+
+    more = awaited_for(db, table_id, trim_id)
+    awaited.extend(more)
+  }
+
+  awaited
+}
+
+fn awaited_for(db: State, table_id: Str, trim_id: Str) -> List<Awaited> {
+  claim every it in result {
+    it.trim_id == trim_id and db.open_batches.row(it.table_id)?.id == it.batch_id
+  }
+
+  claim if db.worktables.row(table_id) is not none {
+    result.is_empty() != has_to_wait(db, table_id, trim_id)
+  }
+
+  if use_once_closed(db, table_id, trim_id) > 0 { return [] }
+  users = db.worktables.all().keys().filter(id => use_once_closed(db, id, trim_id) > 0)
+  if users.any(id => measured_use(db, id, trim_id) > 0) { return [] }
+  users.map(id => Awaited {
+    trim_id,
+    table_id: id,
+    batch_id: db.open_batch_id(id) else panic("only an open batch keeps use from counting"),
+  })
+}
+
+// Whether all of a trim's use is in the open batches of other tables than this.
+spec fn has_to_wait(db: State, table_id: Str, trim_id: Str) -> Bool {
+  has_use(db, trim_id)
+    and not has_settled_use(db, trim_id)
+    and use_that_would_count(db, table_id, trim_id) <= 0
+}
 
 // A table's finished costumes that would count for a trim, if every batch were closed.
 fn State.waiting_at(self, table_id: Str, trim_id: Str) -> Int {
