@@ -46,7 +46,7 @@ pub view Subject(row: LedgerRow) {
 }
 
 pub view CorrectButton(row: LedgerRow, on.open) {
-  if row.may_strike_out and row.kind is :draw | :hand_back | :finish {
+  if row.may_mend and row.kind is :draw | :hand_back | :finish {
     <button
       class="ghost small"
       aria-label="Correct {row.kind.label}: {subject(row)}"
@@ -113,7 +113,7 @@ view CorrectionFields(label: Str, verb: Str, on.cancel, ...input) {
 pub view StrikeOutButton(row: LedgerRow) {
   live description: Text = "{row.kind.label}: {subject(row)}"
 
-  if row.may_strike_out {
+  if row.may_mend {
     <button
       class="ghost small"
       aria-label="Strike out {@description}"

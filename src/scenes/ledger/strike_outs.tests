@@ -55,11 +55,11 @@ test "an entry is struck out once, by someone who could have recorded it" {
 
     striking = Server.ledger.strike_out(newest_id(room))
     for outsider in [other, copy room.beto] {
-      expect not outsider.send(Server.ledger.list(Query {})).rows[0].may_strike_out
+      expect not outsider.send(Server.ledger.list(Query {})).rows[0].may_mend
       expect outsider.send(striking) fails e and e.kind is :forbidden
     }
 
-    expect author.send(Server.ledger.list(Query {})).rows[0].may_strike_out
+    expect author.send(Server.ledger.list(Query {})).rows[0].may_mend
     author.send(striking)
     expect refusal(author, striking) == "That entry is already struck out."
     expect in_store(room) == [1050, 300_00]
@@ -107,7 +107,7 @@ test "an entry that a fellow leader strikes out stays in the ledger, with both t
 
     row = copy ledger_rows(room)[0]
     expect row.amount == 5 and row.author == "Ana" and row.struck_out_by == "Caio"
-    expect not row.may_strike_out
+    expect not row.may_mend
   })
 }
 
