@@ -13,6 +13,34 @@ pub data Pace { amount: Portion, costumes: Copies = 1 }
 // pace's costumes.
 pub type Parts = Int where 0 <= it <= max_amount * 100_000
 
+// The ledger doesn't say how much of an open batch's trim is sewn on. So to say what one holds, a
+// figure has to suppose what each of its finished costumes `took`, as well as what each remaining
+// one `needs`. Both are in parts, with `per` to a step. Unlike a pace, they may be nothing.
+pub data Shares { took: Parts, needs: Parts, per: Copies }
+
+// The verdict and the shopping list suppose that every costume takes a pace.
+pub fn at_pace(pace: Pace) -> Shares {
+  claim result.took == result.needs == pace.amount and result.per == pace.costumes
+
+  Shares { took: pace.amount, needs: pace.amount, per: pace.costumes }
+}
+
+// The suggestion supposes that every costume takes one whole amount. The claims try one step more
+// than the largest, so `each` isn't an Amount.
+pub fn at_amount(each: Parts) -> Shares {
+  claim result.took == result.needs == each and result.per == 1
+
+  Shares { took: each, needs: each, per: 1 }
+}
+
+// The lower amount supposes that finished costumes took a pace, and only the rest get `each`.
+fn cut_from(pace: Pace, each: Amount) -> Shares {
+  claim result.took == pace.amount and result.per == pace.costumes
+  claim result.needs == each * pace.costumes
+
+  Shares { took: pace.amount, needs: each * pace.costumes, per: pace.costumes }
+}
+
 // One table's open batch. `kept` is what it has drawn of a trim and not handed back.
 pub data OpenBatch { kept: Amount, finished: Count, to_go: Count }
 
@@ -77,41 +105,50 @@ fn sum_within(batches: [OpenBatch], limit: Parts, part: fn(OpenBatch) -> Parts) 
   total
 }
 
-// What a batch holds if every `per` costumes take `amount`.
-fn OpenBatch.parts_held(self, amount: Amount, per: Copies) -> Parts {
-  claim result == holding(self, amount, per)
+// What a batch has kept and not sewn on, up to what its costumes to go need. A product that's too
+// large for an Int is far more than it kept, so saturating changes nothing.
+fn OpenBatch.parts_held(self, shares: Shares) -> Parts {
+  claim result == holding(self, shares)
 
-  (@kept * per - amount * @finished).clamp(0, amount * @to_go)
+  unsewn = @kept * shares.per - shares.took.saturating_mul(@finished)
+  unsewn.clamp(0, shares.needs.saturating_mul(@to_go))
 }
 
 // What one batch holds, rounded down.
 pub fn OpenBatch.held(self, pace: Pace) -> Int {
-  claim 0 <= holding(self, pace.amount, pace.costumes) - result * pace.costumes < pace.costumes
+  claim 0 <= holding(self, at_pace(pace)) - result * pace.costumes < pace.costumes
 
   // So the question about a batch's costumes to go is never skipped while it holds something.
   claim if @to_go == 0 { result == 0 }
 
-  @parts_held(pace.amount, pace.costumes) / pace.costumes
+  @parts_held(at_pace(pace)) / pace.costumes
 }
 
-pub fn Standing.parts_held(self, amount: Amount, per: Copies) -> Parts {
-  claim result == @holdings(amount, per)
+pub fn Standing.parts_held(self, shares: Shares) -> Parts {
+  claim result == @holdings(shares)
 
-  proof holdings_are_bounded(self, amount, per)
-  sum_within(@batches, @used * per, batch => batch.parts_held(amount, per))
+  proof holdings_are_bounded(self, shares)
+  sum_within(@batches, @used * shares.per, batch => batch.parts_held(shares))
 }
 
-fn Standing.parts_available(self, amount: Amount, per: Copies) -> Int {
-  claim result == @in_store * per + @holdings(amount, per)
+fn Standing.parts_available(self, shares: Shares) -> Int {
+  claim result == @in_store * shares.per + @holdings(shares)
 
-  @in_store * per + @parts_held(amount, per)
+  @in_store * shares.per + @parts_held(shares)
+}
+
+// Whether there's enough for every remaining costume.
+fn Standing.is_covered(self, shares: Shares) -> Bool {
+  claim result == @can_give(shares)
+
+  shares.needs.saturating_mul(@left()) <= @parts_available(shares)
 }
 
 // What the batches hold, rounded down.
 pub fn Standing.in_batches(self, pace: Pace) -> Int {
-  claim 0 <= @holdings(pace.amount, pace.costumes) - result * pace.costumes < pace.costumes
+  claim 0 <= @holdings(at_pace(pace)) - result * pace.costumes < pace.costumes
 
-  @parts_held(pace.amount, pace.costumes) / pace.costumes
+  @parts_held(at_pace(pace)) / pace.costumes
 }
 
 // What batches drew and kept beyond what all their costumes take, rounded down.
@@ -186,7 +223,7 @@ pub fn Standing.runs_out_at(self, pace: Pace) -> Int? {
       and not @covers(costume - @finished, pace, 0)
   }
 
-  covered = @parts_available(pace.amount, pace.costumes) / pace.amount
+  covered = @parts_available(at_pace(pace)) / pace.amount
   if covered >= @left() { none } else { @finished + covered + 1 }
 }
 
@@ -195,15 +232,17 @@ pub fn Standing.suggested(self) -> Amount? {
   claim (result is none) == (@finished == @copies)
 
   // It never needs more than is available, and one step more would.
-  claim if result is some(each) { @can_give(each) and not @can_give(each + 1) }
+  claim if result is some(each) {
+    @can_give(at_amount(each)) and not @can_give(at_amount(each + 1))
+  }
 
   if @left() == 0 { return none }
 
   // What's held depends on the amount. It's between nothing and all that the batches kept.
-  proof holdings_are_bounded(self, @in_store / @left(), 1)
-  proof holdings_are_bounded(self, (@in_store + @kept_by_batches) / @left() + 1, 1)
+  proof holdings_are_bounded(self, at_amount(@in_store / @left()))
+  proof holdings_are_bounded(self, at_amount((@in_store + @kept_by_batches) / @left() + 1))
   most: Amount = (@in_store + @kept_by_batches) / @left()
-  largest_that_fits(@in_store / @left(), most, each => @left_over(each) >= 0)
+  largest_that_fits(@in_store / @left(), most, each => @is_covered(at_amount(each)))
 }
 
 // `low` is taken to fit.
@@ -225,57 +264,41 @@ fn largest_that_fits(low: Amount, high: Amount, fits: fn(Amount) -> Bool) -> Amo
   enough
 }
 
-// The suggestion supposes that open batches' finished costumes took the suggested amount too. This
-// is the most that the rest can have if those took the forecast's pace, or none if that's no less.
+// The most that the rest can have if open batches' finished costumes took the forecast's pace, or
+// none if that's no less than the suggestion.
 pub fn Standing.lower_suggestion(self) -> Amount? {
   claim (result is none)
-    == (@finished == @copies or @suggested() is some(each) and @can_give_after(@pace(), each))
+    == (@finished == @copies or @suggested() is some(each) and @can_give(cut_from(@pace(), each)))
   claim if result is some(lower) {
     @suggested() is some(each)
       and lower < each
-      and @can_give_after(@pace(), lower)
-      and not @can_give_after(@pace(), lower + 1)
+      and @can_give(cut_from(@pace(), lower))
+      and not @can_give(cut_from(@pace(), lower + 1))
   }
 
   (suggested, pace) = (try @suggested(), @pace())
-  most = largest_that_fits(0, suggested, each => @is_covered_after(pace, each))
-  proof holdings_after_are_bounded(self, pace, 0)
-  proof less_is_enough_after_too(self, pace, most + 1, suggested)
-  if most < suggested { most } else { none }
-}
-
-fn Standing.is_covered_after(self, pace: Pace, each: Amount) -> Bool {
-  claim result == @can_give_after(pace, each)
-
-  proof holdings_after_are_bounded(self, pace, each)
-  parts = sum_within(@batches, @used * pace.costumes, batch => batch.parts_held_after(pace, each))
-  each * @left() <= @in_store + parts / pace.costumes
-}
-
-// What a batch holds if its finished costumes took `pace`, and those to go take `each`.
-fn OpenBatch.parts_held_after(self, pace: Pace, each: Amount) -> Parts {
-  claim result == holding_after(self, pace, each)
-
-  // It can't hold more than it kept, and saying so keeps the product in range.
-  most = min(@kept, each * @to_go) * pace.costumes
-  (@kept * pace.costumes - pace.amount * @finished).clamp(0, most)
+  most = largest_that_fits(0, suggested, each => @is_covered(cut_from(pace, each)))
+  proof holdings_are_bounded(self, cut_from(pace, 0))
+  if most == suggested { return none }
+  proof less_is_enough_too(self, cut_from(pace, most + 1), cut_from(pace, suggested))
+  most
 }
 
 // What's left if every remaining costume has `each`. It's negative if they can't.
 pub fn Standing.left_over(self, each: Amount) -> Int {
-  claim result == @in_store + @holdings(each, 1) - each * (@copies - @finished)
+  claim result == @in_store + @holdings(at_amount(each)) - each * (@copies - @finished)
 
-  @parts_available(each, 1) - each * @left()
+  @parts_available(at_amount(each)) - each * @left()
 }
 
 // What a table should put on its next costume. Having trim to spare is no reason to outdo the
 // prototype.
 pub fn Standing.ration(self) -> Amount {
-  claim result <= @prototype and @can_give(result)
+  claim result <= @prototype and @can_give(at_amount(result))
   claim result == @prototype or @suggested() == result
 
-  proof less_is_enough_too(self, @prototype, @suggested() else @prototype)
-  proof holdings_are_bounded(self, @prototype, 1)
+  proof less_is_enough_too(self, at_amount(@prototype), at_amount(@suggested() else @prototype))
+  proof holdings_are_bounded(self, at_amount(@prototype))
   min(@prototype, @suggested() else @prototype)
 }
 
@@ -286,9 +309,10 @@ pub fn Standing.for_costumes(self, wanted: Copies) -> Int {
 
   // The store has that much, and as much each is still available for all the other costumes.
   claim result <= @in_store and result <= wanted * @prototype
-  claim @in_store - result + @holdings(@ration(), 1) >= @ration() * (@copies - @finished - costumes)
+  claim @in_store - result + @holdings(at_amount(@ration()))
+    >= @ration() * (@copies - @finished - costumes)
 
-  proof holdings_are_bounded(self, @ration(), 1)
+  proof holdings_are_bounded(self, at_amount(@ration()))
   @ration() * min(wanted, @unclaimed())
 }
 
@@ -296,12 +320,12 @@ pub fn Standing.for_costumes(self, wanted: Copies) -> Int {
 pub fn Standing.for_batch(self, batch: OpenBatch) -> Int {
   require @batches.has(batch)
 
-  claim result == batch.to_go * @ration() - holding(batch, @ration(), 1)
+  claim result == batch.to_go * @ration() - holding(batch, at_amount(@ration()))
   claim 0 <= result <= @in_store
 
   each = @ration()
   proof one_batch_lacks_no_more_than_all(self, batch, each)
-  batch.to_go * each - batch.parts_held(each, 1)
+  batch.to_go * each - batch.parts_held(at_amount(each))
 }
 
 // Returns the least that has to be bought to reach the last costume.
@@ -318,7 +342,7 @@ fn Standing.to_spare(self, pace: Pace) -> Int {
   claim @covers(@copies - @finished, pace, -result)
   claim not @covers(@copies - @finished, pace, -result - 1)
 
-  (@parts_available(pace.amount, pace.costumes) - @left() * pace.amount).floor_div(pace.costumes)
+  (@parts_available(at_pace(pace)) - @left() * pace.amount).floor_div(pace.costumes)
 }
 
 // What the remaining costumes would take, rounded up.
@@ -338,7 +362,8 @@ pub fn Standing.outlook(self) -> Outlook {
   // With no warning, what's available would do if every remaining costume took a twentieth more.
   claim if result is :enough {
     Pace { amount, costumes } = @pace()
-    21 * (@copies - @finished) * amount <= 20 * (@in_store * costumes + @holdings(amount, costumes))
+    available = @in_store * costumes + @holdings(at_pace(@pace()))
+    21 * (@copies - @finished) * amount <= 20 * available
   }
 
   spare = @to_spare(@pace())
@@ -350,7 +375,7 @@ pub fn Standing.outlook(self) -> Outlook {
 // last, this gives the costume at which it would run out at the prototype's amount.
 pub fn Standing.hidden_shortage(self) -> Int? {
   spec planned = Pace { amount: @prototype }
-  claim (result is none) == (@outlook() is :short or @can_give(@prototype))
+  claim (result is none) == (@outlook() is :short or @can_give(at_amount(@prototype)))
   claim if result is some(costume) {
     @finished < costume <= @copies
       and @covers(costume - 1 - @finished, planned, 0)
@@ -360,7 +385,7 @@ pub fn Standing.hidden_shortage(self) -> Int? {
   // Any trim that the tables are told to skimp on is either short or has this to warn of.
   claim if @ration() < @prototype { @outlook() is :short or result is not none }
 
-  proof less_is_enough_too(self, @ration() + 1, @prototype)
+  proof less_is_enough_too(self, at_amount(@ration() + 1), at_amount(@prototype))
   if @outlook() is :short { none } else { @runs_out_at(@prototype_pace()) }
 }
 

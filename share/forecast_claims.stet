@@ -6,45 +6,29 @@ spec fn is_enough(amount: Int, costumes: Int, pace: Pace) -> Bool {
   costumes * pace.amount <= amount * pace.costumes
 }
 
-// What a batch holds if every `per` costumes take `amount`, multiplied by `per`.
-spec fn holding(batch: OpenBatch, amount: Int, per: Int) -> Int {
-  max(0, min(batch.kept * per - batch.finished * amount, batch.to_go * amount))
+// What a batch holds, in parts.
+spec fn holding(batch: OpenBatch, shares: Shares) -> Int {
+  max(0, min(batch.kept * shares.per - batch.finished * shares.took, batch.to_go * shares.needs))
 }
 
-spec fn Standing.holdings(self, amount: Int, per: Int) -> Int {
-  @batches.sum(batch => holding(batch, amount, per))
+spec fn Standing.holdings(self, shares: Shares) -> Int {
+  @batches.sum(batch => holding(batch, shares))
 }
 
 // What a batch has neither used nor holds, multiplied by the pace's costumes.
 spec fn overdrawn(batch: OpenBatch, pace: Pace) -> Int {
   unused = max(0, batch.kept * pace.costumes - batch.finished * pace.amount)
-  unused - holding(batch, pace.amount, pace.costumes)
+  unused - holding(batch, at_pace(pace))
 }
 
 // Whether the store, what's bought and what the batches hold are enough for that many costumes.
 spec fn Standing.covers(self, costumes: Int, pace: Pace, bought: Int) -> Bool {
-  costumes * pace.amount
-    <= (@in_store + bought) * pace.costumes + @holdings(pace.amount, pace.costumes)
+  costumes * pace.amount <= (@in_store + bought) * pace.costumes + @holdings(at_pace(pace))
 }
 
-spec fn Standing.can_give(self, each: Int) -> Bool {
-  each * (@copies - @finished) <= @in_store + @holdings(each, 1)
-}
-
-// What a batch holds if its finished costumes took `pace` and those to go take `each`, multiplied
-// by the pace's costumes.
-spec fn holding_after(batch: OpenBatch, pace: Pace, each: Int) -> Int {
-  unused = batch.kept * pace.costumes - batch.finished * pace.amount
-  max(0, min(unused, batch.to_go * each * pace.costumes))
-}
-
-spec fn Standing.holdings_after(self, pace: Pace, each: Int) -> Int {
-  @batches.sum(batch => holding_after(batch, pace, each))
-}
-
-spec fn Standing.can_give_after(self, pace: Pace, each: Int) -> Bool {
-  each * (@copies - @finished) * pace.costumes
-    <= @in_store * pace.costumes + @holdings_after(pace, each)
+// Whether the store and what the batches hold give every remaining costume what it needs.
+spec fn Standing.can_give(self, shares: Shares) -> Bool {
+  shares.needs * (@copies - @finished) <= @in_store * shares.per + @holdings(shares)
 }
 
 // A table that follows the suggestion does the others no harm. Whatever number of costumes it makes
@@ -61,8 +45,12 @@ pub proof fn following_the_suggestion_is_safe(now: Standing, later: Standing, ea
     next >= each
   }
 
-  holdings_are_bounded(now, each, 1)
-  if later.suggested() is some(next) { less_is_enough_too(later, next + 1, each) }
+  holdings_are_bounded(now, at_amount(each))
+  prove later.finished - now.finished <= now.unclaimed()
+  prove taken <= each * now.unclaimed()
+  if later.suggested() is some(next) {
+    less_is_enough_too(later, at_amount(next + 1), at_amount(each))
+  }
 }
 
 // `leaning` says when the best case runs out no sooner.
@@ -72,7 +60,7 @@ pub proof fn the_best_case_suggests_no_less(now: Standing) {
   claim if now.suggested() is some(each) { best.suggested() is some(hope) and hope >= each }
 
   if now.suggested() is some(each) and best.suggested() is some(hope) {
-    less_is_enough_too(best, hope + 1, each)
+    less_is_enough_too(best, at_amount(hope + 1), at_amount(each))
   }
 }
 
@@ -95,99 +83,67 @@ proof fn a_slower_pace_is_no_worse(now: Standing, best: Standing, pace: Pace, sl
   }
 }
 
+proof fn less_is_enough_too(now: Standing, less: Shares, more: Shares) {
+  require less.per == more.per
+
+  spec is_less = less.took <= more.took and less.needs <= more.needs
+  claim if is_less and now.can_give(more) { now.can_give(less) }
+
+  if not is_less { return }
+  step = more.needs - less.needs
+  prove every it in now.batches { holding(it, more) <= holding(it, less) + step * it.to_go }
+
+  sum_scaled(now.batches, step, it => it.to_go, it => step * it.to_go)
+  sum_le(now.batches, it => holding(it, more), it => holding(it, less) + step * it.to_go)
+  prove now.batches.sum(it => holding(it, less) + step * it.to_go)
+    == now.holdings(less) + now.batches.sum(it => step * it.to_go)
+  prove step * now.batches.sum(it => it.to_go) <= step * now.left()
+}
+
 proof fn still_enough(now: Standing, bought: Int, costumes: Int, pace: Pace, slower: Pace) {
-  require costumes >= 0 and bought >= 0
+  require bought >= 0
 
   claim if is_no_faster(slower, pace) and now.covers(costumes, pace, bought) {
     now.covers(costumes, slower, bought)
   }
 
-  if is_no_faster(slower, pace) {
-    a_lower_rate_goes_further(
-      now,
-      now.in_store + bought,
-      costumes,
-      (pace.amount, pace.costumes),
-      (slower.amount, slower.costumes),
-    )
-  }
-}
-
-proof fn less_is_enough_too(now: Standing, less: Int, more: Int) {
-  require less >= 0
-
-  claim if less <= more and now.can_give(more) { now.can_give(less) }
-
-  if less < more {
-    a_lower_rate_goes_further(now, now.in_store, now.left(), (more, 1), (less, 1))
-  }
-}
-
-// Each rate is an amount, and the costumes that take it.
-proof fn a_lower_rate_goes_further(
-  now: Standing,
-  stock: Int,
-  costumes: Int,
-  high: (Int, Int),
-  low: (Int, Int),
-) {
-  require stock >= 0 and high.0 > 0 and high.1 > 0 and low.0 >= 0 and low.1 > 0
-  require low.0 * high.1 <= high.0 * low.1
-
-  spec (held_high, held_low) = (now.holdings(high.0, high.1), now.holdings(low.0, low.1))
-  claim if costumes * high.0 <= stock * high.1 + held_high {
-    costumes * low.0 <= stock * low.1 + held_low
-  }
-
+  if not is_no_faster(slower, pace) { return }
+  (high, low, stock) = (at_pace(pace), at_pace(slower), now.in_store + bought)
   prove every batch in now.batches {
-    low.0 * holding(batch, high.0, high.1) <= high.0 * holding(batch, low.0, low.1)
+    low.needs * holding(batch, high) <= high.needs * holding(batch, low)
   } by {
-    scales(batch, high.0, high.1, low.0)
-    scales(batch, low.0, low.1, high.0)
-    prove batch.kept * (low.0 * high.1) <= batch.kept * (high.0 * low.1)
+    scales(batch, high, low.needs)
+    scales(batch, low, high.needs)
+    prove batch.kept * (low.needs * high.per) <= batch.kept * (high.needs * low.per)
   }
 
-  sum_scaled(
-    now.batches,
-    low.0,
-    it => holding(it, high.0, high.1),
-    it => low.0 * holding(it, high.0, high.1),
-  )
-  sum_scaled(
-    now.batches,
-    high.0,
-    it => holding(it, low.0, low.1),
-    it => high.0 * holding(it, low.0, low.1),
-  )
-  sum_le(
-    now.batches,
-    it => low.0 * holding(it, high.0, high.1),
-    it => high.0 * holding(it, low.0, low.1),
-  )
-  prove low.0 * held_high <= high.0 * held_low
-  prove stock * (low.0 * high.1) <= stock * (high.0 * low.1)
-  if costumes * high.0 <= stock * high.1 + held_high {
-    prove low.0 * (costumes * high.0) <= low.0 * (stock * high.1 + held_high)
-    prove high.0 * (costumes * low.0) <= high.0 * (stock * low.1 + held_low)
+  sum_scaled(now.batches, low.needs, it => holding(it, high), it => low.needs * holding(it, high))
+  sum_scaled(now.batches, high.needs, it => holding(it, low), it => high.needs * holding(it, low))
+  sum_le(now.batches, it => low.needs * holding(it, high), it => high.needs * holding(it, low))
+  prove low.needs * now.holdings(high) <= high.needs * now.holdings(low)
+  prove stock * (low.needs * high.per) <= stock * (high.needs * low.per)
+  if now.covers(costumes, pace, bought) {
+    prove low.needs * (costumes * high.needs) <= low.needs * (stock * high.per + now.holdings(high))
+    prove high.needs * (costumes * low.needs) <= high.needs * (stock * low.per + now.holdings(low))
   }
 }
 
-proof fn scales(batch: OpenBatch, amount: Int, per: Int, factor: Int) {
+proof fn scales(batch: OpenBatch, shares: Shares, factor: Int) {
   require factor >= 0
 
-  claim factor * holding(batch, amount, per) == holding(batch, factor * amount, factor * per)
+  spec unsewn = batch.kept * (factor * shares.per) - batch.finished * (factor * shares.took)
+  claim factor * holding(batch, shares)
+    == max(0, min(unsewn, batch.to_go * (factor * shares.needs)))
 }
 
-proof fn holdings_are_bounded(now: Standing, amount: Int, per: Int) {
-  require amount >= 0 and per >= 0
+proof fn holdings_are_bounded(now: Standing, shares: Shares) {
+  claim 0 <= now.holdings(shares) <= shares.needs * now.batches.sum(batch => batch.to_go)
+  claim now.holdings(shares) <= shares.per * now.batches.sum(batch => batch.kept)
 
-  claim 0 <= now.holdings(amount, per) <= amount * now.batches.sum(batch => batch.to_go)
-  claim now.holdings(amount, per) <= per * now.batches.sum(batch => batch.kept)
-
-  sum_scaled(now.batches, amount, it => it.to_go, it => amount * it.to_go)
-  sum_le(now.batches, it => holding(it, amount, per), it => amount * it.to_go)
-  sum_scaled(now.batches, per, it => it.kept, it => per * it.kept)
-  sum_le(now.batches, it => holding(it, amount, per), it => per * it.kept)
+  sum_scaled(now.batches, shares.needs, it => it.to_go, it => shares.needs * it.to_go)
+  sum_le(now.batches, it => holding(it, shares), it => shares.needs * it.to_go)
+  sum_scaled(now.batches, shares.per, it => it.kept, it => shares.per * it.kept)
+  sum_le(now.batches, it => holding(it, shares), it => shares.per * it.kept)
 }
 
 proof fn excess_is_bounded(now: Standing, pace: Pace) {
@@ -198,20 +154,22 @@ proof fn excess_is_bounded(now: Standing, pace: Pace) {
 }
 
 // What a batch needs from the store, to give its costumes to go `each`.
-spec fn lack(batch: OpenBatch, each: Int) -> Int { each * batch.to_go - holding(batch, each, 1) }
+spec fn lack(batch: OpenBatch, each: Amount) -> Int {
+  each * batch.to_go - holding(batch, at_amount(each))
+}
 
-proof fn the_store_has_every_lack(now: Standing, each: Int) {
-  require now.can_give(each)
+proof fn the_store_has_every_lack(now: Standing, each: Amount) {
+  require now.can_give(at_amount(each))
 
   claim now.batches.sum(it => lack(it, each)) + each * now.unclaimed() <= now.in_store
 
   sum_scaled(now.batches, each, it => it.to_go, it => each * it.to_go)
   prove now.batches.sum(it => lack(it, each))
-    == now.batches.sum(it => each * it.to_go) - now.holdings(each, 1)
+    == now.batches.sum(it => each * it.to_go) - now.holdings(at_amount(each))
 }
 
 proof fn one_batch_lacks_no_more_than_all(now: Standing, batch: OpenBatch, each: Amount) {
-  require now.can_give(each) and now.batches.has(batch)
+  require now.can_give(at_amount(each)) and now.batches.has(batch)
 
   claim lack(batch, each) <= now.in_store
 
@@ -284,20 +242,19 @@ pub proof fn the_lower_amount_is_safe(now: Standing, each: Amount, sewn: [(OpenB
   spec lacking = sewn.sum(it => shortfall(it, each))
   claim lacking + each * now.unclaimed() <= now.in_store
 
-  per = pace.costumes
+  (per, shares) = (pace.costumes, cut_from(pace, each))
   prove every it in sewn {
-    per * shortfall(it, each) <= (each * per) * it.0.to_go - holding_after(it.0, pace, each)
+    per * shortfall(it, each) <= shares.needs * it.0.to_go - holding(it.0, shares)
   }
 
   sum_scaled(sewn, per, it => shortfall(it, each), it => per * shortfall(it, each))
   sum_le(
     sewn,
     it => per * shortfall(it, each),
-    it => (each * per) * it.0.to_go - holding_after(it.0, pace, each),
+    it => shares.needs * it.0.to_go - holding(it.0, shares),
   )
-  sum_scaled(now.batches, each * per, it => it.to_go, it => (each * per) * it.to_go)
-  prove per * lacking
-    <= (each * per) * now.batches.sum(it => it.to_go) - now.holdings_after(pace, each)
+  sum_scaled(now.batches, shares.needs, it => it.to_go, it => shares.needs * it.to_go)
+  prove per * lacking <= shares.needs * now.batches.sum(it => it.to_go) - now.holdings(shares)
   prove per * (lacking + each * now.unclaimed()) <= per * now.in_store
 }
 
@@ -305,35 +262,6 @@ pub proof fn the_lower_amount_is_safe(now: Standing, each: Amount, sewn: [(OpenB
 spec fn shortfall(sewn: (OpenBatch, Int), each: Int) -> Int {
   (batch, taken) = sewn
   max(0, each * batch.to_go - (batch.kept - taken))
-}
-
-proof fn holdings_after_are_bounded(now: Standing, pace: Pace, each: Int) {
-  claim 0 <= now.holdings_after(pace, each) <= pace.costumes * now.used
-
-  sum_scaled(now.batches, pace.costumes, it => it.kept, it => pace.costumes * it.kept)
-  sum_le(now.batches, it => holding_after(it, pace, each), it => pace.costumes * it.kept)
-}
-
-proof fn less_is_enough_after_too(now: Standing, pace: Pace, less: Int, more: Int) {
-  require less >= 0
-
-  claim if less <= more and now.can_give_after(pace, more) { now.can_give_after(pace, less) }
-
-  if less >= more { return }
-  step = (more - less) * pace.costumes
-  prove every it in now.batches {
-    holding_after(it, pace, more) <= holding_after(it, pace, less) + step * it.to_go
-  }
-
-  sum_scaled(now.batches, step, it => it.to_go, it => step * it.to_go)
-  sum_le(
-    now.batches,
-    it => holding_after(it, pace, more),
-    it => holding_after(it, pace, less) + step * it.to_go,
-  )
-  prove now.batches.sum(it => holding_after(it, pace, less) + step * it.to_go)
-    == now.holdings_after(pace, less) + now.batches.sum(it => step * it.to_go)
-  prove step * now.batches.sum(it => it.to_go) <= step * now.left()
 }
 
 // With no open batch, every figure goes by the store alone.

@@ -1,8 +1,8 @@
 // Draws how much of a trim had been used as the costumes were finished, and where that's heading.
 // The drawing is a square from 0 to 100 that's stretched to fit, and its labels are HTML, so that
 // they stay readable on a phone.
-import ../../share/amounts { Amount, Copies, Unit }
-import ../../share/forecast { Standing }
+import ../../share/amounts { Unit }
+import ../../share/forecast { Shares, Standing, at_amount, at_pace }
 import ../../src/trim_report { Milestone }
 
 data Point { x: F64, y: F64 }
@@ -14,14 +14,15 @@ fn Scale.point(self, costume: F64, amount: F64) -> Point {
 
 fn Scale.at(self, costume: Int, amount: Int) -> Point { @point(F64(costume), F64(amount)) }
 
-// Where it leads if every `per` costumes take `amount`, which is to the end of the supply or else
-// to the last costume. What batches hold is already drawn, so the line is level while that lasts.
-fn Scale.ahead(self, standing: Standing, amount: Amount, per: Copies) -> List<Point> {
+// Where it leads if each costume takes its share, which is to the end of the supply or else to the
+// last costume. What batches hold is already drawn, so the line is level while that lasts.
+fn Scale.ahead(self, standing: Standing, shares: Shares) -> List<Point> {
   (finished, used, left) = (F64(standing.finished), F64(standing.used), F64(standing.left()))
-  (each, held) = (F64(amount) / F64(per), F64(standing.parts_held(amount, per)) / F64(per))
+  per = F64(shares.per)
+  (each, held) = (F64(shares.needs) / per, F64(standing.parts_held(shares)) / per)
   var points: List<Point> = [@point(finished, used)]
   if held > 0.0 { points.push(@point(finished + held / each, used)) }
-  more = if amount == 0 { left } else { min(left, (F64(standing.in_store) + held) / each) }
+  more = if shares.needs == 0 { left } else { min(left, (F64(standing.in_store) + held) / each) }
   points.push(@point(finished + more, used + more * each - held))
   points
 }
@@ -50,7 +51,7 @@ pub view UseChart(unit: Unit, standing: Standing, history: List<Milestone>) {
   }
 
   live now = @scale.at(standing.finished, standing.used)
-  live at_this_pace = @scale.ahead(standing, standing.pace().amount, standing.pace().costumes)
+  live at_this_pace = @scale.ahead(standing, at_pace(standing.pace()))
   live heading = @at_this_pace[@at_this_pace.size - 1]
   live supply_y = @scale.at(0, @supply).y
   live runs_out_at = standing.runs_out_at(standing.pace())
@@ -75,7 +76,7 @@ pub view UseChart(unit: Unit, standing: Standing, history: List<Milestone>) {
           ])}
         />
         if @runs_out_at is not none and standing.suggested() is some(each) {
-          <polyline class="rationed" points={line(@scale.ahead(standing, each, 1))}/>
+          <polyline class="rationed" points={line(@scale.ahead(standing, at_amount(each)))}/>
         }
         <polyline class="heading" points={line(@at_this_pace)}/>
         <polyline class="real" points={line(history.map(it => @scale.at(it.finished, it.used)))}/>
