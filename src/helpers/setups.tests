@@ -16,7 +16,8 @@ pub fn make_twenty(room: Workroom) {
   room.beto.send(Server.recording.finish(room.door, 8))
 }
 
-pub fn at_window(room: Workroom, size: Copies, drawn: Quantity, finished: Copies) {
+// Window starts a batch, draws plumes for it and finishes costumes. The batch is left open.
+pub fn batch_at_window(room: Workroom, size: Copies, drawn: Quantity, finished: Copies) {
   room.ana.send(starting(room.window, size))
   room.ana.send(drawing(room.window, room.plumes, drawn))
   room.ana.send(Server.recording.finish(room.window, finished))

@@ -10,7 +10,7 @@ import /src/helpers/requests { closing, drawing, handing_back, set_amount, start
 import /src/helpers/screens {
   Outlook, asking_to_close, outlook, plumes_screen, points, table_paces, window_screen,
 }
-import /src/helpers/setups { at_window }
+import /src/helpers/setups { batch_at_window }
 import /src/helpers/workroom { plumes_only }
 
 with scenarios, test_tabs
@@ -69,7 +69,7 @@ test "a batch's draw isn't taken for its first costume's, and waste shows once i
 test "what a batch holds depends on the amount, and follows corrections" {
   play(() => {
     room = plumes_only()
-    at_window(room, 20, 240, 20)
+    batch_at_window(room, 20, 240, 20)
     room.ana.send(closing(room, room.window))
     room.beto.send(starting(room.door, 20))
     room.beto.send(drawing(room.door, room.plumes, 200))
@@ -178,7 +178,7 @@ test "a batch that follows the suggestion doesn't lower it" {
 test "after a new amount in on-tables-note, the pace starts with the next batch" {
   play(() => {
     room = plumes_only()
-    at_window(room, 20, 200, 5)
+    batch_at_window(room, 20, 200, 5)
     set_amount(room, room.plumes, 20)
     expect outlook(room) == Outlook {
       verdict: "Runs out at costume 53",
@@ -199,7 +199,7 @@ test "after a new amount in on-tables-note, the pace starts with the next batch"
       to_buy: "950 pcs",
     }
 
-    at_window(room, 10, 210, 10)
+    batch_at_window(room, 10, 210, 10)
     room.ana.send(closing(room, room.window))
     expect outlook(room) == Outlook {
       verdict: "Runs out at costume 51",
@@ -214,7 +214,7 @@ test "after a new amount in on-tables-note, the pace starts with the next batch"
 test "a table with no batch works beside one that has" {
   play(() => {
     room = plumes_only()
-    at_window(room, 20, 200, 10)
+    batch_at_window(room, 20, 200, 10)
     room.beto.send(drawing(room.door, room.plumes, 120))
     room.beto.send(Server.recording.finish(room.door, 10))
     room.beto.send(drawing(room.door, room.plumes, 30))
@@ -236,7 +236,7 @@ test "a table with no batch works beside one that has" {
 test "no line of the chart passes the supply while a batch's trim lasts" {
   play(() => {
     room = plumes_only()
-    at_window(room, 20, 200, 1)
+    batch_at_window(room, 20, 200, 1)
     tab = plumes_screen(room)
 
     // The top is the supply, and both lines end at 1,000.

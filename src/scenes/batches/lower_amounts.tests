@@ -8,7 +8,7 @@ import /src/helpers/requests { closing, drawing, starting }
 import /src/helpers/screens {
   answer, column, figure, hedged_yes, outlook, plumes_screen, under, warning, window_screen,
 }
-import /src/helpers/setups { at_window }
+import /src/helpers/setups { batch_at_window }
 import /src/helpers/workroom { Workroom, with_600_plumes }
 
 with scenarios, test_tabs
@@ -55,7 +55,7 @@ test "a batch that draws as it goes is shown how little may remain" {
 test "the lower amount changes no slip, and goes once the batch has none to go" {
   play(() => {
     room = with_600_plumes()
-    at_window(room, 20, 120, 10)
+    batch_at_window(room, 20, 120, 10)
     expect each_can_have(room)
       == "6 pcs Only 5 pcs if open batches' finished costumes took 10 pcs each"
     tab = window_screen(room)
@@ -74,11 +74,11 @@ test "the lower amount changes no slip, and goes once the batch has none to go" 
 test "the lower amount goes by the real pace once there is one, and may be nothing" {
   play(() => {
     room = with_600_plumes()
-    at_window(room, 10, 125, 10)
+    batch_at_window(room, 10, 125, 10)
     room.ana.send(closing(room, room.window))
 
     // The batch then has 25 left, and the store 50, for the last 58.
-    at_window(room, 90, 425, 32)
+    batch_at_window(room, 90, 425, 32)
     expect each_can_have(room)
       == "5 pcs Only 1 pcs if open batches' finished costumes took 12.5 pcs each"
     room.ana.send(Server.recording.finish(room.window, 2))

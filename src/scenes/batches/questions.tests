@@ -11,7 +11,7 @@ import /src/helpers/forms { filled_in, hand_back_on_screen, start_on_screen }
 import /src/helpers/lookups { progress }
 import /src/helpers/requests { drawing, starting }
 import /src/helpers/screens { outlook, plumes_screen, question, window_screen }
-import /src/helpers/setups { at_window }
+import /src/helpers/setups { batch_at_window }
 import /src/helpers/workroom { open_workroom, plumes_only }
 
 with scenarios, test_tabs
@@ -19,7 +19,7 @@ with scenarios, test_tabs
 test "a leader is told what a batch holds before closing it, and can hand that back first" {
   play(() => {
     room = plumes_only()
-    at_window(room, 20, 200, 5)
+    batch_at_window(room, 20, 200, 5)
     tab = window_screen(room)
     tab.click("Close the batch")
     expect question(tab)
@@ -69,7 +69,7 @@ test "the questions list each trim in the costume, rounded down, unless that com
     room = open_workroom()
     room.beto.send(drawing(room.door, room.plumes, 25))
     room.beto.send(Server.recording.finish(room.door, 2))
-    at_window(room, 20, 38, 1)
+    batch_at_window(room, 20, 38, 1)
     room.ana.send(drawing(room.window, room.braid, 10.25))
     tab = window_screen(room)
     tab.click("Close the batch")

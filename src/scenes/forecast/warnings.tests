@@ -6,7 +6,7 @@ import /src/main { play }
 import /src/recording
 import /src/helpers/requests { closing, drawing, handing_back, set_amount }
 import /src/helpers/screens { answer, hedged_yes, outlook, plain_yes, warning }
-import /src/helpers/setups { at_window }
+import /src/helpers/setups { batch_at_window }
 import /src/helpers/workroom { Workroom, open_workroom, plumes_only, with_600_plumes }
 
 with scenarios, test_tabs
@@ -18,11 +18,11 @@ fn deliver(room: Workroom, quantity: Quantity) {
 test "leftovers from before a new amount can't hide a shortage" {
   play(() => {
     room = plumes_only()
-    at_window(room, 20, 300, 20)
+    batch_at_window(room, 20, 300, 20)
     room.ana.send(closing(room, room.window))
     set_amount(room, room.plumes, 15)
     room.ana.send(handing_back(room.window, room.plumes, 100))
-    at_window(room, 10, 150, 10)
+    batch_at_window(room, 10, 150, 10)
     room.ana.send(closing(room, room.window))
     expect outlook(room).verdict_and_pace() == ("Lasts", "5 pcs −67%")
     expect answer(room) == [hedged_yes, warning(15, 77)]

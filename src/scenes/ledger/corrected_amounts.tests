@@ -13,7 +13,7 @@ import /src/helpers/forms { correct_on_screen, filled_in }
 import /src/helpers/lookups { in_store, ledger_rows }
 import /src/helpers/requests { closing, drawing, handing_back, refusal, set_amount, starting }
 import /src/helpers/screens { Outlook, column, outlook, plumes_screen, window_screen }
-import /src/helpers/setups { at_window }
+import /src/helpers/setups { batch_at_window }
 import /src/helpers/workroom { Workroom, open_workroom, plumes_only }
 
 with scenarios, test_tabs
@@ -33,7 +33,7 @@ fn draw_and_finish_ten(room: Workroom, drawn: Quantity) {
 test "a corrected draw stays in its own batch, though the next one is open" {
   play(() => {
     room = plumes_only()
-    at_window(room, 20, 24, 20)
+    batch_at_window(room, 20, 24, 20)
     room.ana.send(closing(room, room.window))
     room.ana.send(starting(room.window, 20))
     room.ana.send(drawing(room.window, room.plumes, 200))

@@ -11,7 +11,7 @@ import /src/overview
 import /src/recording
 import /src/worktables { TableDetails }
 import /src/helpers/forms { correct_on_screen }
-import /src/helpers/lookups { tally_of }
+import /src/helpers/lookups { table_details, tally_of }
 import /src/helpers/requests { drawing, refusal }
 import /src/helpers/screens { Figures, figures }
 import /src/helpers/setups { make_ten_with_stones }
@@ -93,9 +93,9 @@ test "when two leaders correct one count at once, one of them does, in their own
   play(() => {
     simulate(only: [], () => {
       room = open_workroom()
-      tables = room.ana.send(Server.worktables.list()).map(it => it.details)
-      both = TableDetails { ..tables[0], leader_ids: tables[0].leader_ids + tables[1].leader_ids }
-      _ = room.dora.send(Server.worktables.update(room.window, Edit.of(tables[0], both)))
+      (window, door) = (table_details(room, room.window), table_details(room, room.door))
+      both = TableDetails { ..window, leader_ids: window.leader_ids + door.leader_ids }
+      _ = room.dora.send(Server.worktables.update(room.window, Edit.of(window, both)))
       room.ana.send(Server.recording.finish(room.window, 50))
       wrong = tally_of(room, 50)
       racers = [

@@ -12,7 +12,7 @@ import /src/helpers/requests {
 import /src/helpers/screens {
   Figures, cells, column, figures, forecast_row, plumes_screen, points, table_paces,
 }
-import /src/helpers/setups { add_stones_halfway, at_window, make_ten_with_stones }
+import /src/helpers/setups { add_stones_halfway, batch_at_window, make_ten_with_stones }
 import /src/helpers/workroom { Workroom, open_workroom, plumes_only }
 
 with scenarios, test_tabs
@@ -175,7 +175,7 @@ test "when tallies race with a drop, those that were recorded before it count" {
 test "a trim that's added during a batch is measured rightly if the table starts another" {
   play(() => {
     room = plumes_only()
-    at_window(room, 20, 200, 5)
+    batch_at_window(room, 20, 200, 5)
     stones = add_stones(room, "Stones", 1000)
     room.ana.send(handing_back(room.window, room.plumes, 150))
     room.ana.send(closing(room, room.window))
