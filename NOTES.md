@@ -79,7 +79,8 @@ The pace:
   then, even a dropped one, and for none that's added later.
 - The use that counts is all that was drawn and not handed back, until the trim's amount is changed.
   At each table it's then what was on it at that moment, plus later draws, less later hand-backs,
-  and never below nothing. The workroom's is their sum. Striking out older costumes doesn't change
+  and never below nothing. The workroom's is their sum. Struck-out draws and hand-backs count for
+  nothing, so more can count than a table has in all. But striking out older costumes doesn't change
   what was on the table at that moment.
 - Putting an amount back before any more costumes are finished restores the pace that it had, even
   by way of a third amount. Costumes that are struck out by then don't prevent that, and nor do
@@ -103,8 +104,9 @@ Batches:
 - While all the use of a trim is in other tables' open batches, a table's new costumes wait until one
   of those is closed. They then count as they would have with no batches.
 - At an amount per costume, an open batch *holds* its draws, less its hand-backs, less that amount
-  for each costume that it has finished. That's kept between nothing and what its costumes to go
-  need. Its draws less its hand-backs are taken to be no more than its table has in all.
+  for each costume that it has finished, even before drawing the trim. That's kept between nothing
+  and what its costumes to go need. Its draws less its hand-backs are taken to be no more than its
+  table has in all.
 
 The figures:
 - What's *available* is the store and what the batches hold. The verdict, the run-out costume, the
